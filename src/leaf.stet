@@ -1,6 +1,7 @@
 // The bottom of the tree, where values are stored.
 
 import ./change { Change, Update }
+import ./message { Message }
 
 pub data Entry<K, V> { key: K, value: V }
 
@@ -15,7 +16,13 @@ pub fn Leaf.get(self, key: K) -> U.Value? {
   if entry.key == key { entry.value } else { none }
 }
 
-pub fn Leaf.change(edit self, key: K, change: Change<U>) {
+pub fn Leaf.apply(edit self, message: Message<K, U>) {
+  match message {
+    :change(key, change) => @change(key, change)
+  }
+}
+
+fn Leaf.change(edit self, key: K, change: Change<U>) {
   at = @position(key)
   if at == @entries.size or @entries[at].key != key {
     if change.apply(none) is some(value) { @entries.insert(at, Entry { key, value }) }

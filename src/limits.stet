@@ -1,0 +1,16 @@
+// The sizes that shape a tree. They change what calls cost, and never what they return.
+
+pub data Limits {
+  // The most writes that may wait in one node's buffer. With 0, each write goes straight to its
+  // leaf. A larger buffer makes larger batches, but gives each read more to look through.
+  buffer: Size = 1024,
+
+  // The most children that a node may have. It takes 3 for a node to split into two that branch.
+  fanout: Fanout = 16,
+
+  // The most entries that a leaf may hold.
+  leaf: LeafSize = 128,
+}
+
+pub type Fanout = Size where 3 <= it
+pub type LeafSize = Size where 1 <= it

@@ -1,0 +1,12 @@
+// A write that's on its way down the tree.
+
+import ./change { Change, Update }
+
+pub type Message<K: Ordered + Copy + Owned, U: Update> = change(K, Change<U>)
+
+// Returns the value that the key has after this message.
+pub fn Message.apply(self, key: K, take value: U.Value?) -> U.Value? {
+  match self {
+    :change(changed, change) => if changed == key { change.apply(value) } else { value }
+  }
+}

@@ -1,0 +1,131 @@
+// A B-tree whose branches have buffers.
+//
+// Writes only move down, a whole batch at a time, so for any one key, a write is newer than all
+// those below it. That's why they need no timestamps: a read starts with the leaf's value, and
+// applies the batches from the bottom up.
+
+import ./change { Update }
+import ./leaf { Leaf }
+import ./limits { Limits }
+import ./message { Message }
+
+pub type Node<K: Ordered + Copy + Owned, U: Update> = leaf(Leaf<K, U>) | branch(Branch<K, U>)
+
+// A branch's buffer is its children's batches. Child i has the keys from pivots[i - 1] up to, but
+// not including, pivots[i].
+pub type Branch<K: Ordered + Copy + Owned, U: Update> {
+  pivots: List<K>,
+  children: List<Child<K, U>>,
+  waiting: Size,  // The total size of the batches.
+}
+
+// The batch holds the messages that haven't been sent to the node yet, oldest first.
+type Child<K: Ordered + Copy + Owned, U: Update> { batch: List<Message<K, U>>, node: Node<K, U> }
+
+// Returns a branch with one child and an empty buffer.
+pub fn Branch.above(take node: Node<K, U>) -> Branch<K, U> {
+  Branch { pivots: [], children: [Child { batch: [], node }], waiting: 0 }
+}
+
+// Returns the position of the child that the key belongs to.
+fn Branch.route(self, key: K) -> Size { @pivots.partition_point(pivot => pivot <= key) }
+
+pub fn Branch.get(self, key: K) -> U.Value? {
+  child = @children[@route(key)]
+  var value = match child.node {
+    :leaf(leaf) => leaf.get(key)
+    :branch(branch) => branch.get(key)
+  }
+
+  for message in child.batch { value = message.apply(key, value) }
+  value
+}
+
+// Adds a message to the root's buffer, and brings the whole tree back within its limits.
+pub fn Branch.write(edit self, take message: Message<K, U>, limits: Limits) {
+  @park(message)
+  @settle(limits)
+  while @children.size > limits.fanout { @add_level(limits) }
+}
+
+fn Branch.add_level(edit self, limits: Limits) {
+  root = replace(edit self, Branch.above(:leaf(Leaf {})))
+  @children[0].node = :branch(root)
+  @split_child(0, limits)
+}
+
+// Adds a message to the buffer, which may leave that over its limit.
+fn Branch.park(edit self, take message: Message<K, U>) {
+  :change(key, _) = message
+  at = @route(key)
+  @children[at].batch.push(message)
+  @waiting += 1
+}
+
+// Sends batches down until the buffer is within its limit. The branch may end up with too many
+// children, which is for its parent to mend.
+fn Branch.settle(edit self, limits: Limits) {
+  while @waiting > limits.buffer { @send_batch(@largest_batch(), limits) }
+}
+
+fn Branch.largest_batch(self) -> Size {
+  @children.find_max_by(child => child.batch.size) else panic("a branch has a child")
+}
+
+fn Branch.send_batch(edit self, at: Size, limits: Limits) {
+  batch = @children[at].batch.take()
+  @waiting -= batch.size
+  @children[at].node.receive(batch, limits)
+  @split_child(at, limits)
+}
+
+fn Node.receive(edit self, take batch: List<Message<K, U>>, limits: Limits) {
+  match edit self {
+    :leaf(leaf) => for message in batch { leaf.apply(message) }
+    :branch(branch) => {
+      for message in take batch { branch.park(message) }
+      branch.settle(limits)
+    }
+  }
+}
+
+// Cuts a child into as few even pieces as will fit. Its batch has to be empty.
+fn Branch.split_child(edit self, at: Size, limits: Limits) {
+  max_size = @children[at].node.max_size(limits)
+  while @children[at].node.size() > max_size {
+    size = @children[at].node.size()
+    piece_count = size.ceil_div(max_size)
+    (pivot, node) = @children[at].node.split_off(size - size / piece_count)
+    @pivots.insert(at, pivot)
+    @children.insert(at + 1, Child { batch: [], node })
+  }
+}
+
+// Moves the entries or children from `at` on to a new node, and returns the pivot before that too.
+fn Node.split_off(edit self, at: Size) -> (K, Node<K, U>) {
+  match edit self {
+    :leaf(leaf) => {
+      entries = leaf.entries.split_off(at)
+      (entries[0].key, :leaf(Leaf { entries }))
+    }
+    :branch(branch) => {
+      children = branch.children.split_off(at)
+      pivots = branch.pivots.split_off(at)
+      waiting = children.sum(child => child.batch.size)
+      branch.waiting -= waiting
+      (branch.pivots.remove(at - 1), :branch(Branch { pivots, children, waiting }))
+    }
+  }
+}
+
+// Returns the number of entries in a leaf, or of children in a branch.
+fn Node.size(self) -> Size {
+  match self {
+    :leaf(leaf) => leaf.entries.size
+    :branch(branch) => branch.children.size
+  }
+}
+
+fn Node.max_size(self, limits: Limits) -> Size {
+  if self is :leaf(_) { limits.leaf } else { limits.fanout }
+}

@@ -1,0 +1,80 @@
+import random
+import ./samples { LogEdit }
+
+type Tree = Branch<Int, LogEdit>
+
+fn new_tree() -> Tree { Branch.above(:leaf(Leaf {})) }
+
+fn append(edit tree: Tree, keys: [Int], limits: Limits) {
+  for key in keys { tree.write(:change(key, :update(:append(key))), limits) }
+}
+
+fn batch_sizes(tree: Tree) -> List<Size> { tree.children.map(child => child.batch.size) }
+
+// Checks the shape of a branch whose keys should be in low..high, and returns its height.
+fn checked_height(tree: Tree, low: Int, high: Int, limits: Limits) -> Int {
+  expect tree.waiting == batch_sizes(tree).sum() and tree.waiting <= limits.buffer
+  expect tree.children.size == tree.pivots.size + 1 and tree.children.size <= limits.fanout
+
+  edges = [low].list() + tree.pivots + [high]
+  var heights = Set<Int>()
+  for at, child in tree.children {
+    (start, end) = (edges[at], edges[at + 1])
+    expect start < end
+    for message in child.batch {
+      match message {
+        :change(key, _) => expect start <= key < end
+      }
+    }
+
+    match child.node {
+      :leaf(leaf) => {
+        keys = [start - 1].list() + leaf.entries.map(entry => entry.key) + [end]
+        for i in 1..keys.size { expect keys[i - 1] < keys[i] }
+        expect leaf.entries.size <= limits.leaf
+        heights.add(1)
+      }
+      :branch(branch) => heights.add(checked_height(branch, start, end, limits))
+    }
+  }
+
+  expect heights.size == 1
+  heights.keys()[0] + 1
+}
+
+test "writes wait at the root until its buffer is full" {
+  limits = Limits { buffer: 4, leaf: 2 }
+  var tree = new_tree()
+  append(edit tree, [1, 2, 3, 4], limits)
+  expect batch_sizes(tree) == [4] and tree.children[0].node.size() == 0
+
+  append(edit tree, [5], limits)
+  expect batch_sizes(tree) == [0, 0, 0] and tree.pivots == [3, 5]
+}
+
+test "a full buffer sends only its largest batch" {
+  limits = Limits { buffer: 4, leaf: 2 }
+  var tree = new_tree()
+  append(edit tree, [1, 2, 3, 4, 5], limits)
+  append(edit tree, [3, 1, 4, 3], limits)
+  expect batch_sizes(tree) == [1, 3, 0]
+
+  append(edit tree, [5], limits)
+  expect batch_sizes(tree) == [1, 0, 1]
+}
+
+test "one batch can add several levels" {
+  limits = Limits { buffer: 99, fanout: 3, leaf: 1 }
+  var tree = new_tree()
+  append(edit tree, List.filled_by(100, i => i), limits)
+  expect checked_height(tree, -1, 100, limits) == 6
+}
+
+test "the tree keeps its shape after every write" (seed: u64) {
+  limits = Limits { buffer: each(0, 1, 7), fanout: each(3, 8), leaf: each(1, 5) }
+  var tree = new_tree(), rng = random.new(seed)
+  for _ in 0..150 {
+    append(edit tree, [rng.below(100)], limits)
+    _ = checked_height(tree, -1, 100, limits)
+  }
+}
