@@ -44,8 +44,25 @@ pub fn Branch.get(self, key: K) -> U.Value? {
 // Adds a message to the root's buffer, and brings the whole tree back within its limits.
 pub fn Branch.write(edit self, take message: Message<K, U>, limits: Limits) {
   @park(message)
-  @settle(limits)
+  if @waiting > limits.buffer {
+    @settle(limits)
+    @adjust_height(limits)
+  }
+}
+
+// Adds levels while the root has too many children, and removes those that don't branch.
+fn Branch.adjust_height(edit self, limits: Limits) {
+  while @children.size == 1 and @children[0].node is :branch(_) {
+    if @waiting > 0 { @send_batch(0, limits) } else { @remove_level() }
+  }
+
   while @children.size > limits.fanout { @add_level(limits) }
+}
+
+fn Branch.remove_level(edit self) {
+  child = @children.remove(0)
+  :branch(branch) = take child.node else panic("the root's only child is a branch")
+  self = branch
 }
 
 fn Branch.add_level(edit self, limits: Limits) {
@@ -62,10 +79,21 @@ fn Branch.park(edit self, take message: Message<K, U>) {
   @waiting += 1
 }
 
-// Sends batches down until the buffer is within its limit. The branch may end up with too many
-// children, which is for its parent to mend.
+// Sends batches down until the buffer is within its limit, and joins each child that's too small
+// to a neighbor. The branch may end up with too many or too few children, which is for its parent
+// to mend.
 fn Branch.settle(edit self, limits: Limits) {
-  while @waiting > limits.buffer { @send_batch(@largest_batch(), limits) }
+  loop {
+    while @waiting > limits.buffer { @send_batch(@largest_batch(), limits) }
+    if @children.size == 1 { return }
+    small = @children.find_where(child => child.node.is_too_small(limits)) else return
+    at = min(small, @children.size - 2)
+    @join_children(at)
+
+    // This also settles the joined node, whose buffer may be over its limit, and splits it again if
+    // it's too large.
+    @send_batch(at, limits)
+  }
 }
 
 fn Branch.largest_batch(self) -> Size {
@@ -118,6 +146,30 @@ fn Node.split_off(edit self, at: Size) -> (K, Node<K, U>) {
   }
 }
 
+// Joins a child to the next one. Their batches are about different keys, so either can go first.
+fn Branch.join_children(edit self, at: Size) {
+  Child { batch, node } = @children.remove(at + 1)
+  pivot = @pivots.remove(at)
+  @children[at].batch.append(batch)
+  @children[at].node.append(pivot, node)
+}
+
+fn Node.append(edit self, take pivot: K, take next: Node<K, U>) {
+  match edit self {
+    :leaf(leaf) => {
+      :leaf(other) = take next else panic("siblings have the same height")
+      leaf.entries.append(take other.entries)
+    }
+    :branch(branch) => {
+      :branch(other) = take next else panic("siblings have the same height")
+      branch.waiting += other.waiting
+      branch.pivots.push(pivot)
+      branch.pivots.append(take other.pivots)
+      branch.children.append(take other.children)
+    }
+  }
+}
+
 // Returns the number of entries in a leaf, or of children in a branch.
 fn Node.size(self) -> Size {
   match self {
@@ -128,4 +180,13 @@ fn Node.size(self) -> Size {
 
 fn Node.max_size(self, limits: Limits) -> Size {
   if self is :leaf(_) { limits.leaf } else { limits.fanout }
+}
+
+// A split leaves nodes at least half full, and they're only joined below a quarter, so that a few
+// writes can't make one split and join over and over.
+fn Node.is_too_small(self, limits: Limits) -> Bool {
+  match self {
+    :leaf(leaf) => 4 * leaf.entries.size < limits.leaf
+    :branch(branch) => branch.children.size < max(2, limits.fanout / 4)
+  }
 }

@@ -32,9 +32,13 @@ fn checked_height(tree: Tree, low: Int, high: Int, limits: Limits) -> Int {
         keys = [start - 1].list() + leaf.entries.map(entry => entry.key) + [end]
         for i in 1..keys.size { expect keys[i - 1] < keys[i] }
         expect leaf.entries.size <= limits.leaf
+        expect 4 * leaf.entries.size >= limits.leaf or tree.children.size == 1
         heights.add(1)
       }
-      :branch(branch) => heights.add(checked_height(branch, start, end, limits))
+      :branch(branch) => {
+        expect tree.children.size >= 2 and branch.children.size >= max(2, limits.fanout / 4)
+        heights.add(checked_height(branch, start, end, limits))
+      }
     }
   }
 
@@ -70,11 +74,23 @@ test "one batch can add several levels" {
   expect checked_height(tree, -1, 100, limits) == 6
 }
 
-test "the tree keeps its shape after every write" (seed: u64) {
-  limits = Limits { buffer: each(0, 1, 7), fanout: each(3, 8), leaf: each(1, 5) }
+test "a tree that's emptied shrinks back to one leaf" {
+  limits = Limits { buffer: 0, fanout: 3, leaf: 2 }
+  var tree = new_tree()
+  append(edit tree, List.filled_by(100, i => i), limits)
+  for key in 0..100 { tree.write(:change(key, :remove), limits) }
+  expect tree == new_tree()
+}
+
+test "the tree keeps its shape after every write, as it grows and shrinks" (seed: u64) {
   var tree = new_tree(), rng = random.new(seed)
-  for _ in 0..150 {
-    append(edit tree, [rng.below(100)], limits)
-    _ = checked_height(tree, -1, 100, limits)
+  limits = Limits { buffer: rng.below(9), fanout: 3 + rng.below(10), leaf: 1 + rng.below(6) }
+  for percent_removals in [10, 95, 50] {
+    for _ in 0..200 {
+      key = rng.below(100)
+      is_removal = rng.below(100) < percent_removals
+      tree.write(:change(key, if is_removal { :remove } else { :put([key]) }), limits)
+      _ = checked_height(tree, -1, 100, limits)
+    }
   }
 }
