@@ -6,6 +6,7 @@ pub module
 import ./src/change
 import ./src/leaf { Leaf }
 import ./src/limits
+import ./src/range { Range }
 import ./src/tree { Branch }
 
 // The kind of update that a map takes. It names the type of the values, and says how it applies to
@@ -38,6 +39,13 @@ pub fn DeferredMap.put(edit self, take key: K, take value: U.Value) {
 
 // Removes the key, if it's there.
 pub fn DeferredMap.remove(edit self, take key: K) { @root.write(:change(key, :remove), @limits) }
+
+// Removes each key from `start` up to, but not including, `end`. A side that's none has no limit.
+// Keys that are written afterward aren't affected.
+pub fn DeferredMap.delete_range(edit self, take start: K?, take end: K?) {
+  range = Range { start, end }
+  if not range.is_empty() { @root.write(:delete(range), @limits) }
+}
 
 // Returns a copy of the key's value, or none if the key is missing.
 pub fn DeferredMap.get(self, key: K) -> U.Value? { @root.get(key) }

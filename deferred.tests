@@ -35,11 +35,44 @@ test "updates, puts and removals apply in the order they were made" {
   expect logs.get(1) is none
 }
 
+test "a range deletion affects only what came before it" {
+  var logs = Logs.new(Limits { buffer: each(0..12), fanout: 3, leaf: 1 })
+  for key in 0..6 { logs.update(key, :append(1)) }
+  logs.delete_range(1, 5)
+  for key in [0, 2, 4] { logs.update(key, :append(2)) }
+
+  expect logs.get(0) == [1, 2] and logs.get(5) == [1]
+  expect logs.get(1) is none and logs.get(3) is none
+  expect logs.get(2) == [2] and logs.get(4) == [2]
+}
+
+test "an empty or reversed range deletes nothing" {
+  var logs = Logs.new(Limits { buffer: each(0, 9), fanout: 3, leaf: 1 })
+  for key in 0..6 { logs.put(key, [key]) }
+  logs.delete_range(4, each(4, 3, 0))
+  for key in 0..6 { expect logs.get(key) == [key] }
+}
+
+test "an open range reaches the smallest and largest keys" {
+  var logs = Logs.new(Limits { buffer: each(0, 9), fanout: 3, leaf: 1 })
+  for key in [Int.min_value(), 0, Int.max_value()] { logs.put(key, [1]) }
+  logs.delete_range(none, 0)
+  logs.delete_range(1, none)
+  expect logs.get(Int.min_value()) is none and logs.get(Int.max_value()) is none
+  expect logs.get(0) == [1]
+}
+
 // The model has a slot for each key, and applies each step at once.
 const key_count = 48
 
 type SmallKey = Int where 0 <= it < key_count
-type Step = append(SmallKey) | drop_last(SmallKey) | put(SmallKey) | remove(SmallKey)
+
+type Step =
+  | append(SmallKey)
+  | drop_last(SmallKey)
+  | put(SmallKey)
+  | remove(SmallKey)
+  | delete(SmallKey?, SmallKey?)
 
 // Takes the steps in a map and in the model, and compares all that they hold after each.
 fn check_against_model(limits: Limits, steps: [Step]) {
@@ -61,6 +94,10 @@ fn check_against_model(limits: Limits, steps: [Step]) {
       :remove(key) => {
         logs.remove(key)
         model[key].clear()
+      }
+      :delete(start, end) => {
+        logs.delete_range(start, end)
+        for key in (start else 0)..(end else key_count) { model[key].clear() }
       }
     }
 
@@ -84,10 +121,12 @@ test "it agrees over a long run" (seed: u64) {
   var rng = random.new(seed), steps = List<Step>()
   for _ in 0..300 {
     key = rng.below(key_count)
-    steps.push(match rng.below(10) {
-      0 => :drop_last(key)
-      1 => :put(key)
-      2 => :remove(key)
+    steps.push(match rng.below(100) {
+      0..10 => :drop_last(key)
+      10..20 => :put(key)
+      20..30 => :remove(key)
+      30..35 => :delete(key, SmallKey.of(key + rng.below(5)))
+      35..37 => :delete(SmallKey.of(key - 8), SmallKey.of(key + rng.below(16)))
       else => :append(key)
     })
   }

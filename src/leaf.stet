@@ -2,6 +2,7 @@
 
 import ./change { Change, Update }
 import ./message { Message }
+import ./range { Range }
 
 pub data Entry<K, V> { key: K, value: V }
 
@@ -11,6 +12,13 @@ pub data Leaf<K: Ordered + Copy + Owned, U: Update> { entries: List<Entry<K, U.V
 // Returns where the key is, or where it would go.
 fn Leaf.position(self, key: K) -> Size { @entries.partition_point(entry => entry.key < key) }
 
+// Returns the positions where the range's entries start and end. The range can't be reversed.
+fn Leaf.span(self, range: Range<K>) -> (Size, Size) {
+  first = if range.start is some(start) { @position(start) } else { 0 }
+  after = if range.end is some(end) { @position(end) } else { @entries.size }
+  (first, after)
+}
+
 pub fn Leaf.get(self, key: K) -> U.Value? {
   entry = try @entries.get(@position(key))
   if entry.key == key { entry.value } else { none }
@@ -19,6 +27,10 @@ pub fn Leaf.get(self, key: K) -> U.Value? {
 pub fn Leaf.apply(edit self, message: Message<K, U>) {
   match message {
     :change(key, change) => @change(key, change)
+    :delete(range) => {
+      (first, after) = @span(range)
+      @entries.remove_range(first, after)
+    }
   }
 }
 

@@ -8,6 +8,7 @@ import ./change { Update }
 import ./leaf { Leaf }
 import ./limits { Limits }
 import ./message { Message }
+import ./range { Range }
 
 pub type Node<K: Ordered + Copy + Owned, U: Update> = leaf(Leaf<K, U>) | branch(Branch<K, U>)
 
@@ -29,6 +30,16 @@ pub fn Branch.above(take node: Node<K, U>) -> Branch<K, U> {
 
 // Returns the position of the child that the key belongs to.
 fn Branch.route(self, key: K) -> Size { @pivots.partition_point(pivot => pivot <= key) }
+
+// Returns the position of the first child that the range reaches.
+fn Branch.route_start(self, range: Range<K>) -> Size {
+  if range.start is some(start) { @route(start) } else { 0 }
+}
+
+// Returns the position of the last child that the range reaches.
+fn Branch.route_end(self, range: Range<K>) -> Size {
+  if range.end is some(end) { @pivots.partition_point(pivot => pivot < end) } else { @pivots.size }
+}
 
 pub fn Branch.get(self, key: K) -> U.Value? {
   child = @children[@route(key)]
@@ -73,8 +84,30 @@ fn Branch.add_level(edit self, limits: Limits) {
 
 // Adds a message to the buffer, which may leave that over its limit.
 fn Branch.park(edit self, take message: Message<K, U>) {
-  :change(key, _) = message
-  at = @route(key)
+  match message {
+    :change(key, _) => @add_to_batch(@route(key), message)
+    :delete(range) => @park_deletion(range)
+  }
+}
+
+// Parks a deletion above the children at its two ends, and drops any between them unvisited, since
+// all that they hold is older than the deletion. The range can't be empty.
+fn Branch.park_deletion(edit self, range: Range<K>) {
+  first = @route_start(range)
+  last = @route_end(range)
+  if first == last { return @add_to_batch(first, :delete(range)) }
+
+  @waiting -= @children[first + 1..last].sum(child => child.batch.size)
+  @children.remove_range(first + 1, last)
+  @pivots.remove_range(first + 1, last)
+
+  // Each half has to stop at the pivot. Otherwise, once the two children were joined, it could
+  // delete what was written to the other one later.
+  @add_to_batch(first, :delete(Range { start: range.start, end: @pivots[first] }))
+  @add_to_batch(first + 1, :delete(Range { start: @pivots[first], end: range.end }))
+}
+
+fn Branch.add_to_batch(edit self, at: Size, take message: Message<K, U>) {
   @children[at].batch.push(message)
   @waiting += 1
 }

@@ -24,6 +24,7 @@ fn checked_height(tree: Tree, low: Int, high: Int, limits: Limits) -> Int {
     for message in child.batch {
       match message {
         :change(key, _) => expect start <= key < end
+        :delete(range) => expect start <= (range.start else low) < (range.end else high) <= end
       }
     }
 
@@ -67,6 +68,18 @@ test "a full buffer sends only its largest batch" {
   expect batch_sizes(tree) == [1, 0, 1]
 }
 
+test "a deletion waits above the children at its ends, and those between are dropped" {
+  limits = Limits { buffer: 7, leaf: 2 }
+  var tree = new_tree()
+  append(edit tree, [1, 2, 3, 4, 5, 6, 7, 8, 4], limits)
+  expect tree.pivots == [3, 5, 7] and batch_sizes(tree) == [0, 1, 0, 0]
+
+  tree.write(:delete(Range { start: 2, end: 8 }), limits)
+  expect batch_sizes(tree) == [1, 1] and tree.waiting == 2
+  expect tree.children.map(child => child.node.size()) == [2, 2]
+  expect List.filled_by(10, key => key).filter(key => tree.get(key) is not none) == [1, 8]
+}
+
 test "one batch can add several levels" {
   limits = Limits { buffer: 99, fanout: 3, leaf: 1 }
   var tree = new_tree()
@@ -88,8 +101,14 @@ test "the tree keeps its shape after every write, as it grows and shrinks" (seed
   for percent_removals in [10, 95, 50] {
     for _ in 0..200 {
       key = rng.below(100)
-      is_removal = rng.below(100) < percent_removals
-      tree.write(:change(key, if is_removal { :remove } else { :put([key]) }), limits)
+      if rng.below(100) >= percent_removals {
+        tree.write(:change(key, :put([key])), limits)
+      } else if rng.below(10) > 0 {
+        tree.write(:change(key, :remove), limits)
+      } else {
+        tree.write(:delete(Range { start: key, end: key + 1 + rng.below(100 - key) }), limits)
+      }
+
       _ = checked_height(tree, -1, 100, limits)
     }
   }
