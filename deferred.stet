@@ -4,7 +4,7 @@
 pub module
 
 import ./src/change
-import ./src/leaf { Leaf }
+import ./src/leaf
 import ./src/limits
 import ./src/range { Range }
 import ./src/tree { Branch }
@@ -13,6 +13,7 @@ import ./src/tree { Branch }
 // one that may be missing.
 pub trait Update = change.Update
 
+pub type Entry<K, V> = leaf.Entry<K, V>
 pub type Limits = limits.Limits
 pub type Fanout = limits.Fanout
 pub type LeafSize = limits.LeafSize
@@ -24,7 +25,7 @@ pub type DeferredMap<K: Key + Ordered + Copy + Owned, U: Update> {
 }
 
 pub fn DeferredMap.new(limits: Limits = Limits {}) -> DeferredMap<K, U> {
-  DeferredMap { root: Branch.above(:leaf(Leaf {})), limits }
+  DeferredMap { root: Branch.above(:leaf(leaf.Leaf {})), limits }
 }
 
 // Applies an update to the key's value, without reading that value now.
@@ -49,3 +50,30 @@ pub fn DeferredMap.delete_range(edit self, take start: K?, take end: K?) {
 
 // Returns a copy of the key's value, or none if the key is missing.
 pub fn DeferredMap.get(self, key: K) -> U.Value? { @root.get(key) }
+
+// Goes through the entries from `start` up to, but not including, `end`, in ascending order of key.
+// A side that's none has no limit. The map can't be changed until the scan is over.
+pub fn DeferredMap.scan(self, take start: K? = none, take end: K? = none) -> Scan<K, U> {
+  range = Range { start, end }
+  Scan { root: @root, unread: if range.is_empty() { none } else { range }, ready: [] }
+}
+
+// It copies about one leaf at a time, so a scan that stops early doesn't pay for the rest.
+pub type Scan<K: Key + Ordered + Copy + Owned, U: Update> {
+  root: read Branch<K, U>,
+  unread: Range<K>?,
+  ready: List<Entry<K, U.Value>>,  // In descending order, so that the next one can be popped.
+}
+
+pub Scan<K, U> is Iterator {
+  fn next(edit self) -> Entry<K, U.Value>? {
+    while @ready.is_empty() and @unread is some(range) {
+      page = @root.first_page(range)
+      @unread = range.after(page.range)
+      @ready = take page.leaf.entries
+      @ready.reverse()
+    }
+
+    @ready.pop()
+  }
+}

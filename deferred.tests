@@ -62,6 +62,19 @@ test "an open range reaches the smallest and largest keys" {
   expect logs.get(0) == [1]
 }
 
+test "a scan merges stored entries with waiting writes, in order of key" {
+  var visits = DeferredMap<Text, Add>.new(Limits { buffer: each(0..8), fanout: 3, leaf: 1 })
+  for page in ["d", "b", "", "c", "b", "e"] { visits.update(page, Add { amount: 1 }) }
+  visits.delete_range("c", "e")
+  visits.update("d", Add { amount: 7 })
+
+  counts = visits.scan().map(entry => (entry.key, entry.value))
+  expect counts == [("", 1), ("b", 2), ("d", 7), ("e", 1)]
+  expect visits.scan("b", "e").map(entry => entry.key) == ["b", "d"]
+  expect visits.scan("c").first()?.key == "d"
+  expect visits.scan(end: "").count() == 0 and visits.scan("e", "b").count() == 0
+}
+
 // The model has a slot for each key, and applies each step at once.
 const key_count = 48
 
@@ -101,10 +114,26 @@ fn check_against_model(limits: Limits, steps: [Step]) {
       }
     }
 
-    for key, log in model {
-      expect logs.get(key) == if log.is_empty() { none } else { some(log) }
-    }
+    for key, log in model { expect logs.get(key) == model_value(log) }
+    expect logs.scan().list() == model_entries(model, 0, key_count)
+
+    // These go through many ranges as the run goes on, including empty and reversed ones.
+    (start, end) = (time * 7 % key_count, time * 11 % (key_count - 1))
+    expect logs.scan(start, end).list() == model_entries(model, start, end)
   }
+}
+
+fn model_value(log: [Int]) -> List<Int>? {
+  if log.is_empty() { none } else { log.list() }
+}
+
+fn model_entries(model: [List<Int>], start: Int, end: Int) -> List<Entry<Int, List<Int>>> {
+  var entries = List<Entry<Int, List<Int>>>()
+  for key in start..end {
+    if model_value(model[key]) is some(value) { entries.push(Entry { key, value }) }
+  }
+
+  entries
 }
 
 fn small_limits(edit rng: random.Rng) -> Limits {

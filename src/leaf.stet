@@ -24,6 +24,11 @@ pub fn Leaf.get(self, key: K) -> U.Value? {
   if entry.key == key { entry.value } else { none }
 }
 
+pub fn Leaf.copy_range(self, range: Range<K>) -> Leaf<K, U> {
+  (first, after) = @span(range)
+  Leaf { entries: copy @entries[first..after] }
+}
+
 pub fn Leaf.apply(edit self, message: Message<K, U>) {
   match message {
     :change(key, change) => @change(key, change)

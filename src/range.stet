@@ -6,3 +6,19 @@ pub fn Range.has(self, key: K) -> Bool {
 }
 
 pub fn Range.is_empty(self) -> Bool { @start is some(start) and @end is some(end) and end <= start }
+
+// Returns the part of this range that's below the limit.
+pub fn Range.below(self, limit: K?) -> Range<K> {
+  is_shorter = limit is some(key) and not (@end is some(end) and end <= key)
+  Range { start: @start, end: if is_shorter { limit } else { @end } }
+}
+
+// Returns what's left of this range after its first part, or none if that was all of it.
+pub fn Range.after(self, first_part: Range<K>) -> Range<K>? {
+  rest = Range { start: try first_part.end, end: @end }
+  if rest.is_empty() { none } else { rest }
+}
+
+pub fn Range.has_start_of(self, other: Range<K>) -> Bool {
+  if other.start is some(start) { @has(start) } else { @start is none }
+}

@@ -8,6 +8,7 @@ import ./change { Update }
 import ./leaf { Leaf }
 import ./limits { Limits }
 import ./message { Message }
+import ./page { Page }
 import ./range { Range }
 
 pub type Node<K: Ordered + Copy + Owned, U: Update> = leaf(Leaf<K, U>) | branch(Branch<K, U>)
@@ -50,6 +51,31 @@ pub fn Branch.get(self, key: K) -> U.Value? {
 
   for message in child.batch { value = message.apply(key, value) }
   value
+}
+
+// Returns the up-to-date entries in the first part of a range, which can't be empty. That part ends
+// where a leaf or a waiting deletion does.
+pub fn Branch.first_page(self, range: Range<K>) -> Page<K, U> {
+  at = @route_start(range)
+  child = @children[at]
+  var page = child.page_below(range.below(@pivots.get(at)))
+  for message in child.batch { page.apply(message) }
+  page
+}
+
+// Returns the page that the child's batch should be applied to. If the batch is going to delete it
+// all, the node isn't visited, so a scan doesn't have to go through leaves that are already dead.
+fn Child.page_below(self, range: Range<K>) -> Page<K, U> {
+  for message in reverse @batch {
+    if message is :delete(deleted) and deleted.has_start_of(range) {
+      return Page { range: range.below(deleted.end), leaf: Leaf {} }
+    }
+  }
+
+  match @node {
+    :leaf(leaf) => Page { range, leaf: leaf.copy_range(range) }
+    :branch(branch) => branch.first_page(range)
+  }
 }
 
 // Adds a message to the root's buffer, and brings the whole tree back within its limits.
