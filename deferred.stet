@@ -48,6 +48,10 @@ pub fn DeferredMap.delete_range(edit self, take start: K?, take end: K?) {
   if not range.is_empty() { @root.write(:delete(range), @limits) }
 }
 
+// Applies all the writes that are waiting, and frees what they delete. It changes no answer, but
+// makes later reads cheaper. It visits every node.
+pub fn DeferredMap.flush(edit self) { @root.flush(@limits) }
+
 // Returns a copy of the key's value, or none if the key is missing.
 pub fn DeferredMap.get(self, key: K) -> U.Value? { @root.get(key) }
 

@@ -86,6 +86,7 @@ type Step =
   | put(SmallKey)
   | remove(SmallKey)
   | delete(SmallKey?, SmallKey?)
+  | flush
 
 // Takes the steps in a map and in the model, and compares all that they hold after each.
 fn check_against_model(limits: Limits, steps: [Step]) {
@@ -112,6 +113,7 @@ fn check_against_model(limits: Limits, steps: [Step]) {
         logs.delete_range(start, end)
         for key in (start else 0)..(end else key_count) { model[key].clear() }
       }
+      :flush => logs.flush()
     }
 
     for key, log in model { expect logs.get(key) == model_value(log) }
@@ -156,6 +158,7 @@ test "it agrees over a long run" (seed: u64) {
       20..30 => :remove(key)
       30..35 => :delete(key, SmallKey.of(key + rng.below(5)))
       35..37 => :delete(SmallKey.of(key - 8), SmallKey.of(key + rng.below(16)))
+      37 => :flush
       else => :append(key)
     })
   }

@@ -87,6 +87,12 @@ pub fn Branch.write(edit self, take message: Message<K, U>, limits: Limits) {
   }
 }
 
+// Applies every waiting message to the leaves of the tree that this is the root of.
+pub fn Branch.flush(edit self, limits: Limits) {
+  @drain(limits)
+  @adjust_height(limits)
+}
+
 // Adds levels while the root has too many children, and removes those that don't branch.
 fn Branch.adjust_height(edit self, limits: Limits) {
   while @children.size == 1 and @children[0].node is :branch(_) {
@@ -159,20 +165,32 @@ fn Branch.largest_batch(self) -> Size {
   @children.find_max_by(child => child.batch.size) else panic("a branch has a child")
 }
 
+// Sends a child its batch, and brings that child back within its limits.
 fn Branch.send_batch(edit self, at: Size, limits: Limits) {
-  batch = @children[at].batch.take()
-  @waiting -= batch.size
-  @children[at].node.receive(batch, limits)
+  @hand_down(at)
+  if edit @children[at].node is :branch(branch) { branch.settle(limits) }
   @split_child(at, limits)
 }
 
-fn Node.receive(edit self, take batch: List<Message<K, U>>, limits: Limits) {
-  match edit self {
+// Empties this buffer and all those below it.
+fn Branch.drain(edit self, limits: Limits) {
+  // A split only moves the children that come after it, so this goes backward.
+  for at in reverse 0..@children.size {
+    @hand_down(at)
+    if edit @children[at].node is :branch(branch) { branch.drain(limits) }
+    @split_child(at, limits)
+  }
+
+  @settle(limits)
+}
+
+// Moves a child's batch into its node, which may leave that over its limits.
+fn Branch.hand_down(edit self, at: Size) {
+  batch = @children[at].batch.take()
+  @waiting -= batch.size
+  match edit @children[at].node {
     :leaf(leaf) => for message in batch { leaf.apply(message) }
-    :branch(branch) => {
-      for message in take batch { branch.park(message) }
-      branch.settle(limits)
-    }
+    :branch(branch) => for message in take batch { branch.park(message) }
   }
 }
 

@@ -95,6 +95,28 @@ test "a tree that's emptied shrinks back to one leaf" {
   expect tree == new_tree()
 }
 
+test "a flush empties every buffer, and changes no answer" (seed: u64) {
+  var tree = new_tree(), rng = random.new(seed)
+  limits = Limits { buffer: rng.below(40), fanout: 3 + rng.below(3), leaf: 1 + rng.below(4) }
+  append(edit tree, List.filled_by(200, _ => rng.below(100)), limits)
+  tree.write(:delete(Range { start: rng.below(50), end: 50 + rng.below(50) }), limits)
+  append(edit tree, List.filled_by(rng.below(20), _ => rng.below(100)), limits)
+
+  before = List.filled_by(100, key => tree.get(key))
+  tree.flush(limits)
+  expect List.filled_by(100, key => tree.get(key)) == before
+  _ = checked_height(tree, -1, 100, Limits { ..limits, buffer: 0 })
+}
+
+test "a flush frees all that a deletion covers" {
+  limits = Limits { buffer: 9, fanout: 3, leaf: 2 }
+  var tree = new_tree()
+  append(edit tree, List.filled_by(100, i => i), limits)
+  tree.write(:delete(Range { start: none, end: none }), limits)
+  tree.flush(limits)
+  expect tree == new_tree()
+}
+
 test "the tree keeps its shape after every write, as it grows and shrinks" (seed: u64) {
   var tree = new_tree(), rng = random.new(seed)
   limits = Limits { buffer: rng.below(9), fanout: 3 + rng.below(10), leaf: 1 + rng.below(6) }
