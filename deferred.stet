@@ -7,6 +7,7 @@ import ./src/change
 import ./src/leaf
 import ./src/limits
 import ./src/range { Range }
+import ./src/stats
 import ./src/tree { Branch }
 
 // The kind of update that a map takes. It names the type of the values, and says how it applies to
@@ -17,43 +18,64 @@ pub type Entry<K, V> = leaf.Entry<K, V>
 pub type Limits = limits.Limits
 pub type Fanout = limits.Fanout
 pub type LeafSize = limits.LeafSize
+pub type Stats = stats.Stats
+pub type Shape = stats.Shape
 
 // `Key` keeps out floats, since a NaN has no place in an order.
 pub type DeferredMap<K: Key + Ordered + Copy + Owned, U: Update> {
   root: Branch<K, U>,
   pub readonly limits: Limits,
+  pub readonly stats: Stats,
 }
 
 pub fn DeferredMap.new(limits: Limits = Limits {}) -> DeferredMap<K, U> {
-  DeferredMap { root: Branch.above(:leaf(leaf.Leaf {})), limits }
+  DeferredMap { root: Branch.above(:leaf(leaf.Leaf {})), limits, stats: Stats {} }
 }
 
 // Applies an update to the key's value, without reading that value now.
 pub fn DeferredMap.update(edit self, take key: K, take update: U) {
-  @root.write(:change(key, :update(update)), @limits)
+  @root.write(:change(key, :update(update)), @limits, edit @stats)
 }
 
 // Sets the key's value, whatever it was.
 pub fn DeferredMap.put(edit self, take key: K, take value: U.Value) {
-  @root.write(:change(key, :put(value)), @limits)
+  @root.write(:change(key, :put(value)), @limits, edit @stats)
 }
 
 // Removes the key, if it's there.
-pub fn DeferredMap.remove(edit self, take key: K) { @root.write(:change(key, :remove), @limits) }
+pub fn DeferredMap.remove(edit self, take key: K) {
+  @root.write(:change(key, :remove), @limits, edit @stats)
+}
 
 // Removes each key from `start` up to, but not including, `end`. A side that's none has no limit.
 // Keys that are written afterward aren't affected.
 pub fn DeferredMap.delete_range(edit self, take start: K?, take end: K?) {
   range = Range { start, end }
-  if not range.is_empty() { @root.write(:delete(range), @limits) }
+  if not range.is_empty() { @root.write(:delete(range), @limits, edit @stats) }
 }
 
 // Applies all the writes that are waiting, and frees what they delete. It changes no answer, but
 // makes later reads cheaper. It visits every node.
-pub fn DeferredMap.flush(edit self) { @root.flush(@limits) }
+pub fn DeferredMap.flush(edit self) { @root.flush(@limits, edit @stats) }
 
 // Returns a copy of the key's value, or none if the key is missing.
-pub fn DeferredMap.get(self, key: K) -> U.Value? { @root.get(key) }
+pub fn DeferredMap.get(self, key: K) -> U.Value? { @lookup(key).value }
+
+pub data Lookup<V> { value: V?, nodes_touched: Int }
+
+// Like `get`, but also says how many nodes the read touched.
+pub fn DeferredMap.lookup(self, key: K) -> Lookup<U.Value> {
+  var nodes_touched = 0
+  value = @root.get(key, edit nodes_touched)
+  Lookup { value, nodes_touched }
+}
+
+// Measures the tree, by visiting every node.
+pub fn DeferredMap.shape(self) -> Shape {
+  var shape = Shape {}
+  @root.measure(1, edit shape)
+  shape
+}
 
 // Goes through the entries from `start` up to, but not including, `end`, in ascending order of key.
 // A side that's none has no limit. The map can't be changed until the scan is over.
@@ -67,12 +89,13 @@ pub type Scan<K: Key + Ordered + Copy + Owned, U: Update> {
   root: read Branch<K, U>,
   unread: Range<K>?,
   ready: List<Entry<K, U.Value>>,  // In descending order, so that the next one can be popped.
+  pub readonly nodes_touched: Int = 0,
 }
 
 pub Scan<K, U> is Iterator {
   fn next(edit self) -> Entry<K, U.Value>? {
     while @ready.is_empty() and @unread is some(range) {
-      page = @root.first_page(range)
+      page = @root.first_page(range, edit @nodes_touched)
       @unread = range.after(page.range)
       @ready = take page.leaf.entries
       @ready.reverse()

@@ -75,6 +75,56 @@ test "a scan merges stored entries with waiting writes, in order of key" {
   expect visits.scan(end: "").count() == 0 and visits.scan("e", "b").count() == 0
 }
 
+test "the statistics count each node that a write touches" {
+  var logs = Logs.new(Limits { buffer: 3, leaf: 2 })
+  for key in 0..3 { logs.put(key, [key]) }
+  expect logs.stats == Stats { writes: 3, nodes_touched: 3 }
+  expect logs.shape() == Shape { height: 2, nodes: 2, waiting: 3, fullest_buffer: 3 }
+
+  logs.put(3, [3])
+  sent = Stats { writes: 4, nodes_touched: 6, batches_sent: 1, writes_moved: 4, splits: 1 }
+  expect logs.stats == sent
+  expect logs.shape() == Shape { height: 2, nodes: 3, stored: 4 }
+
+  // The flush visits both leaves, and then joins the empty one to the other and settles that.
+  logs.delete_range(2, none)
+  logs.flush()
+  expect logs.stats
+    == Stats { writes: 5, nodes_touched: 11, batches_sent: 2, writes_moved: 5, splits: 1, joins: 1 }
+  expect logs.shape() == Shape { height: 2, nodes: 2, stored: 2 }
+}
+
+fn filled(limits: Limits) -> Logs {
+  var logs = Logs.new(limits)
+  for n in 0..5000 { logs.update(n * 1237 % 5000, :append(n)) }
+  logs
+}
+
+test "with buffers, a write touches little more than the root" {
+  buffered = filled(Limits { buffer: 256, fanout: 4, leaf: 16 })
+  direct = filled(Limits { buffer: 0, fanout: 4, leaf: 16 })
+  expect buffered.stats.nodes_touched < 5000 * 5 / 4
+  expect direct.stats.nodes_touched > 5000 * 5
+}
+
+test "a read touches one node on each level" {
+  logs = filled(Limits { buffer: 16, fanout: 4, leaf: 16 })
+  height = logs.shape().height
+  expect logs.lookup(1237) == Lookup { value: [1], nodes_touched: height }
+
+  var scan = logs.scan(1237)
+  expect scan.next()?.key == 1237 and scan.nodes_touched == height
+}
+
+test "a scan doesn't visit the leaves under a waiting deletion" {
+  var logs = filled(Limits { buffer: 16, fanout: 4, leaf: 16 })
+  logs.flush()
+  logs.delete_range(none, 4000)
+
+  var scan = logs.scan()
+  expect scan.next()?.key == 4000 and scan.nodes_touched <= 2 + logs.shape().height
+}
+
 // The model has a slot for each key, and applies each step at once.
 const key_count = 48
 
@@ -116,6 +166,7 @@ fn check_against_model(limits: Limits, steps: [Step]) {
       :flush => logs.flush()
     }
 
+    expect logs.shape().fullest_buffer <= limits.buffer
     for key, log in model { expect logs.get(key) == model_value(log) }
     expect logs.scan().list() == model_entries(model, 0, key_count)
 

@@ -10,6 +10,7 @@ import ./limits { Limits }
 import ./message { Message }
 import ./page { Page }
 import ./range { Range }
+import ./stats { Shape, Stats }
 
 pub type Node<K: Ordered + Copy + Owned, U: Update> = leaf(Leaf<K, U>) | branch(Branch<K, U>)
 
@@ -42,11 +43,15 @@ fn Branch.route_end(self, range: Range<K>) -> Size {
   if range.end is some(end) { @pivots.partition_point(pivot => pivot < end) } else { @pivots.size }
 }
 
-pub fn Branch.get(self, key: K) -> U.Value? {
+pub fn Branch.get(self, key: K, edit nodes_touched: Int) -> U.Value? {
+  nodes_touched += 1
   child = @children[@route(key)]
   var value = match child.node {
-    :leaf(leaf) => leaf.get(key)
-    :branch(branch) => branch.get(key)
+    :leaf(leaf) => {
+      nodes_touched += 1
+      leaf.get(key)
+    }
+    :branch(branch) => branch.get(key, edit nodes_touched)
   }
 
   for message in child.batch { value = message.apply(key, value) }
@@ -55,17 +60,18 @@ pub fn Branch.get(self, key: K) -> U.Value? {
 
 // Returns the up-to-date entries in the first part of a range, which can't be empty. That part ends
 // where a leaf or a waiting deletion does.
-pub fn Branch.first_page(self, range: Range<K>) -> Page<K, U> {
+pub fn Branch.first_page(self, range: Range<K>, edit nodes_touched: Int) -> Page<K, U> {
+  nodes_touched += 1
   at = @route_start(range)
   child = @children[at]
-  var page = child.page_below(range.below(@pivots.get(at)))
+  var page = child.page_below(range.below(@pivots.get(at)), edit nodes_touched)
   for message in child.batch { page.apply(message) }
   page
 }
 
 // Returns the page that the child's batch should be applied to. If the batch is going to delete it
 // all, the node isn't visited, so a scan doesn't have to go through leaves that are already dead.
-fn Child.page_below(self, range: Range<K>) -> Page<K, U> {
+fn Child.page_below(self, range: Range<K>, edit nodes_touched: Int) -> Page<K, U> {
   for message in reverse @batch {
     if message is :delete(deleted) and deleted.has_start_of(range) {
       return Page { range: range.below(deleted.end), leaf: Leaf {} }
@@ -73,33 +79,54 @@ fn Child.page_below(self, range: Range<K>) -> Page<K, U> {
   }
 
   match @node {
-    :leaf(leaf) => Page { range, leaf: leaf.copy_range(range) }
-    :branch(branch) => branch.first_page(range)
+    :leaf(leaf) => {
+      nodes_touched += 1
+      Page { range, leaf: leaf.copy_range(range) }
+    }
+    :branch(branch) => branch.first_page(range, edit nodes_touched)
+  }
+}
+
+// Adds this branch and all that's below it to a shape. The root is at level 1.
+pub fn Branch.measure(self, level: Int, edit shape: Shape) {
+  shape.nodes += 1
+  shape.waiting += @waiting
+  shape.fullest_buffer = max(shape.fullest_buffer, @waiting)
+  for child in @children {
+    match child.node {
+      :leaf(leaf) => {
+        shape.height = level + 1
+        shape.nodes += 1
+        shape.stored += leaf.entries.size
+      }
+      :branch(branch) => branch.measure(level + 1, edit shape)
+    }
   }
 }
 
 // Adds a message to the root's buffer, and brings the whole tree back within its limits.
-pub fn Branch.write(edit self, take message: Message<K, U>, limits: Limits) {
+pub fn Branch.write(edit self, take message: Message<K, U>, limits: Limits, edit stats: Stats) {
+  stats.count_write()
   @park(message)
   if @waiting > limits.buffer {
-    @settle(limits)
-    @adjust_height(limits)
+    @settle(limits, edit stats)
+    @adjust_height(limits, edit stats)
   }
 }
 
 // Applies every waiting message to the leaves of the tree that this is the root of.
-pub fn Branch.flush(edit self, limits: Limits) {
-  @drain(limits)
-  @adjust_height(limits)
+pub fn Branch.flush(edit self, limits: Limits, edit stats: Stats) {
+  @drain(limits, edit stats)
+  @adjust_height(limits, edit stats)
 }
 
 // Adds levels while the root has too many children, and removes those that don't branch.
-fn Branch.adjust_height(edit self, limits: Limits) {
+fn Branch.adjust_height(edit self, limits: Limits, edit stats: Stats) {
   while @children.size == 1 and @children[0].node is :branch(_) {
-    if @waiting > 0 { @send_batch(0, limits) } else { @remove_level() }
+    if @waiting > 0 { @send_batch(0, limits, edit stats) } else { @remove_level() }
   }
 
-  while @children.size > limits.fanout { @add_level(limits) }
+  while @children.size > limits.fanout { @add_level(limits, edit stats) }
 }
 
 fn Branch.remove_level(edit self) {
@@ -108,10 +135,10 @@ fn Branch.remove_level(edit self) {
   self = branch
 }
 
-fn Branch.add_level(edit self, limits: Limits) {
+fn Branch.add_level(edit self, limits: Limits, edit stats: Stats) {
   root = replace(edit self, Branch.above(:leaf(Leaf {})))
   @children[0].node = :branch(root)
-  @split_child(0, limits)
+  @split_child(0, limits, edit stats)
 }
 
 // Adds a message to the buffer, which may leave that over its limit.
@@ -147,17 +174,17 @@ fn Branch.add_to_batch(edit self, at: Size, take message: Message<K, U>) {
 // Sends batches down until the buffer is within its limit, and joins each child that's too small
 // to a neighbor. The branch may end up with too many or too few children, which is for its parent
 // to mend.
-fn Branch.settle(edit self, limits: Limits) {
+fn Branch.settle(edit self, limits: Limits, edit stats: Stats) {
   loop {
-    while @waiting > limits.buffer { @send_batch(@largest_batch(), limits) }
+    while @waiting > limits.buffer { @send_batch(@largest_batch(), limits, edit stats) }
     if @children.size == 1 { return }
     small = @children.find_where(child => child.node.is_too_small(limits)) else return
     at = min(small, @children.size - 2)
-    @join_children(at)
+    @join_children(at, edit stats)
 
     // This also settles the joined node, whose buffer may be over its limit, and splits it again if
     // it's too large.
-    @send_batch(at, limits)
+    @send_batch(at, limits, edit stats)
   }
 }
 
@@ -166,28 +193,29 @@ fn Branch.largest_batch(self) -> Size {
 }
 
 // Sends a child its batch, and brings that child back within its limits.
-fn Branch.send_batch(edit self, at: Size, limits: Limits) {
-  @hand_down(at)
-  if edit @children[at].node is :branch(branch) { branch.settle(limits) }
-  @split_child(at, limits)
+fn Branch.send_batch(edit self, at: Size, limits: Limits, edit stats: Stats) {
+  @hand_down(at, edit stats)
+  if edit @children[at].node is :branch(branch) { branch.settle(limits, edit stats) }
+  @split_child(at, limits, edit stats)
 }
 
 // Empties this buffer and all those below it.
-fn Branch.drain(edit self, limits: Limits) {
+fn Branch.drain(edit self, limits: Limits, edit stats: Stats) {
   // A split only moves the children that come after it, so this goes backward.
   for at in reverse 0..@children.size {
-    @hand_down(at)
-    if edit @children[at].node is :branch(branch) { branch.drain(limits) }
-    @split_child(at, limits)
+    @hand_down(at, edit stats)
+    if edit @children[at].node is :branch(branch) { branch.drain(limits, edit stats) }
+    @split_child(at, limits, edit stats)
   }
 
-  @settle(limits)
+  @settle(limits, edit stats)
 }
 
 // Moves a child's batch into its node, which may leave that over its limits.
-fn Branch.hand_down(edit self, at: Size) {
+fn Branch.hand_down(edit self, at: Size, edit stats: Stats) {
   batch = @children[at].batch.take()
   @waiting -= batch.size
+  stats.count_batch(batch.size)
   match edit @children[at].node {
     :leaf(leaf) => for message in batch { leaf.apply(message) }
     :branch(branch) => for message in take batch { branch.park(message) }
@@ -195,7 +223,7 @@ fn Branch.hand_down(edit self, at: Size) {
 }
 
 // Cuts a child into as few even pieces as will fit. Its batch has to be empty.
-fn Branch.split_child(edit self, at: Size, limits: Limits) {
+fn Branch.split_child(edit self, at: Size, limits: Limits, edit stats: Stats) {
   max_size = @children[at].node.max_size(limits)
   while @children[at].node.size() > max_size {
     size = @children[at].node.size()
@@ -203,6 +231,7 @@ fn Branch.split_child(edit self, at: Size, limits: Limits) {
     (pivot, node) = @children[at].node.split_off(size - size / piece_count)
     @pivots.insert(at, pivot)
     @children.insert(at + 1, Child { batch: [], node })
+    stats.count_split()
   }
 }
 
@@ -224,11 +253,12 @@ fn Node.split_off(edit self, at: Size) -> (K, Node<K, U>) {
 }
 
 // Joins a child to the next one. Their batches are about different keys, so either can go first.
-fn Branch.join_children(edit self, at: Size) {
+fn Branch.join_children(edit self, at: Size, edit stats: Stats) {
   Child { batch, node } = @children.remove(at + 1)
   pivot = @pivots.remove(at)
   @children[at].batch.append(batch)
   @children[at].node.append(pivot, node)
+  stats.count_join()
 }
 
 fn Node.append(edit self, take pivot: K, take next: Node<K, U>) {

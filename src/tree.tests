@@ -5,8 +5,26 @@ type Tree = Branch<Int, LogEdit>
 
 fn new_tree() -> Tree { Branch.above(:leaf(Leaf {})) }
 
+// The tests here don't look at the counts of work.
+fn write(edit tree: Tree, take message: Message<Int, LogEdit>, limits: Limits) {
+  var stats = Stats {}
+  tree.write(message, limits, edit stats)
+}
+
+fn flush(edit tree: Tree, limits: Limits) {
+  var stats = Stats {}
+  tree.flush(limits, edit stats)
+}
+
+fn get(tree: Tree, key: Int) -> List<Int>? {
+  var nodes_touched = 0
+  tree.get(key, edit nodes_touched)
+}
+
 fn append(edit tree: Tree, keys: [Int], limits: Limits) {
-  for key in keys { tree.write(:change(key, :update(:append(key))), limits) }
+  for key in keys {
+    write(edit tree, :change(key, :update(:append(key))), limits)
+  }
 }
 
 fn batch_sizes(tree: Tree) -> List<Size> { tree.children.map(child => child.batch.size) }
@@ -74,10 +92,10 @@ test "a deletion waits above the children at its ends, and those between are dro
   append(edit tree, [1, 2, 3, 4, 5, 6, 7, 8, 4], limits)
   expect tree.pivots == [3, 5, 7] and batch_sizes(tree) == [0, 1, 0, 0]
 
-  tree.write(:delete(Range { start: 2, end: 8 }), limits)
+  write(edit tree, :delete(Range { start: 2, end: 8 }), limits)
   expect batch_sizes(tree) == [1, 1] and tree.waiting == 2
   expect tree.children.map(child => child.node.size()) == [2, 2]
-  expect List.filled_by(10, key => key).filter(key => tree.get(key) is not none) == [1, 8]
+  expect List.filled_by(10, key => key).filter(key => get(tree, key) is not none) == [1, 8]
 }
 
 test "one batch can add several levels" {
@@ -91,7 +109,7 @@ test "a tree that's emptied shrinks back to one leaf" {
   limits = Limits { buffer: 0, fanout: 3, leaf: 2 }
   var tree = new_tree()
   append(edit tree, List.filled_by(100, i => i), limits)
-  for key in 0..100 { tree.write(:change(key, :remove), limits) }
+  for key in 0..100 { write(edit tree, :change(key, :remove), limits) }
   expect tree == new_tree()
 }
 
@@ -99,12 +117,12 @@ test "a flush empties every buffer, and changes no answer" (seed: u64) {
   var tree = new_tree(), rng = random.new(seed)
   limits = Limits { buffer: rng.below(40), fanout: 3 + rng.below(3), leaf: 1 + rng.below(4) }
   append(edit tree, List.filled_by(200, _ => rng.below(100)), limits)
-  tree.write(:delete(Range { start: rng.below(50), end: 50 + rng.below(50) }), limits)
+  write(edit tree, :delete(Range { start: rng.below(50), end: 50 + rng.below(50) }), limits)
   append(edit tree, List.filled_by(rng.below(20), _ => rng.below(100)), limits)
 
-  before = List.filled_by(100, key => tree.get(key))
-  tree.flush(limits)
-  expect List.filled_by(100, key => tree.get(key)) == before
+  before = List.filled_by(100, key => get(tree, key))
+  flush(edit tree, limits)
+  expect List.filled_by(100, key => get(tree, key)) == before
   _ = checked_height(tree, -1, 100, Limits { ..limits, buffer: 0 })
 }
 
@@ -112,8 +130,8 @@ test "a flush frees all that a deletion covers" {
   limits = Limits { buffer: 9, fanout: 3, leaf: 2 }
   var tree = new_tree()
   append(edit tree, List.filled_by(100, i => i), limits)
-  tree.write(:delete(Range { start: none, end: none }), limits)
-  tree.flush(limits)
+  write(edit tree, :delete(Range { start: none, end: none }), limits)
+  flush(edit tree, limits)
   expect tree == new_tree()
 }
 
@@ -124,11 +142,11 @@ test "the tree keeps its shape after every write, as it grows and shrinks" (seed
     for _ in 0..200 {
       key = rng.below(100)
       if rng.below(100) >= percent_removals {
-        tree.write(:change(key, :put([key])), limits)
+        write(edit tree, :change(key, :put([key])), limits)
       } else if rng.below(10) > 0 {
-        tree.write(:change(key, :remove), limits)
+        write(edit tree, :change(key, :remove), limits)
       } else {
-        tree.write(:delete(Range { start: key, end: key + 1 + rng.below(100 - key) }), limits)
+        write(edit tree, :delete(Range { start: key, end: key + 1 + rng.below(100 - key) }), limits)
       }
 
       _ = checked_height(tree, -1, 100, limits)
