@@ -27,6 +27,8 @@ pub type DeferredMap<K: Key + Ordered + Copy + Owned, U: Update> {
   pub readonly limits: Limits,
   pub readonly stats: Stats,
 }
+  // No buffer is over its limit when a call returns.
+  claim @root.buffers_fit(@limits.buffer)
 
 pub fn DeferredMap.new(limits: Limits = Limits {}) -> DeferredMap<K, U> {
   DeferredMap { root: Branch.above(:leaf(leaf.Leaf {})), limits, stats: Stats {} }
@@ -72,6 +74,8 @@ pub fn DeferredMap.lookup(self, key: K) -> Lookup<U.Value> {
 
 // Measures the tree, by visiting every node.
 pub fn DeferredMap.shape(self) -> Shape {
+  claim result.fullest_buffer <= @limits.buffer
+
   var shape = Shape {}
   @root.measure(1, edit shape)
   shape

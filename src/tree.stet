@@ -19,8 +19,9 @@ pub type Node<K: Ordered + Copy + Owned, U: Update> = leaf(Leaf<K, U>) | branch(
 pub type Branch<K: Ordered + Copy + Owned, U: Update> {
   pivots: List<K>,
   children: List<Child<K, U>>,
-  waiting: Size,  // The total size of the batches.
+  waiting: Size,
 }
+  claim @waiting == @children.sum(child => child.batch.size)
 
 // The batch holds the messages that haven't been sent to the node yet, oldest first.
 type Child<K: Ordered + Copy + Owned, U: Update> { batch: List<Message<K, U>>, node: Node<K, U> }
@@ -89,6 +90,10 @@ fn Child.page_below(self, range: Range<K>, edit nodes_touched: Int) -> Page<K, U
 
 // Adds this branch and all that's below it to a shape. The root is at level 1.
 pub fn Branch.measure(self, level: Int, edit shape: Shape) {
+  claim every limit: Size {
+    if @buffers_fit(limit) and old shape.fullest_buffer <= limit { shape.fullest_buffer <= limit }
+  }
+
   shape.nodes += 1
   shape.waiting += @waiting
   shape.fullest_buffer = max(shape.fullest_buffer, @waiting)
@@ -106,6 +111,9 @@ pub fn Branch.measure(self, level: Int, edit shape: Shape) {
 
 // Adds a message to the root's buffer, and brings the whole tree back within its limits.
 pub fn Branch.write(edit self, take message: Message<K, U>, limits: Limits, edit stats: Stats) {
+  proved require @buffers_fit(limits.buffer)
+  claim @buffers_fit(limits.buffer)
+
   stats.count_write()
   @park(message)
   if @waiting > limits.buffer {
@@ -116,12 +124,18 @@ pub fn Branch.write(edit self, take message: Message<K, U>, limits: Limits, edit
 
 // Applies every waiting message to the leaves of the tree that this is the root of.
 pub fn Branch.flush(edit self, limits: Limits, edit stats: Stats) {
+  proved require @buffers_fit(limits.buffer)
+  claim @buffers_fit(limits.buffer)
+
   @drain(limits, edit stats)
   @adjust_height(limits, edit stats)
 }
 
 // Adds levels while the root has too many children, and removes those that don't branch.
 fn Branch.adjust_height(edit self, limits: Limits, edit stats: Stats) {
+  proved require @buffers_fit(limits.buffer)
+  claim @buffers_fit(limits.buffer)
+
   while @children.size == 1 and @children[0].node is :branch(_) {
     if @waiting > 0 { @send_batch(0, limits, edit stats) } else { @remove_level() }
   }
@@ -136,6 +150,9 @@ fn Branch.remove_level(edit self) {
 }
 
 fn Branch.add_level(edit self, limits: Limits, edit stats: Stats) {
+  proved require @buffers_fit(limits.buffer)
+  claim @buffers_fit(limits.buffer)
+
   root = replace(edit self, Branch.above(:leaf(Leaf {})))
   @children[0].node = :branch(root)
   @split_child(0, limits, edit stats)
@@ -143,6 +160,10 @@ fn Branch.add_level(edit self, limits: Limits, edit stats: Stats) {
 
 // Adds a message to the buffer, which may leave that over its limit.
 fn Branch.park(edit self, take message: Message<K, U>) {
+  claim every limit: Size {
+    if (old self).lower_buffers_fit(limit) { @lower_buffers_fit(limit) }
+  }
+
   match message {
     :change(key, _) => @add_to_batch(@route(key), message)
     :delete(range) => @park_deletion(range)
@@ -175,6 +196,9 @@ fn Branch.add_to_batch(edit self, at: Size, take message: Message<K, U>) {
 // to a neighbor. The branch may end up with too many or too few children, which is for its parent
 // to mend.
 fn Branch.settle(edit self, limits: Limits, edit stats: Stats) {
+  proved require @lower_buffers_fit(limits.buffer)
+  claim @buffers_fit(limits.buffer)
+
   loop {
     while @waiting > limits.buffer { @send_batch(@largest_batch(), limits, edit stats) }
     if @children.size == 1 { return }
@@ -194,16 +218,26 @@ fn Branch.largest_batch(self) -> Size {
 
 // Sends a child its batch, and brings that child back within its limits.
 fn Branch.send_batch(edit self, at: Size, limits: Limits, edit stats: Stats) {
+  proved require @lower_buffers_fit_except(at, limits.buffer)
+  claim @lower_buffers_fit(limits.buffer) and @waiting <= old @waiting
+
   @hand_down(at, edit stats)
+
+  // allow(may-not-terminate): each call is one level lower, and the tree is balanced.
   if edit @children[at].node is :branch(branch) { branch.settle(limits, edit stats) }
   @split_child(at, limits, edit stats)
 }
 
 // Empties this buffer and all those below it.
 fn Branch.drain(edit self, limits: Limits, edit stats: Stats) {
+  proved require @lower_buffers_fit(limits.buffer)
+  claim @buffers_fit(limits.buffer)
+
   // A split only moves the children that come after it, so this goes backward.
   for at in reverse 0..@children.size {
     @hand_down(at, edit stats)
+
+    // allow(may-not-terminate): each call is one level lower, and the tree is balanced.
     if edit @children[at].node is :branch(branch) { branch.drain(limits, edit stats) }
     @split_child(at, limits, edit stats)
   }
@@ -224,6 +258,9 @@ fn Branch.hand_down(edit self, at: Size, edit stats: Stats) {
 
 // Cuts a child into as few even pieces as will fit. Its batch has to be empty.
 fn Branch.split_child(edit self, at: Size, limits: Limits, edit stats: Stats) {
+  proved require @lower_buffers_fit(limits.buffer)
+  claim @lower_buffers_fit(limits.buffer) and @waiting == old @waiting
+
   max_size = @children[at].node.max_size(limits)
   while @children[at].node.size() > max_size {
     size = @children[at].node.size()
@@ -295,5 +332,27 @@ fn Node.is_too_small(self, limits: Limits) -> Bool {
   match self {
     :leaf(leaf) => 4 * leaf.entries.size < limits.leaf
     :branch(branch) => branch.children.size < max(2, limits.fanout / 4)
+  }
+}
+
+// Whether this branch's buffer, and each one below it, holds at most `limit` messages.
+pub spec fn Branch.buffers_fit(self, limit: Int) -> Bool {
+  @waiting <= limit and every child in @children { child.node.buffers_fit(limit) }
+}
+
+spec fn Node.buffers_fit(self, limit: Int) -> Bool {
+  if self is :branch(branch) { branch.buffers_fit(limit) } else { true }
+}
+
+spec fn Branch.lower_buffers_fit(self, limit: Int) -> Bool {
+  every child in @children { child.node.buffers_fit(limit) }
+}
+
+// The same, but one child's own buffer may be too full.
+spec fn Branch.lower_buffers_fit_except(self, at: Int, limit: Int) -> Bool {
+  every i, child in @children {
+    if child.node is :branch(branch) {
+      branch.lower_buffers_fit(limit) and (i == at or branch.waiting <= limit)
+    }
   }
 }
