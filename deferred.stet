@@ -31,7 +31,7 @@ pub type DeferredMap<K: Key + Ordered + Copy + Owned, U: Update> {
   claim @root.buffers_fit(@limits.buffer)
 
 pub fn DeferredMap.new(limits: Limits = Limits {}) -> DeferredMap<K, U> {
-  DeferredMap { root: Branch.above(:leaf(leaf.Leaf {})), limits, stats: Stats {} }
+  DeferredMap { root: Branch.above(:leaf(leaf.Leaf.new())), limits, stats: Stats {} }
 }
 
 // Applies an update to the key's value, without reading that value now.
@@ -101,7 +101,7 @@ pub Scan<K, U> is Iterator {
     while @ready.is_empty() and @unread is some(range) {
       page = @root.first_page(range, edit @nodes_touched)
       @unread = range.after(page.range)
-      @ready = take page.leaf.entries
+      @ready = page.leaf.into_entries()
       @ready.reverse()
     }
 

@@ -1,16 +1,30 @@
 // The bottom of the tree, where values are stored.
 
+import ./bound { Bound }
 import ./change { Change, Update }
 import ./message { Message }
 import ./range { Range }
 
 pub data Entry<K, V> { key: K, value: V }
 
-// The entries are in ascending order of key.
-pub data Leaf<K: Ordered + Copy + Owned, U: Update> { entries: List<Entry<K, U.Value>> = [] }
+pub type Leaf<K: Ordered + Copy + Owned, U: Update> {
+  pub readonly entries: List<Entry<K, U.Value>>,
+}
+  claim every j in 0..@entries.size {
+    every i in 0..j { @entries[i].key < @entries[j].key }
+  }
+
+pub fn Leaf.new() -> Leaf<K, U> { Leaf { entries: [] } }
+
+pub fn Leaf.into_entries(take self) -> List<Entry<K, U.Value>> { take @entries }
 
 // Returns where the key is, or where it would go.
-fn Leaf.position(self, key: K) -> Size { @entries.partition_point(entry => entry.key < key) }
+fn Leaf.position(self, key: K) -> Size {
+  claim result <= @entries.size
+  claim every i, entry in @entries { (entry.key < key) == (i < result) }
+
+  @entries.partition_point(entry => entry.key < key)
+}
 
 // Returns the positions where the range's entries start and end. The range can't be reversed.
 fn Leaf.span(self, range: Range<K>) -> (Size, Size) {
@@ -30,6 +44,10 @@ pub fn Leaf.copy_range(self, range: Range<K>) -> Leaf<K, U> {
 }
 
 pub fn Leaf.apply(edit self, message: Message<K, U>) {
+  claim every bound: Bound<K> {
+    if (old self).obeys(bound) and message.obeys(bound) { @obeys(bound) }
+  }
+
   match message {
     :change(key, change) => @change(key, change)
     :delete(range) => {
@@ -40,6 +58,10 @@ pub fn Leaf.apply(edit self, message: Message<K, U>) {
 }
 
 fn Leaf.change(edit self, key: K, change: Change<U>) {
+  claim every bound: Bound<K> {
+    if (old self).obeys(bound) and bound.admits(key) { @obeys(bound) }
+  }
+
   at = @position(key)
   if at == @entries.size or @entries[at].key != key {
     if change.apply(none) is some(value) { @entries.insert(at, Entry { key, value }) }
@@ -57,4 +79,20 @@ fn Leaf.change(edit self, key: K, change: Change<U>) {
     }
     none => if at < last { @entries[at..].rotate_left(1) }
   }
+}
+
+// Moves the entries from `at` on to a new leaf, and returns the first of their keys too.
+pub fn Leaf.split_off(edit self, at: Size) -> (K, Leaf<K, U>) {
+  entries = @entries.split_off(at)
+  (entries[0].key, Leaf { entries })
+}
+
+pub fn Leaf.append(edit self, take next: Leaf<K, U>) {
+  proved require every entry in @entries { next.entries.all(later => entry.key < later.key) }
+
+  @entries.append(take next.entries)
+}
+
+pub spec fn Leaf.obeys(self, bound: Bound<K>) -> Bool {
+  every entry in @entries { bound.admits(entry.key) }
 }

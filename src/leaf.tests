@@ -1,7 +1,7 @@
 import ./samples { LogEdit }
 
 fn leaf_of(keys: [Int]) -> Leaf<Int, LogEdit> {
-  var leaf = Leaf<Int, LogEdit> {}
+  var leaf = Leaf<Int, LogEdit>.new()
   for key in keys { leaf.change(key, :update(:append(key))) }
   leaf
 }

@@ -1,5 +1,6 @@
 // A write that's on its way down the tree.
 
+import ./bound { Bound }
 import ./change { Change, Update }
 import ./range { Range }
 
@@ -11,4 +12,19 @@ pub fn Message.apply(self, key: K, take value: U.Value?) -> U.Value? {
     :change(changed, change) => if changed == key { change.apply(value) } else { value }
     :delete(range) => if range.has(key) { none } else { value }
   }
+}
+
+// Whether this message is only about keys that the bound admits.
+pub spec fn Message.obeys(self, bound: Bound<K>) -> Bool {
+  match self {
+    :change(key, _) => bound.admits(key)
+    :delete(range) => bound.admits_range(range)
+  }
+}
+
+pub spec fn all_obey<K: Ordered + Copy + Owned, U: Update>(
+  batch: [Message<K, U>],
+  bound: Bound<K>,
+) -> Bool {
+  every message in batch { message.obeys(bound) }
 }

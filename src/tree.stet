@@ -4,10 +4,13 @@
 // those below it. That's why they need no timestamps: a read starts with the leaf's value, and
 // applies the batches from the bottom up.
 
+part tree_proofs
+
+import ./bound { Bound }
 import ./change { Update }
 import ./leaf { Leaf }
 import ./limits { Limits }
-import ./message { Message }
+import ./message { Message, all_obey }
 import ./page { Page }
 import ./range { Range }
 import ./stats { Shape, Stats }
@@ -22,6 +25,14 @@ pub type Branch<K: Ordered + Copy + Owned, U: Update> {
   waiting: Size,
 }
   claim @waiting == @children.sum(child => child.batch.size)
+  claim @children.size == @pivots.size + 1
+  claim every j in 0..@pivots.size {
+    every i in 0..j { @pivots[i] <= @pivots[j] }
+  }
+
+  claim every i, pivot in @pivots {
+    @children[i].obeys(:below(pivot)) and @children[i + 1].obeys(:at_least(pivot))
+  }
 
 // The batch holds the messages that haven't been sent to the node yet, oldest first.
 type Child<K: Ordered + Copy + Owned, U: Update> { batch: List<Message<K, U>>, node: Node<K, U> }
@@ -32,7 +43,12 @@ pub fn Branch.above(take node: Node<K, U>) -> Branch<K, U> {
 }
 
 // Returns the position of the child that the key belongs to.
-fn Branch.route(self, key: K) -> Size { @pivots.partition_point(pivot => pivot <= key) }
+fn Branch.route(self, key: K) -> Size {
+  claim result <= @pivots.size
+  claim every i, pivot in @pivots { (pivot <= key) == (i < result) }
+
+  @pivots.partition_point(pivot => pivot <= key)
+}
 
 // Returns the position of the first child that the range reaches.
 fn Branch.route_start(self, range: Range<K>) -> Size {
@@ -75,7 +91,7 @@ pub fn Branch.first_page(self, range: Range<K>, edit nodes_touched: Int) -> Page
 fn Child.page_below(self, range: Range<K>, edit nodes_touched: Int) -> Page<K, U> {
   for message in reverse @batch {
     if message is :delete(deleted) and deleted.has_start_of(range) {
-      return Page { range: range.below(deleted.end), leaf: Leaf {} }
+      return Page { range: range.below(deleted.end), leaf: Leaf.new() }
     }
   }
 
@@ -153,7 +169,7 @@ fn Branch.add_level(edit self, limits: Limits, edit stats: Stats) {
   proved require @buffers_fit(limits.buffer)
   claim @buffers_fit(limits.buffer)
 
-  root = replace(edit self, Branch.above(:leaf(Leaf {})))
+  root = replace(edit self, Branch.above(:leaf(Leaf.new())))
   @children[0].node = :branch(root)
   @split_child(0, limits, edit stats)
 }
@@ -162,6 +178,10 @@ fn Branch.add_level(edit self, limits: Limits, edit stats: Stats) {
 fn Branch.park(edit self, take message: Message<K, U>) {
   claim every limit: Size {
     if (old self).lower_buffers_fit(limit) { @lower_buffers_fit(limit) }
+  }
+
+  claim every bound: Bound<K> {
+    if (old self).obeys(bound) and (old message).obeys(bound) { @obeys(bound) }
   }
 
   match message {
@@ -173,10 +193,15 @@ fn Branch.park(edit self, take message: Message<K, U>) {
 // Parks a deletion above the children at its two ends, and drops any between them unvisited, since
 // all that they hold is older than the deletion. The range can't be empty.
 fn Branch.park_deletion(edit self, range: Range<K>) {
+  claim every bound: Bound<K> {
+    if (old self).obeys(bound) and bound.admits_range(range) { @obeys(bound) }
+  }
+
   first = @route_start(range)
   last = @route_end(range)
   if first == last { return @add_to_batch(first, :delete(range)) }
 
+  proof pivot_divides(self, first)
   @waiting -= @children[first + 1..last].sum(child => child.batch.size)
   @children.remove_range(first + 1, last)
   @pivots.remove_range(first + 1, last)
@@ -188,6 +213,10 @@ fn Branch.park_deletion(edit self, range: Range<K>) {
 }
 
 fn Branch.add_to_batch(edit self, at: Size, take message: Message<K, U>) {
+  proved require at < @children.size
+  proved require at == 0 or message.obeys(:at_least(@pivots[at - 1]))
+  proved require at == @pivots.size or message.obeys(:below(@pivots[at]))
+
   @children[at].batch.push(message)
   @waiting += 1
 }
@@ -198,6 +227,9 @@ fn Branch.add_to_batch(edit self, at: Size, take message: Message<K, U>) {
 fn Branch.settle(edit self, limits: Limits, edit stats: Stats) {
   proved require @lower_buffers_fit(limits.buffer)
   claim @buffers_fit(limits.buffer)
+  claim every bound: Bound<K> {
+    if (old self).obeys(bound) { @obeys(bound) }
+  }
 
   loop {
     while @waiting > limits.buffer { @send_batch(@largest_batch(), limits, edit stats) }
@@ -220,6 +252,9 @@ fn Branch.largest_batch(self) -> Size {
 fn Branch.send_batch(edit self, at: Size, limits: Limits, edit stats: Stats) {
   proved require @lower_buffers_fit_except(at, limits.buffer)
   claim @lower_buffers_fit(limits.buffer) and @waiting <= old @waiting
+  claim every bound: Bound<K> {
+    if (old self).obeys(bound) { @obeys(bound) }
+  }
 
   @hand_down(at, edit stats)
 
@@ -232,6 +267,9 @@ fn Branch.send_batch(edit self, at: Size, limits: Limits, edit stats: Stats) {
 fn Branch.drain(edit self, limits: Limits, edit stats: Stats) {
   proved require @lower_buffers_fit(limits.buffer)
   claim @buffers_fit(limits.buffer)
+  claim every bound: Bound<K> {
+    if (old self).obeys(bound) { @obeys(bound) }
+  }
 
   // A split only moves the children that come after it, so this goes backward.
   for at in reverse 0..@children.size {
@@ -247,39 +285,98 @@ fn Branch.drain(edit self, limits: Limits, edit stats: Stats) {
 
 // Moves a child's batch into its node, which may leave that over its limits.
 fn Branch.hand_down(edit self, at: Size, edit stats: Stats) {
+  claim every bound: Bound<K> {
+    if (old self).obeys(bound) { @obeys(bound) }
+  }
+
   batch = @children[at].batch.take()
   @waiting -= batch.size
   stats.count_batch(batch.size)
-  match edit @children[at].node {
-    :leaf(leaf) => for message in batch { leaf.apply(message) }
-    :branch(branch) => for message in take batch { branch.park(message) }
+  @children[at].node.receive(batch)
+}
+
+fn Node.receive(edit self, take batch: List<Message<K, U>>) {
+  claim every bound: Bound<K> {
+    if (old self).obeys(bound) and all_obey(old batch, bound) { @obeys(bound) }
+  }
+
+  claim every limit: Size {
+    if (old self).lower_buffers_fit(limit) { @lower_buffers_fit(limit) }
+  }
+
+  for message in take batch {
+    invariant every bound: Bound<K> {
+      if (old self).obeys(bound) and all_obey(old batch, bound) { @obeys(bound) }
+    }
+
+    invariant every limit: Size {
+      if (old self).lower_buffers_fit(limit) { @lower_buffers_fit(limit) }
+    }
+
+    match edit self {
+      :leaf(leaf) => leaf.apply(message)
+      :branch(branch) => branch.park(message)
+    }
   }
 }
 
 // Cuts a child into as few even pieces as will fit. Its batch has to be empty.
 fn Branch.split_child(edit self, at: Size, limits: Limits, edit stats: Stats) {
+  proved require at < @children.size and @children[at].batch.is_empty()
   proved require @lower_buffers_fit(limits.buffer)
   claim @lower_buffers_fit(limits.buffer) and @waiting == old @waiting
+  claim every bound: Bound<K> {
+    if (old self).obeys(bound) { @obeys(bound) }
+  }
 
   max_size = @children[at].node.max_size(limits)
   while @children[at].node.size() > max_size {
     size = @children[at].node.size()
     piece_count = size.ceil_div(max_size)
-    (pivot, node) = @children[at].node.split_off(size - size / piece_count)
-    @pivots.insert(at, pivot)
-    @children.insert(at + 1, Child { batch: [], node })
+    @cut_child(at, size - size / piece_count)
     stats.count_split()
   }
 }
 
+// Leaves a child with its first `kept` entries or children, and makes the rest its next sibling.
+fn Branch.cut_child(edit self, at: Size, kept: Size) {
+  proved require at < @children.size and @children[at].batch.is_empty()
+  claim at < @children.size and @children[at].batch.is_empty() and @waiting == old @waiting
+  claim every bound: Bound<K> {
+    if (old self).obeys(bound) { @obeys(bound) }
+  }
+
+  claim every limit: Size {
+    if (old self).lower_buffers_fit(limit) { @lower_buffers_fit(limit) }
+  }
+
+  (pivot, node) = @children[at].node.split_off(kept)
+  prove at == 0 or Bound<K>.at_least(@pivots[at - 1]).admits_pivot(pivot)
+  prove at == @pivots.size or Bound<K>.below(@pivots[at]).admits_pivot(pivot)
+  @pivots.insert(at, pivot)
+  @children.insert(at + 1, Child { batch: [], node })
+}
+
 // Moves the entries or children from `at` on to a new node, and returns the pivot before that too.
 fn Node.split_off(edit self, at: Size) -> (K, Node<K, U>) {
+  claim @obeys(:below(result.0)) and result.1.obeys(:at_least(result.0))
+  claim every bound: Bound<K> {
+    if (old self).obeys(bound) {
+      @obeys(bound) and bound.admits_pivot(result.0) and result.1.obeys(bound)
+    }
+  }
+
+  claim every limit: Size {
+    if (old self).buffers_fit(limit) { @buffers_fit(limit) and result.1.buffers_fit(limit) }
+  }
+
   match edit self {
     :leaf(leaf) => {
-      entries = leaf.entries.split_off(at)
-      (entries[0].key, :leaf(Leaf { entries }))
+      (pivot, next) = leaf.split_off(at)
+      (pivot, :leaf(next))
     }
     :branch(branch) => {
+      proof pivot_divides(branch, at - 1)
       children = branch.children.split_off(at)
       pivots = branch.pivots.split_off(at)
       waiting = children.sum(child => child.batch.size)
@@ -291,6 +388,16 @@ fn Node.split_off(edit self, at: Size) -> (K, Node<K, U>) {
 
 // Joins a child to the next one. Their batches are about different keys, so either can go first.
 fn Branch.join_children(edit self, at: Size, edit stats: Stats) {
+  claim every bound: Bound<K> {
+    if (old self).obeys(bound) { @obeys(bound) }
+  }
+
+  claim every limit: Size {
+    if (old self).lower_buffers_fit(limit) { @lower_buffers_fit_except(at, limit) }
+  }
+
+  proof pivot_divides(self, at - 1)
+  proof pivot_divides(self, at + 1)
   Child { batch, node } = @children.remove(at + 1)
   pivot = @pivots.remove(at)
   @children[at].batch.append(batch)
@@ -299,10 +406,21 @@ fn Branch.join_children(edit self, at: Size, edit stats: Stats) {
 }
 
 fn Node.append(edit self, take pivot: K, take next: Node<K, U>) {
+  proved require @obeys(:below(pivot)) and next.obeys(:at_least(pivot))
+  claim every bound: Bound<K> {
+    if (old self).obeys(bound) and bound.admits_pivot(old pivot) and (old next).obeys(bound) {
+      @obeys(bound)
+    }
+  }
+
+  claim every limit: Size {
+    if (old self).buffers_fit(limit) and (old next).buffers_fit(limit) { @lower_buffers_fit(limit) }
+  }
+
   match edit self {
     :leaf(leaf) => {
       :leaf(other) = take next else panic("siblings have the same height")
-      leaf.entries.append(take other.entries)
+      leaf.append(other)
     }
     :branch(branch) => {
       :branch(other) = take next else panic("siblings have the same height")
@@ -332,27 +450,5 @@ fn Node.is_too_small(self, limits: Limits) -> Bool {
   match self {
     :leaf(leaf) => 4 * leaf.entries.size < limits.leaf
     :branch(branch) => branch.children.size < max(2, limits.fanout / 4)
-  }
-}
-
-// Whether this branch's buffer, and each one below it, holds at most `limit` messages.
-pub spec fn Branch.buffers_fit(self, limit: Int) -> Bool {
-  @waiting <= limit and every child in @children { child.node.buffers_fit(limit) }
-}
-
-spec fn Node.buffers_fit(self, limit: Int) -> Bool {
-  if self is :branch(branch) { branch.buffers_fit(limit) } else { true }
-}
-
-spec fn Branch.lower_buffers_fit(self, limit: Int) -> Bool {
-  every child in @children { child.node.buffers_fit(limit) }
-}
-
-// The same, but one child's own buffer may be too full.
-spec fn Branch.lower_buffers_fit_except(self, at: Int, limit: Int) -> Bool {
-  every i, child in @children {
-    if child.node is :branch(branch) {
-      branch.lower_buffers_fit(limit) and (i == at or branch.waiting <= limit)
-    }
   }
 }

@@ -3,7 +3,7 @@ import ./samples { LogEdit }
 
 type Tree = Branch<Int, LogEdit>
 
-fn new_tree() -> Tree { Branch.above(:leaf(Leaf {})) }
+fn new_tree() -> Tree { Branch.above(:leaf(Leaf.new())) }
 
 // The tests here don't look at the counts of work.
 fn write(edit tree: Tree, take message: Message<Int, LogEdit>, limits: Limits) {

@@ -1,0 +1,80 @@
+// The words that the tree's claims use, and the lemmas that prove them. Nothing here runs.
+
+part of tree
+
+// Whether this branch's buffer, and each one below it, holds at most `limit` messages.
+pub spec fn Branch.buffers_fit(self, limit: Int) -> Bool {
+  @waiting <= limit and every child in @children { child.node.buffers_fit(limit) }
+}
+
+spec fn Node.buffers_fit(self, limit: Int) -> Bool {
+  if self is :branch(branch) { branch.buffers_fit(limit) } else { true }
+}
+
+spec fn Node.lower_buffers_fit(self, limit: Int) -> Bool {
+  if self is :branch(branch) { branch.lower_buffers_fit(limit) } else { true }
+}
+
+spec fn Branch.lower_buffers_fit(self, limit: Int) -> Bool {
+  every child in @children { child.node.buffers_fit(limit) }
+}
+
+// The same, but one child's own buffer may be too full.
+spec fn Branch.lower_buffers_fit_except(self, at: Int, limit: Int) -> Bool {
+  every i, child in @children {
+    if child.node is :branch(branch) {
+      branch.lower_buffers_fit(limit) and (i == at or branch.waiting <= limit)
+    }
+  }
+}
+
+// Whether all the keys, pivots and messages in and below this branch are within the bound.
+spec fn Branch.obeys(self, bound: Bound<K>) -> Bool {
+  (every pivot in @pivots { bound.admits_pivot(pivot) })
+    and every child in @children { child.obeys(bound) }
+}
+
+spec fn Child.obeys(self, bound: Bound<K>) -> Bool {
+  all_obey(@batch, bound) and @node.obeys(bound)
+}
+
+spec fn Node.obeys(self, bound: Bound<K>) -> Bool {
+  match self {
+    :leaf(leaf) => leaf.obeys(bound)
+    :branch(branch) => branch.obeys(bound)
+  }
+}
+
+proof fn loosen<K: Ordered + Copy + Owned, U: Update>(
+  child: Child<K, U>,
+  tight: Bound<K>,
+  loose: Bound<K>,
+) {
+  claim if child.obeys(tight) and tight.implies(loose) { child.obeys(loose) }
+
+  if child.node is :branch(branch) and child.obeys(tight) and tight.implies(loose) {
+    prove every inner in branch.children { inner.obeys(loose) } by { loosen(inner, tight, loose) }
+  }
+}
+
+// A pivot bounds all of a branch's children, and not just the two beside it.
+proof fn pivot_divides<K: Ordered + Copy + Owned, U: Update>(branch: Branch<K, U>, at: Int) {
+  claim if 0 <= at < branch.pivots.size {
+    every i, child in branch.children {
+      child.obeys(if i <= at { :below(branch.pivots[at]) } else { :at_least(branch.pivots[at]) })
+    }
+  }
+
+  if 0 <= at < branch.pivots.size {
+    pivot = branch.pivots[at]
+    prove every i in 0..=at { branch.children[i].obeys(:below(pivot)) } by {
+      loosen(branch.children[i], :below(branch.pivots[i]), :below(pivot))
+    }
+
+    prove every i in at + 1..branch.children.size {
+      branch.children[i].obeys(:at_least(pivot))
+    } by {
+      loosen(branch.children[i], :at_least(branch.pivots[i - 1]), :at_least(pivot))
+    }
+  }
+}
