@@ -31,42 +31,78 @@ pub type DeferredMap<K: Key + Ordered + Copy + Owned, U: Update> {
   claim @root.buffers_fit(@limits.buffer)
 
 pub fn DeferredMap.new(limits: Limits = Limits {}) -> DeferredMap<K, U> {
+  claim every key: K { result.value(key) is none }
+
   DeferredMap { root: Branch.above(:leaf(leaf.Leaf.new())), limits, stats: Stats {} }
 }
 
 // Applies an update to the key's value, without reading that value now.
 pub fn DeferredMap.update(edit self, take key: K, take update: U) {
+  claim if (old update).apply((old self).value(old key)) returns updated {
+    identical(@value(old key), updated)
+  }
+
+  claim every other: K {
+    other == old key or identical(@value(other), (old self).value(other))
+  }
+
   @root.write(:change(key, :update(update)), @limits, edit @stats)
 }
 
 // Sets the key's value, whatever it was.
 pub fn DeferredMap.put(edit self, take key: K, take value: U.Value) {
+  claim identical(@value(old key), some(old value))
+  claim every other: K {
+    other == old key or identical(@value(other), (old self).value(other))
+  }
+
   @root.write(:change(key, :put(value)), @limits, edit @stats)
 }
 
 // Removes the key, if it's there.
 pub fn DeferredMap.remove(edit self, take key: K) {
+  claim @value(old key) is none
+  claim every other: K {
+    other == old key or identical(@value(other), (old self).value(other))
+  }
+
   @root.write(:change(key, :remove), @limits, edit @stats)
 }
 
 // Removes each key from `start` up to, but not including, `end`. A side that's none has no limit.
 // Keys that are written afterward aren't affected.
 pub fn DeferredMap.delete_range(edit self, take start: K?, take end: K?) {
+  claim every key: K {
+    is_deleted = (old start is none or old start is some(low) and low <= key)
+      and (old end is none or old end is some(high) and key < high)
+    identical(@value(key), if is_deleted { none } else { (old self).value(key) })
+  }
+
   range = Range { start, end }
   if not range.is_empty() { @root.write(:delete(range), @limits, edit @stats) }
 }
 
 // Applies all the writes that are waiting, and frees what they delete. It changes no answer, but
 // makes later reads cheaper. It visits every node.
-pub fn DeferredMap.flush(edit self) { @root.flush(@limits, edit @stats) }
+pub fn DeferredMap.flush(edit self) {
+  claim every key: K { identical(@value(key), (old self).value(key)) }
+
+  @root.flush(@limits, edit @stats)
+}
 
 // Returns a copy of the key's value, or none if the key is missing.
-pub fn DeferredMap.get(self, key: K) -> U.Value? { @lookup(key).value }
+pub fn DeferredMap.get(self, key: K) -> U.Value? {
+  claim identical(result, @value(key))
+
+  @lookup(key).value
+}
 
 pub data Lookup<V> { value: V?, nodes_touched: Int }
 
 // Like `get`, but also says how many nodes the read touched.
 pub fn DeferredMap.lookup(self, key: K) -> Lookup<U.Value> {
+  claim identical(result.value, @value(key))
+
   var nodes_touched = 0
   value = @root.get(key, edit nodes_touched)
   Lookup { value, nodes_touched }
@@ -108,3 +144,7 @@ pub Scan<K, U> is Iterator {
     @ready.pop()
   }
 }
+
+// The value that a key has now. `get` is proved to return it, and the other claims say how each
+// call changes it.
+pub spec fn DeferredMap.value(self, key: K) -> U.Value? { @root.value(key) }

@@ -12,9 +12,27 @@ pub trait Update: Owned {
 pub type Change<U: Update> = update(U) | put(U.Value) | remove
 
 pub fn Change.apply(self, take value: U.Value?) -> U.Value? {
+  claim identical(result, @effect(old value))
+
   match self {
     :update(update) => update.apply(value)
     :put(replacement) => replacement
     :remove => none
   }
+}
+
+// What `apply` should return, for claims to use.
+pub spec fn Change.effect(self, value: U.Value?) -> U.Value? {
+  match self {
+    :update(update) => outcome(update, value)
+    :put(replacement) => some(replacement)
+    :remove => none
+  }
+}
+
+// What an update makes of a value. Giving a panic some answer here lets the proofs hold for an
+// `apply` that may overflow. No call returns that answer, since it would panic in working it out.
+spec fn outcome<U: Update>(update: U, value: U.Value?) -> U.Value? {
+  if update.apply(value) returns updated { return updated }
+  none
 }

@@ -34,6 +34,8 @@ fn Leaf.span(self, range: Range<K>) -> (Size, Size) {
 }
 
 pub fn Leaf.get(self, key: K) -> U.Value? {
+  claim identical(result, @value(key))
+
   entry = try @entries.get(@position(key))
   if entry.key == key { entry.value } else { none }
 }
@@ -48,6 +50,10 @@ pub fn Leaf.apply(edit self, message: Message<K, U>) {
     if (old self).obeys(bound) and message.obeys(bound) { @obeys(bound) }
   }
 
+  claim every key: K {
+    identical(@value(key), message.effect(key, (old self).value(key)))
+  }
+
   match message {
     :change(key, change) => @change(key, change)
     :delete(range) => {
@@ -60,6 +66,11 @@ pub fn Leaf.apply(edit self, message: Message<K, U>) {
 fn Leaf.change(edit self, key: K, change: Change<U>) {
   claim every bound: Bound<K> {
     if (old self).obeys(bound) and bound.admits(key) { @obeys(bound) }
+  }
+
+  claim identical(@value(key), change.effect((old self).value(key)))
+  claim every other: K {
+    other == key or identical(@value(other), (old self).value(other))
   }
 
   at = @position(key)
@@ -83,16 +94,37 @@ fn Leaf.change(edit self, key: K, change: Change<U>) {
 
 // Moves the entries from `at` on to a new leaf, and returns the first of their keys too.
 pub fn Leaf.split_off(edit self, at: Size) -> (K, Leaf<K, U>) {
+  claim every key: K {
+    identical((old self).value(key), if key < result.0 { @value(key) } else { result.1.value(key) })
+  }
+
   entries = @entries.split_off(at)
   (entries[0].key, Leaf { entries })
 }
 
-pub fn Leaf.append(edit self, take next: Leaf<K, U>) {
+internal fn Leaf.append(edit self, take next: Leaf<K, U>) {
   proved require every entry in @entries { next.entries.all(later => entry.key < later.key) }
+  claim every key: K {
+    identical(@value(key), (old self).value(key) else (old next).value(key))
+  }
 
   @entries.append(take next.entries)
 }
 
 pub spec fn Leaf.obeys(self, bound: Bound<K>) -> Bool {
   every entry in @entries { bound.admits(entry.key) }
+}
+
+// The value that's stored for a key.
+pub spec fn Leaf.value(self, key: K) -> U.Value? {
+  opaque
+
+  claim every entry in @entries {
+    if entry.key == key { identical(result, some(entry.value)) }
+  }
+
+  claim result is none or any entry in @entries { entry.key == key }
+
+  at = try @entries.find_where(entry => entry.key == key)
+  @entries[at].value
 }

@@ -8,6 +8,8 @@ pub type Message<K: Ordered + Copy + Owned, U: Update> = change(K, Change<U>) | 
 
 // Returns the value that the key has after this message.
 pub fn Message.apply(self, key: K, take value: U.Value?) -> U.Value? {
+  claim identical(result, @effect(key, old value))
+
   match self {
     :change(changed, change) => if changed == key { change.apply(value) } else { value }
     :delete(range) => if range.has(key) { none } else { value }
@@ -27,4 +29,69 @@ pub spec fn all_obey<K: Ordered + Copy + Owned, U: Update>(
   bound: Bound<K>,
 ) -> Bool {
   every message in batch { message.obeys(bound) }
+}
+
+// The value that a key should have after this message.
+pub spec fn Message.effect(self, key: K, value: U.Value?) -> U.Value? {
+  match self {
+    :change(changed, change) => if changed == key { change.effect(value) } else { value }
+    :delete(range) => if range.covers(key) { none } else { value }
+  }
+}
+
+// The value that a key should have after each of these messages, in order.
+pub spec fn replay<K: Ordered + Copy + Owned, U: Update>(
+  batch: [Message<K, U>],
+  key: K,
+  value: U.Value?,
+) -> U.Value? {
+  if batch.size == 0 { return value }
+  batch[batch.size - 1].effect(key, replay(batch[..batch.size - 1], key, value))
+}
+
+proof fn replay_joined<K: Ordered + Copy + Owned, U: Update>(
+  first: [Message<K, U>],
+  second: [Message<K, U>],
+  key: K,
+  value: U.Value?,
+) {
+  claim identical(
+    replay(first + second, key, value),
+    replay(second, key, replay(first, key, value)),
+  )
+
+  if second.size > 0 { replay_joined(first, second[..second.size - 1], key, value) }
+}
+
+// A batch does nothing to a key that's on the other side of a pivot.
+proof fn replay_outside<K: Ordered + Copy + Owned, U: Update>(
+  batch: [Message<K, U>],
+  bound: Bound<K>,
+  key: K,
+  value: U.Value?,
+) {
+  claim if all_obey(batch, bound) and not bound.admits(key) {
+    identical(replay(batch, key, value), value)
+  }
+
+  if batch.size > 0 { replay_outside(batch[..batch.size - 1], bound, key, value) }
+}
+
+// When the batches on two sides of a pivot are joined, each key is only affected by its own side's.
+pub proof fn batches_join<K: Ordered + Copy + Owned, U: Update>(
+  low: [Message<K, U>],
+  high: [Message<K, U>],
+  pivot: K,
+  key: K,
+  value: U.Value?,
+) {
+  require all_obey(low, :below(pivot)), all_obey(high, :at_least(pivot))
+  claim identical(
+    replay(low + high, key, value),
+    replay(if key < pivot { low } else { high }, key, value),
+  )
+
+  replay_joined(low, high, key, value)
+  replay_outside(low, :below(pivot), key, value)
+  replay_outside(high, :at_least(pivot), key, replay(low, key, value))
 }

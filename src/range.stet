@@ -22,3 +22,9 @@ pub fn Range.after(self, first_part: Range<K>) -> Range<K>? {
 pub fn Range.has_start_of(self, other: Range<K>) -> Bool {
   if other.start is some(start) { @has(start) } else { @start is none }
 }
+
+// What `has` should return, for claims to use.
+pub spec fn Range.covers(self, key: K) -> Bool {
+  (if @start is some(start) { start <= key } else { true })
+    and (if @end is some(end) { key < end } else { true })
+}

@@ -3,6 +3,9 @@
 // Writes only move down, a whole batch at a time, so for any one key, a write is newer than all
 // those below it. That's why they need no timestamps: a read starts with the leaf's value, and
 // applies the batches from the bottom up.
+//
+// The `pub` functions here state their conditions with `claim if`. A `proved require` on one would
+// have each program that imports the package prove the whole tree again for its own types.
 
 part tree_proofs
 
@@ -10,7 +13,7 @@ import ./bound { Bound }
 import ./change { Update }
 import ./leaf { Leaf }
 import ./limits { Limits }
-import ./message { Message, all_obey }
+import ./message { Message, all_obey, batches_join, replay }
 import ./page { Page }
 import ./range { Range }
 import ./stats { Shape, Stats }
@@ -61,6 +64,8 @@ fn Branch.route_end(self, range: Range<K>) -> Size {
 }
 
 pub fn Branch.get(self, key: K, edit nodes_touched: Int) -> U.Value? {
+  claim identical(result, @value(key))
+
   nodes_touched += 1
   child = @children[@route(key)]
   var value = match child.node {
@@ -71,7 +76,13 @@ pub fn Branch.get(self, key: K, edit nodes_touched: Int) -> U.Value? {
     :branch(branch) => branch.get(key, edit nodes_touched)
   }
 
-  for message in child.batch { value = message.apply(key, value) }
+  spec below = value
+  for done, message in child.batch {
+    invariant identical(value, replay(child.batch[..done], key, below))
+
+    value = message.apply(key, value)
+  }
+
   value
 }
 
@@ -127,8 +138,10 @@ pub fn Branch.measure(self, level: Int, edit shape: Shape) {
 
 // Adds a message to the root's buffer, and brings the whole tree back within its limits.
 pub fn Branch.write(edit self, take message: Message<K, U>, limits: Limits, edit stats: Stats) {
-  proved require @buffers_fit(limits.buffer)
-  claim @buffers_fit(limits.buffer)
+  claim if (old self).buffers_fit(limits.buffer) { @buffers_fit(limits.buffer) }
+  claim every key: K {
+    identical(@value(key), (old message).effect(key, (old self).value(key)))
+  }
 
   stats.count_write()
   @park(message)
@@ -140,8 +153,8 @@ pub fn Branch.write(edit self, take message: Message<K, U>, limits: Limits, edit
 
 // Applies every waiting message to the leaves of the tree that this is the root of.
 pub fn Branch.flush(edit self, limits: Limits, edit stats: Stats) {
-  proved require @buffers_fit(limits.buffer)
-  claim @buffers_fit(limits.buffer)
+  claim if (old self).buffers_fit(limits.buffer) { @buffers_fit(limits.buffer) }
+  claim @reads_like(old self)
 
   @drain(limits, edit stats)
   @adjust_height(limits, edit stats)
@@ -149,8 +162,8 @@ pub fn Branch.flush(edit self, limits: Limits, edit stats: Stats) {
 
 // Adds levels while the root has too many children, and removes those that don't branch.
 fn Branch.adjust_height(edit self, limits: Limits, edit stats: Stats) {
-  proved require @buffers_fit(limits.buffer)
-  claim @buffers_fit(limits.buffer)
+  claim if (old self).buffers_fit(limits.buffer) { @buffers_fit(limits.buffer) }
+  claim @reads_like(old self)
 
   while @children.size == 1 and @children[0].node is :branch(_) {
     if @waiting > 0 { @send_batch(0, limits, edit stats) } else { @remove_level() }
@@ -166,8 +179,8 @@ fn Branch.remove_level(edit self) {
 }
 
 fn Branch.add_level(edit self, limits: Limits, edit stats: Stats) {
-  proved require @buffers_fit(limits.buffer)
-  claim @buffers_fit(limits.buffer)
+  claim if (old self).buffers_fit(limits.buffer) { @buffers_fit(limits.buffer) }
+  claim @reads_like(old self)
 
   root = replace(edit self, Branch.above(:leaf(Leaf.new())))
   @children[0].node = :branch(root)
@@ -178,6 +191,10 @@ fn Branch.add_level(edit self, limits: Limits, edit stats: Stats) {
 fn Branch.park(edit self, take message: Message<K, U>) {
   claim every limit: Size {
     if (old self).lower_buffers_fit(limit) { @lower_buffers_fit(limit) }
+  }
+
+  claim every key: K {
+    identical(@value(key), (old message).effect(key, (old self).value(key)))
   }
 
   claim every bound: Bound<K> {
@@ -195,6 +212,10 @@ fn Branch.park(edit self, take message: Message<K, U>) {
 fn Branch.park_deletion(edit self, range: Range<K>) {
   claim every bound: Bound<K> {
     if (old self).obeys(bound) and bound.admits_range(range) { @obeys(bound) }
+  }
+
+  claim every key: K {
+    identical(@value(key), if range.covers(key) { none } else { (old self).value(key) })
   }
 
   first = @route_start(range)
@@ -216,6 +237,9 @@ fn Branch.add_to_batch(edit self, at: Size, take message: Message<K, U>) {
   proved require at < @children.size
   proved require at == 0 or message.obeys(:at_least(@pivots[at - 1]))
   proved require at == @pivots.size or message.obeys(:below(@pivots[at]))
+  claim every key: K {
+    identical(@value(key), (old message).effect(key, (old self).value(key)))
+  }
 
   @children[at].batch.push(message)
   @waiting += 1
@@ -225,11 +249,12 @@ fn Branch.add_to_batch(edit self, at: Size, take message: Message<K, U>) {
 // to a neighbor. The branch may end up with too many or too few children, which is for its parent
 // to mend.
 fn Branch.settle(edit self, limits: Limits, edit stats: Stats) {
-  proved require @lower_buffers_fit(limits.buffer)
-  claim @buffers_fit(limits.buffer)
+  claim if (old self).lower_buffers_fit(limits.buffer) { @buffers_fit(limits.buffer) }
   claim every bound: Bound<K> {
     if (old self).obeys(bound) { @obeys(bound) }
   }
+
+  claim @reads_like(old self)
 
   loop {
     while @waiting > limits.buffer { @send_batch(@largest_batch(), limits, edit stats) }
@@ -250,11 +275,16 @@ fn Branch.largest_batch(self) -> Size {
 
 // Sends a child its batch, and brings that child back within its limits.
 fn Branch.send_batch(edit self, at: Size, limits: Limits, edit stats: Stats) {
-  proved require @lower_buffers_fit_except(at, limits.buffer)
-  claim @lower_buffers_fit(limits.buffer) and @waiting <= old @waiting
+  claim @waiting <= old @waiting
+  claim if (old self).lower_buffers_fit_except(at, limits.buffer) {
+    @lower_buffers_fit(limits.buffer)
+  }
+
   claim every bound: Bound<K> {
     if (old self).obeys(bound) { @obeys(bound) }
   }
+
+  claim @reads_like(old self)
 
   @hand_down(at, edit stats)
 
@@ -265,22 +295,39 @@ fn Branch.send_batch(edit self, at: Size, limits: Limits, edit stats: Stats) {
 
 // Empties this buffer and all those below it.
 fn Branch.drain(edit self, limits: Limits, edit stats: Stats) {
-  proved require @lower_buffers_fit(limits.buffer)
-  claim @buffers_fit(limits.buffer)
+  claim if (old self).lower_buffers_fit(limits.buffer) { @buffers_fit(limits.buffer) }
   claim every bound: Bound<K> {
     if (old self).obeys(bound) { @obeys(bound) }
   }
 
+  claim @reads_like(old self)
+
   // A split only moves the children that come after it, so this goes backward.
   for at in reverse 0..@children.size {
-    @hand_down(at, edit stats)
+    invariant @reads_like(old self)
+    invariant if (old self).lower_buffers_fit(limits.buffer) { @lower_buffers_fit(limits.buffer) }
+    invariant every bound: Bound<K> {
+      if (old self).obeys(bound) { @obeys(bound) }
+    }
 
-    // allow(may-not-terminate): each call is one level lower, and the tree is balanced.
-    if edit @children[at].node is :branch(branch) { branch.drain(limits, edit stats) }
-    @split_child(at, limits, edit stats)
+    @drain_child(at, limits, edit stats)
   }
 
   @settle(limits, edit stats)
+}
+
+fn Branch.drain_child(edit self, at: Size, limits: Limits, edit stats: Stats) {
+  claim @reads_like(old self)
+  claim if (old self).lower_buffers_fit(limits.buffer) { @lower_buffers_fit(limits.buffer) }
+  claim every bound: Bound<K> {
+    if (old self).obeys(bound) { @obeys(bound) }
+  }
+
+  @hand_down(at, edit stats)
+
+  // allow(may-not-terminate): each call is one level lower, and the tree is balanced.
+  if edit @children[at].node is :branch(branch) { branch.drain(limits, edit stats) }
+  @split_child(at, limits, edit stats)
 }
 
 // Moves a child's batch into its node, which may leave that over its limits.
@@ -288,6 +335,8 @@ fn Branch.hand_down(edit self, at: Size, edit stats: Stats) {
   claim every bound: Bound<K> {
     if (old self).obeys(bound) { @obeys(bound) }
   }
+
+  claim @reads_like(old self)
 
   batch = @children[at].batch.take()
   @waiting -= batch.size
@@ -300,11 +349,19 @@ fn Node.receive(edit self, take batch: List<Message<K, U>>) {
     if (old self).obeys(bound) and all_obey(old batch, bound) { @obeys(bound) }
   }
 
+  claim every key: K {
+    identical(@value(key), replay(old batch, key, (old self).value(key)))
+  }
+
   claim every limit: Size {
     if (old self).lower_buffers_fit(limit) { @lower_buffers_fit(limit) }
   }
 
-  for message in take batch {
+  for done, message in take batch {
+    invariant every key: K {
+      identical(@value(key), replay((old batch)[..done], key, (old self).value(key)))
+    }
+
     invariant every bound: Bound<K> {
       if (old self).obeys(bound) and all_obey(old batch, bound) { @obeys(bound) }
     }
@@ -323,11 +380,13 @@ fn Node.receive(edit self, take batch: List<Message<K, U>>) {
 // Cuts a child into as few even pieces as will fit. Its batch has to be empty.
 fn Branch.split_child(edit self, at: Size, limits: Limits, edit stats: Stats) {
   proved require at < @children.size and @children[at].batch.is_empty()
-  proved require @lower_buffers_fit(limits.buffer)
-  claim @lower_buffers_fit(limits.buffer) and @waiting == old @waiting
+  claim @waiting == old @waiting
+  claim if (old self).lower_buffers_fit(limits.buffer) { @lower_buffers_fit(limits.buffer) }
   claim every bound: Bound<K> {
     if (old self).obeys(bound) { @obeys(bound) }
   }
+
+  claim @reads_like(old self)
 
   max_size = @children[at].node.max_size(limits)
   while @children[at].node.size() > max_size {
@@ -345,6 +404,8 @@ fn Branch.cut_child(edit self, at: Size, kept: Size) {
   claim every bound: Bound<K> {
     if (old self).obeys(bound) { @obeys(bound) }
   }
+
+  claim @reads_like(old self)
 
   claim every limit: Size {
     if (old self).lower_buffers_fit(limit) { @lower_buffers_fit(limit) }
@@ -364,6 +425,10 @@ fn Node.split_off(edit self, at: Size) -> (K, Node<K, U>) {
     if (old self).obeys(bound) {
       @obeys(bound) and bound.admits_pivot(result.0) and result.1.obeys(bound)
     }
+  }
+
+  claim every key: K {
+    identical((old self).value(key), if key < result.0 { @value(key) } else { result.1.value(key) })
   }
 
   claim every limit: Size {
@@ -386,11 +451,13 @@ fn Node.split_off(edit self, at: Size) -> (K, Node<K, U>) {
   }
 }
 
-// Joins a child to the next one. Their batches are about different keys, so either can go first.
+// Joins a child to the next one.
 fn Branch.join_children(edit self, at: Size, edit stats: Stats) {
   claim every bound: Bound<K> {
     if (old self).obeys(bound) { @obeys(bound) }
   }
+
+  claim @reads_like(old self)
 
   claim every limit: Size {
     if (old self).lower_buffers_fit(limit) { @lower_buffers_fit_except(at, limit) }
@@ -398,11 +465,40 @@ fn Branch.join_children(edit self, at: Size, edit stats: Stats) {
 
   proof pivot_divides(self, at - 1)
   proof pivot_divides(self, at + 1)
-  Child { batch, node } = @children.remove(at + 1)
+  next = @children.remove(at + 1)
   pivot = @pivots.remove(at)
-  @children[at].batch.append(batch)
-  @children[at].node.append(pivot, node)
+  @children[at].append(pivot, next)
   stats.count_join()
+}
+
+// The two batches are about different keys, so either can go first.
+fn Child.append(edit self, take pivot: K, take next: Child<K, U>) {
+  proved require @obeys(:below(pivot)) and next.obeys(:at_least(pivot))
+  claim @batch.size == old @batch.size + (old next).batch.size
+  claim every key: K {
+    identical(
+      @value(key),
+      if key < old pivot { (old self).value(key) } else { (old next).value(key) },
+    )
+  } by {
+    batches_join(old @batch, (old next).batch, old pivot, key, @node.value(key))
+  }
+
+  claim every bound: Bound<K> {
+    if (old self).obeys(bound) and bound.admits_pivot(old pivot) and (old next).obeys(bound) {
+      @obeys(bound)
+    }
+  }
+
+  claim every limit: Size {
+    if (old @node).buffers_fit(limit) and (old next).node.buffers_fit(limit) {
+      @node.lower_buffers_fit(limit)
+    }
+  }
+
+  Child { batch, node } = take next
+  @batch.append(batch)
+  @node.append(pivot, node)
 }
 
 fn Node.append(edit self, take pivot: K, take next: Node<K, U>) {
@@ -411,6 +507,13 @@ fn Node.append(edit self, take pivot: K, take next: Node<K, U>) {
     if (old self).obeys(bound) and bound.admits_pivot(old pivot) and (old next).obeys(bound) {
       @obeys(bound)
     }
+  }
+
+  claim every key: K {
+    identical(
+      @value(key),
+      if key < old pivot { (old self).value(key) } else { (old next).value(key) },
+    )
   }
 
   claim every limit: Size {

@@ -2,6 +2,33 @@
 
 part of tree
 
+// What a read of the key should return: the stored value, after the messages that wait above it.
+pub spec fn Branch.value(self, key: K) -> U.Value? { @children[owner(@pivots, key)].value(key) }
+
+spec fn Child.value(self, key: K) -> U.Value? { replay(@batch, key, @node.value(key)) }
+
+spec fn Node.value(self, key: K) -> U.Value? {
+  match self {
+    :leaf(leaf) => leaf.value(key)
+    :branch(branch) => branch.value(key)
+  }
+}
+
+// The position of the child that a key belongs to.
+spec fn owner<K: Ordered + Copy + Owned>(pivots: [K], key: K) -> Int {
+  opaque
+
+  claim 0 <= result <= pivots.size
+  claim every i in 0..result { pivots[i] <= key }
+  claim result == pivots.size or key < pivots[result]
+
+  pivots.find_where(pivot => key < pivot) else pivots.size
+}
+
+pub spec fn Branch.reads_like(self, other: Branch<K, U>) -> Bool {
+  every key: K { identical(@value(key), other.value(key)) }
+}
+
 // Whether this branch's buffer, and each one below it, holds at most `limit` messages.
 pub spec fn Branch.buffers_fit(self, limit: Int) -> Bool {
   @waiting <= limit and every child in @children { child.node.buffers_fit(limit) }
