@@ -7,6 +7,7 @@ import ./src/change
 import ./src/leaf
 import ./src/limits
 import ./src/range { Range }
+import ./src/scan
 import ./src/stats
 import ./src/tree { Branch }
 
@@ -18,6 +19,7 @@ pub type Entry<K, V> = leaf.Entry<K, V>
 pub type Limits = limits.Limits
 pub type Fanout = limits.Fanout
 pub type LeafSize = limits.LeafSize
+pub type Scan<K: Ordered + Copy + Owned, U: Update> = scan.Scan<K, U>
 pub type Stats = stats.Stats
 pub type Shape = stats.Shape
 
@@ -73,9 +75,10 @@ pub fn DeferredMap.remove(edit self, take key: K) {
 // Keys that are written afterward aren't affected.
 pub fn DeferredMap.delete_range(edit self, take start: K?, take end: K?) {
   claim every key: K {
-    is_deleted = (old start is none or old start is some(low) and low <= key)
-      and (old end is none or old end is some(high) and key < high)
-    identical(@value(key), if is_deleted { none } else { (old self).value(key) })
+    identical(
+      @value(key),
+      if is_between(key, old start, old end) { none } else { (old self).value(key) },
+    )
   }
 
   range = Range { start, end }
@@ -120,31 +123,20 @@ pub fn DeferredMap.shape(self) -> Shape {
 // Goes through the entries from `start` up to, but not including, `end`, in ascending order of key.
 // A side that's none has no limit. The map can't be changed until the scan is over.
 pub fn DeferredMap.scan(self, take start: K? = none, take end: K? = none) -> Scan<K, U> {
-  range = Range { start, end }
-  Scan { root: @root, unread: if range.is_empty() { none } else { range }, ready: [] }
-}
-
-// It copies about one leaf at a time, so a scan that stops early doesn't pay for the rest.
-pub type Scan<K: Key + Ordered + Copy + Owned, U: Update> {
-  root: read Branch<K, U>,
-  unread: Range<K>?,
-  ready: List<Entry<K, U.Value>>,  // In descending order, so that the next one can be popped.
-  pub readonly nodes_touched: Int = 0,
-}
-
-pub Scan<K, U> is Iterator {
-  fn next(edit self) -> Entry<K, U.Value>? {
-    while @ready.is_empty() and @unread is some(range) {
-      page = @root.first_page(range, edit @nodes_touched)
-      @unread = range.after(page.range)
-      @ready = page.leaf.into_entries()
-      @ready.reverse()
-    }
-
-    @ready.pop()
+  claim every entry: Entry<K, U.Value> {
+    result.will_give(entry)
+      == (is_between(entry.key, old start, old end)
+        and identical(@value(entry.key), some(entry.value)))
   }
+
+  scan.start_scan(@root, Range { start, end })
 }
 
 // The value that a key has now. `get` is proved to return it, and the other claims say how each
 // call changes it.
 pub spec fn DeferredMap.value(self, key: K) -> U.Value? { @root.value(key) }
+
+pub spec fn is_between<K: Ordered>(key: K, start: K?, end: K?) -> Bool {
+  (start is none or (start is some(low) and low <= key))
+    and (end is none or (end is some(high) and key < high))
+}

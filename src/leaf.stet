@@ -16,7 +16,21 @@ pub type Leaf<K: Ordered + Copy + Owned, U: Update> {
 
 pub fn Leaf.new() -> Leaf<K, U> { Leaf { entries: [] } }
 
-pub fn Leaf.into_entries(take self) -> List<Entry<K, U.Value>> { take @entries }
+// Returns the entries, with the largest key first.
+pub fn Leaf.into_descending(take self) -> List<Entry<K, U.Value>> {
+  claim every j in 0..result.size {
+    every i in 0..j { result[j].key < result[i].key }
+  }
+
+  claim every entry in result { identical((old self).value(entry.key), some(entry.value)) }
+  claim every key: K {
+    (old self).value(key) is none or any entry in result { entry.key == key }
+  }
+
+  var entries = take @entries
+  entries.reverse()
+  entries
+}
 
 // Returns where the key is, or where it would go.
 fn Leaf.position(self, key: K) -> Size {
@@ -41,6 +55,10 @@ pub fn Leaf.get(self, key: K) -> U.Value? {
 }
 
 pub fn Leaf.copy_range(self, range: Range<K>) -> Leaf<K, U> {
+  claim every key: K {
+    identical(result.value(key), if range.covers(key) { @value(key) } else { none })
+  }
+
   (first, after) = @span(range)
   Leaf { entries: copy @entries[first..after] }
 }

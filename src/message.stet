@@ -95,3 +95,18 @@ pub proof fn batches_join<K: Ordered + Copy + Owned, U: Update>(
   replay_outside(low, :below(pivot), key, value)
   replay_outside(high, :at_least(pivot), key, replay(low, key, value))
 }
+
+// If a batch deletes a key, it doesn't matter what value the key had before.
+pub proof fn deletion_hides<K: Ordered + Copy + Owned, U: Update>(
+  batch: [Message<K, U>],
+  at: Int,
+  key: K,
+  value: U.Value?,
+) {
+  require 0 <= at < batch.size
+  claim if batch[at] is :delete(range) and range.covers(key) {
+    identical(replay(batch, key, value), replay(batch, key, none))
+  }
+
+  if at < batch.size - 1 { deletion_hides(batch[..batch.size - 1], at, key, value) }
+}

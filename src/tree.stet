@@ -13,7 +13,7 @@ import ./bound { Bound }
 import ./change { Update }
 import ./leaf { Leaf }
 import ./limits { Limits }
-import ./message { Message, all_obey, batches_join, replay }
+import ./message { Message, all_obey, batches_join, deletion_hides, replay }
 import ./page { Page }
 import ./range { Range }
 import ./stats { Shape, Stats }
@@ -89,19 +89,48 @@ pub fn Branch.get(self, key: K, edit nodes_touched: Int) -> U.Value? {
 // Returns the up-to-date entries in the first part of a range, which can't be empty. That part ends
 // where a leaf or a waiting deletion does.
 pub fn Branch.first_page(self, range: Range<K>, edit nodes_touched: Int) -> Page<K, U> {
+  claim result.begins(range)
+  claim every key: K {
+    if result.range.covers(key) { identical(result.leaf.value(key), @value(key)) }
+  }
+
   nodes_touched += 1
   at = @route_start(range)
   child = @children[at]
   var page = child.page_below(range.below(@pivots.get(at)), edit nodes_touched)
-  for message in child.batch { page.apply(message) }
+  spec below = page
+  for done, message in child.batch {
+    invariant page.range == below.range and page.begins(range)
+    invariant every key: K {
+      if page.range.covers(key) {
+        identical(page.leaf.value(key), replay(child.batch[..done], key, below.leaf.value(key)))
+      }
+    }
+
+    page.apply(message)
+  }
+
   page
 }
 
 // Returns the page that the child's batch should be applied to. If the batch is going to delete it
 // all, the node isn't visited, so a scan doesn't have to go through leaves that are already dead.
 fn Child.page_below(self, range: Range<K>, edit nodes_touched: Int) -> Page<K, U> {
-  for message in reverse @batch {
+  claim result.begins(range)
+  claim every key: K {
+    if result.range.covers(key) {
+      identical(replay(@batch, key, result.leaf.value(key)), @value(key))
+    }
+  }
+
+  for at, message in reverse @batch {
     if message is :delete(deleted) and deleted.has_start_of(range) {
+      prove every key: K {
+        if deleted.covers(key) { identical(replay(@batch, key, none), @value(key)) }
+      } by {
+        deletion_hides(@batch, at, key, @node.value(key))
+      }
+
       return Page { range: range.below(deleted.end), leaf: Leaf.new() }
     }
   }
