@@ -125,6 +125,16 @@ test "a scan doesn't visit the leaves under a waiting deletion" {
   expect scan.next()?.key == 4000 and scan.nodes_touched <= 2 + logs.shape().height
 }
 
+test "removed keys don't pile up in front of a scan" {
+  var counts = DeferredMap<Int, Add>.new()
+  for key in 0..100_000 { counts.put(key, 1) }
+  for key in 0..99_000 { counts.remove(key) }
+
+  var scan = counts.scan()
+  expect scan.next()?.key == 99_000 and scan.nodes_touched < 100
+  expect counts.shape().stored < 5000
+}
+
 // The model has a slot for each key, and applies each step at once.
 const key_count = 48
 
@@ -215,4 +225,28 @@ test "it agrees over a long run" (seed: u64) {
   }
 
   check_against_model(small_limits(edit rng), steps)
+}
+
+test "it agrees at the default limits, in a tree with buffers on three levels" {
+  var counts = DeferredMap<Int, Add>.new(), model = List.filled(400_000, 0), rng = random.new(1)
+  for step in 1..=500_000 {
+    key = rng.below(model.size)
+    if step % 5000 == 0 {
+      end = min(key + rng.below(5000), model.size)
+      counts.delete_range(key, end)
+      model[key..end].fill(0)
+    } else {
+      counts.update(key, Add { amount: step })
+      model[key] += step
+    }
+
+    if step % 100 == 0 {
+      expect counts.get(key) == if model[key] == 0 { none } else { some(model[key]) }
+    }
+  }
+
+  expect counts.shape().height == 4
+  var scanned = List.filled(model.size, 0)
+  for entry in counts.scan() { scanned[entry.key] = entry.value }
+  expect scanned == model
 }
