@@ -93,6 +93,8 @@ pub proof fn batches_join<K: Ordered + Copy + Owned, U: Update>(
 
   replay_joined(low, high, key, value)
   replay_outside(low, :below(pivot), key, value)
+
+  // The other side is the same, but starts from what the first batch left.
   replay_outside(high, :at_least(pivot), key, replay(low, key, value))
 }
 

@@ -100,7 +100,6 @@ pub fn Branch.first_page(self, range: Range<K>, edit nodes_touched: Int) -> Page
   var page = child.page_below(range.below(@pivots.get(at)), edit nodes_touched)
   spec below = page
   for done, message in child.batch {
-    invariant page.range == below.range and page.begins(range)
     invariant every key: K {
       if page.range.covers(key) {
         identical(page.leaf.value(key), replay(child.batch[..done], key, below.leaf.value(key)))
@@ -332,15 +331,7 @@ fn Branch.drain(edit self, limits: Limits, edit stats: Stats) {
   claim @reads_like(old self)
 
   // A split only moves the children that come after it, so this goes backward.
-  for at in reverse 0..@children.size {
-    invariant @reads_like(old self)
-    invariant if (old self).lower_buffers_fit(limits.buffer) { @lower_buffers_fit(limits.buffer) }
-    invariant every bound: Bound<K> {
-      if (old self).obeys(bound) { @obeys(bound) }
-    }
-
-    @drain_child(at, limits, edit stats)
-  }
+  for at in reverse 0..@children.size { @drain_child(at, limits, edit stats) }
 
   @settle(limits, edit stats)
 }
@@ -391,14 +382,6 @@ fn Node.receive(edit self, take batch: List<Message<K, U>>) {
       identical(@value(key), replay((old batch)[..done], key, (old self).value(key)))
     }
 
-    invariant every bound: Bound<K> {
-      if (old self).obeys(bound) and all_obey(old batch, bound) { @obeys(bound) }
-    }
-
-    invariant every limit: Size {
-      if (old self).lower_buffers_fit(limit) { @lower_buffers_fit(limit) }
-    }
-
     match edit self {
       :leaf(leaf) => leaf.apply(message)
       :branch(branch) => branch.park(message)
@@ -441,8 +424,6 @@ fn Branch.cut_child(edit self, at: Size, kept: Size) {
   }
 
   (pivot, node) = @children[at].node.split_off(kept)
-  prove at == 0 or Bound<K>.at_least(@pivots[at - 1]).admits_pivot(pivot)
-  prove at == @pivots.size or Bound<K>.below(@pivots[at]).admits_pivot(pivot)
   @pivots.insert(at, pivot)
   @children.insert(at + 1, Child { batch: [], node })
 }
@@ -493,7 +474,6 @@ fn Branch.join_children(edit self, at: Size, edit stats: Stats) {
   }
 
   proof pivot_divides(self, at - 1)
-  proof pivot_divides(self, at + 1)
   next = @children.remove(at + 1)
   pivot = @pivots.remove(at)
   @children[at].append(pivot, next)

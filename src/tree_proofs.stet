@@ -98,6 +98,7 @@ proof fn pivot_divides<K: Ordered + Copy + Owned, U: Update>(branch: Branch<K, U
       loosen(branch.children[i], :below(branch.pivots[i]), :below(pivot))
     }
 
+    // The children after the pivot mirror those before it.
     prove every i in at + 1..branch.children.size {
       branch.children[i].obeys(:at_least(pivot))
     } by {
