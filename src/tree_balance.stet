@@ -1,0 +1,206 @@
+// Splitting and joining nodes, to keep the tree balanced.
+
+part of tree
+
+// Adds levels while the root has too many children, and removes those that don't branch.
+fn Branch.adjust_height(edit self, limits: Limits, edit stats: Stats) {
+  claim if (old self).buffers_fit(limits.buffer) { @buffers_fit(limits.buffer) }
+  claim @reads_like(old self)
+
+  while @children.size == 1 and @children[0].node is :branch(_) {
+    if @waiting > 0 { @send_batch(0, limits, edit stats) } else { @remove_level() }
+  }
+
+  while @children.size > limits.fanout { @add_level(limits, edit stats) }
+}
+
+fn Branch.remove_level(edit self) {
+  child = @children.remove(0)
+  :branch(branch) = take child.node else panic("the root's only child is a branch")
+  self = branch
+}
+
+fn Branch.add_level(edit self, limits: Limits, edit stats: Stats) {
+  claim if (old self).buffers_fit(limits.buffer) { @buffers_fit(limits.buffer) }
+  claim @reads_like(old self)
+
+  root = replace(edit self, Branch.above(:leaf(Leaf.new())))
+  @children[0].node = :branch(root)
+  @split_child(0, limits, edit stats)
+}
+
+// Cuts a child into as few even pieces as will fit. Its batch has to be empty.
+fn Branch.split_child(edit self, at: Size, limits: Limits, edit stats: Stats) {
+  proved require at < @children.size and @children[at].batch.is_empty()
+  claim @waiting == old @waiting
+  claim if (old self).lower_buffers_fit(limits.buffer) { @lower_buffers_fit(limits.buffer) }
+  claim every bound: Bound<K> {
+    if (old self).obeys(bound) { @obeys(bound) }
+  }
+
+  claim @reads_like(old self)
+
+  max_size = @children[at].node.max_size(limits)
+  while @children[at].node.size() > max_size {
+    size = @children[at].node.size()
+    piece_count = size.ceil_div(max_size)
+    @cut_child(at, size - size / piece_count)
+    stats.count_split()
+  }
+}
+
+// Leaves a child with its first `kept` entries or children, and makes the rest its next sibling.
+fn Branch.cut_child(edit self, at: Size, kept: Size) {
+  proved require at < @children.size and @children[at].batch.is_empty()
+  claim at < @children.size and @children[at].batch.is_empty() and @waiting == old @waiting
+  claim every bound: Bound<K> {
+    if (old self).obeys(bound) { @obeys(bound) }
+  }
+
+  claim @reads_like(old self)
+
+  claim every limit: Size {
+    if (old self).lower_buffers_fit(limit) { @lower_buffers_fit(limit) }
+  }
+
+  (pivot, node) = @children[at].node.split_off(kept)
+  @pivots.insert(at, pivot)
+  @children.insert(at + 1, Child { batch: [], node })
+}
+
+// Moves the entries or children from `at` on to a new node, and returns the pivot before that too.
+fn Node.split_off(edit self, at: Size) -> (K, Node<K, U>) {
+  claim @obeys(:below(result.0)) and result.1.obeys(:at_least(result.0))
+  claim every bound: Bound<K> {
+    if (old self).obeys(bound) {
+      @obeys(bound) and bound.admits_pivot(result.0) and result.1.obeys(bound)
+    }
+  }
+
+  claim every key: K {
+    identical((old self).value(key), if key < result.0 { @value(key) } else { result.1.value(key) })
+  }
+
+  claim every limit: Size {
+    if (old self).buffers_fit(limit) { @buffers_fit(limit) and result.1.buffers_fit(limit) }
+  }
+
+  match edit self {
+    :leaf(leaf) => {
+      (pivot, next) = leaf.split_off(at)
+      (pivot, :leaf(next))
+    }
+    :branch(branch) => {
+      proof pivot_divides(branch, at - 1)
+      children = branch.children.split_off(at)
+      pivots = branch.pivots.split_off(at)
+      waiting = children.sum(child => child.batch.size)
+      branch.waiting -= waiting
+      (branch.pivots.remove(at - 1), :branch(Branch { pivots, children, waiting }))
+    }
+  }
+}
+
+// Joins a child to the next one.
+fn Branch.join_children(edit self, at: Size, edit stats: Stats) {
+  claim every bound: Bound<K> {
+    if (old self).obeys(bound) { @obeys(bound) }
+  }
+
+  claim @reads_like(old self)
+
+  claim every limit: Size {
+    if (old self).lower_buffers_fit(limit) { @lower_buffers_fit_except(at, limit) }
+  }
+
+  proof pivot_divides(self, at - 1)
+  next = @children.remove(at + 1)
+  pivot = @pivots.remove(at)
+  @children[at].append(pivot, next)
+  stats.count_join()
+}
+
+// The two batches are about different keys, so either can go first.
+fn Child.append(edit self, take pivot: K, take next: Child<K, U>) {
+  proved require @obeys(:below(pivot)) and next.obeys(:at_least(pivot))
+  claim @batch.size == old @batch.size + (old next).batch.size
+  claim every key: K {
+    identical(
+      @value(key),
+      if key < old pivot { (old self).value(key) } else { (old next).value(key) },
+    )
+  } by {
+    batches_join(old @batch, (old next).batch, old pivot, key, @node.value(key))
+  }
+
+  claim every bound: Bound<K> {
+    if (old self).obeys(bound) and bound.admits_pivot(old pivot) and (old next).obeys(bound) {
+      @obeys(bound)
+    }
+  }
+
+  claim every limit: Size {
+    if (old @node).buffers_fit(limit) and (old next).node.buffers_fit(limit) {
+      @node.lower_buffers_fit(limit)
+    }
+  }
+
+  Child { batch, node } = take next
+  @batch.append(batch)
+  @node.append(pivot, node)
+}
+
+fn Node.append(edit self, take pivot: K, take next: Node<K, U>) {
+  proved require @obeys(:below(pivot)) and next.obeys(:at_least(pivot))
+  claim every bound: Bound<K> {
+    if (old self).obeys(bound) and bound.admits_pivot(old pivot) and (old next).obeys(bound) {
+      @obeys(bound)
+    }
+  }
+
+  claim every key: K {
+    identical(
+      @value(key),
+      if key < old pivot { (old self).value(key) } else { (old next).value(key) },
+    )
+  }
+
+  claim every limit: Size {
+    if (old self).buffers_fit(limit) and (old next).buffers_fit(limit) { @lower_buffers_fit(limit) }
+  }
+
+  match edit self {
+    :leaf(leaf) => {
+      :leaf(other) = take next else panic("siblings have the same height")
+      leaf.append(other)
+    }
+    :branch(branch) => {
+      :branch(other) = take next else panic("siblings have the same height")
+      branch.waiting += other.waiting
+      branch.pivots.push(pivot)
+      branch.pivots.append(take other.pivots)
+      branch.children.append(take other.children)
+    }
+  }
+}
+
+// Returns the number of entries in a leaf, or of children in a branch.
+fn Node.size(self) -> Size {
+  match self {
+    :leaf(leaf) => leaf.entries.size
+    :branch(branch) => branch.children.size
+  }
+}
+
+fn Node.max_size(self, limits: Limits) -> Size {
+  if self is :leaf(_) { limits.leaf } else { limits.fanout }
+}
+
+// A split leaves nodes at least half full, and they're only joined below a quarter, so that a few
+// writes can't make one split and join over and over.
+fn Node.is_too_small(self, limits: Limits) -> Bool {
+  match self {
+    :leaf(leaf) => 4 * leaf.entries.size < limits.leaf
+    :branch(branch) => branch.children.size < max(2, limits.fanout / 4)
+  }
+}

@@ -1,0 +1,201 @@
+// Parking messages in buffers, and sending them down.
+
+part of tree
+
+// Adds a message to the root's buffer, and brings the whole tree back within its limits.
+pub fn Branch.write(edit self, take message: Message<K, U>, limits: Limits, edit stats: Stats) {
+  claim if (old self).buffers_fit(limits.buffer) { @buffers_fit(limits.buffer) }
+  claim every key: K {
+    identical(@value(key), (old message).effect(key, (old self).value(key)))
+  }
+
+  stats.count_write()
+  @park(message)
+  if @waiting > limits.buffer {
+    @settle(limits, edit stats)
+    @adjust_height(limits, edit stats)
+  }
+}
+
+// Applies every waiting message to the leaves of the tree that this is the root of.
+pub fn Branch.flush(edit self, limits: Limits, edit stats: Stats) {
+  claim if (old self).buffers_fit(limits.buffer) { @buffers_fit(limits.buffer) }
+  claim @reads_like(old self)
+
+  @drain(limits, edit stats)
+  @adjust_height(limits, edit stats)
+}
+
+// Adds a message to the buffer, which may leave that over its limit.
+fn Branch.park(edit self, take message: Message<K, U>) {
+  claim every limit: Size {
+    if (old self).lower_buffers_fit(limit) { @lower_buffers_fit(limit) }
+  }
+
+  claim every key: K {
+    identical(@value(key), (old message).effect(key, (old self).value(key)))
+  }
+
+  claim every bound: Bound<K> {
+    if (old self).obeys(bound) and (old message).obeys(bound) { @obeys(bound) }
+  }
+
+  match message {
+    :change(key, _) => @add_to_batch(@route(key), message)
+    :delete(range) => @park_deletion(range)
+  }
+}
+
+// Parks a deletion above the children at its two ends, and drops any between them unvisited, since
+// all that they hold is older than the deletion. The range can't be empty.
+fn Branch.park_deletion(edit self, range: Range<K>) {
+  claim every bound: Bound<K> {
+    if (old self).obeys(bound) and bound.admits_range(range) { @obeys(bound) }
+  }
+
+  claim every key: K {
+    identical(@value(key), if range.covers(key) { none } else { (old self).value(key) })
+  }
+
+  first = @route_start(range)
+  last = @route_end(range)
+  if first == last { return @add_to_batch(first, :delete(range)) }
+
+  proof pivot_divides(self, first)
+  @waiting -= @children[first + 1..last].sum(child => child.batch.size)
+  @children.remove_range(first + 1, last)
+  @pivots.remove_range(first + 1, last)
+
+  // Each half has to stop at the pivot. Otherwise, once the two children were joined, it could
+  // delete what was written to the other one later.
+  @add_to_batch(first, :delete(Range { start: range.start, end: @pivots[first] }))
+  @add_to_batch(first + 1, :delete(Range { start: @pivots[first], end: range.end }))
+}
+
+fn Branch.add_to_batch(edit self, at: Size, take message: Message<K, U>) {
+  proved require at < @children.size
+  proved require at == 0 or message.obeys(:at_least(@pivots[at - 1]))
+  proved require at == @pivots.size or message.obeys(:below(@pivots[at]))
+  claim every key: K {
+    identical(@value(key), (old message).effect(key, (old self).value(key)))
+  }
+
+  @children[at].batch.push(message)
+  @waiting += 1
+}
+
+// Sends batches down until the buffer is within its limit, and joins each child that's too small
+// to a neighbor. The branch may end up with too many or too few children, which is for its parent
+// to mend.
+fn Branch.settle(edit self, limits: Limits, edit stats: Stats) {
+  claim if (old self).lower_buffers_fit(limits.buffer) { @buffers_fit(limits.buffer) }
+  claim every bound: Bound<K> {
+    if (old self).obeys(bound) { @obeys(bound) }
+  }
+
+  claim @reads_like(old self)
+
+  loop {
+    while @waiting > limits.buffer { @send_batch(@largest_batch(), limits, edit stats) }
+    if @children.size == 1 { return }
+    small = @children.find_where(child => child.node.is_too_small(limits)) else return
+    at = min(small, @children.size - 2)
+    @join_children(at, edit stats)
+
+    // This also settles the joined node, whose buffer may be over its limit, and splits it again if
+    // it's too large.
+    @send_batch(at, limits, edit stats)
+  }
+}
+
+fn Branch.largest_batch(self) -> Size {
+  @children.find_max_by(child => child.batch.size) else panic("a branch has a child")
+}
+
+// Sends a child its batch, and brings that child back within its limits.
+fn Branch.send_batch(edit self, at: Size, limits: Limits, edit stats: Stats) {
+  claim @waiting <= old @waiting
+  claim if (old self).lower_buffers_fit_except(at, limits.buffer) {
+    @lower_buffers_fit(limits.buffer)
+  }
+
+  claim every bound: Bound<K> {
+    if (old self).obeys(bound) { @obeys(bound) }
+  }
+
+  claim @reads_like(old self)
+
+  @hand_down(at, edit stats)
+
+  // allow(may-not-terminate): each call is one level lower, and the tree is balanced.
+  if edit @children[at].node is :branch(branch) { branch.settle(limits, edit stats) }
+  @split_child(at, limits, edit stats)
+}
+
+// Empties this buffer and all those below it.
+fn Branch.drain(edit self, limits: Limits, edit stats: Stats) {
+  claim if (old self).lower_buffers_fit(limits.buffer) { @buffers_fit(limits.buffer) }
+  claim every bound: Bound<K> {
+    if (old self).obeys(bound) { @obeys(bound) }
+  }
+
+  claim @reads_like(old self)
+
+  // A split only moves the children that come after it, so this goes backward.
+  for at in reverse 0..@children.size { @drain_child(at, limits, edit stats) }
+
+  @settle(limits, edit stats)
+}
+
+fn Branch.drain_child(edit self, at: Size, limits: Limits, edit stats: Stats) {
+  claim @reads_like(old self)
+  claim if (old self).lower_buffers_fit(limits.buffer) { @lower_buffers_fit(limits.buffer) }
+  claim every bound: Bound<K> {
+    if (old self).obeys(bound) { @obeys(bound) }
+  }
+
+  @hand_down(at, edit stats)
+
+  // allow(may-not-terminate): each call is one level lower, and the tree is balanced.
+  if edit @children[at].node is :branch(branch) { branch.drain(limits, edit stats) }
+  @split_child(at, limits, edit stats)
+}
+
+// Moves a child's batch into its node, which may leave that over its limits.
+fn Branch.hand_down(edit self, at: Size, edit stats: Stats) {
+  claim every bound: Bound<K> {
+    if (old self).obeys(bound) { @obeys(bound) }
+  }
+
+  claim @reads_like(old self)
+
+  batch = @children[at].batch.take()
+  @waiting -= batch.size
+  stats.count_batch(batch.size)
+  @children[at].node.receive(batch)
+}
+
+fn Node.receive(edit self, take batch: List<Message<K, U>>) {
+  claim every bound: Bound<K> {
+    if (old self).obeys(bound) and all_obey(old batch, bound) { @obeys(bound) }
+  }
+
+  claim every key: K {
+    identical(@value(key), replay(old batch, key, (old self).value(key)))
+  }
+
+  claim every limit: Size {
+    if (old self).lower_buffers_fit(limit) { @lower_buffers_fit(limit) }
+  }
+
+  for done, message in take batch {
+    invariant every key: K {
+      identical(@value(key), replay((old batch)[..done], key, (old self).value(key)))
+    }
+
+    match edit self {
+      :leaf(leaf) => leaf.apply(message)
+      :branch(branch) => branch.park(message)
+    }
+  }
+}
