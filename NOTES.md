@@ -5,6 +5,10 @@
   to change the map. The statistics count writes and flushes, and a read reports the nodes that it
   touched along with its answer.
 - **Does a range include its upper end?** It doesn't, so neighboring ranges never share a key.
+- **Should a range deletion hurry down to free memory?** It doesn't. Like any write, it moves when
+  its batch is the largest in a full buffer, or at a flush. So a map that deletes slices of keys
+  that it no longer writes can keep many dead entries: 7 million beside 110,000 live ones, in a run
+  of ten million writes with no flush.
 
 ## Rules that must always hold
 1. Every read gives what I'd get if each of my updates had been applied at once, in order.
@@ -14,3 +18,11 @@
 4. No buffer is over its limit when a call returns.
 5. A scan gives each key in its range once, in order, with the value that `get` gives.
 6. The tree stays balanced, so no order of writes and deletions makes a read touch many nodes.
+
+## Other rules that a user would notice
+- An empty or reversed range has no keys. Deleting one does nothing, and isn't counted as a write.
+- A buffer is full when it has more than its limit, and then sends batches until it's within it.
+- A range deletion takes one place in a buffer, or two if it reaches more than one child.
+- `apply` may run more than once for an update, since each read applies those that are waiting. It
+  may never run, if a range deletion drops the update first.
+- A key can't be a float, since a NaN has no place in an order.
