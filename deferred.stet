@@ -30,21 +30,21 @@ pub type DeferredMap<K: Key + Ordered + Copy + Owned, U: Update> {
   pub readonly stats: Stats,
 }
   // No buffer is over its limit when a call returns.
-  claim @root.buffers_fit(@limits.buffer)
+  tested claim @root.buffers_fit(@limits.buffer)
 
 pub fn DeferredMap.new(limits: Limits = Limits {}) -> DeferredMap<K, U> {
-  claim every key: K { result.value(key) is none }
+  tested claim every key: K { result.value(key) is none }
 
   DeferredMap { root: Branch.above(:leaf(leaf.Leaf.new())), limits, stats: Stats {} }
 }
 
 // Applies an update to the key's value, without reading that value now.
 pub fn DeferredMap.update(edit self, take key: K, take update: U) {
-  claim if (old update).apply((old self).value(old key)) returns updated {
+  tested claim if (old update).apply((old self).value(old key)) returns updated {
     identical(@value(old key), updated)
   }
 
-  claim every other: K {
+  tested claim every other: K {
     other == old key or identical(@value(other), (old self).value(other))
   }
 
@@ -53,8 +53,8 @@ pub fn DeferredMap.update(edit self, take key: K, take update: U) {
 
 // Sets the key's value, whatever it was.
 pub fn DeferredMap.put(edit self, take key: K, take value: U.Value) {
-  claim identical(@value(old key), some(old value))
-  claim every other: K {
+  tested claim identical(@value(old key), some(old value))
+  tested claim every other: K {
     other == old key or identical(@value(other), (old self).value(other))
   }
 
@@ -63,8 +63,8 @@ pub fn DeferredMap.put(edit self, take key: K, take value: U.Value) {
 
 // Removes the key, if it's there.
 pub fn DeferredMap.remove(edit self, take key: K) {
-  claim @value(old key) is none
-  claim every other: K {
+  tested claim @value(old key) is none
+  tested claim every other: K {
     other == old key or identical(@value(other), (old self).value(other))
   }
 
@@ -74,7 +74,7 @@ pub fn DeferredMap.remove(edit self, take key: K) {
 // Removes each key from `start` up to, but not including, `end`. A side that's none has no limit.
 // Keys that are written afterward aren't affected.
 pub fn DeferredMap.delete_range(edit self, take start: K?, take end: K?) {
-  claim every key: K {
+  tested claim every key: K {
     identical(
       @value(key),
       if is_between(key, old start, old end) { none } else { (old self).value(key) },
@@ -88,14 +88,14 @@ pub fn DeferredMap.delete_range(edit self, take start: K?, take end: K?) {
 // Applies all the writes that are waiting, and frees what they delete. It changes no answer, but
 // makes later reads cheaper. It visits every node.
 pub fn DeferredMap.flush(edit self) {
-  claim every key: K { identical(@value(key), (old self).value(key)) }
+  tested claim every key: K { identical(@value(key), (old self).value(key)) }
 
   @root.flush(@limits, edit @stats)
 }
 
 // Returns a copy of the key's value, or none if the key is missing.
 pub fn DeferredMap.get(self, key: K) -> U.Value? {
-  claim identical(result, @value(key))
+  tested claim identical(result, @value(key))
 
   @lookup(key).value
 }
@@ -104,7 +104,7 @@ pub data Lookup<V> { value: V?, nodes_touched: Int }
 
 // Like `get`, but also says how many nodes the read touched.
 pub fn DeferredMap.lookup(self, key: K) -> Lookup<U.Value> {
-  claim identical(result.value, @value(key))
+  tested claim identical(result.value, @value(key))
 
   var nodes_touched = 0
   value = @root.get(key, edit nodes_touched)
@@ -113,7 +113,7 @@ pub fn DeferredMap.lookup(self, key: K) -> Lookup<U.Value> {
 
 // Measures the tree, by visiting every node.
 pub fn DeferredMap.shape(self) -> Shape {
-  claim result.fullest_buffer <= @limits.buffer
+  tested claim result.fullest_buffer <= @limits.buffer
 
   var shape = Shape {}
   @root.measure(1, edit shape)
@@ -123,7 +123,7 @@ pub fn DeferredMap.shape(self) -> Shape {
 // Goes through the entries from `start` up to, but not including, `end`, in ascending order of key.
 // A side that's none has no limit. The map can't be changed until the scan is over.
 pub fn DeferredMap.scan(self, take start: K? = none, take end: K? = none) -> Scan<K, U> {
-  claim every entry: Entry<K, U.Value> {
+  tested claim every entry: Entry<K, U.Value> {
     result.will_give(entry)
       == (is_between(entry.key, old start, old end)
         and identical(@value(entry.key), some(entry.value)))

@@ -10,7 +10,7 @@ pub data Entry<K, V> { key: K, value: V }
 pub type Leaf<K: Ordered + Copy + Owned, U: Update> {
   pub readonly entries: List<Entry<K, U.Value>>,
 }
-  claim every j in 0..@entries.size {
+  tested claim every j in 0..@entries.size {
     every i in 0..j { @entries[i].key < @entries[j].key }
   }
 
@@ -18,12 +18,12 @@ pub fn Leaf.new() -> Leaf<K, U> { Leaf { entries: [] } }
 
 // Returns the entries, with the largest key first.
 pub fn Leaf.into_descending(take self) -> List<Entry<K, U.Value>> {
-  claim every j in 0..result.size {
+  tested claim every j in 0..result.size {
     every i in 0..j { result[j].key < result[i].key }
   }
 
-  claim every entry in result { identical((old self).value(entry.key), some(entry.value)) }
-  claim every key: K {
+  tested claim every entry in result { identical((old self).value(entry.key), some(entry.value)) }
+  tested claim every key: K {
     (old self).value(key) is none or any entry in result { entry.key == key }
   }
 
@@ -34,8 +34,8 @@ pub fn Leaf.into_descending(take self) -> List<Entry<K, U.Value>> {
 
 // Returns where the key is, or where it would go.
 fn Leaf.position(self, key: K) -> Size {
-  claim result <= @entries.size
-  claim every i, entry in @entries { (entry.key < key) == (i < result) }
+  tested claim result <= @entries.size
+  tested claim every i, entry in @entries { (entry.key < key) == (i < result) }
 
   @entries.partition_point(entry => entry.key < key)
 }
@@ -48,14 +48,14 @@ fn Leaf.span(self, range: Range<K>) -> (Size, Size) {
 }
 
 pub fn Leaf.get(self, key: K) -> U.Value? {
-  claim identical(result, @value(key))
+  tested claim identical(result, @value(key))
 
   entry = try @entries.get(@position(key))
   if entry.key == key { entry.value } else { none }
 }
 
 pub fn Leaf.copy_range(self, range: Range<K>) -> Leaf<K, U> {
-  claim every key: K {
+  tested claim every key: K {
     identical(result.value(key), if range.covers(key) { @value(key) } else { none })
   }
 
@@ -64,11 +64,11 @@ pub fn Leaf.copy_range(self, range: Range<K>) -> Leaf<K, U> {
 }
 
 pub fn Leaf.apply(edit self, message: Message<K, U>) {
-  claim every bound: Bound<K> {
+  tested claim every bound: Bound<K> {
     if (old self).obeys(bound) and message.obeys(bound) { @obeys(bound) }
   }
 
-  claim every key: K {
+  tested claim every key: K {
     identical(@value(key), message.effect(key, (old self).value(key)))
   }
 
@@ -82,12 +82,12 @@ pub fn Leaf.apply(edit self, message: Message<K, U>) {
 }
 
 fn Leaf.change(edit self, key: K, change: Change<U>) {
-  claim every bound: Bound<K> {
+  tested claim every bound: Bound<K> {
     if (old self).obeys(bound) and bound.admits(key) { @obeys(bound) }
   }
 
-  claim identical(@value(key), change.effect((old self).value(key)))
-  claim every other: K {
+  tested claim identical(@value(key), change.effect((old self).value(key)))
+  tested claim every other: K {
     other == key or identical(@value(other), (old self).value(other))
   }
 
@@ -112,7 +112,7 @@ fn Leaf.change(edit self, key: K, change: Change<U>) {
 
 // Moves the entries from `at` on to a new leaf, and returns the first of their keys too.
 pub fn Leaf.split_off(edit self, at: Size) -> (K, Leaf<K, U>) {
-  claim every key: K {
+  tested claim every key: K {
     identical((old self).value(key), if key < result.0 { @value(key) } else { result.1.value(key) })
   }
 
@@ -122,7 +122,7 @@ pub fn Leaf.split_off(edit self, at: Size) -> (K, Leaf<K, U>) {
 
 internal fn Leaf.append(edit self, take next: Leaf<K, U>) {
   proved require every entry in @entries { next.entries.all(later => entry.key < later.key) }
-  claim every key: K {
+  tested claim every key: K {
     identical(@value(key), (old self).value(key) else (old next).value(key))
   }
 
@@ -137,11 +137,11 @@ pub spec fn Leaf.obeys(self, bound: Bound<K>) -> Bool {
 pub spec fn Leaf.value(self, key: K) -> U.Value? {
   opaque
 
-  claim every entry in @entries {
+  tested claim every entry in @entries {
     if entry.key == key { identical(result, some(entry.value)) }
   }
 
-  claim result is none or any entry in @entries { entry.key == key }
+  tested claim result is none or any entry in @entries { entry.key == key }
 
   at = try @entries.find_where(entry => entry.key == key)
   @entries[at].value

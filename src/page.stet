@@ -9,8 +9,8 @@ import ./range { Range }
 pub data Page<K: Ordered + Copy + Owned, U: Update> { range: Range<K>, leaf: Leaf<K, U> }
 
 pub fn Page.apply(edit self, message: Message<K, U>) {
-  claim @range == old @range
-  claim every key: K {
+  tested claim @range == old @range
+  tested claim every key: K {
     before = (old @leaf).value(key)
     if @range.covers(key) {
       identical(@leaf.value(key), message.effect(key, before))

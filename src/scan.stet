@@ -12,11 +12,11 @@ pub type Scan<K: Ordered + Copy + Owned, U: Update> {
   pub readonly nodes_touched: Int = 0,
 }
   // The ready entries are in descending order, so that the next one can be popped.
-  claim every j in 0..@ready.size {
+  tested claim every j in 0..@ready.size {
     every i in 0..j { @ready[j].key < @ready[i].key }
   }
 
-  claim if @unread is some(range) {
+  tested claim if @unread is some(range) {
     not range.is_empty()
       and every entry in @ready { range.start is some(start) and entry.key < start }
   }
@@ -25,7 +25,7 @@ pub fn start_scan<K: Ordered + Copy + Owned, U: Update>(
   root: Branch<K, U>,
   take range: Range<K>,
 ) -> Scan<K, U> {
-  claim every entry: Entry<K, U.Value> {
+  tested claim every entry: Entry<K, U.Value> {
     result.will_give(entry)
       == ((old range).covers(entry.key) and identical(root.value(entry.key), some(entry.value)))
   }
@@ -36,12 +36,12 @@ pub fn start_scan<K: Ordered + Copy + Owned, U: Update>(
 pub Scan<K, U> is Iterator {
   fn next(edit self) -> Entry<K, U.Value>? {
     // It gives the least of the entries that were still to come, and keeps all the others.
-    claim if result is some(given) { (old self).will_give(given) }
-    claim every entry: Entry<K, U.Value> {
+    tested claim if result is some(given) { (old self).will_give(given) }
+    tested claim every entry: Entry<K, U.Value> {
       if (old self).will_give(entry) { result is some(given) and given.key <= entry.key }
     }
 
-    claim every entry: Entry<K, U.Value> {
+    tested claim every entry: Entry<K, U.Value> {
       @will_give(entry)
         == ((old self).will_give(entry) and result is some(given) and given.key < entry.key)
     }
@@ -58,7 +58,7 @@ pub Scan<K, U> is Iterator {
 
 fn Scan.read_page(edit self) {
   proved require @ready.is_empty()
-  claim every entry: Entry<K, U.Value> { @will_give(entry) == (old self).will_give(entry) }
+  tested claim every entry: Entry<K, U.Value> { @will_give(entry) == (old self).will_give(entry) }
 
   range = @unread.take() else return
   page = @root.first_page(range, edit @nodes_touched)

@@ -28,13 +28,13 @@ pub type Branch<K: Ordered + Copy + Owned, U: Update> {
   children: List<Child<K, U>>,
   waiting: Size,
 }
-  claim @waiting == @children.sum(child => child.batch.size)
-  claim @children.size == @pivots.size + 1
-  claim every j in 0..@pivots.size {
+  tested claim @waiting == @children.sum(child => child.batch.size)
+  tested claim @children.size == @pivots.size + 1
+  tested claim every j in 0..@pivots.size {
     every i in 0..j { @pivots[i] <= @pivots[j] }
   }
 
-  claim every i, pivot in @pivots {
+  tested claim every i, pivot in @pivots {
     @children[i].obeys(:below(pivot)) and @children[i + 1].obeys(:at_least(pivot))
   }
 
@@ -48,8 +48,8 @@ pub fn Branch.above(take node: Node<K, U>) -> Branch<K, U> {
 
 // Returns the position of the child that the key belongs to.
 fn Branch.route(self, key: K) -> Size {
-  claim result <= @pivots.size
-  claim every i, pivot in @pivots { (pivot <= key) == (i < result) }
+  tested claim result <= @pivots.size
+  tested claim every i, pivot in @pivots { (pivot <= key) == (i < result) }
 
   @pivots.partition_point(pivot => pivot <= key)
 }
@@ -65,7 +65,7 @@ fn Branch.route_end(self, range: Range<K>) -> Size {
 }
 
 pub fn Branch.get(self, key: K, edit nodes_touched: Int) -> U.Value? {
-  claim identical(result, @value(key))
+  tested claim identical(result, @value(key))
 
   nodes_touched += 1
   child = @children[@route(key)]
@@ -90,8 +90,8 @@ pub fn Branch.get(self, key: K, edit nodes_touched: Int) -> U.Value? {
 // Returns the up-to-date entries in the first part of a range, which can't be empty. That part ends
 // where a leaf or a waiting deletion does.
 pub fn Branch.first_page(self, range: Range<K>, edit nodes_touched: Int) -> Page<K, U> {
-  claim result.begins(range)
-  claim every key: K {
+  tested claim result.begins(range)
+  tested claim every key: K {
     if result.range.covers(key) { identical(result.leaf.value(key), @value(key)) }
   }
 
@@ -116,8 +116,8 @@ pub fn Branch.first_page(self, range: Range<K>, edit nodes_touched: Int) -> Page
 // Returns the page that the child's batch should be applied to. If the batch is going to delete it
 // all, the node isn't visited, so a scan doesn't have to go through leaves that are already dead.
 fn Child.page_below(self, range: Range<K>, edit nodes_touched: Int) -> Page<K, U> {
-  claim result.begins(range)
-  claim every key: K {
+  tested claim result.begins(range)
+  tested claim every key: K {
     if result.range.covers(key) {
       identical(replay(@batch, key, result.leaf.value(key)), @value(key))
     }
@@ -146,7 +146,7 @@ fn Child.page_below(self, range: Range<K>, edit nodes_touched: Int) -> Page<K, U
 
 // Adds this branch and all that's below it to a shape. The root is at level 1.
 pub fn Branch.measure(self, level: Int, edit shape: Shape) {
-  claim every limit: Size {
+  tested claim every limit: Size {
     if @buffers_fit(limit) and old shape.fullest_buffer <= limit { shape.fullest_buffer <= limit }
   }
 

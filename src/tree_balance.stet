@@ -4,8 +4,8 @@ part of tree
 
 // Adds levels while the root has too many children, and removes those that don't branch.
 fn Branch.adjust_height(edit self, limits: Limits, edit stats: Stats) {
-  claim if (old self).buffers_fit(limits.buffer) { @buffers_fit(limits.buffer) }
-  claim @reads_like(old self)
+  tested claim if (old self).buffers_fit(limits.buffer) { @buffers_fit(limits.buffer) }
+  tested claim @reads_like(old self)
 
   while @children.size == 1 and @children[0].node is :branch(_) {
     if @waiting > 0 { @send_batch(0, limits, edit stats) } else { @remove_level() }
@@ -21,8 +21,8 @@ fn Branch.remove_level(edit self) {
 }
 
 fn Branch.add_level(edit self, limits: Limits, edit stats: Stats) {
-  claim if (old self).buffers_fit(limits.buffer) { @buffers_fit(limits.buffer) }
-  claim @reads_like(old self)
+  tested claim if (old self).buffers_fit(limits.buffer) { @buffers_fit(limits.buffer) }
+  tested claim @reads_like(old self)
 
   root = replace(edit self, Branch.above(:leaf(Leaf.new())))
   @children[0].node = :branch(root)
@@ -32,13 +32,13 @@ fn Branch.add_level(edit self, limits: Limits, edit stats: Stats) {
 // Cuts a child into as few even pieces as will fit. Its batch has to be empty.
 fn Branch.split_child(edit self, at: Size, limits: Limits, edit stats: Stats) {
   proved require at < @children.size and @children[at].batch.is_empty()
-  claim @waiting == old @waiting
-  claim if (old self).lower_buffers_fit(limits.buffer) { @lower_buffers_fit(limits.buffer) }
-  claim every bound: Bound<K> {
+  tested claim @waiting == old @waiting
+  tested claim if (old self).lower_buffers_fit(limits.buffer) { @lower_buffers_fit(limits.buffer) }
+  tested claim every bound: Bound<K> {
     if (old self).obeys(bound) { @obeys(bound) }
   }
 
-  claim @reads_like(old self)
+  tested claim @reads_like(old self)
 
   max_size = @children[at].node.max_size(limits)
   while @children[at].node.size() > max_size {
@@ -52,14 +52,14 @@ fn Branch.split_child(edit self, at: Size, limits: Limits, edit stats: Stats) {
 // Leaves a child with its first `kept` entries or children, and makes the rest its next sibling.
 fn Branch.cut_child(edit self, at: Size, kept: Size) {
   proved require at < @children.size and @children[at].batch.is_empty()
-  claim at < @children.size and @children[at].batch.is_empty() and @waiting == old @waiting
-  claim every bound: Bound<K> {
+  tested claim at < @children.size and @children[at].batch.is_empty() and @waiting == old @waiting
+  tested claim every bound: Bound<K> {
     if (old self).obeys(bound) { @obeys(bound) }
   }
 
-  claim @reads_like(old self)
+  tested claim @reads_like(old self)
 
-  claim every limit: Size {
+  tested claim every limit: Size {
     if (old self).lower_buffers_fit(limit) { @lower_buffers_fit(limit) }
   }
 
@@ -70,18 +70,18 @@ fn Branch.cut_child(edit self, at: Size, kept: Size) {
 
 // Moves the entries or children from `at` on to a new node, and returns the pivot before that too.
 fn Node.split_off(edit self, at: Size) -> (K, Node<K, U>) {
-  claim @obeys(:below(result.0)) and result.1.obeys(:at_least(result.0))
-  claim every bound: Bound<K> {
+  tested claim @obeys(:below(result.0)) and result.1.obeys(:at_least(result.0))
+  tested claim every bound: Bound<K> {
     if (old self).obeys(bound) {
       @obeys(bound) and bound.admits_pivot(result.0) and result.1.obeys(bound)
     }
   }
 
-  claim every key: K {
+  tested claim every key: K {
     identical((old self).value(key), if key < result.0 { @value(key) } else { result.1.value(key) })
   }
 
-  claim every limit: Size {
+  tested claim every limit: Size {
     if (old self).buffers_fit(limit) { @buffers_fit(limit) and result.1.buffers_fit(limit) }
   }
 
@@ -103,13 +103,13 @@ fn Node.split_off(edit self, at: Size) -> (K, Node<K, U>) {
 
 // Joins a child to the next one.
 fn Branch.join_children(edit self, at: Size, edit stats: Stats) {
-  claim every bound: Bound<K> {
+  tested claim every bound: Bound<K> {
     if (old self).obeys(bound) { @obeys(bound) }
   }
 
-  claim @reads_like(old self)
+  tested claim @reads_like(old self)
 
-  claim every limit: Size {
+  tested claim every limit: Size {
     if (old self).lower_buffers_fit(limit) { @lower_buffers_fit_except(at, limit) }
   }
 
@@ -123,8 +123,8 @@ fn Branch.join_children(edit self, at: Size, edit stats: Stats) {
 // The two batches are about different keys, so either can go first.
 fn Child.append(edit self, take pivot: K, take next: Child<K, U>) {
   proved require @obeys(:below(pivot)) and next.obeys(:at_least(pivot))
-  claim @batch.size == old @batch.size + (old next).batch.size
-  claim every key: K {
+  tested claim @batch.size == old @batch.size + (old next).batch.size
+  tested claim every key: K {
     identical(
       @value(key),
       if key < old pivot { (old self).value(key) } else { (old next).value(key) },
@@ -133,13 +133,13 @@ fn Child.append(edit self, take pivot: K, take next: Child<K, U>) {
     batches_join(old @batch, (old next).batch, old pivot, key, @node.value(key))
   }
 
-  claim every bound: Bound<K> {
+  tested claim every bound: Bound<K> {
     if (old self).obeys(bound) and bound.admits_pivot(old pivot) and (old next).obeys(bound) {
       @obeys(bound)
     }
   }
 
-  claim every limit: Size {
+  tested claim every limit: Size {
     if (old @node).buffers_fit(limit) and (old next).node.buffers_fit(limit) {
       @node.lower_buffers_fit(limit)
     }
@@ -152,20 +152,20 @@ fn Child.append(edit self, take pivot: K, take next: Child<K, U>) {
 
 fn Node.append(edit self, take pivot: K, take next: Node<K, U>) {
   proved require @obeys(:below(pivot)) and next.obeys(:at_least(pivot))
-  claim every bound: Bound<K> {
+  tested claim every bound: Bound<K> {
     if (old self).obeys(bound) and bound.admits_pivot(old pivot) and (old next).obeys(bound) {
       @obeys(bound)
     }
   }
 
-  claim every key: K {
+  tested claim every key: K {
     identical(
       @value(key),
       if key < old pivot { (old self).value(key) } else { (old next).value(key) },
     )
   }
 
-  claim every limit: Size {
+  tested claim every limit: Size {
     if (old self).buffers_fit(limit) and (old next).buffers_fit(limit) { @lower_buffers_fit(limit) }
   }
 

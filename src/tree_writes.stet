@@ -4,8 +4,8 @@ part of tree
 
 // Adds a message to the root's buffer, and brings the whole tree back within its limits.
 pub fn Branch.write(edit self, take message: Message<K, U>, limits: Limits, edit stats: Stats) {
-  claim if (old self).buffers_fit(limits.buffer) { @buffers_fit(limits.buffer) }
-  claim every key: K {
+  tested claim if (old self).buffers_fit(limits.buffer) { @buffers_fit(limits.buffer) }
+  tested claim every key: K {
     identical(@value(key), (old message).effect(key, (old self).value(key)))
   }
 
@@ -19,8 +19,8 @@ pub fn Branch.write(edit self, take message: Message<K, U>, limits: Limits, edit
 
 // Applies every waiting message to the leaves of the tree that this is the root of.
 pub fn Branch.flush(edit self, limits: Limits, edit stats: Stats) {
-  claim if (old self).buffers_fit(limits.buffer) { @buffers_fit(limits.buffer) }
-  claim @reads_like(old self)
+  tested claim if (old self).buffers_fit(limits.buffer) { @buffers_fit(limits.buffer) }
+  tested claim @reads_like(old self)
 
   @drain(limits, edit stats)
   @adjust_height(limits, edit stats)
@@ -28,15 +28,15 @@ pub fn Branch.flush(edit self, limits: Limits, edit stats: Stats) {
 
 // Adds a message to the buffer, which may leave that over its limit.
 fn Branch.park(edit self, take message: Message<K, U>) {
-  claim every limit: Size {
+  tested claim every limit: Size {
     if (old self).lower_buffers_fit(limit) { @lower_buffers_fit(limit) }
   }
 
-  claim every key: K {
+  tested claim every key: K {
     identical(@value(key), (old message).effect(key, (old self).value(key)))
   }
 
-  claim every bound: Bound<K> {
+  tested claim every bound: Bound<K> {
     if (old self).obeys(bound) and (old message).obeys(bound) { @obeys(bound) }
   }
 
@@ -49,11 +49,11 @@ fn Branch.park(edit self, take message: Message<K, U>) {
 // Parks a deletion above the children at its two ends, and drops any between them unvisited, since
 // all that they hold is older than the deletion. The range can't be empty.
 fn Branch.park_deletion(edit self, range: Range<K>) {
-  claim every bound: Bound<K> {
+  tested claim every bound: Bound<K> {
     if (old self).obeys(bound) and bound.admits_range(range) { @obeys(bound) }
   }
 
-  claim every key: K {
+  tested claim every key: K {
     identical(@value(key), if range.covers(key) { none } else { (old self).value(key) })
   }
 
@@ -76,7 +76,7 @@ fn Branch.add_to_batch(edit self, at: Size, take message: Message<K, U>) {
   proved require at < @children.size
   proved require at == 0 or message.obeys(:at_least(@pivots[at - 1]))
   proved require at == @pivots.size or message.obeys(:below(@pivots[at]))
-  claim every key: K {
+  tested claim every key: K {
     identical(@value(key), (old message).effect(key, (old self).value(key)))
   }
 
@@ -88,12 +88,12 @@ fn Branch.add_to_batch(edit self, at: Size, take message: Message<K, U>) {
 // to a neighbor. The branch may end up with too many or too few children, which is for its parent
 // to mend.
 fn Branch.settle(edit self, limits: Limits, edit stats: Stats) {
-  claim if (old self).lower_buffers_fit(limits.buffer) { @buffers_fit(limits.buffer) }
-  claim every bound: Bound<K> {
+  tested claim if (old self).lower_buffers_fit(limits.buffer) { @buffers_fit(limits.buffer) }
+  tested claim every bound: Bound<K> {
     if (old self).obeys(bound) { @obeys(bound) }
   }
 
-  claim @reads_like(old self)
+  tested claim @reads_like(old self)
 
   loop {
     while @waiting > limits.buffer { @send_batch(@largest_batch(), limits, edit stats) }
@@ -114,16 +114,16 @@ fn Branch.largest_batch(self) -> Size {
 
 // Sends a child its batch, and brings that child back within its limits.
 fn Branch.send_batch(edit self, at: Size, limits: Limits, edit stats: Stats) {
-  claim @waiting <= old @waiting
-  claim if (old self).lower_buffers_fit_except(at, limits.buffer) {
+  tested claim @waiting <= old @waiting
+  tested claim if (old self).lower_buffers_fit_except(at, limits.buffer) {
     @lower_buffers_fit(limits.buffer)
   }
 
-  claim every bound: Bound<K> {
+  tested claim every bound: Bound<K> {
     if (old self).obeys(bound) { @obeys(bound) }
   }
 
-  claim @reads_like(old self)
+  tested claim @reads_like(old self)
 
   @hand_down(at, edit stats)
 
@@ -134,12 +134,12 @@ fn Branch.send_batch(edit self, at: Size, limits: Limits, edit stats: Stats) {
 
 // Empties this buffer and all those below it.
 fn Branch.drain(edit self, limits: Limits, edit stats: Stats) {
-  claim if (old self).lower_buffers_fit(limits.buffer) { @buffers_fit(limits.buffer) }
-  claim every bound: Bound<K> {
+  tested claim if (old self).lower_buffers_fit(limits.buffer) { @buffers_fit(limits.buffer) }
+  tested claim every bound: Bound<K> {
     if (old self).obeys(bound) { @obeys(bound) }
   }
 
-  claim @reads_like(old self)
+  tested claim @reads_like(old self)
 
   // A split only moves the children that come after it, so this goes backward.
   for at in reverse 0..@children.size { @drain_child(at, limits, edit stats) }
@@ -148,9 +148,9 @@ fn Branch.drain(edit self, limits: Limits, edit stats: Stats) {
 }
 
 fn Branch.drain_child(edit self, at: Size, limits: Limits, edit stats: Stats) {
-  claim @reads_like(old self)
-  claim if (old self).lower_buffers_fit(limits.buffer) { @lower_buffers_fit(limits.buffer) }
-  claim every bound: Bound<K> {
+  tested claim @reads_like(old self)
+  tested claim if (old self).lower_buffers_fit(limits.buffer) { @lower_buffers_fit(limits.buffer) }
+  tested claim every bound: Bound<K> {
     if (old self).obeys(bound) { @obeys(bound) }
   }
 
@@ -163,11 +163,11 @@ fn Branch.drain_child(edit self, at: Size, limits: Limits, edit stats: Stats) {
 
 // Moves a child's batch into its node, which may leave that over its limits.
 fn Branch.hand_down(edit self, at: Size, edit stats: Stats) {
-  claim every bound: Bound<K> {
+  tested claim every bound: Bound<K> {
     if (old self).obeys(bound) { @obeys(bound) }
   }
 
-  claim @reads_like(old self)
+  tested claim @reads_like(old self)
 
   batch = @children[at].batch.take()
   @waiting -= batch.size
@@ -176,15 +176,15 @@ fn Branch.hand_down(edit self, at: Size, edit stats: Stats) {
 }
 
 fn Node.receive(edit self, take batch: List<Message<K, U>>) {
-  claim every bound: Bound<K> {
+  tested claim every bound: Bound<K> {
     if (old self).obeys(bound) and all_obey(old batch, bound) { @obeys(bound) }
   }
 
-  claim every key: K {
+  tested claim every key: K {
     identical(@value(key), replay(old batch, key, (old self).value(key)))
   }
 
-  claim every limit: Size {
+  tested claim every limit: Size {
     if (old self).lower_buffers_fit(limit) { @lower_buffers_fit(limit) }
   }
 

@@ -1,0 +1,124 @@
+// Compares the map with a sorted map that applies each write at once, on loads that are long enough
+// to fill batches and split leaves at the default limits.
+
+import deferred { DeferredMap, Entry, Limits, Update }
+import random { Rng }
+import sorted { SortedMap }
+
+// A value mixes in each number in turn, so a lost, repeated or reordered update shows.
+type Edit = mix(Int) | clear
+
+Edit is Update {
+  Value = Int
+
+  fn apply(self, take value: Int?) -> Int? {
+    match self {
+      :mix(number) => (value else 1) *% 31 +% number
+      :clear => none
+    }
+  }
+}
+
+type Both<K: Key + Ordered + Copy + Owned> { map: DeferredMap<K, Edit>, plain: SortedMap<K, Int> }
+
+fn Both.new(limits: Limits) -> Both<K> {
+  Both { map: DeferredMap.new(limits), plain: SortedMap.new() }
+}
+
+fn Both.update(edit self, key: K, update: Edit) {
+  @map.update(key, update)
+  if update.apply(@plain.remove(key)) is some(value) { _ = @plain.put(key, value) }
+}
+
+fn Both.delete_range(edit self, start: K, end: K) {
+  @map.delete_range(start, end)
+  if start < end { @plain.remove_range(start, end) }
+}
+
+fn Both.compare_reads(self, key: K) {
+  expect @map.get(key) == @plain.get(key)
+  var scan = @map.scan(key), expected = @plain.iter().at_least(key)
+  for _ in 0..40 {
+    expect scan.next() == expected.next().map(entry => Entry { key: entry.key, value: entry.value })
+  }
+}
+
+fn Both.compare_all(self) {
+  expect @map.shape().fullest_buffer <= @map.limits.buffer
+  expect @map.scan().list() == @plain.iter().map((key, value) => Entry { key, value })
+}
+
+// A few numbers come up far more often than the rest.
+fn popular(edit rng: Rng, count: Int) -> Int {
+  rng.below(1 + rng.below(1 + rng.below(1 + rng.below(count)))) * 7919 % count
+}
+
+// One write in `rarity` is something other than an update that leaves a value.
+fn check_load<K: Key + Ordered + Copy + Owned>(
+  limits: Limits,
+  seed: u64,
+  rarity: Int,
+  key_of: fn(Int) -> K,
+) {
+  var both = Both<K>.new(limits), rng = random.new(seed)
+  key_count = 50 << rng.below(10)
+  for step in 0..30_000 {
+    number = popular(edit rng, key_count)
+    key = key_of(number)
+    if rng.below(rarity) > 0 {
+      both.update(key, :mix(step))
+    } else {
+      match rng.below(100) {
+        0..40 => both.update(key, :clear)
+        40..65 => {
+          both.map.put(key, step)
+          _ = both.plain.put(key, step)
+        }
+        65..90 => {
+          both.map.remove(key)
+          _ = both.plain.remove(key)
+        }
+        90..99 => both.delete_range(key, key_of(number + popular(edit rng, key_count) / 8))
+        else => if rng.below(10) == 0 { both.map.flush() }
+      }
+    }
+
+    if step % 300 == 0 { both.compare_reads(key_of(popular(edit rng, key_count))) }
+  }
+
+  both.compare_all()
+  both.map.flush()
+  both.compare_all()
+}
+
+fn some_limits(edit rng: Rng) -> Limits {
+  if rng.chance(0.4) { return Limits {} }
+  Limits { buffer: 20 << rng.below(12), fanout: 3 << rng.below(8), leaf: 4 << rng.below(10) }
+}
+
+test "it agrees with a sorted map on whole numbers" (seed: u64) {
+  set_time_limit(120s)
+  var rng = random.new(seed)
+  check_load(some_limits(edit rng), rng.next(), 2 << rng.below(12), number => number)
+}
+
+test "it agrees with a sorted map on text keys" {
+  set_time_limit(120s)
+  check_load(Limits {}, each(1, 2), each(10, 2000), number => "/site/page/{number}")
+}
+
+test "it agrees with a sorted map as old minutes expire" {
+  set_time_limit(120s)
+  var both = Both<(Int, Int)>.new(Limits {}), rng = random.new(1)
+  for minute in 0..12 {
+    both.delete_range((minute - 3, 0), (minute - 2, 0))
+    for step in 0..5000 {
+      both.update((minute, rng.below(20_000)), :mix(step))
+      if step % 500 == 0 {
+        both.compare_reads((minute - rng.below(5), rng.below(20_000)))
+      }
+    }
+  }
+
+  both.compare_all()
+}
