@@ -3,13 +3,14 @@
 
 pub module
 
+import ./src/batch { KeyedUpdate }
 import ./src/change
 import ./src/leaf
 import ./src/limits
 import ./src/range { Range }
+import ./src/root { Root }
 import ./src/scan
 import ./src/stats
-import ./src/tree { Branch }
 
 // The kind of update that a map takes. It names the type of the values, and says how it applies to
 // one that may be missing.
@@ -25,7 +26,7 @@ pub type Shape = stats.Shape
 
 // `Key` keeps out floats, since a NaN has no place in an order.
 pub type DeferredMap<K: Key + Ordered + Copy + Owned, U: Update> {
-  root: Branch<K, U>,
+  root: Root<K, U>,
   pub readonly limits: Limits,
   pub readonly stats: Stats,
 }
@@ -35,7 +36,7 @@ pub type DeferredMap<K: Key + Ordered + Copy + Owned, U: Update> {
 pub fn DeferredMap.new(limits: Limits = Limits {}) -> DeferredMap<K, U> {
   tested claim every key: K { result.value(key) is none }
 
-  DeferredMap { root: Branch.above(:leaf(leaf.Leaf.new())), limits, stats: Stats {} }
+  DeferredMap { root: Root.new(), limits, stats: Stats {} }
 }
 
 // Applies an update to the key's value, without reading that value now.
@@ -48,7 +49,7 @@ pub fn DeferredMap.update(edit self, take key: K, take update: U) {
     other == old key or identical(@value(other), (old self).value(other))
   }
 
-  @root.write(:change(key, :update(update)), @limits, edit @stats)
+  @root.update(KeyedUpdate { key, update }, @limits, edit @stats)
 }
 
 // Sets the key's value, whatever it was.
@@ -115,9 +116,7 @@ pub fn DeferredMap.lookup(self, key: K) -> Lookup<U.Value> {
 pub fn DeferredMap.shape(self) -> Shape {
   tested claim result.fullest_buffer <= @limits.buffer
 
-  var shape = Shape {}
-  @root.measure(1, edit shape)
-  shape
+  @root.shape()
 }
 
 // Goes through the entries from `start` up to, but not including, `end`, in ascending order of key.

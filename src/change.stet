@@ -32,7 +32,7 @@ pub spec fn Change.effect(self, value: U.Value?) -> U.Value? {
 
 // What an update makes of a value. Giving a panic some answer here lets the proofs hold for an
 // `apply` that may overflow. No call returns that answer, since it would panic in working it out.
-spec fn outcome<U: Update>(update: U, value: U.Value?) -> U.Value? {
+pub spec fn outcome<U: Update>(update: U, value: U.Value?) -> U.Value? {
   if update.apply(value) returns updated { return updated }
   none
 }

@@ -1,5 +1,6 @@
 // The bottom of the tree, where values are stored.
 
+import ./batch { KeyedUpdate }
 import ./bound { Bound }
 import ./change { Change, Update }
 import ./message { Message }
@@ -91,9 +92,17 @@ fn Leaf.change(edit self, key: K, change: Change<U>) {
     other == key or identical(@value(other), (old self).value(other))
   }
 
+  @edit_value(key, (take value) => change.apply(value))
+}
+
+pub fn Leaf.update(edit self, keyed: KeyedUpdate<K, U>) {
+  @edit_value(keyed.key, (take value) => keyed.update.apply(value))
+}
+
+fn Leaf.edit_value(edit self, key: K, apply: fn(take U.Value?) -> U.Value?) {
   at = @position(key)
   if at == @entries.size or @entries[at].key != key {
-    if change.apply(none) is some(value) { @entries.insert(at, Entry { key, value }) }
+    if apply(none) is some(value) { @entries.insert(at, Entry { key, value }) }
     return
   }
 
@@ -101,7 +110,7 @@ fn Leaf.change(edit self, key: K, change: Change<U>) {
   // with the last entry does that without shifting the others.
   last = @entries.size - 1
   entry = @entries.swap_remove(at)
-  match take change.apply(take entry.value) {
+  match take apply(take entry.value) {
     some(value) => {
       @entries.push(Entry { key: take entry.key, value })
       @entries.swap(at, last)

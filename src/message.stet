@@ -48,67 +48,3 @@ pub spec fn replay<K: Ordered + Copy + Owned, U: Update>(
   if batch.size == 0 { return value }
   batch[batch.size - 1].effect(key, replay(batch[..batch.size - 1], key, value))
 }
-
-proof fn replay_joined<K: Ordered + Copy + Owned, U: Update>(
-  first: [Message<K, U>],
-  second: [Message<K, U>],
-  key: K,
-  value: U.Value?,
-) {
-  claim identical(
-    replay(first + second, key, value),
-    replay(second, key, replay(first, key, value)),
-  )
-
-  if second.size > 0 { replay_joined(first, second[..second.size - 1], key, value) }
-}
-
-// A batch does nothing to a key that's on the other side of a pivot.
-proof fn replay_outside<K: Ordered + Copy + Owned, U: Update>(
-  batch: [Message<K, U>],
-  bound: Bound<K>,
-  key: K,
-  value: U.Value?,
-) {
-  claim if all_obey(batch, bound) and not bound.admits(key) {
-    identical(replay(batch, key, value), value)
-  }
-
-  if batch.size > 0 { replay_outside(batch[..batch.size - 1], bound, key, value) }
-}
-
-// When the batches on two sides of a pivot are joined, each key is only affected by its own side's.
-pub proof fn batches_join<K: Ordered + Copy + Owned, U: Update>(
-  low: [Message<K, U>],
-  high: [Message<K, U>],
-  pivot: K,
-  key: K,
-  value: U.Value?,
-) {
-  require all_obey(low, :below(pivot)), all_obey(high, :at_least(pivot))
-  claim identical(
-    replay(low + high, key, value),
-    replay(if key < pivot { low } else { high }, key, value),
-  )
-
-  replay_joined(low, high, key, value)
-  replay_outside(low, :below(pivot), key, value)
-
-  // The other side is the same, but starts from what the first batch left.
-  replay_outside(high, :at_least(pivot), key, replay(low, key, value))
-}
-
-// If a batch deletes a key, it doesn't matter what value the key had before.
-pub proof fn deletion_hides<K: Ordered + Copy + Owned, U: Update>(
-  batch: [Message<K, U>],
-  at: Int,
-  key: K,
-  value: U.Value?,
-) {
-  require 0 <= at < batch.size
-  claim if batch[at] is :delete(range) and range.covers(key) {
-    identical(replay(batch, key, value), replay(batch, key, none))
-  }
-
-  if at < batch.size - 1 { deletion_hides(batch[..batch.size - 1], at, key, value) }
-}

@@ -1,5 +1,6 @@
 // A scan reads the tree a page at a time.
 
+import ./batch { KeyedUpdate }
 import ./change { Update }
 import ./leaf { Leaf }
 import ./message { Message }
@@ -21,6 +22,12 @@ pub fn Page.apply(edit self, message: Message<K, U>) {
 
   if message is :change(key, _) and not @range.has(key) { return }
   @leaf.apply(message)
+}
+
+pub fn Page.apply_updates(edit self, updates: [KeyedUpdate<K, U>]) {
+  for keyed in updates {
+    if @range.has(keyed.key) { @leaf.update(keyed) }
+  }
 }
 
 // Whether this page is the first part of a range, and holds nothing outside that part.

@@ -1,12 +1,12 @@
 import ./change { Update }
 import ./leaf { Entry }
 import ./range { Range }
-import ./tree { Branch }
+import ./root { Root }
 
 // An iterator over the entries in a range. It copies about one leaf at a time, so a scan that stops
 // early doesn't pay for the rest.
 pub type Scan<K: Ordered + Copy + Owned, U: Update> {
-  root: read Branch<K, U>,
+  root: read Root<K, U>,
   unread: Range<K>?,
   ready: List<Entry<K, U.Value>>,
   pub readonly nodes_touched: Int = 0,
@@ -22,7 +22,7 @@ pub type Scan<K: Ordered + Copy + Owned, U: Update> {
   }
 
 pub fn start_scan<K: Ordered + Copy + Owned, U: Update>(
-  root: Branch<K, U>,
+  root: Root<K, U>,
   take range: Range<K>,
 ) -> Scan<K, U> {
   tested claim every entry: Entry<K, U.Value> {

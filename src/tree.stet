@@ -10,13 +10,15 @@
 
 part tree_writes, tree_balance, tree_proofs
 
+import ./batch { Batch, KeyedUpdate }
 import ./bound { Bound }
 import ./change { Update }
 import ./leaf { Leaf }
 import ./limits { Limits }
-import ./message { Message, all_obey, batches_join, deletion_hides, replay }
+import ./message { Message }
 import ./page { Page }
 import ./range { Range }
+import ./search { count_before_each }
 import ./stats { Shape, Stats }
 
 pub type Node<K: Ordered + Copy + Owned, U: Update> = leaf(Leaf<K, U>) | branch(Branch<K, U>)
@@ -26,7 +28,7 @@ pub type Node<K: Ordered + Copy + Owned, U: Update> = leaf(Leaf<K, U>) | branch(
 pub type Branch<K: Ordered + Copy + Owned, U: Update> {
   pivots: List<K>,
   children: List<Child<K, U>>,
-  waiting: Size,
+  pub readonly waiting: Size,
 }
   tested claim @waiting == @children.sum(child => child.batch.size)
   tested claim @children.size == @pivots.size + 1
@@ -38,12 +40,12 @@ pub type Branch<K: Ordered + Copy + Owned, U: Update> {
     @children[i].obeys(:below(pivot)) and @children[i + 1].obeys(:at_least(pivot))
   }
 
-// The batch holds the messages that haven't been sent to the node yet, oldest first.
-type Child<K: Ordered + Copy + Owned, U: Update> { batch: List<Message<K, U>>, node: Node<K, U> }
+// The batch holds the messages that haven't been sent to the node yet.
+type Child<K: Ordered + Copy + Owned, U: Update> { batch: Batch<K, U>, node: Node<K, U> }
 
 // Returns a branch with one child and an empty buffer.
 pub fn Branch.above(take node: Node<K, U>) -> Branch<K, U> {
-  Branch { pivots: [], children: [Child { batch: [], node }], waiting: 0 }
+  Branch { pivots: [], children: [Child { batch: Batch.new(), node }], waiting: 0 }
 }
 
 // Returns the position of the child that the key belongs to.
@@ -69,7 +71,7 @@ pub fn Branch.get(self, key: K, edit nodes_touched: Int) -> U.Value? {
 
   nodes_touched += 1
   child = @children[@route(key)]
-  var value = match child.node {
+  value = match child.node {
     :leaf(leaf) => {
       nodes_touched += 1
       leaf.get(key)
@@ -77,14 +79,7 @@ pub fn Branch.get(self, key: K, edit nodes_touched: Int) -> U.Value? {
     :branch(branch) => branch.get(key, edit nodes_touched)
   }
 
-  spec below = value
-  for done, message in child.batch {
-    invariant identical(value, replay(child.batch[..done], key, below))
-
-    value = message.apply(key, value)
-  }
-
-  value
+  child.batch.apply(key, value)
 }
 
 // Returns the up-to-date entries in the first part of a range, which can't be empty. That part ends
@@ -99,17 +94,8 @@ pub fn Branch.first_page(self, range: Range<K>, edit nodes_touched: Int) -> Page
   at = @route_start(range)
   child = @children[at]
   var page = child.page_below(range.below(@pivots.get(at)), edit nodes_touched)
-  spec below = page
-  for done, message in child.batch {
-    invariant every key: K {
-      if page.range.covers(key) {
-        identical(page.leaf.value(key), replay(child.batch[..done], key, below.leaf.value(key)))
-      }
-    }
-
-    page.apply(message)
-  }
-
+  page.apply_updates(child.batch.updates)
+  for message in child.batch.messages { page.apply(message) }
   page
 }
 
@@ -119,18 +105,12 @@ fn Child.page_below(self, range: Range<K>, edit nodes_touched: Int) -> Page<K, U
   tested claim result.begins(range)
   tested claim every key: K {
     if result.range.covers(key) {
-      identical(replay(@batch, key, result.leaf.value(key)), @value(key))
+      identical(@batch.effect(key, result.leaf.value(key)), @value(key))
     }
   }
 
-  for at, message in reverse @batch {
+  for message in reverse @batch.messages {
     if message is :delete(deleted) and deleted.has_start_of(range) {
-      prove every key: K {
-        if deleted.covers(key) { identical(replay(@batch, key, none), @value(key)) }
-      } by {
-        deletion_hides(@batch, at, key, @node.value(key))
-      }
-
       return Page { range: range.below(deleted.end), leaf: Leaf.new() }
     }
   }

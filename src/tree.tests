@@ -22,8 +22,9 @@ fn get(tree: Tree, key: Int) -> List<Int>? {
 }
 
 fn append(edit tree: Tree, keys: [Int], limits: Limits) {
+  var stats = Stats {}
   for key in keys {
-    write(edit tree, :change(key, :update(:append(key))), limits)
+    tree.write_updates([KeyedUpdate { key, update: :append(key) }], limits, edit stats)
   }
 }
 
@@ -39,7 +40,8 @@ fn checked_height(tree: Tree, low: Int, high: Int, limits: Limits) -> Int {
   for at, child in tree.children {
     (start, end) = (edges[at], edges[at + 1])
     expect start < end
-    for message in child.batch {
+    for keyed in child.batch.updates { expect start <= keyed.key < end }
+    for message in child.batch.messages {
       match message {
         :change(key, _) => expect start <= key < end
         :delete(range) => expect start <= (range.start else low) < (range.end else high) <= end

@@ -31,7 +31,7 @@ fn Branch.add_level(edit self, limits: Limits, edit stats: Stats) {
 
 // Cuts a child into as few even pieces as will fit. Its batch has to be empty.
 fn Branch.split_child(edit self, at: Size, limits: Limits, edit stats: Stats) {
-  proved require at < @children.size and @children[at].batch.is_empty()
+  proved require at < @children.size and @children[at].batch.size == 0
   tested claim @waiting == old @waiting
   tested claim if (old self).lower_buffers_fit(limits.buffer) { @lower_buffers_fit(limits.buffer) }
   tested claim every bound: Bound<K> {
@@ -51,8 +51,8 @@ fn Branch.split_child(edit self, at: Size, limits: Limits, edit stats: Stats) {
 
 // Leaves a child with its first `kept` entries or children, and makes the rest its next sibling.
 fn Branch.cut_child(edit self, at: Size, kept: Size) {
-  proved require at < @children.size and @children[at].batch.is_empty()
-  tested claim at < @children.size and @children[at].batch.is_empty() and @waiting == old @waiting
+  proved require at < @children.size and @children[at].batch.size == 0
+  tested claim at < @children.size and @children[at].batch.size == 0 and @waiting == old @waiting
   tested claim every bound: Bound<K> {
     if (old self).obeys(bound) { @obeys(bound) }
   }
@@ -65,7 +65,7 @@ fn Branch.cut_child(edit self, at: Size, kept: Size) {
 
   (pivot, node) = @children[at].node.split_off(kept)
   @pivots.insert(at, pivot)
-  @children.insert(at + 1, Child { batch: [], node })
+  @children.insert(at + 1, Child { batch: Batch.new(), node })
 }
 
 // Moves the entries or children from `at` on to a new node, and returns the pivot before that too.
@@ -91,7 +91,6 @@ fn Node.split_off(edit self, at: Size) -> (K, Node<K, U>) {
       (pivot, :leaf(next))
     }
     :branch(branch) => {
-      proof pivot_divides(branch, at - 1)
       children = branch.children.split_off(at)
       pivots = branch.pivots.split_off(at)
       waiting = children.sum(child => child.batch.size)
@@ -101,7 +100,7 @@ fn Node.split_off(edit self, at: Size) -> (K, Node<K, U>) {
   }
 }
 
-// Joins a child to the next one.
+// Joins a child to the next one. Both of their batches have to be empty.
 fn Branch.join_children(edit self, at: Size, edit stats: Stats) {
   tested claim every bound: Bound<K> {
     if (old self).obeys(bound) { @obeys(bound) }
@@ -113,41 +112,10 @@ fn Branch.join_children(edit self, at: Size, edit stats: Stats) {
     if (old self).lower_buffers_fit(limit) { @lower_buffers_fit_except(at, limit) }
   }
 
-  proof pivot_divides(self, at - 1)
   next = @children.remove(at + 1)
   pivot = @pivots.remove(at)
-  @children[at].append(pivot, next)
+  @children[at].node.append(pivot, take next.node)
   stats.count_join()
-}
-
-// The two batches are about different keys, so either can go first.
-fn Child.append(edit self, take pivot: K, take next: Child<K, U>) {
-  proved require @obeys(:below(pivot)) and next.obeys(:at_least(pivot))
-  tested claim @batch.size == old @batch.size + (old next).batch.size
-  tested claim every key: K {
-    identical(
-      @value(key),
-      if key < old pivot { (old self).value(key) } else { (old next).value(key) },
-    )
-  } by {
-    batches_join(old @batch, (old next).batch, old pivot, key, @node.value(key))
-  }
-
-  tested claim every bound: Bound<K> {
-    if (old self).obeys(bound) and bound.admits_pivot(old pivot) and (old next).obeys(bound) {
-      @obeys(bound)
-    }
-  }
-
-  tested claim every limit: Size {
-    if (old @node).buffers_fit(limit) and (old next).node.buffers_fit(limit) {
-      @node.lower_buffers_fit(limit)
-    }
-  }
-
-  Child { batch, node } = take next
-  @batch.append(batch)
-  @node.append(pivot, node)
 }
 
 fn Node.append(edit self, take pivot: K, take next: Node<K, U>) {

@@ -1,11 +1,11 @@
-// The words that the tree's claims use, and the lemmas that prove them. Nothing here runs.
+// The words that the tree's claims use. Nothing here runs.
 
 part of tree
 
 // What a read of the key should return: the stored value, after the messages that wait above it.
 pub spec fn Branch.value(self, key: K) -> U.Value? { @children[owner(@pivots, key)].value(key) }
 
-spec fn Child.value(self, key: K) -> U.Value? { replay(@batch, key, @node.value(key)) }
+spec fn Child.value(self, key: K) -> U.Value? { @batch.effect(key, @node.value(key)) }
 
 spec fn Node.value(self, key: K) -> U.Value? {
   match self {
@@ -61,48 +61,11 @@ spec fn Branch.obeys(self, bound: Bound<K>) -> Bool {
     and every child in @children { child.obeys(bound) }
 }
 
-spec fn Child.obeys(self, bound: Bound<K>) -> Bool {
-  all_obey(@batch, bound) and @node.obeys(bound)
-}
+spec fn Child.obeys(self, bound: Bound<K>) -> Bool { @batch.obeys(bound) and @node.obeys(bound) }
 
 spec fn Node.obeys(self, bound: Bound<K>) -> Bool {
   match self {
     :leaf(leaf) => leaf.obeys(bound)
     :branch(branch) => branch.obeys(bound)
-  }
-}
-
-proof fn loosen<K: Ordered + Copy + Owned, U: Update>(
-  child: Child<K, U>,
-  tight: Bound<K>,
-  loose: Bound<K>,
-) {
-  claim if child.obeys(tight) and tight.implies(loose) { child.obeys(loose) }
-
-  if child.node is :branch(branch) and child.obeys(tight) and tight.implies(loose) {
-    prove every inner in branch.children { inner.obeys(loose) } by { loosen(inner, tight, loose) }
-  }
-}
-
-// A pivot bounds all of a branch's children, and not just the two beside it.
-proof fn pivot_divides<K: Ordered + Copy + Owned, U: Update>(branch: Branch<K, U>, at: Int) {
-  claim if 0 <= at < branch.pivots.size {
-    every i, child in branch.children {
-      child.obeys(if i <= at { :below(branch.pivots[at]) } else { :at_least(branch.pivots[at]) })
-    }
-  }
-
-  if 0 <= at < branch.pivots.size {
-    pivot = branch.pivots[at]
-    prove every i in 0..=at { branch.children[i].obeys(:below(pivot)) } by {
-      loosen(branch.children[i], :below(branch.pivots[i]), :below(pivot))
-    }
-
-    // The children after the pivot mirror those before it.
-    prove every i in at + 1..branch.children.size {
-      branch.children[i].obeys(:at_least(pivot))
-    } by {
-      loosen(branch.children[i], :at_least(branch.pivots[i - 1]), :at_least(pivot))
-    }
   }
 }

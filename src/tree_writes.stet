@@ -9,8 +9,22 @@ pub fn Branch.write(edit self, take message: Message<K, U>, limits: Limits, edit
     identical(@value(key), (old message).effect(key, (old self).value(key)))
   }
 
-  stats.count_write()
   @park(message)
+  @settle_root(limits, edit stats)
+}
+
+// Like `write`, but for several updates.
+pub fn Branch.write_updates(
+  edit self,
+  take updates: List<KeyedUpdate<K, U>>,
+  limits: Limits,
+  edit stats: Stats,
+) {
+  @park_updates(updates)
+  @settle_root(limits, edit stats)
+}
+
+fn Branch.settle_root(edit self, limits: Limits, edit stats: Stats) {
   if @waiting > limits.buffer {
     @settle(limits, edit stats)
     @adjust_height(limits, edit stats)
@@ -46,6 +60,13 @@ fn Branch.park(edit self, take message: Message<K, U>) {
   }
 }
 
+fn Branch.park_updates(edit self, take updates: List<KeyedUpdate<K, U>>) {
+  pivots = @pivots[..]
+  routes = count_before_each(pivots.size, updates, (at, keyed) => pivots[at] <= keyed.key)
+  @waiting += updates.size
+  for i, keyed in take updates { @children[routes[i]].batch.add_update(keyed) }
+}
+
 // Parks a deletion above the children at its two ends, and drops any between them unvisited, since
 // all that they hold is older than the deletion. The range can't be empty.
 fn Branch.park_deletion(edit self, range: Range<K>) {
@@ -61,7 +82,6 @@ fn Branch.park_deletion(edit self, range: Range<K>) {
   last = @route_end(range)
   if first == last { return @add_to_batch(first, :delete(range)) }
 
-  proof pivot_divides(self, first)
   @waiting -= @children[first + 1..last].sum(child => child.batch.size)
   @children.remove_range(first + 1, last)
   @pivots.remove_range(first + 1, last)
@@ -80,7 +100,7 @@ fn Branch.add_to_batch(edit self, at: Size, take message: Message<K, U>) {
     identical(@value(key), (old message).effect(key, (old self).value(key)))
   }
 
-  @children[at].batch.push(message)
+  @children[at].batch.add(message)
   @waiting += 1
 }
 
@@ -100,11 +120,13 @@ fn Branch.settle(edit self, limits: Limits, edit stats: Stats) {
     if @children.size == 1 { return }
     small = @children.find_where(child => child.node.is_too_small(limits)) else return
     at = min(small, @children.size - 2)
-    @join_children(at, edit stats)
 
-    // This also settles the joined node, whose buffer may be over its limit, and splits it again if
-    // it's too large.
-    @send_batch(at, limits, edit stats)
+    // The two children's batches count as one, which the joined node gets.
+    stats.count_batch(@children[at].batch.size + @children[at + 1].batch.size)
+    @hand_down(at)
+    @hand_down(at + 1)
+    @join_children(at, edit stats)
+    @settle_child(at, limits, edit stats)
   }
 }
 
@@ -125,8 +147,13 @@ fn Branch.send_batch(edit self, at: Size, limits: Limits, edit stats: Stats) {
 
   tested claim @reads_like(old self)
 
-  @hand_down(at, edit stats)
+  stats.count_batch(@children[at].batch.size)
+  @hand_down(at)
+  @settle_child(at, limits, edit stats)
+}
 
+// Brings a child whose batch is empty back within its limits, though it may still be too small.
+fn Branch.settle_child(edit self, at: Size, limits: Limits, edit stats: Stats) {
   // allow(may-not-terminate): each call is one level lower, and the tree is balanced.
   if edit @children[at].node is :branch(branch) { branch.settle(limits, edit stats) }
   @split_child(at, limits, edit stats)
@@ -154,7 +181,8 @@ fn Branch.drain_child(edit self, at: Size, limits: Limits, edit stats: Stats) {
     if (old self).obeys(bound) { @obeys(bound) }
   }
 
-  @hand_down(at, edit stats)
+  stats.count_batch(@children[at].batch.size)
+  @hand_down(at)
 
   // allow(may-not-terminate): each call is one level lower, and the tree is balanced.
   if edit @children[at].node is :branch(branch) { branch.drain(limits, edit stats) }
@@ -162,40 +190,40 @@ fn Branch.drain_child(edit self, at: Size, limits: Limits, edit stats: Stats) {
 }
 
 // Moves a child's batch into its node, which may leave that over its limits.
-fn Branch.hand_down(edit self, at: Size, edit stats: Stats) {
+fn Branch.hand_down(edit self, at: Size) {
   tested claim every bound: Bound<K> {
     if (old self).obeys(bound) { @obeys(bound) }
   }
 
   tested claim @reads_like(old self)
 
-  batch = @children[at].batch.take()
+  batch = replace(edit @children[at].batch, Batch.new())
   @waiting -= batch.size
-  stats.count_batch(batch.size)
   @children[at].node.receive(batch)
 }
 
-fn Node.receive(edit self, take batch: List<Message<K, U>>) {
+fn Node.receive(edit self, take batch: Batch<K, U>) {
   tested claim every bound: Bound<K> {
-    if (old self).obeys(bound) and all_obey(old batch, bound) { @obeys(bound) }
+    if (old self).obeys(bound) and (old batch).obeys(bound) { @obeys(bound) }
   }
 
   tested claim every key: K {
-    identical(@value(key), replay(old batch, key, (old self).value(key)))
+    identical(@value(key), (old batch).effect(key, (old self).value(key)))
   }
 
   tested claim every limit: Size {
     if (old self).lower_buffers_fit(limit) { @lower_buffers_fit(limit) }
   }
 
-  for done, message in take batch {
-    invariant every key: K {
-      identical(@value(key), replay((old batch)[..done], key, (old self).value(key)))
+  (updates, messages) = batch.into_parts()
+  match edit self {
+    :leaf(leaf) => {
+      for keyed in updates { leaf.update(keyed) }
+      for message in messages { leaf.apply(message) }
     }
-
-    match edit self {
-      :leaf(leaf) => leaf.apply(message)
-      :branch(branch) => branch.park(message)
+    :branch(branch) => {
+      branch.park_updates(updates)
+      for message in take messages { branch.park(message) }
     }
   }
 }

@@ -1,0 +1,83 @@
+// The writes that are waiting to go down to one child.
+
+import ./bound { Bound }
+import ./change { Update, outcome }
+import ./message { Message, all_obey, replay }
+
+pub data KeyedUpdate<K, U> { key: K, update: U }
+
+// Most writes are updates, so those are kept in a smaller form that's quicker to route and apply.
+// They're all older than the messages: once a batch has a message, an update has to be one too.
+pub type Batch<K: Ordered + Copy + Owned, U: Update> {
+  pub readonly updates: List<KeyedUpdate<K, U>> = [],
+  pub readonly messages: List<Message<K, U>> = [],
+  pub readonly size: Size = 0,
+}
+  tested claim @size == @updates.size + @messages.size
+
+pub fn Batch.new() -> Batch<K, U> { Batch {} }
+
+pub inline fn Batch.add_update(edit self, take keyed: KeyedUpdate<K, U>) {
+  if @messages.is_empty() {
+    @updates.push(keyed)
+    @size += 1
+  } else {
+    @add(:change(take keyed.key, :update(take keyed.update)))
+  }
+}
+
+pub fn Batch.add(edit self, take message: Message<K, U>) {
+  @messages.push(message)
+  @size += 1
+}
+
+pub fn Batch.into_parts(take self) -> (List<KeyedUpdate<K, U>>, List<Message<K, U>>) {
+  (take @updates, take @messages)
+}
+
+// Returns the value that the key has after this batch.
+pub fn Batch.apply(self, key: K, take value: U.Value?) -> U.Value? {
+  tested claim identical(result, @effect(key, old value))
+
+  var updated = apply_updates(@updates, key, value)
+  for message in @messages { updated = message.apply(key, updated) }
+  updated
+}
+
+// Returns the value that the key has after these updates.
+pub fn apply_updates<K: Ordered + Copy + Owned, U: Update>(
+  updates: [KeyedUpdate<K, U>],
+  key: K,
+  take value: U.Value?,
+) -> U.Value? {
+  tested claim identical(result, replay_updates(updates, key, old value))
+
+  var updated = value
+  for keyed in updates {
+    if keyed.key == key { updated = keyed.update.apply(updated) }
+  }
+
+  updated
+}
+
+// The value that a key should have after this batch.
+pub spec fn Batch.effect(self, key: K, value: U.Value?) -> U.Value? {
+  replay(@messages, key, replay_updates(@updates, key, value))
+}
+
+// The value that a key should have after each of these updates, in order.
+pub spec fn replay_updates<K: Ordered + Copy + Owned, U: Update>(
+  updates: [KeyedUpdate<K, U>],
+  key: K,
+  value: U.Value?,
+) -> U.Value? {
+  if updates.size == 0 { return value }
+  last = updates[updates.size - 1]
+  before = replay_updates(updates[..updates.size - 1], key, value)
+  if last.key == key { outcome(last.update, before) } else { before }
+}
+
+// Whether this batch is only about keys that the bound admits.
+pub spec fn Batch.obeys(self, bound: Bound<K>) -> Bool {
+  (every keyed in @updates { bound.admits(keyed.key) }) and all_obey(@messages, bound)
+}

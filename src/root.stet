@@ -1,0 +1,81 @@
+// The top of the tree, where writes come in.
+
+import ./batch { KeyedUpdate, apply_updates, replay_updates }
+import ./change { Update }
+import ./leaf { Leaf }
+import ./limits { Limits }
+import ./message { Message }
+import ./page { Page }
+import ./range { Range }
+import ./stats { Shape, Stats }
+import ./tree { Branch }
+
+// Updates are much cheaper to route several at a time, but every read has to look through those
+// that haven't been routed yet.
+const inbox_size = 64
+
+// The inbox is the newest part of the root's buffer, and counts toward its limit.
+pub type Root<K: Ordered + Copy + Owned, U: Update> {
+  inbox: List<KeyedUpdate<K, U>>,
+  branch: Branch<K, U>,
+}
+
+pub fn Root.new() -> Root<K, U> { Root { inbox: [], branch: Branch.above(:leaf(Leaf.new())) } }
+
+pub inline fn Root.update(
+  edit self,
+  take keyed: KeyedUpdate<K, U>,
+  limits: Limits,
+  edit stats: Stats,
+) {
+  stats.count_write()
+  @inbox.push(keyed)
+  if @inbox.size == inbox_size or @inbox.size > limits.buffer - @branch.waiting {
+    @empty_inbox(limits, edit stats)
+  }
+}
+
+pub fn Root.write(edit self, take message: Message<K, U>, limits: Limits, edit stats: Stats) {
+  stats.count_write()
+  @empty_inbox(limits, edit stats)
+  @branch.write(message, limits, edit stats)
+}
+
+pub fn Root.flush(edit self, limits: Limits, edit stats: Stats) {
+  @empty_inbox(limits, edit stats)
+  @branch.flush(limits, edit stats)
+}
+
+fn Root.empty_inbox(edit self, limits: Limits, edit stats: Stats) {
+  if @inbox.is_empty() { return }
+  updates = @inbox.take()
+  @inbox.reserve_exact(updates.size)
+  @branch.write_updates(updates, limits, edit stats)
+}
+
+pub fn Root.get(self, key: K, edit nodes_touched: Int) -> U.Value? {
+  tested claim identical(result, @value(key))
+
+  apply_updates(@inbox, key, @branch.get(key, edit nodes_touched))
+}
+
+// Returns the up-to-date entries in the first part of a range, which can't be empty.
+pub fn Root.first_page(self, range: Range<K>, edit nodes_touched: Int) -> Page<K, U> {
+  var page = @branch.first_page(range, edit nodes_touched)
+  page.apply_updates(@inbox)
+  page
+}
+
+pub fn Root.shape(self) -> Shape {
+  var shape = Shape { waiting: @inbox.size, fullest_buffer: @inbox.size + @branch.waiting }
+  @branch.measure(1, edit shape)
+  shape
+}
+
+// What a read of the key should return.
+pub spec fn Root.value(self, key: K) -> U.Value? { replay_updates(@inbox, key, @branch.value(key)) }
+
+// Whether each buffer holds at most `limit` writes.
+pub spec fn Root.buffers_fit(self, limit: Int) -> Bool {
+  @inbox.size + @branch.waiting <= limit and @branch.buffers_fit(limit)
+}
