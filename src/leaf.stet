@@ -17,21 +17,8 @@ pub type Leaf<K: Ordered + Copy + Owned, U: Update> {
 
 pub fn Leaf.new() -> Leaf<K, U> { Leaf { entries: [] } }
 
-// Returns the entries, with the largest key first.
-pub fn Leaf.into_descending(take self) -> List<Entry<K, U.Value>> {
-  tested claim every j in 0..result.size {
-    every i in 0..j { result[j].key < result[i].key }
-  }
-
-  tested claim every entry in result { identical((old self).value(entry.key), some(entry.value)) }
-  tested claim every key: K {
-    (old self).value(key) is none or any entry in result { entry.key == key }
-  }
-
-  var entries = take @entries
-  entries.reverse()
-  entries
-}
+pub fn Leaf.key_at(self, at: Size) -> read K { @entries[at].key }
+pub fn Leaf.value_at(self, at: Size) -> read U.Value { @entries[at].value }
 
 // Returns where the key is, or where it would go.
 fn Leaf.position(self, key: K) -> Size {
@@ -42,7 +29,7 @@ fn Leaf.position(self, key: K) -> Size {
 }
 
 // Returns the positions where the range's entries start and end. The range can't be reversed.
-fn Leaf.span(self, range: Range<K>) -> (Size, Size) {
+pub fn Leaf.span(self, range: Range<K>) -> (Size, Size) {
   first = if range.start is some(start) { @position(start) } else { 0 }
   after = if range.end is some(end) { @position(end) } else { @entries.size }
   (first, after)
@@ -53,15 +40,6 @@ pub fn Leaf.get(self, key: K) -> U.Value? {
 
   entry = try @entries.get(@position(key))
   if entry.key == key { entry.value } else { none }
-}
-
-pub fn Leaf.copy_range(self, range: Range<K>) -> Leaf<K, U> {
-  tested claim every key: K {
-    identical(result.value(key), if range.covers(key) { @value(key) } else { none })
-  }
-
-  (first, after) = @span(range)
-  Leaf { entries: copy @entries[first..after] }
 }
 
 pub fn Leaf.apply(edit self, message: Message<K, U>) {

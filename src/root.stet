@@ -59,10 +59,22 @@ pub fn Root.get(self, key: K, edit nodes_touched: Int) -> U.Value? {
   apply_updates(@inbox, key, @branch.get(key, edit nodes_touched))
 }
 
-// Returns the up-to-date entries in the first part of a range, which can't be empty.
-pub fn Root.first_page(self, range: Range<K>, edit nodes_touched: Int) -> Page<K, U> {
-  var page = @branch.first_page(range, edit nodes_touched)
-  page.apply_updates(@inbox)
+// Returns a sorted page for the first part of a range, which can't be empty.
+pub fn Root.first_page(
+  self,
+  range: Range<K>,
+  max_stored: Size,
+  edit nodes_touched: Int,
+) -> Page<K, U> {
+  from self
+  tested claim result.begins(range)
+  tested claim every key: K {
+    identical(result.value(key), if result.range.covers(key) { @value(key) } else { none })
+  }
+
+  var page = @branch.first_page(range, max_stored, edit nodes_touched)
+  page.add_updates(@inbox)
+  page.sort()
   page
 }
 

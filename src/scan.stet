@@ -1,25 +1,25 @@
 import ./change { Update }
 import ./leaf { Entry }
+import ./page { Page }
 import ./range { Range }
 import ./root { Root }
 
-// An iterator over the entries in a range. It copies about one leaf at a time, so a scan that stops
-// early doesn't pay for the rest.
+// Each page has to look through the waiting writes and sort those in its range. So the first is
+// small, for a scan that stops early, and each one after it is larger, until it takes a whole leaf.
+const first_page_size = 32
+const page_growth = 8
+const max_page_size = 1 << 16
+
+// An iterator over the entries in a range. It reads at most one leaf at a time, so a scan that
+// stops early doesn't pay for the rest.
 pub type Scan<K: Ordered + Copy + Owned, U: Update> {
   root: read Root<K, U>,
+  page: Page<K, U>,
   unread: Range<K>?,
-  ready: List<Entry<K, U.Value>>,
+  next_page_size: Size = first_page_size,
   pub readonly nodes_touched: Int = 0,
 }
-  // The ready entries are in descending order, so that the next one can be popped.
-  tested claim every j in 0..@ready.size {
-    every i in 0..j { @ready[j].key < @ready[i].key }
-  }
-
-  tested claim if @unread is some(range) {
-    not range.is_empty()
-      and every entry in @ready { range.start is some(start) and entry.key < start }
-  }
+  tested claim if @unread is some(range) { not range.is_empty() }
 
 pub fn start_scan<K: Ordered + Copy + Owned, U: Update>(
   root: Root<K, U>,
@@ -30,7 +30,11 @@ pub fn start_scan<K: Ordered + Copy + Owned, U: Update>(
       == ((old range).covers(entry.key) and identical(root.value(entry.key), some(entry.value)))
   }
 
-  Scan { root, unread: if range.is_empty() { none } else { range }, ready: [] }
+  Scan {
+    root,
+    unread: if range.is_empty() { none } else { range },
+    page: Page.blank(Range { start: none, end: none }),
+  }
 }
 
 pub Scan<K, U> is Iterator {
@@ -46,29 +50,25 @@ pub Scan<K, U> is Iterator {
         == ((old self).will_give(entry) and result is some(given) and given.key < entry.key)
     }
 
-    while @ready.is_empty() and @unread is not none {
-      invariant every entry: Entry<K, U.Value> { @will_give(entry) == (old self).will_give(entry) }
-
+    loop {
+      if take @page.next() is some(entry) { return entry }
+      if @unread is none { return none }
       @read_page()
     }
-
-    @ready.pop()
   }
 }
 
+// Replaces a page that has given all of its entries.
 fn Scan.read_page(edit self) {
-  proved require @ready.is_empty()
-  tested claim every entry: Entry<K, U.Value> { @will_give(entry) == (old self).will_give(entry) }
-
   range = @unread.take() else return
-  page = @root.first_page(range, edit @nodes_touched)
-  @unread = range.after(page.range)
-  @ready = page.leaf.into_descending()
+  @page = @root.first_page(range, @next_page_size, edit @nodes_touched)
+  @unread = range.after(@page.range)
+  @next_page_size = min(@next_page_size * page_growth, max_page_size)
 }
 
 // Whether an entry is still to come.
 pub spec fn Scan.will_give(self, entry: Entry<K, U.Value>) -> Bool {
-  (any ready in @ready { identical(ready, entry) })
+  identical(@page.value(entry.key), some(entry.value))
     or (@unread is some(range)
       and range.covers(entry.key)
       and identical(@root.value(entry.key), some(entry.value)))

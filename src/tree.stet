@@ -82,46 +82,51 @@ pub fn Branch.get(self, key: K, edit nodes_touched: Int) -> U.Value? {
   child.batch.apply(key, value)
 }
 
-// Returns the up-to-date entries in the first part of a range, which can't be empty. That part ends
-// where a leaf or a waiting deletion does.
-pub fn Branch.first_page(self, range: Range<K>, edit nodes_touched: Int) -> Page<K, U> {
+// Returns a page for the first part of a range, which can't be empty. That part ends where a leaf
+// does, at either end of a waiting deletion, or after `max_stored` of the leaf's entries.
+pub fn Branch.first_page(
+  self,
+  range: Range<K>,
+  max_stored: Size,
+  edit nodes_touched: Int,
+) -> Page<K, U> {
+  from self
   tested claim result.begins(range)
-  tested claim every key: K {
-    if result.range.covers(key) { identical(result.leaf.value(key), @value(key)) }
-  }
 
   nodes_touched += 1
   at = @route_start(range)
   child = @children[at]
-  var page = child.page_below(range.below(@pivots.get(at)), edit nodes_touched)
-  page.apply_updates(child.batch.updates)
-  for message in child.batch.messages { page.apply(message) }
-  page
-}
 
-// Returns the page that the child's batch should be applied to. If the batch is going to delete it
-// all, the node isn't visited, so a scan doesn't have to go through leaves that are already dead.
-fn Child.page_below(self, range: Range<K>, edit nodes_touched: Int) -> Page<K, U> {
-  tested claim result.begins(range)
-  tested claim every key: K {
-    if result.range.covers(key) {
-      identical(@batch.effect(key, result.leaf.value(key)), @value(key))
+  // Each deletion ends up covering either all of this part or none of it.
+  var part = range.below(@pivots.get(at)), last_deletion: Int? = none
+  for i, message in child.batch.messages {
+    :delete(deleted) = message else continue
+    if deleted.has_start_of(part) {
+      part = part.below(deleted.end)
+      last_deletion = i
+    } else if deleted.start is some(start) and part.has(start) {
+      part = part.below(start)
     }
   }
 
-  for message in reverse @batch.messages {
-    if message is :delete(deleted) and deleted.has_start_of(range) {
-      return Page { range: range.below(deleted.end), leaf: Leaf.new() }
-    }
+  // The node isn't visited if it's all deleted, so a scan doesn't go through leaves that are dead.
+  if last_deletion is some(i) {
+    var page = Page<K, U>.blank(part)
+    page.add_messages(child.batch.messages[i + 1..])
+    return page
   }
 
-  match @node {
+  var page = match child.node {
     :leaf(leaf) => {
       nodes_touched += 1
-      Page { range, leaf: leaf.copy_range(range) }
+      Page.of_leaf(leaf, part, max_stored)
     }
-    :branch(branch) => branch.first_page(range, edit nodes_touched)
+    :branch(branch) => branch.first_page(part, max_stored, edit nodes_touched)
   }
+
+  page.add_updates(child.batch.updates)
+  page.add_messages(child.batch.messages)
+  page
 }
 
 // Adds this branch and all that's below it to a shape. The root is at level 1.
