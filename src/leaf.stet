@@ -1,100 +1,59 @@
 // The bottom of the tree, where values are stored.
 
-import ./batch { KeyedUpdate }
+part leaf_writes
+
+import ./batch { KeyedUpdate, replay_updates }
 import ./bound { Bound }
-import ./change { Change, Update }
+import ./change { Update }
 import ./message { Message }
 import ./range { Range }
+import ./search { count_before, count_before_each }
 
 pub data Entry<K, V> { key: K, value: V }
 
+// Where an entry's key and value are stored in its leaf. Its *position* is its rank by key.
+pub type Slot = u16
+
+// A leaf is split at this size whatever the limits say, which leaves it enough slots for a batch.
+pub const max_leaf_size = 1 << 14
+
+// A new entry takes the next slot, and only `order` is kept sorted. So adding one moves two bytes
+// for each later entry, however large the keys and values are.
 pub type Leaf<K: Ordered + Copy + Owned, U: Update> {
-  pub readonly entries: List<Entry<K, U.Value>>,
+  keys: List<K> = [],
+  values: List<U.Value> = [],
+  order: List<Slot> = [],
 }
-  tested claim every j in 0..@entries.size {
-    every i in 0..j { @entries[i].key < @entries[j].key }
-  }
+  tested claim @keys.size == @order.size and @values.size == @order.size
+  tested claim every slot in @order { slot < @keys.size }
+  tested claim every at in 1..@order.size { @keys[@order[at - 1]] < @keys[@order[at]] }
 
-pub fn Leaf.new() -> Leaf<K, U> { Leaf { entries: [] } }
+pub fn Leaf.new() -> Leaf<K, U> { Leaf {} }
 
-pub fn Leaf.key_at(self, at: Size) -> read K { @entries[at].key }
-pub fn Leaf.value_at(self, at: Size) -> read U.Value { @entries[at].value }
+pub fn Leaf.size(self) -> Size { @order.size }
+pub fn Leaf.key_at(self, at: Size) -> read K { @keys[@order[at]] }
+pub fn Leaf.value_at(self, at: Size) -> read U.Value { @values[@order[at]] }
 
 // Returns where the key is, or where it would go.
 fn Leaf.position(self, key: K) -> Size {
-  tested claim result <= @entries.size
-  tested claim every i, entry in @entries { (entry.key < key) == (i < result) }
+  tested claim result <= @size()
+  tested claim every at in 0..@size() { (@key_at(at) < key) == (at < result) }
 
-  @entries.partition_point(entry => entry.key < key)
+  count_before(@order.size, at => @keys[@order[at]] < key)
 }
 
 // Returns the positions where the range's entries start and end. The range can't be reversed.
 pub fn Leaf.span(self, range: Range<K>) -> (Size, Size) {
   first = if range.start is some(start) { @position(start) } else { 0 }
-  after = if range.end is some(end) { @position(end) } else { @entries.size }
+  after = if range.end is some(end) { @position(end) } else { @order.size }
   (first, after)
 }
 
 pub fn Leaf.get(self, key: K) -> U.Value? {
   tested claim identical(result, @value(key))
 
-  entry = try @entries.get(@position(key))
-  if entry.key == key { entry.value } else { none }
-}
-
-pub fn Leaf.apply(edit self, message: Message<K, U>) {
-  tested claim every bound: Bound<K> {
-    if (old self).obeys(bound) and message.obeys(bound) { @obeys(bound) }
-  }
-
-  tested claim every key: K {
-    identical(@value(key), message.effect(key, (old self).value(key)))
-  }
-
-  match message {
-    :change(key, change) => @change(key, change)
-    :delete(range) => {
-      (first, after) = @span(range)
-      @entries.remove_range(first, after)
-    }
-  }
-}
-
-fn Leaf.change(edit self, key: K, change: Change<U>) {
-  tested claim every bound: Bound<K> {
-    if (old self).obeys(bound) and bound.admits(key) { @obeys(bound) }
-  }
-
-  tested claim identical(@value(key), change.effect((old self).value(key)))
-  tested claim every other: K {
-    other == key or identical(@value(other), (old self).value(other))
-  }
-
-  @edit_value(key, (take value) => change.apply(value))
-}
-
-pub fn Leaf.update(edit self, keyed: KeyedUpdate<K, U>) {
-  @edit_value(keyed.key, (take value) => keyed.update.apply(value))
-}
-
-fn Leaf.edit_value(edit self, key: K, apply: fn(take U.Value?) -> U.Value?) {
-  at = @position(key)
-  if at == @entries.size or @entries[at].key != key {
-    if apply(none) is some(value) { @entries.insert(at, Entry { key, value }) }
-    return
-  }
-
-  // The value is moved out and back, so that appending to a long log doesn't copy it. Swapping it
-  // with the last entry does that without shifting the others.
-  last = @entries.size - 1
-  entry = @entries.swap_remove(at)
-  match take apply(take entry.value) {
-    some(value) => {
-      @entries.push(Entry { key: take entry.key, value })
-      @entries.swap(at, last)
-    }
-    none => if at < last { @entries[at..].rotate_left(1) }
-  }
+  slot = try @order.get(@position(key))
+  if @keys[slot] == key { @values[slot] } else { none }
 }
 
 // Moves the entries from `at` on to a new leaf, and returns the first of their keys too.
@@ -103,33 +62,56 @@ pub fn Leaf.split_off(edit self, at: Size) -> (K, Leaf<K, U>) {
     identical((old self).value(key), if key < result.0 { @value(key) } else { result.1.value(key) })
   }
 
-  entries = @entries.split_off(at)
-  (entries[0].key, Leaf { entries })
+  Leaf { keys, values, order } = replace(edit self, Leaf {})
+  (low_keys, high_keys) = pick_apart(keys, order[..at], order[at..])
+  (low_values, high_values) = pick_apart(values, order[..at], order[at..])
+  self = Leaf.of_sorted(low_keys, low_values)
+  (high_keys[0], Leaf.of_sorted(high_keys, high_values))
 }
 
+// Adds the entries of a leaf whose keys are all greater.
 internal fn Leaf.append(edit self, take next: Leaf<K, U>) {
-  proved require every entry in @entries { next.entries.all(later => entry.key < later.key) }
   tested claim every key: K {
     identical(@value(key), (old self).value(key) else (old next).value(key))
   }
 
-  @entries.append(take next.entries)
+  Leaf { keys, values, order } = take next
+  @make_room(order.size)
+  for slot in order { @order.push(Slot(@keys.size + slot)) }
+  @keys.append(keys)
+  @values.append(values)
+}
+
+fn Leaf.of_sorted(take keys: List<K>, take values: List<U.Value>) -> Leaf<K, U> {
+  Leaf { order: List.filled_by(keys.size, slot => Slot(slot)), keys, values }
+}
+
+// Moves the items in two sets of slots to a list each, and drops the rest.
+fn pick_apart<T: Owned>(take items: List<T>, low: [Slot], high: [Slot]) -> (List<T>, List<T>) {
+  var unpicked = List<T?>()
+  unpicked.reserve_exact(items.size)
+  for item in take items { unpicked.push(item) }
+  (pick(edit unpicked, low), pick(edit unpicked, high))
+}
+
+fn pick<T: Owned>(edit unpicked: [T?], slots: [Slot]) -> List<T> {
+  List.filled_by(slots.size, i => unpicked[slots[i]].take() else panic("a slot is picked once"))
+}
+
+// Lists that doubled would leave about a quarter of a map's memory unused, so a leaf's grow by an
+// eighth or less.
+fn Leaf.make_room(edit self, more: Size) {
+  needed = @keys.size + more
+  step = 1 << max(needed.bit_width() - 4, 0)
+  room = needed.round_up(step) - @keys.size
+  @keys.reserve_exact(room)
+  @values.reserve_exact(room)
+  @order.reserve_exact(room)
 }
 
 pub spec fn Leaf.obeys(self, bound: Bound<K>) -> Bool {
-  every entry in @entries { bound.admits(entry.key) }
+  every key in @keys { bound.admits(key) }
 }
 
 // The value that's stored for a key.
-pub spec fn Leaf.value(self, key: K) -> U.Value? {
-  opaque
-
-  tested claim every entry in @entries {
-    if entry.key == key { identical(result, some(entry.value)) }
-  }
-
-  tested claim result is none or any entry in @entries { entry.key == key }
-
-  at = try @entries.find_where(entry => entry.key == key)
-  @entries[at].value
-}
+pub spec fn Leaf.value(self, key: K) -> U.Value? { @values.get(try @keys.find(key)) }

@@ -1,29 +1,53 @@
+import ./change { Change }
 import ./samples { LogEdit }
 
 fn leaf_of(keys: [Int]) -> Leaf<Int, LogEdit> {
   var leaf = Leaf<Int, LogEdit>.new()
-  for key in keys { leaf.change(key, :update(:append(key))) }
+  for key in keys { leaf.apply(:change(key, :update(:append(key)))) }
   leaf
 }
 
-fn Leaf.keys(self) -> List<K> { @entries.map(entry => entry.key) }
+fn Leaf.sorted_keys(self) -> List<K> { @order.map(slot => @keys[slot]) }
 
 test "an update sees the stored value, or none if the key is missing" {
   leaf = leaf_of([3, 1, 2, 1])
-  expect leaf.keys() == [1, 2, 3]
+  expect leaf.sorted_keys() == [1, 2, 3]
   expect leaf.get(1) == [1, 1] and leaf.get(2) == [2]
   expect leaf.get(0) is none and leaf.get(4) is none
 }
 
 test "a put replaces the value" {
   var leaf = leaf_of([1, 2, 3])
-  leaf.change(1, :put([9]))
-  expect leaf.get(1) == [9] and leaf.keys() == [1, 2, 3]
+  leaf.apply(:change(1, :put([9])))
+  expect leaf.get(1) == [9] and leaf.sorted_keys() == [1, 2, 3]
 }
 
 test "removing a key leaves the others in order" {
   gone = each(0..=5)
   var leaf = leaf_of([1, 2, 3, 4])
-  leaf.change(gone, each(Change<LogEdit>.remove, :update(:drop_last)))
-  expect leaf.keys() == [1, 2, 3, 4].filter(key => key != gone)
+  leaf.apply(:change(gone, each(Change<LogEdit>.remove, :update(:drop_last))))
+  expect leaf.sorted_keys() == [1, 2, 3, 4].filter(key => key != gone)
+}
+
+type SmallKey = Int where 0 <= it < 24
+
+test "a batch does what its updates would one at a time" (
+  stored: List<SmallKey>,
+  steps: List<(SmallKey, LogEdit)>,
+) {
+  var batched = leaf_of(stored.map(key => Int(key))), single = copy batched
+  updates = steps.map(((key, update)) => KeyedUpdate { key: Int(key), update })
+  batched.apply_updates(updates)
+  for keyed in updates { single.update(keyed) }
+  expect batched.sorted_keys() == single.sorted_keys()
+  for key in 0..24 { expect batched.get(key) == single.get(key) }
+}
+
+test "a deletion leaves just the keys outside its range, however many it removes" {
+  (start, end) = (each(0, 10), each(10, 11, 41, 42, 100))
+  var leaf = leaf_of(List.filled_by(100, i => i * 37 % 100))
+  leaf.apply(:delete(Range { start, end }))
+  kept = List.filled_by(100, key => key).filter(key => not (start <= key < end))
+  expect leaf.sorted_keys() == kept
+  for key in kept { expect leaf.get(key) == [key] }
 }

@@ -13,7 +13,7 @@ part tree_writes, tree_balance, tree_proofs
 import ./batch { Batch, KeyedUpdate }
 import ./bound { Bound }
 import ./change { Update }
-import ./leaf { Leaf }
+import ./leaf { Leaf, max_leaf_size }
 import ./limits { Limits }
 import ./message { Message }
 import ./page { Page }
@@ -143,7 +143,7 @@ pub fn Branch.measure(self, level: Int, edit shape: Shape) {
       :leaf(leaf) => {
         shape.height = level + 1
         shape.nodes += 1
-        shape.stored += leaf.entries.size
+        shape.stored += leaf.size()
       }
       :branch(branch) => branch.measure(level + 1, edit shape)
     }

@@ -50,10 +50,10 @@ fn checked_height(tree: Tree, low: Int, high: Int, limits: Limits) -> Int {
 
     match child.node {
       :leaf(leaf) => {
-        keys = [start - 1].list() + leaf.entries.map(entry => entry.key) + [end]
+        keys = [start - 1].list() + List.filled_by(leaf.size(), i => leaf.key_at(i)) + [end]
         for i in 1..keys.size { expect keys[i - 1] < keys[i] }
-        expect leaf.entries.size <= limits.leaf
-        expect 4 * leaf.entries.size >= limits.leaf or tree.children.size == 1
+        expect leaf.size() <= limits.leaf
+        expect 4 * leaf.size() >= limits.leaf or tree.children.size == 1
         heights.add(1)
       }
       :branch(branch) => {

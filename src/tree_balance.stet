@@ -155,20 +155,20 @@ fn Node.append(edit self, take pivot: K, take next: Node<K, U>) {
 // Returns the number of entries in a leaf, or of children in a branch.
 fn Node.size(self) -> Size {
   match self {
-    :leaf(leaf) => leaf.entries.size
+    :leaf(leaf) => leaf.size()
     :branch(branch) => branch.children.size
   }
 }
 
 fn Node.max_size(self, limits: Limits) -> Size {
-  if self is :leaf(_) { limits.leaf } else { limits.fanout }
+  if self is :leaf(_) { min(limits.leaf, max_leaf_size) } else { limits.fanout }
 }
 
 // A split leaves nodes at least half full, and they're only joined below a quarter, so that a few
 // writes can't make one split and join over and over.
 fn Node.is_too_small(self, limits: Limits) -> Bool {
   match self {
-    :leaf(leaf) => 4 * leaf.entries.size < limits.leaf
+    :leaf(leaf) => 4 * leaf.size() < @max_size(limits)
     :branch(branch) => branch.children.size < max(2, limits.fanout / 4)
   }
 }

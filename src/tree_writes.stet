@@ -218,7 +218,7 @@ fn Node.receive(edit self, take batch: Batch<K, U>) {
   (updates, messages) = batch.into_parts()
   match edit self {
     :leaf(leaf) => {
-      for keyed in updates { leaf.update(keyed) }
+      leaf.apply_updates(updates)
       for message in messages { leaf.apply(message) }
     }
     :branch(branch) => {

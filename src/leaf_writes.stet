@@ -1,0 +1,186 @@
+// Applying writes to a leaf.
+
+part of leaf
+
+// An update whose key is already in the leaf, by its index in the batch.
+data Known { index: u32, slot: Slot }
+
+// An update whose key isn't, and the position where that would go.
+data Fresh { index: u32, position: u32 }
+
+// Removing this many entries one by one takes about as long as rebuilding the leaf without them.
+const min_rebuilt = 32
+
+// Applies a batch's updates. Those for different keys don't affect each other, so it adds all of
+// the new keys in one pass, and then updates the keys that were already there.
+pub fn Leaf.apply_updates(edit self, updates: [KeyedUpdate<K, U>]) {
+  tested claim every bound: Bound<K> {
+    if (old self).obeys(bound) and updates.all(keyed => bound.admits(keyed.key)) { @obeys(bound) }
+  }
+
+  tested claim every key: K {
+    identical(@value(key), replay_updates(updates, key, (old self).value(key)))
+  }
+
+  if updates.size < 4 {
+    for keyed in updates { @update(keyed) }
+    return
+  }
+
+  (known, fresh) = @locate(updates)
+  @add_fresh(updates, fresh)
+  for i, found in known {
+    update = updates[found.index].update
+    if not @edit_slot(found.slot, (take value) => update.apply(value)) {
+      // The removal has moved an entry to another slot, so the rest have to be looked up again.
+      for later in known[i + 1..] { @update(updates[later.index]) }
+      return
+    }
+  }
+}
+
+fn Leaf.locate(self, updates: [KeyedUpdate<K, U>]) -> (List<Known>, List<Fresh>) {
+  (keys, order) = (@keys[..], @order[..])
+  if order.is_empty() {
+    return ([], List.filled_by(updates.size, i => Fresh { index: u32(i), position: 0 }))
+  }
+
+  positions = count_before_each(order.size, updates, (at, keyed) => keys[order[at]] < keyed.key)
+
+  // Each update is written to both lists and kept in one, which needs no unpredictable branch.
+  var known = List.filled(updates.size, Known { index: 0, slot: 0 }), known_count = 0
+  var fresh = List.filled(updates.size, Fresh { index: 0, position: 0 })
+  for i, keyed in updates {
+    slot = order[min(positions[i], order.size - 1)]
+    known[known_count] = Known { index: u32(i), slot }
+    fresh[i - known_count] = Fresh { index: u32(i), position: u32(positions[i]) }
+    known_count += Int(keys[slot] == keyed.key)
+  }
+
+  known.truncate(known_count)
+  fresh.truncate(updates.size - known_count)
+  (known, fresh)
+}
+
+fn Leaf.add_fresh(edit self, updates: [KeyedUpdate<K, U>], take fresh: List<Fresh>) {
+  if fresh.is_empty() { return }
+  sort_fresh(edit fresh, updates)
+  @make_room(fresh.size)
+
+  var positions = List<u32>(), at = 0
+  positions.reserve_exact(fresh.size)
+  while at < fresh.size {
+    position = fresh[at].position
+    first = updates[fresh[at].index]
+    var value = first.update.apply(none)
+    at += 1
+    while at < fresh.size and updates[fresh[at].index].key == first.key {
+      value = updates[fresh[at].index].update.apply(value)
+      at += 1
+    }
+
+    if take value is some(added) {
+      @keys.push(first.key)
+      @values.push(added)
+      positions.push(position)
+    }
+  }
+
+  insert_slots(edit @order, positions)
+}
+
+// Sorts by key, and keeps each key's updates in order. Keys only have to be compared where they go
+// in the same position.
+fn sort_fresh<K: Ordered, U>(edit fresh: [Fresh], updates: [KeyedUpdate<K, U>]) {
+  fresh.sort_by_int(item => item.position)
+  var start = 0
+  while start < fresh.size {
+    var end = start + 1
+    while end < fresh.size and fresh[end].position == fresh[start].position { end += 1 }
+    if end - start > 1 {
+      fresh[start..end].sort_with((a, b) => updates[a.index].key < updates[b.index].key)
+    }
+
+    start = end
+  }
+}
+
+// Puts the next unused slots in the order, one in front of each of these ascending positions.
+fn insert_slots(edit order: List<Slot>, positions: [u32]) {
+  old_size = order.size
+  order.grow_by(positions.size, 0)
+  var end = old_size
+  for i, position in reverse positions {
+    order.copy_items(position, position + i + 1, end - position)
+    order[position + i] = Slot(old_size + i)
+    end = position
+  }
+}
+
+pub fn Leaf.apply(edit self, message: Message<K, U>) {
+  tested claim every bound: Bound<K> {
+    if (old self).obeys(bound) and message.obeys(bound) { @obeys(bound) }
+  }
+
+  tested claim every key: K {
+    identical(@value(key), message.effect(key, (old self).value(key)))
+  }
+
+  match message {
+    :change(key, change) => @edit_value(key, (take value) => change.apply(value))
+    :delete(range) => @delete(range)
+  }
+}
+
+fn Leaf.update(edit self, keyed: KeyedUpdate<K, U>) {
+  @edit_value(keyed.key, (take value) => keyed.update.apply(value))
+}
+
+fn Leaf.edit_value(edit self, key: K, apply: fn(take U.Value?) -> U.Value?) {
+  at = @position(key)
+  if at < @order.size and @key_at(at) == key {
+    _ = @edit_slot(@order[at], apply)
+  } else if take apply(none) is some(value) {
+    @make_room(1)
+    @order.insert(at, Slot(@keys.size))
+    @keys.push(key)
+    @values.push(value)
+  }
+}
+
+// Returns false if that removed the entry, whose slot the last one then takes.
+inline fn Leaf.edit_slot(edit self, slot: Slot, apply: fn(take U.Value?) -> U.Value?) -> Bool {
+  // The value is moved out and back, so that appending to a long log doesn't copy it. Swapping it
+  // with the last value does that without shifting the others.
+  last = @values.size - 1
+  match take apply(@values.swap_remove(slot)) {
+    some(value) => {
+      @values.push(value)
+      @values.swap(slot, last)
+      true
+    }
+    none => {
+      remove_key(edit @keys, edit @order, slot)
+      false
+    }
+  }
+}
+
+// Removes the rest of an entry whose value `swap_remove` has taken.
+fn remove_key<K>(edit keys: List<K>, edit order: List<Slot>, slot: Slot) {
+  _ = keys.swap_remove(slot)
+  order.remove(order.find_unit_or_end(slot))
+  if slot < keys.size { order[order.find_unit_or_end(Slot(keys.size))] = slot }
+}
+
+fn Leaf.delete(edit self, range: Range<K>) {
+  (first, after) = @span(range)
+  if after - first < min_rebuilt {
+    for _ in first..after { _ = @edit_slot(@order[first], (take _) => none) }
+    return
+  }
+
+  Leaf { keys, values, order } = replace(edit self, Leaf {})
+  kept = order[..first] + order[after..]
+  self = Leaf.of_sorted(pick_apart(keys, kept, []).0, pick_apart(values, kept, []).0)
+}
