@@ -135,6 +135,19 @@ test "removed keys don't pile up in front of a scan" {
   expect counts.shape().stored < 5000
 }
 
+test "a small map holds few waiting writes, however large its buffer is" {
+  var counts = DeferredMap<Int, Add>.new()
+  for n in 0..5000 { counts.update(n % 3, Add { amount: 1 }) }
+  expect counts.shape()
+    == Shape { height: 2, nodes: 2, stored: 3, waiting: 392, fullest_buffer: 392 }
+}
+
+test "a leaf limit may be larger than a leaf has slots for" {
+  var counts = DeferredMap<Int, Add>.new(Limits { leaf: 1 << 40 })
+  for key in 0..70_000 { counts.update(key, Add { amount: key }) }
+  expect counts.scan().count() == 70_000 and counts.get(69_000) == 69_000
+}
+
 // The model has a slot for each key, and applies each step at once.
 const key_count = 48
 
@@ -227,8 +240,12 @@ test "it agrees over a long run" (seed: u64) {
   check_against_model(small_limits(edit rng), steps)
 }
 
-test "it agrees at the default limits, in a tree with buffers on three levels" {
-  var counts = DeferredMap<Int, Add>.new(), model = List.filled(400_000, 0), rng = random.new(1)
+test "it agrees at the default limits, and in a tree with buffers on three levels" {
+  set_time_limit(120s)
+  (limits, height) = each((Limits {}, 2), (Limits { buffer: 512, fanout: 32, leaf: 256 }, 4))
+  var counts = DeferredMap<Int, Add>.new(limits)
+  var model = List.filled(400_000, 0)
+  var rng = random.new(1)
   for step in 1..=500_000 {
     key = rng.below(model.size)
     if step % 5000 == 0 {
@@ -245,7 +262,7 @@ test "it agrees at the default limits, in a tree with buffers on three levels" {
     }
   }
 
-  expect counts.shape().height == 4
+  expect counts.shape().height == height
   var scanned = List.filled(model.size, 0)
   for entry in counts.scan() { scanned[entry.key] = entry.value }
   expect scanned == model

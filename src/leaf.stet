@@ -14,9 +14,6 @@ pub data Entry<K, V> { key: K, value: V }
 // Where an entry's key and value are stored in its leaf. Its *position* is its rank by key.
 pub type Slot = u16
 
-// A leaf is split at this size whatever the limits say, which leaves it enough slots for a batch.
-pub const max_leaf_size = 1 << 14
-
 // A new entry takes the next slot, and only `order` is kept sorted. So adding one moves two bytes
 // for each later entry, however large the keys and values are.
 pub type Leaf<K: Ordered + Copy + Owned, U: Update> {

@@ -1,20 +1,36 @@
 // The sizes that shape a tree. They change what calls cost, and never what they return.
 //
-// Keep `buffer` at most fanout * leaf / 16, which is the fewest entries that a branch below the
-// root can have under it. A larger buffer can hold a removal for each of those without ever
-// filling, and scans then have to step over them all until the next flush.
+// The defaults make a wide tree with large batches, since most of a write's time goes to waiting
+// for memory at each node that it passes.
+//
+// If you set `buffer` to 512 or less, keep it at most fanout * leaf / 16, which is the fewest
+// entries that a branch below the root can have under it. If it's larger, keep `leaf` at 128 or
+// more. Otherwise a buffer can hold a removal for each entry without ever filling, and scans then
+// have to step over them all until the next flush.
 
 pub data Limits {
   // The most writes that may wait in one node's buffer. With 0, each write goes straight to its
-  // leaf. A larger buffer makes larger batches, but gives each read more to look through.
-  buffer: Size = 512,
+  // leaf. A buffer of over 512 is also full when one child's batch is a quarter of `leaf`, or
+  // 512. So a read never has much to look through, and a small map holds few waiting writes.
+  buffer: Size = 1 << 21,
 
   // The most children that a node may have. It takes 3 for a node to split into two that branch.
-  fanout: Fanout = 32,
+  // Beyond 32, a node takes no more than one for each 256 of `buffer`, to keep its batches large.
+  fanout: Fanout = 4096,
 
-  // The most entries that a leaf may hold.
-  leaf: LeafSize = 256,
+  // The most entries that a leaf may hold. One is split at 16,384 even if this is larger.
+  leaf: LeafSize = 2048,
 }
 
 pub type Fanout = Size where 3 <= it
 pub type LeafSize = Size where 1 <= it
+
+// A leaf has 65,536 slots, which have to be enough for this many entries, a join and a batch.
+internal fn Limits.max_entries(self) -> LeafSize { min(@leaf, 1 << 14) }
+
+internal fn Limits.max_children(self) -> Fanout { min(@fanout, max(32, @buffer / 256)) }
+
+// The size at which one batch makes its buffer full. A small buffer has to fill up as a whole.
+internal fn Limits.full_batch(self) -> Int {
+  if @buffer <= 512 { Int.max_value() } else { (@max_entries() / 4).clamp(32, 512) }
+}

@@ -13,7 +13,7 @@ part tree_writes, tree_balance, tree_proofs
 import ./batch { Batch, KeyedUpdate }
 import ./bound { Bound }
 import ./change { Update }
-import ./leaf { Leaf, max_leaf_size }
+import ./leaf { Leaf }
 import ./limits { Limits }
 import ./message { Message }
 import ./page { Page }
@@ -29,6 +29,11 @@ pub type Branch<K: Ordered + Copy + Owned, U: Update> {
   pivots: List<K>,
   children: List<Child<K, U>>,
   pub readonly waiting: Size,
+
+  // What `settle` has to mend, so that it doesn't have to look at every child. These are the
+  // children whose batches are full, and whether any child may be too small.
+  full: List<Size> = [],
+  may_have_small_child: Bool = false,
 }
   tested claim @waiting == @children.sum(child => child.batch.size)
   tested claim @children.size == @pivots.size + 1

@@ -35,6 +35,8 @@ fn checked_height(tree: Tree, low: Int, high: Int, limits: Limits) -> Int {
   expect tree.waiting == batch_sizes(tree).sum() and tree.waiting <= limits.buffer
   expect tree.children.size == tree.pivots.size + 1 and tree.children.size <= limits.fanout
 
+  expect tree.full.is_empty() and batch_sizes(tree).all(size => size < limits.full_batch())
+
   edges = [low].list() + tree.pivots + [high]
   var heights = Set<Int>()
   for at, child in tree.children {
@@ -88,6 +90,19 @@ test "a full buffer sends only its largest batch" {
   expect batch_sizes(tree) == [1, 0, 1]
 }
 
+test "a large buffer is full as soon as one batch is" {
+  limits = Limits { buffer: 1000, leaf: 128 }
+  var tree = new_tree()
+  append(edit tree, List.filled_by(160, i => i), limits)
+  expect batch_sizes(tree) == [0, 0]
+
+  append(edit tree, [159].repeat(9) + [0].repeat(31), limits)
+  expect batch_sizes(tree) == [31, 9]
+
+  append(edit tree, [0], limits)
+  expect batch_sizes(tree) == [0, 9]
+}
+
 test "a deletion waits above the children at its ends, and those between are dropped" {
   limits = Limits { buffer: 7, leaf: 2 }
   var tree = new_tree()
@@ -139,7 +154,8 @@ test "a flush frees all that a deletion covers" {
 
 test "the tree keeps its shape after every write, as it grows and shrinks" (seed: u64) {
   var tree = new_tree(), rng = random.new(seed)
-  limits = Limits { buffer: rng.below(9), fanout: 3 + rng.below(10), leaf: 1 + rng.below(6) }
+  buffer = if rng.below(5) == 0 { 1000 } else { rng.below(9) }
+  limits = Limits { buffer, fanout: 3 + rng.below(10), leaf: 1 + rng.below(6) }
   for percent_removals in [10, 95, 50] {
     for _ in 0..200 {
       key = rng.below(100)

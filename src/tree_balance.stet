@@ -11,7 +11,7 @@ fn Branch.adjust_height(edit self, limits: Limits, edit stats: Stats) {
     if @waiting > 0 { @send_batch(0, limits, edit stats) } else { @remove_level() }
   }
 
-  while @children.size > limits.fanout { @add_level(limits, edit stats) }
+  while @children.size > limits.max_children() { @add_level(limits, edit stats) }
 }
 
 fn Branch.remove_level(edit self) {
@@ -145,6 +145,8 @@ fn Node.append(edit self, take pivot: K, take next: Node<K, U>) {
     :branch(branch) => {
       :branch(other) = take next else panic("siblings have the same height")
       branch.waiting += other.waiting
+      for at in other.full { branch.full.push(branch.children.size + at) }
+      branch.may_have_small_child = true
       branch.pivots.push(pivot)
       branch.pivots.append(take other.pivots)
       branch.children.append(take other.children)
@@ -161,14 +163,14 @@ fn Node.size(self) -> Size {
 }
 
 fn Node.max_size(self, limits: Limits) -> Size {
-  if self is :leaf(_) { min(limits.leaf, max_leaf_size) } else { limits.fanout }
+  if self is :leaf(_) { limits.max_entries() } else { limits.max_children() }
 }
 
 // A split leaves nodes at least half full, and they're only joined below a quarter, so that a few
 // writes can't make one split and join over and over.
 fn Node.is_too_small(self, limits: Limits) -> Bool {
   match self {
-    :leaf(leaf) => 4 * leaf.size() < @max_size(limits)
-    :branch(branch) => branch.children.size < max(2, limits.fanout / 4)
+    :leaf(leaf) => 4 * leaf.size() < limits.max_entries()
+    :branch(branch) => branch.children.size < max(2, limits.max_children() / 4)
   }
 }

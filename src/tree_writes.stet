@@ -9,7 +9,7 @@ pub fn Branch.write(edit self, take message: Message<K, U>, limits: Limits, edit
     identical(@value(key), (old message).effect(key, (old self).value(key)))
   }
 
-  @park(message)
+  @park(message, limits)
   @settle_root(limits, edit stats)
 }
 
@@ -20,12 +20,12 @@ pub fn Branch.write_updates(
   limits: Limits,
   edit stats: Stats,
 ) {
-  @park_updates(updates)
+  @park_updates(updates, limits)
   @settle_root(limits, edit stats)
 }
 
 fn Branch.settle_root(edit self, limits: Limits, edit stats: Stats) {
-  if @waiting > limits.buffer {
+  if @waiting > limits.buffer or not @full.is_empty() {
     @settle(limits, edit stats)
     @adjust_height(limits, edit stats)
   }
@@ -41,7 +41,7 @@ pub fn Branch.flush(edit self, limits: Limits, edit stats: Stats) {
 }
 
 // Adds a message to the buffer, which may leave that over its limit.
-fn Branch.park(edit self, take message: Message<K, U>) {
+fn Branch.park(edit self, take message: Message<K, U>, limits: Limits) {
   tested claim every limit: Size {
     if (old self).lower_buffers_fit(limit) { @lower_buffers_fit(limit) }
   }
@@ -55,21 +55,26 @@ fn Branch.park(edit self, take message: Message<K, U>) {
   }
 
   match message {
-    :change(key, _) => @add_to_batch(@route(key), message)
-    :delete(range) => @park_deletion(range)
+    :change(key, _) => @add_to_batch(@route(key), message, limits)
+    :delete(range) => @park_deletion(range, limits)
   }
 }
 
-fn Branch.park_updates(edit self, take updates: List<KeyedUpdate<K, U>>) {
+fn Branch.park_updates(edit self, take updates: List<KeyedUpdate<K, U>>, limits: Limits) {
   pivots = @pivots[..]
   routes = count_before_each(pivots.size, updates, (at, keyed) => pivots[at] <= keyed.key)
   @waiting += updates.size
-  for i, keyed in take updates { @children[routes[i]].batch.add_update(keyed) }
+  full_batch = limits.full_batch()
+  for i, keyed in take updates {
+    edit batch = @children[routes[i]].batch
+    batch.add_update(keyed)
+    if batch.size == full_batch { @full.push(routes[i]) }
+  }
 }
 
 // Parks a deletion above the children at its two ends, and drops any between them unvisited, since
 // all that they hold is older than the deletion. The range can't be empty.
-fn Branch.park_deletion(edit self, range: Range<K>) {
+fn Branch.park_deletion(edit self, range: Range<K>, limits: Limits) {
   tested claim every bound: Bound<K> {
     if (old self).obeys(bound) and bound.admits_range(range) { @obeys(bound) }
   }
@@ -80,19 +85,23 @@ fn Branch.park_deletion(edit self, range: Range<K>) {
 
   first = @route_start(range)
   last = @route_end(range)
-  if first == last { return @add_to_batch(first, :delete(range)) }
+  if first == last { return @add_to_batch(first, :delete(range), limits) }
 
   @waiting -= @children[first + 1..last].sum(child => child.batch.size)
   @children.remove_range(first + 1, last)
   @pivots.remove_range(first + 1, last)
+  @full.retain(at => at <= first or last <= at)
+  for edit at in @full {
+    if at >= last { at -= last - first - 1 }
+  }
 
   // Each half has to stop at the pivot. Otherwise, once the two children were joined, it could
   // delete what was written to the other one later.
-  @add_to_batch(first, :delete(Range { start: range.start, end: @pivots[first] }))
-  @add_to_batch(first + 1, :delete(Range { start: @pivots[first], end: range.end }))
+  @add_to_batch(first, :delete(Range { start: range.start, end: @pivots[first] }), limits)
+  @add_to_batch(first + 1, :delete(Range { start: @pivots[first], end: range.end }), limits)
 }
 
-fn Branch.add_to_batch(edit self, at: Size, take message: Message<K, U>) {
+fn Branch.add_to_batch(edit self, at: Size, take message: Message<K, U>, limits: Limits) {
   proved require at < @children.size
   proved require at == 0 or message.obeys(:at_least(@pivots[at - 1]))
   proved require at == @pivots.size or message.obeys(:below(@pivots[at]))
@@ -102,11 +111,12 @@ fn Branch.add_to_batch(edit self, at: Size, take message: Message<K, U>) {
 
   @children[at].batch.add(message)
   @waiting += 1
+  if @children[at].batch.size == limits.full_batch() { @full.push(at) }
 }
 
-// Sends batches down until the buffer is within its limit, and joins each child that's too small
-// to a neighbor. The branch may end up with too many or too few children, which is for its parent
-// to mend.
+// Sends batches down until the buffer isn't full, and joins each child that's too small to a
+// neighbor. The branch may end up with too many or too few children, which is for its parent to
+// mend.
 fn Branch.settle(edit self, limits: Limits, edit stats: Stats) {
   tested claim if (old self).lower_buffers_fit(limits.buffer) { @buffers_fit(limits.buffer) }
   tested claim every bound: Bound<K> {
@@ -115,19 +125,32 @@ fn Branch.settle(edit self, limits: Limits, edit stats: Stats) {
 
   tested claim @reads_like(old self)
 
+  // A split only moves the children that come after it, so this goes backward.
+  @full.sort()
+  while @full.pop() is some(at) { @send_batch(at, limits, edit stats) }
+
   loop {
     while @waiting > limits.buffer { @send_batch(@largest_batch(), limits, edit stats) }
-    if @children.size == 1 { return }
-    small = @children.find_where(child => child.node.is_too_small(limits)) else return
+    small = @find_small_child(limits) else return
     at = min(small, @children.size - 2)
 
     // The two children's batches count as one, which the joined node gets.
     stats.count_batch(@children[at].batch.size + @children[at + 1].batch.size)
-    @hand_down(at)
-    @hand_down(at + 1)
+    @hand_down(at, limits)
+    @hand_down(at + 1, limits)
     @join_children(at, edit stats)
     @settle_child(at, limits, edit stats)
   }
+}
+
+// An only child has no neighbor to join, so it doesn't count.
+fn Branch.find_small_child(edit self, limits: Limits) -> Size? {
+  if @may_have_small_child and @children.size > 1 {
+    if @children.find_where(child => child.node.is_too_small(limits)) is some(at) { return at }
+  }
+
+  @may_have_small_child = false
+  none
 }
 
 fn Branch.largest_batch(self) -> Size {
@@ -148,7 +171,7 @@ fn Branch.send_batch(edit self, at: Size, limits: Limits, edit stats: Stats) {
   tested claim @reads_like(old self)
 
   stats.count_batch(@children[at].batch.size)
-  @hand_down(at)
+  @hand_down(at, limits)
   @settle_child(at, limits, edit stats)
 }
 
@@ -156,6 +179,7 @@ fn Branch.send_batch(edit self, at: Size, limits: Limits, edit stats: Stats) {
 fn Branch.settle_child(edit self, at: Size, limits: Limits, edit stats: Stats) {
   // allow(may-not-terminate): each call is one level lower, and the tree is balanced.
   if edit @children[at].node is :branch(branch) { branch.settle(limits, edit stats) }
+  if @children[at].node.is_too_small(limits) { @may_have_small_child = true }
   @split_child(at, limits, edit stats)
 }
 
@@ -167,6 +191,8 @@ fn Branch.drain(edit self, limits: Limits, edit stats: Stats) {
   }
 
   tested claim @reads_like(old self)
+
+  @full.clear()
 
   // A split only moves the children that come after it, so this goes backward.
   for at in reverse 0..@children.size { @drain_child(at, limits, edit stats) }
@@ -182,15 +208,16 @@ fn Branch.drain_child(edit self, at: Size, limits: Limits, edit stats: Stats) {
   }
 
   stats.count_batch(@children[at].batch.size)
-  @hand_down(at)
+  @hand_down(at, limits)
 
   // allow(may-not-terminate): each call is one level lower, and the tree is balanced.
   if edit @children[at].node is :branch(branch) { branch.drain(limits, edit stats) }
+  if @children[at].node.is_too_small(limits) { @may_have_small_child = true }
   @split_child(at, limits, edit stats)
 }
 
 // Moves a child's batch into its node, which may leave that over its limits.
-fn Branch.hand_down(edit self, at: Size) {
+fn Branch.hand_down(edit self, at: Size, limits: Limits) {
   tested claim every bound: Bound<K> {
     if (old self).obeys(bound) { @obeys(bound) }
   }
@@ -199,10 +226,10 @@ fn Branch.hand_down(edit self, at: Size) {
 
   batch = replace(edit @children[at].batch, Batch.new())
   @waiting -= batch.size
-  @children[at].node.receive(batch)
+  @children[at].node.receive(batch, limits)
 }
 
-fn Node.receive(edit self, take batch: Batch<K, U>) {
+fn Node.receive(edit self, take batch: Batch<K, U>, limits: Limits) {
   tested claim every bound: Bound<K> {
     if (old self).obeys(bound) and (old batch).obeys(bound) { @obeys(bound) }
   }
@@ -222,8 +249,8 @@ fn Node.receive(edit self, take batch: Batch<K, U>) {
       for message in messages { leaf.apply(message) }
     }
     :branch(branch) => {
-      branch.park_updates(updates)
-      for message in take messages { branch.park(message) }
+      branch.park_updates(updates, limits)
+      for message in take messages { branch.park(message, limits) }
     }
   }
 }
