@@ -20,7 +20,7 @@ pub type Entry<K, V> = leaf.Entry<K, V>
 pub type Limits = limits.Limits
 pub type Fanout = limits.Fanout
 pub type LeafSize = limits.LeafSize
-pub type Scan<K: Ordered + Copy + Owned, U: Update> = scan.Scan<K, U>
+pub type Scan<K: Key + Ordered + Copy + Owned, U: Update> = scan.Scan<K, U>
 pub type Stats = stats.Stats
 pub type Shape = stats.Shape
 

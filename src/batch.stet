@@ -6,14 +6,24 @@ import ./message { Message, all_obey, replay }
 
 pub data KeyedUpdate<K, U> { key: K, update: U }
 
-// Most writes are updates, so those are kept in a smaller form that's quicker to route and apply.
-// They're all older than the messages: once a batch has a message, an update has to be one too.
+// Where an entry's key and value are stored in its leaf.
+pub type Slot = u16
+
+// Most writes are updates, so those are kept in smaller forms that are quicker to route and apply.
+// The writes to any one key are in order from the first of these lists to the last. So once a batch
+// has a message, an update has to be one too.
 pub type Batch<K: Ordered + Copy + Owned, U: Update> {
+  // The updates that took a shortcut, each with the slot of its entry in the child, which is a
+  // leaf.
+  pub readonly slots: List<Slot> = [],
+  pub readonly slot_updates: List<U> = [],
+
   pub readonly updates: List<KeyedUpdate<K, U>> = [],
   pub readonly messages: List<Message<K, U>> = [],
   pub readonly size: Size = 0,
 }
-  tested claim @size == @updates.size + @messages.size
+  tested claim @slots.size == @slot_updates.size
+  tested claim @size == @slots.size + @updates.size + @messages.size
 
 pub fn Batch.new() -> Batch<K, U> { Batch {} }
 
@@ -26,6 +36,13 @@ pub inline fn Batch.add_update(edit self, take keyed: KeyedUpdate<K, U>) {
   }
 }
 
+// The batch can't have a message yet, or an update with this slot's key.
+pub inline fn Batch.add_slot_update(edit self, slot: Slot, take update: U) {
+  @slots.push(slot)
+  @slot_updates.push(update)
+  @size += 1
+}
+
 pub fn Batch.add(edit self, take message: Message<K, U>) {
   @messages.push(message)
   @size += 1
@@ -35,7 +52,20 @@ pub fn Batch.into_parts(take self) -> (List<KeyedUpdate<K, U>>, List<Message<K, 
   (take @updates, take @messages)
 }
 
-// Returns the value that the key has after this batch.
+// Returns the value that a slot of the leaf has after the updates that took a shortcut to it.
+pub inline fn Batch.apply_to_slot(self, slot: Slot, take value: U.Value?) -> U.Value? {
+  tested claim identical(result, @slot_effect(slot, @slots.size, old value))
+
+  var updated = value, at = @slots.find_unit_or_end(slot)
+  while at < @slots.size {
+    if @slots[at] == slot { updated = @slot_updates[at].apply(updated) }
+    at += 1
+  }
+
+  updated
+}
+
+// Returns the value that the key has after the rest of this batch.
 pub fn Batch.apply(self, key: K, take value: U.Value?) -> U.Value? {
   tested claim identical(result, @effect(key, old value))
 
@@ -60,7 +90,16 @@ pub fn apply_updates<K: Ordered + Copy + Owned, U: Update>(
   updated
 }
 
-// The value that a key should have after this batch.
+// The value that a slot should have after the first `count` updates that took a shortcut.
+pub spec fn Batch.slot_effect(self, slot: Slot, count: Int, value: U.Value?) -> U.Value? {
+  require count <= @slot_updates.size, count <= @slots.size
+
+  if count <= 0 { return value }
+  before = @slot_effect(slot, count - 1, value)
+  if @slots[count - 1] == slot { outcome(@slot_updates[count - 1], before) } else { before }
+}
+
+// The value that a key should have after the rest of this batch.
 pub spec fn Batch.effect(self, key: K, value: U.Value?) -> U.Value? {
   replay(@messages, key, replay_updates(@updates, key, value))
 }

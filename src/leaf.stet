@@ -2,7 +2,7 @@
 
 part leaf_writes
 
-import ./batch { KeyedUpdate, replay_updates }
+import ./batch { Batch, KeyedUpdate, Slot, replay_updates }
 import ./bound { Bound }
 import ./change { Update }
 import ./message { Message }
@@ -11,11 +11,9 @@ import ./search { count_before, count_before_each }
 
 pub data Entry<K, V> { key: K, value: V }
 
-// Where an entry's key and value are stored in its leaf. Its *position* is its rank by key.
-pub type Slot = u16
-
 // A new entry takes the next slot, and only `order` is kept sorted. So adding one moves two bytes
-// for each later entry, however large the keys and values are.
+// for each later entry, however large the keys and values are. An entry's *position* is its place
+// in that order.
 pub type Leaf<K: Ordered + Copy + Owned, U: Update> {
   keys: List<K> = [],
   values: List<U.Value> = [],
@@ -29,7 +27,12 @@ pub fn Leaf.new() -> Leaf<K, U> { Leaf {} }
 
 pub fn Leaf.size(self) -> Size { @order.size }
 pub fn Leaf.key_at(self, at: Size) -> read K { @keys[@order[at]] }
-pub fn Leaf.value_at(self, at: Size) -> read U.Value { @values[@order[at]] }
+
+// Returns the value at a position, after the updates in the leaf's batch that took a shortcut.
+pub inline fn Leaf.value_at(self, at: Size, batch: Batch<K, U>) -> U.Value? {
+  slot = @order[at]
+  batch.apply_to_slot(slot, @values[slot])
+}
 
 // Returns where the key is, or where it would go.
 fn Leaf.position(self, key: K) -> Size {
@@ -46,11 +49,12 @@ pub fn Leaf.span(self, range: Range<K>) -> (Size, Size) {
   (first, after)
 }
 
-pub fn Leaf.get(self, key: K) -> U.Value? {
-  tested claim identical(result, @value(key))
+// Returns a key's value, after the updates in the leaf's batch that took a shortcut.
+pub fn Leaf.get(self, key: K, batch: Batch<K, U>) -> U.Value? {
+  tested claim identical(result, @value_under(key, batch))
 
-  slot = try @order.get(@position(key))
-  if @keys[slot] == key { @values[slot] } else { none }
+  at = @position(key)
+  if at < @order.size and @key_at(at) == key { @value_at(at, batch) } else { none }
 }
 
 // Moves the entries from `at` on to a new leaf, and returns the first of their keys too.
@@ -112,3 +116,8 @@ pub spec fn Leaf.obeys(self, bound: Bound<K>) -> Bool {
 
 // The value that's stored for a key.
 pub spec fn Leaf.value(self, key: K) -> U.Value? { @values.get(try @keys.find(key)) }
+
+// The value that a key has after the updates in the leaf's batch that took a shortcut.
+pub spec fn Leaf.value_under(self, key: K, batch: Batch<K, U>) -> U.Value? {
+  batch.slot_effect(try Slot.of(try @keys.find(key)), batch.slots.size, @value(key))
+}

@@ -7,19 +7,20 @@ fn leaf_of(keys: [Int]) -> Leaf<Int, LogEdit> {
   leaf
 }
 
+fn Leaf.stored(self, key: K) -> U.Value? { @get(key, Batch.new()) }
 fn Leaf.sorted_keys(self) -> List<K> { @order.map(slot => @keys[slot]) }
 
 test "an update sees the stored value, or none if the key is missing" {
   leaf = leaf_of([3, 1, 2, 1])
   expect leaf.sorted_keys() == [1, 2, 3]
-  expect leaf.get(1) == [1, 1] and leaf.get(2) == [2]
-  expect leaf.get(0) is none and leaf.get(4) is none
+  expect leaf.stored(1) == [1, 1] and leaf.stored(2) == [2]
+  expect leaf.stored(0) is none and leaf.stored(4) is none
 }
 
 test "a put replaces the value" {
   var leaf = leaf_of([1, 2, 3])
   leaf.apply(:change(1, :put([9])))
-  expect leaf.get(1) == [9] and leaf.sorted_keys() == [1, 2, 3]
+  expect leaf.stored(1) == [9] and leaf.sorted_keys() == [1, 2, 3]
 }
 
 test "removing a key leaves the others in order" {
@@ -37,10 +38,10 @@ test "a batch does what its updates would one at a time" (
 ) {
   var batched = leaf_of(stored.map(key => Int(key))), single = copy batched
   updates = steps.map(((key, update)) => KeyedUpdate { key: Int(key), update })
-  batched.apply_updates(updates)
+  _ = batched.apply_updates(updates)
   for keyed in updates { single.update(keyed) }
   expect batched.sorted_keys() == single.sorted_keys()
-  for key in 0..24 { expect batched.get(key) == single.get(key) }
+  for key in 0..24 { expect batched.stored(key) == single.stored(key) }
 }
 
 test "a deletion leaves just the keys outside its range, however many it removes" {
@@ -49,5 +50,16 @@ test "a deletion leaves just the keys outside its range, however many it removes
   leaf.apply(:delete(Range { start, end }))
   kept = List.filled_by(100, key => key).filter(key => not (start <= key < end))
   expect leaf.sorted_keys() == kept
-  for key in kept { expect leaf.get(key) == [key] }
+  for key in kept { expect leaf.stored(key) == [key] }
+}
+
+test "updates by slot find their entries after one of them has removed its own" {
+  var leaf = leaf_of([1, 2, 3]), batch = Batch<Int, LogEdit>.new()
+  batch.add_slot_update(0, :drop_last)
+  batch.add_slot_update(2, :append(8))
+  batch.add_slot_update(0, :append(9))
+  expect leaf.get(1, batch) == [9] and leaf.get(3, batch) == [3, 8]
+
+  expect leaf.receive(batch) is none
+  expect leaf.stored(1) == [9] and leaf.stored(2) == [2] and leaf.stored(3) == [3, 8]
 }

@@ -3,7 +3,7 @@
 part of leaf
 
 // An update whose key is already in the leaf, by its index in the batch.
-data Known { index: u32, slot: Slot }
+pub data Known { index: u32, slot: Slot }
 
 // An update whose key isn't, and the position where that would go.
 data Fresh { index: u32, position: u32 }
@@ -11,9 +11,42 @@ data Fresh { index: u32, position: u32 }
 // Removing this many entries one by one takes about as long as rebuilding the leaf without them.
 const min_rebuilt = 32
 
+// Applies a whole batch. Returns which of its keyed updates were for keys that the leaf had, or
+// none if an entry may have changed slot.
+pub fn Leaf.receive(edit self, batch: Batch<K, U>) -> List<Known>? {
+  has_kept_slots = @apply_slot_updates(batch.slots, batch.slot_updates)
+  known = @apply_updates(batch.updates)
+  var has_removed = false
+  for message in batch.messages {
+    size = @size()
+    @apply(message)
+    has_removed = has_removed or @size() < size
+  }
+
+  if has_kept_slots and not has_removed { known } else { none }
+}
+
+// Returns false if an update removed its entry.
+fn Leaf.apply_slot_updates(edit self, slots: [Slot], updates: [U]) -> Bool {
+  for i, slot in slots {
+    if not edit_slot(edit @values, slot, (take value) => updates[i].apply(value)) {
+      // The rest have to be looked up by key, while the keys are still in their old slots.
+      later_keys = slots[i + 1..].map(later => @keys[later])
+      remove_key(edit @keys, edit @order, slot)
+      for j, key in later_keys {
+        @edit_value(key, (take value) => updates[i + 1 + j].apply(value))
+      }
+
+      return false
+    }
+  }
+
+  true
+}
+
 // Applies a batch's updates. Those for different keys don't affect each other, so it adds all of
 // the new keys in one pass, and then updates the keys that were already there.
-pub fn Leaf.apply_updates(edit self, updates: [KeyedUpdate<K, U>]) {
+fn Leaf.apply_updates(edit self, updates: [KeyedUpdate<K, U>]) -> List<Known>? {
   tested claim every bound: Bound<K> {
     if (old self).obeys(bound) and updates.all(keyed => bound.admits(keyed.key)) { @obeys(bound) }
   }
@@ -22,21 +55,21 @@ pub fn Leaf.apply_updates(edit self, updates: [KeyedUpdate<K, U>]) {
     identical(@value(key), replay_updates(updates, key, (old self).value(key)))
   }
 
-  if updates.size < 4 {
-    for keyed in updates { @update(keyed) }
-    return
-  }
+  if updates.is_empty() { return some([]) }
 
   (known, fresh) = @locate(updates)
   @add_fresh(updates, fresh)
   for i, found in known {
     update = updates[found.index].update
-    if not @edit_slot(found.slot, (take value) => update.apply(value)) {
-      // The removal has moved an entry to another slot, so the rest have to be looked up again.
+    if not edit_slot(edit @values, found.slot, (take value) => update.apply(value)) {
+      // The removal moves an entry to another slot, so the rest have to be looked up again.
+      remove_key(edit @keys, edit @order, found.slot)
       for later in known[i + 1..] { @update(updates[later.index]) }
-      return
+      return none
     }
   }
+
+  known
 }
 
 fn Leaf.locate(self, updates: [KeyedUpdate<K, U>]) -> (List<Known>, List<Fresh>) {
@@ -117,7 +150,7 @@ fn insert_slots(edit order: List<Slot>, positions: [u32]) {
   }
 }
 
-pub fn Leaf.apply(edit self, message: Message<K, U>) {
+fn Leaf.apply(edit self, message: Message<K, U>) {
   tested claim every bound: Bound<K> {
     if (old self).obeys(bound) and message.obeys(bound) { @obeys(bound) }
   }
@@ -139,7 +172,8 @@ fn Leaf.update(edit self, keyed: KeyedUpdate<K, U>) {
 fn Leaf.edit_value(edit self, key: K, apply: fn(take U.Value?) -> U.Value?) {
   at = @position(key)
   if at < @order.size and @key_at(at) == key {
-    _ = @edit_slot(@order[at], apply)
+    slot = @order[at]
+    if not edit_slot(edit @values, slot, apply) { remove_key(edit @keys, edit @order, slot) }
   } else if take apply(none) is some(value) {
     @make_room(1)
     @order.insert(at, Slot(@keys.size))
@@ -148,22 +182,15 @@ fn Leaf.edit_value(edit self, key: K, apply: fn(take U.Value?) -> U.Value?) {
   }
 }
 
-// Returns false if that removed the entry, whose slot the last one then takes.
-inline fn Leaf.edit_slot(edit self, slot: Slot, apply: fn(take U.Value?) -> U.Value?) -> Bool {
+// Returns false if that removed the value, whose slot the last one then takes.
+inline fn edit_slot<V: Owned>(edit values: List<V>, slot: Slot, apply: fn(take V?) -> V?) -> Bool {
   // The value is moved out and back, so that appending to a long log doesn't copy it. Swapping it
   // with the last value does that without shifting the others.
-  last = @values.size - 1
-  match take apply(@values.swap_remove(slot)) {
-    some(value) => {
-      @values.push(value)
-      @values.swap(slot, last)
-      true
-    }
-    none => {
-      remove_key(edit @keys, edit @order, slot)
-      false
-    }
-  }
+  last = values.size - 1
+  value = apply(values.swap_remove(slot)) else return false
+  values.push(value)
+  values.swap(slot, last)
+  true
 }
 
 // Removes the rest of an entry whose value `swap_remove` has taken.
@@ -176,7 +203,12 @@ fn remove_key<K>(edit keys: List<K>, edit order: List<Slot>, slot: Slot) {
 fn Leaf.delete(edit self, range: Range<K>) {
   (first, after) = @span(range)
   if after - first < min_rebuilt {
-    for _ in first..after { _ = @edit_slot(@order[first], (take _) => none) }
+    for _ in first..after {
+      slot = @order[first]
+      _ = @values.swap_remove(slot)
+      remove_key(edit @keys, edit @order, slot)
+    }
+
     return
   }
 

@@ -1,6 +1,6 @@
 // A scan reads the tree a page at a time.
 
-import ./batch { KeyedUpdate }
+import ./batch { Batch, KeyedUpdate }
 import ./change { Change, Update, outcome }
 import ./leaf { Entry, Leaf }
 import ./message { Message }
@@ -12,7 +12,7 @@ pub type Page<K: Ordered + Copy + Owned, U: Update> {
   pub readonly range: Range<K>,
 
   // The stored entries still to come are at the positions from `at` up to `end`.
-  leaf: read Leaf<K, U>? = none,
+  stored: Stored<K, U>? = none,
   at: Size = 0,
   end: Size = 0,
 
@@ -20,6 +20,7 @@ pub type Page<K: Ordered + Copy + Owned, U: Update> {
   writes: List<Write<K, U>> = [],
 }
 
+type Stored<K: Ordered + Copy + Owned, U: Update> { leaf: read Leaf<K, U>, batch: read Batch<K, U> }
 type Write<K: Ordered + Copy + Owned, U: Update> { key: read K, action: Action<U> }
 type Action<U: Update> = update(read U) | change(read Change<U>)
 
@@ -27,11 +28,17 @@ type Action<U: Update> = update(read U) | change(read Change<U>)
 pub fn Page.blank(take range: Range<K>) -> Page<K, U> { Page { range } }
 
 // Returns a page for as much of the range as has at most `max_stored` of the leaf's entries.
-pub fn Page.of_leaf(leaf: Leaf<K, U>, take range: Range<K>, max_stored: Size) -> Page<K, U> {
+pub fn Page.of_leaf(
+  leaf: Leaf<K, U>,
+  batch: Batch<K, U>,
+  take range: Range<K>,
+  max_stored: Size,
+) -> Page<K, U> {
   (at, end) = leaf.span(range)
-  if end - at <= max_stored { return Page { range, leaf, at, end } }
+  stored = Stored { leaf, batch }
+  if end - at <= max_stored { return Page { range, stored, at, end } }
   cut = at + max_stored
-  Page { range: Range { start: take range.start, end: leaf.key_at(cut) }, leaf, at, end: cut }
+  Page { range: Range { start: take range.start, end: leaf.key_at(cut) }, stored, at, end: cut }
 }
 
 // Adds those of the updates that are in the page's range.
@@ -82,11 +89,11 @@ pub inline fn Page.next(edit self) -> Entry<K, U.Value>? {
 
 // Returns the least key that's still to come, and its stored value.
 inline fn Page.next_key(edit self) -> (K, U.Value?)? {
-  if @at < @end and @leaf is some(leaf) {
+  if @at < @end and @stored is some(Stored { leaf, batch }) {
     at = @at
     if not (@writes.last() is some(write) and write.key < leaf.key_at(at)) {
       @at += 1
-      return (leaf.key_at(at), leaf.value_at(at))
+      return (leaf.key_at(at), leaf.value_at(at, batch))
     }
   }
 
@@ -95,8 +102,9 @@ inline fn Page.next_key(edit self) -> (K, U.Value?)? {
 
 // The value that a sorted page will give for a key, if that's still to come.
 pub spec fn Page.value(self, key: K) -> U.Value? {
-  stored = if @leaf is some(leaf) and any at in @at..@end { leaf.key_at(at) == key } {
-    leaf.value(key)
+  stored = if @stored is some(Stored { leaf, batch })
+      and any at in @at..@end { leaf.key_at(at) == key } {
+    leaf.value_under(key, batch)
   } else {
     none
   }

@@ -15,7 +15,7 @@ import ./tree { Branch }
 const inbox_size = 64
 
 // The inbox is the newest part of the root's buffer, and counts toward its limit.
-pub type Root<K: Ordered + Copy + Owned, U: Update> {
+pub type Root<K: Key + Ordered + Copy + Owned, U: Update> {
   inbox: List<KeyedUpdate<K, U>>,
   branch: Branch<K, U>,
 }

@@ -19,16 +19,18 @@ import ./message { Message }
 import ./page { Page }
 import ./range { Range }
 import ./search { count_before_each }
+import ./shortcuts { Shortcuts }
 import ./stats { Shape, Stats }
 
-pub type Node<K: Ordered + Copy + Owned, U: Update> = leaf(Leaf<K, U>) | branch(Branch<K, U>)
+pub type Node<K: Key + Ordered + Copy + Owned, U: Update> = leaf(Leaf<K, U>) | branch(Branch<K, U>)
 
 // A branch's buffer is its children's batches. Child i has the keys from pivots[i - 1] up to, but
 // not including, pivots[i].
-pub type Branch<K: Ordered + Copy + Owned, U: Update> {
+pub type Branch<K: Key + Ordered + Copy + Owned, U: Update> {
   pivots: List<K>,
   children: List<Child<K, U>>,
   pub readonly waiting: Size,
+  shortcuts: Box<Shortcuts<K>> = Box.of(Shortcuts.new()),
 
   // What `settle` has to mend, so that it doesn't have to look at every child. These are the
   // children whose batches are full, and whether any child may be too small.
@@ -37,6 +39,7 @@ pub type Branch<K: Ordered + Copy + Owned, U: Update> {
 }
   tested claim @waiting == @children.sum(child => child.batch.size)
   tested claim @children.size == @pivots.size + 1
+  tested claim every at in @full { at < @children.size }
   tested claim every j in 0..@pivots.size {
     every i in 0..j { @pivots[i] <= @pivots[j] }
   }
@@ -46,7 +49,8 @@ pub type Branch<K: Ordered + Copy + Owned, U: Update> {
   }
 
 // The batch holds the messages that haven't been sent to the node yet.
-type Child<K: Ordered + Copy + Owned, U: Update> { batch: Batch<K, U>, node: Node<K, U> }
+type Child<K: Key + Ordered + Copy + Owned, U: Update> { batch: Batch<K, U>, node: Node<K, U> }
+  tested claim every slot in @batch.slots { @node is :leaf(leaf) and slot < leaf.size() }
 
 // Returns a branch with one child and an empty buffer.
 pub fn Branch.above(take node: Node<K, U>) -> Branch<K, U> {
@@ -79,7 +83,7 @@ pub fn Branch.get(self, key: K, edit nodes_touched: Int) -> U.Value? {
   value = match child.node {
     :leaf(leaf) => {
       nodes_touched += 1
-      leaf.get(key)
+      leaf.get(key, child.batch)
     }
     :branch(branch) => branch.get(key, edit nodes_touched)
   }
@@ -124,7 +128,7 @@ pub fn Branch.first_page(
   var page = match child.node {
     :leaf(leaf) => {
       nodes_touched += 1
-      Page.of_leaf(leaf, part, max_stored)
+      Page.of_leaf(leaf, child.batch, part, max_stored)
     }
     :branch(branch) => branch.first_page(part, max_stored, edit nodes_touched)
   }

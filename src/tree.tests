@@ -1,4 +1,5 @@
 import random
+import ./change { Update }
 import ./samples { LogEdit }
 
 type Tree = Branch<Int, LogEdit>
@@ -29,6 +30,10 @@ fn append(edit tree: Tree, keys: [Int], limits: Limits) {
 }
 
 fn batch_sizes(tree: Tree) -> List<Size> { tree.children.map(child => child.batch.size) }
+
+fn is_like_new(tree: Tree) -> Bool {
+  tree.children == new_tree().children and tree.pivots.is_empty() and tree.waiting == 0
+}
 
 // Checks the shape of a branch whose keys should be in low..high, and returns its height.
 fn checked_height(tree: Tree, low: Int, high: Int, limits: Limits) -> Int {
@@ -115,6 +120,61 @@ test "a deletion waits above the children at its ends, and those between are dro
   expect List.filled_by(10, key => key).filter(key => get(tree, key) is not none) == [1, 8]
 }
 
+// Returns a tree of the keys below 400, whose root has shortcuts to 7 and 307.
+fn with_busy_keys(limits: Limits) -> Tree {
+  var tree = new_tree(), stats = Stats {}
+  append(edit tree, List.filled_by(400, i => i), limits)
+  for _ in 0..600 {
+    updates =
+      List.filled_by(32, i => KeyedUpdate { key: 7 + i % 2 * 300, update: LogEdit.append(0) })
+    tree.write_updates(updates, limits, edit stats)
+  }
+
+  expect tree.shortcuts.find(7) is not none and tree.shortcuts.find(307) is not none
+  expect tree.shortcuts.find(8) is none
+  tree
+}
+
+test "updates to a busy key wait by slot, and stay in order with whatever else is written" {
+  set_time_limit(120s)
+  limits = Limits { buffer: 1000, leaf: 128 }
+  var tree = with_busy_keys(limits), stats = Stats {}
+  var logs = List.filled_by(400, key => get(tree, key))
+  append(edit tree, [7, 307], limits)
+  for key in [7, 307] { logs[key] = LogEdit.append(key).apply(logs[key]) }
+  expect tree.children[0].batch.slots.size > 0
+
+  // Each of these moves an entry to another slot, or a leaf to another position.
+  message = each(
+    Message<Int, LogEdit>.change(7, :remove),
+    :change(7, :put([1])),
+    :change(3, :update(:drop_last)),
+    :delete(Range { start: 0, end: 5 }),
+    :delete(Range { start: 8, end: 300 }),
+  )
+  for key in 0..400 { logs[key] = message.apply(key, logs[key]) }
+  if message is :change(key, :update(update)) {
+    tree.write_updates([KeyedUpdate { key, update }], limits, edit stats)
+  } else {
+    write(edit tree, message, limits)
+  }
+
+  for round in 0..100 {
+    append(edit tree, [7, 307, -1 - round], limits)
+    for key in [7, 307] { logs[key] = LogEdit.append(key).apply(logs[key]) }
+  }
+
+  for key in 0..400 { expect get(tree, key) == logs[key] }
+}
+
+test "the shortcuts are dropped once no key is busy" {
+  set_time_limit(120s)
+  limits = Limits { buffer: 1000, leaf: 128 }
+  var tree = with_busy_keys(limits)
+  append(edit tree, List.filled_by(20_000, i => i % 400), limits)
+  expect tree.shortcuts.is_empty()
+}
+
 test "one batch can add several levels" {
   limits = Limits { buffer: 99, fanout: 3, leaf: 1 }
   var tree = new_tree()
@@ -127,7 +187,7 @@ test "a tree that's emptied shrinks back to one leaf" {
   var tree = new_tree()
   append(edit tree, List.filled_by(100, i => i), limits)
   for key in 0..100 { write(edit tree, :change(key, :remove), limits) }
-  expect tree == new_tree()
+  expect is_like_new(tree)
 }
 
 test "a flush empties every buffer, and changes no answer" (seed: u64) {
@@ -149,7 +209,7 @@ test "a flush frees all that a deletion covers" {
   append(edit tree, List.filled_by(100, i => i), limits)
   write(edit tree, :delete(Range { start: none, end: none }), limits)
   flush(edit tree, limits)
-  expect tree == new_tree()
+  expect is_like_new(tree)
 }
 
 test "the tree keeps its shape after every write, as it grows and shrinks" (seed: u64) {

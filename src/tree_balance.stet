@@ -65,6 +65,7 @@ fn Branch.cut_child(edit self, at: Size, kept: Size) {
 
   (pivot, node) = @children[at].node.split_off(kept)
   @pivots.insert(at, pivot)
+  @shortcuts.replace_children(at, at + 1, 2)
   @children.insert(at + 1, Child { batch: Batch.new(), node })
 }
 
@@ -95,6 +96,7 @@ fn Node.split_off(edit self, at: Size) -> (K, Node<K, U>) {
       pivots = branch.pivots.split_off(at)
       waiting = children.sum(child => child.batch.size)
       branch.waiting -= waiting
+      branch.shortcuts.clear()
       (branch.pivots.remove(at - 1), :branch(Branch { pivots, children, waiting }))
     }
   }
@@ -102,6 +104,8 @@ fn Node.split_off(edit self, at: Size) -> (K, Node<K, U>) {
 
 // Joins a child to the next one. Both of their batches have to be empty.
 fn Branch.join_children(edit self, at: Size, edit stats: Stats) {
+  require at + 1 < @children.size, @children[at].batch.size + @children[at + 1].batch.size == 0
+  require @full.is_empty()
   tested claim every bound: Bound<K> {
     if (old self).obeys(bound) { @obeys(bound) }
   }
@@ -114,6 +118,7 @@ fn Branch.join_children(edit self, at: Size, edit stats: Stats) {
 
   next = @children.remove(at + 1)
   pivot = @pivots.remove(at)
+  @shortcuts.replace_children(at, at + 2, 1)
   @children[at].node.append(pivot, take next.node)
   stats.count_join()
 }

@@ -5,7 +5,11 @@ part of tree
 // What a read of the key should return: the stored value, after the messages that wait above it.
 pub spec fn Branch.value(self, key: K) -> U.Value? { @children[owner(@pivots, key)].value(key) }
 
-spec fn Child.value(self, key: K) -> U.Value? { @batch.effect(key, @node.value(key)) }
+spec fn Child.value(self, key: K) -> U.Value? { @batch.effect(key, @node.value_under(key, @batch)) }
+
+spec fn Node.value_under(self, key: K, batch: Batch<K, U>) -> U.Value? {
+  if self is :leaf(leaf) { leaf.value_under(key, batch) } else { @value(key) }
+}
 
 spec fn Node.value(self, key: K) -> U.Value? {
   match self {
@@ -15,7 +19,7 @@ spec fn Node.value(self, key: K) -> U.Value? {
 }
 
 // The position of the child that a key belongs to.
-spec fn owner<K: Ordered + Copy + Owned>(pivots: [K], key: K) -> Int {
+spec fn owner<K: Key + Ordered + Copy + Owned>(pivots: [K], key: K) -> Int {
   opaque
 
   claim 0 <= result <= pivots.size

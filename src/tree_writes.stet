@@ -61,15 +61,39 @@ fn Branch.park(edit self, take message: Message<K, U>, limits: Limits) {
 }
 
 fn Branch.park_updates(edit self, take updates: List<KeyedUpdate<K, U>>, limits: Limits) {
-  pivots = @pivots[..]
-  routes = count_before_each(pivots.size, updates, (at, keyed) => pivots[at] <= keyed.key)
-  @waiting += updates.size
   full_batch = limits.full_batch()
-  for i, keyed in take updates {
+  others = if @shortcuts.is_empty() { updates } else { @park_by_shortcut(updates, full_batch) }
+  pivots = @pivots[..]
+  routes = count_before_each(pivots.size, others, (at, keyed) => pivots[at] <= keyed.key)
+  @waiting += others.size
+  for i, keyed in take others {
     edit batch = @children[routes[i]].batch
     batch.add_update(keyed)
     if batch.size == full_batch { @full.push(routes[i]) }
   }
+}
+
+// Parks the updates that can take a shortcut, and returns the others.
+fn Branch.park_by_shortcut(
+  edit self,
+  take updates: List<KeyedUpdate<K, U>>,
+  full_batch: Int,
+) -> List<KeyedUpdate<K, U>> {
+  targets = updates.map(keyed => @shortcuts.find(keyed.key))
+  var others = List<KeyedUpdate<K, U>>()
+  others.reserve_exact(updates.size)
+  for i, keyed in take updates {
+    if targets[i] is some(target) and @children[target.child].batch.messages.is_empty() {
+      edit batch = @children[target.child].batch
+      batch.add_slot_update(target.slot, take keyed.update)
+      if batch.size == full_batch { @full.push(target.child) }
+    } else {
+      others.push(keyed)
+    }
+  }
+
+  @waiting += targets.size - others.size
+  others
 }
 
 // Parks a deletion above the children at its two ends, and drops any between them unvisited, since
@@ -90,6 +114,7 @@ fn Branch.park_deletion(edit self, range: Range<K>, limits: Limits) {
   @waiting -= @children[first + 1..last].sum(child => child.batch.size)
   @children.remove_range(first + 1, last)
   @pivots.remove_range(first + 1, last)
+  @shortcuts.replace_children(first + 1, last, 0)
   @full.retain(at => at <= first or last <= at)
   for edit at in @full {
     if at >= last { at -= last - first - 1 }
@@ -177,6 +202,8 @@ fn Branch.send_batch(edit self, at: Size, limits: Limits, edit stats: Stats) {
 
 // Brings a child whose batch is empty back within its limits, though it may still be too small.
 fn Branch.settle_child(edit self, at: Size, limits: Limits, edit stats: Stats) {
+  proved require at < @children.size and @children[at].batch.size == 0
+
   // allow(may-not-terminate): each call is one level lower, and the tree is balanced.
   if edit @children[at].node is :branch(branch) { branch.settle(limits, edit stats) }
   if @children[at].node.is_too_small(limits) { @may_have_small_child = true }
@@ -197,6 +224,8 @@ fn Branch.drain(edit self, limits: Limits, edit stats: Stats) {
   // A split only moves the children that come after it, so this goes backward.
   for at in reverse 0..@children.size { @drain_child(at, limits, edit stats) }
 
+  // The shortcuts have their own copies of keys, which may have been deleted.
+  @shortcuts.clear()
   @settle(limits, edit stats)
 }
 
@@ -226,29 +255,13 @@ fn Branch.hand_down(edit self, at: Size, limits: Limits) {
 
   batch = replace(edit @children[at].batch, Batch.new())
   @waiting -= batch.size
-  @children[at].node.receive(batch, limits)
-}
-
-fn Node.receive(edit self, take batch: Batch<K, U>, limits: Limits) {
-  tested claim every bound: Bound<K> {
-    if (old self).obeys(bound) and (old batch).obeys(bound) { @obeys(bound) }
-  }
-
-  tested claim every key: K {
-    identical(@value(key), (old batch).effect(key, (old self).value(key)))
-  }
-
-  tested claim every limit: Size {
-    if (old self).lower_buffers_fit(limit) { @lower_buffers_fit(limit) }
-  }
-
-  (updates, messages) = batch.into_parts()
-  match edit self {
-    :leaf(leaf) => {
-      leaf.apply_updates(updates)
-      for message in messages { leaf.apply(message) }
+  match edit @children[at].node {
+    :leaf(leaf) => match leaf.receive(batch) {
+      some(known) => @shortcuts.learn(at, leaf.size(), batch, known)
+      none => @shortcuts.replace_children(at, at + 1, 1)
     }
     :branch(branch) => {
+      (updates, messages) = batch.into_parts()
       branch.park_updates(updates, limits)
       for message in take messages { branch.park(message, limits) }
     }

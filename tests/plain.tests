@@ -50,7 +50,7 @@ fn Both.compare_all(self) {
 
 // A few numbers come up far more often than the rest.
 fn popular(edit rng: Rng, count: Int) -> Int {
-  rng.below(1 + rng.below(1 + rng.below(1 + rng.below(count)))) * 7919 % count
+  rng.below(1 + (count >> rng.below(count.bit_width()))) * 7919 % count
 }
 
 // One write in `rarity` is something other than an update that leaves a value.
@@ -62,7 +62,7 @@ fn check_load<K: Key + Ordered + Copy + Owned>(
 ) {
   var both = Both<K>.new(limits), rng = random.new(seed)
   key_count = 50 << rng.below(10)
-  for step in 0..30_000 {
+  for step in 0..50_000 {
     number = popular(edit rng, key_count)
     key = key_of(number)
     if rng.below(rarity) > 0 {
