@@ -43,6 +43,14 @@ pub inline fn Batch.add_slot_update(edit self, slot: Slot, take update: U) {
   @size += 1
 }
 
+// These fetch the memory that the next update will be written to.
+pub inline fn Batch.prefetch_end(self) { @updates.prefetch(@updates.size) }
+
+pub inline fn Batch.prefetch_slot_end(self) {
+  @slots.prefetch(@slots.size)
+  @slot_updates.prefetch(@slots.size)
+}
+
 pub fn Batch.add(edit self, take message: Message<K, U>) {
   @messages.push(message)
   @size += 1

@@ -7,7 +7,7 @@ import ./bound { Bound }
 import ./change { Update }
 import ./message { Message }
 import ./range { Range }
-import ./search { count_before, count_before_each }
+import ./search { count_before, count_before_each, count_before_uncached }
 
 pub data Entry<K, V> { key: K, value: V }
 
@@ -34,12 +34,12 @@ pub inline fn Leaf.value_at(self, at: Size, batch: Batch<K, U>) -> U.Value? {
   batch.apply_to_slot(slot, @values[slot])
 }
 
-// Returns where the key is, or where it would go.
+// Returns where the key is, or where it would go, in a leaf that may not have been read lately.
 fn Leaf.position(self, key: K) -> Size {
   tested claim result <= @size()
   tested claim every at in 0..@size() { (@key_at(at) < key) == (at < result) }
 
-  count_before(@order.size, at => @keys[@order[at]] < key)
+  count_before_uncached(@order.size, at => @keys[@order[at]] < key)
 }
 
 // Returns the positions where the range's entries start and end. The range can't be reversed.
@@ -55,6 +55,12 @@ pub fn Leaf.get(self, key: K, batch: Batch<K, U>) -> U.Value? {
 
   at = @position(key)
   if at < @order.size and @key_at(at) == key { @value_at(at, batch) } else { none }
+}
+
+// Fetches the order and the keys all at once, which is much quicker than as a search reaches them.
+fn Leaf.prefetch_keys(self) {
+  for at in 0..@order.size by 32 { @order.prefetch(at) }
+  for slot in 0..@keys.size by 4 { @keys.prefetch(slot) }
 }
 
 // Moves the entries from `at` on to a new leaf, and returns the first of their keys too.

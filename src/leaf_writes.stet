@@ -28,20 +28,22 @@ pub fn Leaf.receive(edit self, batch: Batch<K, U>) -> List<Known>? {
 
 // Returns false if an update removed its entry.
 fn Leaf.apply_slot_updates(edit self, slots: [Slot], updates: [U]) -> Bool {
-  for i, slot in slots {
-    if not edit_slot(edit @values, slot, (take value) => updates[i].apply(value)) {
-      // The rest have to be looked up by key, while the keys are still in their old slots.
-      later_keys = slots[i + 1..].map(later => @keys[later])
-      remove_key(edit @keys, edit @order, slot)
-      for j, key in later_keys {
-        @edit_value(key, (take value) => updates[i + 1 + j].apply(value))
-      }
+  for slot in slots { @values.prefetch(slot) }
+  removal = edit_slots(
+    edit @values,
+    slots.size,
+    i => slots[i],
+    (i, take value) => updates[i].apply(value),
+  ) else return true
 
-      return false
-    }
+  // The rest have to be looked up by key, while the keys are still in their old slots.
+  later_keys = slots[removal + 1..].map(slot => @keys[slot])
+  remove_key(edit @keys, edit @order, slots[removal])
+  for i, key in later_keys {
+    @edit_value(key, (take value) => updates[removal + 1 + i].apply(value))
   }
 
-  true
+  false
 }
 
 // Applies a batch's updates. Those for different keys don't affect each other, so it adds all of
@@ -59,17 +61,17 @@ fn Leaf.apply_updates(edit self, updates: [KeyedUpdate<K, U>]) -> List<Known>? {
 
   (known, fresh) = @locate(updates)
   @add_fresh(updates, fresh)
-  for i, found in known {
-    update = updates[found.index].update
-    if not edit_slot(edit @values, found.slot, (take value) => update.apply(value)) {
-      // The removal moves an entry to another slot, so the rest have to be looked up again.
-      remove_key(edit @keys, edit @order, found.slot)
-      for later in known[i + 1..] { @update(updates[later.index]) }
-      return none
-    }
-  }
+  removal = edit_slots(
+    edit @values,
+    known.size,
+    i => known[i].slot,
+    (i, take value) => updates[known[i].index].update.apply(value),
+  ) else return known
 
-  known
+  // The removal moves an entry to another slot, so the rest have to be looked up again.
+  remove_key(edit @keys, edit @order, known[removal].slot)
+  for later in known[removal + 1..] { @update(updates[later.index]) }
+  none
 }
 
 fn Leaf.locate(self, updates: [KeyedUpdate<K, U>]) -> (List<Known>, List<Fresh>) {
@@ -78,6 +80,7 @@ fn Leaf.locate(self, updates: [KeyedUpdate<K, U>]) -> (List<Known>, List<Fresh>)
     return ([], List.filled_by(updates.size, i => Fresh { index: u32(i), position: 0 }))
   }
 
+  if updates.size * 16 > keys.size { @prefetch_keys() }
   positions = count_before_each(order.size, updates, (at, keyed) => keys[order[at]] < keyed.key)
 
   // Each update is written to both lists and kept in one, which needs no unpredictable branch.
@@ -85,6 +88,7 @@ fn Leaf.locate(self, updates: [KeyedUpdate<K, U>]) -> (List<Known>, List<Fresh>)
   var fresh = List.filled(updates.size, Fresh { index: 0, position: 0 })
   for i, keyed in updates {
     slot = order[min(positions[i], order.size - 1)]
+    @values.prefetch(slot)
     known[known_count] = Known { index: u32(i), slot }
     fresh[i - known_count] = Fresh { index: u32(i), position: u32(positions[i]) }
     known_count += Int(keys[slot] == keyed.key)
@@ -170,10 +174,11 @@ fn Leaf.update(edit self, keyed: KeyedUpdate<K, U>) {
 }
 
 fn Leaf.edit_value(edit self, key: K, apply: fn(take U.Value?) -> U.Value?) {
-  at = @position(key)
+  at = position_of(key, @keys, @order)
   if at < @order.size and @key_at(at) == key {
     slot = @order[at]
-    if not edit_slot(edit @values, slot, apply) { remove_key(edit @keys, edit @order, slot) }
+    removal = edit_slots(edit @values, 1, _ => slot, (_, take value) => apply(value))
+    if removal is not none { remove_key(edit @keys, edit @order, slot) }
   } else if take apply(none) is some(value) {
     @make_room(1)
     @order.insert(at, Slot(@keys.size))
@@ -182,22 +187,44 @@ fn Leaf.edit_value(edit self, key: K, apply: fn(take U.Value?) -> U.Value?) {
   }
 }
 
-// Returns false if that removed the value, whose slot the last one then takes.
-inline fn edit_slot<V: Owned>(edit values: List<V>, slot: Slot, apply: fn(take V?) -> V?) -> Bool {
-  // The value is moved out and back, so that appending to a long log doesn't copy it. Swapping it
-  // with the last value does that without shifting the others.
-  last = values.size - 1
-  value = apply(values.swap_remove(slot)) else return false
-  values.push(value)
-  values.swap(slot, last)
-  true
+// Applies `count` edits to the values in their slots. If one removes its value, the last value
+// takes that slot, and this stops and returns which edit it was.
+inline fn edit_slots<V: Owned>(
+  edit values: List<V>,
+  count: Size,
+  slot_of: fn(Int) -> Slot,
+  apply: fn(Int, take V?) -> V?,
+) -> Int? {
+  if count == 0 { return none }
+
+  // Each value is moved out and back, so that appending to a long log doesn't copy it. The last one
+  // stands in for it meanwhile.
+  var last = values.pop() else panic("an edited slot has a value")
+  for i in 0..count {
+    slot = slot_of(i)
+    if slot == values.size {
+      last = apply(i, last) else return i
+    } else {
+      value = apply(i, replace(edit values[slot], last)) else return i
+      last = replace(edit values[slot], value)
+    }
+  }
+
+  values.push(last)
+  none
 }
 
-// Removes the rest of an entry whose value `swap_remove` has taken.
-fn remove_key<K>(edit keys: List<K>, edit order: List<Slot>, slot: Slot) {
+// Removes the rest of an entry whose value has made way for the last one.
+fn remove_key<K: Ordered>(edit keys: List<K>, edit order: List<Slot>, slot: Slot) {
+  at = position_of(keys[slot], keys, order)
+  order[position_of(keys[keys.size - 1], keys, order)] = slot
+  order.remove(at)
   _ = keys.swap_remove(slot)
-  order.remove(order.find_unit_or_end(slot))
-  if slot < keys.size { order[order.find_unit_or_end(Slot(keys.size))] = slot }
+}
+
+// Like `position`, for a leaf that's being written to, and so is likely to be in the cache.
+fn position_of<K: Ordered>(key: K, keys: [K], order: [Slot]) -> Size {
+  count_before(order.size, at => keys[order[at]] < key)
 }
 
 fn Leaf.delete(edit self, range: Range<K>) {

@@ -1,4 +1,4 @@
-// Binary searches for many keys at once.
+// Searches of sorted items, for one key or for many at once.
 
 // Searches the same `size` sorted items for each of `queries`, and returns how many of the items
 // come before each. `is_before(item, query)` takes an item's position.
@@ -20,10 +20,10 @@ pub inline fn count_before_each<Q>(
     var a = -1, b = -1, c = -1, d = -1, choices = size + 1
     while choices > 1 {
       half = choices >> 1
-      a = if is_before(a + half, four[0]) { a + half } else { a }
-      b = if is_before(b + half, four[1]) { b + half } else { b }
-      c = if is_before(c + half, four[2]) { c + half } else { c }
-      d = if is_before(d + half, four[3]) { d + half } else { d }
+      a += step(half, is_before(a + half, four[0]))
+      b += step(half, is_before(b + half, four[1]))
+      c += step(half, is_before(c + half, four[2]))
+      d += step(half, is_before(d + half, four[3]))
       choices -= half
     }
 
@@ -44,9 +44,28 @@ pub inline fn count_before(size: Size, is_before: fn(Int) -> Bool) -> Int {
   var last = -1, choices = size + 1
   while choices > 1 {
     half = choices >> 1
-    last = if is_before(last + half) { last + half } else { last }
+    last += step(half, is_before(last + half))
     choices -= half
   }
 
   last + 1
 }
+
+// The same, for items that probably aren't in the processor's cache. It compares six at a time, so
+// that among 2,000 it waits for memory four times and not eleven.
+pub inline fn count_before_uncached(size: Size, is_before: fn(Int) -> Bool) -> Int {
+  var low = 0, high = size
+  while low < high {
+    stride = (high - low) / 7 + 1
+    var passed = 0
+    for at in low + stride - 1..high by stride { passed += Int(is_before(at)) }
+    low += passed * stride
+    high = min(high, low + stride - 1)
+  }
+
+  low
+}
+
+// For text keys an `if` here would become a branch, which the processor gets wrong half of the
+// time.
+inline fn step(size: Int, is_taken: Bool) -> Int { size & -Int(is_taken) }

@@ -65,6 +65,7 @@ fn Branch.park_updates(edit self, take updates: List<KeyedUpdate<K, U>>, limits:
   others = if @shortcuts.is_empty() { updates } else { @park_by_shortcut(updates, full_batch) }
   pivots = @pivots[..]
   routes = count_before_each(pivots.size, others, (at, keyed) => pivots[at] <= keyed.key)
+  for at in routes { @children[at].batch.prefetch_end() }
   @waiting += others.size
   for i, keyed in take others {
     edit batch = @children[routes[i]].batch
@@ -80,6 +81,10 @@ fn Branch.park_by_shortcut(
   full_batch: Int,
 ) -> List<KeyedUpdate<K, U>> {
   targets = updates.map(keyed => @shortcuts.find(keyed.key))
+  for target in targets {
+    if target is some(found) { @children[found.child].batch.prefetch_slot_end() }
+  }
+
   var others = List<KeyedUpdate<K, U>>()
   others.reserve_exact(updates.size)
   for i, keyed in take updates {
