@@ -63,3 +63,15 @@ test "updates by slot find their entries after one of them has removed its own" 
   expect leaf.receive(batch) is none
   expect leaf.stored(1) == [9] and leaf.stored(2) == [2] and leaf.stored(3) == [3, 8]
 }
+
+test "new keys go in order, whether they're few or many, and apart or side by side" {
+  (count, spacing) = (each(1, 2, 3, 12, 13, 100), each(0, 1, 4, 7))
+  stored = List.filled_by(200, i => i * 37 % 200 * 10)
+  added = List.filled_by(count, i => 1005 - i * spacing)
+  var leaf = leaf_of(stored)
+  _ = leaf.apply_updates(added.map(key => KeyedUpdate { key, update: LogEdit.append(key) }))
+  expect leaf.sorted_keys() == Set.of(stored + added).keys().sorted()
+  for key in added {
+    expect leaf.stored(key) == (stored + added).filter(other => other == key)
+  }
+}

@@ -101,7 +101,7 @@ fn Leaf.locate(self, updates: [KeyedUpdate<K, U>]) -> (List<Known>, List<Fresh>)
 
 fn Leaf.add_fresh(edit self, updates: [KeyedUpdate<K, U>], take fresh: List<Fresh>) {
   if fresh.is_empty() { return }
-  sort_fresh(edit fresh, updates)
+  sort_fresh(edit fresh, updates, @size())
   @make_room(fresh.size)
 
   var positions = List<u32>(), at = 0
@@ -128,30 +128,75 @@ fn Leaf.add_fresh(edit self, updates: [KeyedUpdate<K, U>], take fresh: List<Fres
 
 // Sorts by key, and keeps each key's updates in order. Keys only have to be compared where they go
 // in the same position.
-fn sort_fresh<K: Ordered, U>(edit fresh: [Fresh], updates: [KeyedUpdate<K, U>]) {
-  fresh.sort_by_int(item => item.position)
-  var start = 0
-  while start < fresh.size {
-    var end = start + 1
-    while end < fresh.size and fresh[end].position == fresh[start].position { end += 1 }
-    if end - start > 1 {
-      fresh[start..end].sort_with((a, b) => updates[a.index].key < updates[b.index].key)
-    }
-
-    start = end
+fn sort_fresh<K: Ordered, U>(
+  edit fresh: List<Fresh>,
+  updates: [KeyedUpdate<K, U>],
+  leaf_size: Size,
+) {
+  if is_dense(fresh.size, leaf_size) {
+    fresh = counting_sort(fresh, leaf_size)
+  } else {
+    fresh.sort_by_int(item => item.position)
   }
+
+  // Finding the ties first takes no unpredictable branch for each update that isn't in one.
+  var ties = List.filled(fresh.size, u32(0)), tie_count = 0
+  for at in 1..fresh.size {
+    ties[tie_count] = u32(at)
+    tie_count += Int(fresh[at].position == fresh[at - 1].position)
+  }
+
+  var end = 0
+  for second in ties[..tie_count] {
+    if second < end { continue }
+    end = second + 1
+    while end < fresh.size and fresh[end].position == fresh[second].position { end += 1 }
+    if end == second + 1 {
+      is_reversed = updates[fresh[second].index].key < updates[fresh[second - 1].index].key
+      fresh.swap(second - Int(is_reversed), second)
+    } else {
+      fresh[second - 1..end].sort_with((a, b) => updates[a.index].key < updates[b.index].key)
+    }
+  }
+}
+
+// Whether there are enough new keys to pay for a pass over all of the leaf's positions.
+fn is_dense(fresh_count: Size, leaf_size: Size) -> Bool { fresh_count * 16 > leaf_size }
+
+fn counting_sort(fresh: [Fresh], leaf_size: Size) -> List<Fresh> {
+  var starts = List.filled(leaf_size + 1, u16(0)), total = 0
+  for item in fresh { starts[item.position] += 1 }
+  for edit start in starts { (start, total) = (u16(total), total + start) }
+
+  var sorted = copy fresh
+  for item in fresh {
+    sorted[starts[item.position]] = item
+    starts[item.position] += 1
+  }
+
+  sorted
 }
 
 // Puts the next unused slots in the order, one in front of each of these ascending positions.
 fn insert_slots(edit order: List<Slot>, positions: [u32]) {
   old_size = order.size
   order.grow_by(positions.size, 0)
-  var end = old_size
-  for i, position in reverse positions {
-    order.copy_items(position, position + i + 1, end - position)
-    order[position + i] = Slot(old_size + i)
-    end = position
+  if is_dense(positions.size, old_size) {
+    var added_before = List.filled(old_size + 1, u16(0)), shift = positions.size
+    for position in positions { added_before[position] += 1 }
+    for at in reverse 0..old_size {
+      shift -= added_before[at + 1]
+      order[at + shift] = order[at]
+    }
+  } else {
+    var end = old_size
+    for i, position in reverse positions {
+      order.copy_items(position, position + i + 1, end - position)
+      end = position
+    }
   }
+
+  for i, position in positions { order[position + i] = Slot(old_size + i) }
 }
 
 fn Leaf.apply(edit self, message: Message<K, U>) {
