@@ -64,10 +64,9 @@ pub fn Batch.into_parts(take self) -> (List<KeyedUpdate<K, U>>, List<Message<K, 
 pub inline fn Batch.apply_to_slot(self, slot: Slot, take value: U.Value?) -> U.Value? {
   tested claim identical(result, @slot_effect(slot, @slots.size, old value))
 
-  var updated = value, at = @slots.find_unit_or_end(slot)
-  while at < @slots.size {
-    if @slots[at] == slot { updated = @slot_updates[at].apply(updated) }
-    at += 1
+  var updated = value
+  for i, waiting in @slots {
+    if waiting == slot { updated = @slot_updates[i].apply(updated) }
   }
 
   updated

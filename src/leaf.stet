@@ -26,13 +26,10 @@ pub type Leaf<K: Ordered + Copy + Owned, U: Update> {
 pub fn Leaf.new() -> Leaf<K, U> { Leaf {} }
 
 pub fn Leaf.size(self) -> Size { @order.size }
+pub fn Leaf.slot_at(self, at: Size) -> Slot { @order[at] }
 pub fn Leaf.key_at(self, at: Size) -> read K { @keys[@order[at]] }
-
-// Returns the value at a position, after the updates in the leaf's batch that took a shortcut.
-pub inline fn Leaf.value_at(self, at: Size, batch: Batch<K, U>) -> U.Value? {
-  slot = @order[at]
-  batch.apply_to_slot(slot, @values[slot])
-}
+pub fn Leaf.value_at(self, at: Size) -> read U.Value { @values[@order[at]] }
+pub fn Leaf.key_in(self, slot: Slot) -> read K { @keys[slot] }
 
 // Returns where the key is, or where it would go, in a leaf that may not have been read lately.
 fn Leaf.position(self, key: K) -> Size {
@@ -54,13 +51,21 @@ pub fn Leaf.get(self, key: K, batch: Batch<K, U>) -> U.Value? {
   tested claim identical(result, @value_under(key, batch))
 
   at = @position(key)
-  if at < @order.size and @key_at(at) == key { @value_at(at, batch) } else { none }
+  slot = try @order.get(at)
+  if @keys[slot] == key { batch.apply_to_slot(slot, @values[slot]) } else { none }
 }
 
 // Fetches the order and the keys all at once, which is much quicker than as a search reaches them.
 fn Leaf.prefetch_keys(self) {
   for at in 0..@order.size by 32 { @order.prefetch(at) }
   for slot in 0..@keys.size by 4 { @keys.prefetch(slot) }
+}
+
+pub fn Leaf.prefetch_entries(self, start: Size, end: Size) {
+  for slot in @order[start..end] {
+    @keys.prefetch(slot)
+    @values.prefetch(slot)
+  }
 }
 
 // Moves the entries from `at` on to a new leaf, and returns the first of their keys too.

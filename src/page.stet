@@ -12,7 +12,7 @@ pub type Page<K: Ordered + Copy + Owned, U: Update> {
   pub readonly range: Range<K>,
 
   // The stored entries still to come are at the positions from `at` up to `end`.
-  stored: Stored<K, U>? = none,
+  leaf: read Leaf<K, U>? = none,
   at: Size = 0,
   end: Size = 0,
 
@@ -20,7 +20,6 @@ pub type Page<K: Ordered + Copy + Owned, U: Update> {
   writes: List<Write<K, U>> = [],
 }
 
-type Stored<K: Ordered + Copy + Owned, U: Update> { leaf: read Leaf<K, U>, batch: read Batch<K, U> }
 type Write<K: Ordered + Copy + Owned, U: Update> { key: read K, action: Action<U> }
 type Action<U: Update> = update(read U) | change(read Change<U>)
 
@@ -28,17 +27,27 @@ type Action<U: Update> = update(read U) | change(read Change<U>)
 pub fn Page.blank(take range: Range<K>) -> Page<K, U> { Page { range } }
 
 // Returns a page for as much of the range as has at most `max_stored` of the leaf's entries.
-pub fn Page.of_leaf(
-  leaf: Leaf<K, U>,
-  batch: Batch<K, U>,
-  take range: Range<K>,
-  max_stored: Size,
-) -> Page<K, U> {
-  (at, end) = leaf.span(range)
-  stored = Stored { leaf, batch }
-  if end - at <= max_stored { return Page { range, stored, at, end } }
-  cut = at + max_stored
-  Page { range: Range { start: take range.start, end: leaf.key_at(cut) }, stored, at, end: cut }
+pub fn Page.of_leaf(leaf: Leaf<K, U>, take range: Range<K>, max_stored: Size) -> Page<K, U> {
+  (at, range_end) = leaf.span(range)
+  end = min(range_end, at + max_stored)
+  leaf.prefetch_entries(at, end)
+  if end < range_end { range.end = leaf.key_at(end) }
+  Page { range, leaf, at, end }
+}
+
+// Adds those of a batch's updates by slot that are to the page's stored entries.
+pub fn Page.add_slot_updates(edit self, batch: Batch<K, U>) {
+  from batch
+
+  if batch.slots.is_empty() { return }
+  leaf = @leaf else panic("only a leaf's batch has slots")
+  var is_in_page = List.filled(leaf.size(), false)
+  for at in @at..@end { is_in_page[leaf.slot_at(at)] = true }
+  for i, slot in batch.slots {
+    if is_in_page[slot] {
+      @writes.push(Write { key: leaf.key_in(slot), action: :update(batch.slot_updates[i]) })
+    }
+  }
 }
 
 // Adds those of the updates that are in the page's range.
@@ -89,11 +98,11 @@ pub inline fn Page.next(edit self) -> Entry<K, U.Value>? {
 
 // Returns the least key that's still to come, and its stored value.
 inline fn Page.next_key(edit self) -> (K, U.Value?)? {
-  if @at < @end and @stored is some(Stored { leaf, batch }) {
+  if @at < @end and @leaf is some(leaf) {
     at = @at
     if not (@writes.last() is some(write) and write.key < leaf.key_at(at)) {
       @at += 1
-      return (leaf.key_at(at), leaf.value_at(at, batch))
+      return (leaf.key_at(at), leaf.value_at(at))
     }
   }
 
@@ -102,9 +111,8 @@ inline fn Page.next_key(edit self) -> (K, U.Value?)? {
 
 // The value that a sorted page will give for a key, if that's still to come.
 pub spec fn Page.value(self, key: K) -> U.Value? {
-  stored = if @stored is some(Stored { leaf, batch })
-      and any at in @at..@end { leaf.key_at(at) == key } {
-    leaf.value_under(key, batch)
+  stored = if @leaf is some(leaf) and any at in @at..@end { leaf.key_at(at) == key } {
+    leaf.value(key)
   } else {
     none
   }

@@ -128,11 +128,12 @@ pub fn Branch.first_page(
   var page = match child.node {
     :leaf(leaf) => {
       nodes_touched += 1
-      Page.of_leaf(leaf, child.batch, part, max_stored)
+      Page.of_leaf(leaf, part, max_stored)
     }
     :branch(branch) => branch.first_page(part, max_stored, edit nodes_touched)
   }
 
+  page.add_slot_updates(child.batch)
   page.add_updates(child.batch.updates)
   page.add_messages(child.batch.messages)
   page
