@@ -39,6 +39,7 @@ pub type Shortcuts<K: Key + Ordered + Copy + Owned> {
   updates_seen: Int = 0,
   busy_updates_seen: Int = 0,
 }
+  tested claim every _, shortcut in @by_key { shortcut.tag < @children.size }
 
 pub fn Shortcuts.new() -> Shortcuts<K> { Shortcuts {} }
 
@@ -102,3 +103,5 @@ pub fn Shortcuts.replace_children(edit self, start: Size, end: Size, count: Size
 }
 
 pub fn Shortcuts.clear(edit self) { (@by_key, @children) = (Map(), []) }
+
+pub spec fn Shortcuts.keys(self) -> List<K> { @by_key.keys() }

@@ -36,10 +36,22 @@ pub type Branch<K: Key + Ordered + Copy + Owned, U: Update> {
   // children whose batches are full, and whether any child may be too small.
   full: List<Size> = [],
   may_have_small_child: Bool = false,
+
+  // The span of children that the last updates went to. It's only a guess at where the next will.
+  first_routed: Size = 0,
+  last_routed: Size = 0,
 }
   tested claim @waiting == @children.sum(child => child.batch.size)
   tested claim @children.size == @pivots.size + 1
   tested claim every at in @full { at < @children.size }
+  tested claim every key in @shortcuts.keys() {
+    if @shortcuts.find(key) is some(target) {
+      @children.get(target.child)?.node is some(:leaf(leaf))
+        and target.slot < leaf.size()
+        and leaf.key_in(target.slot) == key
+    }
+  }
+
   tested claim every j in 0..@pivots.size {
     every i in 0..j { @pivots[i] <= @pivots[j] }
   }

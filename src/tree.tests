@@ -175,6 +175,17 @@ test "the shortcuts are dropped once no key is busy" {
   expect tree.shortcuts.is_empty()
 }
 
+test "updates find their children wherever the last ones went" {
+  var tree = new_tree()
+  append(edit tree, List.filled_by(96, i => i), Limits { buffer: 1 << 16, leaf: 1 })
+  expect tree.children.size == 96
+
+  last = each(0, 1, 2, 3, 50, 92, 93, 94, 95)
+  expect tree.route_each([KeyedUpdate { key: last, update: LogEdit.drop_last }]) == [last]
+  updates = List.filled_by(96, key => KeyedUpdate { key, update: LogEdit.drop_last })
+  expect tree.route_each(updates) == List.filled_by(96, key => key)
+}
+
 test "one batch can add several levels" {
   limits = Limits { buffer: 99, fanout: 3, leaf: 1 }
   var tree = new_tree()

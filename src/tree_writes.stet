@@ -63,8 +63,7 @@ fn Branch.park(edit self, take message: Message<K, U>, limits: Limits) {
 fn Branch.park_updates(edit self, take updates: List<KeyedUpdate<K, U>>, limits: Limits) {
   full_batch = limits.full_batch()
   others = if @shortcuts.is_empty() { updates } else { @park_by_shortcut(updates, full_batch) }
-  pivots = @pivots[..]
-  routes = count_before_each(pivots.size, others, (at, keyed) => pivots[at] <= keyed.key)
+  routes = @route_each(others)
   for at in routes { @children[at].batch.prefetch_end() }
   @waiting += others.size
   for i, keyed in take others {
@@ -72,6 +71,33 @@ fn Branch.park_updates(edit self, take updates: List<KeyedUpdate<K, U>>, limits:
     batch.add_update(keyed)
     if batch.size == full_batch { @full.push(routes[i]) }
   }
+}
+
+// Returns the position of each update's child. Keys such as times arrive close together, so if the
+// last updates all went to a few children, this looks among those first.
+fn Branch.route_each(edit self, updates: [KeyedUpdate<K, U>]) -> List<Int> {
+  tested claim result == updates.map(keyed => Int(@route(keyed.key)))
+
+  var end = min(@last_routed + 2, @pivots.size), start = (@first_routed - 2).clamp(0, end)
+  if 8 * (end - start) > @pivots.size { (start, end) = (0, @pivots.size) }
+  window = @pivots[start..end]
+  var routes = count_before_each(window.size, updates, (at, keyed) => window[at] <= keyed.key)
+  if window.size < @pivots.size {
+    for i, keyed in updates {
+      // A key that's beyond either end of the window may belong anywhere on that side.
+      route = start + routes[i]
+      is_unsure = (start > 0 and route == start) or (end < @pivots.size and route == end)
+      routes[i] = if is_unsure { @route(keyed.key) } else { route }
+    }
+  }
+
+  if not routes.is_empty() {
+    var first = @pivots.size, last = 0
+    for route in routes { (first, last) = (min(first, route), max(last, route)) }
+    (@first_routed, @last_routed) = (first, last)
+  }
+
+  routes
 }
 
 // Parks the updates that can take a shortcut, and returns the others.
