@@ -5,10 +5,12 @@
   to change the map. The statistics count writes and flushes, and a read reports the nodes that it
   touched along with its answer.
 - **Does a range include its upper end?** It doesn't, so neighboring ranges never share a key.
-- **Should a range deletion hurry down to free memory?** It doesn't. Like any write, it moves when
-  its batch is the largest in a full buffer, or at a flush. So a map that deletes slices of keys
-  that it no longer writes can keep many dead entries: 7 million beside 110,000 live ones, in a run
-  of ten million writes with no flush.
+- **When is a buffer full?** The spec only says that none is over its limit. A buffer whose limit is
+  over 512, as the default's is, also counts as full once a single batch is large, and sends that.
+- **Should a range deletion hurry down to free memory?** In such a buffer it does, if it reaches an
+  end of a child's range, and either spans all that the child holds or follows another deletion
+  there. Nothing more is written to expired keys, so their batch would never be the largest. In a
+  smaller buffer it moves like any write, and slices of deleted keys can keep their memory.
 
 ## Rules that must always hold
 1. Every read gives what I'd get if each of my updates had been applied at once, in order.
@@ -21,7 +23,8 @@
 
 ## Other rules that a user would notice
 - An empty or reversed range has no keys. Deleting one does nothing, and isn't counted as a write.
-- A buffer is full when it has more than its limit, and then sends batches until it's within it.
+- A buffer with more than its limit sends its largest batches until it's within it. src/limits.stet
+  says when one batch is large enough to go sooner, and when a node splits below its limit.
 - A range deletion takes one place in a buffer, or two if it reaches more than one child.
 - `apply` may run more than once for an update, since each read applies those that are waiting. It
   may never run, if a range deletion drops the update first.

@@ -135,6 +135,28 @@ test "removed keys don't pile up in front of a scan" {
   expect counts.shape().stored < 5000
 }
 
+test "deleted slices of old keys don't keep their memory" {
+  set_time_limit(120s)
+  (limits, slice) = (each(Limits {}, Limits { fanout: 8, leaf: 128 }), each(50, 1024, 3000))
+  var counts = DeferredMap<Int, Add>.new(limits)
+  for key in 0..60_000 {
+    counts.update(key, Add { amount: 1 })
+    if key % slice == 0 { counts.delete_range(key - 6000 - slice, key - 6000) }
+  }
+
+  live = 60_000 - (59_999 / slice * slice - 6000)
+  expect counts.scan().count() == live
+  expect counts.shape().stored < live + 3000
+}
+
+test "a deletion by itself waits in its buffer" {
+  var counts = DeferredMap<Int, Add>.new()
+  for key in 0..5000 { counts.update(key, Add { amount: 1 }) }
+  counts.flush()
+  counts.delete_range(10, 1500)
+  expect counts.shape().stored == 5000 and counts.shape().waiting == 2
+}
+
 test "a small map holds few waiting writes, however large its buffer is" {
   var counts = DeferredMap<Int, Add>.new()
   for n in 0..5000 { counts.update(n % 3, Add { amount: 1 }) }

@@ -30,7 +30,10 @@ internal fn Limits.max_entries(self) -> LeafSize { min(@leaf, 1 << 14) }
 
 internal fn Limits.max_children(self) -> Fanout { min(@fanout, max(32, @buffer / 256)) }
 
-// The size at which one batch makes its buffer full. A small buffer has to fill up as a whole.
+// One batch can make a large buffer full, but a small buffer has to fill up as a whole.
+internal fn Limits.has_large_buffer(self) -> Bool { @buffer > 512 }
+
+// The size at which one batch makes its buffer full.
 internal fn Limits.full_batch(self) -> Int {
-  if @buffer <= 512 { Int.max_value() } else { (@max_entries() / 4).clamp(32, 512) }
+  if @has_large_buffer() { (@max_entries() / 4).clamp(32, 512) } else { Int.max_value() }
 }

@@ -165,9 +165,28 @@ fn Branch.add_to_batch(edit self, at: Size, take message: Message<K, U>, limits:
     identical(@value(key), (old message).effect(key, (old self).value(key)))
   }
 
+  is_swept = limits.has_large_buffer() and message is :delete(range) and @completes_sweep(at, range)
   @children[at].batch.add(message)
   @waiting += 1
-  if @children[at].batch.size == limits.full_batch() { @full.push(at) }
+  if is_swept or @children[at].batch.size == limits.full_batch() { @full.push(at) }
+}
+
+// Whether a deletion reaches an end of a child's range, and either spans all that the child holds
+// or follows another deletion. That's how old keys expire, and since nothing more is written there,
+// the batch would never fill up by its size, and the entries would never be freed.
+fn Branch.completes_sweep(self, at: Size, range: Range<K>) -> Bool {
+  if range.start != @pivots.get(at - 1) and range.end != @pivots.get(at) { return false }
+  child = @children[at]
+  child.node.is_spanned_by(range) or child.batch.messages.any(message => message is :delete(_))
+}
+
+// Whether a range reaches all of a leaf's entries, or all of a branch's children.
+fn Node.is_spanned_by(self, range: Range<K>) -> Bool {
+  match self {
+    :leaf(leaf) => leaf.span(range) == (0, leaf.size())
+    :branch(branch) =>
+      branch.route_start(range) == 0 and branch.route_end(range) == branch.pivots.size
+  }
 }
 
 // Sends batches down until the buffer isn't full, and joins each child that's too small to a
@@ -183,6 +202,7 @@ fn Branch.settle(edit self, limits: Limits, edit stats: Stats) {
 
   // A split only moves the children that come after it, so this goes backward.
   @full.sort()
+  @full.dedup()
   while @full.pop() is some(at) { @send_batch(at, limits, edit stats) }
 
   loop {
