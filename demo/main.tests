@@ -4,8 +4,8 @@ test "the demo counts visits, and forgets last year's activity" {
   var stdout = FakeStdout.new()
   with Console = edit stdout { main() }
   expect stdout.out.utf8_lossy().lines() == [
-    "100000 writes touched 100191 nodes",
-    "1201 are still waiting in buffers",
+    "100000 writes touched 100188 nodes",
+    "1123 are still waiting in buffers",
     "/page/42 had 20 visits, found in 2 nodes",
     "2026-12-31: Cy posted",
     "2027-01-01: Bob signed up, Bob posted",

@@ -74,11 +74,11 @@ pub fn Leaf.split_off(edit self, at: Size) -> (K, Leaf<K, U>) {
     identical((old self).value(key), if key < result.0 { @value(key) } else { result.1.value(key) })
   }
 
-  Leaf { keys, values, order } = replace(edit self, Leaf {})
-  (low_keys, high_keys) = pick_apart(keys, order[..at], order[at..])
-  (low_values, high_values) = pick_apart(values, order[..at], order[at..])
-  self = Leaf.of_sorted(low_keys, low_values)
-  (high_keys[0], Leaf.of_sorted(high_keys, high_values))
+  order = copy @order
+  var parts = @take_apart()
+  self = parts.pick(order[..at])
+  next = parts.pick(order[at..])
+  (next.keys[0], next)
 }
 
 // Adds the entries of a leaf whose keys are all greater.
@@ -94,20 +94,25 @@ internal fn Leaf.append(edit self, take next: Leaf<K, U>) {
   @values.append(values)
 }
 
-fn Leaf.of_sorted(take keys: List<K>, take values: List<U.Value>) -> Leaf<K, U> {
-  Leaf { order: List.filled_by(keys.size, slot => Slot(slot)), keys, values }
+// A leaf whose entries are being moved to new ones.
+type Parts<K: Ordered + Copy + Owned, U: Update> { keys: List<K>, values: List<U.Value?> }
+
+// Empties the leaf, and returns its entries.
+fn Leaf.take_apart(edit self) -> Parts<K, U> {
+  Leaf { keys, values, .. } = replace(edit self, Leaf {})
+  var movable = List<U.Value?>()
+  movable.reserve_exact(values.size)
+  for value in take values { movable.push(value) }
+  Parts { keys, values: movable }
 }
 
-// Moves the items in two sets of slots to a list each, and drops the rest.
-fn pick_apart<T: Owned>(take items: List<T>, low: [Slot], high: [Slot]) -> (List<T>, List<T>) {
-  var unpicked = List<T?>()
-  unpicked.reserve_exact(items.size)
-  for item in take items { unpicked.push(item) }
-  (pick(edit unpicked, low), pick(edit unpicked, high))
-}
-
-fn pick<T: Owned>(edit unpicked: [T?], slots: [Slot]) -> List<T> {
-  List.filled_by(slots.size, i => unpicked[slots[i]].take() else panic("a slot is picked once"))
+// Returns a leaf of the entries in these slots, which have to be in order of key.
+fn Parts.pick(edit self, slots: [Slot]) -> Leaf<K, U> {
+  Leaf {
+    keys: slots.map(slot => @keys[slot]),
+    values: slots.map(slot => @values[slot].take() else panic("a slot is picked once")),
+    order: List.filled_by(slots.size, slot => Slot(slot)),
+  }
 }
 
 // Lists that doubled would leave about a quarter of a map's memory unused, so a leaf's grow by an

@@ -284,7 +284,6 @@ fn Leaf.delete(edit self, range: Range<K>) {
     return
   }
 
-  Leaf { keys, values, order } = replace(edit self, Leaf {})
-  kept = order[..first] + order[after..]
-  self = Leaf.of_sorted(pick_apart(keys, kept, []).0, pick_apart(values, kept, []).0)
+  kept = @order[..first] + @order[after..]
+  self = @take_apart().pick(kept)
 }

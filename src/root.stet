@@ -12,7 +12,7 @@ import ./tree { Branch }
 
 // Updates are much cheaper to route several at a time, but every read has to look through those
 // that haven't been routed yet.
-const inbox_size = 64
+const inbox_size = 128
 
 // The inbox is the newest part of the root's buffer, and counts toward its limit.
 pub type Root<K: Key + Ordered + Copy + Owned, U: Update> {

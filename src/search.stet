@@ -3,7 +3,7 @@
 // Searches the same `size` sorted items for each of `queries`, and returns how many of the items
 // come before each. `is_before(item, query)` takes an item's position.
 //
-// Each step of a search has to wait for the last, so this runs four side by side, which is two to
+// Each step of a search has to wait for the last, so this runs eight side by side, which is two to
 // three times as fast as one after another.
 pub inline fn count_before_each<Q>(
   size: Size,
@@ -13,23 +13,26 @@ pub inline fn count_before_each<Q>(
   var counts = List.filled(queries.size, 0), done = 0
   if size == 0 { return counts }
 
-  while done + 4 <= queries.size {
-    four = queries[done..done + 4]
+  while done + 8 <= queries.size {
+    group = queries[done..done + 8]
 
     // Each of these is the last item that's known to come before its query.
-    var a = -1, b = -1, c = -1, d = -1, choices = size + 1
+    var a = -1, b = -1, c = -1, d = -1, e = -1, f = -1, g = -1, h = -1, choices = size + 1
     while choices > 1 {
       half = choices >> 1
-      a += step(half, is_before(a + half, four[0]))
-      b += step(half, is_before(b + half, four[1]))
-      c += step(half, is_before(c + half, four[2]))
-      d += step(half, is_before(d + half, four[3]))
+      a += step(half, is_before(a + half, group[0]))
+      b += step(half, is_before(b + half, group[1]))
+      c += step(half, is_before(c + half, group[2]))
+      d += step(half, is_before(d + half, group[3]))
+      e += step(half, is_before(e + half, group[4]))
+      f += step(half, is_before(f + half, group[5]))
+      g += step(half, is_before(g + half, group[6]))
+      h += step(half, is_before(h + half, group[7]))
       choices -= half
     }
 
-    (counts[done], counts[done + 1], counts[done + 2], counts[done + 3]) =
-      (a + 1, b + 1, c + 1, d + 1)
-    done += 4
+    counts[done..done + 8].copy_from([a + 1, b + 1, c + 1, d + 1, e + 1, f + 1, g + 1, h + 1])
+    done += 8
   }
 
   for at in done..queries.size {
