@@ -55,8 +55,9 @@ pub fn Leaf.get(self, key: K, batch: Batch<K, U>) -> U.Value? {
   if @keys[slot] == key { batch.apply_to_slot(slot, @values[slot]) } else { none }
 }
 
-// Fetches the order and the keys all at once, which is much quicker than as a search reaches them.
-fn Leaf.prefetch_keys(self) {
+// If this many searches will read most of the keys, it's much quicker to fetch them all at once.
+fn Leaf.prefetch_for(self, search_count: Size) {
+  if search_count * 16 <= @keys.size { return }
   for at in 0..@order.size by 32 { @order.prefetch(at) }
   for slot in 0..@keys.size by 4 { @keys.prefetch(slot) }
 }

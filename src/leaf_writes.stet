@@ -11,11 +11,15 @@ data Fresh { index: u32, position: u32 }
 // Removing this many entries one by one takes about as long as rebuilding the leaf without them.
 const min_rebuilt = 32
 
+// Fewer updates than this are quicker to apply one by one.
+const min_searched_together = 8
+
 // Applies a whole batch. Returns which of its keyed updates were for keys that the leaf had, or
 // none if an entry may have changed slot.
 pub fn Leaf.receive(edit self, batch: Batch<K, U>) -> List<Known>? {
   has_kept_slots = @apply_slot_updates(batch.slots, batch.slot_updates)
   known = @apply_updates(batch.updates)
+  @prefetch_for(batch.messages.size)
   var has_removed = false
   for message in batch.messages {
     size = @size()
@@ -57,7 +61,11 @@ fn Leaf.apply_updates(edit self, updates: [KeyedUpdate<K, U>]) -> List<Known>? {
     identical(@value(key), replay_updates(updates, key, (old self).value(key)))
   }
 
-  if updates.is_empty() { return some([]) }
+  if updates.size < min_searched_together {
+    var has_kept_slots = true
+    for keyed in updates { has_kept_slots = @update(keyed) and has_kept_slots }
+    return if has_kept_slots { some([]) } else { none }
+  }
 
   (known, fresh) = @locate(updates)
   @add_fresh(updates, fresh)
@@ -80,7 +88,7 @@ fn Leaf.locate(self, updates: [KeyedUpdate<K, U>]) -> (List<Known>, List<Fresh>)
     return ([], List.filled_by(updates.size, i => Fresh { index: u32(i), position: 0 }))
   }
 
-  if updates.size * 16 > keys.size { @prefetch_keys() }
+  @prefetch_for(updates.size)
   positions = count_before_each(order.size, updates, (at, keyed) => keys[order[at]] < keyed.key)
 
   // Each update is written to both lists and kept in one, which needs no unpredictable branch.
@@ -214,12 +222,15 @@ fn Leaf.apply(edit self, message: Message<K, U>) {
   }
 }
 
-fn Leaf.update(edit self, keyed: KeyedUpdate<K, U>) {
+// Returns false if that removed an entry.
+fn Leaf.update(edit self, keyed: KeyedUpdate<K, U>) -> ignorable Bool {
+  size = @size()
   @edit_value(keyed.key, (take value) => keyed.update.apply(value))
+  @size() >= size
 }
 
 fn Leaf.edit_value(edit self, key: K, apply: fn(take U.Value?) -> U.Value?) {
-  at = position_of(key, @keys, @order)
+  at = @position(key)
   if at < @order.size and @key_at(at) == key {
     slot = @order[at]
     removal = edit_slots(edit @values, 1, _ => slot, (_, take value) => apply(value))
@@ -267,7 +278,7 @@ fn remove_key<K: Ordered>(edit keys: List<K>, edit order: List<Slot>, slot: Slot
   _ = keys.swap_remove(slot)
 }
 
-// Like `position`, for a leaf that's being written to, and so is likely to be in the cache.
+// Like `position`, for a leaf that has just been searched, and so is likely to be in the cache.
 fn position_of<K: Ordered>(key: K, keys: [K], order: [Slot]) -> Size {
   count_before(order.size, at => keys[order[at]] < key)
 }

@@ -61,6 +61,7 @@ fn Branch.park(edit self, take message: Message<K, U>, limits: Limits) {
 }
 
 fn Branch.park_updates(edit self, take updates: List<KeyedUpdate<K, U>>, limits: Limits) {
+  if updates.is_empty() { return }
   full_batch = limits.full_batch()
   others = if @shortcuts.is_empty() { updates } else { @park_by_shortcut(updates, full_batch) }
   routes = @route_each(others)
