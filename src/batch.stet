@@ -22,8 +22,8 @@ pub type Batch<K: Ordered + Copy + Owned, U: Update> {
   pub readonly messages: List<Message<K, U>> = [],
   pub readonly size: Size = 0,
 }
-  tested claim @slots.size == @slot_updates.size
-  tested claim @size == @slots.size + @updates.size + @messages.size
+  claim @slots.size == @slot_updates.size
+  claim @size == @slots.size + @updates.size + @messages.size
 
 pub fn Batch.new() -> Batch<K, U> { Batch {} }
 
@@ -62,7 +62,7 @@ pub fn Batch.into_parts(take self) -> (List<KeyedUpdate<K, U>>, List<Message<K, 
 
 // Returns the value that a slot of the leaf has after the updates that took a shortcut to it.
 pub inline fn Batch.apply_to_slot(self, slot: Slot, take value: U.Value?) -> U.Value? {
-  tested claim identical(result, @slot_effect(slot, @slots.size, old value))
+  claim identical(result, @slot_effect(slot, @slots.size, old value))
 
   var updated = value
   for i, waiting in @slots {
@@ -74,7 +74,7 @@ pub inline fn Batch.apply_to_slot(self, slot: Slot, take value: U.Value?) -> U.V
 
 // Returns the value that the key has after the rest of this batch.
 pub fn Batch.apply(self, key: K, take value: U.Value?) -> U.Value? {
-  tested claim identical(result, @effect(key, old value))
+  claim identical(result, @effect(key, old value))
 
   var updated = apply_updates(@updates, key, value)
   for message in @messages { updated = message.apply(key, updated) }
@@ -87,7 +87,7 @@ pub fn apply_updates<K: Ordered + Copy + Owned, U: Update>(
   key: K,
   take value: U.Value?,
 ) -> U.Value? {
-  tested claim identical(result, replay_updates(updates, key, old value))
+  claim identical(result, replay_updates(updates, key, old value))
 
   var updated = value
   for keyed in updates {

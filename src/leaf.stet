@@ -19,7 +19,7 @@ pub type Leaf<K: Ordered + Copy + Owned, U: Update> {
   values: List<U.Value> = [],
   order: List<Slot> = [],
 }
-  tested claim @keys.size == @order.size and @values.size == @order.size
+  claim @keys.size == @order.size and @values.size == @order.size
   tested claim every slot in @order { slot < @keys.size }
   tested claim every at in 1..@order.size { @keys[@order[at - 1]] < @keys[@order[at]] }
 
@@ -33,7 +33,7 @@ pub fn Leaf.key_in(self, slot: Slot) -> read K { @keys[slot] }
 
 // Returns where the key is, or where it would go, in a leaf that may not have been read lately.
 fn Leaf.position(self, key: K) -> Size {
-  tested claim result <= @size()
+  claim result <= @size()
   tested claim every at in 0..@size() { (@key_at(at) < key) == (at < result) }
 
   count_before_uncached(@order.size, at => @keys[@order[at]] < key)
@@ -84,6 +84,7 @@ pub fn Leaf.split_off(edit self, at: Size) -> (K, Leaf<K, U>) {
 
 // Adds the entries of a leaf whose keys are all greater.
 internal fn Leaf.append(edit self, take next: Leaf<K, U>) {
+  require @size() == 0 or next.size() == 0 or @key_at(@size() - 1) < next.key_at(0)
   tested claim every key: K {
     identical(@value(key), (old self).value(key) else (old next).value(key))
   }

@@ -6,6 +6,8 @@ import ./leaf { Entry, Leaf }
 import ./message { Message }
 import ./range { Range }
 
+pub type PageSize = Size where 1 <= it
+
 // A run of one leaf's entries, and the waiting writes in the same range. It only borrows them, and
 // works out each value when it's asked for, so a scan copies no value that it doesn't give.
 pub type Page<K: Ordered + Copy + Owned, U: Update> {
@@ -27,7 +29,7 @@ type Action<U: Update> = update(read U) | change(read Change<U>)
 pub fn Page.blank(take range: Range<K>) -> Page<K, U> { Page { range } }
 
 // Returns a page for as much of the range as has at most `max_stored` of the leaf's entries.
-pub fn Page.of_leaf(leaf: Leaf<K, U>, take range: Range<K>, max_stored: Size) -> Page<K, U> {
+pub fn Page.of_leaf(leaf: Leaf<K, U>, take range: Range<K>, max_stored: PageSize) -> Page<K, U> {
   (at, range_end) = leaf.span(range)
   end = min(range_end, at + max_stored)
   leaf.prefetch_entries(at, end)
@@ -107,6 +109,10 @@ inline fn Page.next_key(edit self) -> (K, U.Value?)? {
   }
 
   ((try @writes.last()).key, none)
+}
+
+pub spec fn Page.is_sorted(self) -> Bool {
+  every i in 1..@writes.size { @writes[i].key <= @writes[i - 1].key }
 }
 
 // The value that a sorted page will give for a key, if that's still to come.

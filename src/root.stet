@@ -5,7 +5,7 @@ import ./change { Update }
 import ./leaf { Leaf }
 import ./limits { Limits }
 import ./message { Message }
-import ./page { Page }
+import ./page { Page, PageSize }
 import ./range { Range }
 import ./stats { Shape, Stats }
 import ./tree { Branch }
@@ -63,7 +63,7 @@ pub fn Root.get(self, key: K, edit nodes_touched: Int) -> U.Value? {
 pub fn Root.first_page(
   self,
   range: Range<K>,
-  max_stored: Size,
+  max_stored: PageSize,
   edit nodes_touched: Int,
 ) -> Page<K, U> {
   from self

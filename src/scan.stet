@@ -1,6 +1,6 @@
 import ./change { Update }
 import ./leaf { Entry }
-import ./page { Page }
+import ./page { Page, PageSize }
 import ./range { Range }
 import ./root { Root }
 
@@ -16,9 +16,10 @@ pub type Scan<K: Key + Ordered + Copy + Owned, U: Update> {
   root: read Root<K, U>,
   page: Page<K, U>,
   unread: Range<K>?,
-  next_page_size: Size = first_page_size,
+  next_page_size: PageSize = first_page_size,
   pub readonly nodes_touched: Int = 0,
 }
+  tested claim @page.is_sorted()
   tested claim if @unread is some(range) { not range.is_empty() }
 
 pub fn start_scan<K: Key + Ordered + Copy + Owned, U: Update>(

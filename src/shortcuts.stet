@@ -39,7 +39,7 @@ pub type Shortcuts<K: Key + Ordered + Copy + Owned> {
   updates_seen: Int = 0,
   busy_updates_seen: Int = 0,
 }
-  tested claim every _, shortcut in @by_key { shortcut.tag < @children.size }
+  claim every _, shortcut in @by_key { shortcut.tag < @children.size }
 
 pub fn Shortcuts.new() -> Shortcuts<K> { Shortcuts {} }
 

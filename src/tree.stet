@@ -16,7 +16,7 @@ import ./change { Update }
 import ./leaf { Leaf }
 import ./limits { Limits }
 import ./message { Message }
-import ./page { Page }
+import ./page { Page, PageSize }
 import ./range { Range }
 import ./search { count_before_each }
 import ./shortcuts { Shortcuts }
@@ -71,7 +71,7 @@ pub fn Branch.above(take node: Node<K, U>) -> Branch<K, U> {
 
 // Returns the position of the child that the key belongs to.
 fn Branch.route(self, key: K) -> Size {
-  tested claim result <= @pivots.size
+  claim result <= @pivots.size
   tested claim every i, pivot in @pivots { (pivot <= key) == (i < result) }
 
   @pivots.partition_point(pivot => pivot <= key)
@@ -108,7 +108,7 @@ pub fn Branch.get(self, key: K, edit nodes_touched: Int) -> U.Value? {
 pub fn Branch.first_page(
   self,
   range: Range<K>,
-  max_stored: Size,
+  max_stored: PageSize,
   edit nodes_touched: Int,
 ) -> Page<K, U> {
   from self

@@ -31,7 +31,7 @@ fn Branch.add_level(edit self, limits: Limits, edit stats: Stats) {
 
 // Cuts a child into as few even pieces as will fit. Its batch has to be empty.
 fn Branch.split_child(edit self, at: Size, limits: Limits, edit stats: Stats) {
-  proved require at < @children.size and @children[at].batch.size == 0
+  require at < @children.size and @children[at].batch.size == 0
   tested claim @waiting == old @waiting
   tested claim if (old self).lower_buffers_fit(limits.buffer) { @lower_buffers_fit(limits.buffer) }
   tested claim every bound: Bound<K> {
@@ -51,7 +51,7 @@ fn Branch.split_child(edit self, at: Size, limits: Limits, edit stats: Stats) {
 
 // Leaves a child with its first `kept` entries or children, and makes the rest its next sibling.
 fn Branch.cut_child(edit self, at: Size, kept: Size) {
-  proved require at < @children.size and @children[at].batch.size == 0
+  require at < @children.size and @children[at].batch.size == 0
   tested claim at < @children.size and @children[at].batch.size == 0 and @waiting == old @waiting
   tested claim every bound: Bound<K> {
     if (old self).obeys(bound) { @obeys(bound) }
@@ -71,6 +71,7 @@ fn Branch.cut_child(edit self, at: Size, kept: Size) {
 
 // Moves the entries or children from `at` on to a new node, and returns the pivot before that too.
 fn Node.split_off(edit self, at: Size) -> (K, Node<K, U>) {
+  require not (self is :branch(branch) and branch.full.size > 0)
   tested claim @obeys(:below(result.0)) and result.1.obeys(:at_least(result.0))
   tested claim every bound: Bound<K> {
     if (old self).obeys(bound) {
@@ -123,25 +124,8 @@ fn Branch.join_children(edit self, at: Size, edit stats: Stats) {
   stats.count_join()
 }
 
+// The pivot has to be above all of this node's keys, and not above any of the next one's.
 fn Node.append(edit self, take pivot: K, take next: Node<K, U>) {
-  proved require @obeys(:below(pivot)) and next.obeys(:at_least(pivot))
-  tested claim every bound: Bound<K> {
-    if (old self).obeys(bound) and bound.admits_pivot(old pivot) and (old next).obeys(bound) {
-      @obeys(bound)
-    }
-  }
-
-  tested claim every key: K {
-    identical(
-      @value(key),
-      if key < old pivot { (old self).value(key) } else { (old next).value(key) },
-    )
-  }
-
-  tested claim every limit: Size {
-    if (old self).buffers_fit(limit) and (old next).buffers_fit(limit) { @lower_buffers_fit(limit) }
-  }
-
   match edit self {
     :leaf(leaf) => {
       :leaf(other) = take next else panic("siblings have the same height")

@@ -42,10 +42,6 @@ spec fn Node.buffers_fit(self, limit: Int) -> Bool {
   if self is :branch(branch) { branch.buffers_fit(limit) } else { true }
 }
 
-spec fn Node.lower_buffers_fit(self, limit: Int) -> Bool {
-  if self is :branch(branch) { branch.lower_buffers_fit(limit) } else { true }
-}
-
 spec fn Branch.lower_buffers_fit(self, limit: Int) -> Bool {
   every child in @children { child.node.buffers_fit(limit) }
 }

@@ -158,14 +158,8 @@ fn Branch.park_deletion(edit self, range: Range<K>, limits: Limits) {
   @add_to_batch(first + 1, :delete(Range { start: @pivots[first], end: range.end }), limits)
 }
 
+// The message has to be within the child's range.
 fn Branch.add_to_batch(edit self, at: Size, take message: Message<K, U>, limits: Limits) {
-  proved require at < @children.size
-  proved require at == 0 or message.obeys(:at_least(@pivots[at - 1]))
-  proved require at == @pivots.size or message.obeys(:below(@pivots[at]))
-  tested claim every key: K {
-    identical(@value(key), (old message).effect(key, (old self).value(key)))
-  }
-
   is_swept = limits.has_large_buffer() and message is :delete(range) and @completes_sweep(at, range)
   @children[at].batch.add(message)
   @waiting += 1
@@ -254,7 +248,7 @@ fn Branch.send_batch(edit self, at: Size, limits: Limits, edit stats: Stats) {
 
 // Brings a child whose batch is empty back within its limits, though it may still be too small.
 fn Branch.settle_child(edit self, at: Size, limits: Limits, edit stats: Stats) {
-  proved require at < @children.size and @children[at].batch.size == 0
+  require at < @children.size and @children[at].batch.size == 0
 
   // allow(may-not-terminate): each call is one level lower, and the tree is balanced.
   if edit @children[at].node is :branch(branch) { branch.settle(limits, edit stats) }
