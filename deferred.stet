@@ -10,6 +10,7 @@ import ./src/limits
 import ./src/range { Range }
 import ./src/root { Root }
 import ./src/scan
+import ./src/shortcuts { Shortcuts }
 import ./src/stats
 
 // The kind of update that a map takes. It names the type of the values, and says how it applies to
@@ -20,23 +21,25 @@ pub type Entry<K, V> = leaf.Entry<K, V>
 pub type Limits = limits.Limits
 pub type Fanout = limits.Fanout
 pub type LeafSize = limits.LeafSize
-pub type Scan<K: Key + Ordered + Copy + Owned, U: Update> = scan.Scan<K, U>
+pub type Scan<K: Ordered + Copy + Owned, U: Update> = scan.Scan<K, U>
 pub type Stats = stats.Stats
 pub type Shape = stats.Shape
 
 // `Key` keeps out floats, since a NaN has no place in an order.
 pub type DeferredMap<K: Key + Ordered + Copy + Owned, U: Update> {
   root: Root<K, U>,
+  shortcuts: Shortcuts<K>,
   pub readonly limits: Limits,
   pub readonly stats: Stats,
 }
   // No buffer is over its limit when a call returns.
   tested claim @root.buffers_fit(@limits.buffer)
+  tested claim @root.branch.agrees_with(@shortcuts)
 
 pub fn DeferredMap.new(limits: Limits = Limits {}) -> DeferredMap<K, U> {
   tested claim every key: K { result.value(key) is none }
 
-  DeferredMap { root: Root.new(), limits, stats: Stats {} }
+  DeferredMap { root: Root.new(), shortcuts: Shortcuts.new(), limits, stats: Stats {} }
 }
 
 // Applies an update to the key's value, without reading that value now.
@@ -49,7 +52,7 @@ pub fn DeferredMap.update(edit self, take key: K, take update: U) {
     other == old key or identical(@value(other), (old self).value(other))
   }
 
-  @root.update(KeyedUpdate { key, update }, @limits, edit @stats)
+  @root.update(KeyedUpdate { key, update }, edit @shortcuts, @limits, edit @stats)
 }
 
 // Sets the key's value, whatever it was.
@@ -59,7 +62,7 @@ pub fn DeferredMap.put(edit self, take key: K, take value: U.Value) {
     other == old key or identical(@value(other), (old self).value(other))
   }
 
-  @root.write(:change(key, :put(value)), @limits, edit @stats)
+  @root.write(:change(key, :put(value)), edit @shortcuts, @limits, edit @stats)
 }
 
 // Removes the key, if it's there.
@@ -69,7 +72,7 @@ pub fn DeferredMap.remove(edit self, take key: K) {
     other == old key or identical(@value(other), (old self).value(other))
   }
 
-  @root.write(:change(key, :remove), @limits, edit @stats)
+  @root.write(:change(key, :remove), edit @shortcuts, @limits, edit @stats)
 }
 
 // Removes each key from `start` up to, but not including, `end`. A side that's none has no limit.
@@ -83,7 +86,9 @@ pub fn DeferredMap.delete_range(edit self, take start: K?, take end: K?) {
   }
 
   range = Range { start, end }
-  if not range.is_empty() { @root.write(:delete(range), @limits, edit @stats) }
+  if not range.is_empty() {
+    @root.write(:delete(range), edit @shortcuts, @limits, edit @stats)
+  }
 }
 
 // Applies all the writes that are waiting, and frees what they delete. It changes no answer, but
@@ -91,7 +96,7 @@ pub fn DeferredMap.delete_range(edit self, take start: K?, take end: K?) {
 pub fn DeferredMap.flush(edit self) {
   tested claim every key: K { identical(@value(key), (old self).value(key)) }
 
-  @root.flush(@limits, edit @stats)
+  @root.flush(edit @shortcuts, @limits, edit @stats)
 }
 
 // Returns a copy of the key's value, or none if the key is missing.

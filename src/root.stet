@@ -7,6 +7,7 @@ import ./limits { Limits }
 import ./message { Message }
 import ./page { Page, PageSize }
 import ./range { Range }
+import ./shortcuts { Shortcuts }
 import ./stats { Shape, Stats }
 import ./tree { Branch }
 
@@ -15,42 +16,62 @@ import ./tree { Branch }
 const inbox_size = 128
 
 // The inbox is the newest part of the root's buffer, and counts toward its limit.
-pub type Root<K: Key + Ordered + Copy + Owned, U: Update> {
+pub type Root<K: Ordered + Copy + Owned, U: Update> {
   inbox: List<KeyedUpdate<K, U>>,
-  branch: Branch<K, U>,
+  pub readonly branch: Branch<K, U>,
 }
 
 pub fn Root.new() -> Root<K, U> { Root { inbox: [], branch: Branch.above(:leaf(Leaf.new())) } }
 
-pub inline fn Root.update(
+pub inline fn Root.update<K: Key + Ordered + Copy + Owned, U: Update>(
   edit self,
   take keyed: KeyedUpdate<K, U>,
+  edit shortcuts: Shortcuts<K>,
   limits: Limits,
   edit stats: Stats,
 ) {
   stats.count_write()
   @inbox.push(keyed)
   if @inbox.size == inbox_size or @inbox.size > limits.buffer - @branch.waiting {
-    @empty_inbox(limits, edit stats)
+    @empty_inbox(edit shortcuts, limits, edit stats)
   }
 }
 
-pub fn Root.write(edit self, take message: Message<K, U>, limits: Limits, edit stats: Stats) {
+pub fn Root.write<K: Key + Ordered + Copy + Owned, U: Update>(
+  edit self,
+  take message: Message<K, U>,
+  edit shortcuts: Shortcuts<K>,
+  limits: Limits,
+  edit stats: Stats,
+) {
   stats.count_write()
-  @empty_inbox(limits, edit stats)
+  @empty_inbox(edit shortcuts, limits, edit stats)
   @branch.write(message, limits, edit stats)
+  @branch.report_to(edit shortcuts)
 }
 
-pub fn Root.flush(edit self, limits: Limits, edit stats: Stats) {
-  @empty_inbox(limits, edit stats)
+pub fn Root.flush<K: Key + Ordered + Copy + Owned, U: Update>(
+  edit self,
+  edit shortcuts: Shortcuts<K>,
+  limits: Limits,
+  edit stats: Stats,
+) {
+  @empty_inbox(edit shortcuts, limits, edit stats)
   @branch.flush(limits, edit stats)
+  @branch.report_to(edit shortcuts)
 }
 
-fn Root.empty_inbox(edit self, limits: Limits, edit stats: Stats) {
+fn Root.empty_inbox<K: Key + Ordered + Copy + Owned, U: Update>(
+  edit self,
+  edit shortcuts: Shortcuts<K>,
+  limits: Limits,
+  edit stats: Stats,
+) {
   if @inbox.is_empty() { return }
   updates = @inbox.take()
   @inbox.reserve_exact(updates.size)
-  @branch.write_updates(updates, limits, edit stats)
+  @branch.write_updates(updates, shortcuts, limits, edit stats)
+  @branch.report_to(edit shortcuts)
 }
 
 pub fn Root.get(self, key: K, edit nodes_touched: Int) -> U.Value? {

@@ -12,7 +12,7 @@ const max_page_size = 1 << 16
 
 // An iterator over the entries in a range. It reads at most one leaf at a time, so a scan that
 // stops early doesn't pay for the rest.
-pub type Scan<K: Key + Ordered + Copy + Owned, U: Update> {
+pub type Scan<K: Ordered + Copy + Owned, U: Update> {
   root: read Root<K, U>,
   page: Page<K, U>,
   unread: Range<K>?,
@@ -22,7 +22,7 @@ pub type Scan<K: Key + Ordered + Copy + Owned, U: Update> {
   tested claim @page.is_sorted()
   tested claim if @unread is some(range) { not range.is_empty() }
 
-pub fn start_scan<K: Key + Ordered + Copy + Owned, U: Update>(
+pub fn start_scan<K: Ordered + Copy + Owned, U: Update>(
   root: Root<K, U>,
   take range: Range<K>,
 ) -> Scan<K, U> {

@@ -14,6 +14,7 @@ import ./batch { Batch, KeyedUpdate }
 import ./bound { Bound }
 import ./change { Update }
 import ./leaf { Leaf }
+import ./leaf_tags { LeafTags }
 import ./limits { Limits }
 import ./message { Message }
 import ./page { Page, PageSize }
@@ -22,15 +23,17 @@ import ./search { count_before_each }
 import ./shortcuts { Shortcuts }
 import ./stats { Shape, Stats }
 
-pub type Node<K: Key + Ordered + Copy + Owned, U: Update> = leaf(Leaf<K, U>) | branch(Branch<K, U>)
+pub type Node<K: Ordered + Copy + Owned, U: Update> = leaf(Leaf<K, U>) | branch(Branch<K, U>)
 
 // A branch's buffer is its children's batches. Child i has the keys from pivots[i - 1] up to, but
 // not including, pivots[i].
-pub type Branch<K: Key + Ordered + Copy + Owned, U: Update> {
+pub type Branch<K: Ordered + Copy + Owned, U: Update> {
   pivots: List<K>,
   children: List<Child<K, U>>,
   pub readonly waiting: Size,
-  shortcuts: Box<Shortcuts<K>> = Box.of(Shortcuts.new()),
+
+  // Only the root uses these, so the box keeps every other node small.
+  tags: Box<LeafTags<K>> = Box.of(LeafTags.new()),
 
   // What `settle` has to mend, so that it doesn't have to look at every child. These are the
   // children whose batches are full, and whether any child may be too small.
@@ -44,14 +47,6 @@ pub type Branch<K: Key + Ordered + Copy + Owned, U: Update> {
   tested claim @waiting == @children.sum(child => child.batch.size)
   tested claim @children.size == @pivots.size + 1
   tested claim every at in @full { at < @children.size }
-  tested claim every key in @shortcuts.keys() {
-    if @shortcuts.find(key) is some(target) {
-      @children.get(target.child)?.node is some(:leaf(leaf))
-        and target.slot < leaf.size()
-        and leaf.key_in(target.slot) == key
-    }
-  }
-
   tested claim every j in 0..@pivots.size {
     every i in 0..j { @pivots[i] <= @pivots[j] }
   }
@@ -61,7 +56,7 @@ pub type Branch<K: Key + Ordered + Copy + Owned, U: Update> {
   }
 
 // The batch holds the messages that haven't been sent to the node yet.
-type Child<K: Key + Ordered + Copy + Owned, U: Update> { batch: Batch<K, U>, node: Node<K, U> }
+type Child<K: Ordered + Copy + Owned, U: Update> { batch: Batch<K, U>, node: Node<K, U> }
   tested claim every slot in @batch.slots { @node is :leaf(leaf) and slot < leaf.size() }
 
 // Returns a branch with one child and an empty buffer.

@@ -25,7 +25,12 @@ fn get(tree: Tree, key: Int) -> List<Int>? {
 fn append(edit tree: Tree, keys: [Int], limits: Limits) {
   var stats = Stats {}
   for key in keys {
-    tree.write_updates([KeyedUpdate { key, update: :append(key) }], limits, edit stats)
+    tree.write_updates(
+      [KeyedUpdate { key, update: :append(key) }],
+      Shortcuts.new(),
+      limits,
+      edit stats,
+    )
   }
 }
 
@@ -120,29 +125,34 @@ test "a deletion waits above the children at its ends, and those between are dro
   expect List.filled_by(10, key => key).filter(key => get(tree, key) is not none) == [1, 8]
 }
 
-// Returns a tree of the keys below 400, whose root has shortcuts to 7 and 307.
-fn with_busy_keys(limits: Limits) -> Tree {
-  var tree = new_tree(), stats = Stats {}
-  append(edit tree, List.filled_by(400, i => i), limits)
-  for _ in 0..600 {
-    updates =
-      List.filled_by(32, i => KeyedUpdate { key: 7 + i % 2 * 300, update: LogEdit.append(0) })
-    tree.write_updates(updates, limits, edit stats)
-  }
+// A tree with the table of shortcuts that a map keeps beside it.
+type Busy { tree: Tree, shortcuts: Shortcuts<Int> }
 
-  expect tree.shortcuts.find(7) is not none and tree.shortcuts.find(307) is not none
-  expect tree.shortcuts.find(8) is none
-  tree
+const busy_limits = Limits { buffer: 1000, fanout: 32, leaf: 128 }
+
+fn Busy.update(edit self, keys: [Int], update: LogEdit) {
+  var stats = Stats {}
+  updates = keys.map(key => KeyedUpdate { key, update })
+  @tree.write_updates(updates, @shortcuts, busy_limits, edit stats)
+  @tree.report_to(edit @shortcuts)
+}
+
+fn Busy.has_shortcut(self, key: Int) -> Bool { @shortcuts.find(key, @tree.tags) is not none }
+
+// Returns a tree of the keys below 400, with shortcuts to 7 and 307.
+fn with_busy_keys() -> Busy {
+  var busy = Busy { tree: new_tree(), shortcuts: Shortcuts.new() }
+  for key in 0..400 { busy.update([key], :append(key)) }
+  for _ in 0..600 { busy.update([7, 307].repeat(16), :append(0)) }
+  expect busy.has_shortcut(7) and busy.has_shortcut(307) and not busy.has_shortcut(8)
+  busy
 }
 
 test "updates to a busy key wait by slot, and stay in order with whatever else is written" {
   set_time_limit(120s)
-  limits = Limits { buffer: 1000, leaf: 128 }
-  var tree = with_busy_keys(limits), stats = Stats {}
-  var logs = List.filled_by(400, key => get(tree, key))
-  append(edit tree, [7, 307], limits)
-  for key in [7, 307] { logs[key] = LogEdit.append(key).apply(logs[key]) }
-  expect tree.children[0].batch.slots.size > 0
+  var busy = with_busy_keys()
+  busy.update([7, 307], :append(1))
+  expect busy.tree.children[0].batch.slots.size > 0
 
   // Each of these moves an entry to another slot, or a leaf to another position.
   message = each(
@@ -152,27 +162,35 @@ test "updates to a busy key wait by slot, and stay in order with whatever else i
     :delete(Range { start: 0, end: 5 }),
     :delete(Range { start: 8, end: 300 }),
   )
-  for key in 0..400 { logs[key] = message.apply(key, logs[key]) }
+  var logs = List.filled_by(400, key => message.apply(key, get(busy.tree, key)))
   if message is :change(key, :update(update)) {
-    tree.write_updates([KeyedUpdate { key, update }], limits, edit stats)
+    busy.update([key], update)
   } else {
-    write(edit tree, message, limits)
+    write(edit busy.tree, message, busy_limits)
+    busy.tree.report_to(edit busy.shortcuts)
   }
 
   for round in 0..100 {
-    append(edit tree, [7, 307, -1 - round], limits)
-    for key in [7, 307] { logs[key] = LogEdit.append(key).apply(logs[key]) }
+    busy.update([7, 307, -1 - round], :append(round))
+    for key in [7, 307] { logs[key] = LogEdit.append(round).apply(logs[key]) }
   }
 
-  for key in 0..400 { expect get(tree, key) == logs[key] }
+  for key in 0..400 { expect get(busy.tree, key) == logs[key] }
 }
 
 test "the shortcuts are dropped once no key is busy" {
   set_time_limit(120s)
-  limits = Limits { buffer: 1000, leaf: 128 }
-  var tree = with_busy_keys(limits)
-  append(edit tree, List.filled_by(20_000, i => i % 400), limits)
-  expect tree.shortcuts.is_empty()
+  var busy = with_busy_keys()
+  for n in 0..20_000 { busy.update([n % 400], :append(n)) }
+  expect busy.shortcuts.is_empty()
+}
+
+test "the shortcuts are dropped when the tree gains a level" {
+  set_time_limit(120s)
+  var busy = with_busy_keys()
+  for key in 400..3000 { busy.update([key, 7], :append(key)) }
+  expect checked_height(busy.tree, -1, 3000, busy_limits) == 3 and busy.shortcuts.is_empty()
+  expect get(busy.tree, 7)?.last_items(2600).list() == List.filled_by(2600, i => 400 + i)
 }
 
 test "updates find their children wherever the last ones went" {

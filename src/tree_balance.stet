@@ -65,7 +65,7 @@ fn Branch.cut_child(edit self, at: Size, kept: Size) {
 
   (pivot, node) = @children[at].node.split_off(kept)
   @pivots.insert(at, pivot)
-  @shortcuts.replace_children(at, at + 1, 2)
+  @tags.replace_children(at, at + 1, 2)
   @children.insert(at + 1, Child { batch: Batch.new(), node })
 }
 
@@ -97,7 +97,7 @@ fn Node.split_off(edit self, at: Size) -> (K, Node<K, U>) {
       pivots = branch.pivots.split_off(at)
       waiting = children.sum(child => child.batch.size)
       branch.waiting -= waiting
-      branch.shortcuts.clear()
+      branch.tags.clear()
       (branch.pivots.remove(at - 1), :branch(Branch { pivots, children, waiting }))
     }
   }
@@ -119,7 +119,7 @@ fn Branch.join_children(edit self, at: Size, edit stats: Stats) {
 
   next = @children.remove(at + 1)
   pivot = @pivots.remove(at)
-  @shortcuts.replace_children(at, at + 2, 1)
+  @tags.replace_children(at, at + 2, 1)
   @children[at].node.append(pivot, take next.node)
   stats.count_join()
 }

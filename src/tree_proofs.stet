@@ -19,7 +19,7 @@ spec fn Node.value(self, key: K) -> U.Value? {
 }
 
 // The position of the child that a key belongs to.
-spec fn owner<K: Key + Ordered + Copy + Owned>(pivots: [K], key: K) -> Int {
+spec fn owner<K: Ordered + Copy + Owned>(pivots: [K], key: K) -> Int {
   opaque
 
   claim 0 <= result <= pivots.size
@@ -67,5 +67,21 @@ spec fn Node.obeys(self, bound: Bound<K>) -> Bool {
   match self {
     :leaf(leaf) => leaf.obeys(bound)
     :branch(branch) => branch.obeys(bound)
+  }
+}
+
+// Whether each shortcut that hasn't ended leads to its key.
+pub spec fn Branch.agrees_with<K: Key + Ordered + Copy + Owned, U: Update>(
+  self,
+  shortcuts: Shortcuts<K>,
+) -> Bool {
+  shortcuts.is_caught_up(@tags) and every key in shortcuts.keys() {
+    if shortcuts.find(key, @tags) is some(target) {
+      @children.get(target.child)?.node is some(:leaf(leaf))
+        and target.slot < leaf.size()
+        and leaf.key_in(target.slot) == key
+    } else {
+      true
+    }
   }
 }

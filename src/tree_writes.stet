@@ -14,14 +14,23 @@ pub fn Branch.write(edit self, take message: Message<K, U>, limits: Limits, edit
 }
 
 // Like `write`, but for several updates.
-pub fn Branch.write_updates(
+pub fn Branch.write_updates<K: Key + Ordered + Copy + Owned, U: Update>(
   edit self,
   take updates: List<KeyedUpdate<K, U>>,
+  shortcuts: Shortcuts<K>,
   limits: Limits,
   edit stats: Stats,
 ) {
-  @park_updates(updates, limits)
+  @park_updates(@park_by_shortcut(updates, shortcuts, limits), limits)
   @settle_root(limits, edit stats)
+}
+
+// Tells the shortcuts what has happened at the root, which has to follow every write and flush.
+pub fn Branch.report_to<K: Key + Ordered + Copy + Owned, U: Update>(
+  edit self,
+  edit shortcuts: Shortcuts<K>,
+) {
+  shortcuts.catch_up(edit @tags.value)
 }
 
 fn Branch.settle_root(edit self, limits: Limits, edit stats: Stats) {
@@ -63,11 +72,10 @@ fn Branch.park(edit self, take message: Message<K, U>, limits: Limits) {
 fn Branch.park_updates(edit self, take updates: List<KeyedUpdate<K, U>>, limits: Limits) {
   if updates.is_empty() { return }
   full_batch = limits.full_batch()
-  others = if @shortcuts.is_empty() { updates } else { @park_by_shortcut(updates, full_batch) }
-  routes = @route_each(others)
+  routes = @route_each(updates)
   for at in routes { @children[at].batch.prefetch_end() }
-  @waiting += others.size
-  for i, keyed in take others {
+  @waiting += updates.size
+  for i, keyed in take updates {
     edit batch = @children[routes[i]].batch
     batch.add_update(keyed)
     if batch.size == full_batch { @full.push(routes[i]) }
@@ -102,12 +110,15 @@ fn Branch.route_each(edit self, updates: [KeyedUpdate<K, U>]) -> List<Int> {
 }
 
 // Parks the updates that can take a shortcut, and returns the others.
-fn Branch.park_by_shortcut(
+fn Branch.park_by_shortcut<K: Key + Ordered + Copy + Owned, U: Update>(
   edit self,
   take updates: List<KeyedUpdate<K, U>>,
-  full_batch: Int,
+  shortcuts: Shortcuts<K>,
+  limits: Limits,
 ) -> List<KeyedUpdate<K, U>> {
-  targets = updates.map(keyed => @shortcuts.find(keyed.key))
+  if shortcuts.is_empty() { return updates }
+  full_batch = limits.full_batch()
+  targets = updates.map(keyed => shortcuts.find(keyed.key, @tags))
   for target in targets {
     if target is some(found) { @children[found.child].batch.prefetch_slot_end() }
   }
@@ -146,7 +157,7 @@ fn Branch.park_deletion(edit self, range: Range<K>, limits: Limits) {
   @waiting -= @children[first + 1..last].sum(child => child.batch.size)
   @children.remove_range(first + 1, last)
   @pivots.remove_range(first + 1, last)
-  @shortcuts.replace_children(first + 1, last, 0)
+  @tags.replace_children(first + 1, last, 0)
   @full.retain(at => at <= first or last <= at)
   for edit at in @full {
     if at >= last { at -= last - first - 1 }
@@ -271,7 +282,7 @@ fn Branch.drain(edit self, limits: Limits, edit stats: Stats) {
   for at in reverse 0..@children.size { @drain_child(at, limits, edit stats) }
 
   // The shortcuts have their own copies of keys, which may have been deleted.
-  @shortcuts.clear()
+  @tags.clear()
   @settle(limits, edit stats)
 }
 
@@ -303,8 +314,8 @@ fn Branch.hand_down(edit self, at: Size, limits: Limits) {
   @waiting -= batch.size
   match edit @children[at].node {
     :leaf(leaf) => match leaf.receive(batch) {
-      some(known) => @shortcuts.learn(at, leaf.size(), batch, known)
-      none => @shortcuts.replace_children(at, at + 1, 1)
+      some(known) => @tags.learn(at, leaf.size(), batch, known)
+      none => @tags.replace_children(at, at + 1, 1)
     }
     :branch(branch) => {
       (updates, messages) = batch.into_parts()

@@ -1,7 +1,7 @@
 // Compares the map with a sorted map that applies each write at once, on loads that are long enough
 // to fill batches and split leaves at the default limits.
 
-import deferred { DeferredMap, Entry, Limits, Update }
+import deferred { DeferredMap, Entry, Limits, Scan, Update }
 import random { Rng }
 import sorted { SortedMap }
 
@@ -43,9 +43,14 @@ fn Both.compare_reads(self, key: K) {
   }
 }
 
+// A caller's code may be generic over a scan without asking for `Key`.
+fn all_of<K: Ordered + Copy + Owned, U: Update>(take scan: Scan<K, U>) -> List<Entry<K, U.Value>> {
+  (take scan).list()
+}
+
 fn Both.compare_all(self) {
   expect @map.shape().fullest_buffer <= @map.limits.buffer
-  expect @map.scan().list() == @plain.iter().map((key, value) => Entry { key, value })
+  expect all_of(@map.scan()) == @plain.iter().map((key, value) => Entry { key, value })
 }
 
 // A few numbers come up far more often than the rest.

@@ -1,0 +1,100 @@
+// The root's side of the shortcuts: which of its leaves is where, and which keys have become busy.
+//
+// The hash table itself is kept outside the tree. A scan borrows the tree, and its type doesn't ask
+// for keys that can be hashed.
+
+import ./batch { Batch, Slot }
+import ./change { Update }
+import ./leaf { Known }
+
+// A key is busy if one batch has this many updates to it.
+const busy_count = 3
+
+// After this many updates, shortcuts are turned on if a quarter were to busy keys, and otherwise
+// they're turned off.
+const review_period = 1 << 14
+
+const no_child = -1
+
+// A key's entry is in this slot of the leaf that has this tag.
+pub data Shortcut { tag: u32, slot: Slot }
+
+pub type LeafTags<K: Ordered + Copy + Owned> {
+  // The child that has each tag. A leaf loses its tag if any of its entries changes slot, which
+  // ends all of its shortcuts at once.
+  pub readonly children: List<i32> = [],
+
+  // The shortcuts that the table hasn't taken yet.
+  pub readonly learned: List<(K, Shortcut)> = [],
+
+  // Whether the table's shortcuts use these tags. Only the root's are ever in use.
+  pub readonly is_in_use: Bool = false,
+
+  is_on: Bool = false,
+  updates_seen: Int = 0,
+  busy_updates_seen: Int = 0,
+}
+
+pub fn LeafTags.new() -> LeafTags<K> { LeafTags {} }
+
+pub inline fn LeafTags.child(self, tag: u32) -> Size? { Size.of(@children[tag]) }
+
+// Learns from a batch that a leaf has just applied, without moving any of its entries.
+pub fn LeafTags.learn<K: Ordered + Copy + Owned, U: Update>(
+  edit self,
+  child: Size,
+  leaf_size: Size,
+  batch: Batch<K, U>,
+  known: [Known],
+) {
+  if not @is_in_use { return }
+  if known.size >= busy_count {
+    var counts = List.filled(leaf_size, u16(0)), busy = List<Known>(), busy_updates = 0
+    for found in known {
+      count = counts[found.slot] + 1
+      counts[found.slot] = count
+      busy_updates += Int(count >= busy_count)
+      if @is_on and count == busy_count { busy.push(found) }
+    }
+
+    @busy_updates_seen += busy_updates
+    if not busy.is_empty() {
+      tag = @tag_of(child)
+      for found in busy {
+        @learned.push((batch.updates[found.index].key, Shortcut { tag, slot: found.slot }))
+      }
+    }
+  }
+
+  @busy_updates_seen += batch.slots.size
+  @updates_seen += batch.size
+  if @updates_seen >= review_period { @review() }
+}
+
+fn LeafTags.review(edit self) {
+  @is_on = 4 * @busy_updates_seen >= @updates_seen
+  if not @is_on { @clear() }
+  (@updates_seen, @busy_updates_seen) = (0, 0)
+}
+
+fn LeafTags.tag_of(edit self, child: Size) -> u32 {
+  if @children.find(i32(child)) is some(tag) { return u32(tag) }
+  @children.push(i32(child))
+  u32(@children.size - 1)
+}
+
+// Ends the shortcuts to the children from `start` up to `end`, which `count` others have replaced.
+pub fn LeafTags.replace_children(edit self, start: Size, end: Size, count: Size) {
+  moved_by = i32(count - (end - start))
+  for edit child in @children {
+    child = if child >= end { child + moved_by } else if child >= start { no_child } else { child }
+  }
+}
+
+// Ends all of the shortcuts.
+pub fn LeafTags.clear(edit self) { (@children, @learned, @is_in_use) = ([], [], false) }
+
+// Starts again, for a table that's empty.
+pub fn LeafTags.restart(edit self) { (@children, @learned, @is_in_use) = ([], [], true) }
+
+pub fn LeafTags.take_learned(edit self) -> List<(K, Shortcut)> { @learned.take() }
