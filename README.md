@@ -36,7 +36,7 @@ comes from a later write, read or flush. demo/main.stet also keeps logs.
 
 | Call | What it does |
 |-|-|
-| `new(limits)` | Makes an empty map. The default is `Limits { buffer: 512, fanout: 32, leaf: 256 }`, which src/limits.stet explains. |
+| `new(limits)` | Makes an empty map. The default is `Limits { buffer: 1 << 21, fanout: 4096, leaf: 2048 }`, which src/limits.stet explains. |
 | `update(key, update)` | Applies an update to the key's value. |
 | `put(key, value)`, `remove(key)` | Sets or removes the key's value. |
 | `delete_range(start, end)` | Removes the keys from `start` up to, but not including, `end`. `none` leaves a side open. |
@@ -54,16 +54,44 @@ bench/main.stet makes ten million updates to counters, here and in lib's `Sorted
 
 | Keys | `update` | `SortedMap` | `get` | `SortedMap` |
 |-|-:|-:|-:|-:|
-| Random, below 1,000 | 40 | 45 | 100 | 50 |
-| Random, below a million | 170 | 420 | 990 | 640 |
-| Random, below a billion | 280 | 1,490 | 1,290 | 1,090 |
-| Ascending | 110 | 120 | 200 | 90 |
+| Random, below 1,000 | 30 | 50 | 110 | 50 |
+| Random, below a million | 55 | 630 | 1,100 | 650 |
+| Random, below a billion | 95 | 1,600 | 1,730 | 960 |
+| Ascending | 75 | 130 | 210 | 80 |
+
+bench/site.stet has a busy site's four maps. Each takes ten million writes, with a `get` for every
+hundred, a short scan for every thousand and a full scan at the end. The times include making keys.
+
+| Map | Seconds | Peak memory |
+|-|-:|-:|
+| Counters for a million pages, under text keys | 4.6 | 61 MB |
+| Counters for five million ids | 1.2 | 103 MB |
+| Logs for 200,000 users | 1.6 | 126 MB |
+| Counters by minute and metric, kept for an hour | 1.0 | 17 MB |
+
+Whole numbers are much quicker keys than text. Updates to the busiest keys skip the comparisons by
+way of a hash table, while the tree has two levels, which by default is up to about four million
+keys. `update` is also quicker than `put` and `remove`.
 
 Deleted entries keep their memory while the deletion waits, unless it covers a whole subtree of the
-node that it has reached. To expire old keys, write `delete_range(none, cutoff)`, which frees most
-of them at once. If you delete one slice at a time instead, call `flush()` now and then.
+node that it has reached. At the default limits, deleting old keys one slice after another frees them
+soon afterward. With a `buffer` of 512 or less, write `delete_range(none, cutoff)` instead, or call
+`flush()` now and then.
 
 ## What's proved
+
+Little, since the tree was rewritten for speed and its proofs haven't been redone.
+
+- Given a value and one list of waiting writes, the code that `get` uses applies just those for its
+  key, in order. Finding the value and the lists, and going through those in order, is only tested.
+- A batch's count of its writes is right, and a leaf has as many values as keys.
+
+These are proved for the prover's sample key and update types, and again for the calls that the demo
+and the benchmarks make with their own. They're about calls that return.
+
+## What's only tested
+
+These are stated as claims, which the tests check as they run:
 
 - `get` and `lookup` return what they would if every update, put and removal had been applied at
   once, in order. None of those writes changes another key.
@@ -74,10 +102,7 @@ of them at once. If you delete one slice at a time instead, call `flush()` now a
   gives.
 - No buffer is over its limit when a call returns.
 
-These hold for all limits. They're proved for the prover's sample key and update types, and again
-for the calls that the demo and the benchmark make with their own. They're about calls that return.
-
-## What's only tested
+Your own proofs can't rely on them. These have ordinary tests:
 
 - That calls do return. Indexes, counters and the tree's assumptions about its own shape are checked
   at run time.
@@ -85,4 +110,5 @@ for the calls that the demo and the benchmark make with their own. They're about
 - That `flush` leaves every buffer empty, and when memory is freed.
 - The statistics.
 
-The tests also compare the map with a plain model that applies each write at once.
+The tests also compare the map with plain models that apply each write at once, and test/site.sh
+checks the answers of bench/site.stet.

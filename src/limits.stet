@@ -10,8 +10,8 @@
 
 pub data Limits {
   // The most writes that may wait in one node's buffer. With 0, each write goes straight to its
-  // leaf. A buffer of over 512 is also full when one child's batch is a quarter of `leaf`, or
-  // 512. So a read never has much to look through, and a small map holds few waiting writes.
+  // leaf. A buffer of over 512 is also full when one child's batch is a quarter of `leaf`, kept
+  // between 32 and 512. So a read never has much to look through, and a small map holds few writes.
   buffer: Size = 1 << 21,
 
   // The most children that a node may have. It takes 3 for a node to split into two that branch.
