@@ -74,8 +74,8 @@ way of a hash table, while the tree has two levels, which by default is up to ab
 keys. `update` is also quicker than `put` and `remove`.
 
 Deleted entries keep their memory while the deletion waits, unless it covers a whole subtree of the
-node that it has reached. At the default limits, deleting old keys one slice after another frees them
-soon afterward. With a `buffer` of 512 or less, write `delete_range(none, cutoff)` instead, or call
+node that it has reached. At the default limits, deleting old keys one slice after another soon
+frees them. With a `buffer` of 512 or less, write `delete_range(none, cutoff)` instead, or call
 `flush()` now and then.
 
 ## What's proved
