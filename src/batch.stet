@@ -98,7 +98,7 @@ pub fn apply_updates<K: Ordered + Copy + Owned, U: Update>(
 }
 
 // The value that a slot should have after the first `count` updates that took a shortcut.
-pub spec fn Batch.slot_effect(self, slot: Slot, count: Int, value: U.Value?) -> U.Value? {
+pub spec fn Batch.slot_effect(self, slot: Int, count: Int, value: U.Value?) -> U.Value? {
   require count <= @slot_updates.size, count <= @slots.size
 
   if count <= 0 { return value }

@@ -1,6 +1,6 @@
 // The bottom of the tree, where values are stored.
 
-part leaf_writes
+part leaf_writes, leaf_proofs
 
 import ./batch { Batch, KeyedUpdate, Slot, replay_updates }
 import ./bound { Bound }
@@ -19,9 +19,8 @@ pub type Leaf<K: Ordered + Copy + Owned, U: Update> {
   values: List<U.Value> = [],
   order: List<Slot> = [],
 }
-  claim @keys.size == @order.size and @values.size == @order.size
-  tested claim every slot in @order { slot < @keys.size }
-  tested claim every at in 1..@order.size { @keys[@order[at - 1]] < @keys[@order[at]] }
+  claim @values.size == @order.size
+  claim is_ordered(@keys, @order)
 
 pub fn Leaf.new() -> Leaf<K, U> { Leaf {} }
 
@@ -34,13 +33,20 @@ pub fn Leaf.key_in(self, slot: Slot) -> read K { @keys[slot] }
 // Returns where the key is, or where it would go, in a leaf that may not have been read lately.
 fn Leaf.position(self, key: K) -> Size {
   claim result <= @size()
-  tested claim every at in 0..@size() { (@key_at(at) < key) == (at < result) }
+  claim every at in 0..@size() { (@key_at(at) < key) == (at < result) }
 
   count_before_uncached(@order.size, at => @keys[@order[at]] < key)
 }
 
 // Returns the positions where the range's entries start and end. The range can't be reversed.
 pub fn Leaf.span(self, range: Range<K>) -> (Size, Size) {
+  claim result.0 <= @size() and result.1 <= @size()
+  claim range.is_empty() or result.0 <= result.1
+  claim every at in 0..@size() { range.covers(@key_at(at)) == (result.0 <= at < result.1) }
+  claim every at in result.0..@size() {
+    if range.start is some(start) { start <= @key_at(at) }
+  }
+
   first = if range.start is some(start) { @position(start) } else { 0 }
   after = if range.end is some(end) { @position(end) } else { @order.size }
   (first, after)
@@ -48,7 +54,7 @@ pub fn Leaf.span(self, range: Range<K>) -> (Size, Size) {
 
 // Returns a key's value, after the updates in the leaf's batch that took a shortcut.
 pub fn Leaf.get(self, key: K, batch: Batch<K, U>) -> U.Value? {
-  tested claim identical(result, @value_under(key, batch))
+  claim identical(result, @value_under(key, batch))
 
   at = @position(key)
   slot = try @order.get(at)
@@ -71,8 +77,11 @@ pub fn Leaf.prefetch_entries(self, start: Size, end: Size) {
 
 // Moves the entries from `at` on to a new leaf, and returns the first of their keys too.
 pub fn Leaf.split_off(edit self, at: Size) -> (K, Leaf<K, U>) {
-  tested claim every key: K {
-    identical((old self).value(key), if key < result.0 { @value(key) } else { result.1.value(key) })
+  claim @size() == at and result.1.size() == old @size() - at
+  claim (old self).value(result.0) is not none
+  claim every key: K {
+    identical(@value(key), if key < result.0 { (old self).value(key) } else { none })
+      and identical(result.1.value(key), if key < result.0 { none } else { (old self).value(key) })
   }
 
   order = copy @order
@@ -85,13 +94,20 @@ pub fn Leaf.split_off(edit self, at: Size) -> (K, Leaf<K, U>) {
 // Adds the entries of a leaf whose keys are all greater.
 internal fn Leaf.append(edit self, take next: Leaf<K, U>) {
   require @size() == 0 or next.size() == 0 or @key_at(@size() - 1) < next.key_at(0)
-  tested claim every key: K {
+  claim @size() == old @size() + (old next).size()
+  claim every key: K {
     identical(@value(key), (old self).value(key) else (old next).value(key))
   }
 
   Leaf { keys, values, order } = take next
   @make_room(order.size)
-  for slot in order { @order.push(Slot(@keys.size + slot)) }
+  for done, slot in order {
+    invariant @order.size == @keys.size + done and @order[..@keys.size] == old @order
+    invariant every at in 0..done { @order[@keys.size + at] == @keys.size + order[at] }
+
+    @order.push(Slot(@keys.size + slot))
+  }
+
   @keys.append(keys)
   @values.append(values)
 }
@@ -101,6 +117,9 @@ type Parts<K: Ordered + Copy + Owned, U: Update> { keys: List<K>, values: List<U
 
 // Empties the leaf, and returns its entries.
 fn Leaf.take_apart(edit self) -> Parts<K, U> {
+  claim result.keys == old @keys and result.values.size == old @values.size
+  claim every slot, value in old @values { identical(result.values[slot], some(value)) }
+
   Leaf { keys, values, .. } = replace(edit self, Leaf {})
   var movable = List<U.Value?>()
   movable.reserve_exact(values.size)
@@ -110,16 +129,38 @@ fn Leaf.take_apart(edit self) -> Parts<K, U> {
 
 // Returns a leaf of the entries in these slots, which have to be in order of key.
 fn Parts.pick(edit self, slots: [Slot]) -> Leaf<K, U> {
-  Leaf {
-    keys: slots.map(slot => @keys[slot]),
-    values: slots.map(slot => @values[slot].take() else panic("a slot is picked once")),
-    order: List.filled_by(slots.size, slot => Slot(slot)),
+  proved require is_ascending(@keys, slots) and @values.size == @keys.size
+  claim @keys == old @keys and @values.size == old @values.size
+  claim every slot, value in old @values {
+    slots.any(picked => picked == slot) or identical(@values[slot], value)
   }
+
+  claim result.size() == slots.size
+  claim every at, slot in slots {
+    result.key_at(at) == @keys[slot] and identical(some(result.value_at(at)), (old @values)[slot])
+  }
+
+  keys = slots.map(slot => @keys[slot])
+  var values = List<U.Value>()
+  values.reserve_exact(slots.size)
+  for done, slot in slots {
+    invariant values.size == done and @values.size == old @values.size
+    invariant every at in 0..done { identical(some(values[at]), (old @values)[slots[at]]) }
+    invariant every other, value in old @values {
+      slots[..done].any(picked => picked == other) or identical(@values[other], value)
+    }
+
+    values.push(@values[slot].take() else panic("a slot is picked once"))
+  }
+
+  Leaf { keys, values, order: List.filled_by(slots.size, slot => Slot(slot)) }
 }
 
 // Lists that doubled would leave about a quarter of a map's memory unused, so a leaf's grow by an
 // eighth or less.
 fn Leaf.make_room(edit self, more: Size) {
+  claim identical(self, old self)
+
   needed = @keys.size + more
   step = 1 << max(needed.bit_width() - 4, 0)
   room = needed.round_up(step) - @keys.size
@@ -133,9 +174,36 @@ pub spec fn Leaf.obeys(self, bound: Bound<K>) -> Bool {
 }
 
 // The value that's stored for a key.
-pub spec fn Leaf.value(self, key: K) -> U.Value? { @values.get(try @keys.find(key)) }
+pub spec fn Leaf.value(self, key: K) -> U.Value? {
+  opaque
+
+  claim every slot, stored in @keys {
+    if stored == key { identical(result, some(@values[slot])) }
+  }
+
+  claim result is none or any at in 0..@order.size { @keys[@order[at]] == key }
+
+  lists_each_slot(@keys, @order)
+  @values.get(try @keys.find(key))
+}
 
 // The value that a key has after the updates in the leaf's batch that took a shortcut.
 pub spec fn Leaf.value_under(self, key: K, batch: Batch<K, U>) -> U.Value? {
-  batch.slot_effect(try Slot.of(try @keys.find(key)), batch.slots.size, @value(key))
+  @value_after(key, batch, batch.slots.size)
+}
+
+// The same, after the first `count` of those updates.
+spec fn Leaf.value_after(self, key: K, batch: Batch<K, U>, count: Int) -> U.Value? {
+  opaque
+
+  require count <= batch.slots.size
+  claim @value(key) is not none or result is none
+  claim every slot, stored in @keys {
+    if stored == key {
+      identical(result, batch.slot_effect(slot, count, some(@values[slot])))
+    }
+  }
+
+  lists_each_slot(@keys, @order)
+  batch.slot_effect(try @keys.find(key), count, @value(key))
 }
