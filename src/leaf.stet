@@ -4,7 +4,7 @@ part leaf_writes, leaf_proofs
 
 import ./batch { Batch, KeyedUpdate, Slot, replay_updates }
 import ./bound { Bound }
-import ./change { Update }
+import ./change { Update, outcome }
 import ./message { Message }
 import ./range { Range }
 import ./search { count_before, count_before_each, count_before_uncached }
@@ -170,7 +170,7 @@ fn Leaf.make_room(edit self, more: Size) {
 }
 
 pub spec fn Leaf.obeys(self, bound: Bound<K>) -> Bool {
-  every key in @keys { bound.admits(key) }
+  every key: K { @value(key) is none or bound.admits(key) }
 }
 
 // The value that's stored for a key.

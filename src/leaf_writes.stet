@@ -17,7 +17,7 @@ const min_searched_together = 8
 // Applies a whole batch. Returns which of its keyed updates were for keys that the leaf had, or
 // none if an entry may have changed slot.
 pub fn Leaf.receive(edit self, batch: Batch<K, U>) -> List<Known>? {
-  has_kept_slots = @apply_slot_updates(batch.slots, batch.slot_updates)
+  has_kept_slots = @apply_slot_updates(batch)
   known = @apply_updates(batch.updates)
   @prefetch_for(batch.messages.size)
   var has_removed = false
@@ -31,23 +31,68 @@ pub fn Leaf.receive(edit self, batch: Batch<K, U>) -> List<Known>? {
 }
 
 // Returns false if an update removed its entry.
-fn Leaf.apply_slot_updates(edit self, slots: [Slot], updates: [U]) -> Bool {
+fn Leaf.apply_slot_updates(edit self, batch: Batch<K, U>) -> Bool {
+  proved require every slot in batch.slots { slot < @size() }
+  claim every key: K { identical(@value(key), (old self).value_under(key, batch)) }
+  claim @size() <= old @size() + batch.slots.size
+  claim if result { @keys == old @keys }
+
+  (slots, updates) = (batch.slots[..], batch.slot_updates[..])
   for slot in slots { @values.prefetch(slot) }
-  removal = edit_slots(
-    edit @values,
-    slots.size,
-    i => slots[i],
-    (i, take value) => updates[i].apply(value),
-  ) else return true
+  removal = edit_by_slot(edit @values, batch) else return true
 
   // The rest have to be looked up by key, while the keys are still in their old slots.
   later_keys = slots[removal + 1..].map(slot => @keys[slot])
+  proof lists_each_slot(@keys, @order)
   remove_key(edit @keys, edit @order, slots[removal])
   for i, key in later_keys {
+    invariant @size() <= old @size() + i
+    invariant every other: K {
+      identical(@value(other), (old self).value_after(other, batch, removal + 1 + i))
+    }
+
     @edit_value(key, (take value) => updates[removal + 1 + i].apply(value))
   }
 
   false
+}
+
+// Applies a batch's updates by slot. If one removes its value, the last value takes that slot, and
+// this stops and returns which update it was.
+inline fn edit_by_slot<K: Ordered + Copy + Owned, U: Update>(
+  edit values: List<U.Value>,
+  batch: Batch<K, U>,
+) -> Int? {
+  claim if result is some(i) {
+    0 <= i < batch.slots.size and batch.slots[i] < old values.size
+  }
+
+  claim values.size == old values.size - Int(result is not none)
+  claim every slot, value in old values {
+    if result is some(i) {
+      identical(
+        after_removal(values, batch.slots[i], slot),
+        batch.slot_effect(slot, i + 1, some(value)),
+      )
+    } else {
+      identical(some(values[slot]), batch.slot_effect(slot, batch.slots.size, some(value)))
+    }
+  }
+
+  if batch.slots.is_empty() { return none }
+  var last = values.pop() else panic("an edited slot has a value")
+  for i, slot in batch.slots {
+    invariant values.size + 1 == old values.size
+    invariant every other, value in old values {
+      identical(some(values.get(other) else last), batch.slot_effect(other, i, some(value)))
+    }
+
+    last = edit_slot(edit values, last, slot, (take value) => batch.slot_updates[i].apply(value))
+      else return i
+  }
+
+  values.push(last)
+  none
 }
 
 // Applies a batch's updates. Those for different keys don't affect each other, so it adds all of
@@ -69,16 +114,29 @@ fn Leaf.apply_updates(edit self, updates: [KeyedUpdate<K, U>]) -> List<Known>? {
 
   (known, fresh) = @locate(updates)
   @add_fresh(updates, fresh)
-  removal = edit_slots(
-    edit @values,
-    known.size,
-    i => known[i].slot,
-    (i, take value) => updates[known[i].index].update.apply(value),
-  ) else return known
+  removal = edit_known(edit @values, updates, known) else return known
 
   // The removal moves an entry to another slot, so the rest have to be looked up again.
   remove_key(edit @keys, edit @order, known[removal].slot)
   for later in known[removal + 1..] { @update(updates[later.index]) }
+  none
+}
+
+// Like `edit_by_slot`, but for the updates whose keys were found in the leaf.
+inline fn edit_known<K: Ordered + Copy + Owned, U: Update>(
+  edit values: List<U.Value>,
+  updates: [KeyedUpdate<K, U>],
+  known: [Known],
+) -> Int? {
+  if known.is_empty() { return none }
+  var last = values.pop() else panic("an edited slot has a value")
+  for i, found in known {
+    update = updates[found.index].update
+    last =
+      edit_slot(edit values, last, found.slot, (take value) => update.apply(value)) else return i
+  }
+
+  values.push(last)
   none
 }
 
@@ -208,13 +266,16 @@ fn insert_slots(edit order: List<Slot>, positions: [u32]) {
 }
 
 fn Leaf.apply(edit self, message: Message<K, U>) {
-  tested claim every bound: Bound<K> {
+  claim every bound: Bound<K> {
     if (old self).obeys(bound) and message.obeys(bound) { @obeys(bound) }
   }
 
-  tested claim every key: K {
+  claim every key: K {
     identical(@value(key), message.effect(key, (old self).value(key)))
   }
+
+  claim @size() <= old @size() + 1
+  claim @size() < old @size() or @keeps_slots_of(old self)
 
   match message {
     :change(key, change) => @edit_value(key, (take value) => change.apply(value))
@@ -224,17 +285,37 @@ fn Leaf.apply(edit self, message: Message<K, U>) {
 
 // Returns false if that removed an entry.
 fn Leaf.update(edit self, keyed: KeyedUpdate<K, U>) -> ignorable Bool {
+  claim every key: K {
+    before = (old self).value(key)
+    identical(@value(key), if keyed.key == key { outcome(keyed.update, before) } else { before })
+  }
+
+  claim @size() <= old @size() + 1
+  claim if result { @keeps_slots_of(old self) }
+
   size = @size()
   @edit_value(keyed.key, (take value) => keyed.update.apply(value))
   @size() >= size
 }
 
 fn Leaf.edit_value(edit self, key: K, apply: fn(take U.Value?) -> U.Value?) {
+  claim identical(@value(key), apply((old self).value(key)))
+  claim every other: K {
+    other == key or identical(@value(other), (old self).value(other))
+  }
+
+  claim @size() <= old @size() + 1
+  claim @size() < old @size() or @keeps_slots_of(old self)
+
+  proof lists_each_slot(@keys, @order)
   at = @position(key)
   if at < @order.size and @key_at(at) == key {
     slot = @order[at]
-    removal = edit_slots(edit @values, 1, _ => slot, (_, take value) => apply(value))
-    if removal is not none { remove_key(edit @keys, edit @order, slot) }
+    last = @values.pop() else panic("an edited slot has a value")
+    match take edit_slot(edit @values, last, slot, apply) {
+      some(value) => @values.push(value)
+      none => remove_key(edit @keys, edit @order, slot)
+    }
   } else if take apply(none) is some(value) {
     @make_room(1)
     @order.insert(at, Slot(@keys.size))
@@ -243,35 +324,32 @@ fn Leaf.edit_value(edit self, key: K, apply: fn(take U.Value?) -> U.Value?) {
   }
 }
 
-// Applies `count` edits to the values in their slots. If one removes its value, the last value
-// takes that slot, and this stops and returns which edit it was.
-inline fn edit_slots<V: Owned>(
+// Edits the value in a slot, where `last` has been taken off the end of the values, and returns
+// what belongs at the end now. If the edit removes its value, `last` takes that slot and this
+// returns none.
+//
+// The value is moved out and back, so that appending to a long log doesn't copy it. The last one
+// stands in for it meanwhile.
+inline fn edit_slot<V: Owned>(
   edit values: List<V>,
-  count: Size,
-  slot_of: fn(Int) -> Slot,
-  apply: fn(Int, take V?) -> V?,
-) -> Int? {
-  if count == 0 { return none }
-
-  // Each value is moved out and back, so that appending to a long log doesn't copy it. The last one
-  // stands in for it meanwhile.
-  var last = values.pop() else panic("an edited slot has a value")
-  for i in 0..count {
-    slot = slot_of(i)
-    if slot == values.size {
-      last = apply(i, last) else return i
-    } else {
-      value = apply(i, replace(edit values[slot], last)) else return i
-      last = replace(edit values[slot], value)
-    }
-  }
-
-  values.push(last)
-  none
+  take last: V,
+  slot: Slot,
+  apply: fn(take V?) -> V?,
+) -> V? {
+  if slot == values.size { return apply(last) }
+  value = try apply(replace(edit values[slot], last))
+  replace(edit values[slot], value)
 }
 
 // Removes the rest of an entry whose value has made way for the last one.
 fn remove_key<K: Ordered>(edit keys: List<K>, edit order: List<Slot>, slot: Slot) {
+  proved require is_ordered(keys, order)
+  claim is_ordered(keys, order) and keys.size == old keys.size - 1
+  claim every other, key in keys {
+    key == (old keys)[if other == slot { keys.size } else { other }]
+  }
+
+  proof lists_each_slot(keys, order)
   at = position_of(keys[slot], keys, order)
   order[position_of(keys[keys.size - 1], keys, order)] = slot
   order.remove(at)
@@ -280,21 +358,38 @@ fn remove_key<K: Ordered>(edit keys: List<K>, edit order: List<Slot>, slot: Slot
 
 // Like `position`, for a leaf that has just been searched, and so is likely to be in the cache.
 fn position_of<K: Ordered>(key: K, keys: [K], order: [Slot]) -> Size {
+  proved require is_ordered(keys, order)
+  claim result <= order.size
+  claim every at, slot in order { (keys[slot] < key) == (at < result) }
+
   count_before(order.size, at => keys[order[at]] < key)
 }
 
 fn Leaf.delete(edit self, range: Range<K>) {
+  claim every key: K {
+    identical(@value(key), if range.covers(key) { none } else { (old self).value(key) })
+  }
+
+  claim @size() < old @size() or identical(self, old self)
+
   (first, after) = @span(range)
+  spec removed = max(after - first, 0)
+  prove every at in 0..@size() { range.covers(@key_at(at)) == (first <= at < after) }
   if after - first < min_rebuilt {
-    for _ in first..after {
+    for at in first..after {
+      invariant @is_without(old self, first, at - first)
+      invariant at > first or identical(self, old self)
+
       slot = @order[first]
       _ = @values.swap_remove(slot)
       remove_key(edit @keys, edit @order, slot)
     }
 
+    proof removed_positions(old self, self, first, removed)
     return
   }
 
   kept = @order[..first] + @order[after..]
   self = @take_apart().pick(kept)
+  proof removed_positions(old self, self, first, removed)
 }
