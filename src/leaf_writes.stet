@@ -192,56 +192,8 @@ fn Leaf.add_fresh(edit self, updates: [KeyedUpdate<K, U>], take fresh: List<Fres
   insert_slots(edit @order, positions)
 }
 
-// Sorts by key, and keeps each key's updates in order. Keys only have to be compared where they go
-// in the same position.
-fn sort_fresh<K: Ordered, U>(
-  edit fresh: List<Fresh>,
-  updates: [KeyedUpdate<K, U>],
-  leaf_size: Size,
-) {
-  if is_dense(fresh.size, leaf_size) {
-    fresh = counting_sort(fresh, leaf_size)
-  } else {
-    fresh.sort_by_int(item => item.position)
-  }
-
-  // Finding the ties first takes no unpredictable branch for each update that isn't in one.
-  var ties = List.filled(fresh.size, u32(0)), tie_count = 0
-  for at in 1..fresh.size {
-    ties[tie_count] = u32(at)
-    tie_count += Int(fresh[at].position == fresh[at - 1].position)
-  }
-
-  var end = 0
-  for second in ties[..tie_count] {
-    if second < end { continue }
-    end = second + 1
-    while end < fresh.size and fresh[end].position == fresh[second].position { end += 1 }
-    if end == second + 1 {
-      is_reversed = updates[fresh[second].index].key < updates[fresh[second - 1].index].key
-      fresh.swap(second - Int(is_reversed), second)
-    } else {
-      fresh[second - 1..end].sort_with((a, b) => updates[a.index].key < updates[b.index].key)
-    }
-  }
-}
-
 // Whether there are enough new keys to pay for a pass over all of the leaf's positions.
 fn is_dense(fresh_count: Size, leaf_size: Size) -> Bool { fresh_count * 16 > leaf_size }
-
-fn counting_sort(fresh: [Fresh], leaf_size: Size) -> List<Fresh> {
-  var starts = List.filled(leaf_size + 1, u16(0)), total = 0
-  for item in fresh { starts[item.position] += 1 }
-  for edit start in starts { (start, total) = (u16(total), total + start) }
-
-  var sorted = copy fresh
-  for item in fresh {
-    sorted[starts[item.position]] = item
-    starts[item.position] += 1
-  }
-
-  sorted
-}
 
 // Puts the next unused slots in the order, one in front of each of these ascending positions.
 fn insert_slots(edit order: List<Slot>, positions: [u32]) {
