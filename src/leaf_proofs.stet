@@ -69,3 +69,134 @@ proof fn removed_positions<K: Ordered + Copy + Owned, U: Update>(
   prove every at in first + count..whole.size() { rest.key_at(at - count) == whole.key_at(at) }
   prove every at in 0..first { rest.key_at(at) == whole.key_at(at) }
 }
+
+// Whether just the keys in front of this position are less than the key.
+spec fn Leaf.is_position_of(self, key: K, position: Int) -> Bool {
+  0 <= position <= @order.size
+    and every at, slot in @order { (@keys[slot] < key) == (at < position) }
+}
+
+// Whether these are all of the updates whose keys the leaf has, in the batch's order.
+spec fn Leaf.are_known(self, updates: [KeyedUpdate<K, U>], known: [Known]) -> Bool {
+  @has_keys_of(updates, known)
+    and (every j in 0..known.size {
+      every i in 0..j { known[i].index < known[j].index }
+    })
+    and every i, keyed in updates {
+      @value(keyed.key) is none or known.any(found => found.index == i)
+    }
+}
+
+// Whether each of these updates' keys is in the slot that was found for it.
+pub spec fn Leaf.has_keys_of(self, updates: [KeyedUpdate<K, U>], known: [Known]) -> Bool {
+  every found in known {
+    found.index < updates.size
+      and found.slot < @keys.size
+      and @keys[found.slot] == updates[found.index].key
+  }
+}
+
+// The value that a key should have after the first `count` of some updates, which are picked from a
+// batch by their indexes.
+spec fn replay_picks<K: Ordered + Copy + Owned, U: Update>(
+  updates: [KeyedUpdate<K, U>],
+  picks: [Int],
+  count: Int,
+  key: K,
+  value: U.Value?,
+) -> U.Value? {
+  if count <= 0 { return value }
+  before = replay_picks(updates, picks, count - 1, key, value)
+  if is_pick_for(updates, picks, count - 1, key) {
+    outcome(updates[picks[count - 1]].update, before)
+  } else {
+    before
+  }
+}
+
+spec fn is_pick_for<K: Ordered, U>(
+  updates: [KeyedUpdate<K, U>],
+  picks: [Int],
+  at: Int,
+  key: K,
+) -> Bool {
+  0 <= at < picks.size and 0 <= picks[at] < updates.size and updates[picks[at]].key == key
+}
+
+// Updates to other keys do nothing to this one.
+proof fn picks_skip<K: Ordered + Copy + Owned, U: Update>(
+  updates: [KeyedUpdate<K, U>],
+  picks: [Int],
+  start: Int,
+  end: Int,
+  key: K,
+  value: U.Value?,
+) {
+  require 0 <= start <= end and every at in start..end { not is_pick_for(updates, picks, at, key) }
+  decreases end
+  claim identical(
+    replay_picks(updates, picks, end, key, value),
+    replay_picks(updates, picks, start, key, value),
+  )
+
+  if start < end { picks_skip(updates, picks, start, end - 1, key, value) }
+}
+
+// Updates can be applied in any order that has each of one key's once, and doesn't swap two of
+// them.
+proof fn picks_replay<K: Ordered + Copy + Owned, U: Update>(
+  updates: [KeyedUpdate<K, U>],
+  picks: [Int],
+  key: K,
+  value: U.Value?,
+) {
+  require every i, keyed in updates { keyed.key != key or picks.has(i) }
+  require keeps_order_of(updates, picks, key)
+  claim identical(
+    replay_picks(updates, picks, picks.size, key, value),
+    replay_updates(updates, key, value),
+  )
+
+  picks_replay_to(updates, picks, picks.size, updates.size, key, value)
+}
+
+spec fn keeps_order_of<K: Ordered, U>(updates: [KeyedUpdate<K, U>], picks: [Int], key: K) -> Bool {
+  every j in 0..picks.size {
+    every i in 0..j {
+      if is_pick_for(updates, picks, i, key) and is_pick_for(updates, picks, j, key) {
+        picks[i] < picks[j]
+      }
+    }
+  }
+}
+
+proof fn picks_replay_to<K: Ordered + Copy + Owned, U: Update>(
+  updates: [KeyedUpdate<K, U>],
+  picks: [Int],
+  count: Int,
+  end: Int,
+  key: K,
+  value: U.Value?,
+) {
+  require 0 <= count <= picks.size and 0 <= end <= updates.size
+  require keeps_order_of(updates, picks, key)
+  require every i in 0..end {
+    updates[i].key != key or any at in 0..count { picks[at] == i }
+  }
+
+  require every at in 0..count { not is_pick_for(updates, picks, at, key) or picks[at] < end }
+  decreases count + end
+  claim identical(
+    replay_picks(updates, picks, count, key, value),
+    replay_updates(updates[..end], key, value),
+  )
+
+  if count > 0 and not is_pick_for(updates, picks, count - 1, key) {
+    picks_replay_to(updates, picks, count - 1, end, key, value)
+  } else if end > 0 and updates[end - 1].key != key {
+    picks_replay_to(updates, picks, count, end - 1, key, value)
+  } else if count > 0 {
+    prove picks[count - 1] == end - 1
+    picks_replay_to(updates, picks, count - 1, end - 1, key, value)
+  }
+}

@@ -5,9 +5,6 @@ part of leaf
 // An update whose key is already in the leaf, by its index in the batch.
 pub data Known { index: u32, slot: Slot }
 
-// An update whose key isn't, and the position where that would go.
-data Fresh { index: u32, position: u32 }
-
 // Removing this many entries one by one takes about as long as rebuilding the leaf without them.
 const min_rebuilt = 32
 
@@ -140,7 +137,11 @@ inline fn edit_known<K: Ordered + Copy + Owned, U: Update>(
   none
 }
 
+// Finds each update's key, or the position where that would go.
 fn Leaf.locate(self, updates: [KeyedUpdate<K, U>]) -> (List<Known>, List<Fresh>) {
+  claim @are_known(updates, result.0) and @are_fresh(updates, result.1)
+  claim result.1.size <= updates.size and result.0.size + result.1.size == updates.size
+
   (keys, order) = (@keys[..], @order[..])
   if order.is_empty() {
     return ([], List.filled_by(updates.size, i => Fresh { index: u32(i), position: 0 }))
@@ -148,12 +149,18 @@ fn Leaf.locate(self, updates: [KeyedUpdate<K, U>]) -> (List<Known>, List<Fresh>)
 
   @prefetch_for(updates.size)
   positions = count_before_each(order.size, updates, (at, keyed) => keys[order[at]] < keyed.key)
+  prove every i, keyed in updates { @is_position_of(keyed.key, positions[i]) }
 
   // Each update is written to both lists and kept in one, which needs no unpredictable branch.
   var known = List.filled(updates.size, Known { index: 0, slot: 0 }), known_count = 0
   var fresh = List.filled(updates.size, Fresh { index: 0, position: 0 })
   for i, keyed in updates {
+    invariant 0 <= known_count <= i and known.size == updates.size and fresh.size == updates.size
+    invariant @are_known(updates[..i], known[..known_count])
+    invariant @are_fresh(updates[..i], fresh[..i - known_count])
+
     slot = order[min(positions[i], order.size - 1)]
+    prove (keys[slot] == keyed.key) == (@value(keyed.key) is not none)
     @values.prefetch(slot)
     known[known_count] = Known { index: u32(i), slot }
     fresh[i - known_count] = Fresh { index: u32(i), position: u32(positions[i]) }
@@ -163,58 +170,6 @@ fn Leaf.locate(self, updates: [KeyedUpdate<K, U>]) -> (List<Known>, List<Fresh>)
   known.truncate(known_count)
   fresh.truncate(updates.size - known_count)
   (known, fresh)
-}
-
-fn Leaf.add_fresh(edit self, updates: [KeyedUpdate<K, U>], take fresh: List<Fresh>) {
-  if fresh.is_empty() { return }
-  sort_fresh(edit fresh, updates, @size())
-  @make_room(fresh.size)
-
-  var positions = List<u32>(), at = 0
-  positions.reserve_exact(fresh.size)
-  while at < fresh.size {
-    position = fresh[at].position
-    first = updates[fresh[at].index]
-    var value = first.update.apply(none)
-    at += 1
-    while at < fresh.size and updates[fresh[at].index].key == first.key {
-      value = updates[fresh[at].index].update.apply(value)
-      at += 1
-    }
-
-    if take value is some(added) {
-      @keys.push(first.key)
-      @values.push(added)
-      positions.push(position)
-    }
-  }
-
-  insert_slots(edit @order, positions)
-}
-
-// Whether there are enough new keys to pay for a pass over all of the leaf's positions.
-fn is_dense(fresh_count: Size, leaf_size: Size) -> Bool { fresh_count * 16 > leaf_size }
-
-// Puts the next unused slots in the order, one in front of each of these ascending positions.
-fn insert_slots(edit order: List<Slot>, positions: [u32]) {
-  old_size = order.size
-  order.grow_by(positions.size, 0)
-  if is_dense(positions.size, old_size) {
-    var added_before = List.filled(old_size + 1, u16(0)), shift = positions.size
-    for position in positions { added_before[position] += 1 }
-    for at in reverse 0..old_size {
-      shift -= added_before[at + 1]
-      order[at + shift] = order[at]
-    }
-  } else {
-    var end = old_size
-    for i, position in reverse positions {
-      order.copy_items(position, position + i + 1, end - position)
-      end = position
-    }
-  }
-
-  for i, position in positions { order[position + i] = Slot(old_size + i) }
 }
 
 fn Leaf.apply(edit self, message: Message<K, U>) {
