@@ -2,7 +2,7 @@
 
 import ./bound { Bound }
 import ./change { Update, outcome }
-import ./message { Message, all_obey, replay }
+import ./message { Message, all_obey, replay, replay_outside }
 
 pub data KeyedUpdate<K, U> { key: K, update: U }
 
@@ -117,6 +117,8 @@ pub spec fn replay_updates<K: Ordered + Copy + Owned, U: Update>(
   key: K,
   value: U.Value?,
 ) -> U.Value? {
+  claim updates.any(keyed => keyed.key == key) or identical(result, value)
+
   if updates.size == 0 { return value }
   last = updates[updates.size - 1]
   before = replay_updates(updates[..updates.size - 1], key, value)
@@ -126,4 +128,20 @@ pub spec fn replay_updates<K: Ordered + Copy + Owned, U: Update>(
 // Whether this batch is only about keys that the bound admits.
 pub spec fn Batch.obeys(self, bound: Bound<K>) -> Bool {
   (every keyed in @updates { bound.admits(keyed.key) }) and all_obey(@messages, bound)
+}
+
+// A batch does nothing to a key that's on the other side of a pivot.
+pub proof fn effect_is_bounded<K: Ordered + Copy + Owned, U: Update>(
+  batch: Batch<K, U>,
+  bound: Bound<K>,
+) {
+  claim if batch.obeys(bound) {
+    every key: K { bound.admits(key) or batch.effect(key, none) is none }
+  }
+
+  prove every key: K {
+    if batch.obeys(bound) and not bound.admits(key) { batch.effect(key, none) is none }
+  } by {
+    replay_outside(batch.messages, bound, key, none)
+  }
 }

@@ -2,10 +2,10 @@
 
 part leaf_writes, leaf_new_keys, leaf_sorting, leaf_proofs
 
-import ./batch { Batch, KeyedUpdate, Slot, replay_updates }
+import ./batch { Batch, KeyedUpdate, Slot, effect_is_bounded, replay_updates }
 import ./bound { Bound }
 import ./change { Update, outcome }
-import ./message { Message }
+import ./message { Message, replay }
 import ./range { Range }
 import ./search { count_before, count_before_each, count_before_uncached }
 

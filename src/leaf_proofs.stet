@@ -89,12 +89,22 @@ spec fn Leaf.are_known(self, updates: [KeyedUpdate<K, U>], known: [Known]) -> Bo
 
 // Whether each of these updates' keys is in the slot that was found for it.
 pub spec fn Leaf.has_keys_of(self, updates: [KeyedUpdate<K, U>], known: [Known]) -> Bool {
+  are_in_slots(@keys, updates, known)
+}
+
+spec fn are_in_slots<K: Ordered, U>(
+  keys: [K],
+  updates: [KeyedUpdate<K, U>],
+  known: [Known],
+) -> Bool {
   every found in known {
     found.index < updates.size
-      and found.slot < @keys.size
-      and @keys[found.slot] == updates[found.index].key
+      and found.slot < keys.size
+      and keys[found.slot] == updates[found.index].key
   }
 }
+
+spec fn known_picks(known: [Known]) -> [Int] { known.map(found => Int(found.index)) }
 
 // The value that a key should have after the first `count` of some updates, which are picked from a
 // batch by their indexes.
@@ -198,5 +208,33 @@ proof fn picks_replay_to<K: Ordered + Copy + Owned, U: Update>(
   } else if count > 0 {
     prove picks[count - 1] == end - 1
     picks_replay_to(updates, picks, count - 1, end - 1, key, value)
+  }
+}
+
+// Once a leaf has a batch's new keys, the updates to its old ones finish the batch's work.
+proof fn known_replay<K: Ordered + Copy + Owned, U: Update>(
+  leaf: Leaf<K, U>,
+  grown: Leaf<K, U>,
+  updates: [KeyedUpdate<K, U>],
+  known: [Known],
+) {
+  spec picks = known_picks(known)
+
+  require leaf.are_known(updates, known)
+  require every key: K {
+    identical(grown.value(key), leaf.value(key) else replay_updates(updates, key, none))
+  }
+
+  claim every key: K {
+    identical(
+      replay_picks(updates, picks, known.size, key, grown.value(key)),
+      replay_updates(updates, key, leaf.value(key)),
+    )
+  } by {
+    if leaf.value(key) is none {
+      picks_skip(updates, picks, 0, known.size, key, grown.value(key))
+    } else {
+      picks_replay(updates, picks, key, leaf.value(key))
+    }
   }
 }

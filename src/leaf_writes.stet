@@ -13,12 +13,35 @@ const min_searched_together = 8
 
 // Applies a whole batch. Returns which of its keyed updates were for keys that the leaf had, or
 // none if an entry may have changed slot.
-pub fn Leaf.receive(edit self, batch: Batch<K, U>) -> List<Known>? {
+internal fn Leaf.receive(edit self, batch: Batch<K, U>) -> List<Known>? {
+  proved require every slot in batch.slots { slot < @size() }
+  claim every key: K {
+    identical(@value(key), batch.effect(key, (old self).value_under(key, batch)))
+  }
+
+  claim every bound: Bound<K> {
+    if (old self).obeys(bound) and batch.obeys(bound) { @obeys(bound) }
+  } by {
+    effect_is_bounded(batch, bound)
+  }
+
+  claim @size() <= old @size() + batch.size
+  claim if result is some(known) {
+    @keeps_slots_of(old self) and @has_keys_of(batch.updates, known)
+  }
+
   has_kept_slots = @apply_slot_updates(batch)
   known = @apply_updates(batch.updates)
   @prefetch_for(batch.messages.size)
+  spec updated = self
   var has_removed = false
-  for message in batch.messages {
+  for done, message in batch.messages {
+    invariant every key: K {
+      identical(@value(key), replay(batch.messages[..done], key, updated.value(key)))
+    }
+
+    invariant @size() <= updated.size() + done and (has_removed or @keeps_slots_of(updated))
+
     size = @size()
     @apply(message)
     has_removed = has_removed or @size() < size
@@ -95,39 +118,113 @@ inline fn edit_by_slot<K: Ordered + Copy + Owned, U: Update>(
 // Applies a batch's updates. Those for different keys don't affect each other, so it adds all of
 // the new keys in one pass, and then updates the keys that were already there.
 fn Leaf.apply_updates(edit self, updates: [KeyedUpdate<K, U>]) -> List<Known>? {
-  tested claim every bound: Bound<K> {
+  claim every bound: Bound<K> {
     if (old self).obeys(bound) and updates.all(keyed => bound.admits(keyed.key)) { @obeys(bound) }
   }
 
-  tested claim every key: K {
+  claim every key: K {
     identical(@value(key), replay_updates(updates, key, (old self).value(key)))
   }
 
+  claim @size() <= old @size() + updates.size
+  claim if result is some(known) { @keeps_slots_of(old self) and @has_keys_of(updates, known) }
+
   if updates.size < min_searched_together {
     var has_kept_slots = true
-    for keyed in updates { has_kept_slots = @update(keyed) and has_kept_slots }
+    for done, keyed in updates {
+      invariant every key: K {
+        identical(@value(key), replay_updates(updates[..done], key, (old self).value(key)))
+      }
+
+      invariant @size() <= old @size() + done and (not has_kept_slots or @keeps_slots_of(old self))
+
+      has_kept_slots = @update(keyed) and has_kept_slots
+    }
+
     return if has_kept_slots { some([]) } else { none }
   }
 
   (known, fresh) = @locate(updates)
   @add_fresh(updates, fresh)
-  removal = edit_known(edit @values, updates, known) else return known
+  proof known_replay(old self, self, updates, known)
+  if @update_known(updates, known) { known } else { none }
+}
+
+// Applies the updates whose keys were found in the leaf. Returns false if one removed its entry.
+inline fn Leaf.update_known(edit self, updates: [KeyedUpdate<K, U>], known: [Known]) -> Bool {
+  spec picks = known_picks(known)
+
+  proved require @has_keys_of(updates, known)
+  claim every key: K {
+    identical(@value(key), replay_picks(updates, picks, known.size, key, (old self).value(key)))
+  }
+
+  claim @size() <= old @size() + known.size
+  claim if result { @keys == old @keys }
+
+  proof lists_each_slot(@keys, @order)
+  prove every count in 0..=known.size {
+    every key: K {
+      @value(key) is not none or replay_picks(updates, picks, count, key, none) is none
+    }
+  } by {
+    picks_skip(updates, picks, 0, count, key, none)
+  }
+
+  removal = edit_known(edit @values, proof_only(@keys), updates, known) else return true
 
   // The removal moves an entry to another slot, so the rest have to be looked up again.
   remove_key(edit @keys, edit @order, known[removal].slot)
-  for later in known[removal + 1..] { @update(updates[later.index]) }
-  none
+  for at in removal + 1..known.size {
+    invariant @size() <= old @size() + at
+    invariant every key: K {
+      identical(@value(key), replay_picks(updates, picks, at, key, (old self).value(key)))
+    }
+
+    @update(updates[known[at].index])
+  }
+
+  false
 }
 
 // Like `edit_by_slot`, but for the updates whose keys were found in the leaf.
 inline fn edit_known<K: Ordered + Copy + Owned, U: Update>(
   edit values: List<U.Value>,
+  keys: ProofOnly<List<K>>,
   updates: [KeyedUpdate<K, U>],
   known: [Known],
 ) -> Int? {
+  spec picks = known_picks(known)
+
+  proved require keys.size == values.size and keys.all_distinct(key => key)
+  proved require are_in_slots(keys, updates, known)
+  claim if result is some(i) { 0 <= i < known.size }
+  claim values.size == old values.size - Int(result is not none)
+  claim every slot, value in old values {
+    if result is some(i) {
+      identical(
+        after_removal(values, known[i].slot, slot),
+        replay_picks(updates, picks, i + 1, keys[slot], some(value)),
+      )
+    } else {
+      identical(
+        some(values[slot]),
+        replay_picks(updates, picks, known.size, keys[slot], some(value)),
+      )
+    }
+  }
+
   if known.is_empty() { return none }
   var last = values.pop() else panic("an edited slot has a value")
   for i, found in known {
+    invariant values.size + 1 == old values.size
+    invariant every slot, value in old values {
+      identical(
+        some(values.get(slot) else last),
+        replay_picks(updates, picks, i, keys[slot], some(value)),
+      )
+    }
+
     update = updates[found.index].update
     last =
       edit_slot(edit values, last, found.slot, (take value) => update.apply(value)) else return i

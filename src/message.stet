@@ -48,3 +48,17 @@ pub spec fn replay<K: Ordered + Copy + Owned, U: Update>(
   if batch.size == 0 { return value }
   batch[batch.size - 1].effect(key, replay(batch[..batch.size - 1], key, value))
 }
+
+// Messages do nothing to a key that's on the other side of a pivot.
+pub proof fn replay_outside<K: Ordered + Copy + Owned, U: Update>(
+  batch: [Message<K, U>],
+  bound: Bound<K>,
+  key: K,
+  value: U.Value?,
+) {
+  claim if all_obey(batch, bound) and not bound.admits(key) {
+    identical(replay(batch, key, value), value)
+  }
+
+  if batch.size > 0 { replay_outside(batch[..batch.size - 1], bound, key, value) }
+}
