@@ -24,6 +24,7 @@ pub type Batch<K: Ordered + Copy + Owned, U: Update> {
 }
   claim @slots.size == @slot_updates.size
   claim @size == @slots.size + @updates.size + @messages.size
+  claim every message in @messages { not message.is_empty() }
 
 pub fn Batch.new() -> Batch<K, U> { Batch {} }
 
@@ -51,7 +52,9 @@ pub inline fn Batch.prefetch_slot_end(self) {
   @slot_updates.prefetch(@slots.size)
 }
 
-pub fn Batch.add(edit self, take message: Message<K, U>) {
+internal fn Batch.add(edit self, take message: Message<K, U>) {
+  proved require not message.is_empty()
+
   @messages.push(message)
   @size += 1
 }
@@ -99,11 +102,33 @@ pub fn apply_updates<K: Ordered + Copy + Owned, U: Update>(
 
 // The value that a slot should have after the first `count` updates that took a shortcut.
 pub spec fn Batch.slot_effect(self, slot: Int, count: Int, value: U.Value?) -> U.Value? {
-  require count <= @slot_updates.size, count <= @slots.size
+  require 0 <= count <= @slots.size
 
-  if count <= 0 { return value }
-  before = @slot_effect(slot, count - 1, value)
-  if @slots[count - 1] == slot { outcome(@slot_updates[count - 1], before) } else { before }
+  replay_slots(@slots[..count], @slot_updates[..count], slot, value)
+}
+
+// The value that a slot should have after each of these updates by slot, in order.
+pub spec fn replay_slots<U: Update>(
+  slots: [Slot],
+  updates: [U],
+  slot: Int,
+  value: U.Value?,
+) -> U.Value? {
+  require slots.size == updates.size
+
+  if slots.size == 0 { return value }
+  last = slots.size - 1
+  before = replay_slots(slots[..last], updates[..last], slot, value)
+  if slots[last] == slot { outcome(updates[last], before) } else { before }
+}
+
+// The value that a key should have after this update.
+pub spec fn KeyedUpdate.effect<K: Ordered + Copy + Owned, U: Update>(
+  self,
+  key: K,
+  value: U.Value?,
+) -> U.Value? {
+  if @key == key { outcome(@update, value) } else { value }
 }
 
 // The value that a key should have after the rest of this batch.
@@ -120,9 +145,7 @@ pub spec fn replay_updates<K: Ordered + Copy + Owned, U: Update>(
   claim updates.any(keyed => keyed.key == key) or identical(result, value)
 
   if updates.size == 0 { return value }
-  last = updates[updates.size - 1]
-  before = replay_updates(updates[..updates.size - 1], key, value)
-  if last.key == key { outcome(last.update, before) } else { before }
+  updates[updates.size - 1].effect(key, replay_updates(updates[..updates.size - 1], key, value))
 }
 
 // Whether this batch is only about keys that the bound admits.

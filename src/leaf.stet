@@ -2,7 +2,7 @@
 
 part leaf_writes, leaf_new_keys, leaf_sorting, leaf_proofs
 
-import ./batch { Batch, KeyedUpdate, Slot, effect_is_bounded, replay_updates }
+import ./batch { Batch, KeyedUpdate, Slot, effect_is_bounded, replay_slots, replay_updates }
 import ./bound { Bound }
 import ./change { Update, outcome }
 import ./message { Message, replay }
@@ -93,7 +93,7 @@ pub fn Leaf.split_off(edit self, at: Size) -> (K, Leaf<K, U>) {
 
 // Adds the entries of a leaf whose keys are all greater.
 internal fn Leaf.append(edit self, take next: Leaf<K, U>) {
-  require @size() == 0 or next.size() == 0 or @key_at(@size() - 1) < next.key_at(0)
+  proved require @size() == 0 or next.size() == 0 or @key_at(@size() - 1) < next.key_at(0)
   claim @size() == old @size() + (old next).size()
   claim every key: K {
     identical(@value(key), (old self).value(key) else (old next).value(key))
@@ -189,21 +189,21 @@ pub spec fn Leaf.value(self, key: K) -> U.Value? {
 
 // The value that a key has after the updates in the leaf's batch that took a shortcut.
 pub spec fn Leaf.value_under(self, key: K, batch: Batch<K, U>) -> U.Value? {
-  @value_after(key, batch, batch.slots.size)
+  @value_after(key, batch.slots, batch.slot_updates)
 }
 
-// The same, after the first `count` of those updates.
-spec fn Leaf.value_after(self, key: K, batch: Batch<K, U>, count: Int) -> U.Value? {
+// The value that a key has after these updates by slot.
+spec fn Leaf.value_after(self, key: K, slots: [Slot], updates: [U]) -> U.Value? {
   opaque
 
-  require count <= batch.slots.size
-  claim @value(key) is not none or result is none
+  require slots.size == updates.size
+  claim if @value(key) is none or slots.is_empty() { identical(result, @value(key)) }
   claim every slot, stored in @keys {
     if stored == key {
-      identical(result, batch.slot_effect(slot, count, some(@values[slot])))
+      identical(result, replay_slots(slots, updates, slot, some(@values[slot])))
     }
   }
 
   lists_each_slot(@keys, @order)
-  batch.slot_effect(try @keys.find(key), count, @value(key))
+  replay_slots(slots, updates, try @keys.find(key), @value(key))
 }

@@ -68,7 +68,8 @@ fn Leaf.apply_slot_updates(edit self, batch: Batch<K, U>) -> Bool {
   for i, key in later_keys {
     invariant @size() <= old @size() + i
     invariant every other: K {
-      identical(@value(other), (old self).value_after(other, batch, removal + 1 + i))
+      done = removal + 1 + i
+      identical(@value(other), (old self).value_after(other, slots[..done], updates[..done]))
     }
 
     @edit_value(key, (take value) => updates[removal + 1 + i].apply(value))
@@ -290,8 +291,7 @@ fn Leaf.apply(edit self, message: Message<K, U>) {
 // Returns false if that removed an entry.
 fn Leaf.update(edit self, keyed: KeyedUpdate<K, U>) -> ignorable Bool {
   claim every key: K {
-    before = (old self).value(key)
-    identical(@value(key), if keyed.key == key { outcome(keyed.update, before) } else { before })
+    identical(@value(key), keyed.effect(key, (old self).value(key)))
   }
 
   claim @size() <= old @size() + 1

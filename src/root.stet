@@ -44,6 +44,8 @@ pub fn Root.write<K: Key + Ordered + Copy + Owned, U: Update>(
   limits: Limits,
   edit stats: Stats,
 ) {
+  require not message.is_empty()
+
   stats.count_write()
   @empty_inbox(edit shortcuts, limits, edit stats)
   @branch.write(message, limits, edit stats)

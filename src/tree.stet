@@ -4,19 +4,18 @@
 // those below it. That's why they need no timestamps: a read starts with the leaf's value, and
 // applies the batches from the bottom up.
 //
-// The `pub` functions in this module state their conditions with `claim if`. A `proved require` on
-// one would have each program that imports the package prove the whole tree again for its own
-// types.
+// A function with a `proved require` is at most `internal`. If it were `pub`, each program that
+// imports the package would have to prove the whole tree again for its own types.
 
 part tree_writes, tree_balance, tree_proofs
 
-import ./batch { Batch, KeyedUpdate }
+import ./batch { Batch, KeyedUpdate, replay_updates }
 import ./bound { Bound }
 import ./change { Update }
 import ./leaf { Leaf }
 import ./leaf_tags { LeafTags }
 import ./limits { Limits }
-import ./message { Message }
+import ./message { Message, all_obey, replay }
 import ./page { Page, PageSize }
 import ./range { Range }
 import ./search { count_before_each }
@@ -44,20 +43,20 @@ pub type Branch<K: Ordered + Copy + Owned, U: Update> {
   first_routed: Size = 0,
   last_routed: Size = 0,
 }
-  tested claim @waiting == @children.sum(child => child.batch.size)
-  tested claim @children.size == @pivots.size + 1
-  tested claim every at in @full { at < @children.size }
-  tested claim every j in 0..@pivots.size {
+  claim @waiting == @children.sum(child => child.batch.size)
+  claim @children.size == @pivots.size + 1
+  claim every at in @full { at < @children.size }
+  claim every j in 0..@pivots.size {
     every i in 0..j { @pivots[i] <= @pivots[j] }
   }
 
-  tested claim every i, pivot in @pivots {
+  claim every i, pivot in @pivots {
     @children[i].obeys(:below(pivot)) and @children[i + 1].obeys(:at_least(pivot))
   }
 
 // The batch holds the messages that haven't been sent to the node yet.
 type Child<K: Ordered + Copy + Owned, U: Update> { batch: Batch<K, U>, node: Node<K, U> }
-  tested claim every slot in @batch.slots { @node is :leaf(leaf) and slot < leaf.size() }
+  claim every slot in @batch.slots { @node is :leaf(leaf) and slot < leaf.size() }
 
 // Returns a branch with one child and an empty buffer.
 pub fn Branch.above(take node: Node<K, U>) -> Branch<K, U> {
@@ -66,8 +65,8 @@ pub fn Branch.above(take node: Node<K, U>) -> Branch<K, U> {
 
 // Returns the position of the child that the key belongs to.
 fn Branch.route(self, key: K) -> Size {
-  claim result <= @pivots.size
-  tested claim every i, pivot in @pivots { (pivot <= key) == (i < result) }
+  claim result == owner(@pivots, key)
+  claim every i, pivot in @pivots { (pivot <= key) == (i < result) }
 
   @pivots.partition_point(pivot => pivot <= key)
 }
@@ -83,7 +82,7 @@ fn Branch.route_end(self, range: Range<K>) -> Size {
 }
 
 pub fn Branch.get(self, key: K, edit nodes_touched: Int) -> U.Value? {
-  tested claim identical(result, @value(key))
+  claim identical(result, @value(key))
 
   nodes_touched += 1
   child = @children[@route(key)]
@@ -148,7 +147,7 @@ pub fn Branch.first_page(
 
 // Adds this branch and all that's below it to a shape. The root is at level 1.
 pub fn Branch.measure(self, level: Int, edit shape: Shape) {
-  tested claim every limit: Size {
+  claim every limit: Size {
     if @buffers_fit(limit) and old shape.fullest_buffer <= limit { shape.fullest_buffer <= limit }
   }
 

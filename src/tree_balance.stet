@@ -4,8 +4,8 @@ part of tree
 
 // Adds levels while the root has too many children, and removes those that don't branch.
 fn Branch.adjust_height(edit self, limits: Limits, edit stats: Stats) {
-  tested claim if (old self).buffers_fit(limits.buffer) { @buffers_fit(limits.buffer) }
-  tested claim @reads_like(old self)
+  claim if (old self).buffers_fit(limits.buffer) { @buffers_fit(limits.buffer) }
+  claim @reads_like(old self)
 
   while @children.size == 1 and @children[0].node is :branch(_) {
     if @waiting > 0 { @send_batch(0, limits, edit stats) } else { @remove_level() }
@@ -21,8 +21,8 @@ fn Branch.remove_level(edit self) {
 }
 
 fn Branch.add_level(edit self, limits: Limits, edit stats: Stats) {
-  tested claim if (old self).buffers_fit(limits.buffer) { @buffers_fit(limits.buffer) }
-  tested claim @reads_like(old self)
+  claim if (old self).buffers_fit(limits.buffer) { @buffers_fit(limits.buffer) }
+  claim @reads_like(old self)
 
   root = replace(edit self, Branch.above(:leaf(Leaf.new())))
   @children[0].node = :branch(root)
@@ -31,14 +31,14 @@ fn Branch.add_level(edit self, limits: Limits, edit stats: Stats) {
 
 // Cuts a child into as few even pieces as will fit. Its batch has to be empty.
 fn Branch.split_child(edit self, at: Size, limits: Limits, edit stats: Stats) {
-  require at < @children.size and @children[at].batch.size == 0
-  tested claim @waiting == old @waiting
-  tested claim if (old self).lower_buffers_fit(limits.buffer) { @lower_buffers_fit(limits.buffer) }
-  tested claim every bound: Bound<K> {
+  proved require at < @children.size and @children[at].batch.size == 0
+  claim @waiting == old @waiting
+  claim if (old self).lower_buffers_fit(limits.buffer) { @lower_buffers_fit(limits.buffer) }
+  claim every bound: Bound<K> {
     if (old self).obeys(bound) { @obeys(bound) }
   }
 
-  tested claim @reads_like(old self)
+  claim @reads_like(old self)
 
   max_size = @children[at].node.max_size(limits)
   while @children[at].node.size() > max_size {
@@ -51,15 +51,15 @@ fn Branch.split_child(edit self, at: Size, limits: Limits, edit stats: Stats) {
 
 // Leaves a child with its first `kept` entries or children, and makes the rest its next sibling.
 fn Branch.cut_child(edit self, at: Size, kept: Size) {
-  require at < @children.size and @children[at].batch.size == 0
-  tested claim at < @children.size and @children[at].batch.size == 0 and @waiting == old @waiting
-  tested claim every bound: Bound<K> {
+  proved require at < @children.size and @children[at].batch.size == 0
+  claim at < @children.size and @children[at].batch.size == 0 and @waiting == old @waiting
+  claim every bound: Bound<K> {
     if (old self).obeys(bound) { @obeys(bound) }
   }
 
-  tested claim @reads_like(old self)
+  claim @reads_like(old self)
 
-  tested claim every limit: Size {
+  claim every limit: Size {
     if (old self).lower_buffers_fit(limit) { @lower_buffers_fit(limit) }
   }
 
@@ -72,18 +72,18 @@ fn Branch.cut_child(edit self, at: Size, kept: Size) {
 // Moves the entries or children from `at` on to a new node, and returns the pivot before that too.
 fn Node.split_off(edit self, at: Size) -> (K, Node<K, U>) {
   require not (self is :branch(branch) and branch.full.size > 0)
-  tested claim @obeys(:below(result.0)) and result.1.obeys(:at_least(result.0))
-  tested claim every bound: Bound<K> {
+  claim @obeys(:below(result.0)) and result.1.obeys(:at_least(result.0))
+  claim every bound: Bound<K> {
     if (old self).obeys(bound) {
       @obeys(bound) and bound.admits_pivot(result.0) and result.1.obeys(bound)
     }
   }
 
-  tested claim every key: K {
+  claim every key: K {
     identical((old self).value(key), if key < result.0 { @value(key) } else { result.1.value(key) })
   }
 
-  tested claim every limit: Size {
+  claim every limit: Size {
     if (old self).buffers_fit(limit) { @buffers_fit(limit) and result.1.buffers_fit(limit) }
   }
 
@@ -93,6 +93,7 @@ fn Node.split_off(edit self, at: Size) -> (K, Node<K, U>) {
       (pivot, :leaf(next))
     }
     :branch(branch) => {
+      proof pivot_divides(branch, at - 1)
       children = branch.children.split_off(at)
       pivots = branch.pivots.split_off(at)
       waiting = children.sum(child => child.batch.size)
@@ -105,18 +106,25 @@ fn Node.split_off(edit self, at: Size) -> (K, Node<K, U>) {
 
 // Joins a child to the next one. Both of their batches have to be empty.
 fn Branch.join_children(edit self, at: Size, edit stats: Stats) {
-  require at + 1 < @children.size, @children[at].batch.size + @children[at + 1].batch.size == 0
+  proved require at + 1 < @children.size,
+    @children[at].batch.size + @children[at + 1].batch.size == 0
   require @full.is_empty()
-  tested claim every bound: Bound<K> {
+  claim every bound: Bound<K> {
     if (old self).obeys(bound) { @obeys(bound) }
   }
 
-  tested claim @reads_like(old self)
+  claim @reads_like(old self)
 
-  tested claim every limit: Size {
-    if (old self).lower_buffers_fit(limit) { @lower_buffers_fit_except(at, limit) }
+  claim at < @children.size and @children[at].batch.size == 0
+  claim identical(@children, (old @children)[..at] + [@children[at]] + (old @children)[at + 2..])
+  claim every limit: Size {
+    if (old @children)[at..at + 2].all(child => child.node.lower_buffers_fit(limit)) {
+      @children[at].node.lower_buffers_fit(limit)
+    }
   }
 
+  proof pivot_divides(self, at - 1)
+  proof pivot_divides(self, at + 1)
   next = @children.remove(at + 1)
   pivot = @pivots.remove(at)
   @tags.replace_children(at, at + 2, 1)
@@ -126,21 +134,64 @@ fn Branch.join_children(edit self, at: Size, edit stats: Stats) {
 
 // The pivot has to be above all of this node's keys, and not above any of the next one's.
 fn Node.append(edit self, take pivot: K, take next: Node<K, U>) {
+  proved require @obeys(:below(pivot)) and next.obeys(:at_least(pivot))
+  claim every bound: Bound<K> {
+    if (old self).obeys(bound) and bound.admits_pivot(old pivot) and (old next).obeys(bound) {
+      @obeys(bound)
+    }
+  }
+
+  claim every key: K {
+    identical(
+      @value(key),
+      if key < old pivot { (old self).value(key) } else { (old next).value(key) },
+    )
+  }
+
+  claim every limit: Size {
+    if (old self).lower_buffers_fit(limit) and (old next).lower_buffers_fit(limit) {
+      @lower_buffers_fit(limit)
+    }
+  }
+
   match edit self {
     :leaf(leaf) => {
       :leaf(other) = take next else panic("siblings have the same height")
+      prove leaf.size() == 0 or leaf.value(leaf.key_at(leaf.size() - 1)) is not none
+      prove other.size() == 0 or other.value(other.key_at(0)) is not none
       leaf.append(other)
     }
     :branch(branch) => {
       :branch(other) = take next else panic("siblings have the same height")
-      branch.waiting += other.waiting
-      for at in other.full { branch.full.push(branch.children.size + at) }
-      branch.may_have_small_child = true
-      branch.pivots.push(pivot)
-      branch.pivots.append(take other.pivots)
-      branch.children.append(take other.children)
+      branch.append(pivot, other)
     }
   }
+}
+
+fn Branch.append(edit self, take pivot: K, take next: Branch<K, U>) {
+  proved require @obeys(:below(pivot)) and next.obeys(:at_least(pivot))
+  claim @pivots == old @pivots + [old pivot] + (old next).pivots
+  claim identical(@children, old @children + (old next).children)
+  claim every key: K {
+    identical(
+      @value(key),
+      if key < old pivot { (old self).value(key) } else { (old next).value(key) },
+    )
+  } by {
+    prove owner(@pivots, key)
+      == if key < old pivot {
+        owner(old @pivots, key)
+      } else {
+        old @children.size + owner((old next).pivots, key)
+      }
+  }
+
+  @waiting += next.waiting
+  @full.append(next.full.map(at => Size(@children.size + at)))
+  @may_have_small_child = true
+  @pivots.push(pivot)
+  @pivots.append(take next.pivots)
+  @children.append(take next.children)
 }
 
 // Returns the number of entries in a leaf, or of children in a branch.

@@ -1,4 +1,4 @@
-// The words that the tree's claims use. Nothing here runs.
+// The words that the tree's claims use, and the lemmas that prove them. Nothing here runs.
 
 part of tree
 
@@ -42,6 +42,10 @@ spec fn Node.buffers_fit(self, limit: Int) -> Bool {
   if self is :branch(branch) { branch.buffers_fit(limit) } else { true }
 }
 
+spec fn Node.lower_buffers_fit(self, limit: Int) -> Bool {
+  if self is :branch(branch) { branch.lower_buffers_fit(limit) } else { true }
+}
+
 spec fn Branch.lower_buffers_fit(self, limit: Int) -> Bool {
   every child in @children { child.node.buffers_fit(limit) }
 }
@@ -70,6 +74,19 @@ spec fn Node.obeys(self, bound: Bound<K>) -> Bool {
   }
 }
 
+// Whether this branch has the same pivots as the other, and the same nodes below them.
+spec fn Branch.has_nodes_of(self, other: Branch<K, U>) -> Bool {
+  @pivots == other.pivots
+    and every at, child in @children { identical(child.node, other.children[at].node) }
+}
+
+// Whether a message is only about keys that belong to this child.
+spec fn Branch.is_for_child(self, at: Int, message: Message<K, U>) -> Bool {
+  0 <= at <= @pivots.size
+    and (at == 0 or message.obeys(:at_least(@pivots[at - 1])))
+    and (at == @pivots.size or message.obeys(:below(@pivots[at])))
+}
+
 // Whether each shortcut that hasn't ended leads to its key.
 pub spec fn Branch.agrees_with<K: Key + Ordered + Copy + Owned, U: Update>(
   self,
@@ -82,6 +99,41 @@ pub spec fn Branch.agrees_with<K: Key + Ordered + Copy + Owned, U: Update>(
         and leaf.key_in(target.slot) == key
     } else {
       true
+    }
+  }
+}
+
+proof fn loosen<K: Ordered + Copy + Owned, U: Update>(
+  child: Child<K, U>,
+  tight: Bound<K>,
+  loose: Bound<K>,
+) {
+  claim if child.obeys(tight) and tight.implies(loose) { child.obeys(loose) }
+
+  if child.node is :branch(branch) and child.obeys(tight) and tight.implies(loose) {
+    prove every inner in branch.children { inner.obeys(loose) } by { loosen(inner, tight, loose) }
+  }
+}
+
+// A pivot bounds all of a branch's children, and not just the two beside it.
+proof fn pivot_divides<K: Ordered + Copy + Owned, U: Update>(branch: Branch<K, U>, at: Int) {
+  claim if 0 <= at < branch.pivots.size {
+    every i, child in branch.children {
+      child.obeys(if i <= at { :below(branch.pivots[at]) } else { :at_least(branch.pivots[at]) })
+    }
+  }
+
+  if 0 <= at < branch.pivots.size {
+    pivot = branch.pivots[at]
+    prove every i in 0..=at { branch.children[i].obeys(:below(pivot)) } by {
+      loosen(branch.children[i], :below(branch.pivots[i]), :below(pivot))
+    }
+
+    // The children after the pivot mirror those before it.
+    prove every i in at + 1..branch.children.size {
+      branch.children[i].obeys(:at_least(pivot))
+    } by {
+      loosen(branch.children[i], :at_least(branch.pivots[i - 1]), :at_least(pivot))
     }
   }
 }

@@ -3,9 +3,15 @@
 part of tree
 
 // Adds a message to the root's buffer, and brings the whole tree back within its limits.
-pub fn Branch.write(edit self, take message: Message<K, U>, limits: Limits, edit stats: Stats) {
-  tested claim if (old self).buffers_fit(limits.buffer) { @buffers_fit(limits.buffer) }
-  tested claim every key: K {
+internal fn Branch.write(
+  edit self,
+  take message: Message<K, U>,
+  limits: Limits,
+  edit stats: Stats,
+) {
+  proved require not message.is_empty()
+  claim if (old self).buffers_fit(limits.buffer) { @buffers_fit(limits.buffer) }
+  claim every key: K {
     identical(@value(key), (old message).effect(key, (old self).value(key)))
   }
 
@@ -34,6 +40,9 @@ pub fn Branch.report_to<K: Key + Ordered + Copy + Owned, U: Update>(
 }
 
 fn Branch.settle_root(edit self, limits: Limits, edit stats: Stats) {
+  claim if (old self).lower_buffers_fit(limits.buffer) { @buffers_fit(limits.buffer) }
+  claim @reads_like(old self)
+
   if @waiting > limits.buffer or not @full.is_empty() {
     @settle(limits, edit stats)
     @adjust_height(limits, edit stats)
@@ -42,8 +51,8 @@ fn Branch.settle_root(edit self, limits: Limits, edit stats: Stats) {
 
 // Applies every waiting message to the leaves of the tree that this is the root of.
 pub fn Branch.flush(edit self, limits: Limits, edit stats: Stats) {
-  tested claim if (old self).buffers_fit(limits.buffer) { @buffers_fit(limits.buffer) }
-  tested claim @reads_like(old self)
+  claim if (old self).buffers_fit(limits.buffer) { @buffers_fit(limits.buffer) }
+  claim @reads_like(old self)
 
   @drain(limits, edit stats)
   @adjust_height(limits, edit stats)
@@ -51,15 +60,16 @@ pub fn Branch.flush(edit self, limits: Limits, edit stats: Stats) {
 
 // Adds a message to the buffer, which may leave that over its limit.
 fn Branch.park(edit self, take message: Message<K, U>, limits: Limits) {
-  tested claim every limit: Size {
+  proved require not message.is_empty()
+  claim every limit: Size {
     if (old self).lower_buffers_fit(limit) { @lower_buffers_fit(limit) }
   }
 
-  tested claim every key: K {
+  claim every key: K {
     identical(@value(key), (old message).effect(key, (old self).value(key)))
   }
 
-  tested claim every bound: Bound<K> {
+  claim every bound: Bound<K> {
     if (old self).obeys(bound) and (old message).obeys(bound) { @obeys(bound) }
   }
 
@@ -69,30 +79,77 @@ fn Branch.park(edit self, take message: Message<K, U>, limits: Limits) {
   }
 }
 
+// Like `park`, but for several updates.
 fn Branch.park_updates(edit self, take updates: List<KeyedUpdate<K, U>>, limits: Limits) {
+  claim @has_nodes_of(old self)
+  claim every key: K {
+    identical(@value(key), replay_updates(old updates, key, (old self).value(key)))
+  }
+
+  claim every bound: Bound<K> {
+    if (old self).obeys(bound) and (old updates).all(keyed => bound.admits(keyed.key)) {
+      @obeys(bound)
+    }
+  }
+
   if updates.is_empty() { return }
   full_batch = limits.full_batch()
   routes = @route_each(updates)
   for at in routes { @children[at].batch.prefetch_end() }
-  @waiting += updates.size
   for i, keyed in take updates {
-    edit batch = @children[routes[i]].batch
-    batch.add_update(keyed)
-    if batch.size == full_batch { @full.push(routes[i]) }
+    invariant @has_nodes_of(old self)
+    invariant every key: K {
+      identical(@value(key), replay_updates((old updates)[..i], key, (old self).value(key)))
+    }
+
+    invariant every bound: Bound<K> {
+      if (old self).obeys(bound) and (old updates).all(each => bound.admits(each.key)) {
+        @obeys(bound)
+      }
+    }
+
+    @park_update(routes[i], keyed, full_batch)
   }
+}
+
+inline fn Branch.park_update(edit self, at: Size, take keyed: KeyedUpdate<K, U>, full_batch: Int) {
+  proved require at == owner(@pivots, keyed.key)
+  claim @has_nodes_of(old self)
+  claim every key: K {
+    identical(@value(key), (old keyed).effect(key, (old self).value(key)))
+  }
+
+  claim every bound: Bound<K> {
+    if (old self).obeys(bound) and bound.admits((old keyed).key) { @obeys(bound) }
+  }
+
+  edit batch = @children[at].batch
+  batch.add_update(keyed)
+  if batch.size == full_batch { @full.push(at) }
+  @waiting += 1
 }
 
 // Returns the position of each update's child. Keys such as times arrive close together, so if the
 // last updates all went to a few children, this looks among those first.
 fn Branch.route_each(edit self, updates: [KeyedUpdate<K, U>]) -> List<Int> {
-  tested claim result == updates.map(keyed => Int(@route(keyed.key)))
+  claim result == updates.map(keyed => owner(@pivots, keyed.key))
 
   var end = min(@last_routed + 2, @pivots.size), start = (@first_routed - 2).clamp(0, end)
   if 8 * (end - start) > @pivots.size { (start, end) = (0, @pivots.size) }
   window = @pivots[start..end]
   var routes = count_before_each(window.size, updates, (at, keyed) => window[at] <= keyed.key)
+  prove every i, keyed in updates {
+    routes[i] == (owner(@pivots, keyed.key) - start).clamp(0, window.size)
+  }
+
   if window.size < @pivots.size {
+    spec in_window = routes
     for i, keyed in updates {
+      invariant routes.size == updates.size
+      invariant every at, route in routes {
+        route == if at < i { owner(@pivots, updates[at].key) } else { in_window[at] }
+      }
+
       // A key that's beyond either end of the window may belong anywhere on that side.
       route = start + routes[i]
       is_unsure = (start > 0 and route == start) or (end < @pivots.size and route == end)
@@ -142,11 +199,16 @@ fn Branch.park_by_shortcut<K: Key + Ordered + Copy + Owned, U: Update>(
 // Parks a deletion above the children at its two ends, and drops any between them unvisited, since
 // all that they hold is older than the deletion. The range can't be empty.
 fn Branch.park_deletion(edit self, range: Range<K>, limits: Limits) {
-  tested claim every bound: Bound<K> {
+  proved require not range.is_empty()
+  claim every limit: Size {
+    if (old self).lower_buffers_fit(limit) { @lower_buffers_fit(limit) }
+  }
+
+  claim every bound: Bound<K> {
     if (old self).obeys(bound) and bound.admits_range(range) { @obeys(bound) }
   }
 
-  tested claim every key: K {
+  claim every key: K {
     identical(@value(key), if range.covers(key) { none } else { (old self).value(key) })
   }
 
@@ -154,6 +216,21 @@ fn Branch.park_deletion(edit self, range: Range<K>, limits: Limits) {
   last = @route_end(range)
   if first == last { return @add_to_batch(first, :delete(range), limits) }
 
+  @drop_between(first, last)
+
+  // Each half has to stop at the pivot. Otherwise, once the two children were joined, it could
+  // delete what was written to the other one later.
+  @add_to_batch(first, :delete(Range { start: range.start, end: @pivots[first] }), limits)
+  @add_to_batch(first + 1, :delete(Range { start: @pivots[first], end: range.end }), limits)
+}
+
+// Drops the children between these two, and the last one takes over their range.
+fn Branch.drop_between(edit self, first: Size, last: Size) {
+  proved require first < last < @children.size
+  claim @pivots == (old @pivots)[..first + 1] + (old @pivots)[last..]
+  claim identical(@children, (old @children)[..first + 1] + (old @children)[last..])
+
+  proof pivot_divides(self, first)
   @waiting -= @children[first + 1..last].sum(child => child.batch.size)
   @children.remove_range(first + 1, last)
   @pivots.remove_range(first + 1, last)
@@ -162,15 +239,19 @@ fn Branch.park_deletion(edit self, range: Range<K>, limits: Limits) {
   for edit at in @full {
     if at >= last { at -= last - first - 1 }
   }
-
-  // Each half has to stop at the pivot. Otherwise, once the two children were joined, it could
-  // delete what was written to the other one later.
-  @add_to_batch(first, :delete(Range { start: range.start, end: @pivots[first] }), limits)
-  @add_to_batch(first + 1, :delete(Range { start: @pivots[first], end: range.end }), limits)
 }
 
-// The message has to be within the child's range.
 fn Branch.add_to_batch(edit self, at: Size, take message: Message<K, U>, limits: Limits) {
+  proved require @is_for_child(at, message) and not message.is_empty()
+  claim @has_nodes_of(old self)
+  claim every key: K {
+    identical(@value(key), (old message).effect(key, (old self).value(key)))
+  }
+
+  claim every bound: Bound<K> {
+    if (old self).obeys(bound) and (old message).obeys(bound) { @obeys(bound) }
+  }
+
   is_swept = limits.has_large_buffer() and message is :delete(range) and @completes_sweep(at, range)
   @children[at].batch.add(message)
   @waiting += 1
@@ -199,12 +280,12 @@ fn Node.is_spanned_by(self, range: Range<K>) -> Bool {
 // neighbor. The branch may end up with too many or too few children, which is for its parent to
 // mend.
 fn Branch.settle(edit self, limits: Limits, edit stats: Stats) {
-  tested claim if (old self).lower_buffers_fit(limits.buffer) { @buffers_fit(limits.buffer) }
-  tested claim every bound: Bound<K> {
+  claim if (old self).lower_buffers_fit(limits.buffer) { @buffers_fit(limits.buffer) }
+  claim every bound: Bound<K> {
     if (old self).obeys(bound) { @obeys(bound) }
   }
 
-  tested claim @reads_like(old self)
+  claim @reads_like(old self)
 
   // A split only moves the children that come after it, so this goes backward.
   @full.sort()
@@ -214,15 +295,25 @@ fn Branch.settle(edit self, limits: Limits, edit stats: Stats) {
   loop {
     while @waiting > limits.buffer { @send_batch(@largest_batch(), limits, edit stats) }
     small = @find_small_child(limits) else return
-    at = min(small, @children.size - 2)
-
-    // The two children's batches count as one, which the joined node gets.
-    stats.count_batch(@children[at].batch.size + @children[at + 1].batch.size)
-    @hand_down(at, limits)
-    @hand_down(at + 1, limits)
-    @join_children(at, edit stats)
-    @settle_child(at, limits, edit stats)
+    @join_and_settle(min(small, @children.size - 2), limits, edit stats)
   }
+}
+
+// Joins a child to the next one, and splits them again if together they're too large.
+fn Branch.join_and_settle(edit self, at: Size, limits: Limits, edit stats: Stats) {
+  claim if (old self).lower_buffers_fit(limits.buffer) { @lower_buffers_fit(limits.buffer) }
+  claim every bound: Bound<K> {
+    if (old self).obeys(bound) { @obeys(bound) }
+  }
+
+  claim @reads_like(old self)
+
+  // The two children's batches count as one, which the joined node gets.
+  stats.count_batch(@children[at].batch.size + @children[at + 1].batch.size)
+  @hand_down(at, limits)
+  @hand_down(at + 1, limits)
+  @join_children(at, edit stats)
+  @settle_child(at, limits, edit stats)
 }
 
 // An only child has no neighbor to join, so it doesn't count.
@@ -241,16 +332,16 @@ fn Branch.largest_batch(self) -> Size {
 
 // Sends a child its batch, and brings that child back within its limits.
 fn Branch.send_batch(edit self, at: Size, limits: Limits, edit stats: Stats) {
-  tested claim @waiting <= old @waiting
-  tested claim if (old self).lower_buffers_fit_except(at, limits.buffer) {
+  claim @waiting <= old @waiting
+  claim if (old self).lower_buffers_fit_except(at, limits.buffer) {
     @lower_buffers_fit(limits.buffer)
   }
 
-  tested claim every bound: Bound<K> {
+  claim every bound: Bound<K> {
     if (old self).obeys(bound) { @obeys(bound) }
   }
 
-  tested claim @reads_like(old self)
+  claim @reads_like(old self)
 
   stats.count_batch(@children[at].batch.size)
   @hand_down(at, limits)
@@ -259,7 +350,17 @@ fn Branch.send_batch(edit self, at: Size, limits: Limits, edit stats: Stats) {
 
 // Brings a child whose batch is empty back within its limits, though it may still be too small.
 fn Branch.settle_child(edit self, at: Size, limits: Limits, edit stats: Stats) {
-  require at < @children.size and @children[at].batch.size == 0
+  proved require at < @children.size and @children[at].batch.size == 0
+  claim @waiting == old @waiting
+  claim if (old self).lower_buffers_fit_except(at, limits.buffer) {
+    @lower_buffers_fit(limits.buffer)
+  }
+
+  claim every bound: Bound<K> {
+    if (old self).obeys(bound) { @obeys(bound) }
+  }
+
+  claim @reads_like(old self)
 
   // allow(may-not-terminate): each call is one level lower, and the tree is balanced.
   if edit @children[at].node is :branch(branch) { branch.settle(limits, edit stats) }
@@ -269,12 +370,12 @@ fn Branch.settle_child(edit self, at: Size, limits: Limits, edit stats: Stats) {
 
 // Empties this buffer and all those below it.
 fn Branch.drain(edit self, limits: Limits, edit stats: Stats) {
-  tested claim if (old self).lower_buffers_fit(limits.buffer) { @buffers_fit(limits.buffer) }
-  tested claim every bound: Bound<K> {
+  claim if (old self).lower_buffers_fit(limits.buffer) { @buffers_fit(limits.buffer) }
+  claim every bound: Bound<K> {
     if (old self).obeys(bound) { @obeys(bound) }
   }
 
-  tested claim @reads_like(old self)
+  claim @reads_like(old self)
 
   @full.clear()
 
@@ -287,9 +388,9 @@ fn Branch.drain(edit self, limits: Limits, edit stats: Stats) {
 }
 
 fn Branch.drain_child(edit self, at: Size, limits: Limits, edit stats: Stats) {
-  tested claim @reads_like(old self)
-  tested claim if (old self).lower_buffers_fit(limits.buffer) { @lower_buffers_fit(limits.buffer) }
-  tested claim every bound: Bound<K> {
+  claim @reads_like(old self)
+  claim if (old self).lower_buffers_fit(limits.buffer) { @lower_buffers_fit(limits.buffer) }
+  claim every bound: Bound<K> {
     if (old self).obeys(bound) { @obeys(bound) }
   }
 
@@ -304,11 +405,20 @@ fn Branch.drain_child(edit self, at: Size, limits: Limits, edit stats: Stats) {
 
 // Moves a child's batch into its node, which may leave that over its limits.
 fn Branch.hand_down(edit self, at: Size, limits: Limits) {
-  tested claim every bound: Bound<K> {
+  claim at < @children.size and @children[at].batch.size == 0
+  claim @waiting == old @waiting - (old @children)[at].batch.size
+  claim identical(@children, (old @children).with_item_at(at, @children[at]))
+  claim every limit: Size {
+    if (old @children)[at].node.lower_buffers_fit(limit) {
+      @children[at].node.lower_buffers_fit(limit)
+    }
+  }
+
+  claim every bound: Bound<K> {
     if (old self).obeys(bound) { @obeys(bound) }
   }
 
-  tested claim @reads_like(old self)
+  claim @reads_like(old self)
 
   batch = replace(edit @children[at].batch, Batch.new())
   @waiting -= batch.size
@@ -317,10 +427,32 @@ fn Branch.hand_down(edit self, at: Size, limits: Limits) {
       some(known) => @tags.learn(at, leaf.size(), batch, known)
       none => @tags.replace_children(at, at + 1, 1)
     }
-    :branch(branch) => {
-      (updates, messages) = batch.into_parts()
-      branch.park_updates(updates, limits)
-      for message in take messages { branch.park(message, limits) }
+    :branch(branch) => branch.receive(batch, limits)
+  }
+}
+
+// Parks each write of the batch that was above this branch.
+fn Branch.receive(edit self, take batch: Batch<K, U>, limits: Limits) {
+  claim every key: K {
+    identical(@value(key), (old batch).effect(key, (old self).value(key)))
+  }
+
+  claim every bound: Bound<K> {
+    if (old self).obeys(bound) and (old batch).obeys(bound) { @obeys(bound) }
+  }
+
+  claim every limit: Size {
+    if (old self).lower_buffers_fit(limit) { @lower_buffers_fit(limit) }
+  }
+
+  (updates, messages) = batch.into_parts()
+  @park_updates(updates, limits)
+  spec updated = self
+  for done, message in take messages {
+    invariant every key: K {
+      identical(@value(key), replay((old batch).messages[..done], key, updated.value(key)))
     }
+
+    @park(message, limits)
   }
 }
