@@ -10,7 +10,6 @@ import ./src/limits
 import ./src/range { Range }
 import ./src/root { Root }
 import ./src/scan
-import ./src/shortcuts { Shortcuts }
 import ./src/stats
 
 // The kind of update that a map takes. It names the type of the values, and says how it applies to
@@ -28,57 +27,60 @@ pub type Shape = stats.Shape
 // `Key` keeps out floats, since a NaN has no place in an order.
 pub type DeferredMap<K: Key + Ordered + Copy + Owned, U: Update> {
   root: Root<K, U>,
-  shortcuts: Shortcuts<K>,
   pub readonly limits: Limits,
   pub readonly stats: Stats,
 }
   // No buffer is over its limit when a call returns.
-  tested claim @root.buffers_fit(@limits.buffer)
-  tested claim @root.branch.agrees_with(@shortcuts)
+  claim @root.contents.buffers_fit(@limits.buffer)
+  claim @root.limits == @limits
+
+  // A map keeps the limits that it was made with.
+  claim every method { @limits == old @limits }
 
 pub fn DeferredMap.new(limits: Limits = Limits {}) -> DeferredMap<K, U> {
-  tested claim every key: K { result.value(key) is none }
+  claim result.limits == limits
+  claim every key: K { result.value(key) is none }
 
-  DeferredMap { root: Root.new(), shortcuts: Shortcuts.new(), limits, stats: Stats {} }
+  DeferredMap { root: Root.new(limits), limits, stats: Stats {} }
 }
 
 // Applies an update to the key's value, without reading that value now.
 pub fn DeferredMap.update(edit self, take key: K, take update: U) {
-  tested claim if (old update).apply((old self).value(old key)) returns updated {
+  claim if (old update).apply((old self).value(old key)) returns updated {
     identical(@value(old key), updated)
   }
 
-  tested claim every other: K {
+  claim every other: K {
     other == old key or identical(@value(other), (old self).value(other))
   }
 
-  @root.update(KeyedUpdate { key, update }, edit @shortcuts, @limits, edit @stats)
+  @root.update(KeyedUpdate { key, update }, edit @stats)
 }
 
 // Sets the key's value, whatever it was.
 pub fn DeferredMap.put(edit self, take key: K, take value: U.Value) {
-  tested claim identical(@value(old key), some(old value))
-  tested claim every other: K {
+  claim identical(@value(old key), some(old value))
+  claim every other: K {
     other == old key or identical(@value(other), (old self).value(other))
   }
 
-  @root.write(:change(key, :put(value)), edit @shortcuts, @limits, edit @stats)
+  @root.write(:change(key, :put(value)), edit @stats)
 }
 
 // Removes the key, if it's there.
 pub fn DeferredMap.remove(edit self, take key: K) {
-  tested claim @value(old key) is none
-  tested claim every other: K {
+  claim @value(old key) is none
+  claim every other: K {
     other == old key or identical(@value(other), (old self).value(other))
   }
 
-  @root.write(:change(key, :remove), edit @shortcuts, @limits, edit @stats)
+  @root.write(:change(key, :remove), edit @stats)
 }
 
 // Removes each key from `start` up to, but not including, `end`. A side that's none has no limit.
 // Keys that are written afterward aren't affected.
 pub fn DeferredMap.delete_range(edit self, take start: K?, take end: K?) {
-  tested claim every key: K {
+  claim every key: K {
     identical(
       @value(key),
       if is_between(key, old start, old end) { none } else { (old self).value(key) },
@@ -86,22 +88,20 @@ pub fn DeferredMap.delete_range(edit self, take start: K?, take end: K?) {
   }
 
   range = Range { start, end }
-  if not range.is_empty() {
-    @root.write(:delete(range), edit @shortcuts, @limits, edit @stats)
-  }
+  if not range.is_empty() { @root.write(:delete(range), edit @stats) }
 }
 
 // Applies all the writes that are waiting, and frees what they delete. It changes no answer, but
 // makes later reads cheaper. It visits every node.
 pub fn DeferredMap.flush(edit self) {
-  tested claim every key: K { identical(@value(key), (old self).value(key)) }
+  claim every key: K { identical(@value(key), (old self).value(key)) }
 
-  @root.flush(edit @shortcuts, @limits, edit @stats)
+  @root.flush(edit @stats)
 }
 
 // Returns a copy of the key's value, or none if the key is missing.
 pub fn DeferredMap.get(self, key: K) -> U.Value? {
-  tested claim identical(result, @value(key))
+  claim identical(result, @value(key))
 
   @lookup(key).value
 }
@@ -110,18 +110,18 @@ pub data Lookup<V> { value: V?, nodes_touched: Int }
 
 // Like `get`, but also says how many nodes the read touched.
 pub fn DeferredMap.lookup(self, key: K) -> Lookup<U.Value> {
-  tested claim identical(result.value, @value(key))
+  claim identical(result.value, @value(key))
 
   var nodes_touched = 0
-  value = @root.get(key, edit nodes_touched)
+  value = @root.contents.get(key, edit nodes_touched)
   Lookup { value, nodes_touched }
 }
 
 // Measures the tree, by visiting every node.
 pub fn DeferredMap.shape(self) -> Shape {
-  tested claim result.fullest_buffer <= @limits.buffer
+  claim result.fullest_buffer <= @limits.buffer
 
-  @root.shape()
+  @root.contents.shape()
 }
 
 // Goes through the entries from `start` up to, but not including, `end`, in ascending order of key.
@@ -133,7 +133,7 @@ pub fn DeferredMap.scan(self, take start: K? = none, take end: K? = none) -> Sca
         and identical(@value(entry.key), some(entry.value)))
   }
 
-  scan.start_scan(@root, Range { start, end })
+  scan.start_scan(@root.contents, Range { start, end })
 }
 
 // The value that a key has now. `get` is proved to return it, and the other claims say how each

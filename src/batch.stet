@@ -37,7 +37,8 @@ pub inline fn Batch.add_update(edit self, take keyed: KeyedUpdate<K, U>) {
   }
 }
 
-// The batch can't have a message yet, or an update with this slot's key.
+// This goes ahead of the updates by key and the messages, so none of those can be for its key.
+// `Branch.park_by_slot` makes its callers prove that.
 pub inline fn Batch.add_slot_update(edit self, slot: Slot, take update: U) {
   @slots.push(slot)
   @slot_updates.push(update)

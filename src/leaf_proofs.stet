@@ -238,3 +238,21 @@ proof fn known_replay<K: Ordered + Copy + Owned, U: Update>(
     }
   }
 }
+
+// An update by slot applies to the key in that slot, and to no other.
+pub proof fn slot_update_applies<K: Ordered + Copy + Owned, U: Update>(
+  leaf: Leaf<K, U>,
+  before: Batch<K, U>,
+  after: Batch<K, U>,
+  slot: Slot,
+  keyed: KeyedUpdate<K, U>,
+) {
+  require slot < leaf.size() and leaf.key_in(slot) == keyed.key
+  require after.slots == before.slots + [slot]
+  require identical(after.slot_updates, before.slot_updates + [keyed.update])
+  claim every key: K {
+    identical(leaf.value_under(key, after), keyed.effect(key, leaf.value_under(key, before)))
+  }
+
+  lists_each_slot(leaf.keys, leaf.order)
+}

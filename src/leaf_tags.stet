@@ -3,7 +3,7 @@
 // The hash table itself is kept outside the tree. A scan borrows the tree, and its type doesn't ask
 // for keys that can be hashed.
 
-import ./batch { Batch, Slot }
+import ./batch { Batch, KeyedUpdate, Slot }
 import ./change { Update }
 import ./leaf { Known }
 
@@ -47,10 +47,15 @@ pub fn LeafTags.learn<K: Ordered + Copy + Owned, U: Update>(
   batch: Batch<K, U>,
   known: [Known],
 ) {
+  // It only adds tags, and shortcuts to where the leaf found the batch's keys.
+  claim if @is_in_use { @has_learned_from(old self, child, batch.updates, known) }
+
   if not @is_in_use { return }
   if known.size >= busy_count {
     var counts = List.filled(leaf_size, u16(0)), busy = List<Known>(), busy_updates = 0
     for found in known {
+      invariant every each in busy { known.has(each) }
+
       count = counts[found.slot] + 1
       counts[found.slot] = count
       busy_updates += Int(count >= busy_count)
@@ -61,6 +66,8 @@ pub fn LeafTags.learn<K: Ordered + Copy + Owned, U: Update>(
     if not busy.is_empty() {
       tag = @tag_of(child)
       for found in busy {
+        invariant @has_learned_from(old self, child, batch.updates, known)
+
         @learned.push((batch.updates[found.index].key, Shortcut { tag, slot: found.slot }))
       }
     }
@@ -78,6 +85,8 @@ fn LeafTags.review(edit self) {
 }
 
 fn LeafTags.tag_of(edit self, child: Size) -> u32 {
+  claim (old @children).is_prefix_of(@children) and @children.get(result) == child
+
   if @children.find(i32(child)) is some(tag) { return u32(tag) }
   @children.push(i32(child))
   u32(@children.size - 1)
@@ -85,6 +94,18 @@ fn LeafTags.tag_of(edit self, child: Size) -> u32 {
 
 // Ends the shortcuts to the children from `start` up to `end`, which `count` others have replaced.
 pub fn LeafTags.replace_children(edit self, start: Size, end: Size, count: Size) {
+  claim @children.size == old @children.size
+  claim every tag, child in old @children {
+    @children[tag]
+      == if child >= end {
+        child + count - (end - start)
+      } else if child >= start {
+        no_child
+      } else {
+        child
+      }
+  }
+
   moved_by = i32(count - (end - start))
   for edit child in @children {
     child = if child >= end { child + moved_by } else if child >= start { no_child } else { child }
@@ -98,3 +119,22 @@ pub fn LeafTags.clear(edit self) { (@children, @learned, @is_in_use) = ([], [], 
 pub fn LeafTags.restart(edit self) { (@children, @learned, @is_in_use) = ([], [], true) }
 
 pub fn LeafTags.take_learned(edit self) -> List<(K, Shortcut)> { @learned.take() }
+
+pub spec fn LeafTags.has_learned_from<K: Ordered + Copy + Owned, U: Update>(
+  self,
+  before: LeafTags<K>,
+  child: Int,
+  updates: [KeyedUpdate<K, U>],
+  known: [Known],
+) -> Bool {
+  before.is_in_use
+    and before.children.is_prefix_of(@children)
+    and every (key, shortcut) in @learned {
+      before.learned.has((key, shortcut))
+        or (@children.get(shortcut.tag) is some(tagged)
+          and tagged == child
+          and known.any(
+            found => found.slot == shortcut.slot and updates.get(found.index)?.key == key
+          ))
+    }
+}

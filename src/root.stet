@@ -15,60 +15,75 @@ import ./tree { Branch }
 // that haven't been routed yet.
 const inbox_size = 128
 
+// This type's claims are all that the tree's functions require, so its own require nothing.
+pub type Root<K: Key + Ordered + Copy + Owned, U: Update> {
+  pub readonly contents: Contents<K, U>,
+  shortcuts: Shortcuts<K>,
+  pub readonly limits: Limits,
+}
+  claim @contents.buffers_fit(@limits.buffer)
+  claim @contents.branch.agrees_with(@shortcuts)
+
+// All that a read needs. A scan borrows this, and so doesn't ask for keys that can be hashed.
+//
 // The inbox is the newest part of the root's buffer, and counts toward its limit.
-pub type Root<K: Ordered + Copy + Owned, U: Update> {
+pub type Contents<K: Ordered + Copy + Owned, U: Update> {
   inbox: List<KeyedUpdate<K, U>>,
-  pub readonly branch: Branch<K, U>,
+  branch: Branch<K, U>,
 }
 
-pub fn Root.new() -> Root<K, U> { Root { inbox: [], branch: Branch.above(:leaf(Leaf.new())) } }
+pub fn Root.new(limits: Limits) -> Root<K, U> {
+  claim result.limits == limits
+  claim every key: K { result.value(key) is none }
 
-pub inline fn Root.update<K: Key + Ordered + Copy + Owned, U: Update>(
-  edit self,
-  take keyed: KeyedUpdate<K, U>,
-  edit shortcuts: Shortcuts<K>,
-  limits: Limits,
-  edit stats: Stats,
-) {
+  contents = Contents<K, U> { inbox: [], branch: Branch.above(:leaf(Leaf.new())) }
+  Root { contents, shortcuts: Shortcuts.new(), limits }
+}
+
+pub inline fn Root.update(edit self, take keyed: KeyedUpdate<K, U>, edit stats: Stats) {
+  claim every key: K {
+    identical(@value(key), (old keyed).effect(key, (old self).value(key)))
+  }
+
   stats.count_write()
-  @inbox.push(keyed)
-  if @inbox.size == inbox_size or @inbox.size > limits.buffer - @branch.waiting {
-    @empty_inbox(edit shortcuts, limits, edit stats)
+  @contents.inbox.push(keyed)
+  size = @contents.inbox.size
+  if size == inbox_size or size > @limits.buffer - @contents.branch.waiting {
+    @contents.empty_inbox(edit @shortcuts, @limits, edit stats)
   }
 }
 
-pub fn Root.write<K: Key + Ordered + Copy + Owned, U: Update>(
-  edit self,
-  take message: Message<K, U>,
-  edit shortcuts: Shortcuts<K>,
-  limits: Limits,
-  edit stats: Stats,
-) {
+pub fn Root.write(edit self, take message: Message<K, U>, edit stats: Stats) {
   require not message.is_empty()
+  claim every key: K {
+    identical(@value(key), (old message).effect(key, (old self).value(key)))
+  }
 
   stats.count_write()
-  @empty_inbox(edit shortcuts, limits, edit stats)
-  @branch.write(message, limits, edit stats)
-  @branch.report_to(edit shortcuts)
+  @contents.empty_inbox(edit @shortcuts, @limits, edit stats)
+  @contents.branch.write(message, @limits, edit stats)
+  @contents.branch.report_to(edit @shortcuts)
 }
 
-pub fn Root.flush<K: Key + Ordered + Copy + Owned, U: Update>(
+pub fn Root.flush(edit self, edit stats: Stats) {
+  claim every key: K { identical(@value(key), (old self).value(key)) }
+
+  @contents.empty_inbox(edit @shortcuts, @limits, edit stats)
+  @contents.branch.flush(@limits, edit stats)
+  @contents.branch.report_to(edit @shortcuts)
+}
+
+fn Contents.empty_inbox<K: Key + Ordered + Copy + Owned, U: Update>(
   edit self,
   edit shortcuts: Shortcuts<K>,
   limits: Limits,
   edit stats: Stats,
 ) {
-  @empty_inbox(edit shortcuts, limits, edit stats)
-  @branch.flush(limits, edit stats)
-  @branch.report_to(edit shortcuts)
-}
+  proved require @branch.agrees_with(shortcuts) and @branch.buffers_fit(limits.buffer)
+  claim @branch.agrees_with(shortcuts) and @branch.buffers_fit(limits.buffer)
+  claim @inbox.is_empty()
+  claim every key: K { identical(@value(key), (old self).value(key)) }
 
-fn Root.empty_inbox<K: Key + Ordered + Copy + Owned, U: Update>(
-  edit self,
-  edit shortcuts: Shortcuts<K>,
-  limits: Limits,
-  edit stats: Stats,
-) {
   if @inbox.is_empty() { return }
   updates = @inbox.take()
   @inbox.reserve_exact(updates.size)
@@ -76,14 +91,14 @@ fn Root.empty_inbox<K: Key + Ordered + Copy + Owned, U: Update>(
   @branch.report_to(edit shortcuts)
 }
 
-pub fn Root.get(self, key: K, edit nodes_touched: Int) -> U.Value? {
-  tested claim identical(result, @value(key))
+pub fn Contents.get(self, key: K, edit nodes_touched: Int) -> U.Value? {
+  claim identical(result, @value(key))
 
   apply_updates(@inbox, key, @branch.get(key, edit nodes_touched))
 }
 
 // Returns a sorted page for the first part of a range, which can't be empty.
-pub fn Root.first_page(
+pub fn Contents.first_page(
   self,
   range: Range<K>,
   max_stored: PageSize,
@@ -101,16 +116,24 @@ pub fn Root.first_page(
   page
 }
 
-pub fn Root.shape(self) -> Shape {
+pub fn Contents.shape(self) -> Shape {
+  claim every limit: Size {
+    if @buffers_fit(limit) { result.fullest_buffer <= limit }
+  }
+
   var shape = Shape { waiting: @inbox.size, fullest_buffer: @inbox.size + @branch.waiting }
   @branch.measure(1, edit shape)
   shape
 }
 
 // What a read of the key should return.
-pub spec fn Root.value(self, key: K) -> U.Value? { replay_updates(@inbox, key, @branch.value(key)) }
+pub spec fn Root.value(self, key: K) -> U.Value? { @contents.value(key) }
+
+pub spec fn Contents.value(self, key: K) -> U.Value? {
+  replay_updates(@inbox, key, @branch.value(key))
+}
 
 // Whether each buffer holds at most `limit` writes.
-pub spec fn Root.buffers_fit(self, limit: Int) -> Bool {
+pub spec fn Contents.buffers_fit(self, limit: Int) -> Bool {
   @inbox.size + @branch.waiting <= limit and @branch.buffers_fit(limit)
 }

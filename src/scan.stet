@@ -2,7 +2,7 @@ import ./change { Update }
 import ./leaf { Entry }
 import ./page { Page, PageSize }
 import ./range { Range }
-import ./root { Root }
+import ./root { Contents }
 
 // Each page has to look through the waiting writes and sort those in its range. So the first is
 // small, for a scan that stops early, and each one after it is larger, until it takes a whole leaf.
@@ -13,7 +13,7 @@ const max_page_size = 1 << 16
 // An iterator over the entries in a range. It reads at most one leaf at a time, so a scan that
 // stops early doesn't pay for the rest.
 pub type Scan<K: Ordered + Copy + Owned, U: Update> {
-  root: read Root<K, U>,
+  contents: read Contents<K, U>,
   page: Page<K, U>,
   unread: Range<K>?,
   next_page_size: PageSize = first_page_size,
@@ -23,16 +23,16 @@ pub type Scan<K: Ordered + Copy + Owned, U: Update> {
   tested claim if @unread is some(range) { not range.is_empty() }
 
 pub fn start_scan<K: Ordered + Copy + Owned, U: Update>(
-  root: Root<K, U>,
+  contents: Contents<K, U>,
   take range: Range<K>,
 ) -> Scan<K, U> {
   tested claim every entry: Entry<K, U.Value> {
     result.will_give(entry)
-      == ((old range).covers(entry.key) and identical(root.value(entry.key), some(entry.value)))
+      == ((old range).covers(entry.key) and identical(contents.value(entry.key), some(entry.value)))
   }
 
   Scan {
-    root,
+    contents,
     unread: if range.is_empty() { none } else { range },
     page: Page.blank(Range { start: none, end: none }),
   }
@@ -62,7 +62,7 @@ pub Scan<K, U> is Iterator {
 // Replaces a page that has given all of its entries.
 fn Scan.read_page(edit self) {
   range = @unread.take() else return
-  @page = @root.first_page(range, @next_page_size, edit @nodes_touched)
+  @page = @contents.first_page(range, @next_page_size, edit @nodes_touched)
   @unread = range.after(@page.range)
   @next_page_size = min(@next_page_size * page_growth, max_page_size)
 }
@@ -72,5 +72,5 @@ pub spec fn Scan.will_give(self, entry: Entry<K, U.Value>) -> Bool {
   identical(@page.value(entry.key), some(entry.value))
     or (@unread is some(range)
       and range.covers(entry.key)
-      and identical(@root.value(entry.key), some(entry.value)))
+      and identical(@contents.value(entry.key), some(entry.value)))
 }

@@ -17,6 +17,7 @@ const max_tags = 1 << 13
 pub data Target { child: Size, slot: Slot }
 
 pub type Shortcuts<K: Key + Ordered + Copy + Owned> { by_key: Map<K, Shortcut> = Map() }
+  claim @by_key.size <= max_keys
 
 pub fn Shortcuts.new() -> Shortcuts<K> { Shortcuts {} }
 
@@ -29,17 +30,34 @@ pub inline fn Shortcuts.find(self, key: K, tags: LeafTags<K>) -> Target? {
 
 // Takes in what has happened at the root. This has to follow every change to the tree.
 pub fn Shortcuts.catch_up(edit self, edit tags: LeafTags<K>) {
+  claim tags.learned.is_empty()
+
+  // No shortcut outlives the tags that it was made with.
+  claim every key: K {
+    if @get(key) is some(shortcut) {
+      (old tags).is_in_use
+        and tags.children == (old tags).children
+        and ((old self).get(key) == shortcut or (old tags).learned.has((key, shortcut)))
+    }
+  }
+
   is_full = @by_key.size + tags.learned.size > max_keys or tags.children.size > max_tags
   if is_full or not tags.is_in_use {
     @by_key = Map()
     tags.restart()
   } else {
-    for (key, shortcut) in take tags.take_learned() { @by_key.put(key, shortcut) }
+    for done, (key, shortcut) in take tags.take_learned() {
+      invariant @by_key.size <= old @by_key.size + done
+      invariant every other: K {
+        if @by_key.get(other) is some(found) {
+          (old self).get(other) == found or (old tags).learned.has((other, found))
+        }
+      }
+
+      @by_key.put(key, shortcut)
+    }
   }
 }
 
-pub spec fn Shortcuts.keys(self) -> List<K> { @by_key.keys() }
-
-pub spec fn Shortcuts.is_caught_up(self, tags: LeafTags<K>) -> Bool {
-  tags.learned.is_empty() and every _, shortcut in @by_key { shortcut.tag < tags.children.size }
-}
+// The key's shortcut, whether or not that has ended.
+pub spec fn Shortcuts.get(self, key: K) -> Shortcut? { @by_key.get(key) }

@@ -7,19 +7,19 @@
 // A function with a `proved require` is at most `internal`. If it were `pub`, each program that
 // imports the package would have to prove the whole tree again for its own types.
 
-part tree_writes, tree_balance, tree_proofs
+part tree_writes, tree_shortcuts, tree_balance, tree_proofs
 
-import ./batch { Batch, KeyedUpdate, replay_updates }
+import ./batch { Batch, KeyedUpdate, Slot, replay_updates }
 import ./bound { Bound }
 import ./change { Update }
-import ./leaf { Leaf }
-import ./leaf_tags { LeafTags }
+import ./leaf { Leaf, slot_update_applies }
+import ./leaf_tags { LeafTags, Shortcut }
 import ./limits { Limits }
 import ./message { Message, all_obey, replay }
 import ./page { Page, PageSize }
 import ./range { Range }
 import ./search { count_before_each }
-import ./shortcuts { Shortcuts }
+import ./shortcuts { Shortcuts, Target }
 import ./stats { Shape, Stats }
 
 pub type Node<K: Ordered + Copy + Owned, U: Update> = leaf(Leaf<K, U>) | branch(Branch<K, U>)

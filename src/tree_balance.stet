@@ -4,6 +4,7 @@ part of tree
 
 // Adds levels while the root has too many children, and removes those that don't branch.
 fn Branch.adjust_height(edit self, limits: Limits, edit stats: Stats) {
+  claim @keeps_shortcuts_of(old self)
   claim if (old self).buffers_fit(limits.buffer) { @buffers_fit(limits.buffer) }
   claim @reads_like(old self)
 
@@ -18,9 +19,11 @@ fn Branch.remove_level(edit self) {
   child = @children.remove(0)
   :branch(branch) = take child.node else panic("the root's only child is a branch")
   self = branch
+  @tags.clear()
 }
 
 fn Branch.add_level(edit self, limits: Limits, edit stats: Stats) {
+  claim @keeps_shortcuts_of(old self)
   claim if (old self).buffers_fit(limits.buffer) { @buffers_fit(limits.buffer) }
   claim @reads_like(old self)
 
@@ -32,6 +35,7 @@ fn Branch.add_level(edit self, limits: Limits, edit stats: Stats) {
 // Cuts a child into as few even pieces as will fit. Its batch has to be empty.
 fn Branch.split_child(edit self, at: Size, limits: Limits, edit stats: Stats) {
   proved require at < @children.size and @children[at].batch.size == 0
+  claim @keeps_shortcuts_of(old self)
   claim @waiting == old @waiting
   claim if (old self).lower_buffers_fit(limits.buffer) { @lower_buffers_fit(limits.buffer) }
   claim every bound: Bound<K> {
@@ -52,6 +56,7 @@ fn Branch.split_child(edit self, at: Size, limits: Limits, edit stats: Stats) {
 // Leaves a child with its first `kept` entries or children, and makes the rest its next sibling.
 fn Branch.cut_child(edit self, at: Size, kept: Size) {
   proved require at < @children.size and @children[at].batch.size == 0
+  claim @keeps_shortcuts_of(old self)
   claim at < @children.size and @children[at].batch.size == 0 and @waiting == old @waiting
   claim every bound: Bound<K> {
     if (old self).obeys(bound) { @obeys(bound) }
@@ -109,6 +114,7 @@ fn Branch.join_children(edit self, at: Size, edit stats: Stats) {
   proved require at + 1 < @children.size,
     @children[at].batch.size + @children[at + 1].batch.size == 0
   require @full.is_empty()
+  claim @keeps_shortcuts_of(old self)
   claim every bound: Bound<K> {
     if (old self).obeys(bound) { @obeys(bound) }
   }

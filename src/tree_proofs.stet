@@ -87,22 +87,6 @@ spec fn Branch.is_for_child(self, at: Int, message: Message<K, U>) -> Bool {
     and (at == @pivots.size or message.obeys(:below(@pivots[at])))
 }
 
-// Whether each shortcut that hasn't ended leads to its key.
-pub spec fn Branch.agrees_with<K: Key + Ordered + Copy + Owned, U: Update>(
-  self,
-  shortcuts: Shortcuts<K>,
-) -> Bool {
-  shortcuts.is_caught_up(@tags) and every key in shortcuts.keys() {
-    if shortcuts.find(key, @tags) is some(target) {
-      @children.get(target.child)?.node is some(:leaf(leaf))
-        and target.slot < leaf.size()
-        and leaf.key_in(target.slot) == key
-    } else {
-      true
-    }
-  }
-}
-
 proof fn loosen<K: Ordered + Copy + Owned, U: Update>(
   child: Child<K, U>,
   tight: Bound<K>,

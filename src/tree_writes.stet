@@ -10,6 +10,7 @@ internal fn Branch.write(
   edit stats: Stats,
 ) {
   proved require not message.is_empty()
+  claim @keeps_shortcuts_of(old self)
   claim if (old self).buffers_fit(limits.buffer) { @buffers_fit(limits.buffer) }
   claim every key: K {
     identical(@value(key), (old message).effect(key, (old self).value(key)))
@@ -20,26 +21,28 @@ internal fn Branch.write(
 }
 
 // Like `write`, but for several updates.
-pub fn Branch.write_updates<K: Key + Ordered + Copy + Owned, U: Update>(
+internal fn Branch.write_updates<K: Key + Ordered + Copy + Owned, U: Update>(
   edit self,
   take updates: List<KeyedUpdate<K, U>>,
   shortcuts: Shortcuts<K>,
   limits: Limits,
   edit stats: Stats,
 ) {
-  @park_updates(@park_by_shortcut(updates, shortcuts, limits), limits)
+  proved require @agrees_with(shortcuts)
+  claim @can_report_to(shortcuts)
+  claim if (old self).buffers_fit(limits.buffer) { @buffers_fit(limits.buffer) }
+  claim every key: K {
+    identical(@value(key), replay_updates(old updates, key, (old self).value(key)))
+  }
+
+  others = @park_by_shortcut(updates, shortcuts, limits)
+  @park_updates(others, limits)
+  prove @agrees_with(shortcuts)
   @settle_root(limits, edit stats)
 }
 
-// Tells the shortcuts what has happened at the root, which has to follow every write and flush.
-pub fn Branch.report_to<K: Key + Ordered + Copy + Owned, U: Update>(
-  edit self,
-  edit shortcuts: Shortcuts<K>,
-) {
-  shortcuts.catch_up(edit @tags.value)
-}
-
 fn Branch.settle_root(edit self, limits: Limits, edit stats: Stats) {
+  claim @keeps_shortcuts_of(old self)
   claim if (old self).lower_buffers_fit(limits.buffer) { @buffers_fit(limits.buffer) }
   claim @reads_like(old self)
 
@@ -51,6 +54,7 @@ fn Branch.settle_root(edit self, limits: Limits, edit stats: Stats) {
 
 // Applies every waiting message to the leaves of the tree that this is the root of.
 pub fn Branch.flush(edit self, limits: Limits, edit stats: Stats) {
+  claim @keeps_shortcuts_of(old self)
   claim if (old self).buffers_fit(limits.buffer) { @buffers_fit(limits.buffer) }
   claim @reads_like(old self)
 
@@ -61,6 +65,7 @@ pub fn Branch.flush(edit self, limits: Limits, edit stats: Stats) {
 // Adds a message to the buffer, which may leave that over its limit.
 fn Branch.park(edit self, take message: Message<K, U>, limits: Limits) {
   proved require not message.is_empty()
+  claim @keeps_shortcuts_of(old self)
   claim every limit: Size {
     if (old self).lower_buffers_fit(limit) { @lower_buffers_fit(limit) }
   }
@@ -92,6 +97,15 @@ fn Branch.park_updates(edit self, take updates: List<KeyedUpdate<K, U>>, limits:
     }
   }
 
+  // An update by key would be newer than one that took the same key's shortcut afterward.
+  claim every key: K {
+    if (old updates).all(keyed => keyed.key != key) or (old self).has_message_beside(key) {
+      @keeps_shortcuts_to(key, old self)
+    }
+  }
+
+  claim identical(@tags, old @tags)
+
   if updates.is_empty() { return }
   full_batch = limits.full_batch()
   routes = @route_each(updates)
@@ -108,6 +122,17 @@ fn Branch.park_updates(edit self, take updates: List<KeyedUpdate<K, U>>, limits:
       }
     }
 
+    invariant identical(@tags, old @tags)
+    invariant every key: K {
+      if (old updates).all(each => each.key != key) or @has_message_beside(key) {
+        @keeps_shortcuts_to(key, old self)
+      }
+    }
+
+    invariant every key: K {
+      @has_message_beside(key) == (old self).has_message_beside(key)
+    }
+
     @park_update(routes[i], keyed, full_batch)
   }
 }
@@ -121,6 +146,15 @@ inline fn Branch.park_update(edit self, at: Size, take keyed: KeyedUpdate<K, U>,
 
   claim every bound: Bound<K> {
     if (old self).obeys(bound) and bound.admits((old keyed).key) { @obeys(bound) }
+  }
+
+  claim identical(@tags, old @tags)
+  claim every key: K {
+    @has_message_beside(key) == (old self).has_message_beside(key)
+  }
+
+  claim every key: K {
+    if key != (old keyed).key or @has_message_beside(key) { @keeps_shortcuts_to(key, old self) }
   }
 
   edit batch = @children[at].batch
@@ -166,40 +200,11 @@ fn Branch.route_each(edit self, updates: [KeyedUpdate<K, U>]) -> List<Int> {
   routes
 }
 
-// Parks the updates that can take a shortcut, and returns the others.
-fn Branch.park_by_shortcut<K: Key + Ordered + Copy + Owned, U: Update>(
-  edit self,
-  take updates: List<KeyedUpdate<K, U>>,
-  shortcuts: Shortcuts<K>,
-  limits: Limits,
-) -> List<KeyedUpdate<K, U>> {
-  if shortcuts.is_empty() { return updates }
-  full_batch = limits.full_batch()
-  targets = updates.map(keyed => shortcuts.find(keyed.key, @tags))
-  for target in targets {
-    if target is some(found) { @children[found.child].batch.prefetch_slot_end() }
-  }
-
-  var others = List<KeyedUpdate<K, U>>()
-  others.reserve_exact(updates.size)
-  for i, keyed in take updates {
-    if targets[i] is some(target) and @children[target.child].batch.messages.is_empty() {
-      edit batch = @children[target.child].batch
-      batch.add_slot_update(target.slot, take keyed.update)
-      if batch.size == full_batch { @full.push(target.child) }
-    } else {
-      others.push(keyed)
-    }
-  }
-
-  @waiting += targets.size - others.size
-  others
-}
-
 // Parks a deletion above the children at its two ends, and drops any between them unvisited, since
 // all that they hold is older than the deletion. The range can't be empty.
 fn Branch.park_deletion(edit self, range: Range<K>, limits: Limits) {
   proved require not range.is_empty()
+  claim @keeps_shortcuts_of(old self)
   claim every limit: Size {
     if (old self).lower_buffers_fit(limit) { @lower_buffers_fit(limit) }
   }
@@ -227,6 +232,7 @@ fn Branch.park_deletion(edit self, range: Range<K>, limits: Limits) {
 // Drops the children between these two, and the last one takes over their range.
 fn Branch.drop_between(edit self, first: Size, last: Size) {
   proved require first < last < @children.size
+  claim @keeps_shortcuts_of(old self)
   claim @pivots == (old @pivots)[..first + 1] + (old @pivots)[last..]
   claim identical(@children, (old @children)[..first + 1] + (old @children)[last..])
 
@@ -243,6 +249,7 @@ fn Branch.drop_between(edit self, first: Size, last: Size) {
 
 fn Branch.add_to_batch(edit self, at: Size, take message: Message<K, U>, limits: Limits) {
   proved require @is_for_child(at, message) and not message.is_empty()
+  claim @keeps_shortcuts_of(old self)
   claim @has_nodes_of(old self)
   claim every key: K {
     identical(@value(key), (old message).effect(key, (old self).value(key)))
@@ -280,6 +287,7 @@ fn Node.is_spanned_by(self, range: Range<K>) -> Bool {
 // neighbor. The branch may end up with too many or too few children, which is for its parent to
 // mend.
 fn Branch.settle(edit self, limits: Limits, edit stats: Stats) {
+  claim @keeps_shortcuts_of(old self)
   claim if (old self).lower_buffers_fit(limits.buffer) { @buffers_fit(limits.buffer) }
   claim every bound: Bound<K> {
     if (old self).obeys(bound) { @obeys(bound) }
@@ -290,10 +298,21 @@ fn Branch.settle(edit self, limits: Limits, edit stats: Stats) {
   // A split only moves the children that come after it, so this goes backward.
   @full.sort()
   @full.dedup()
-  while @full.pop() is some(at) { @send_batch(at, limits, edit stats) }
+  while @full.pop() is some(at) {
+    invariant @keeps_shortcuts_of(old self)
+
+    @send_batch(at, limits, edit stats)
+  }
 
   loop {
-    while @waiting > limits.buffer { @send_batch(@largest_batch(), limits, edit stats) }
+    invariant @keeps_shortcuts_of(old self)
+
+    while @waiting > limits.buffer {
+      invariant @keeps_shortcuts_of(old self)
+
+      @send_batch(@largest_batch(), limits, edit stats)
+    }
+
     small = @find_small_child(limits) else return
     @join_and_settle(min(small, @children.size - 2), limits, edit stats)
   }
@@ -301,6 +320,7 @@ fn Branch.settle(edit self, limits: Limits, edit stats: Stats) {
 
 // Joins a child to the next one, and splits them again if together they're too large.
 fn Branch.join_and_settle(edit self, at: Size, limits: Limits, edit stats: Stats) {
+  claim @keeps_shortcuts_of(old self)
   claim if (old self).lower_buffers_fit(limits.buffer) { @lower_buffers_fit(limits.buffer) }
   claim every bound: Bound<K> {
     if (old self).obeys(bound) { @obeys(bound) }
@@ -332,6 +352,7 @@ fn Branch.largest_batch(self) -> Size {
 
 // Sends a child its batch, and brings that child back within its limits.
 fn Branch.send_batch(edit self, at: Size, limits: Limits, edit stats: Stats) {
+  claim @keeps_shortcuts_of(old self)
   claim @waiting <= old @waiting
   claim if (old self).lower_buffers_fit_except(at, limits.buffer) {
     @lower_buffers_fit(limits.buffer)
@@ -351,6 +372,7 @@ fn Branch.send_batch(edit self, at: Size, limits: Limits, edit stats: Stats) {
 // Brings a child whose batch is empty back within its limits, though it may still be too small.
 fn Branch.settle_child(edit self, at: Size, limits: Limits, edit stats: Stats) {
   proved require at < @children.size and @children[at].batch.size == 0
+  claim @keeps_shortcuts_of(old self)
   claim @waiting == old @waiting
   claim if (old self).lower_buffers_fit_except(at, limits.buffer) {
     @lower_buffers_fit(limits.buffer)
@@ -370,6 +392,7 @@ fn Branch.settle_child(edit self, at: Size, limits: Limits, edit stats: Stats) {
 
 // Empties this buffer and all those below it.
 fn Branch.drain(edit self, limits: Limits, edit stats: Stats) {
+  claim @keeps_shortcuts_of(old self)
   claim if (old self).lower_buffers_fit(limits.buffer) { @buffers_fit(limits.buffer) }
   claim every bound: Bound<K> {
     if (old self).obeys(bound) { @obeys(bound) }
@@ -388,6 +411,7 @@ fn Branch.drain(edit self, limits: Limits, edit stats: Stats) {
 }
 
 fn Branch.drain_child(edit self, at: Size, limits: Limits, edit stats: Stats) {
+  claim @keeps_shortcuts_of(old self)
   claim @reads_like(old self)
   claim if (old self).lower_buffers_fit(limits.buffer) { @lower_buffers_fit(limits.buffer) }
   claim every bound: Bound<K> {
@@ -405,6 +429,7 @@ fn Branch.drain_child(edit self, at: Size, limits: Limits, edit stats: Stats) {
 
 // Moves a child's batch into its node, which may leave that over its limits.
 fn Branch.hand_down(edit self, at: Size, limits: Limits) {
+  claim @keeps_shortcuts_of(old self)
   claim at < @children.size and @children[at].batch.size == 0
   claim @waiting == old @waiting - (old @children)[at].batch.size
   claim identical(@children, (old @children).with_item_at(at, @children[at]))
