@@ -127,7 +127,7 @@ pub fn DeferredMap.shape(self) -> Shape {
 // Goes through the entries from `start` up to, but not including, `end`, in ascending order of key.
 // A side that's none has no limit. The map can't be changed until the scan is over.
 pub fn DeferredMap.scan(self, take start: K? = none, take end: K? = none) -> Scan<K, U> {
-  tested claim every entry: Entry<K, U.Value> {
+  claim every entry: Entry<K, U.Value> {
     result.will_give(entry)
       == (is_between(entry.key, old start, old end)
         and identical(@value(entry.key), some(entry.value)))

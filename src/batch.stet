@@ -3,6 +3,7 @@
 import ./bound { Bound }
 import ./change { Update, outcome }
 import ./message { Message, all_obey, replay, replay_outside }
+import ./range { Range }
 
 pub data KeyedUpdate<K, U> { key: K, update: U }
 
@@ -62,6 +63,29 @@ internal fn Batch.add(edit self, take message: Message<K, U>) {
 
 pub fn Batch.into_parts(take self) -> (List<KeyedUpdate<K, U>>, List<Message<K, U>>) {
   (take @updates, take @messages)
+}
+
+// Returns a first part of the range, and which message is the last to delete all of that, if any
+// does. No later one deletes any of it.
+pub fn Batch.cut_at_deletions(self, take range: Range<K>) -> (Range<K>, Int?) {
+  claim (old range).is_empty() or result.0.begins(old range)
+  claim @is_last_deletion(result.1, result.0, @messages.size)
+
+  var part = range, last_deletion: Int? = none
+  for i, message in @messages {
+    invariant (old range).is_empty() or part.begins(old range)
+    invariant @is_last_deletion(last_deletion, part, i)
+
+    :delete(deleted) = message else continue
+    if deleted.has_start_of(part) {
+      part = part.below(deleted.end)
+      last_deletion = i
+    } else if deleted.start is some(start) and part.has(start) {
+      part = part.below(start)
+    }
+  }
+
+  (part, last_deletion)
 }
 
 // Returns the value that a slot of the leaf has after the updates that took a shortcut to it.
@@ -147,6 +171,16 @@ pub spec fn replay_updates<K: Ordered + Copy + Owned, U: Update>(
 
   if updates.size == 0 { return value }
   updates[updates.size - 1].effect(key, replay_updates(updates[..updates.size - 1], key, value))
+}
+
+// Whether the message at `last` deletes all of the range, and no later one of the first `count`
+// deletes any of it. If `last` is none, then none of them does.
+pub spec fn Batch.is_last_deletion(self, last: Int?, range: Range<K>, count: Int) -> Bool {
+  count <= @messages.size and (last is none or 0 <= (last else 0) < count) and every key: K {
+    if range.covers(key) {
+      every i in (last else 0)..count { @messages[i].deletes(key) == (i == last) }
+    }
+  }
 }
 
 // Whether this batch is only about keys that the bound admits.

@@ -27,6 +27,8 @@ pub spec fn Message.obeys(self, bound: Bound<K>) -> Bool {
   }
 }
 
+pub spec fn Message.deletes(self, key: K) -> Bool { self is :delete(range) and range.covers(key) }
+
 pub spec fn all_obey<K: Ordered + Copy + Owned, U: Update>(
   batch: [Message<K, U>],
   bound: Bound<K>,
@@ -64,4 +66,19 @@ pub proof fn replay_outside<K: Ordered + Copy + Owned, U: Update>(
   }
 
   if batch.size > 0 { replay_outside(batch[..batch.size - 1], bound, key, value) }
+}
+
+// If a batch deletes a key, it doesn't matter what happened to the key before.
+pub proof fn deletion_hides<K: Ordered + Copy + Owned, U: Update>(
+  batch: [Message<K, U>],
+  at: Int,
+  key: K,
+  value: U.Value?,
+) {
+  require 0 <= at < batch.size
+  claim if batch[at].deletes(key) {
+    identical(replay(batch, key, value), replay(batch[at + 1..], key, none))
+  }
+
+  if at < batch.size - 1 { deletion_hides(batch[..batch.size - 1], at, key, value) }
 }

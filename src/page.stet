@@ -1,9 +1,11 @@
 // A scan reads the tree a page at a time.
 
-import ./batch { Batch, KeyedUpdate }
+part page_proofs
+
+import ./batch { Batch, KeyedUpdate, replay_updates }
 import ./change { Change, Update, outcome }
 import ./leaf { Entry, Leaf }
-import ./message { Message }
+import ./message { Message, replay }
 import ./range { Range }
 
 pub type PageSize = Size where 1 <= it
@@ -21,42 +23,112 @@ pub type Page<K: Ordered + Copy + Owned, U: Update> {
   // These are added oldest first. `sort` then puts the one that applies first at the end.
   writes: List<Write<K, U>> = [],
 }
+  claim if @leaf is some(leaf) { @end <= leaf.size() }
 
 type Write<K: Ordered + Copy + Owned, U: Update> { key: read K, action: Action<U> }
 type Action<U: Update> = update(read U) | change(read Change<U>)
 
 // Returns a page with no stored entries.
-pub fn Page.blank(take range: Range<K>) -> Page<K, U> { Page { range } }
+pub fn Page.blank(take range: Range<K>) -> Page<K, U> {
+  claim result.range == old range and result.is_sorted()
+  claim every key: K {
+    result.unsorted_value(key) is none and result.value(key) is none
+  }
 
-// Returns a page for as much of the range as has at most `max_stored` of the leaf's entries.
-pub fn Page.of_leaf(leaf: Leaf<K, U>, take range: Range<K>, max_stored: PageSize) -> Page<K, U> {
+  Page { range }
+}
+
+// Returns a page for as much of the range as has at most `max_stored` of the leaf's entries, with
+// the updates by slot that are waiting for those.
+pub fn Page.of_leaf(
+  leaf: Leaf<K, U>,
+  batch: Batch<K, U>,
+  take range: Range<K>,
+  max_stored: PageSize,
+) -> Page<K, U> {
+  claim (old range).is_empty() or result.begins(old range)
+  claim every key: K {
+    identical(
+      result.unsorted_value(key),
+      if result.range.covers(key) { leaf.value_under(key, batch) } else { none },
+    )
+  }
+
   (at, range_end) = leaf.span(range)
   end = min(range_end, at + max_stored)
   leaf.prefetch_entries(at, end)
   if end < range_end { range.end = leaf.key_at(end) }
-  Page { range, leaf, at, end }
+  prove every position in 0..leaf.size() {
+    range.covers(leaf.key_at(position)) == (at <= position < end)
+  }
+
+  Page { range, leaf, at, end, writes: slot_writes(leaf, batch, at, end) }
 }
 
-// Adds those of a batch's updates by slot that are to the page's stored entries.
-pub fn Page.add_slot_updates(edit self, batch: Batch<K, U>) {
-  from batch
+// Returns those of a batch's updates by slot that are to the entries from `start` up to `end`.
+fn slot_writes<K: Ordered + Copy + Owned, U: Update>(
+  leaf: Leaf<K, U>,
+  batch: Batch<K, U>,
+  start: Size,
+  end: Size,
+) -> List<Write<K, U>> {
+  proved require end <= leaf.size()
+  claim every write in result { has_key_between(leaf, start, end, write.key) }
+  claim every at in start..end {
+    key = leaf.key_at(at)
+    identical(replay_writes(result, key, leaf.value(key)), leaf.value_under(key, batch))
+  }
 
-  if batch.slots.is_empty() { return }
-  leaf = @leaf else panic("only a leaf's batch has slots")
+  var writes = List<Write<K, U>>()
+  if batch.slots.is_empty() { return writes }
   var is_in_page = List.filled(leaf.size(), false)
-  for at in @at..@end { is_in_page[leaf.slot_at(at)] = true }
+  for at in start..end {
+    invariant is_in_page.size == leaf.size()
+    invariant every slot, is_in in is_in_page {
+      is_in == any done in start..at { leaf.slot_at(done) == slot }
+    }
+
+    is_in_page[leaf.slot_at(at)] = true
+  }
+
   for i, slot in batch.slots {
+    invariant every write in writes { has_key_between(leaf, start, end, write.key) }
+    invariant every at in start..end {
+      stored = some(leaf.value_at(at))
+      identical(
+        replay_writes(writes, leaf.key_at(at), stored),
+        batch.slot_effect(leaf.slot_at(at), i, stored),
+      )
+    }
+
     if is_in_page[slot] {
-      @writes.push(Write { key: leaf.key_in(slot), action: :update(batch.slot_updates[i]) })
+      writes.push(Write { key: leaf.key_in(slot), action: :update(batch.slot_updates[i]) })
     }
   }
+
+  writes
 }
 
 // Adds those of the updates that are in the page's range.
 pub fn Page.add_updates(edit self, updates: [KeyedUpdate<K, U>]) {
   from updates
+  claim every key: K {
+    before = (old self).unsorted_value(key)
+    identical(
+      @unsorted_value(key),
+      if @range.covers(key) { replay_updates(updates, key, before) } else { before },
+    )
+  }
 
-  for keyed in updates {
+  for done, keyed in updates {
+    invariant every key: K {
+      before = (old self).unsorted_value(key)
+      identical(
+        @unsorted_value(key),
+        if @range.covers(key) { replay_updates(updates[..done], key, before) } else { before },
+      )
+    }
+
     if @range.has(keyed.key) {
       @writes.push(Write { key: keyed.key, action: :update(keyed.update) })
     }
@@ -66,8 +138,25 @@ pub fn Page.add_updates(edit self, updates: [KeyedUpdate<K, U>]) {
 // Adds those of the messages that are in the page's range, where none of them may be a deletion.
 pub fn Page.add_messages(edit self, messages: [Message<K, U>]) {
   from messages
+  claim every key: K {
+    before = (old self).unsorted_value(key)
+    (@range.covers(key) and messages.any(message => message.deletes(key)))
+      or identical(
+        @unsorted_value(key),
+        if @range.covers(key) { replay(messages, key, before) } else { before },
+      )
+  }
 
-  for message in messages {
+  for done, message in messages {
+    invariant every key: K {
+      before = (old self).unsorted_value(key)
+      (@range.covers(key) and messages.any(each => each.deletes(key)))
+        or identical(
+          @unsorted_value(key),
+          if @range.covers(key) { replay(messages[..done], key, before) } else { before },
+        )
+    }
+
     if message is :change(key, change) and @range.has(key) {
       @writes.push(Write { key, action: :change(change) })
     }
@@ -76,30 +165,90 @@ pub fn Page.add_messages(edit self, messages: [Message<K, U>]) {
 
 // Gets the page ready for `next`, once it has all of its writes.
 pub fn Page.sort(edit self) {
+  claim @is_sorted()
+  claim every key: K { identical(@value(key), (old self).unsorted_value(key)) }
+
   @writes.sort_with((a, b) => a.key < b.key)
+  spec sorted = @writes
   @writes.reverse()
+  prove every key: K { identical(@value(key), (old self).unsorted_value(key)) } by {
+    sort_keeps_effect(sorted, old @writes, key, @stored(key))
+    replay_reversed(sorted, sorted.size, key, @stored(key))
+  }
 }
 
 // Returns the entry with the least key of those still to come.
-pub inline fn Page.next(edit self) -> Entry<K, U.Value>? {
-  loop {
-    (key, stored) = try @next_key()
-    var value = stored
-    while @writes.last() is some(write) and write.key == key {
-      value = match write.action {
-        :update(update) => update.apply(value)
-        :change(change) => change.apply(value)
-      }
+internal inline fn Page.next(edit self) -> Entry<K, U.Value>? {
+  proved require @is_sorted()
+  claim @is_sorted()
+  claim if result is some(given) { identical((old self).value(given.key), some(given.value)) }
+  claim every key: K {
+    if result is some(given) and given.key < key {
+      identical(@value(key), (old self).value(key))
+    } else {
+      @value(key) is none
+        and ((old self).value(key) is none or (result is some(given) and given.key == key))
+    }
+  }
 
-      @writes.pop()
+  loop {
+    invariant @is_sorted()
+    invariant every other: K { identical(@value(other), (old self).value(other)) }
+
+    (key, stored) = try @next_key()
+    if take @apply_writes(key, stored) is some(value) { return Entry { key, value } }
+  }
+}
+
+// Takes the writes to the least key that's still to come, and returns the value that they leave.
+inline fn Page.apply_writes(edit self, key: K, take stored: U.Value?) -> U.Value? {
+  proved require @is_sorted() and every write in @writes { key <= write.key }
+  claim @is_sorted() and every write in @writes { key < write.key }
+  claim identical(result, replay_backward(old @writes, key, old stored))
+  claim every other: K {
+    other == key or identical(@value(other), (old self).value(other))
+  }
+
+  var value = stored
+  while @writes.last() is some(write) and write.key == key {
+    invariant @is_sorted() and every later in @writes { key <= later.key }
+    invariant identical(
+      replay_backward(@writes, key, value),
+      replay_backward(old @writes, key, old stored),
+    )
+    invariant every other: K {
+      other == key or identical(@value(other), (old self).value(other))
     }
 
-    if take value is some(found) { return Entry { key, value: found } }
+    value = match write.action {
+      :update(update) => update.apply(value)
+      :change(change) => change.apply(value)
+    }
+
+    @writes.pop()
   }
+
+  value
 }
 
 // Returns the least key that's still to come, and its stored value.
 inline fn Page.next_key(edit self) -> (K, U.Value?)? {
+  proved require @is_sorted()
+  claim if result is some((least, stored)) {
+    identical(stored, (old self).stored(least)) and every write in @writes { least <= write.key }
+  } else {
+    @writes.is_empty()
+  }
+
+  claim every key: K {
+    if result is some((least, _)) and least < key {
+      identical(@stored(key), (old self).stored(key))
+    } else {
+      @stored(key) is none
+        and ((old self).stored(key) is none or (result is some((least, _)) and least == key))
+    }
+  }
+
   if @at < @end and @leaf is some(leaf) {
     at = @at
     if not (@writes.last() is some(write) and write.key < leaf.key_at(at)) {
@@ -109,40 +258,4 @@ inline fn Page.next_key(edit self) -> (K, U.Value?)? {
   }
 
   ((try @writes.last()).key, none)
-}
-
-pub spec fn Page.is_sorted(self) -> Bool {
-  every i in 1..@writes.size { @writes[i].key <= @writes[i - 1].key }
-}
-
-// The value that a sorted page will give for a key, if that's still to come.
-pub spec fn Page.value(self, key: K) -> U.Value? {
-  stored = if @leaf is some(leaf) and any at in @at..@end { leaf.key_at(at) == key } {
-    leaf.value(key)
-  } else {
-    none
-  }
-
-  replay_backward(@writes, key, stored)
-}
-
-spec fn replay_backward<K: Ordered + Copy + Owned, U: Update>(
-  writes: [Write<K, U>],
-  key: K,
-  value: U.Value?,
-) -> U.Value? {
-  if writes.size == 0 { return value }
-  before = replay_backward(writes[1..], key, value)
-  if writes[0].key != key { return before }
-  match writes[0].action {
-    :update(update) => outcome(update, before)
-    :change(change) => change.effect(before)
-  }
-}
-
-// Whether this page is the first part of a range.
-pub spec fn Page.begins(self, whole: Range<K>) -> Bool {
-  @range.start == whole.start
-    and (whole.is_empty() or not @range.is_empty())
-    and (if whole.end is some(limit) { @range.end is some(end) and end <= limit } else { true })
 }

@@ -31,3 +31,10 @@ pub spec fn Range.covers(self, key: K) -> Bool {
   (if @start is some(start) { start <= key } else { true })
     and (if @end is some(end) { key < end } else { true })
 }
+
+// Whether this is the first part of a range.
+pub spec fn Range.begins(self, whole: Range<K>) -> Bool {
+  @start == whole.start
+    and (whole.is_empty() or not @is_empty())
+    and (if whole.end is some(limit) { @end is some(end) and end <= limit } else { true })
+}

@@ -98,15 +98,16 @@ pub fn Contents.get(self, key: K, edit nodes_touched: Int) -> U.Value? {
 }
 
 // Returns a sorted page for the first part of a range, which can't be empty.
-pub fn Contents.first_page(
+internal fn Contents.first_page(
   self,
   range: Range<K>,
   max_stored: PageSize,
   edit nodes_touched: Int,
 ) -> Page<K, U> {
   from self
-  tested claim result.begins(range)
-  tested claim every key: K {
+  proved require not range.is_empty()
+  claim result.is_sorted() and result.begins(range)
+  claim every key: K {
     identical(result.value(key), if result.range.covers(key) { @value(key) } else { none })
   }
 

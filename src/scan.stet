@@ -19,14 +19,18 @@ pub type Scan<K: Ordered + Copy + Owned, U: Update> {
   next_page_size: PageSize = first_page_size,
   pub readonly nodes_touched: Int = 0,
 }
-  tested claim @page.is_sorted()
-  tested claim if @unread is some(range) { not range.is_empty() }
+  claim @page.is_sorted()
+  claim if @unread is some(range) {
+    not range.is_empty() and every key: K {
+      @page.value(key) is none or (range.start is some(start) and key < start)
+    }
+  }
 
 pub fn start_scan<K: Ordered + Copy + Owned, U: Update>(
   contents: Contents<K, U>,
   take range: Range<K>,
 ) -> Scan<K, U> {
-  tested claim every entry: Entry<K, U.Value> {
+  claim every entry: Entry<K, U.Value> {
     result.will_give(entry)
       == ((old range).covers(entry.key) and identical(contents.value(entry.key), some(entry.value)))
   }
@@ -41,17 +45,19 @@ pub fn start_scan<K: Ordered + Copy + Owned, U: Update>(
 pub Scan<K, U> is Iterator {
   fn next(edit self) -> Entry<K, U.Value>? {
     // It gives the least of the entries that were still to come, and keeps all the others.
-    tested claim if result is some(given) { (old self).will_give(given) }
-    tested claim every entry: Entry<K, U.Value> {
+    claim if result is some(given) { (old self).will_give(given) }
+    claim every entry: Entry<K, U.Value> {
       if (old self).will_give(entry) { result is some(given) and given.key <= entry.key }
     }
 
-    tested claim every entry: Entry<K, U.Value> {
+    claim every entry: Entry<K, U.Value> {
       @will_give(entry)
         == ((old self).will_give(entry) and result is some(given) and given.key < entry.key)
     }
 
     loop {
+      invariant every entry: Entry<K, U.Value> { @will_give(entry) == (old self).will_give(entry) }
+
       if take @page.next() is some(entry) { return entry }
       if @unread is none { return none }
       @read_page()
@@ -61,6 +67,9 @@ pub Scan<K, U> is Iterator {
 
 // Replaces a page that has given all of its entries.
 fn Scan.read_page(edit self) {
+  proved require every key: K { @page.value(key) is none }
+  claim every entry: Entry<K, U.Value> { @will_give(entry) == (old self).will_give(entry) }
+
   range = @unread.take() else return
   @page = @contents.first_page(range, @next_page_size, edit @nodes_touched)
   @unread = range.after(@page.range)

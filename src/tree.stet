@@ -15,7 +15,7 @@ import ./change { Update }
 import ./leaf { Leaf, slot_update_applies }
 import ./leaf_tags { LeafTags, Shortcut }
 import ./limits { Limits }
-import ./message { Message, all_obey, replay }
+import ./message { Message, deletion_hides, replay }
 import ./page { Page, PageSize }
 import ./range { Range }
 import ./search { count_before_each }
@@ -99,47 +99,48 @@ pub fn Branch.get(self, key: K, edit nodes_touched: Int) -> U.Value? {
 
 // Returns a page for the first part of a range, which can't be empty. That part ends where a leaf
 // does, at either end of a waiting deletion, or after `max_stored` of the leaf's entries.
-pub fn Branch.first_page(
+internal fn Branch.first_page(
   self,
   range: Range<K>,
   max_stored: PageSize,
   edit nodes_touched: Int,
 ) -> Page<K, U> {
   from self
-  tested claim result.begins(range)
+  proved require not range.is_empty()
+  claim result.begins(range)
+  claim every key: K {
+    identical(result.unsorted_value(key), if result.range.covers(key) { @value(key) } else { none })
+  }
 
   nodes_touched += 1
   at = @route_start(range)
   child = @children[at]
-
-  // Each deletion ends up covering either all of this part or none of it.
-  var part = range.below(@pivots.get(at)), last_deletion: Int? = none
-  for i, message in child.batch.messages {
-    :delete(deleted) = message else continue
-    if deleted.has_start_of(part) {
-      part = part.below(deleted.end)
-      last_deletion = i
-    } else if deleted.start is some(start) and part.has(start) {
-      part = part.below(start)
-    }
-  }
+  (part, last_deletion) = child.batch.cut_at_deletions(range.below(@pivots.get(at)))
+  prove every key: K { not part.covers(key) or owner(@pivots, key) == at }
 
   // The node isn't visited if it's all deleted, so a scan doesn't go through leaves that are dead.
   if last_deletion is some(i) {
     var page = Page<K, U>.blank(part)
     page.add_messages(child.batch.messages[i + 1..])
+    prove every key: K {
+      not page.range.covers(key)
+        or identical(child.value(key), replay(child.batch.messages[i + 1..], key, none))
+    } by {
+      below = replay_updates(child.batch.updates, key, child.node.value_under(key, child.batch))
+      deletion_hides(child.batch.messages, i, key, below)
+    }
+
     return page
   }
 
   var page = match child.node {
     :leaf(leaf) => {
       nodes_touched += 1
-      Page.of_leaf(leaf, part, max_stored)
+      Page.of_leaf(leaf, child.batch, part, max_stored)
     }
     :branch(branch) => branch.first_page(part, max_stored, edit nodes_touched)
   }
 
-  page.add_slot_updates(child.batch)
   page.add_updates(child.batch.updates)
   page.add_messages(child.batch.messages)
   page
