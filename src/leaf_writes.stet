@@ -172,7 +172,7 @@ inline fn Leaf.update_known(edit self, updates: [KeyedUpdate<K, U>], known: [Kno
     picks_skip(updates, picks, 0, count, key, none)
   }
 
-  removal = edit_known(edit @values, proof_only(@keys), updates, known) else return true
+  removal = edit_known(edit @values, @keys, updates, known) else return true
 
   // The removal moves an entry to another slot, so the rest have to be looked up again.
   remove_key(edit @keys, edit @order, known[removal].slot)
@@ -191,26 +191,26 @@ inline fn Leaf.update_known(edit self, updates: [KeyedUpdate<K, U>], known: [Kno
 // Like `edit_by_slot`, but for the updates whose keys were found in the leaf.
 inline fn edit_known<K: Ordered + Copy + Owned, U: Update>(
   edit values: List<U.Value>,
-  keys: ProofOnly<List<K>>,
+  _keys: [K],
   updates: [KeyedUpdate<K, U>],
   known: [Known],
 ) -> Int? {
   spec picks = known_picks(known)
 
-  proved require keys.size == values.size and keys.all_distinct(key => key)
-  proved require are_in_slots(keys, updates, known)
+  proved require _keys.size == values.size and _keys.all_distinct(key => key)
+  proved require are_in_slots(_keys, updates, known)
   claim if result is some(i) { 0 <= i < known.size }
   claim values.size == old values.size - Int(result is not none)
   claim every slot, value in old values {
     if result is some(i) {
       identical(
         after_removal(values, known[i].slot, slot),
-        replay_picks(updates, picks, i + 1, keys[slot], some(value)),
+        replay_picks(updates, picks, i + 1, _keys[slot], some(value)),
       )
     } else {
       identical(
         some(values[slot]),
-        replay_picks(updates, picks, known.size, keys[slot], some(value)),
+        replay_picks(updates, picks, known.size, _keys[slot], some(value)),
       )
     }
   }
@@ -222,7 +222,7 @@ inline fn edit_known<K: Ordered + Copy + Owned, U: Update>(
     invariant every slot, value in old values {
       identical(
         some(values.get(slot) else last),
-        replay_picks(updates, picks, i, keys[slot], some(value)),
+        replay_picks(updates, picks, i, _keys[slot], some(value)),
       )
     }
 
