@@ -8,7 +8,7 @@ import ./src/change
 import ./src/leaf
 import ./src/limits
 import ./src/range { Range }
-import ./src/root { Root }
+import ./src/root { Root, is_logarithmic, is_shallow }
 import ./src/scan
 import ./src/stats
 
@@ -112,6 +112,9 @@ pub data Lookup<V> { value: V?, nodes_touched: Int }
 pub fn DeferredMap.lookup(self, key: K) -> Lookup<U.Value> {
   claim identical(result.value, @value(key))
 
+  // No order of writes makes a read touch many nodes.
+  claim is_logarithmic(result.nodes_touched, @stored()) by { is_shallow(@root) }
+
   var nodes_touched = 0
   value = @root.contents.get(key, edit nodes_touched)
   Lookup { value, nodes_touched }
@@ -120,6 +123,8 @@ pub fn DeferredMap.lookup(self, key: K) -> Lookup<U.Value> {
 // Measures the tree, by visiting every node.
 pub fn DeferredMap.shape(self) -> Shape {
   claim result.fullest_buffer <= @limits.buffer
+  claim result.stored == @stored()
+  claim is_logarithmic(result.height, result.stored) by { is_shallow(@root) }
 
   @root.contents.shape()
 }
@@ -139,6 +144,9 @@ pub fn DeferredMap.scan(self, take start: K? = none, take end: K? = none) -> Sca
 // The value that a key has now. `get` is proved to return it, and the other claims say how each
 // call changes it.
 pub spec fn DeferredMap.value(self, key: K) -> U.Value? { @root.value(key) }
+
+// The number of entries in the leaves, including any that a waiting write will remove.
+pub spec fn DeferredMap.stored(self) -> Int { @root.contents.stored() }
 
 pub spec fn is_between<K: Ordered>(key: K, start: K?, end: K?) -> Bool {
   (start is none or (start is some(low) and low <= key))

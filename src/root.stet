@@ -9,7 +9,7 @@ import ./page { Page, PageSize }
 import ./range { Range }
 import ./shortcuts { Shortcuts }
 import ./stats { Shape, Stats }
-import ./tree { Branch }
+import ./tree { Branch, height_is_logarithmic }
 
 // Updates are much cheaper to route several at a time, but every read has to look through those
 // that haven't been routed yet.
@@ -23,6 +23,7 @@ pub type Root<K: Key + Ordered + Copy + Owned, U: Update> {
 }
   claim @contents.buffers_fit(@limits.buffer)
   claim @contents.branch.agrees_with(@shortcuts)
+  claim @contents.branch.is_balanced(@limits)
 
 // All that a read needs. A scan borrows this, and so doesn't ask for keys that can be hashed.
 //
@@ -80,6 +81,8 @@ fn Contents.empty_inbox<K: Key + Ordered + Copy + Owned, U: Update>(
   edit stats: Stats,
 ) {
   proved require @branch.agrees_with(shortcuts) and @branch.buffers_fit(limits.buffer)
+  proved require @branch.is_balanced(limits)
+  claim @branch.is_balanced(limits)
   claim @branch.agrees_with(shortcuts) and @branch.buffers_fit(limits.buffer)
   claim @inbox.is_empty()
   claim every key: K { identical(@value(key), (old self).value(key)) }
@@ -92,6 +95,7 @@ fn Contents.empty_inbox<K: Key + Ordered + Copy + Owned, U: Update>(
 }
 
 pub fn Contents.get(self, key: K, edit nodes_touched: Int) -> U.Value? {
+  claim nodes_touched == old nodes_touched + @height()
   claim identical(result, @value(key))
 
   apply_updates(@inbox, key, @branch.get(key, edit nodes_touched))
@@ -118,6 +122,7 @@ internal fn Contents.first_page(
 }
 
 pub fn Contents.shape(self) -> Shape {
+  claim result.height == @height() and result.stored == @stored()
   claim every limit: Size {
     if @buffers_fit(limit) { result.fullest_buffer <= limit }
   }
@@ -137,4 +142,21 @@ pub spec fn Contents.value(self, key: K) -> U.Value? {
 // Whether each buffer holds at most `limit` writes.
 pub spec fn Contents.buffers_fit(self, limit: Int) -> Bool {
   @inbox.size + @branch.waiting <= limit and @branch.buffers_fit(limit)
+}
+
+// The levels of nodes, counting the root and the leaves.
+pub spec fn Contents.height(self) -> Int { @branch.level + 1 }
+
+// The entries in the leaves, including any that a waiting write will remove.
+pub spec fn Contents.stored(self) -> Int { @branch.stored() }
+
+// Whether each level after the second has at least doubled the number of entries.
+pub spec fn is_logarithmic(height: Int, stored: Int) -> Bool {
+  height == 2 or (height > 2 and 1 << (height - 1) <= stored)
+}
+
+pub proof fn is_shallow<K: Key + Ordered + Copy + Owned, U: Update>(root: Root<K, U>) {
+  claim is_logarithmic(root.contents.height(), root.contents.stored())
+
+  height_is_logarithmic(root.contents.branch, root.limits)
 }

@@ -7,7 +7,7 @@
 // A function with a `proved require` is at most `internal`. If it were `pub`, each program that
 // imports the package would have to prove the whole tree again for its own types.
 
-part tree_writes, tree_shortcuts, tree_balance, tree_proofs
+part tree_writes, tree_shortcuts, tree_balance, tree_proofs, tree_shape
 
 import ./batch { Batch, KeyedUpdate, Slot, replay_updates }
 import ./bound { Bound }
@@ -24,12 +24,17 @@ import ./stats { Shape, Stats }
 
 pub type Node<K: Ordered + Copy + Owned, U: Update> = leaf(Leaf<K, U>) | branch(Branch<K, U>)
 
+// How far a branch is above its leaves. Each level at least doubles the number of leaves, so no
+// memory could hold a tree that's near the limit.
+pub type Level = u8 where 1 <= it <= 64
+
 // A branch's buffer is its children's batches. Child i has the keys from pivots[i - 1] up to, but
 // not including, pivots[i].
 pub type Branch<K: Ordered + Copy + Owned, U: Update> {
   pivots: List<K>,
   children: List<Child<K, U>>,
   pub readonly waiting: Size,
+  pub readonly level: Level,
 
   // Only the root uses these, so the box keeps every other node small.
   tags: Box<LeafTags<K>> = Box.of(LeafTags.new()),
@@ -45,6 +50,7 @@ pub type Branch<K: Ordered + Copy + Owned, U: Update> {
 }
   claim @waiting == @children.sum(child => child.batch.size)
   claim @children.size == @pivots.size + 1
+  claim every child in @children { child.node.level() + 1 == @level }
   claim every at in @full { at < @children.size }
   claim every j in 0..@pivots.size {
     every i in 0..j { @pivots[i] <= @pivots[j] }
@@ -60,7 +66,12 @@ type Child<K: Ordered + Copy + Owned, U: Update> { batch: Batch<K, U>, node: Nod
 
 // Returns a branch with one child and an empty buffer.
 pub fn Branch.above(take node: Node<K, U>) -> Branch<K, U> {
-  Branch { pivots: [], children: [Child { batch: Batch.new(), node }], waiting: 0 }
+  level = Level(node.level() + 1)
+  Branch { pivots: [], children: [Child { batch: Batch.new(), node }], waiting: 0, level }
+}
+
+fn Node.level(self) -> Int {
+  if self is :branch(branch) { branch.level } else { 0 }
 }
 
 // Returns the position of the child that the key belongs to.
@@ -82,6 +93,7 @@ fn Branch.route_end(self, range: Range<K>) -> Size {
 }
 
 pub fn Branch.get(self, key: K, edit nodes_touched: Int) -> U.Value? {
+  claim nodes_touched == old nodes_touched + @level + 1
   claim identical(result, @value(key))
 
   nodes_touched += 1
@@ -148,6 +160,8 @@ internal fn Branch.first_page(
 
 // Adds this branch and all that's below it to a shape. The root is at level 1.
 pub fn Branch.measure(self, level: Int, edit shape: Shape) {
+  claim shape.height == level + @level
+  claim shape.stored == old shape.stored + @stored()
   claim every limit: Size {
     if @buffers_fit(limit) and old shape.fullest_buffer <= limit { shape.fullest_buffer <= limit }
   }
@@ -155,7 +169,10 @@ pub fn Branch.measure(self, level: Int, edit shape: Shape) {
   shape.nodes += 1
   shape.waiting += @waiting
   shape.fullest_buffer = max(shape.fullest_buffer, @waiting)
-  for child in @children {
+  for done, child in @children {
+    invariant done == 0 or shape.height == level + @level
+    invariant shape.stored == old shape.stored + @children[..done].sum(each => each.node.stored())
+
     match child.node {
       :leaf(leaf) => {
         shape.height = level + 1

@@ -4,15 +4,24 @@ part of tree
 
 // Adds levels while the root has too many children, and removes those that don't branch.
 fn Branch.adjust_height(edit self, limits: Limits, edit stats: Stats) {
+  proved require @is_settled(limits)
+  claim @is_balanced(limits)
   claim @keeps_shortcuts_of(old self)
   claim if (old self).buffers_fit(limits.buffer) { @buffers_fit(limits.buffer) }
   claim @reads_like(old self)
 
   while @children.size == 1 and @children[0].node is :branch(_) {
+    invariant @is_settled(limits) and @keeps_shortcuts_of(old self)
+
     if @waiting > 0 { @send_batch(0, limits, edit stats) } else { @remove_level() }
   }
 
-  while @children.size > limits.max_children() { @add_level(limits, edit stats) }
+  while @children.size > limits.max_children() {
+    invariant @is_settled(limits) and @keeps_shortcuts_of(old self)
+    invariant @children.size >= 2 or @level == 1
+
+    @add_level(limits, edit stats)
+  }
 }
 
 fn Branch.remove_level(edit self) {
@@ -23,18 +32,28 @@ fn Branch.remove_level(edit self) {
 }
 
 fn Branch.add_level(edit self, limits: Limits, edit stats: Stats) {
+  proved require @is_settled(limits) and @children.size > limits.max_children()
+  claim @is_settled(limits) and @children.size >= 2
   claim @keeps_shortcuts_of(old self)
   claim if (old self).buffers_fit(limits.buffer) { @buffers_fit(limits.buffer) }
   claim @reads_like(old self)
 
   root = replace(edit self, Branch.above(:leaf(Leaf.new())))
-  @children[0].node = :branch(root)
+  self = Branch.above(:branch(root))
   @split_child(0, limits, edit stats)
 }
 
 // Cuts a child into as few even pieces as will fit. Its batch has to be empty.
 fn Branch.split_child(edit self, at: Size, limits: Limits, edit stats: Stats) {
   proved require at < @children.size and @children[at].batch.size == 0
+  proved require @children[at].node.is_settled(limits)
+  claim @replaces_child_of(old self, at)
+  claim every i in at..at + @children.size - old @children.size + 1 {
+    @children[i].node.is_sound(limits)
+      and (@children.size == old @children.size or not @children[i].node.is_too_small(limits))
+  }
+
+  claim @children.size > old @children.size or identical(self, old self)
   claim @keeps_shortcuts_of(old self)
   claim @waiting == old @waiting
   claim if (old self).lower_buffers_fit(limits.buffer) { @lower_buffers_fit(limits.buffer) }
@@ -46,16 +65,45 @@ fn Branch.split_child(edit self, at: Size, limits: Limits, edit stats: Stats) {
 
   max_size = @children[at].node.max_size(limits)
   while @children[at].node.size() > max_size {
+    spec added = @children.size - old @children.size
+
+    invariant @replaces_child_of(old self, at) and @keeps_shortcuts_of(old self)
+    invariant @children[at].node.is_settled(limits)
+      and @children[at].node.max_size(limits) == max_size
+    invariant if added == 0 {
+      identical(self, old self)
+    } else {
+      not @children[at].node.is_too_small(limits)
+    }
+
+    invariant every i in at + 1..at + added + 1 {
+      @children[i].node.is_sound(limits) and not @children[i].node.is_too_small(limits)
+    }
+
     size = @children[at].node.size()
-    piece_count = size.ceil_div(max_size)
-    @cut_child(at, size - size / piece_count)
+    @cut_child(at, size - last_piece(size, max_size))
     stats.count_split()
   }
+}
+
+// Returns the size of the last of the fewest even pieces that fit.
+fn last_piece(size: Size, max_size: Size) -> Size {
+  proved require 0 < max_size < size
+  claim result <= max_size and max_size <= 2 * result <= size
+
+  piece_count = size.ceil_div(max_size)
+  prove piece_count >= 2 and (piece_count - 1) * max_size < size <= piece_count * max_size
+  prove (piece_count - 2) * (max_size - 1) >= 0
+  prove piece_count * ((max_size + 1) / 2) <= size
+  size / piece_count
 }
 
 // Leaves a child with its first `kept` entries or children, and makes the rest its next sibling.
 fn Branch.cut_child(edit self, at: Size, kept: Size) {
   proved require at < @children.size and @children[at].batch.size == 0
+  proved require @children[at].node.has_no_full_batch()
+  claim @replaces_child_of(old self, at) and @children.size == old @children.size + 1
+  claim (old @children)[at].node.is_cut_into(@children[at].node, @children[at + 1].node, kept)
   claim @keeps_shortcuts_of(old self)
   claim at < @children.size and @children[at].batch.size == 0 and @waiting == old @waiting
   claim every bound: Bound<K> {
@@ -76,7 +124,8 @@ fn Branch.cut_child(edit self, at: Size, kept: Size) {
 
 // Moves the entries or children from `at` on to a new node, and returns the pivot before that too.
 fn Node.split_off(edit self, at: Size) -> (K, Node<K, U>) {
-  require not (self is :branch(branch) and branch.full.size > 0)
+  proved require @has_no_full_batch()
+  claim (old self).is_cut_into(self, result.1, at)
   claim @obeys(:below(result.0)) and result.1.obeys(:at_least(result.0))
   claim every bound: Bound<K> {
     if (old self).obeys(bound) {
@@ -104,7 +153,8 @@ fn Node.split_off(edit self, at: Size) -> (K, Node<K, U>) {
       waiting = children.sum(child => child.batch.size)
       branch.waiting -= waiting
       branch.tags.clear()
-      (branch.pivots.remove(at - 1), :branch(Branch { pivots, children, waiting }))
+      next = Branch { pivots, children, waiting, level: branch.level }
+      (branch.pivots.remove(at - 1), :branch(next))
     }
   }
 }
@@ -113,7 +163,12 @@ fn Node.split_off(edit self, at: Size) -> (K, Node<K, U>) {
 fn Branch.join_children(edit self, at: Size, edit stats: Stats) {
   proved require at + 1 < @children.size,
     @children[at].batch.size + @children[at + 1].batch.size == 0
-  require @full.is_empty()
+  proved require @full.is_empty()
+  claim at < @children.size and @children[at].batch.size == 0
+  claim @level == old @level
+    and @full.is_empty()
+    and @may_have_small_child == old @may_have_small_child
+  claim @children[at].node.is_join_of((old @children)[at].node, (old @children)[at + 1].node)
   claim @keeps_shortcuts_of(old self)
   claim every bound: Bound<K> {
     if (old self).obeys(bound) { @obeys(bound) }
@@ -121,7 +176,6 @@ fn Branch.join_children(edit self, at: Size, edit stats: Stats) {
 
   claim @reads_like(old self)
 
-  claim at < @children.size and @children[at].batch.size == 0
   claim identical(@children, (old @children)[..at] + [@children[at]] + (old @children)[at + 2..])
   claim every limit: Size {
     if (old @children)[at..at + 2].all(child => child.node.lower_buffers_fit(limit)) {
@@ -141,6 +195,8 @@ fn Branch.join_children(edit self, at: Size, edit stats: Stats) {
 // The pivot has to be above all of this node's keys, and not above any of the next one's.
 fn Node.append(edit self, take pivot: K, take next: Node<K, U>) {
   proved require @obeys(:below(pivot)) and next.obeys(:at_least(pivot))
+  proved require @level() == next.level()
+  claim @is_join_of(old self, old next)
   claim every bound: Bound<K> {
     if (old self).obeys(bound) and bound.admits_pivot(old pivot) and (old next).obeys(bound) {
       @obeys(bound)
@@ -176,6 +232,14 @@ fn Node.append(edit self, take pivot: K, take next: Node<K, U>) {
 
 fn Branch.append(edit self, take pivot: K, take next: Branch<K, U>) {
   proved require @obeys(:below(pivot)) and next.obeys(:at_least(pivot))
+  proved require @level == next.level
+  claim @level == old @level and @may_have_small_child
+  claim every limits: Limits {
+    if (old self).notes_full_batches(limits) and (old next).notes_full_batches(limits) {
+      @notes_full_batches(limits)
+    }
+  }
+
   claim @pivots == old @pivots + [old pivot] + (old next).pivots
   claim identical(@children, old @children + (old next).children)
   claim every key: K {

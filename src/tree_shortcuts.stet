@@ -10,6 +10,7 @@ fn Branch.park_by_shortcut<K: Key + Ordered + Copy + Owned, U: Update>(
   limits: Limits,
 ) -> List<KeyedUpdate<K, U>> {
   proved require @agrees_with(shortcuts)
+  claim @keeps_shape_of(old self, limits)
   claim @agrees_with(shortcuts) and @has_nodes_of(old self)
   claim every keyed in result { not @can_take_shortcut(keyed.key, shortcuts) }
 
@@ -32,6 +33,7 @@ fn Branch.park_by_shortcut<K: Key + Ordered + Copy + Owned, U: Update>(
   others.reserve_exact(updates.size)
   for i, keyed in take updates {
     invariant @agrees_with(shortcuts) and @has_nodes_of(old self) and identical(@tags, old @tags)
+    invariant @keeps_shape_of(old self, limits)
     invariant every other in others { not @can_take_shortcut(other.key, shortcuts) }
     invariant every key: K {
       identical(
@@ -69,6 +71,7 @@ inline fn Branch.park_by_slot(
   // This update will be applied first, so no other kind of write to its key can be waiting.
   proved require @has_in_slot(target.child, keyed.key, target.slot)
   proved require @children[target.child].batch.messages.is_empty()
+  claim @parks_one_in(old self, target.child, full_batch)
   claim @has_nodes_of(old self) and identical(@tags, old @tags)
   claim every key: K {
     identical(@value(key), (old keyed).effect(key, (old self).value(key)))

@@ -10,6 +10,8 @@ internal fn Branch.write(
   edit stats: Stats,
 ) {
   proved require not message.is_empty()
+  proved require @is_balanced(limits)
+  claim @is_balanced(limits)
   claim @keeps_shortcuts_of(old self)
   claim if (old self).buffers_fit(limits.buffer) { @buffers_fit(limits.buffer) }
   claim every key: K {
@@ -29,6 +31,8 @@ internal fn Branch.write_updates<K: Key + Ordered + Copy + Owned, U: Update>(
   edit stats: Stats,
 ) {
   proved require @agrees_with(shortcuts)
+  proved require @is_balanced(limits)
+  claim @is_balanced(limits)
   claim @can_report_to(shortcuts)
   claim if (old self).buffers_fit(limits.buffer) { @buffers_fit(limits.buffer) }
   claim every key: K {
@@ -42,6 +46,9 @@ internal fn Branch.write_updates<K: Key + Ordered + Copy + Owned, U: Update>(
 }
 
 fn Branch.settle_root(edit self, limits: Limits, edit stats: Stats) {
+  proved require @can_settle(limits) and @is_fit_for_root(limits)
+  proved require @children.size == 1 or @has_no_small_child(limits)
+  claim @is_balanced(limits)
   claim @keeps_shortcuts_of(old self)
   claim if (old self).lower_buffers_fit(limits.buffer) { @buffers_fit(limits.buffer) }
   claim @reads_like(old self)
@@ -54,6 +61,8 @@ fn Branch.settle_root(edit self, limits: Limits, edit stats: Stats) {
 
 // Applies every waiting message to the leaves of the tree that this is the root of.
 pub fn Branch.flush(edit self, limits: Limits, edit stats: Stats) {
+  proved require @is_balanced(limits)
+  claim @is_balanced(limits)
   claim @keeps_shortcuts_of(old self)
   claim if (old self).buffers_fit(limits.buffer) { @buffers_fit(limits.buffer) }
   claim @reads_like(old self)
@@ -65,6 +74,7 @@ pub fn Branch.flush(edit self, limits: Limits, edit stats: Stats) {
 // Adds a message to the buffer, which may leave that over its limit.
 fn Branch.park(edit self, take message: Message<K, U>, limits: Limits) {
   proved require not message.is_empty()
+  claim @keeps_shape_of(old self, limits)
   claim @keeps_shortcuts_of(old self)
   claim every limit: Size {
     if (old self).lower_buffers_fit(limit) { @lower_buffers_fit(limit) }
@@ -86,6 +96,7 @@ fn Branch.park(edit self, take message: Message<K, U>, limits: Limits) {
 
 // Like `park`, but for several updates.
 fn Branch.park_updates(edit self, take updates: List<KeyedUpdate<K, U>>, limits: Limits) {
+  claim @keeps_shape_of(old self, limits)
   claim @has_nodes_of(old self)
   claim every key: K {
     identical(@value(key), replay_updates(old updates, key, (old self).value(key)))
@@ -111,7 +122,7 @@ fn Branch.park_updates(edit self, take updates: List<KeyedUpdate<K, U>>, limits:
   routes = @route_each(updates)
   for at in routes { @children[at].batch.prefetch_end() }
   for i, keyed in take updates {
-    invariant @has_nodes_of(old self)
+    invariant @has_nodes_of(old self) and @keeps_shape_of(old self, limits)
     invariant every key: K {
       identical(@value(key), replay_updates((old updates)[..i], key, (old self).value(key)))
     }
@@ -139,7 +150,7 @@ fn Branch.park_updates(edit self, take updates: List<KeyedUpdate<K, U>>, limits:
 
 inline fn Branch.park_update(edit self, at: Size, take keyed: KeyedUpdate<K, U>, full_batch: Int) {
   proved require at == owner(@pivots, keyed.key)
-  claim @has_nodes_of(old self)
+  claim @parks_one_in(old self, at, full_batch)
   claim every key: K {
     identical(@value(key), (old keyed).effect(key, (old self).value(key)))
   }
@@ -204,6 +215,7 @@ fn Branch.route_each(edit self, updates: [KeyedUpdate<K, U>]) -> List<Int> {
 // all that they hold is older than the deletion. The range can't be empty.
 fn Branch.park_deletion(edit self, range: Range<K>, limits: Limits) {
   proved require not range.is_empty()
+  claim @keeps_shape_of(old self, limits)
   claim @keeps_shortcuts_of(old self)
   claim every limit: Size {
     if (old self).lower_buffers_fit(limit) { @lower_buffers_fit(limit) }
@@ -232,6 +244,7 @@ fn Branch.park_deletion(edit self, range: Range<K>, limits: Limits) {
 // Drops the children between these two, and the last one takes over their range.
 fn Branch.drop_between(edit self, first: Size, last: Size) {
   proved require first < last < @children.size
+  claim every limits: Limits { @keeps_shape_of(old self, limits) }
   claim @keeps_shortcuts_of(old self)
   claim @pivots == (old @pivots)[..first + 1] + (old @pivots)[last..]
   claim identical(@children, (old @children)[..first + 1] + (old @children)[last..])
@@ -242,15 +255,25 @@ fn Branch.drop_between(edit self, first: Size, last: Size) {
   @pivots.remove_range(first + 1, last)
   @tags.replace_children(first + 1, last, 0)
   @full.retain(at => at <= first or last <= at)
-  for edit at in @full {
+  spec kept = @full
+  for done, edit at in @full {
+    invariant @full.size == kept.size
+    invariant every i, noted in kept {
+      @full[i] == if i < done and noted >= last { noted - (last - first - 1) } else { noted }
+    }
+
     if at >= last { at -= last - first - 1 }
+  }
+
+  prove every at in 0..@children.size {
+    if (old @full).has(if at <= first { at } else { at + last - first - 1 }) { @full.has(at) }
   }
 }
 
 fn Branch.add_to_batch(edit self, at: Size, take message: Message<K, U>, limits: Limits) {
   proved require @is_for_child(at, message) and not message.is_empty()
   claim @keeps_shortcuts_of(old self)
-  claim @has_nodes_of(old self)
+  claim @parks_one_in(old self, at, limits.full_batch())
   claim every key: K {
     identical(@value(key), (old message).effect(key, (old self).value(key)))
   }
@@ -287,6 +310,8 @@ fn Node.is_spanned_by(self, range: Range<K>) -> Bool {
 // neighbor. The branch may end up with too many or too few children, which is for its parent to
 // mend.
 fn Branch.settle(edit self, limits: Limits, edit stats: Stats) {
+  proved require @can_settle(limits)
+  claim @is_settled(limits) and @level == old @level
   claim @keeps_shortcuts_of(old self)
   claim if (old self).lower_buffers_fit(limits.buffer) { @buffers_fit(limits.buffer) }
   claim every bound: Bound<K> {
@@ -299,16 +324,19 @@ fn Branch.settle(edit self, limits: Limits, edit stats: Stats) {
   @full.sort()
   @full.dedup()
   while @full.pop() is some(at) {
-    invariant @keeps_shortcuts_of(old self)
+    invariant @keeps_shortcuts_of(old self) and @can_settle(limits) and @level == old @level
+    invariant @full.strictly_sorted((a, b) => a < b)
 
     @send_batch(at, limits, edit stats)
   }
 
   loop {
-    invariant @keeps_shortcuts_of(old self)
+    invariant @keeps_shortcuts_of(old self) and @can_settle(limits) and @level == old @level
+    invariant @full.is_empty()
 
     while @waiting > limits.buffer {
-      invariant @keeps_shortcuts_of(old self)
+      invariant @keeps_shortcuts_of(old self) and @can_settle(limits) and @level == old @level
+      invariant @full.is_empty()
 
       @send_batch(@largest_batch(), limits, edit stats)
     }
@@ -320,6 +348,8 @@ fn Branch.settle(edit self, limits: Limits, edit stats: Stats) {
 
 // Joins a child to the next one, and splits them again if together they're too large.
 fn Branch.join_and_settle(edit self, at: Size, limits: Limits, edit stats: Stats) {
+  proved require @can_settle(limits) and @full.is_empty() and @may_have_small_child
+  claim @can_settle(limits) and @full.is_empty() and @level == old @level
   claim @keeps_shortcuts_of(old self)
   claim if (old self).lower_buffers_fit(limits.buffer) { @lower_buffers_fit(limits.buffer) }
   claim every bound: Bound<K> {
@@ -352,6 +382,8 @@ fn Branch.largest_batch(self) -> Size {
 
 // Sends a child its batch, and brings that child back within its limits.
 fn Branch.send_batch(edit self, at: Size, limits: Limits, edit stats: Stats) {
+  proved require at < @children.size and @children[at].node.is_sound(limits)
+  claim @settles_child_of(old self, at, limits)
   claim @keeps_shortcuts_of(old self)
   claim @waiting <= old @waiting
   claim if (old self).lower_buffers_fit_except(at, limits.buffer) {
@@ -372,6 +404,8 @@ fn Branch.send_batch(edit self, at: Size, limits: Limits, edit stats: Stats) {
 // Brings a child whose batch is empty back within its limits, though it may still be too small.
 fn Branch.settle_child(edit self, at: Size, limits: Limits, edit stats: Stats) {
   proved require at < @children.size and @children[at].batch.size == 0
+  proved require @children[at].node.can_settle(limits)
+  claim @settles_child_of(old self, at, limits)
   claim @keeps_shortcuts_of(old self)
   claim @waiting == old @waiting
   claim if (old self).lower_buffers_fit_except(at, limits.buffer) {
@@ -392,6 +426,8 @@ fn Branch.settle_child(edit self, at: Size, limits: Limits, edit stats: Stats) {
 
 // Empties this buffer and all those below it.
 fn Branch.drain(edit self, limits: Limits, edit stats: Stats) {
+  proved require @can_settle(limits)
+  claim @is_settled(limits) and @level == old @level
   claim @keeps_shortcuts_of(old self)
   claim if (old self).lower_buffers_fit(limits.buffer) { @buffers_fit(limits.buffer) }
   claim every bound: Bound<K> {
@@ -403,7 +439,13 @@ fn Branch.drain(edit self, limits: Limits, edit stats: Stats) {
   @full.clear()
 
   // A split only moves the children that come after it, so this goes backward.
-  for at in reverse 0..@children.size { @drain_child(at, limits, edit stats) }
+  for at in reverse 0..@children.size {
+    invariant @keeps_shortcuts_of(old self) and @level == old @level and @full.is_empty()
+    invariant @has_sound_nodes(limits) and @notes_small_children(limits) and at <= @children.size
+    invariant every i in at..@children.size { @children[i].batch.size == 0 }
+
+    @drain_child(at, limits, edit stats)
+  }
 
   // The shortcuts have their own copies of keys, which may have been deleted.
   @tags.clear()
@@ -411,6 +453,8 @@ fn Branch.drain(edit self, limits: Limits, edit stats: Stats) {
 }
 
 fn Branch.drain_child(edit self, at: Size, limits: Limits, edit stats: Stats) {
+  proved require at < @children.size and @children[at].node.is_sound(limits)
+  claim @settles_child_of(old self, at, limits)
   claim @keeps_shortcuts_of(old self)
   claim @reads_like(old self)
   claim if (old self).lower_buffers_fit(limits.buffer) { @lower_buffers_fit(limits.buffer) }
@@ -429,10 +473,11 @@ fn Branch.drain_child(edit self, at: Size, limits: Limits, edit stats: Stats) {
 
 // Moves a child's batch into its node, which may leave that over its limits.
 fn Branch.hand_down(edit self, at: Size, limits: Limits) {
+  proved require at < @children.size and @children[at].node.is_sound(limits)
+  claim @replaces_child_of(old self, at) and @children.size == old @children.size
+  claim @children[at].node.can_settle(limits)
   claim @keeps_shortcuts_of(old self)
-  claim at < @children.size and @children[at].batch.size == 0
   claim @waiting == old @waiting - (old @children)[at].batch.size
-  claim identical(@children, (old @children).with_item_at(at, @children[at]))
   claim every limit: Size {
     if (old @children)[at].node.lower_buffers_fit(limit) {
       @children[at].node.lower_buffers_fit(limit)
@@ -458,6 +503,7 @@ fn Branch.hand_down(edit self, at: Size, limits: Limits) {
 
 // Parks each write of the batch that was above this branch.
 fn Branch.receive(edit self, take batch: Batch<K, U>, limits: Limits) {
+  claim @keeps_shape_of(old self, limits)
   claim every key: K {
     identical(@value(key), (old batch).effect(key, (old self).value(key)))
   }
@@ -474,6 +520,7 @@ fn Branch.receive(edit self, take batch: Batch<K, U>, limits: Limits) {
   @park_updates(updates, limits)
   spec updated = self
   for done, message in take messages {
+    invariant @keeps_shape_of(old self, limits)
     invariant every key: K {
       identical(@value(key), replay((old batch).messages[..done], key, updated.value(key)))
     }
