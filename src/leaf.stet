@@ -11,6 +11,10 @@ import ./search { count_before, count_before_each, count_before_uncached }
 
 pub data Entry<K, V> { key: K, value: V }
 
+// The most entries that a leaf can have, even for a moment, so that a slot or a count fits in a
+// u16.
+pub const max_slots = 65_535
+
 // A new entry takes the next slot, and only `order` is kept sorted. So adding one moves two bytes
 // for each later entry, however large the keys and values are. An entry's *position* is its place
 // in that order.
@@ -19,7 +23,7 @@ pub type Leaf<K: Ordered + Copy + Owned, U: Update> {
   values: List<U.Value> = [],
   order: List<Slot> = [],
 }
-  claim @values.size == @order.size
+  claim @values.size == @order.size <= max_slots
   claim is_ordered(@keys, @order)
 
 pub fn Leaf.new() -> Leaf<K, U> { Leaf {} }
@@ -94,6 +98,7 @@ pub fn Leaf.split_off(edit self, at: Size) -> (K, Leaf<K, U>) {
 // Adds the entries of a leaf whose keys are all greater.
 internal fn Leaf.append(edit self, take next: Leaf<K, U>) {
   proved require @size() == 0 or next.size() == 0 or @key_at(@size() - 1) < next.key_at(0)
+  proved require @size() + next.size() <= max_slots
   claim @size() == old @size() + (old next).size()
   claim every key: K {
     identical(@value(key), (old self).value(key) else (old next).value(key))
@@ -105,7 +110,7 @@ internal fn Leaf.append(edit self, take next: Leaf<K, U>) {
     invariant @order.size == @keys.size + done and @order[..@keys.size] == old @order
     invariant every at in 0..done { @order[@keys.size + at] == @keys.size + order[at] }
 
-    @order.push(Slot(@keys.size + slot))
+    @order.push(new_slot(@keys.size + slot))
   }
 
   @keys.append(keys)
@@ -130,6 +135,7 @@ fn Leaf.take_apart(edit self) -> Parts<K, U> {
 // Returns a leaf of the entries in these slots, which have to be in order of key.
 fn Parts.pick(edit self, slots: [Slot]) -> Leaf<K, U> {
   proved require is_ascending(@keys, slots) and @values.size == @keys.size
+  proved require slots.size <= max_slots
   claim @keys == old @keys and @values.size == old @values.size
   claim every slot, value in old @values {
     slots.any(picked => picked == slot) or identical(@values[slot], value)
@@ -154,6 +160,12 @@ fn Parts.pick(edit self, slots: [Slot]) -> Leaf<K, U> {
   }
 
   Leaf { keys, values, order: List.filled_by(slots.size, slot => Slot(slot)) }
+}
+
+inline fn new_slot(number: Size) -> Slot {
+  proved require number < max_slots
+
+  Slot(number)
 }
 
 // Lists that doubled would leave about a quarter of a map's memory unused, so a leaf's grow by an

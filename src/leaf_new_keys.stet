@@ -9,6 +9,7 @@ data Fresh { index: u32, position: u32 }
 // Applies the updates whose keys are new, and leaves the other entries as they are.
 fn Leaf.add_fresh(edit self, updates: [KeyedUpdate<K, U>], take fresh: List<Fresh>) {
   proved require @are_fresh(updates, fresh)
+  proved require @size() + fresh.size <= max_slots
   claim @keeps_slots_of(old self) and @size() <= old @size() + (old fresh).size
   claim every key: K {
     identical(@value(key), (old self).value(key) else replay_updates(updates, key, none))
@@ -108,6 +109,7 @@ fn is_dense(fresh_count: Size, leaf_size: Size) -> Bool { fresh_count * 16 > lea
 // Puts the next unused slots in the order, one in front of each of these ascending positions.
 fn insert_slots(edit order: List<Slot>, positions: [u32]) {
   proved require are_positions_in(positions, order.size)
+  proved require order.size + positions.size <= max_slots
   claim is_spread(order, old order, positions, 0)
   claim every i, position in positions { order[position + i] == old order.size + i }
 
@@ -147,7 +149,7 @@ fn insert_slots(edit order: List<Slot>, positions: [u32]) {
     invariant is_spread(order, old order, positions, 0)
     invariant every done in 0..i { order[positions[done] + done] == old_size + done }
 
-    order[position + i] = Slot(old_size + i)
+    order[position + i] = new_slot(old_size + i)
   }
 }
 

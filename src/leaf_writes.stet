@@ -15,6 +15,7 @@ const min_searched_together = 8
 // none if an entry may have changed slot.
 internal fn Leaf.receive(edit self, batch: Batch<K, U>) -> List<Known>? {
   proved require every slot in batch.slots { slot < @size() }
+  proved require @size() + batch.size <= max_slots
   claim every key: K {
     identical(@value(key), batch.effect(key, (old self).value_under(key, batch)))
   }
@@ -53,6 +54,7 @@ internal fn Leaf.receive(edit self, batch: Batch<K, U>) -> List<Known>? {
 // Returns false if an update removed its entry.
 fn Leaf.apply_slot_updates(edit self, batch: Batch<K, U>) -> Bool {
   proved require every slot in batch.slots { slot < @size() }
+  proved require @size() + batch.slots.size <= max_slots
   claim every key: K { identical(@value(key), (old self).value_under(key, batch)) }
   claim @size() <= old @size() + batch.slots.size
   claim if result { @keys == old @keys }
@@ -119,6 +121,7 @@ inline fn edit_by_slot<K: Ordered + Copy + Owned, U: Update>(
 // Applies a batch's updates. Those for different keys don't affect each other, so it adds all of
 // the new keys in one pass, and then updates the keys that were already there.
 fn Leaf.apply_updates(edit self, updates: [KeyedUpdate<K, U>]) -> List<Known>? {
+  proved require @size() + updates.size <= max_slots
   claim every bound: Bound<K> {
     if (old self).obeys(bound) and updates.all(keyed => bound.admits(keyed.key)) { @obeys(bound) }
   }
@@ -156,6 +159,7 @@ inline fn Leaf.update_known(edit self, updates: [KeyedUpdate<K, U>], known: [Kno
   spec picks = known_picks(known)
 
   proved require @has_keys_of(updates, known)
+  proved require @size() + known.size <= max_slots
   claim every key: K {
     identical(@value(key), replay_picks(updates, picks, known.size, key, (old self).value(key)))
   }
@@ -238,7 +242,7 @@ inline fn edit_known<K: Ordered + Copy + Owned, U: Update>(
 // Finds each update's key, or the position where that would go.
 fn Leaf.locate(self, updates: [KeyedUpdate<K, U>]) -> (List<Known>, List<Fresh>) {
   claim @are_known(updates, result.0) and @are_fresh(updates, result.1)
-  claim result.1.size <= updates.size and result.0.size + result.1.size == updates.size
+  claim result.0.size + result.1.size == updates.size
 
   (keys, order) = (@keys[..], @order[..])
   if order.is_empty() {
@@ -271,6 +275,7 @@ fn Leaf.locate(self, updates: [KeyedUpdate<K, U>]) -> (List<Known>, List<Fresh>)
 }
 
 fn Leaf.apply(edit self, message: Message<K, U>) {
+  proved require @size() < max_slots
   claim every bound: Bound<K> {
     if (old self).obeys(bound) and message.obeys(bound) { @obeys(bound) }
   }
@@ -290,6 +295,7 @@ fn Leaf.apply(edit self, message: Message<K, U>) {
 
 // Returns false if that removed an entry.
 fn Leaf.update(edit self, keyed: KeyedUpdate<K, U>) -> ignorable Bool {
+  proved require @size() < max_slots
   claim every key: K {
     identical(@value(key), keyed.effect(key, (old self).value(key)))
   }
@@ -303,6 +309,7 @@ fn Leaf.update(edit self, keyed: KeyedUpdate<K, U>) -> ignorable Bool {
 }
 
 fn Leaf.edit_value(edit self, key: K, apply: fn(take U.Value?) -> U.Value?) {
+  proved require @size() < max_slots
   claim identical(@value(key), apply((old self).value(key)))
   claim every other: K {
     other == key or identical(@value(other), (old self).value(other))
@@ -322,7 +329,7 @@ fn Leaf.edit_value(edit self, key: K, apply: fn(take U.Value?) -> U.Value?) {
     }
   } else if take apply(none) is some(value) {
     @make_room(1)
-    @order.insert(at, Slot(@keys.size))
+    @order.insert(at, new_slot(@keys.size))
     @keys.push(key)
     @values.push(value)
   }

@@ -25,7 +25,8 @@ pub data Limits {
 pub type Fanout = Size where 3 <= it
 pub type LeafSize = Size where 1 <= it
 
-// A leaf has 65,536 slots, which have to be enough for this many entries, a join and a batch.
+// A leaf's slots have to be enough for this many entries, and a join or a batch. `max_batch` says
+// why they are.
 internal fn Limits.max_entries(self) -> LeafSize { min(@leaf, 1 << 14) }
 
 internal fn Limits.max_children(self) -> Fanout { min(@fanout, max(32, @buffer / 256)) }

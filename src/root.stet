@@ -22,6 +22,7 @@ pub type Root<K: Key + Ordered + Copy + Owned, U: Update> {
   pub readonly limits: Limits,
 }
   claim @contents.buffers_fit(@limits.buffer)
+  claim @contents.inbox.size < inbox_size
   claim @contents.branch.agrees_with(@shortcuts)
   claim @contents.branch.is_balanced(@limits)
 
@@ -81,7 +82,7 @@ fn Contents.empty_inbox<K: Key + Ordered + Copy + Owned, U: Update>(
   edit stats: Stats,
 ) {
   proved require @branch.agrees_with(shortcuts) and @branch.buffers_fit(limits.buffer)
-  proved require @branch.is_balanced(limits)
+  proved require @branch.is_balanced(limits) and @inbox.size <= inbox_size
   claim @branch.is_balanced(limits)
   claim @branch.agrees_with(shortcuts) and @branch.buffers_fit(limits.buffer)
   claim @inbox.is_empty()

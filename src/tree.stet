@@ -12,7 +12,7 @@ part tree_writes, tree_shortcuts, tree_balance, tree_proofs, tree_shape
 import ./batch { Batch, KeyedUpdate, Slot, replay_updates }
 import ./bound { Bound }
 import ./change { Update }
-import ./leaf { Leaf, slot_update_applies }
+import ./leaf { Leaf, max_slots, slot_update_applies }
 import ./leaf_tags { LeafTags, Shortcut }
 import ./limits { Limits }
 import ./message { Message, deletion_hides, replay }
@@ -25,7 +25,7 @@ import ./stats { Shape, Stats }
 pub type Node<K: Ordered + Copy + Owned, U: Update> = leaf(Leaf<K, U>) | branch(Branch<K, U>)
 
 // How far a branch is above its leaves. Each level at least doubles the number of leaves, so no
-// memory could hold a tree that's near the limit.
+// memory could hold a tree that's near the limit. `max_batch` relies on there being one.
 pub type Level = u8 where 1 <= it <= 64
 
 // A branch's buffer is its children's batches. Child i has the keys from pivots[i - 1] up to, but

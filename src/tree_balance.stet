@@ -164,6 +164,7 @@ fn Branch.join_children(edit self, at: Size, edit stats: Stats) {
   proved require at + 1 < @children.size,
     @children[at].batch.size + @children[at + 1].batch.size == 0
   proved require @full.is_empty()
+  proved require @children[at].node.can_join(@children[at + 1].node)
   claim at < @children.size and @children[at].batch.size == 0
   claim @level == old @level
     and @full.is_empty()
@@ -195,7 +196,7 @@ fn Branch.join_children(edit self, at: Size, edit stats: Stats) {
 // The pivot has to be above all of this node's keys, and not above any of the next one's.
 fn Node.append(edit self, take pivot: K, take next: Node<K, U>) {
   proved require @obeys(:below(pivot)) and next.obeys(:at_least(pivot))
-  proved require @level() == next.level()
+  proved require @level() == next.level() and @can_join(next)
   claim @is_join_of(old self, old next)
   claim every bound: Bound<K> {
     if (old self).obeys(bound) and bound.admits_pivot(old pivot) and (old next).obeys(bound) {

@@ -2,6 +2,23 @@
 
 part of tree
 
+// A settled branch has no larger batch, since either its whole buffer is that small or the batch
+// would be full.
+pub const max_settled_batch = 512
+
+// The largest that a batch can get before it's sent. At each level on its way down, it can pick up
+// one that was waiting there. Even at the lowest, it fits in a leaf's slots beside a full leaf.
+spec fn max_batch(level: Int) -> Int { max_settled_batch * (67 - level) }
+
+spec fn Branch.largest_batch_size(self) -> Int {
+  opaque
+
+  claim every child in @children { child.batch.size <= result }
+  claim any child in @children { child.batch.size == result }
+
+  @children.map(child => child.batch.size).max() else 0
+}
+
 // Whether the whole tree under this root is as it should be between calls.
 pub spec fn Branch.is_balanced(self, limits: Limits) -> Bool {
   @is_settled(limits) and @is_fit_for_root(limits)
@@ -18,7 +35,9 @@ spec fn Branch.is_settled(self, limits: Limits) -> Bool {
   @full.is_empty()
     and (@children.size == 1 or @has_no_small_child(limits))
     and every child in @children {
-      child.batch.size < limits.full_batch() and child.node.is_sound(limits)
+      child.batch.size < limits.full_batch()
+        and child.batch.size <= max_settled_batch
+        and child.node.is_sound(limits)
     }
 }
 
@@ -48,16 +67,20 @@ spec fn Branch.notes_small_children(self, limits: Limits) -> Bool {
 
 // Whether this branch has a note of everything that `settle` has to mend.
 spec fn Branch.can_settle(self, limits: Limits) -> Bool {
-  @has_sound_nodes(limits) and @notes_full_batches(limits) and @notes_small_children(limits)
+  @has_sound_nodes(limits)
+    and @notes_full_batches(limits)
+    and @notes_small_children(limits)
+    and @largest_batch_size() <= max_batch(@level)
 }
 
 spec fn Node.can_settle(self, limits: Limits) -> Bool {
   if self is :branch(branch) { branch.can_settle(limits) } else { true }
 }
 
-// Whether this branch differs from the other only as it would from parking writes.
-spec fn Branch.keeps_shape_of(self, before: Branch<K, U>, limits: Limits) -> Bool {
+// Whether this branch differs from the other only as it would from parking `count` writes.
+spec fn Branch.keeps_shape_of(self, before: Branch<K, U>, count: Int, limits: Limits) -> Bool {
   @level == before.level
+    and @largest_batch_size() <= before.largest_batch_size() + count
     and @may_have_small_child == before.may_have_small_child
     and min(before.children.size, 2) <= @children.size <= before.children.size
     and (not before.has_sound_nodes(limits) or @has_sound_nodes(limits))
@@ -119,8 +142,12 @@ spec fn Node.is_cut_into(self, first: Node<K, U>, second: Node<K, U>, kept: Int)
     }
 }
 
+spec fn Node.can_join(self, next: Node<K, U>) -> Bool {
+  self is :branch(_) or @size() + next.size() <= max_slots
+}
+
 spec fn Node.is_join_of(self, first: Node<K, U>, second: Node<K, U>) -> Bool {
-  @level() == first.level() and every limits: Limits {
+  @level() == first.level() and @size() == first.size() + second.size() and every limits: Limits {
     if first.can_settle(limits) and second.can_settle(limits) { @can_settle(limits) }
   }
 }

@@ -10,7 +10,8 @@ fn Branch.park_by_shortcut<K: Key + Ordered + Copy + Owned, U: Update>(
   limits: Limits,
 ) -> List<KeyedUpdate<K, U>> {
   proved require @agrees_with(shortcuts)
-  claim @keeps_shape_of(old self, limits)
+  claim result.size <= (old updates).size
+  claim @keeps_shape_of(old self, (old updates).size - result.size, limits)
   claim @agrees_with(shortcuts) and @has_nodes_of(old self)
   claim every keyed in result { not @can_take_shortcut(keyed.key, shortcuts) }
 
@@ -33,7 +34,7 @@ fn Branch.park_by_shortcut<K: Key + Ordered + Copy + Owned, U: Update>(
   others.reserve_exact(updates.size)
   for i, keyed in take updates {
     invariant @agrees_with(shortcuts) and @has_nodes_of(old self) and identical(@tags, old @tags)
-    invariant @keeps_shape_of(old self, limits)
+    invariant others.size <= i and @keeps_shape_of(old self, i - others.size, limits)
     invariant every other in others { not @can_take_shortcut(other.key, shortcuts) }
     invariant every key: K {
       identical(

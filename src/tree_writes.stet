@@ -32,6 +32,7 @@ internal fn Branch.write_updates<K: Key + Ordered + Copy + Owned, U: Update>(
 ) {
   proved require @agrees_with(shortcuts)
   proved require @is_balanced(limits)
+  proved require updates.size <= max_settled_batch
   claim @is_balanced(limits)
   claim @can_report_to(shortcuts)
   claim if (old self).buffers_fit(limits.buffer) { @buffers_fit(limits.buffer) }
@@ -74,7 +75,7 @@ pub fn Branch.flush(edit self, limits: Limits, edit stats: Stats) {
 // Adds a message to the buffer, which may leave that over its limit.
 fn Branch.park(edit self, take message: Message<K, U>, limits: Limits) {
   proved require not message.is_empty()
-  claim @keeps_shape_of(old self, limits)
+  claim @keeps_shape_of(old self, 1, limits)
   claim @keeps_shortcuts_of(old self)
   claim every limit: Size {
     if (old self).lower_buffers_fit(limit) { @lower_buffers_fit(limit) }
@@ -96,7 +97,7 @@ fn Branch.park(edit self, take message: Message<K, U>, limits: Limits) {
 
 // Like `park`, but for several updates.
 fn Branch.park_updates(edit self, take updates: List<KeyedUpdate<K, U>>, limits: Limits) {
-  claim @keeps_shape_of(old self, limits)
+  claim @keeps_shape_of(old self, (old updates).size, limits)
   claim @has_nodes_of(old self)
   claim every key: K {
     identical(@value(key), replay_updates(old updates, key, (old self).value(key)))
@@ -122,7 +123,7 @@ fn Branch.park_updates(edit self, take updates: List<KeyedUpdate<K, U>>, limits:
   routes = @route_each(updates)
   for at in routes { @children[at].batch.prefetch_end() }
   for i, keyed in take updates {
-    invariant @has_nodes_of(old self) and @keeps_shape_of(old self, limits)
+    invariant @has_nodes_of(old self) and @keeps_shape_of(old self, i, limits)
     invariant every key: K {
       identical(@value(key), replay_updates((old updates)[..i], key, (old self).value(key)))
     }
@@ -215,7 +216,7 @@ fn Branch.route_each(edit self, updates: [KeyedUpdate<K, U>]) -> List<Int> {
 // all that they hold is older than the deletion. The range can't be empty.
 fn Branch.park_deletion(edit self, range: Range<K>, limits: Limits) {
   proved require not range.is_empty()
-  claim @keeps_shape_of(old self, limits)
+  claim @keeps_shape_of(old self, 1, limits)
   claim @keeps_shortcuts_of(old self)
   claim every limit: Size {
     if (old self).lower_buffers_fit(limit) { @lower_buffers_fit(limit) }
@@ -244,7 +245,7 @@ fn Branch.park_deletion(edit self, range: Range<K>, limits: Limits) {
 // Drops the children between these two, and the last one takes over their range.
 fn Branch.drop_between(edit self, first: Size, last: Size) {
   proved require first < last < @children.size
-  claim every limits: Limits { @keeps_shape_of(old self, limits) }
+  claim every limits: Limits { @keeps_shape_of(old self, 0, limits) }
   claim @keeps_shortcuts_of(old self)
   claim @pivots == (old @pivots)[..first + 1] + (old @pivots)[last..]
   claim identical(@children, (old @children)[..first + 1] + (old @children)[last..])
@@ -349,6 +350,7 @@ fn Branch.settle(edit self, limits: Limits, edit stats: Stats) {
 // Joins a child to the next one, and splits them again if together they're too large.
 fn Branch.join_and_settle(edit self, at: Size, limits: Limits, edit stats: Stats) {
   proved require @can_settle(limits) and @full.is_empty() and @may_have_small_child
+  proved require at + 1 < @children.size and @largest_batch_size() <= max_settled_batch
   claim @can_settle(limits) and @full.is_empty() and @level == old @level
   claim @keeps_shortcuts_of(old self)
   claim if (old self).lower_buffers_fit(limits.buffer) { @lower_buffers_fit(limits.buffer) }
@@ -383,6 +385,7 @@ fn Branch.largest_batch(self) -> Size {
 // Sends a child its batch, and brings that child back within its limits.
 fn Branch.send_batch(edit self, at: Size, limits: Limits, edit stats: Stats) {
   proved require at < @children.size and @children[at].node.is_sound(limits)
+  proved require @children[at].batch.size <= max_batch(@level)
   claim @settles_child_of(old self, at, limits)
   claim @keeps_shortcuts_of(old self)
   claim @waiting <= old @waiting
@@ -442,6 +445,7 @@ fn Branch.drain(edit self, limits: Limits, edit stats: Stats) {
   for at in reverse 0..@children.size {
     invariant @keeps_shortcuts_of(old self) and @level == old @level and @full.is_empty()
     invariant @has_sound_nodes(limits) and @notes_small_children(limits) and at <= @children.size
+    invariant @largest_batch_size() <= max_batch(@level)
     invariant every i in at..@children.size { @children[i].batch.size == 0 }
 
     @drain_child(at, limits, edit stats)
@@ -454,6 +458,7 @@ fn Branch.drain(edit self, limits: Limits, edit stats: Stats) {
 
 fn Branch.drain_child(edit self, at: Size, limits: Limits, edit stats: Stats) {
   proved require at < @children.size and @children[at].node.is_sound(limits)
+  proved require @children[at].batch.size <= max_batch(@level)
   claim @settles_child_of(old self, at, limits)
   claim @keeps_shortcuts_of(old self)
   claim @reads_like(old self)
@@ -474,6 +479,11 @@ fn Branch.drain_child(edit self, at: Size, limits: Limits, edit stats: Stats) {
 // Moves a child's batch into its node, which may leave that over its limits.
 fn Branch.hand_down(edit self, at: Size, limits: Limits) {
   proved require at < @children.size and @children[at].node.is_sound(limits)
+  proved require @children[at].batch.size <= max_batch(@level)
+  claim if @children[at].node is :leaf(leaf) {
+    leaf.size() <= limits.max_entries() + (old @children)[at].batch.size
+  }
+
   claim @replaces_child_of(old self, at) and @children.size == old @children.size
   claim @children[at].node.can_settle(limits)
   claim @keeps_shortcuts_of(old self)
@@ -503,7 +513,7 @@ fn Branch.hand_down(edit self, at: Size, limits: Limits) {
 
 // Parks each write of the batch that was above this branch.
 fn Branch.receive(edit self, take batch: Batch<K, U>, limits: Limits) {
-  claim @keeps_shape_of(old self, limits)
+  claim @keeps_shape_of(old self, (old batch).size, limits)
   claim every key: K {
     identical(@value(key), (old batch).effect(key, (old self).value(key)))
   }
@@ -520,7 +530,7 @@ fn Branch.receive(edit self, take batch: Batch<K, U>, limits: Limits) {
   @park_updates(updates, limits)
   spec updated = self
   for done, message in take messages {
-    invariant @keeps_shape_of(old self, limits)
+    invariant @keeps_shape_of(old self, (old batch).updates.size + done, limits)
     invariant every key: K {
       identical(@value(key), replay((old batch).messages[..done], key, updated.value(key)))
     }
