@@ -94,6 +94,7 @@ pub fn DeferredMap.delete_range(edit self, take start: K?, take end: K?) {
 // Applies all the writes that are waiting, and frees what they delete. It changes no answer, but
 // makes later reads cheaper. It visits every node.
 pub fn DeferredMap.flush(edit self) {
+  claim @is_flushed()
   claim every key: K { identical(@value(key), (old self).value(key)) }
 
   @root.flush(edit @stats)
@@ -123,6 +124,7 @@ pub fn DeferredMap.lookup(self, key: K) -> Lookup<U.Value> {
 // Measures the tree, by visiting every node.
 pub fn DeferredMap.shape(self) -> Shape {
   claim result.fullest_buffer <= @limits.buffer
+  claim if @is_flushed() { result.waiting == 0 }
   claim result.stored == @stored()
   claim is_logarithmic(result.height, result.stored) by { is_shallow(@root) }
 
@@ -147,6 +149,9 @@ pub spec fn DeferredMap.value(self, key: K) -> U.Value? { @root.value(key) }
 
 // The number of entries in the leaves, including any that a waiting write will remove.
 pub spec fn DeferredMap.stored(self) -> Int { @root.contents.stored() }
+
+// Whether no write is waiting in any buffer.
+pub spec fn DeferredMap.is_flushed(self) -> Bool { @root.contents.buffers_fit(0) }
 
 pub spec fn is_between<K: Ordered>(key: K, start: K?, end: K?) -> Bool {
   (start is none or (start is some(low) and low <= key))

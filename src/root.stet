@@ -68,6 +68,7 @@ pub fn Root.write(edit self, take message: Message<K, U>, edit stats: Stats) {
 }
 
 pub fn Root.flush(edit self, edit stats: Stats) {
+  claim @contents.buffers_fit(0)
   claim every key: K { identical(@value(key), (old self).value(key)) }
 
   @contents.empty_inbox(edit @shortcuts, @limits, edit stats)
@@ -123,6 +124,7 @@ internal fn Contents.first_page(
 }
 
 pub fn Contents.shape(self) -> Shape {
+  claim if @buffers_fit(0) { result.waiting == 0 }
   claim result.height == @height() and result.stored == @stored()
   claim every limit: Size {
     if @buffers_fit(limit) { result.fullest_buffer <= limit }

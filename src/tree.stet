@@ -160,6 +160,7 @@ internal fn Branch.first_page(
 
 // Adds this branch and all that's below it to a shape. The root is at level 1.
 pub fn Branch.measure(self, level: Int, edit shape: Shape) {
+  claim if @is_drained() { shape.waiting == old shape.waiting }
   claim shape.height == level + @level
   claim shape.stored == old shape.stored + @stored()
   claim every limit: Size {
@@ -170,6 +171,7 @@ pub fn Branch.measure(self, level: Int, edit shape: Shape) {
   shape.waiting += @waiting
   shape.fullest_buffer = max(shape.fullest_buffer, @waiting)
   for done, child in @children {
+    invariant if @is_drained() { shape.waiting == old shape.waiting }
     invariant done == 0 or shape.height == level + @level
     invariant shape.stored == old shape.stored + @children[..done].sum(each => each.node.stored())
 

@@ -36,6 +36,10 @@ fn append(edit tree: Tree, keys: [Int], limits: Limits) {
 
 fn batch_sizes(tree: Tree) -> List<Size> { tree.children.map(child => child.batch.size) }
 
+fn lower_batch_sizes(tree: Tree) -> List<List<Size>> {
+  tree.children.map(child => if child.node is :branch(branch) { batch_sizes(branch) } else { [] })
+}
+
 fn is_like_new(tree: Tree) -> Bool {
   tree.children == new_tree().children and tree.pivots.is_empty() and tree.waiting == 0
 }
@@ -98,6 +102,20 @@ test "a full buffer sends only its largest batch" {
 
   append(edit tree, [5], limits)
   expect batch_sizes(tree) == [1, 0, 1]
+}
+
+test "a full buffer below the root sends only its largest batch too" {
+  limits = Limits { buffer: 4, fanout: 3, leaf: 4 }
+  var tree = new_tree()
+  append(edit tree, List.filled_by(16, i => i), Limits { ..limits, buffer: 16 })
+  flush(edit tree, limits)
+  expect tree.pivots == [8] and lower_batch_sizes(tree) == [[0, 0], [0, 0]]
+
+  // The root sends the first four keys, which fit, and later four more, which don't.
+  (first, second) = each((0, 4), (4, 0))
+  append(edit tree, [first, first, first, second, 8, second, first, first, second], limits)
+  expect batch_sizes(tree) == [0, 1]
+  expect lower_batch_sizes(tree) == [if first == 0 { [0, 3] } else { [3, 0] }, [0, 0]]
 }
 
 test "a large buffer is full as soon as one batch is" {

@@ -5,6 +5,7 @@ part of tree
 // Adds levels while the root has too many children, and removes those that don't branch.
 fn Branch.adjust_height(edit self, limits: Limits, edit stats: Stats) {
   proved require @is_settled(limits)
+  claim if (old self).is_drained() { @is_drained() }
   claim @is_balanced(limits)
   claim @keeps_shortcuts_of(old self)
   claim if (old self).buffers_fit(limits.buffer) { @buffers_fit(limits.buffer) }
@@ -12,12 +13,14 @@ fn Branch.adjust_height(edit self, limits: Limits, edit stats: Stats) {
 
   while @children.size == 1 and @children[0].node is :branch(_) {
     invariant @is_settled(limits) and @keeps_shortcuts_of(old self)
+    invariant if (old self).is_drained() { @is_drained() }
 
     if @waiting > 0 { @send_batch(0, limits, edit stats) } else { @remove_level() }
   }
 
   while @children.size > limits.max_children() {
     invariant @is_settled(limits) and @keeps_shortcuts_of(old self)
+    invariant if (old self).is_drained() { @is_drained() }
     invariant @children.size >= 2 or @level == 1
 
     @add_level(limits, edit stats)
@@ -33,6 +36,7 @@ fn Branch.remove_level(edit self) {
 
 fn Branch.add_level(edit self, limits: Limits, edit stats: Stats) {
   proved require @is_settled(limits) and @children.size > limits.max_children()
+  claim if (old self).is_drained() { @is_drained() }
   claim @is_settled(limits) and @children.size >= 2
   claim @keeps_shortcuts_of(old self)
   claim if (old self).buffers_fit(limits.buffer) { @buffers_fit(limits.buffer) }
@@ -47,6 +51,7 @@ fn Branch.add_level(edit self, limits: Limits, edit stats: Stats) {
 fn Branch.split_child(edit self, at: Size, limits: Limits, edit stats: Stats) {
   proved require at < @children.size and @children[at].batch.size == 0
   proved require @children[at].node.is_settled(limits)
+  claim if (old @children)[at].node.buffers_fit(0) { @drains_child_of(old self, at) }
   claim @replaces_child_of(old self, at)
   claim every i in at..at + @children.size - old @children.size + 1 {
     @children[i].node.is_sound(limits)
@@ -76,6 +81,7 @@ fn Branch.split_child(edit self, at: Size, limits: Limits, edit stats: Stats) {
       not @children[at].node.is_too_small(limits)
     }
 
+    invariant if (old @children)[at].node.buffers_fit(0) { @drains_child_of(old self, at) }
     invariant every i in at + 1..at + added + 1 {
       @children[i].node.is_sound(limits) and not @children[i].node.is_too_small(limits)
     }
@@ -102,6 +108,7 @@ fn last_piece(size: Size, max_size: Size) -> Size {
 fn Branch.cut_child(edit self, at: Size, kept: Size) {
   proved require at < @children.size and @children[at].batch.size == 0
   proved require @children[at].node.has_no_full_batch()
+  claim if (old @children)[at].node.buffers_fit(0) { @drains_child_of(old self, at) }
   claim @replaces_child_of(old self, at) and @children.size == old @children.size + 1
   claim (old @children)[at].node.is_cut_into(@children[at].node, @children[at + 1].node, kept)
   claim @keeps_shortcuts_of(old self)
@@ -165,6 +172,7 @@ fn Branch.join_children(edit self, at: Size, edit stats: Stats) {
     @children[at].batch.size + @children[at + 1].batch.size == 0
   proved require @full.is_empty()
   proved require @children[at].node.can_join(@children[at + 1].node)
+  claim if (old self).is_drained() { @is_drained() }
   claim at < @children.size and @children[at].batch.size == 0
   claim @level == old @level
     and @full.is_empty()
@@ -197,6 +205,7 @@ fn Branch.join_children(edit self, at: Size, edit stats: Stats) {
 fn Node.append(edit self, take pivot: K, take next: Node<K, U>) {
   proved require @obeys(:below(pivot)) and next.obeys(:at_least(pivot))
   proved require @level() == next.level() and @can_join(next)
+  claim if (old self).buffers_fit(0) and (old next).buffers_fit(0) { @buffers_fit(0) }
   claim @is_join_of(old self, old next)
   claim every bound: Bound<K> {
     if (old self).obeys(bound) and bound.admits_pivot(old pivot) and (old next).obeys(bound) {

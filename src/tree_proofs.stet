@@ -38,6 +38,9 @@ pub spec fn Branch.buffers_fit(self, limit: Int) -> Bool {
   @waiting <= limit and every child in @children { child.node.buffers_fit(limit) }
 }
 
+// Whether no write is waiting in or below this branch.
+pub spec fn Branch.is_drained(self) -> Bool { @buffers_fit(0) }
+
 spec fn Node.buffers_fit(self, limit: Int) -> Bool {
   if self is :branch(branch) { branch.buffers_fit(limit) } else { true }
 }

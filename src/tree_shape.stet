@@ -58,7 +58,8 @@ spec fn Branch.has_no_small_child(self, limits: Limits) -> Bool {
 }
 
 spec fn Branch.notes_full_batches(self, limits: Limits) -> Bool {
-  every at, child in @children { child.batch.size < limits.full_batch() or @full.has(at) }
+  (limits.has_large_buffer() or @full.is_empty())
+    and every at, child in @children { child.batch.size < limits.full_batch() or @full.has(at) }
 }
 
 spec fn Branch.notes_small_children(self, limits: Limits) -> Bool {
@@ -81,6 +82,7 @@ spec fn Node.can_settle(self, limits: Limits) -> Bool {
 spec fn Branch.keeps_shape_of(self, before: Branch<K, U>, count: Int, limits: Limits) -> Bool {
   @level == before.level
     and @largest_batch_size() <= before.largest_batch_size() + count
+    and @waiting <= before.waiting + 2 * count
     and @may_have_small_child == before.may_have_small_child
     and min(before.children.size, 2) <= @children.size <= before.children.size
     and (not before.has_sound_nodes(limits) or @has_sound_nodes(limits))
@@ -93,6 +95,8 @@ spec fn Branch.parks_one_in(self, before: Branch<K, U>, at: Int, full_batch: Int
   @has_nodes_of(before)
     and @level == before.level
     and @may_have_small_child == before.may_have_small_child
+    and @waiting == before.waiting + 1
+    and (full_batch < Int.max_value() or @full == before.full)
     and every i, child in @children {
       child.batch.size == before.children[i].batch.size + Int(i == at)
         and (@full.has(i)
@@ -149,6 +153,13 @@ spec fn Node.can_join(self, next: Node<K, U>) -> Bool {
 spec fn Node.is_join_of(self, first: Node<K, U>, second: Node<K, U>) -> Bool {
   @level() == first.level() and @size() == first.size() + second.size() and every limits: Limits {
     if first.can_settle(limits) and second.can_settle(limits) { @can_settle(limits) }
+  }
+}
+
+// Whether nothing is waiting below the children that have replaced this one.
+spec fn Branch.drains_child_of(self, before: Branch<K, U>, at: Int) -> Bool {
+  every i, child in @children {
+    if at <= i <= at + @children.size - before.children.size { child.node.buffers_fit(0) }
   }
 }
 

@@ -61,8 +61,9 @@ fn Branch.settle_root(edit self, limits: Limits, edit stats: Stats) {
 }
 
 // Applies every waiting message to the leaves of the tree that this is the root of.
-pub fn Branch.flush(edit self, limits: Limits, edit stats: Stats) {
+internal fn Branch.flush(edit self, limits: Limits, edit stats: Stats) {
   proved require @is_balanced(limits)
+  claim @is_drained()
   claim @is_balanced(limits)
   claim @keeps_shortcuts_of(old self)
   claim if (old self).buffers_fit(limits.buffer) { @buffers_fit(limits.buffer) }
@@ -312,6 +313,7 @@ fn Node.is_spanned_by(self, range: Range<K>) -> Bool {
 // mend.
 fn Branch.settle(edit self, limits: Limits, edit stats: Stats) {
   proved require @can_settle(limits)
+  claim if (old self).is_drained() { @is_drained() }
   claim @is_settled(limits) and @level == old @level
   claim @keeps_shortcuts_of(old self)
   claim if (old self).lower_buffers_fit(limits.buffer) { @buffers_fit(limits.buffer) }
@@ -324,19 +326,23 @@ fn Branch.settle(edit self, limits: Limits, edit stats: Stats) {
   // A split only moves the children that come after it, so this goes backward.
   @full.sort()
   @full.dedup()
-  while @full.pop() is some(at) {
+  while @full.last() is some(at) {
     invariant @keeps_shortcuts_of(old self) and @can_settle(limits) and @level == old @level
+    invariant if (old self).is_drained() { @is_drained() }
     invariant @full.strictly_sorted((a, b) => a < b)
 
     @send_batch(at, limits, edit stats)
+    @full.pop()
   }
 
   loop {
     invariant @keeps_shortcuts_of(old self) and @can_settle(limits) and @level == old @level
+    invariant if (old self).is_drained() { @is_drained() }
     invariant @full.is_empty()
 
     while @waiting > limits.buffer {
       invariant @keeps_shortcuts_of(old self) and @can_settle(limits) and @level == old @level
+      invariant if (old self).is_drained() { @is_drained() }
       invariant @full.is_empty()
 
       @send_batch(@largest_batch(), limits, edit stats)
@@ -351,6 +357,7 @@ fn Branch.settle(edit self, limits: Limits, edit stats: Stats) {
 fn Branch.join_and_settle(edit self, at: Size, limits: Limits, edit stats: Stats) {
   proved require @can_settle(limits) and @full.is_empty() and @may_have_small_child
   proved require at + 1 < @children.size and @largest_batch_size() <= max_settled_batch
+  claim if (old self).is_drained() { @is_drained() }
   claim @can_settle(limits) and @full.is_empty() and @level == old @level
   claim @keeps_shortcuts_of(old self)
   claim if (old self).lower_buffers_fit(limits.buffer) { @lower_buffers_fit(limits.buffer) }
@@ -379,6 +386,9 @@ fn Branch.find_small_child(edit self, limits: Limits) -> Size? {
 }
 
 fn Branch.largest_batch(self) -> Size {
+  claim result < @children.size
+  claim every child in @children { child.batch.size <= @children[result].batch.size }
+
   @children.find_max_by(child => child.batch.size) else panic("a branch has a child")
 }
 
@@ -386,9 +396,15 @@ fn Branch.largest_batch(self) -> Size {
 fn Branch.send_batch(edit self, at: Size, limits: Limits, edit stats: Stats) {
   proved require at < @children.size and @children[at].node.is_sound(limits)
   proved require @children[at].batch.size <= max_batch(@level)
+
+  // It's the largest batch, unless it has made a large buffer full by itself.
+  proved require @children[at].batch.size == @largest_batch_size()
+    or (limits.has_large_buffer() and @full.has(at))
+
+  claim if (old self).is_drained() { @is_drained() }
   claim @settles_child_of(old self, at, limits)
   claim @keeps_shortcuts_of(old self)
-  claim @waiting <= old @waiting
+  claim @waiting == old @waiting - (old @children)[at].batch.size
   claim if (old self).lower_buffers_fit_except(at, limits.buffer) {
     @lower_buffers_fit(limits.buffer)
   }
@@ -408,6 +424,7 @@ fn Branch.send_batch(edit self, at: Size, limits: Limits, edit stats: Stats) {
 fn Branch.settle_child(edit self, at: Size, limits: Limits, edit stats: Stats) {
   proved require at < @children.size and @children[at].batch.size == 0
   proved require @children[at].node.can_settle(limits)
+  claim if (old self).is_drained() { @is_drained() }
   claim @settles_child_of(old self, at, limits)
   claim @keeps_shortcuts_of(old self)
   claim @waiting == old @waiting
@@ -430,6 +447,7 @@ fn Branch.settle_child(edit self, at: Size, limits: Limits, edit stats: Stats) {
 // Empties this buffer and all those below it.
 fn Branch.drain(edit self, limits: Limits, edit stats: Stats) {
   proved require @can_settle(limits)
+  claim @is_drained()
   claim @is_settled(limits) and @level == old @level
   claim @keeps_shortcuts_of(old self)
   claim if (old self).lower_buffers_fit(limits.buffer) { @buffers_fit(limits.buffer) }
@@ -446,7 +464,9 @@ fn Branch.drain(edit self, limits: Limits, edit stats: Stats) {
     invariant @keeps_shortcuts_of(old self) and @level == old @level and @full.is_empty()
     invariant @has_sound_nodes(limits) and @notes_small_children(limits) and at <= @children.size
     invariant @largest_batch_size() <= max_batch(@level)
-    invariant every i in at..@children.size { @children[i].batch.size == 0 }
+    invariant every i in at..@children.size {
+      @children[i].batch.size == 0 and @children[i].node.buffers_fit(0)
+    }
 
     @drain_child(at, limits, edit stats)
   }
@@ -459,6 +479,7 @@ fn Branch.drain(edit self, limits: Limits, edit stats: Stats) {
 fn Branch.drain_child(edit self, at: Size, limits: Limits, edit stats: Stats) {
   proved require at < @children.size and @children[at].node.is_sound(limits)
   proved require @children[at].batch.size <= max_batch(@level)
+  claim @drains_child_of(old self, at)
   claim @settles_child_of(old self, at, limits)
   claim @keeps_shortcuts_of(old self)
   claim @reads_like(old self)
@@ -480,6 +501,7 @@ fn Branch.drain_child(edit self, at: Size, limits: Limits, edit stats: Stats) {
 fn Branch.hand_down(edit self, at: Size, limits: Limits) {
   proved require at < @children.size and @children[at].node.is_sound(limits)
   proved require @children[at].batch.size <= max_batch(@level)
+  claim if (old self).is_drained() { @is_drained() }
   claim if @children[at].node is :leaf(leaf) {
     leaf.size() <= limits.max_entries() + (old @children)[at].batch.size
   }
