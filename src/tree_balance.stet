@@ -5,22 +5,18 @@ part of tree
 // Adds levels while the root has too many children, and removes those that don't branch.
 fn Branch.adjust_height(edit self, limits: Limits, edit stats: Stats) {
   proved require @is_settled(limits)
-  claim if (old self).is_drained() { @is_drained() }
+  claim @rearranges(old self)
   claim @is_balanced(limits)
-  claim @keeps_shortcuts_of(old self)
   claim if (old self).buffers_fit(limits.buffer) { @buffers_fit(limits.buffer) }
-  claim @reads_like(old self)
 
   while @children.size == 1 and @children[0].node is :branch(_) {
-    invariant @is_settled(limits) and @keeps_shortcuts_of(old self)
-    invariant if (old self).is_drained() { @is_drained() }
+    invariant @is_settled(limits) and @rearranges(old self)
 
     if @waiting > 0 { @send_batch(0, limits, edit stats) } else { @remove_level() }
   }
 
   while @children.size > limits.max_children() {
-    invariant @is_settled(limits) and @keeps_shortcuts_of(old self)
-    invariant if (old self).is_drained() { @is_drained() }
+    invariant @is_settled(limits) and @rearranges(old self)
     invariant @children.size >= 2 or @level == 1
 
     @add_level(limits, edit stats)
@@ -36,21 +32,33 @@ fn Branch.remove_level(edit self) {
 
 fn Branch.add_level(edit self, limits: Limits, edit stats: Stats) {
   proved require @is_settled(limits) and @children.size > limits.max_children()
-  claim if (old self).is_drained() { @is_drained() }
+  claim @rearranges(old self)
   claim @is_settled(limits) and @children.size >= 2
-  claim @keeps_shortcuts_of(old self)
   claim if (old self).buffers_fit(limits.buffer) { @buffers_fit(limits.buffer) }
-  claim @reads_like(old self)
 
   root = replace(edit self, Branch.above(:leaf(Leaf.new())))
   self = Branch.above(:branch(root))
   @split_child(0, limits, edit stats)
 }
 
+// Splits a child that's too large, or makes a note of one that's too small.
+fn Branch.fit_child(edit self, at: Size, limits: Limits, edit stats: Stats) {
+  proved require at < @children.size and @children[at].batch.size == 0
+  proved require @children[at].node.is_settled(limits)
+  claim @rearranges(old self) and @settles_child_of(old self, at, limits)
+  claim @waiting == old @waiting
+  claim if (old @children)[at].node.buffers_fit(0) { @drains_child_of(old self, at) }
+  claim if (old self).lower_buffers_fit(limits.buffer) { @lower_buffers_fit(limits.buffer) }
+
+  if @children[at].node.is_too_small(limits) { @may_have_small_child = true }
+  @split_child(at, limits, edit stats)
+}
+
 // Cuts a child into as few even pieces as will fit. Its batch has to be empty.
 fn Branch.split_child(edit self, at: Size, limits: Limits, edit stats: Stats) {
   proved require at < @children.size and @children[at].batch.size == 0
   proved require @children[at].node.is_settled(limits)
+  claim @rearranges(old self)
   claim if (old @children)[at].node.buffers_fit(0) { @drains_child_of(old self, at) }
   claim @replaces_child_of(old self, at)
   claim every i in at..at + @children.size - old @children.size + 1 {
@@ -59,20 +67,14 @@ fn Branch.split_child(edit self, at: Size, limits: Limits, edit stats: Stats) {
   }
 
   claim @children.size > old @children.size or identical(self, old self)
-  claim @keeps_shortcuts_of(old self)
   claim @waiting == old @waiting
   claim if (old self).lower_buffers_fit(limits.buffer) { @lower_buffers_fit(limits.buffer) }
-  claim every bound: Bound<K> {
-    if (old self).obeys(bound) { @obeys(bound) }
-  }
-
-  claim @reads_like(old self)
 
   max_size = @children[at].node.max_size(limits)
   while @children[at].node.size() > max_size {
     spec added = @children.size - old @children.size
 
-    invariant @replaces_child_of(old self, at) and @keeps_shortcuts_of(old self)
+    invariant @replaces_child_of(old self, at) and @rearranges(old self)
     invariant @children[at].node.is_settled(limits)
       and @children[at].node.max_size(limits) == max_size
     invariant if added == 0 {
@@ -108,17 +110,11 @@ fn last_piece(size: Size, max_size: Size) -> Size {
 fn Branch.cut_child(edit self, at: Size, kept: Size) {
   proved require at < @children.size and @children[at].batch.size == 0
   proved require @children[at].node.has_no_full_batch()
-  claim if (old @children)[at].node.buffers_fit(0) { @drains_child_of(old self, at) }
+  claim @rearranges(old self)
   claim @replaces_child_of(old self, at) and @children.size == old @children.size + 1
+  claim if (old @children)[at].node.buffers_fit(0) { @drains_child_of(old self, at) }
   claim (old @children)[at].node.is_cut_into(@children[at].node, @children[at + 1].node, kept)
-  claim @keeps_shortcuts_of(old self)
-  claim at < @children.size and @children[at].batch.size == 0 and @waiting == old @waiting
-  claim every bound: Bound<K> {
-    if (old self).obeys(bound) { @obeys(bound) }
-  }
-
-  claim @reads_like(old self)
-
+  claim @waiting == old @waiting
   claim every limit: Size {
     if (old self).lower_buffers_fit(limit) { @lower_buffers_fit(limit) }
   }
@@ -172,19 +168,12 @@ fn Branch.join_children(edit self, at: Size, edit stats: Stats) {
     @children[at].batch.size + @children[at + 1].batch.size == 0
   proved require @full.is_empty()
   proved require @children[at].node.can_join(@children[at + 1].node)
-  claim if (old self).is_drained() { @is_drained() }
+  claim @rearranges(old self)
   claim at < @children.size and @children[at].batch.size == 0
   claim @level == old @level
     and @full.is_empty()
     and @may_have_small_child == old @may_have_small_child
   claim @children[at].node.is_join_of((old @children)[at].node, (old @children)[at + 1].node)
-  claim @keeps_shortcuts_of(old self)
-  claim every bound: Bound<K> {
-    if (old self).obeys(bound) { @obeys(bound) }
-  }
-
-  claim @reads_like(old self)
-
   claim identical(@children, (old @children)[..at] + [@children[at]] + (old @children)[at + 2..])
   claim every limit: Size {
     if (old @children)[at..at + 2].all(child => child.node.lower_buffers_fit(limit)) {

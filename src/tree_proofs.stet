@@ -33,6 +33,16 @@ pub spec fn Branch.reads_like(self, other: Branch<K, U>) -> Bool {
   every key: K { identical(@value(key), other.value(key)) }
 }
 
+// Whether this branch is the other with its writes and nodes moved around. That changes no answer,
+// brings in no key from outside a bound, leaves each shortcut safe, and leaves nothing waiting if
+// nothing was.
+pub spec fn Branch.rearranges(self, before: Branch<K, U>) -> Bool {
+  @reads_like(before)
+    and (every bound: Bound<K> { not before.obeys(bound) or @obeys(bound) })
+    and @keeps_shortcuts_of(before)
+    and (not before.is_drained() or @is_drained())
+}
+
 // Whether this branch's buffer, and each one below it, holds at most `limit` messages.
 pub spec fn Branch.buffers_fit(self, limit: Int) -> Bool {
   @waiting <= limit and every child in @children { child.node.buffers_fit(limit) }
@@ -123,4 +133,25 @@ proof fn pivot_divides<K: Ordered + Copy + Owned, U: Update>(branch: Branch<K, U
       loosen(branch.children[i], :at_least(branch.pivots[i - 1]), :at_least(pivot))
     }
   }
+}
+
+// Rearranging what's below one child rearranges the whole branch.
+proof fn child_rearranged<K: Ordered + Copy + Owned, U: Update>(
+  after: Branch<K, U>,
+  before: Branch<K, U>,
+  at: Int,
+) {
+  require after.pivots == before.pivots and 0 <= at < before.children.size
+  require after.waiting == before.waiting and identical(after.tags, before.tags)
+  require every i, child in after.children {
+    was = before.children[i]
+    identical(child, was)
+      or (i == at
+        and identical(child.batch, was.batch)
+        and child.node is :branch(inner)
+        and was.node is :branch(earlier)
+        and inner.rearranges(earlier))
+  }
+
+  claim after.rearranges(before)
 }

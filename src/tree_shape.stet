@@ -4,7 +4,7 @@ part of tree
 
 // A settled branch has no larger batch, since either its whole buffer is that small or the batch
 // would be full.
-pub const max_settled_batch = 512
+const max_settled_batch = 512
 
 // The largest that a batch can get before it's sent. At each level on its way down, it can pick up
 // one that was waiting there. Even at the lowest, it fits in a leaf's slots beside a full leaf.

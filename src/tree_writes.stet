@@ -9,10 +9,8 @@ internal fn Branch.write(
   limits: Limits,
   edit stats: Stats,
 ) {
-  proved require not message.is_empty()
-  proved require @is_balanced(limits)
-  claim @is_balanced(limits)
-  claim @keeps_shortcuts_of(old self)
+  proved require @is_balanced(limits) and not message.is_empty()
+  claim @is_balanced(limits) and @keeps_shortcuts_of(old self)
   claim if (old self).buffers_fit(limits.buffer) { @buffers_fit(limits.buffer) }
   claim every key: K {
     identical(@value(key), (old message).effect(key, (old self).value(key)))
@@ -30,11 +28,9 @@ internal fn Branch.write_updates<K: Key + Ordered + Copy + Owned, U: Update>(
   limits: Limits,
   edit stats: Stats,
 ) {
-  proved require @agrees_with(shortcuts)
-  proved require @is_balanced(limits)
+  proved require @is_balanced(limits) and @agrees_with(shortcuts)
   proved require updates.size <= max_settled_batch
-  claim @is_balanced(limits)
-  claim @can_report_to(shortcuts)
+  claim @is_balanced(limits) and @can_report_to(shortcuts)
   claim if (old self).buffers_fit(limits.buffer) { @buffers_fit(limits.buffer) }
   claim every key: K {
     identical(@value(key), replay_updates(old updates, key, (old self).value(key)))
@@ -49,10 +45,9 @@ internal fn Branch.write_updates<K: Key + Ordered + Copy + Owned, U: Update>(
 fn Branch.settle_root(edit self, limits: Limits, edit stats: Stats) {
   proved require @can_settle(limits) and @is_fit_for_root(limits)
   proved require @children.size == 1 or @has_no_small_child(limits)
+  claim @rearranges(old self)
   claim @is_balanced(limits)
-  claim @keeps_shortcuts_of(old self)
   claim if (old self).lower_buffers_fit(limits.buffer) { @buffers_fit(limits.buffer) }
-  claim @reads_like(old self)
 
   if @waiting > limits.buffer or not @full.is_empty() {
     @settle(limits, edit stats)
@@ -63,11 +58,9 @@ fn Branch.settle_root(edit self, limits: Limits, edit stats: Stats) {
 // Applies every waiting message to the leaves of the tree that this is the root of.
 internal fn Branch.flush(edit self, limits: Limits, edit stats: Stats) {
   proved require @is_balanced(limits)
-  claim @is_drained()
-  claim @is_balanced(limits)
-  claim @keeps_shortcuts_of(old self)
+  claim @rearranges(old self)
+  claim @is_drained() and @is_balanced(limits)
   claim if (old self).buffers_fit(limits.buffer) { @buffers_fit(limits.buffer) }
-  claim @reads_like(old self)
 
   @drain(limits, edit stats)
   @adjust_height(limits, edit stats)
@@ -313,22 +306,15 @@ fn Node.is_spanned_by(self, range: Range<K>) -> Bool {
 // mend.
 fn Branch.settle(edit self, limits: Limits, edit stats: Stats) {
   proved require @can_settle(limits)
-  claim if (old self).is_drained() { @is_drained() }
+  claim @rearranges(old self)
   claim @is_settled(limits) and @level == old @level
-  claim @keeps_shortcuts_of(old self)
   claim if (old self).lower_buffers_fit(limits.buffer) { @buffers_fit(limits.buffer) }
-  claim every bound: Bound<K> {
-    if (old self).obeys(bound) { @obeys(bound) }
-  }
-
-  claim @reads_like(old self)
 
   // A split only moves the children that come after it, so this goes backward.
   @full.sort()
   @full.dedup()
   while @full.last() is some(at) {
-    invariant @keeps_shortcuts_of(old self) and @can_settle(limits) and @level == old @level
-    invariant if (old self).is_drained() { @is_drained() }
+    invariant @rearranges(old self) and @can_settle(limits) and @level == old @level
     invariant @full.strictly_sorted((a, b) => a < b)
 
     @send_batch(at, limits, edit stats)
@@ -336,13 +322,11 @@ fn Branch.settle(edit self, limits: Limits, edit stats: Stats) {
   }
 
   loop {
-    invariant @keeps_shortcuts_of(old self) and @can_settle(limits) and @level == old @level
-    invariant if (old self).is_drained() { @is_drained() }
+    invariant @rearranges(old self) and @can_settle(limits) and @level == old @level
     invariant @full.is_empty()
 
     while @waiting > limits.buffer {
-      invariant @keeps_shortcuts_of(old self) and @can_settle(limits) and @level == old @level
-      invariant if (old self).is_drained() { @is_drained() }
+      invariant @rearranges(old self) and @can_settle(limits) and @level == old @level
       invariant @full.is_empty()
 
       @send_batch(@largest_batch(), limits, edit stats)
@@ -357,15 +341,9 @@ fn Branch.settle(edit self, limits: Limits, edit stats: Stats) {
 fn Branch.join_and_settle(edit self, at: Size, limits: Limits, edit stats: Stats) {
   proved require @can_settle(limits) and @full.is_empty() and @may_have_small_child
   proved require at + 1 < @children.size and @largest_batch_size() <= max_settled_batch
-  claim if (old self).is_drained() { @is_drained() }
+  claim @rearranges(old self)
   claim @can_settle(limits) and @full.is_empty() and @level == old @level
-  claim @keeps_shortcuts_of(old self)
   claim if (old self).lower_buffers_fit(limits.buffer) { @lower_buffers_fit(limits.buffer) }
-  claim every bound: Bound<K> {
-    if (old self).obeys(bound) { @obeys(bound) }
-  }
-
-  claim @reads_like(old self)
 
   // The two children's batches count as one, which the joined node gets.
   stats.count_batch(@children[at].batch.size + @children[at + 1].batch.size)
@@ -401,19 +379,12 @@ fn Branch.send_batch(edit self, at: Size, limits: Limits, edit stats: Stats) {
   proved require @children[at].batch.size == @largest_batch_size()
     or (limits.has_large_buffer() and @full.has(at))
 
-  claim if (old self).is_drained() { @is_drained() }
+  claim @rearranges(old self)
   claim @settles_child_of(old self, at, limits)
-  claim @keeps_shortcuts_of(old self)
   claim @waiting == old @waiting - (old @children)[at].batch.size
   claim if (old self).lower_buffers_fit_except(at, limits.buffer) {
     @lower_buffers_fit(limits.buffer)
   }
-
-  claim every bound: Bound<K> {
-    if (old self).obeys(bound) { @obeys(bound) }
-  }
-
-  claim @reads_like(old self)
 
   stats.count_batch(@children[at].batch.size)
   @hand_down(at, limits)
@@ -424,44 +395,31 @@ fn Branch.send_batch(edit self, at: Size, limits: Limits, edit stats: Stats) {
 fn Branch.settle_child(edit self, at: Size, limits: Limits, edit stats: Stats) {
   proved require at < @children.size and @children[at].batch.size == 0
   proved require @children[at].node.can_settle(limits)
-  claim if (old self).is_drained() { @is_drained() }
+  claim @rearranges(old self)
   claim @settles_child_of(old self, at, limits)
-  claim @keeps_shortcuts_of(old self)
   claim @waiting == old @waiting
   claim if (old self).lower_buffers_fit_except(at, limits.buffer) {
     @lower_buffers_fit(limits.buffer)
   }
 
-  claim every bound: Bound<K> {
-    if (old self).obeys(bound) { @obeys(bound) }
-  }
-
-  claim @reads_like(old self)
-
   // allow(may-not-terminate): each call is one level lower, and the tree is balanced.
   if edit @children[at].node is :branch(branch) { branch.settle(limits, edit stats) }
-  if @children[at].node.is_too_small(limits) { @may_have_small_child = true }
-  @split_child(at, limits, edit stats)
+  proof child_rearranged(self, old self, at)
+  @fit_child(at, limits, edit stats)
 }
 
 // Empties this buffer and all those below it.
 fn Branch.drain(edit self, limits: Limits, edit stats: Stats) {
   proved require @can_settle(limits)
-  claim @is_drained()
-  claim @is_settled(limits) and @level == old @level
-  claim @keeps_shortcuts_of(old self)
+  claim @rearranges(old self)
+  claim @is_drained() and @is_settled(limits) and @level == old @level
   claim if (old self).lower_buffers_fit(limits.buffer) { @buffers_fit(limits.buffer) }
-  claim every bound: Bound<K> {
-    if (old self).obeys(bound) { @obeys(bound) }
-  }
-
-  claim @reads_like(old self)
 
   @full.clear()
 
   // A split only moves the children that come after it, so this goes backward.
   for at in reverse 0..@children.size {
-    invariant @keeps_shortcuts_of(old self) and @level == old @level and @full.is_empty()
+    invariant @rearranges(old self) and @level == old @level and @full.is_empty()
     invariant @has_sound_nodes(limits) and @notes_small_children(limits) and at <= @children.size
     invariant @largest_batch_size() <= max_batch(@level)
     invariant every i in at..@children.size {
@@ -479,48 +437,38 @@ fn Branch.drain(edit self, limits: Limits, edit stats: Stats) {
 fn Branch.drain_child(edit self, at: Size, limits: Limits, edit stats: Stats) {
   proved require at < @children.size and @children[at].node.is_sound(limits)
   proved require @children[at].batch.size <= max_batch(@level)
+  claim @rearranges(old self)
   claim @drains_child_of(old self, at)
   claim @settles_child_of(old self, at, limits)
-  claim @keeps_shortcuts_of(old self)
-  claim @reads_like(old self)
   claim if (old self).lower_buffers_fit(limits.buffer) { @lower_buffers_fit(limits.buffer) }
-  claim every bound: Bound<K> {
-    if (old self).obeys(bound) { @obeys(bound) }
-  }
 
   stats.count_batch(@children[at].batch.size)
   @hand_down(at, limits)
+  spec handed = self
 
   // allow(may-not-terminate): each call is one level lower, and the tree is balanced.
   if edit @children[at].node is :branch(branch) { branch.drain(limits, edit stats) }
-  if @children[at].node.is_too_small(limits) { @may_have_small_child = true }
-  @split_child(at, limits, edit stats)
+  proof child_rearranged(self, handed, at)
+  @fit_child(at, limits, edit stats)
 }
 
 // Moves a child's batch into its node, which may leave that over its limits.
 fn Branch.hand_down(edit self, at: Size, limits: Limits) {
   proved require at < @children.size and @children[at].node.is_sound(limits)
   proved require @children[at].batch.size <= max_batch(@level)
-  claim if (old self).is_drained() { @is_drained() }
+  claim @rearranges(old self)
   claim if @children[at].node is :leaf(leaf) {
     leaf.size() <= limits.max_entries() + (old @children)[at].batch.size
   }
 
   claim @replaces_child_of(old self, at) and @children.size == old @children.size
   claim @children[at].node.can_settle(limits)
-  claim @keeps_shortcuts_of(old self)
   claim @waiting == old @waiting - (old @children)[at].batch.size
   claim every limit: Size {
     if (old @children)[at].node.lower_buffers_fit(limit) {
       @children[at].node.lower_buffers_fit(limit)
     }
   }
-
-  claim every bound: Bound<K> {
-    if (old self).obeys(bound) { @obeys(bound) }
-  }
-
-  claim @reads_like(old self)
 
   batch = replace(edit @children[at].batch, Batch.new())
   @waiting -= batch.size
