@@ -62,6 +62,16 @@ test "an open range reaches the smallest and largest keys" {
   expect logs.get(0) == [1]
 }
 
+test "a map keeps the limits that it's given, and its buffer fills at that size" {
+  limits = Limits { buffer: each(0, 1, 127, 128, 129, 512), fanout: 5, leaf: 1000 }
+  var logs = Logs.new(limits)
+  for key in 0..limits.buffer { logs.update(key, :append(1)) }
+  expect logs.shape().waiting == limits.buffer
+
+  logs.update(-1, :append(1))
+  expect logs.shape().waiting == 0 and logs.limits == limits
+}
+
 test "a scan merges stored entries with waiting writes, in order of key" {
   var visits = DeferredMap<Text, Add>.new(Limits { buffer: each(0..8), fanout: 3, leaf: 1 })
   for page in ["d", "b", "", "c", "b", "e"] { visits.update(page, Add { amount: 1 }) }

@@ -127,3 +127,32 @@ test "it agrees with a sorted map as old minutes expire" {
 
   both.compare_all()
 }
+
+test "it agrees with a sorted map when more keys are busy than can have shortcuts" {
+  set_time_limit(120s)
+  var both = Both<Int>.new(Limits {})
+  for round in 0..3 {
+    for key in 0..45_000 {
+      for _ in 0..5 { both.update(key, :mix(round)) }
+    }
+  }
+
+  both.compare_all()
+}
+
+test "it agrees with a sorted map as the largest leaves fill, join and split" {
+  set_time_limit(120s)
+  var both = Both<Int>.new(Limits { buffer: each(512, 513, 1 << 40), fanout: 3, leaf: 1 << 40 })
+  for n in 0..80_000 { both.update(n * 7919 % 80_000, :mix(n)) }
+  both.compare_all()
+
+  // Each of these leaves a few entries beside a large leaf, which then gets new keys too.
+  for start in [100, 30_000, 60_000] {
+    both.delete_range(start, start + 15_000)
+    for n in 0..3000 { both.update(start + n * 7919 % 30_000, :mix(n)) }
+  }
+
+  both.map.flush()
+  expect both.map.stats.joins > 0 and both.map.shape().waiting == 0
+  both.compare_all()
+}
