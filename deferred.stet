@@ -8,7 +8,7 @@ import ./src/change
 import ./src/leaf
 import ./src/limits
 import ./src/range { Range }
-import ./src/root { Root, is_logarithmic, is_shallow }
+import ./src/root { Root, is_shallow }
 import ./src/scan
 import ./src/stats
 
@@ -152,6 +152,11 @@ pub spec fn DeferredMap.stored(self) -> Int { @root.contents.stored() }
 
 // Whether no write is waiting in any buffer.
 pub spec fn DeferredMap.is_flushed(self) -> Bool { @root.contents.buffers_fit(0) }
+
+// Whether a tree of this height has just two levels, or else at least 2^(height - 1) entries.
+pub spec fn is_logarithmic(height: Int, stored: Int) -> Bool {
+  height == 2 or (height > 2 and 1 << (height - 1) <= stored)
+}
 
 pub spec fn is_between<K: Ordered>(key: K, start: K?, end: K?) -> Bool {
   (start is none or (start is some(low) and low <= key))

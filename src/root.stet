@@ -153,13 +153,11 @@ pub spec fn Contents.height(self) -> Int { @branch.level + 1 }
 // The entries in the leaves, including any that a waiting write will remove.
 pub spec fn Contents.stored(self) -> Int { @branch.stored() }
 
-// Whether each level after the second has at least doubled the number of entries.
-pub spec fn is_logarithmic(height: Int, stored: Int) -> Bool {
-  height == 2 or (height > 2 and 1 << (height - 1) <= stored)
-}
-
+// Only a tree with many entries has more than two levels.
 pub proof fn is_shallow<K: Key + Ordered + Copy + Owned, U: Update>(root: Root<K, U>) {
-  claim is_logarithmic(root.contents.height(), root.contents.stored())
+  spec height = root.contents.height()
+
+  claim height == 2 or 1 << (height - 1) <= root.contents.stored()
 
   height_is_logarithmic(root.contents.branch, root.limits)
 }
