@@ -18,7 +18,7 @@ import ./limits { Limits }
 import ./message { Message, deletion_hides, replay }
 import ./page { Page, PageSize }
 import ./range { Range }
-import ./search { count_before_each }
+import ./search { count_before_each, is_sorted }
 import ./shortcuts { Shortcuts, Target }
 import ./stats { Shape, Stats }
 

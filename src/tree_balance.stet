@@ -24,6 +24,16 @@ fn Branch.adjust_height(edit self, limits: Limits, edit stats: Stats) {
 }
 
 fn Branch.remove_level(edit self) {
+  proved require @children.size == 1 and @waiting == 0
+  claim @rearranges(old self)
+  claim every limits: Limits {
+    if (old self).is_settled(limits) { @is_settled(limits) }
+  }
+
+  claim every limit: Size {
+    if (old self).buffers_fit(limit) { @buffers_fit(limit) }
+  }
+
   child = @children.remove(0)
   :branch(branch) = take child.node else panic("the root's only child is a branch")
   self = branch
@@ -169,12 +179,8 @@ fn Branch.join_children(edit self, at: Size, edit stats: Stats) {
   proved require @full.is_empty()
   proved require @children[at].node.can_join(@children[at + 1].node)
   claim @rearranges(old self)
-  claim at < @children.size and @children[at].batch.size == 0
-  claim @level == old @level
-    and @full.is_empty()
-    and @may_have_small_child == old @may_have_small_child
+  claim @joins_children_of(old self, at)
   claim @children[at].node.is_join_of((old @children)[at].node, (old @children)[at + 1].node)
-  claim identical(@children, (old @children)[..at] + [@children[at]] + (old @children)[at + 2..])
   claim every limit: Size {
     if (old @children)[at..at + 2].all(child => child.node.lower_buffers_fit(limit)) {
       @children[at].node.lower_buffers_fit(limit)

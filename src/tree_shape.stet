@@ -132,6 +132,20 @@ spec fn Branch.settles_child_of(self, before: Branch<K, U>, at: Int, limits: Lim
   }
 }
 
+// Whether two children have been replaced by one with an empty batch, and the rest are as they
+// were.
+spec fn Branch.joins_children_of(self, before: Branch<K, U>, at: Int) -> Bool {
+  0 <= at < @children.size
+    and @children.size == before.children.size - 1
+    and @level == before.level
+    and @full == before.full
+    and @may_have_small_child == before.may_have_small_child
+    and @children[at].batch.size == 0
+    and every i, child in @children {
+      i == at or identical(child, before.children[if i < at { i } else { i + 1 }])
+    }
+}
+
 spec fn Node.has_no_full_batch(self) -> Bool {
   if self is :branch(branch) { branch.full.is_empty() } else { true }
 }

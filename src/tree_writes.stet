@@ -180,6 +180,11 @@ fn Branch.route_each(edit self, updates: [KeyedUpdate<K, U>]) -> List<Int> {
   var routes = count_before_each(window.size, updates, (at, keyed) => window[at] <= keyed.key)
   prove every i, keyed in updates {
     routes[i] == (owner(@pivots, keyed.key) - start).clamp(0, window.size)
+  } by {
+    // This says what the search found in terms of the pivots, which makes the proof much quicker.
+    prove is_sorted(window.size, at => window[at] <= keyed.key)
+    prove routes[i] == 0 or @pivots[start + routes[i] - 1] <= keyed.key
+    prove routes[i] == window.size or keyed.key < @pivots[start + routes[i]]
   }
 
   if window.size < @pivots.size {
@@ -306,9 +311,27 @@ fn Node.is_spanned_by(self, range: Range<K>) -> Bool {
 // mend.
 fn Branch.settle(edit self, limits: Limits, edit stats: Stats) {
   proved require @can_settle(limits)
-  claim @rearranges(old self)
-  claim @is_settled(limits) and @level == old @level
+  claim @rearranges(old self) and @is_settled(limits) and @level == old @level
   claim if (old self).lower_buffers_fit(limits.buffer) { @buffers_fit(limits.buffer) }
+
+  @send_full_batches(limits, edit stats)
+  loop {
+    invariant @rearranges(old self) and @level == old @level
+    invariant @can_settle(limits) and @full.is_empty()
+    invariant if (old self).lower_buffers_fit(limits.buffer) { @lower_buffers_fit(limits.buffer) }
+
+    @send_largest_batches(limits, edit stats)
+    small = @find_small_child(limits) else return
+    @join_and_settle(min(small, @children.size - 2), limits, edit stats)
+  }
+}
+
+// Sends each batch that has made a large buffer full by itself.
+fn Branch.send_full_batches(edit self, limits: Limits, edit stats: Stats) {
+  proved require @can_settle(limits)
+  claim @rearranges(old self) and @level == old @level
+  claim @can_settle(limits) and @full.is_empty()
+  claim if (old self).lower_buffers_fit(limits.buffer) { @lower_buffers_fit(limits.buffer) }
 
   // A split only moves the children that come after it, so this goes backward.
   @full.sort()
@@ -320,20 +343,21 @@ fn Branch.settle(edit self, limits: Limits, edit stats: Stats) {
     @send_batch(at, limits, edit stats)
     @full.pop()
   }
+}
 
-  loop {
-    invariant @rearranges(old self) and @can_settle(limits) and @level == old @level
-    invariant @full.is_empty()
+// Sends the largest batch, again and again, until the buffer is within its limit.
+fn Branch.send_largest_batches(edit self, limits: Limits, edit stats: Stats) {
+  proved require @can_settle(limits) and @full.is_empty()
+  claim @rearranges(old self) and @level == old @level
+  claim @can_settle(limits) and @full.is_empty()
+  claim @waiting <= limits.buffer and @largest_batch_size() <= max_settled_batch
+  claim if (old self).lower_buffers_fit(limits.buffer) { @lower_buffers_fit(limits.buffer) }
 
-    while @waiting > limits.buffer {
-      invariant @rearranges(old self) and @can_settle(limits) and @level == old @level
-      invariant @full.is_empty()
+  while @waiting > limits.buffer {
+    invariant @rearranges(old self) and @level == old @level
+    invariant @can_settle(limits) and @full.is_empty()
 
-      @send_batch(@largest_batch(), limits, edit stats)
-    }
-
-    small = @find_small_child(limits) else return
-    @join_and_settle(min(small, @children.size - 2), limits, edit stats)
+    @send_batch(@largest_batch(), limits, edit stats)
   }
 }
 
@@ -345,12 +369,42 @@ fn Branch.join_and_settle(edit self, at: Size, limits: Limits, edit stats: Stats
   claim @can_settle(limits) and @full.is_empty() and @level == old @level
   claim if (old self).lower_buffers_fit(limits.buffer) { @lower_buffers_fit(limits.buffer) }
 
+  @send_and_join(at, limits, edit stats)
+  prove every i, child in @children {
+    child.batch.size < limits.full_batch()
+      and child.batch.size <= max_settled_batch
+      and (i == at or child.node.is_sound(limits))
+  }
+
+  @settle_child(at, limits, edit stats)
+}
+
+// Sends two neighbors their batches and joins them, which may leave the new child over its limits.
+fn Branch.send_and_join(edit self, at: Size, limits: Limits, edit stats: Stats) {
+  proved require at + 1 < @children.size and @full.is_empty()
+  proved require every i in at..at + 2 {
+    @children[i].node.is_sound(limits) and @children[i].batch.size <= max_settled_batch
+  }
+
+  claim @rearranges(old self) and @joins_children_of(old self, at)
+  claim @children[at].node.can_settle(limits)
+  claim if (old self).lower_buffers_fit(limits.buffer) {
+    @lower_buffers_fit_except(at, limits.buffer)
+  }
+
   // The two children's batches count as one, which the joined node gets.
   stats.count_batch(@children[at].batch.size + @children[at + 1].batch.size)
   @hand_down(at, limits)
+  spec halfway = self
   @hand_down(at + 1, limits)
+  prove identical(@children[at], halfway.children[at])
+  prove every i, child in @children { at <= i < at + 2 or identical(child, (old @children)[i]) }
+  prove if (old self).lower_buffers_fit(limits.buffer) {
+    @children[at].node.lower_buffers_fit(limits.buffer)
+      and @children[at + 1].node.lower_buffers_fit(limits.buffer)
+  }
+
   @join_children(at, edit stats)
-  @settle_child(at, limits, edit stats)
 }
 
 // An only child has no neighbor to join, so it doesn't count.
@@ -478,6 +532,14 @@ fn Branch.hand_down(edit self, at: Size, limits: Limits) {
       none => @tags.replace_children(at, at + 1, 1)
     }
     :branch(branch) => branch.receive(batch, limits)
+  }
+
+  prove every key: K {
+    identical(@children[at].value(key), (old @children)[at].value(key))
+  }
+
+  prove every bound: Bound<K> {
+    not (old @children)[at].obeys(bound) or @children[at].obeys(bound)
   }
 }
 
