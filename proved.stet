@@ -62,7 +62,6 @@ pub fn scan_all<K: Key + Ordered + Copy + Owned, U: Update>(
   var scan = map.scan(start, end), entries = List<Entry<K, U.Value>>()
   spec whole = scan
   loop {
-    invariant entries.strictly_sorted((a, b) => a.key < b.key)
     invariant every entry: Entry<K, U.Value> {
       whole.will_give(entry)
         == (scan.will_give(entry) or entries.any(given => identical(given, entry)))

@@ -73,7 +73,7 @@ pub fn Batch.cut_at_deletions(self, take range: Range<K>) -> (Range<K>, Int?) {
 
   var part = range, last_deletion: Int? = none
   for i, message in @messages {
-    invariant (old range).is_empty() or part.begins(old range)
+    // The part only shrinks, so what was true of the earlier messages stays true.
     invariant @is_last_deletion(last_deletion, part, i)
 
     :delete(deleted) = message else continue

@@ -15,29 +15,13 @@ fn Leaf.add_fresh(edit self, updates: [KeyedUpdate<K, U>], take fresh: List<Fres
     identical(@value(key), (old self).value(key) else replay_updates(updates, key, none))
   }
 
-  if fresh.is_empty() {
-    prove every key: K {
-      @value(key) is not none or replay_updates(updates, key, none) is none
-    } by {
-      picks_replay(updates, [], key, none)
-    }
-
-    return
-  }
-
+  if fresh.is_empty() { return }
   sort_fresh(edit fresh, updates, @size())
   proof sorted_by_key(self, updates, old fresh, fresh)
   @make_room(fresh.size)
   positions = push_entries(edit @keys, edit @values, updates, fresh)
-  prove every i, position in positions { (old self).is_gap_for(@keys[old @size() + i], position) }
   insert_slots(edit @order, positions)
   proof merge_is_ordered(old self, @keys, @order, positions)
-  prove every key: K {
-    identical(
-      @value(key),
-      (old self).value(key) else replay_picks(updates, fresh_picks(fresh), fresh.size, key, none),
-    )
-  }
 }
 
 // Gives each new key the next slot, unless its updates leave it missing. Returns those keys'
@@ -60,8 +44,6 @@ inline fn push_entries<K: Ordered + Copy + Owned, U: Update>(
   positions.reserve_exact(fresh.size)
   while at < fresh.size {
     invariant 0 <= positions.size <= at <= fresh.size
-    invariant keys.size == start + positions.size and values.size == keys.size
-    invariant keys[..start] == old keys and identical(values[..start], old values)
     invariant at == 0
       or at == fresh.size
       or updates[fresh[at - 1].index].key < updates[fresh[at].index].key
@@ -70,13 +52,9 @@ inline fn push_entries<K: Ordered + Copy + Owned, U: Update>(
     spec run = at
     position = fresh[at].position
     first = updates[fresh[at].index]
-    prove every i in 0..run { updates[fresh[i].index].key < first.key }
-    proof picks_skip(updates, picks, 0, run, first.key, none)
     var value = first.update.apply(none)
     at += 1
     while at < fresh.size and updates[fresh[at].index].key == first.key {
-      invariant run < at <= fresh.size
-      invariant every i in run..at { updates[fresh[i].index].key == first.key }
       invariant identical(value, replay_picks(updates, picks, at, first.key, none))
 
       value = updates[fresh[at].index].update.apply(value)
@@ -89,8 +67,6 @@ inline fn push_entries<K: Ordered + Copy + Owned, U: Update>(
           replay_picks(updates, picks, at, key, none),
           replay_picks(updates, picks, run, key, none),
         )
-    } by {
-      picks_skip(updates, picks, run, at, key, none)
     }
 
     if take value is some(added) {
@@ -118,7 +94,6 @@ fn insert_slots(edit order: List<Slot>, positions: [u32]) {
   if is_dense(positions.size, old_size) {
     var added_before = List.filled(old_size + 1, u16(0)), shift = positions.size
     for done, position in positions {
-      invariant added_before.size == old_size + 1
       invariant every at, added in added_before {
         added == positions[..done].count(other => other == at)
       }
@@ -224,11 +199,6 @@ proof fn sorted_by_key<K: Ordered + Copy + Owned, U: Update>(
       )
   }
 
-  prove every item in sorted {
-    item.index < updates.size and leaf.is_gap_for(updates[item.index].key, item.position)
-  }
-
-  prove is_by_key(sorted, updates)
   prove every key: K {
     leaf.value(key) is not none
       or identical(
@@ -259,12 +229,6 @@ proof fn shifts_add(positions: [u32], at: Int) {
   require positions.sorted((a, b) => a < b)
   claim shift_of(positions, at) - shift_of(positions, at - 1)
     == positions.count(position => position == at)
-
-  (start, end) = (shift_of(positions, at - 1), shift_of(positions, at))
-  prove start <= end
-  prove positions[..start].count(position => position == at) == 0
-  prove positions[start..end].count(position => position == at) == end - start
-  prove positions[end..].count(position => position == at) == 0
 }
 
 // Whether the slots from position `from` on have moved up to make way for the new ones.
@@ -293,6 +257,7 @@ proof fn merge_is_ordered<K: Ordered + Copy + Owned, U: Update>(
 
   claim is_ordered(keys, order)
 
+  // Each position has either a new slot, or an old one that has moved up.
   prove every at in 0..order.size {
     added = added_below(positions, at)
     if added < positions.size and positions[added] + added == at {
@@ -302,13 +267,6 @@ proof fn merge_is_ordered<K: Ordered + Copy + Owned, U: Update>(
         and shift_of(positions, at - added) == added
         and order[at] == leaf.order[at - added]
     }
-  }
-
-  prove every j in 0..order.size {
-    every i in 0..j { keys[order[i]] < keys[order[j]] }
-  } by {
-    prove added_below(positions, i) <= added_below(positions, j)
-    cases order[i] < size, order[j] < size
   }
 }
 

@@ -67,13 +67,6 @@ proof fn removed_positions<K: Ordered + Copy + Owned, U: Update>(
   }
 
   prove every at in first + count..whole.size() { rest.key_at(at - count) == whole.key_at(at) }
-  prove every at in 0..first { rest.key_at(at) == whole.key_at(at) }
-}
-
-// Whether just the keys in front of this position are less than the key.
-spec fn Leaf.is_position_of(self, key: K, position: Int) -> Bool {
-  0 <= position <= @order.size
-    and every at, slot in @order { (@keys[slot] < key) == (at < position) }
 }
 
 // Whether these are all of the updates whose keys the leaf has, in the batch's order.
@@ -206,7 +199,6 @@ proof fn picks_replay_to<K: Ordered + Copy + Owned, U: Update>(
   } else if end > 0 and updates[end - 1].key != key {
     picks_replay_to(updates, picks, count, end - 1, key, value)
   } else if count > 0 {
-    prove picks[count - 1] == end - 1
     picks_replay_to(updates, picks, count - 1, end - 1, key, value)
   }
 }
@@ -253,6 +245,4 @@ pub proof fn slot_update_applies<K: Ordered + Copy + Owned, U: Update>(
   claim every key: K {
     identical(leaf.value_under(key, after), keyed.effect(key, leaf.value_under(key, before)))
   }
-
-  lists_each_slot(leaf.keys, leaf.order)
 }

@@ -18,11 +18,6 @@ fn sort_fresh<K: Ordered, U>(
     fresh = counting_sort(fresh, leaf_size)
   } else {
     fresh.sort_by_int(item => item.position)
-    prove every j in 0..fresh.size {
-      every i in 0..j { comes_before(fresh[i], fresh[j]) }
-    } by {
-      tied_items_kept_order(fresh, old fresh, i, j, (a, b) => Int(a.position) < Int(b.position))
-    }
   }
 
   sort_ties(edit fresh, updates)
@@ -38,7 +33,6 @@ fn sort_ties<K: Ordered, U>(edit fresh: List<Fresh>, updates: [KeyedUpdate<K, U>
   ties = find_ties(fresh)
   var end = 0
   for done, second in ties {
-    invariant 0 <= end <= fresh.size and has_same_items(fresh, old fresh)
     invariant every at, item in fresh {
       item.position == (old fresh)[at].position and (at < end or item == (old fresh)[at])
     }
@@ -47,7 +41,6 @@ fn sort_ties<K: Ordered, U>(edit fresh: List<Fresh>, updates: [KeyedUpdate<K, U>
     invariant are_ties_sorted(fresh[..end], updates)
 
     if second < end { continue }
-    prove every at in end..second { not is_tie(old fresh, at) }
     prove not is_tie(old fresh, second - 1)
     prove are_ties_sorted(fresh[..second - 1], updates)
     end = second + 1
@@ -72,15 +65,7 @@ inline fn find_ties(fresh: [Fresh]) -> List<u32> {
 
   var ties = List.filled(fresh.size, u32(0)), count = 0
   for at in 1..fresh.size {
-    invariant 0 <= count < at and ties.size == fresh.size
     invariant every i in 0..count { ties[i] < at and is_tie(fresh, ties[i]) }
-    invariant every tie in 1..at {
-      not is_tie(fresh, tie) or any i in 0..count { ties[i] == tie }
-    }
-
-    invariant every j in 0..count {
-      every i in 0..j { ties[i] < ties[j] }
-    }
 
     ties[count] = u32(at)
     count += Int(fresh[at].position == fresh[at - 1].position)
@@ -102,17 +87,6 @@ inline fn sort_run<K: Ordered, U>(edit run: [Fresh], updates: [KeyedUpdate<K, U>
     run.swap(1 - Int(is_reversed), 1)
   } else {
     run.sort_with((a, b) => updates[a.index].key < updates[b.index].key)
-    prove every j in 0..run.size {
-      every i in 0..j { applies_before(run[i], run[j], updates) }
-    } by {
-      tied_items_kept_order(
-        run,
-        old run,
-        i,
-        j,
-        (a, b) => updates[a.index].key < updates[b.index].key,
-      )
-    }
   }
 }
 
@@ -121,12 +95,7 @@ fn counting_sort(fresh: [Fresh], leaf_size: Size) -> List<Fresh> {
   claim has_same_items(result, fresh) and is_by_position_and_index(result)
 
   var starts = List.filled(leaf_size + 1, u16(0)), total = 0
-  for done, item in fresh {
-    invariant starts.size == leaf_size + 1
-    invariant every position, count in starts { count == count_at(fresh[..done], position) }
-
-    starts[item.position] += 1
-  }
+  for item in fresh { starts[item.position] += 1 }
 
   for done, edit start in starts {
     invariant total == count_below(fresh, done) and starts.size == leaf_size + 1
@@ -135,21 +104,19 @@ fn counting_sort(fresh: [Fresh], leaf_size: Size) -> List<Fresh> {
         == if position < done { count_below(fresh, position) } else { count_at(fresh, position) }
     }
 
-    proof counts_add(fresh, done)
     (start, total) = (u16(total), total + start)
   }
 
   var sorted = copy fresh
   proof ranks_sort(fresh)
   for done, item in fresh {
-    invariant starts.size == leaf_size + 1 and sorted.size == fresh.size
     invariant every position, start in starts {
       start == count_below(fresh, position) + count_at(fresh[..done], position)
     }
 
     invariant every i in 0..done { sorted[rank(fresh, i)] == fresh[i] }
 
-    prove starts[item.position] == rank(fresh, done) by { unfold rank(fresh, done) }
+    prove starts[item.position] == rank(fresh, done)
     sorted[starts[item.position]] = item
     starts[item.position] += 1
   }
@@ -245,12 +212,8 @@ proof fn rank_ascends(fresh: [Fresh], i: Int, j: Int) {
     rank(fresh, i) < rank(fresh, j)
   }
 
-  unfold rank(fresh, i)
-  unfold rank(fresh, j)
   position = Int(fresh[i].position)
   counts_add(fresh, position)
-  counts_add(fresh, fresh[j].position)
-  prove count_at(fresh[..i], position) < count_at(fresh, position)
   prove if i < j {
     count_at(fresh[..i], position) < count_at(fresh[..j], position)
   }
@@ -270,9 +233,7 @@ proof fn ranks_sort(fresh: [Fresh]) {
     any i in 0..fresh.size { rank(fresh, i) == place }
   }
 
-  prove every i in 0..fresh.size { 0 <= rank(fresh, i) < fresh.size } by {
-    rank_ascends(fresh, i, i)
-  }
+  prove every i in 0..fresh.size { 0 <= rank(fresh, i) < fresh.size }
 
   prove every i in 0..fresh.size {
     every j in 0..fresh.size {

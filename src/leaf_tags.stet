@@ -66,8 +66,6 @@ pub fn LeafTags.learn<K: Ordered + Copy + Owned, U: Update>(
     if not busy.is_empty() {
       tag = @tag_of(child)
       for found in busy {
-        invariant @has_learned_from(old self, child, batch.updates, known)
-
         @learned.push((batch.updates[found.index].key, Shortcut { tag, slot: found.slot }))
       }
     }

@@ -65,7 +65,6 @@ fn Leaf.apply_slot_updates(edit self, batch: Batch<K, U>) -> Bool {
 
   // The rest have to be looked up by key, while the keys are still in their old slots.
   later_keys = slots[removal + 1..].map(slot => @keys[slot])
-  proof lists_each_slot(@keys, @order)
   remove_key(edit @keys, edit @order, slots[removal])
   for i, key in later_keys {
     invariant @size() <= old @size() + i
@@ -105,7 +104,7 @@ inline fn edit_by_slot<K: Ordered + Copy + Owned, U: Update>(
   if batch.slots.is_empty() { return none }
   var last = values.pop() else panic("an edited slot has a value")
   for i, slot in batch.slots {
-    invariant values.size + 1 == old values.size
+    // With `last` back on the end, each value has had the updates so far.
     invariant every other, value in old values {
       identical(some(values.get(other) else last), batch.slot_effect(other, i, some(value)))
     }
@@ -136,10 +135,6 @@ fn Leaf.apply_updates(edit self, updates: [KeyedUpdate<K, U>]) -> List<Known>? {
   if updates.size < min_searched_together {
     var has_kept_slots = true
     for done, keyed in updates {
-      invariant every key: K {
-        identical(@value(key), replay_updates(updates[..done], key, (old self).value(key)))
-      }
-
       invariant @size() <= old @size() + done and (not has_kept_slots or @keeps_slots_of(old self))
 
       has_kept_slots = @update(keyed) and has_kept_slots
@@ -172,8 +167,6 @@ inline fn Leaf.update_known(edit self, updates: [KeyedUpdate<K, U>], known: [Kno
     every key: K {
       @value(key) is not none or replay_picks(updates, picks, count, key, none) is none
     }
-  } by {
-    picks_skip(updates, picks, 0, count, key, none)
   }
 
   removal = edit_known(edit @values, @keys, updates, known) else return true
@@ -192,7 +185,8 @@ inline fn Leaf.update_known(edit self, updates: [KeyedUpdate<K, U>], known: [Kno
   false
 }
 
-// Like `edit_by_slot`, but for the updates whose keys were found in the leaf.
+// Like `edit_by_slot`, but for the updates whose keys were found in the leaf. Only its claims use
+// the keys.
 inline fn edit_known<K: Ordered + Copy + Owned, U: Update>(
   edit values: List<U.Value>,
   _keys: [K],
@@ -222,14 +216,6 @@ inline fn edit_known<K: Ordered + Copy + Owned, U: Update>(
   if known.is_empty() { return none }
   var last = values.pop() else panic("an edited slot has a value")
   for i, found in known {
-    invariant values.size + 1 == old values.size
-    invariant every slot, value in old values {
-      identical(
-        some(values.get(slot) else last),
-        replay_picks(updates, picks, i, _keys[slot], some(value)),
-      )
-    }
-
     update = updates[found.index].update
     last =
       edit_slot(edit values, last, found.slot, (take value) => update.apply(value)) else return i
@@ -251,18 +237,15 @@ fn Leaf.locate(self, updates: [KeyedUpdate<K, U>]) -> (List<Known>, List<Fresh>)
 
   @prefetch_for(updates.size)
   positions = count_before_each(order.size, updates, (at, keyed) => keys[order[at]] < keyed.key)
-  prove every i, keyed in updates { @is_position_of(keyed.key, positions[i]) }
 
   // Each update is written to both lists and kept in one, which needs no unpredictable branch.
   var known = List.filled(updates.size, Known { index: 0, slot: 0 }), known_count = 0
   var fresh = List.filled(updates.size, Fresh { index: 0, position: 0 })
   for i, keyed in updates {
-    invariant 0 <= known_count <= i and known.size == updates.size and fresh.size == updates.size
     invariant @are_known(updates[..i], known[..known_count])
     invariant @are_fresh(updates[..i], fresh[..i - known_count])
 
     slot = order[min(positions[i], order.size - 1)]
-    prove (keys[slot] == keyed.key) == (@value(keyed.key) is not none)
     @values.prefetch(slot)
     known[known_count] = Known { index: u32(i), slot }
     fresh[i - known_count] = Fresh { index: u32(i), position: u32(positions[i]) }
@@ -385,11 +368,9 @@ fn Leaf.delete(edit self, range: Range<K>) {
 
   (first, after) = @span(range)
   spec removed = max(after - first, 0)
-  prove every at in 0..@size() { range.covers(@key_at(at)) == (first <= at < after) }
   if after - first < min_rebuilt {
     for at in first..after {
       invariant @is_without(old self, first, at - first)
-      invariant at > first or identical(self, old self)
 
       slot = @order[first]
       _ = @values.swap_remove(slot)
@@ -402,5 +383,4 @@ fn Leaf.delete(edit self, range: Range<K>) {
 
   kept = @order[..first] + @order[after..]
   self = @take_apart().pick(kept)
-  proof removed_positions(old self, self, first, removed)
 }

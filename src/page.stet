@@ -58,10 +58,6 @@ pub fn Page.of_leaf(
   end = min(range_end, at + max_stored)
   leaf.prefetch_entries(at, end)
   if end < range_end { range.end = leaf.key_at(end) }
-  prove every position in 0..leaf.size() {
-    range.covers(leaf.key_at(position)) == (at <= position < end)
-  }
-
   Page { range, leaf, at, end, writes: slot_writes(leaf, batch, at, end) }
 }
 
@@ -83,7 +79,6 @@ fn slot_writes<K: Ordered + Copy + Owned, U: Update>(
   if batch.slots.is_empty() { return writes }
   var is_in_page = List.filled(leaf.size(), false)
   for at in start..end {
-    invariant is_in_page.size == leaf.size()
     invariant every slot, is_in in is_in_page {
       is_in == any done in start..at { leaf.slot_at(done) == slot }
     }
@@ -92,7 +87,6 @@ fn slot_writes<K: Ordered + Copy + Owned, U: Update>(
   }
 
   for i, slot in batch.slots {
-    invariant every write in writes { has_key_between(leaf, start, end, write.key) }
     invariant every at in start..end {
       stored = some(leaf.value_at(at))
       identical(
@@ -120,15 +114,7 @@ pub fn Page.add_updates(edit self, updates: [KeyedUpdate<K, U>]) {
     )
   }
 
-  for done, keyed in updates {
-    invariant every key: K {
-      before = (old self).unsorted_value(key)
-      identical(
-        @unsorted_value(key),
-        if @range.covers(key) { replay_updates(updates[..done], key, before) } else { before },
-      )
-    }
-
+  for keyed in updates {
     if @range.has(keyed.key) {
       @writes.push(Write { key: keyed.key, action: :update(keyed.update) })
     }
@@ -192,7 +178,6 @@ internal inline fn Page.next(edit self) -> Entry<K, U.Value>? {
   }
 
   loop {
-    invariant @is_sorted()
     invariant every other: K { identical(@value(other), (old self).value(other)) }
 
     (key, stored) = try @next_key()
@@ -211,14 +196,10 @@ inline fn Page.apply_writes(edit self, key: K, take stored: U.Value?) -> U.Value
 
   var value = stored
   while @writes.last() is some(write) and write.key == key {
-    invariant @is_sorted() and every later in @writes { key <= later.key }
     invariant identical(
       replay_backward(@writes, key, value),
       replay_backward(old @writes, key, old stored),
     )
-    invariant every other: K {
-      other == key or identical(@value(other), (old self).value(other))
-    }
 
     value = match write.action {
       :update(update) => update.apply(value)

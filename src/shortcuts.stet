@@ -48,11 +48,6 @@ pub fn Shortcuts.catch_up(edit self, edit tags: LeafTags<K>) {
   } else {
     for done, (key, shortcut) in take tags.take_learned() {
       invariant @by_key.size <= old @by_key.size + done
-      invariant every other: K {
-        if @by_key.get(other) is some(found) {
-          (old self).get(other) == found or (old tags).learned.has((other, found))
-        }
-      }
 
       @by_key.put(key, shortcut)
     }

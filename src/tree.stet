@@ -171,7 +171,6 @@ pub fn Branch.measure(self, level: Int, edit shape: Shape) {
   shape.waiting += @waiting
   shape.fullest_buffer = max(shape.fullest_buffer, @waiting)
   for done, child in @children {
-    invariant if @is_drained() { shape.waiting == old shape.waiting }
     invariant done == 0 or shape.height == level + @level
     invariant shape.stored == old shape.stored + @children[..done].sum(each => each.node.stored())
 

@@ -10,14 +10,11 @@ fn Branch.adjust_height(edit self, limits: Limits, edit stats: Stats) {
   claim if (old self).buffers_fit(limits.buffer) { @buffers_fit(limits.buffer) }
 
   while @children.size == 1 and @children[0].node is :branch(_) {
-    invariant @is_settled(limits) and @rearranges(old self)
-
     if @waiting > 0 { @send_batch(0, limits, edit stats) } else { @remove_level() }
   }
 
   while @children.size > limits.max_children() {
     invariant @is_settled(limits) and @rearranges(old self)
-    invariant @children.size >= 2 or @level == 1
 
     @add_level(limits, edit stats)
   }
@@ -93,7 +90,6 @@ fn Branch.split_child(edit self, at: Size, limits: Limits, edit stats: Stats) {
       not @children[at].node.is_too_small(limits)
     }
 
-    invariant if (old @children)[at].node.buffers_fit(0) { @drains_child_of(old self, at) }
     invariant every i in at + 1..at + added + 1 {
       @children[i].node.is_sound(limits) and not @children[i].node.is_too_small(limits)
     }
@@ -110,9 +106,6 @@ fn last_piece(size: Size, max_size: Size) -> Size {
   claim result <= max_size and max_size <= 2 * result <= size
 
   piece_count = size.ceil_div(max_size)
-  prove piece_count >= 2 and (piece_count - 1) * max_size < size <= piece_count * max_size
-  prove (piece_count - 2) * (max_size - 1) >= 0
-  prove piece_count * ((max_size + 1) / 2) <= size
   size / piece_count
 }
 
@@ -252,13 +245,6 @@ fn Branch.append(edit self, take pivot: K, take next: Branch<K, U>) {
       @value(key),
       if key < old pivot { (old self).value(key) } else { (old next).value(key) },
     )
-  } by {
-    prove owner(@pivots, key)
-      == if key < old pivot {
-        owner(old @pivots, key)
-      } else {
-        old @children.size + owner((old next).pivots, key)
-      }
   }
 
   @waiting += next.waiting

@@ -127,11 +127,7 @@ proof fn pivot_divides<K: Ordered + Copy + Owned, U: Update>(branch: Branch<K, U
     }
 
     // The children after the pivot mirror those before it.
-    prove every i in at + 1..branch.children.size {
-      branch.children[i].obeys(:at_least(pivot))
-    } by {
-      loosen(branch.children[i], :at_least(branch.pivots[i - 1]), :at_least(pivot))
-    }
+    prove every i in at + 1..branch.children.size { branch.children[i].obeys(:at_least(pivot)) }
   }
 }
 

@@ -199,6 +199,4 @@ pub proof fn height_is_logarithmic<K: Ordered + Copy + Owned, U: Update>(
   prove every child in root.children { 1 << (root.level - 1) <= child.node.stored() } by {
     if child.node is :branch(branch) { height_is_logarithmic(branch, limits) }
   }
-
-  prove root.stored() >= root.children[0].node.stored() + root.children[1].node.stored()
 }

@@ -38,7 +38,6 @@ internal fn Branch.write_updates<K: Key + Ordered + Copy + Owned, U: Update>(
 
   others = @park_by_shortcut(updates, shortcuts, limits)
   @park_updates(others, limits)
-  prove @agrees_with(shortcuts)
   @settle_root(limits, edit stats)
 }
 
@@ -184,17 +183,10 @@ fn Branch.route_each(edit self, updates: [KeyedUpdate<K, U>]) -> List<Int> {
     // This says what the search found in terms of the pivots, which makes the proof much quicker.
     prove is_sorted(window.size, at => window[at] <= keyed.key)
     prove routes[i] == 0 or @pivots[start + routes[i] - 1] <= keyed.key
-    prove routes[i] == window.size or keyed.key < @pivots[start + routes[i]]
   }
 
   if window.size < @pivots.size {
-    spec in_window = routes
     for i, keyed in updates {
-      invariant routes.size == updates.size
-      invariant every at, route in routes {
-        route == if at < i { owner(@pivots, updates[at].key) } else { in_window[at] }
-      }
-
       // A key that's beyond either end of the window may belong anywhere on that side.
       route = start + routes[i]
       is_unsure = (start > 0 and route == start) or (end < @pivots.size and route == end)
@@ -354,7 +346,6 @@ fn Branch.send_largest_batches(edit self, limits: Limits, edit stats: Stats) {
   claim if (old self).lower_buffers_fit(limits.buffer) { @lower_buffers_fit(limits.buffer) }
 
   while @waiting > limits.buffer {
-    invariant @rearranges(old self) and @level == old @level
     invariant @can_settle(limits) and @full.is_empty()
 
     @send_batch(@largest_batch(), limits, edit stats)
@@ -370,12 +361,6 @@ fn Branch.join_and_settle(edit self, at: Size, limits: Limits, edit stats: Stats
   claim if (old self).lower_buffers_fit(limits.buffer) { @lower_buffers_fit(limits.buffer) }
 
   @send_and_join(at, limits, edit stats)
-  prove every i, child in @children {
-    child.batch.size < limits.full_batch()
-      and child.batch.size <= max_settled_batch
-      and (i == at or child.node.is_sound(limits))
-  }
-
   @settle_child(at, limits, edit stats)
 }
 
@@ -398,7 +383,6 @@ fn Branch.send_and_join(edit self, at: Size, limits: Limits, edit stats: Stats) 
   spec halfway = self
   @hand_down(at + 1, limits)
   prove identical(@children[at], halfway.children[at])
-  prove every i, child in @children { at <= i < at + 2 or identical(child, (old @children)[i]) }
   prove if (old self).lower_buffers_fit(limits.buffer) {
     @children[at].node.lower_buffers_fit(limits.buffer)
       and @children[at + 1].node.lower_buffers_fit(limits.buffer)
