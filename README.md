@@ -80,35 +80,51 @@ frees them. With a `buffer` of 512 or less, write `delete_range(none, cutoff)` i
 
 ## What's proved
 
-Little, since the tree was rewritten for speed and its proofs haven't been redone.
-
-- Given a value and one list of waiting writes, the code that `get` uses applies just those for its
-  key, in order. Finding the value and the lists, and going through those in order, is only tested.
-- A batch's count of its writes is right, and a leaf has as many values as keys.
-
-These are proved for the prover's sample key and update types, and again for the calls that the demo
-and the benchmarks make with their own. They're about calls that return.
-
-## What's only tested
-
-These are stated as claims, which the tests check as they run:
+These are claims on the public calls, and hold at any limits:
 
 - `get` and `lookup` return what they would if every update, put and removal had been applied at
   once, in order. None of those writes changes another key.
 - A range deletion removes exactly the keys that are in its range at that moment, and later writes
   start from a missing value.
-- Flushing never changes an answer, whether you ask for it or a buffer fills.
+- Flushing never changes an answer, whether you ask for it or a buffer fills. After `flush`, no
+  write is waiting.
 - A scan gives exactly the entries in its range, once each and in order, with the values that `get`
   gives.
-- No buffer is over its limit when a call returns.
+- A map keeps the limits that it was made with, and no buffer is over its limit when a call returns.
+- The tree stays balanced. A `lookup` touches two nodes, or else at most 1 + log2(n), where n counts
+  the stored entries, including any that a waiting write will remove.
 
-Your own proofs can't rely on them. These have ordinary tests:
+These are proved inside the tree:
 
-- That calls do return. Indexes, counters and the tree's assumptions about its own shape are checked
-  at run time.
-- That the tree stays balanced, and that a full buffer picks its largest batch.
-- That `flush` leaves every buffer empty, and when memory is freed.
-- The statistics.
+- All leaves are at one depth. No node has more entries or children than the size at which
+  src/limits.stet splits it. None below the root has less than about a quarter of that, except for a
+  tree's only leaf.
+- Apart from `flush` and the joining of two nodes, a buffer only sends its largest batch. One whose
+  limit is over 512 first sends those that it has marked as full.
+- A shortcut only ever leads to its own key, and never takes an update past an older write to it.
+- A leaf never runs out of slots. This rests on a tree having at most 64 levels above its leaves,
+  which is checked at run time. One more would take 2^65 entries.
+
+Your own proofs can rely on the public claims, which speak of `map.value(key)`. proved.stet does,
+to show that any list of calls matches a map with no buffers, and that a whole scan is complete.
+
+### Where the proofs stop
+
+- They're about calls that return. They don't show that a call ends, or that it doesn't panic.
+  Indexes and counters are checked at run time.
+- An update's claim says nothing about its key if `apply` would panic on that key's value.
+- They're for the prover's sample key and update types, and again for the calls that the demo and
+  the benchmarks make with their own. A program that relies on a claim proves the tree again for
+  its own types, which can take a few minutes. One that doesn't has nothing to prove.
+
+## What's only tested
+
+- That calls return, and that a scan comes to an end.
+- That writes do wait until a buffer is full, which batches are marked as full, and when memory is
+  freed.
+- That busy keys get shortcuts. The proofs would hold if none did.
+- The statistics, apart from the nodes that a `lookup` touches, and `shape`'s height and number of
+  stored entries.
 
 The tests also compare the map with plain models that apply each write at once, and test/site.sh
-checks the answers of bench/site.stet.
+checks the answers of bench/site.stet. Nothing checks its times.

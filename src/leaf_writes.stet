@@ -367,7 +367,6 @@ fn Leaf.delete(edit self, range: Range<K>) {
   claim @size() < old @size() or identical(self, old self)
 
   (first, after) = @span(range)
-  spec removed = max(after - first, 0)
   if after - first < min_rebuilt {
     for at in first..after {
       invariant @is_without(old self, first, at - first)
@@ -377,7 +376,7 @@ fn Leaf.delete(edit self, range: Range<K>) {
       remove_key(edit @keys, edit @order, slot)
     }
 
-    proof removed_positions(old self, self, first, removed)
+    proof removed_positions(old self, self, first, max(after - first, 0))
     return
   }
 

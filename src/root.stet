@@ -15,7 +15,7 @@ import ./tree { Branch, height_is_logarithmic }
 // that haven't been routed yet.
 const inbox_size = 128
 
-// This type's claims are all that the tree's functions require, so its own require nothing.
+// The tree's functions require no more than these claims, so a caller has nothing to prove.
 pub type Root<K: Key + Ordered + Copy + Owned, U: Update> {
   pub readonly contents: Contents<K, U>,
   shortcuts: Shortcuts<K>,

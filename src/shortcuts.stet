@@ -3,7 +3,7 @@
 // way there or in the leaf.
 //
 // Keys are only added just as their leaf's batch is emptied. So if a batch has updates to one key
-// both by slot and by key, those by slot are the older.
+// both by slot and by key, those by slot are the older. tree_shortcuts.stet proves that.
 
 import ./batch { Slot }
 import ./leaf_tags { LeafTags, Shortcut }
