@@ -115,7 +115,8 @@ to show that any list of calls matches a map with no buffers, and that a whole s
 - An update's claim says nothing about its key if `apply` would panic on that key's value.
 - They're for the prover's sample key and update types, and again for the calls that the demo and
   the benchmarks make with their own. A program that relies on a claim proves the tree again for
-  its own types, which can take a few minutes. One that doesn't has nothing to prove.
+  its own types, which takes a minute or so and may need `--thorough`. slow/caller.sh tries that
+  with two more kinds of key. A program that relies on none has nothing to prove.
 
 ## What's only tested
 

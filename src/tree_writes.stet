@@ -225,6 +225,11 @@ fn Branch.park_deletion(edit self, range: Range<K>, limits: Limits) {
   last = @route_end(range)
   if first == last { return @add_to_batch(first, :delete(range), limits) }
 
+  // The range covers each key of the children that are dropped.
+  prove every key: K {
+    if @pivots[first] <= key < @pivots[last - 1] { range.covers(key) }
+  }
+
   @drop_between(first, last)
 
   // Each half has to stop at the pivot. Otherwise, once the two children were joined, it could
@@ -240,6 +245,15 @@ fn Branch.drop_between(edit self, first: Size, last: Size) {
   claim @keeps_shortcuts_of(old self)
   claim @pivots == (old @pivots)[..first + 1] + (old @pivots)[last..]
   claim identical(@children, (old @children)[..first + 1] + (old @children)[last..])
+  claim every key: K {
+    (old @pivots)[first] <= key < (old @pivots)[last - 1]
+      or identical(@value(key), (old self).value(key))
+  } by {
+    // A key of a child that's kept still belongs to that child.
+    was = owner(old @pivots, key)
+    prove first < was < last
+      or owner(@pivots, key) == if was <= first { was } else { was - (last - first - 1) }
+  }
 
   proof pivot_divides(self, first)
   @waiting -= @children[first + 1..last].sum(child => child.batch.size)

@@ -1,0 +1,47 @@
+#!/bin/sh
+# Adds the package to a new program, whose own claims rely on the map's. That proves the tree again
+# for key and update types that nothing else here uses. Run it from the project's top.
+set -e
+package=$PWD
+program=$(mktemp -d)
+trap 'rm -rf "$program"' EXIT
+cd "$program"
+cp "$package/package.stet" .
+mkdir src
+cat > src/main.stet <<'END'
+import trees/deferred { DeferredMap, Limits, Update }
+
+data Note { line: Text }
+
+Note is Update {
+  Value = Text
+
+  fn apply(self, take text: Text?) -> Text? { text else @line }
+}
+
+fn rewrite(key: (Text, u32)) -> (Text?, Int) {
+  claim result.0 == "new" and result.1 == 0
+
+  var notes = DeferredMap<(Text, u32), Note>.new(Limits { buffer: 9 })
+  notes.put(key, "old")
+  notes.delete_range(key, none)
+  notes.update(key, Note { line: "new" })
+  notes.flush()
+  (notes.get(key), notes.shape().waiting)
+}
+
+fn first_key(notes: DeferredMap<List<u8>, Note>) -> List<u8>? {
+  claim if result is some(key) { notes.value(key) is not none }
+
+  var scan = notes.scan()
+  scan.next()?.key
+}
+
+fn main() {
+  var notes = DeferredMap<List<u8>, Note>.new()
+  notes.update([1], Note { line: "one" })
+  Console.print("{rewrite(("a", 1)).1} {first_key(notes) is none}")
+}
+END
+stet add "$package" trees/deferred
+stet prove --thorough
