@@ -167,6 +167,16 @@ test "a deletion by itself waits in its buffer" {
   expect counts.shape().stored == 5000 and counts.shape().waiting == 2
 }
 
+test "a deletion that searches a leaf counts it as touched, even if it then waits" {
+  var counts = DeferredMap<Int, Add>.new()
+  for key in 0..100 { counts.put(key, 1) }
+  counts.flush()
+
+  before = counts.stats.nodes_touched
+  counts.delete_range(none, 10)
+  expect counts.shape().waiting == 1 and counts.stats.nodes_touched == before + 2
+}
+
 test "a small map holds few waiting writes, however large its buffer is" {
   var counts = DeferredMap<Int, Add>.new()
   for n in 0..5000 { counts.update(n % 3, Add { amount: 1 }) }
