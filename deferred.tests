@@ -177,6 +177,37 @@ test "a deletion that searches a leaf counts it as touched, even if it then wait
   expect counts.shape().waiting == 1 and counts.stats.nodes_touched == before + 2
 }
 
+// Two such maps look the same from their roots, as each has one leaf of four keys.
+fn with_four_keys(edit rng: random.Rng) -> DeferredMap<Int, Add> {
+  var counts = DeferredMap<Int, Add>.new()
+  for tens in 0..4 { counts.put(10 * tens + rng.below(10), 1) }
+  counts.flush()
+  counts
+}
+
+test "a write that depends on what a leaf holds has touched more than the root" (seed: u64) {
+  var rng = random.new(seed)
+  for _ in 0..100 {
+    var twins = [with_four_keys(edit rng), with_four_keys(edit rng)]
+    (kind, key, other) = (rng.below(6), rng.below(40), rng.below(40))
+    before = twins[0].stats.nodes_touched
+    for edit counts in twins {
+      match kind {
+        0 => counts.update(key, Add { amount: 1 })
+        1 => counts.put(key, 1)
+        2 => counts.remove(key)
+        3 => counts.delete_range(none, key)
+        4 => counts.delete_range(key, none)
+        else => counts.delete_range(key, other)
+      }
+    }
+
+    if twins[0].shape() != twins[1].shape() {
+      for counts in twins { expect counts.stats.nodes_touched > before + 1 }
+    }
+  }
+}
+
 test "a small map holds few waiting writes, however large its buffer is" {
   var counts = DeferredMap<Int, Add>.new()
   for n in 0..5000 { counts.update(n % 3, Add { amount: 1 }) }
