@@ -4,8 +4,9 @@
 pub data Stats {
   writes: Int = 0,
 
-  // One for each write, which touches the root, and one for each node that's sent a batch, visited
-  // by a flush, made by a split or absorbed by a join. A node counts again each time.
+  // One for each write, which touches the root, and one for each node that's sent a batch,
+  // searched by a range deletion, visited by a flush, made by a split or absorbed by a join. A node
+  // counts again each time.
   nodes_touched: Int = 0,
 
   // The batches that went down a level, and the writes that were in them.
@@ -27,6 +28,8 @@ internal fn Stats.count_batch(edit self, size: Size) {
   @writes_moved += size
   @nodes_touched += 1
 }
+
+internal fn Stats.count_search(edit self) { @nodes_touched += 1 }
 
 internal fn Stats.count_split(edit self) {
   @splits += 1

@@ -16,7 +16,7 @@ internal fn Branch.write(
     identical(@value(key), (old message).effect(key, (old self).value(key)))
   }
 
-  @park(message, limits)
+  @park(message, limits, edit stats)
   @settle_root(limits, edit stats)
 }
 
@@ -66,7 +66,7 @@ internal fn Branch.flush(edit self, limits: Limits, edit stats: Stats) {
 }
 
 // Adds a message to the buffer, which may leave that over its limit.
-fn Branch.park(edit self, take message: Message<K, U>, limits: Limits) {
+fn Branch.park(edit self, take message: Message<K, U>, limits: Limits, edit stats: Stats) {
   proved require not message.is_empty()
   claim @keeps_shape_of(old self, 1, limits)
   claim @keeps_shortcuts_of(old self)
@@ -83,8 +83,8 @@ fn Branch.park(edit self, take message: Message<K, U>, limits: Limits) {
   }
 
   match message {
-    :change(key, _) => @add_to_batch(@route(key), message, limits)
-    :delete(range) => @park_deletion(range, limits)
+    :change(key, _) => @add_to_batch(@route(key), message, limits, edit stats)
+    :delete(range) => @park_deletion(range, limits, edit stats)
   }
 }
 
@@ -205,7 +205,7 @@ fn Branch.route_each(edit self, updates: [KeyedUpdate<K, U>]) -> List<Int> {
 
 // Parks a deletion above the children at its two ends, and drops any between them unvisited, since
 // all that they hold is older than the deletion. The range can't be empty.
-fn Branch.park_deletion(edit self, range: Range<K>, limits: Limits) {
+fn Branch.park_deletion(edit self, range: Range<K>, limits: Limits, edit stats: Stats) {
   proved require not range.is_empty()
   claim @keeps_shape_of(old self, 1, limits)
   claim @keeps_shortcuts_of(old self)
@@ -223,7 +223,9 @@ fn Branch.park_deletion(edit self, range: Range<K>, limits: Limits) {
 
   first = @route_start(range)
   last = @route_end(range)
-  if first == last { return @add_to_batch(first, :delete(range), limits) }
+  if first == last {
+    return @add_to_batch(first, :delete(range), limits, edit stats)
+  }
 
   // The range covers each key of the children that are dropped.
   prove every key: K {
@@ -234,8 +236,10 @@ fn Branch.park_deletion(edit self, range: Range<K>, limits: Limits) {
 
   // Each half has to stop at the pivot. Otherwise, once the two children were joined, it could
   // delete what was written to the other one later.
-  @add_to_batch(first, :delete(Range { start: range.start, end: @pivots[first] }), limits)
-  @add_to_batch(first + 1, :delete(Range { start: @pivots[first], end: range.end }), limits)
+  lower = Range { start: range.start, end: @pivots[first] }
+  upper = Range { start: @pivots[first], end: range.end }
+  @add_to_batch(first, :delete(lower), limits, edit stats)
+  @add_to_batch(first + 1, :delete(upper), limits, edit stats)
 }
 
 // Drops the children between these two, and the last one takes over their range.
@@ -276,7 +280,13 @@ fn Branch.drop_between(edit self, first: Size, last: Size) {
   }
 }
 
-fn Branch.add_to_batch(edit self, at: Size, take message: Message<K, U>, limits: Limits) {
+fn Branch.add_to_batch(
+  edit self,
+  at: Size,
+  take message: Message<K, U>,
+  limits: Limits,
+  edit stats: Stats,
+) {
   proved require @is_for_child(at, message) and not message.is_empty()
   claim @keeps_shortcuts_of(old self)
   claim @parks_one_in(old self, at, limits.full_batch())
@@ -288,7 +298,9 @@ fn Branch.add_to_batch(edit self, at: Size, take message: Message<K, U>, limits:
     if (old self).obeys(bound) and (old message).obeys(bound) { @obeys(bound) }
   }
 
-  is_swept = limits.has_large_buffer() and message is :delete(range) and @completes_sweep(at, range)
+  is_swept = limits.has_large_buffer()
+    and message is :delete(range)
+    and @completes_sweep(at, range, edit stats)
   @children[at].batch.add(message)
   @waiting += 1
   if is_swept or @children[at].batch.size == limits.full_batch() { @full.push(at) }
@@ -297,8 +309,9 @@ fn Branch.add_to_batch(edit self, at: Size, take message: Message<K, U>, limits:
 // Whether a deletion reaches an end of a child's range, and either spans all that the child holds
 // or follows another deletion. That's how old keys expire, and since nothing more is written there,
 // the batch would never fill up by its size, and the entries would never be freed.
-fn Branch.completes_sweep(self, at: Size, range: Range<K>) -> Bool {
+fn Branch.completes_sweep(self, at: Size, range: Range<K>, edit stats: Stats) -> Bool {
   if range.start != @pivots.get(at - 1) and range.end != @pivots.get(at) { return false }
+  stats.count_search()
   child = @children[at]
   child.node.is_spanned_by(range) or child.batch.messages.any(message => message is :delete(_))
 }
@@ -393,9 +406,9 @@ fn Branch.send_and_join(edit self, at: Size, limits: Limits, edit stats: Stats) 
 
   // The two children's batches count as one, which the joined node gets.
   stats.count_batch(@children[at].batch.size + @children[at + 1].batch.size)
-  @hand_down(at, limits)
+  @hand_down(at, limits, edit stats)
   spec halfway = self
-  @hand_down(at + 1, limits)
+  @hand_down(at + 1, limits, edit stats)
   prove identical(@children[at], halfway.children[at])
   prove if (old self).lower_buffers_fit(limits.buffer) {
     @children[at].node.lower_buffers_fit(limits.buffer)
@@ -439,7 +452,7 @@ fn Branch.send_batch(edit self, at: Size, limits: Limits, edit stats: Stats) {
   }
 
   stats.count_batch(@children[at].batch.size)
-  @hand_down(at, limits)
+  @hand_down(at, limits, edit stats)
   @settle_child(at, limits, edit stats)
 }
 
@@ -495,7 +508,7 @@ fn Branch.drain_child(edit self, at: Size, limits: Limits, edit stats: Stats) {
   claim if (old self).lower_buffers_fit(limits.buffer) { @lower_buffers_fit(limits.buffer) }
 
   stats.count_batch(@children[at].batch.size)
-  @hand_down(at, limits)
+  @hand_down(at, limits, edit stats)
   spec handed = self
 
   // allow(may-not-terminate): each call is one level lower, and the tree is balanced.
@@ -505,7 +518,7 @@ fn Branch.drain_child(edit self, at: Size, limits: Limits, edit stats: Stats) {
 }
 
 // Moves a child's batch into its node, which may leave that over its limits.
-fn Branch.hand_down(edit self, at: Size, limits: Limits) {
+fn Branch.hand_down(edit self, at: Size, limits: Limits, edit stats: Stats) {
   proved require at < @children.size and @children[at].node.is_sound(limits)
   proved require @children[at].batch.size <= max_batch(@level)
   claim @rearranges(old self)
@@ -529,7 +542,7 @@ fn Branch.hand_down(edit self, at: Size, limits: Limits) {
       some(known) => @tags.learn(at, leaf.size(), batch, known)
       none => @tags.replace_children(at, at + 1, 1)
     }
-    :branch(branch) => branch.receive(batch, limits)
+    :branch(branch) => branch.receive(batch, limits, edit stats)
   }
 
   prove every key: K {
@@ -542,7 +555,7 @@ fn Branch.hand_down(edit self, at: Size, limits: Limits) {
 }
 
 // Parks each write of the batch that was above this branch.
-fn Branch.receive(edit self, take batch: Batch<K, U>, limits: Limits) {
+fn Branch.receive(edit self, take batch: Batch<K, U>, limits: Limits, edit stats: Stats) {
   claim @keeps_shape_of(old self, (old batch).size, limits)
   claim every key: K {
     identical(@value(key), (old batch).effect(key, (old self).value(key)))
@@ -565,6 +578,6 @@ fn Branch.receive(edit self, take batch: Batch<K, U>, limits: Limits) {
       identical(@value(key), replay((old batch).messages[..done], key, updated.value(key)))
     }
 
-    @park(message, limits)
+    @park(message, limits, edit stats)
   }
 }
