@@ -41,3 +41,48 @@ test "a scan touches few nodes once every user has been deleted, in any order" {
   var scan = counts.scan()
   expect scan.next() is none and scan.nodes_touched < 100
 }
+
+// Fills a map with groups, and then deletes all but the first `kept` keys of each. The groups' size
+// and order are drawn, and so is whether one range ends where the next begins.
+fn after_deleting(edit rng: random.Rng, limits: Limits, max_size: Int, kept: Int) -> Counts {
+  // Groups whose size is a power of two line up with the leaves.
+  size = if rng.chance(0.5) { max_size >> rng.below(4) } else { 2 + rng.below(max_size - 1) }
+  var counts = Counts.new(limits), groups = List.filled_by(20_000 / size, group => group)
+  for group in groups { add_group(edit counts, group, size) }
+  if rng.chance(0.5) { counts.flush() }
+
+  match rng.below(3) {
+    0 => groups.reverse()
+    1 => rng.shuffle(edit groups)
+    else => {}
+  }
+
+  has_gaps = rng.chance(0.5)
+  for group in groups {
+    counts.delete_range((group, kept), if has_gaps { (group, size) } else { (group + 1, 0) })
+  }
+
+  expect counts.scan().count() == kept * groups.size
+  counts
+}
+
+test "with a large buffer, a map whose keys have all been deleted stores none" (seed: u64) {
+  set_time_limit(120s)
+  var rng = random.new(seed)
+  drawn = Limits {
+    buffer: 513 << rng.below(8),
+    fanout: 3 << rng.below(8),
+    leaf: 1 << rng.below(12),
+  }
+
+  limits = if rng.chance(0.3) { Limits {} } else { drawn }
+  counts = after_deleting(edit rng, limits, 16 << rng.below(9), 0)
+  expect counts.shape().stored == 0 and counts.shape().nodes == 2
+}
+
+test "with two levels, many small deletions leave fewer dead entries than live ones" (seed: u64) {
+  set_time_limit(120s)
+  var rng = random.new(seed)
+  counts = after_deleting(edit rng, Limits { leaf: 1024 << rng.below(3) }, 16 << rng.below(4), 1)
+  expect counts.shape().height == 2 and counts.shape().stored < 2 * counts.scan().count()
+}
