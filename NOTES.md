@@ -7,10 +7,10 @@
 - **Does a range include its upper end?** It doesn't, so neighboring ranges never share a key.
 - **When is a buffer full?** The spec only says that none is over its limit. A buffer whose limit is
   over 512, as the default's is, also counts as full once a single batch is large, and sends that.
-- **Should a range deletion hurry down to free memory?** In such a buffer it does, if it reaches an
-  end of a child's range, and either spans all that the child holds or follows another deletion
-  there. Nothing more is written to expired keys, so their batch would never be the largest. In a
-  smaller buffer it moves like any write, and slices of deleted keys can keep their memory.
+- **Should a range deletion hurry down to free memory?** In such a buffer it does, if it reaches all
+  that a child holds, or half of that along with the other deletions that are waiting there. Nothing
+  more is written to expired keys, so their batch would never be the largest. In a smaller buffer it
+  moves like any write, and slices of deleted keys can keep their memory.
 
 ## Rules that must always hold
 1. Every read gives what I'd get if each of my updates had been applied at once, in order.

@@ -22,6 +22,10 @@ pub type Batch<K: Ordered + Copy + Owned, U: Update> {
   pub readonly updates: List<KeyedUpdate<K, U>> = [],
   pub readonly messages: List<Message<K, U>> = [],
   pub readonly size: Size = 0,
+
+  // How many of the child's entries or children the deletions reach, counted again for each. The
+  // child doesn't change while they wait. Only a large buffer keeps this count.
+  pub readonly reach: Size = 0,
 }
   claim @slots.size == @slot_updates.size
   claim @size == @slots.size + @updates.size + @messages.size
@@ -54,11 +58,12 @@ pub inline fn Batch.prefetch_slot_end(self) {
   @slot_updates.prefetch(@slots.size)
 }
 
-internal fn Batch.add(edit self, take message: Message<K, U>) {
+internal fn Batch.add(edit self, take message: Message<K, U>, reach: Size = 0) {
   proved require not message.is_empty()
 
   @messages.push(message)
   @size += 1
+  @reach += reach
 }
 
 pub fn Batch.into_parts(take self) -> (List<KeyedUpdate<K, U>>, List<Message<K, U>>) {

@@ -298,31 +298,36 @@ fn Branch.add_to_batch(
     if (old self).obeys(bound) and (old message).obeys(bound) { @obeys(bound) }
   }
 
-  is_swept = limits.has_large_buffer()
-    and message is :delete(range)
-    and @completes_sweep(at, range, edit stats)
-  @children[at].batch.add(message)
-  @waiting += 1
-  if is_swept or @children[at].batch.size == limits.full_batch() { @full.push(at) }
-}
-
-// Whether a deletion reaches an end of a child's range, and either spans all that the child holds
-// or follows another deletion. That's how old keys expire, and since nothing more is written there,
-// the batch would never fill up by its size, and the entries would never be freed.
-fn Branch.completes_sweep(self, at: Size, range: Range<K>, edit stats: Stats) -> Bool {
-  if range.start != @pivots.get(at - 1) and range.end != @pivots.get(at) { return false }
-  stats.count_search()
-  child = @children[at]
-  child.node.is_spanned_by(range) or child.batch.messages.any(message => message is :delete(_))
-}
-
-// Whether a range reaches all of a leaf's entries, or all of a branch's children.
-fn Node.is_spanned_by(self, range: Range<K>) -> Bool {
-  match self {
-    :leaf(leaf) => leaf.span(range) == (0, leaf.size())
-    :branch(branch) =>
-      branch.route_start(range) == 0 and branch.route_end(range) == branch.pivots.size
+  reach = if limits.has_large_buffer() and message is :delete(range) {
+    @children[at].node.reach_of(range, edit stats)
+  } else {
+    0
   }
+
+  frees_much = reach > 0 and @children[at].would_free_much(reach)
+  @children[at].batch.add(message, reach)
+  @waiting += 1
+  if frees_much or @children[at].batch.size == limits.full_batch() { @full.push(at) }
+}
+
+// Returns how many of a leaf's entries, or of a branch's children, a range reaches.
+fn Node.reach_of(self, range: Range<K>, edit stats: Stats) -> Size {
+  stats.count_search()
+  match self {
+    :leaf(leaf) => {
+      (first, after) = leaf.span(range)
+      after - first
+    }
+    :branch(branch) => branch.route_end(range) - branch.route_start(range) + 1
+  }
+}
+
+// Whether a new deletion reaches all of the child by itself, or half of it along with those that
+// are waiting. Often nothing more is written where keys have been deleted, so the batch would never
+// fill up by its size, and the entries would never be freed.
+fn Child.would_free_much(self, reach: Size) -> Bool {
+  size = @node.size()
+  if @batch.reach == 0 { reach == size } else { 2 * (@batch.reach + reach) >= size }
 }
 
 // Sends batches down until the buffer isn't full, and joins each child that's too small to a
