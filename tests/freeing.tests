@@ -86,3 +86,16 @@ test "with two levels, many small deletions leave fewer dead entries than live o
   counts = after_deleting(edit rng, Limits { leaf: 1024 << rng.below(3) }, 16 << rng.below(4), 1)
   expect counts.shape().height == 2 and counts.shape().stored < 2 * counts.scan().count()
 }
+
+// A scan starts a new page at each end of a waiting deletion, and each page looks through them all.
+test "trimming each user's log doesn't make a scan go through each leaf hundreds of times" {
+  set_time_limit(120s)
+  var counts = Counts.new()
+  for user in 0..4000 { add_group(edit counts, user, 5) }
+  counts.flush()
+  for user in 0..4000 { counts.delete_range((user, 0), (user, 1)) }
+
+  var scan = counts.scan(), seen = 0
+  while scan.next() is not none { seen += 1 }
+  expect seen == 16_000 and scan.nodes_touched < 200 * counts.shape().nodes
+}
