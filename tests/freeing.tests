@@ -99,3 +99,26 @@ test "trimming each user's log doesn't make a scan go through each leaf hundreds
   while scan.next() is not none { seen += 1 }
   expect seen == 16_000 and scan.nodes_touched < 200 * counts.shape().nodes
 }
+
+test "with a large buffer, no mix of writes makes a scan touch each node very often" (seed: u64) {
+  set_time_limit(120s)
+  var rng = random.new(seed)
+  var counts = Counts.new(Limits { fanout: 3 << rng.below(11), leaf: 512 << rng.below(6) })
+  for user in 0..2000 { add_group(edit counts, user, 5) }
+
+  // Some of these deletions overlap, and some find no key.
+  (percent_deletions, max_width) = (1 + rng.below(100), 1 << rng.below(4))
+  for _ in 0..rng.below(4000) {
+    (user, n) = (rng.below(2000), rng.below(10))
+    if rng.below(100) < percent_deletions {
+      counts.delete_range((user, n), (user, n + 1 + rng.below(max_width)))
+    } else {
+      counts.put((user, n), 1)
+    }
+  }
+
+  var scan = counts.scan()
+  while scan.next() is not none {}
+  shape = counts.shape()
+  expect scan.nodes_touched < 64 * shape.height * shape.nodes
+}
