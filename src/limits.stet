@@ -11,7 +11,8 @@
 pub data Limits {
   // The most writes that may wait in one node's buffer. With 0, each write goes straight to its
   // leaf. A buffer of over 512 is also full when one child's batch is a quarter of `leaf`, kept
-  // between 32 and 512. So a read never has much to look through, and a small map holds few writes.
+  // between 32 and 512, or has 32 range deletions. So a read never has much to look through, and a
+  // small map holds few writes.
   buffer: Size = 1 << 21,
 
   // The most children that a node may have. It takes 3 for a node to split into two that branch.
@@ -38,3 +39,6 @@ internal fn Limits.has_large_buffer(self) -> Bool { @buffer > 512 }
 internal fn Limits.full_batch(self) -> Int {
   if @has_large_buffer() { (@max_entries() / 4).clamp(32, 512) } else { Int.max_value() }
 }
+
+// The number of range deletions that makes a batch full, in a large buffer.
+internal const full_deletions = 32

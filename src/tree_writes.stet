@@ -298,16 +298,15 @@ fn Branch.add_to_batch(
     if (old self).obeys(bound) and (old message).obeys(bound) { @obeys(bound) }
   }
 
-  reach = if limits.has_large_buffer() and message is :delete(range) {
-    @children[at].node.reach_of(range, edit stats)
-  } else {
-    0
+  var reach: Size = 0, is_full = false
+  if limits.has_large_buffer() and message is :delete(range) {
+    reach = @children[at].node.reach_of(range, edit stats)
+    is_full = @children[at].is_filled_by_deletion(reach)
   }
 
-  frees_much = reach > 0 and @children[at].would_free_much(reach)
   @children[at].batch.add(message, reach)
   @waiting += 1
-  if frees_much or @children[at].batch.size == limits.full_batch() { @full.push(at) }
+  if is_full or @children[at].batch.size == limits.full_batch() { @full.push(at) }
 }
 
 // Returns how many of a leaf's entries, or of a branch's children, a range reaches.
@@ -322,12 +321,15 @@ fn Node.reach_of(self, range: Range<K>, edit stats: Stats) -> Size {
   }
 }
 
-// Whether a new deletion reaches all of the child by itself, or half of it along with those that
-// are waiting. Often nothing more is written where keys have been deleted, so the batch would never
-// fill up by its size, and the entries would never be freed.
-fn Child.would_free_much(self, reach: Size) -> Bool {
+// Whether one more deletion, with this reach, makes the child's batch full.
+fn Child.is_filled_by_deletion(self, reach: Size) -> Bool {
+  // A scan starts a new page at each end of a deletion, and each page looks through the batch.
+  if @batch.messages.count(message => message is :delete(_)) + 1 >= full_deletions { return true }
+
+  // Often nothing more is written where keys have been deleted, so the batch would never fill up by
+  // its size, and the entries would never be freed.
   size = @node.size()
-  if @batch.reach == 0 { reach == size } else { 2 * (@batch.reach + reach) >= size }
+  if @batch.reach == 0 { size > 0 and reach == size } else { 2 * (@batch.reach + reach) >= size }
 }
 
 // Sends batches down until the buffer isn't full, and joins each child that's too small to a
