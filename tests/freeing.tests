@@ -122,3 +122,18 @@ test "with a large buffer, no mix of writes makes a scan touch each node very of
   shape = counts.shape()
   expect scan.nodes_touched < 64 * shape.height * shape.nodes
 }
+
+// These limits are on the edge of what src/limits.stet advises.
+test "at the advised limits, most removed keys are freed" (seed: u64) {
+  set_time_limit(120s)
+  var rng = random.new(seed)
+  (fanout, leaf) = (3 << rng.below(11), 1 << rng.below(8))
+  buffer = if leaf == 128 { 513 << rng.below(12) } else { min(fanout * leaf / 16, 512) }
+  var counts = Counts.new(Limits { buffer, fanout, leaf }), keys = List.filled_by(10_000, n => n)
+  add_group(edit counts, 0, keys.size)
+  counts.flush()
+
+  if rng.chance(0.5) { rng.shuffle(edit keys) }
+  for n in keys { counts.remove((0, n)) }
+  expect counts.shape().stored < keys.size / 10
+}
