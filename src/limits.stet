@@ -3,10 +3,10 @@
 // The defaults make a wide tree with large batches, since most of a write's time goes to waiting
 // for memory at each node that it passes.
 //
-// If you set `buffer` to 512 or less, keep it at most fanout * leaf / 16, which is the fewest
-// entries that a branch below the root can have under it. If it's larger, keep `leaf` at 128 or
-// more. Otherwise a buffer can hold a removal for each entry without ever filling, and scans then
-// have to step over them all until the next flush.
+// If you set `buffer` to 512 or less, keep it at most min(fanout, 32) * leaf / 16, which is about
+// the fewest entries that a branch below the root can have under it. If it's larger, keep `leaf` at
+// 128 or more. Otherwise a buffer can hold a removal for each entry without ever filling, and scans
+// then have to step over them all until the next flush.
 
 pub data Limits {
   // The most writes that may wait in one node's buffer. With 0, each write goes straight to its

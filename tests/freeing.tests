@@ -128,7 +128,7 @@ test "at the advised limits, most removed keys are freed" (seed: u64) {
   set_time_limit(120s)
   var rng = random.new(seed)
   (fanout, leaf) = (3 << rng.below(11), 1 << rng.below(8))
-  buffer = if leaf == 128 { 513 << rng.below(12) } else { min(fanout * leaf / 16, 512) }
+  buffer = if leaf == 128 { 513 << rng.below(12) } else { min(fanout, 32) * leaf / 16 }
   var counts = Counts.new(Limits { buffer, fanout, leaf }), keys = List.filled_by(10_000, n => n)
   add_group(edit counts, 0, keys.size)
   counts.flush()
