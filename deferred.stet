@@ -112,6 +112,7 @@ pub data Lookup<V> { value: V?, nodes_touched: Int }
 // Like `get`, but also says how many nodes the read touched.
 pub fn DeferredMap.lookup(self, key: K) -> Lookup<U.Value> {
   claim identical(result.value, @value(key))
+  claim result.nodes_touched == @height()
 
   // No order of writes makes a read touch many nodes.
   claim is_logarithmic(result.nodes_touched, @stored()) by { is_shallow(@root) }
@@ -125,7 +126,7 @@ pub fn DeferredMap.lookup(self, key: K) -> Lookup<U.Value> {
 pub fn DeferredMap.shape(self) -> Shape {
   claim result.fullest_buffer <= @limits.buffer
   claim if @is_flushed() { result.waiting == 0 }
-  claim result.stored == @stored()
+  claim result.height == @height() and result.stored == @stored()
   claim is_logarithmic(result.height, result.stored) by { is_shallow(@root) }
 
   @root.contents.shape()
@@ -146,6 +147,9 @@ pub fn DeferredMap.scan(self, take start: K? = none, take end: K? = none) -> Sca
 // The value that a key has now. `get` is proved to return it, and the other claims say how each
 // call changes it.
 pub spec fn DeferredMap.value(self, key: K) -> U.Value? { @root.value(key) }
+
+// The levels of nodes, counting the root and the leaves.
+pub spec fn DeferredMap.height(self) -> Int { @root.contents.height() }
 
 // The number of entries in the leaves, including any that a waiting write will remove.
 pub spec fn DeferredMap.stored(self) -> Int { @root.contents.stored() }
