@@ -74,9 +74,11 @@ way of a hash table, while the tree has two levels, which by default is up to ab
 keys. `update` is also quicker than `put` and `remove`.
 
 Deleted entries keep their memory while the deletion waits, unless it covers a whole subtree of the
-node that it has reached. At the default limits, deleting old keys one slice after another soon
-frees them. With a `buffer` of 512 or less, write `delete_range(none, cutoff)` instead, or call
-`flush()` now and then.
+node that it has reached. With a `buffer` of over 512, as by default, deletions go down once they
+reach half of what's in a child, so deleting keys slice by slice frees them, in any order. To know
+that, each `delete_range` searches the children at its ends, which costs about as much as a `get`.
+With a smaller `buffer`, slices may never be freed, so write `delete_range(none, cutoff)` instead,
+or call `flush()` now and then.
 
 ## What's proved
 
@@ -123,6 +125,7 @@ to show that any list of calls matches a map with no buffers, and that a whole s
 - That calls return, and that a scan comes to an end.
 - That writes do wait until a buffer is full, which batches are marked as full, and when memory is
   freed.
+- That deleted keys don't pile up in front of a scan. No proof limits the nodes that a scan touches.
 - That busy keys get shortcuts. The proofs would hold if none did.
 - The statistics, apart from the nodes that a `lookup` touches, and `shape`'s height and number of
   stored entries.

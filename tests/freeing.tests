@@ -1,5 +1,5 @@
-// Deleted keys mustn't pile up under waiting deletions, where they'd keep their memory and each
-// scan would have to step over them.
+// Deleted keys and waiting deletions mustn't pile up, since they keep their memory and each scan
+// has to step over them.
 
 import deferred { DeferredMap, Limits, Update }
 import random
