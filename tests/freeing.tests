@@ -137,3 +137,49 @@ test "at the advised limits, most removed keys are freed" (seed: u64) {
   for n in keys { counts.remove((0, n)) }
   expect counts.shape().stored < keys.size / 10
 }
+
+type Numbered = DeferredMap<Int, Add>
+
+fn count_keys(edit counts: Numbered, start: Int, end: Int) {
+  for key in start..end { counts.update(key, Add { amount: 1 }) }
+}
+
+fn flushed(limits: Limits, key_count: Int) -> Numbered {
+  var counts = Numbered.new(limits)
+  count_keys(edit counts, 0, key_count)
+  counts.flush()
+  counts
+}
+
+test "old days are freed when one deletion thins each to its first minute" {
+  set_time_limit(120s)
+  var counts = Numbered.new()
+  for day in 0..1000 {
+    count_keys(edit counts, 1440 * day, 1440 * (day + 1))
+    if day >= 10 { counts.delete_range(1440 * (day - 10) + 1, 1440 * (day - 9)) }
+  }
+
+  expect counts.scan().count() == 15_390
+  expect counts.get(0) == 1 and counts.get(1_425_601) == 1
+  expect counts.get(1) is none and counts.get(1_424_161) is none
+  expect counts.shape().stored < 30_780
+}
+
+test "a deletion that reaches only a little of a leaf waits" {
+  var counts = flushed(Limits {}, 5000)
+  counts.delete_range(10, 20)
+  expect counts.shape().stored == 5000 and counts.shape().waiting == 1
+  expect counts.get(10) is none and counts.get(19) is none
+  expect counts.get(9) == 1 and counts.get(20) == 1
+}
+
+test "a deletion that spares one key goes down at once, and leaves a later write alone" {
+  var counts = flushed(Limits {}, 1000)
+  counts.delete_range(1, 1000)
+  expect counts.shape().stored == 1 and counts.shape().waiting == 0
+
+  counts.update(500, Add { amount: 7 })
+  expect counts.scan().map(entry => (entry.key, entry.value)) == [(0, 1), (500, 7)]
+  counts.flush()
+  expect counts.scan().map(entry => (entry.key, entry.value)) == [(0, 1), (500, 7)]
+}
