@@ -143,6 +143,41 @@ test "a deletion waits above the children at its ends, and those between are dro
   expect List.filled_by(10, key => key).filter(key => get(tree, key) is not none) == [1, 8]
 }
 
+fn stored_keys(node: Node<Int, LogEdit>) -> List<Int> {
+  match node {
+    :leaf(leaf) => List.filled_by(leaf.size(), at => leaf.key_at(at))
+    :branch(branch) => branch.children.flat_map(child => stored_keys(child.node))
+  }
+}
+
+test "deletions wait until they reach half of a child's entries, at any height" (seed: u64) {
+  set_time_limit(120s)
+  var tree = new_tree(), rng = random.new(seed)
+  limits = Limits {
+    buffer: 513 << rng.below(8),
+    fanout: 3 << rng.below(4),
+    leaf: 4 << rng.below(5),
+  }
+
+  append(edit tree, List.filled_by(500, _ => rng.below(1000)), limits)
+  flush(edit tree, limits)
+
+  // One deletion or several reach just under half of the child, anywhere in it.
+  (level, at) = (tree.level, rng.below(tree.children.size))
+  keys = stored_keys(tree.children[at].node)
+  half = keys[rng.below(keys.size / 2 + 1)..].first_items(keys.size.ceil_div(2))
+  slices = half[1..].chunks(half.size.ceil_div(1 + rng.below(3))).list()
+  for slice in slices {
+    write(edit tree, :delete(Range { start: slice[0], end: slice[slice.size - 1] + 1 }), limits)
+  }
+
+  expect tree.waiting == slices.size
+
+  // One more key makes it half. If that shortens the tree, the root is then another node.
+  write(edit tree, :delete(Range { start: half[0], end: half[0] + 1 }), limits)
+  expect tree.waiting == 0 or tree.level < level
+}
+
 // A tree with the table of shortcuts that a map keeps beside it.
 type Busy { tree: Tree, shortcuts: Shortcuts<Int> }
 

@@ -66,16 +66,20 @@ fn after_deleting(edit rng: random.Rng, limits: Limits, max_size: Int, kept: Int
   counts
 }
 
-test "with a large buffer, a map whose keys have all been deleted stores none" (seed: u64) {
-  set_time_limit(120s)
-  var rng = random.new(seed)
+fn any_limits(edit rng: random.Rng) -> Limits {
   drawn = Limits {
     buffer: 513 << rng.below(8),
     fanout: 3 << rng.below(8),
     leaf: 1 << rng.below(12),
   }
 
-  limits = if rng.chance(0.3) { Limits {} } else { drawn }
+  if rng.chance(0.3) { Limits {} } else { drawn }
+}
+
+test "with a large buffer, a map whose keys have all been deleted stores none" (seed: u64) {
+  set_time_limit(120s)
+  var rng = random.new(seed)
+  limits = any_limits(edit rng)
   counts = after_deleting(edit rng, limits, 16 << rng.below(9), 0)
   expect counts.shape().stored == 0 and counts.shape().nodes == 2
 }
@@ -85,6 +89,27 @@ test "with two levels, many small deletions leave fewer dead entries than live o
   var rng = random.new(seed)
   counts = after_deleting(edit rng, Limits { leaf: 1024 << rng.below(3) }, 16 << rng.below(4), 1)
   expect counts.shape().height == 2 and counts.shape().stored < 2 * counts.scan().count()
+}
+
+test "no mix of updates and range deletions leaves half of the stored entries dead" (seed: u64) {
+  set_time_limit(120s)
+  var rng = random.new(seed), is_live = List.filled(5000, true)
+  var counts = flushed(any_limits(edit rng), is_live.size)
+
+  // The ranges may overlap, and reach anything from one key to most of the map.
+  (percent_updates, max_width) = (rng.below(50), 16 << rng.below(9))
+  for _ in 0..200 {
+    start = rng.below(is_live.size)
+    end = min(start + 1 + rng.below(max_width), is_live.size)
+    is_update = rng.below(100) < percent_updates
+    if is_update { count_keys(edit counts, start, end) } else { counts.delete_range(start, end) }
+    is_live[start..end].fill(is_update)
+
+    stored = counts.shape().stored
+    if stored > 0 { expect stored < 2 * is_live.count(it => it) }
+  }
+
+  expect counts.scan().count() == is_live.count(it => it)
 }
 
 // A scan starts a new page at each end of a waiting deletion, and each page looks through them all.
