@@ -159,12 +159,15 @@ test "deleted slices of old keys don't keep their memory" {
   expect counts.shape().stored < live + 3000
 }
 
-test "a deletion by itself waits in its buffer" {
+test "a deletion across two leaves waits above each one that it reaches only a little of" {
   var counts = DeferredMap<Int, Add>.new()
   for key in 0..5000 { counts.update(key, Add { amount: 1 }) }
   counts.flush()
-  counts.delete_range(10, 1500)
-  expect counts.shape().stored == 5000 and counts.shape().waiting == 2
+
+  // The first leaf has the keys below 1,280. If only ten are left, it's joined to the second.
+  (start, stored, waiting) = each((1000, 5000, 2), (600, 5000 - 680, 1), (10, 5000 - 1490, 0))
+  counts.delete_range(start, 1500)
+  expect counts.shape().stored == stored and counts.shape().waiting == waiting
 }
 
 test "a deletion that searches a leaf counts it as touched, even if it then waits" {

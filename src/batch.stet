@@ -23,8 +23,8 @@ pub type Batch<K: Ordered + Copy + Owned, U: Update> {
   pub readonly messages: List<Message<K, U>> = [],
   pub readonly size: Size = 0,
 
-  // How many of the child's entries or children the deletions reach, counted again for each. The
-  // child doesn't change while they wait. Only a large buffer keeps this count.
+  // How many of the entries under the child the deletions reach, counted again for each. The child
+  // doesn't change while they wait. Only a large buffer keeps this count.
   pub readonly reach: Size = 0,
 }
   claim @slots.size == @slot_updates.size

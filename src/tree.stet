@@ -21,6 +21,7 @@ import ./range { Range }
 import ./search { count_before_each, is_sorted }
 import ./shortcuts { Shortcuts, Target }
 import ./stats { Shape, Stats }
+import ./tally { Tally }
 
 pub type Node<K: Ordered + Copy + Owned, U: Update> = leaf(Leaf<K, U>) | branch(Branch<K, U>)
 
@@ -35,6 +36,9 @@ pub type Branch<K: Ordered + Copy + Owned, U: Update> {
   children: List<Child<K, U>>,
   pub readonly waiting: Size,
   pub readonly level: Level,
+
+  // The total of the children's tallies, so that a deletion needn't visit what it covers.
+  tally: Tally,
 
   // Only the root uses these, so the box keeps every other node small.
   tags: Box<LeafTags<K>> = Box.of(LeafTags.new()),
@@ -67,11 +71,31 @@ type Child<K: Ordered + Copy + Owned, U: Update> { batch: Batch<K, U>, node: Nod
 // Returns a branch with one child and an empty buffer.
 pub fn Branch.above(take node: Node<K, U>) -> Branch<K, U> {
   level = Level(node.level() + 1)
-  Branch { pivots: [], children: [Child { batch: Batch.new(), node }], waiting: 0, level }
+  tally = node.tally()
+  Branch { pivots: [], children: [Child { batch: Batch.new(), node }], waiting: 0, level, tally }
 }
 
 fn Node.level(self) -> Int {
   if self is :branch(branch) { branch.level } else { 0 }
+}
+
+fn Node.tally(self) -> Tally {
+  match self {
+    :leaf(leaf) => Tally { stored: leaf.size() }
+    :branch(branch) => branch.tally
+  }
+}
+
+fn Child.tally(self) -> Tally {
+  below = @node.tally()
+  Tally { stored: below.stored, reached: below.reached + @batch.reach }
+}
+
+fn total_tally<K: Ordered + Copy + Owned, U: Update>(children: [Child<K, U>]) -> Tally {
+  Tally {
+    stored: children.sum(child => child.tally().stored),
+    reached: children.sum(child => child.tally().reached),
+  }
 }
 
 // Returns the position of the child that the key belongs to.

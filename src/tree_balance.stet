@@ -158,8 +158,10 @@ fn Node.split_off(edit self, at: Size) -> (K, Node<K, U>) {
       pivots = branch.pivots.split_off(at)
       waiting = children.sum(child => child.batch.size)
       branch.waiting -= waiting
+      tally = total_tally(children)
+      branch.tally.subtract(tally)
       branch.tags.clear()
-      next = Branch { pivots, children, waiting, level: branch.level }
+      next = Branch { pivots, children, waiting, level: branch.level, tally }
       (branch.pivots.remove(at - 1), :branch(next))
     }
   }
@@ -248,6 +250,7 @@ fn Branch.append(edit self, take pivot: K, take next: Branch<K, U>) {
   }
 
   @waiting += next.waiting
+  @tally.add(next.tally)
   @full.append(next.full.map(at => Size(@children.size + at)))
   @may_have_small_child = true
   @pivots.push(pivot)

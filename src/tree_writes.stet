@@ -261,6 +261,7 @@ fn Branch.drop_between(edit self, first: Size, last: Size) {
 
   proof pivot_divides(self, first)
   @waiting -= @children[first + 1..last].sum(child => child.batch.size)
+  @tally.subtract(total_tally(@children[first + 1..last]))
   @children.remove_range(first + 1, last)
   @pivots.remove_range(first + 1, last)
   @tags.replace_children(first + 1, last, 0)
@@ -298,38 +299,53 @@ fn Branch.add_to_batch(
     if (old self).obeys(bound) and (old message).obeys(bound) { @obeys(bound) }
   }
 
-  var reach: Size = 0, is_full = false
+  var reach: Size = 0, is_deletion = false
   if limits.has_large_buffer() and message is :delete(range) {
     reach = @children[at].node.reach_of(range, edit stats)
-    is_full = @children[at].is_filled_by_deletion(reach)
+    is_deletion = true
   }
 
   @children[at].batch.add(message, reach)
   @waiting += 1
+  @tally.reached += reach
+  is_full = is_deletion and @children[at].is_full_of_deletions()
   if is_full or @children[at].batch.size == limits.full_batch() { @full.push(at) }
 }
 
-// Returns how many of a leaf's entries, or of a branch's children, a range reaches.
+// Returns how many of the entries under a node are in a range, which can't be empty. It only
+// searches the paths to the range's two ends.
 fn Node.reach_of(self, range: Range<K>, edit stats: Stats) -> Size {
+  if range.start is none and range.end is none { return @tally().stored }
   stats.count_search()
   match self {
     :leaf(leaf) => {
       (first, after) = leaf.span(range)
       after - first
     }
-    :branch(branch) => branch.route_end(range) - branch.route_start(range) + 1
+    :branch(branch) => {
+      (first, last) = (branch.route_start(range), branch.route_end(range))
+      if first == last {
+        return branch.children[first].node.reach_of(range, edit stats)
+      }
+
+      branch.children[first].node.reach_of(Range { start: range.start, end: none }, edit stats)
+        + total_tally(branch.children[first + 1..last]).stored
+        + branch.children[last].node.reach_of(Range { start: none, end: range.end }, edit stats)
+    }
   }
 }
 
-// Whether one more deletion, with this reach, makes the child's batch full.
-fn Child.is_filled_by_deletion(self, reach: Size) -> Bool {
+// Whether the range deletions in a child's batch should go down without waiting for more writes.
+fn Child.is_full_of_deletions(self) -> Bool {
   // A scan starts a new page at each end of a deletion, and each page looks through the batch.
-  if @batch.messages.count(message => message is :delete(_)) + 1 >= full_deletions { return true }
+  count = @batch.messages.count(message => message is :delete(_))
+  if count >= full_deletions { return true }
 
   // Often nothing more is written where keys have been deleted, so the batch would never fill up by
-  // its size, and the entries would never be freed.
-  size = @node.size()
-  if @batch.reach == 0 { size > 0 and reach == size } else { 2 * (@batch.reach + reach) >= size }
+  // its size, and the entries would never be freed. The deletions that wait further down count too,
+  // or each level could keep nearly half of the entries.
+  tally = @tally()
+  count > 0 and 0 < tally.stored <= 2 * tally.reached
 }
 
 // Sends batches down until the buffer isn't full, and joins each child that's too small to a
@@ -474,8 +490,14 @@ fn Branch.settle_child(edit self, at: Size, limits: Limits, edit stats: Stats) {
     @lower_buffers_fit(limits.buffer)
   }
 
-  // allow(may-not-terminate): each call is one level lower, and the tree is balanced.
-  if edit @children[at].node is :branch(branch) { branch.settle(limits, edit stats) }
+  if edit @children[at].node is :branch(branch) {
+    @tally.subtract(branch.tally)
+
+    // allow(may-not-terminate): each call is one level lower, and the tree is balanced.
+    branch.settle(limits, edit stats)
+    @tally.add(branch.tally)
+  }
+
   proof child_rearranged(self, old self, at)
   @fit_child(at, limits, edit stats)
 }
@@ -518,8 +540,14 @@ fn Branch.drain_child(edit self, at: Size, limits: Limits, edit stats: Stats) {
   @hand_down(at, limits, edit stats)
   spec handed = self
 
-  // allow(may-not-terminate): each call is one level lower, and the tree is balanced.
-  if edit @children[at].node is :branch(branch) { branch.drain(limits, edit stats) }
+  if edit @children[at].node is :branch(branch) {
+    @tally.subtract(branch.tally)
+
+    // allow(may-not-terminate): each call is one level lower, and the tree is balanced.
+    branch.drain(limits, edit stats)
+    @tally.add(branch.tally)
+  }
+
   proof child_rearranged(self, handed, at)
   @fit_child(at, limits, edit stats)
 }
@@ -542,6 +570,7 @@ fn Branch.hand_down(edit self, at: Size, limits: Limits, edit stats: Stats) {
     }
   }
 
+  @tally.subtract(@children[at].tally())
   batch = replace(edit @children[at].batch, Batch.new())
   @waiting -= batch.size
   match edit @children[at].node {
@@ -552,6 +581,7 @@ fn Branch.hand_down(edit self, at: Size, limits: Limits, edit stats: Stats) {
     :branch(branch) => branch.receive(batch, limits, edit stats)
   }
 
+  @tally.add(@children[at].tally())
   prove every key: K {
     identical(@children[at].value(key), (old @children)[at].value(key))
   }
