@@ -176,9 +176,17 @@ fn flushed(limits: Limits, key_count: Int) -> Numbered {
   counts
 }
 
+const sample_limits: List<Limits> = [
+  Limits {},
+  Limits { buffer: 16 },
+  Limits { buffer: 256 },
+  Limits { buffer: 512 },
+  Limits { buffer: 64, fanout: 16, leaf: 64 },
+]
+
 test "old days are freed when one deletion thins each to its first minute" {
   set_time_limit(120s)
-  var counts = Numbered.new()
+  var counts = Numbered.new(each(sample_limits))
   for day in 0..1000 {
     count_keys(edit counts, 1440 * day, 1440 * (day + 1))
     if day >= 10 { counts.delete_range(1440 * (day - 10) + 1, 1440 * (day - 9)) }
@@ -190,8 +198,32 @@ test "old days are freed when one deletion thins each to its first minute" {
   expect counts.shape().stored < 30_780
 }
 
+test "keys that expire slice by slice are freed, however small the buffer is" {
+  set_time_limit(120s)
+  var counts = Numbered.new(each(sample_limits))
+  for counted in 1000..=1_000_000 by 1000 {
+    count_keys(edit counts, counted - 1000, counted)
+    counts.delete_range(counted - 61_000, counted - 60_000)
+  }
+
+  var scan = counts.scan()
+  expect scan.next()?.key == 940_000 and scan.nodes_touched < 100
+  expect counts.scan().count() == 60_000 and counts.shape().stored < 120_000
+}
+
+test "a small buffer stores nothing once every slice has been deleted, in any order" {
+  set_time_limit(120s)
+  var counts = Numbered.new(Limits { buffer: 512 })
+  count_keys(edit counts, 0, 200_000)
+
+  var groups = List.filled_by(4000, group => group), rng = random.new(each(1, 2, 3))
+  rng.shuffle(edit groups)
+  for group in groups { counts.delete_range(50 * group, 50 * group + 50) }
+  expect counts.scan().count() == 0 and counts.shape().stored == 0
+}
+
 test "a deletion that reaches only a little of a leaf waits" {
-  var counts = flushed(Limits {}, 5000)
+  var counts = flushed(each(Limits {}, Limits { buffer: 256 }), 5000)
   counts.delete_range(10, 20)
   expect counts.shape().stored == 5000 and counts.shape().waiting == 1
   expect counts.get(10) is none and counts.get(19) is none
@@ -199,7 +231,7 @@ test "a deletion that reaches only a little of a leaf waits" {
 }
 
 test "a deletion that spares one key goes down at once, and leaves a later write alone" {
-  var counts = flushed(Limits {}, 1000)
+  var counts = flushed(each(Limits {}, Limits { buffer: 256 }), 1000)
   counts.delete_range(1, 1000)
   expect counts.shape().stored == 1 and counts.shape().waiting == 0
 
