@@ -1,5 +1,6 @@
-// An update type for the tests.
+// An update type for the tests, and limits for them to try.
 
+import random { Rng }
 import ./change { Update }
 
 // A value lists what was appended to it, so a lost, repeated or reordered update always shows.
@@ -17,4 +18,9 @@ pub LogEdit is Update {
 
     if log.is_empty() { none } else { log }
   }
+}
+
+// Half of these are small buffers, of 512 or less, and the rest go up to about the default.
+pub fn any_buffer(edit rng: Rng) -> Size {
+  if rng.chance(0.5) { 512 >> rng.below(11) } else { 513 << rng.below(13) }
 }

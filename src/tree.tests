@@ -1,6 +1,6 @@
 import random
 import ./change { Update }
-import ./samples { LogEdit }
+import ./samples { LogEdit, any_buffer }
 
 type Tree = Branch<Int, LogEdit>
 
@@ -56,6 +56,7 @@ fn checked_height(tree: Tree, low: Int, high: Int, limits: Limits) -> Int {
   for at, child in tree.children {
     (start, end) = (edges[at], edges[at + 1])
     expect start < end
+    expect child.batch.messages.count(message => message is :delete(_)) < 32
     for keyed in child.batch.updates { expect start <= keyed.key < end }
     for message in child.batch.messages {
       match message {
@@ -154,7 +155,7 @@ test "deletions wait until they reach half of a child's entries, at any height" 
   set_time_limit(120s)
   var tree = new_tree(), rng = random.new(seed)
   limits = Limits {
-    buffer: 513 << rng.below(8),
+    buffer: max(any_buffer(edit rng), 4),  // This has room for all of the deletions.
     fanout: 3 << rng.below(4),
     leaf: 4 << rng.below(5),
   }
@@ -176,6 +177,23 @@ test "deletions wait until they reach half of a child's entries, at any height" 
   // One more key makes it half. If that shortens the tree, the root is then another node.
   write(edit tree, :delete(Range { start: half[0], end: half[0] + 1 }), limits)
   expect tree.waiting == 0 or tree.level < level
+}
+
+test "the 32nd deletion sends its batch, and a larger batch of updates still waits" {
+  limits = Limits { buffer: each(100, 512, 513), leaf: 1000 }
+  var tree = new_tree()
+  append(edit tree, List.filled_by(1001, i => i), limits)
+  flush(edit tree, limits)
+
+  append(edit tree, [1000].repeat(50), limits)
+  for key in 0..31 {
+    write(edit tree, :delete(Range { start: key, end: key + 1 }), limits)
+  }
+
+  expect batch_sizes(tree) == [31, 50]
+
+  write(edit tree, :delete(Range { start: 31, end: 32 }), limits)
+  expect batch_sizes(tree) == [0, 50]
 }
 
 // A tree with the table of shortcuts that a map keeps beside it.

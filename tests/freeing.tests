@@ -3,6 +3,7 @@
 
 import deferred { DeferredMap, Limits, Update }
 import random
+import /src/samples { any_buffer }
 
 data Add { amount: Int }
 
@@ -68,7 +69,7 @@ fn after_deleting(edit rng: random.Rng, limits: Limits, max_size: Int, kept: Int
 
 fn any_limits(edit rng: random.Rng) -> Limits {
   drawn = Limits {
-    buffer: 513 << rng.below(8),
+    buffer: any_buffer(edit rng),
     fanout: 3 << rng.below(8),
     leaf: 1 << rng.below(12),
   }
@@ -76,7 +77,7 @@ fn any_limits(edit rng: random.Rng) -> Limits {
   if rng.chance(0.3) { Limits {} } else { drawn }
 }
 
-test "with a large buffer, a map whose keys have all been deleted stores none" (seed: u64) {
+test "a map whose keys have all been deleted stores none" (seed: u64) {
   set_time_limit(120s)
   var rng = random.new(seed)
   limits = any_limits(edit rng)
@@ -125,10 +126,11 @@ test "trimming each user's log doesn't make a scan go through each leaf hundreds
   expect seen == 16_000 and scan.nodes_touched < 200 * counts.shape().nodes
 }
 
-test "with a large buffer, no mix of writes makes a scan touch each node very often" (seed: u64) {
+test "no mix of writes makes a scan touch each node very often" (seed: u64) {
   set_time_limit(120s)
   var rng = random.new(seed)
-  var counts = Counts.new(Limits { fanout: 3 << rng.below(11), leaf: 512 << rng.below(6) })
+  (fanout, leaf) = (3 << rng.below(11), 512 << rng.below(6))
+  var counts = Counts.new(Limits { buffer: any_buffer(edit rng), fanout, leaf })
   for user in 0..2000 { add_group(edit counts, user, 5) }
 
   // Some of these deletions overlap, and some find no key.
