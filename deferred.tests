@@ -96,11 +96,12 @@ test "the statistics count each node that a write touches" {
   expect logs.stats == sent
   expect logs.shape() == Shape { height: 2, nodes: 3, stored: 4 }
 
-  // The flush visits both leaves, and then joins the empty one to the other and settles that.
+  // The deletion searches the second leaf and is sent there. That joins the empty leaf to the other
+  // and settles it, and then the flush visits the one that's left.
   logs.delete_range(2, none)
   logs.flush()
   expect logs.stats
-    == Stats { writes: 5, nodes_touched: 11, batches_sent: 2, writes_moved: 5, splits: 1, joins: 1 }
+    == Stats { writes: 5, nodes_touched: 12, batches_sent: 2, writes_moved: 5, splits: 1, joins: 1 }
   expect logs.shape() == Shape { height: 2, nodes: 2, stored: 2 }
 }
 

@@ -24,7 +24,7 @@ pub type Batch<K: Ordered + Copy + Owned, U: Update> {
   pub readonly size: Size = 0,
 
   // How many of the entries under the child the deletions reach, counted again for each. The child
-  // doesn't change while they wait. Only a large buffer keeps this count.
+  // doesn't change while they wait.
   pub readonly reach: Size = 0,
 }
   claim @slots.size == @slot_updates.size

@@ -11,8 +11,10 @@
 pub data Limits {
   // The most writes that may wait in one node's buffer. With 0, each write goes straight to its
   // leaf. A buffer of over 512 is also full when one child's batch is a quarter of `leaf`, kept
-  // between 32 and 512, or has 32 range deletions. So a read never has much to look through, and a
-  // small map holds few writes.
+  // between 32 and 512. So a read never has much to look through, and a small map holds few writes.
+  //
+  // In a buffer of any size, a batch also goes once it has 32 range deletions, or once those and
+  // the ones waiting below them reach half of the entries that are stored under its child.
   buffer: Size = 1 << 21,
 
   // The most children that a node may have. It takes 3 for a node to split into two that branch.
@@ -32,7 +34,7 @@ internal fn Limits.max_entries(self) -> LeafSize { min(@leaf, 1 << 14) }
 
 internal fn Limits.max_children(self) -> Fanout { min(@fanout, max(32, @buffer / 256)) }
 
-// One batch can make a large buffer full, but a small buffer has to fill up as a whole.
+// One batch's size can make a large buffer full, but a small buffer has to fill up as a whole.
 internal fn Limits.has_large_buffer(self) -> Bool { @buffer > 512 }
 
 // The size at which one batch makes its buffer full.
@@ -40,5 +42,5 @@ internal fn Limits.full_batch(self) -> Int {
   if @has_large_buffer() { (@max_entries() / 4).clamp(32, 512) } else { Int.max_value() }
 }
 
-// The number of range deletions that makes a batch full, in a large buffer.
+// The number of range deletions that makes a batch full.
 internal const full_deletions = 32

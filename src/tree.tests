@@ -133,15 +133,16 @@ test "a large buffer is full as soon as one batch is" {
 }
 
 test "a deletion waits above the children at its ends, and those between are dropped" {
-  limits = Limits { buffer: 7, leaf: 2 }
+  limits = Limits { buffer: 11, leaf: 3 }
   var tree = new_tree()
-  append(edit tree, [1, 2, 3, 4, 5, 6, 7, 8, 4], limits)
-  expect tree.pivots == [3, 5, 7] and batch_sizes(tree) == [0, 1, 0, 0]
+  append(edit tree, List.filled_by(12, i => i + 1) + [5], limits)
+  expect tree.pivots == [4, 7, 10] and batch_sizes(tree) == [0, 1, 0, 0]
 
-  write(edit tree, :delete(Range { start: 2, end: 8 }), limits)
+  write(edit tree, :delete(Range { start: 3, end: 11 }), limits)
   expect batch_sizes(tree) == [1, 1] and tree.waiting == 2
-  expect tree.children.map(child => child.node.size()) == [2, 2]
-  expect List.filled_by(10, key => key).filter(key => get(tree, key) is not none) == [1, 8]
+  expect tree.children.map(child => child.node.size()) == [3, 3]
+  kept = List.filled_by(14, key => key).filter(key => get(tree, key) is not none)
+  expect kept == [1, 2, 11, 12]
 }
 
 fn stored_keys(node: Node<Int, LogEdit>) -> List<Int> {

@@ -299,12 +299,8 @@ fn Branch.add_to_batch(
     if (old self).obeys(bound) and (old message).obeys(bound) { @obeys(bound) }
   }
 
-  var reach: Size = 0, is_deletion = false
-  if limits.has_large_buffer() and message is :delete(range) {
-    reach = @children[at].node.reach_of(range, edit stats)
-    is_deletion = true
-  }
-
+  is_deletion = message is :delete(_)
+  reach = if message is :delete(range) { @children[at].node.reach_of(range, edit stats) } else { 0 }
   @children[at].batch.add(message, reach)
   @waiting += 1
   @tally.reached += reach
@@ -368,7 +364,7 @@ fn Branch.settle(edit self, limits: Limits, edit stats: Stats) {
   }
 }
 
-// Sends each batch that has made a large buffer full by itself.
+// Sends each batch that's full, by its size or by its range deletions.
 fn Branch.send_full_batches(edit self, limits: Limits, edit stats: Stats) {
   proved require @can_settle(limits)
   claim @rearranges(old self) and @level == old @level
