@@ -86,15 +86,10 @@ fn Node.tally(self) -> Tally {
   }
 }
 
-fn Child.tally(self) -> Tally {
-  below = @node.tally()
-  Tally { stored: below.stored, reached: below.reached + @batch.reach }
-}
-
 fn total_tally<K: Ordered + Copy + Owned, U: Update>(children: [Child<K, U>]) -> Tally {
   Tally {
-    stored: children.sum(child => child.tally().stored),
-    reached: children.sum(child => child.tally().reached),
+    stored: children.sum(child => child.node.tally().stored),
+    reached: children.sum(child => child.node.tally().reached + child.batch.reach),
   }
 }
 

@@ -58,7 +58,9 @@ fn Branch.fit_child(edit self, at: Size, limits: Limits, edit stats: Stats) {
   claim if (old self).lower_buffers_fit(limits.buffer) { @lower_buffers_fit(limits.buffer) }
 
   if @children[at].node.is_too_small(limits) { @may_have_small_child = true }
-  @split_child(at, limits, edit stats)
+  if @children[at].node.size() > @children[at].node.max_size(limits) {
+    @split_child(at, limits, edit stats)
+  }
 }
 
 // Cuts a child into as few even pieces as will fit. Its batch has to be empty.

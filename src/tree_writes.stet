@@ -299,12 +299,17 @@ fn Branch.add_to_batch(
     if (old self).obeys(bound) and (old message).obeys(bound) { @obeys(bound) }
   }
 
-  is_deletion = message is :delete(_)
-  reach = if message is :delete(range) { @children[at].node.reach_of(range, edit stats) } else { 0 }
-  @children[at].batch.add(message, reach)
+  var is_full = false
+  if message is :delete(range) {
+    reach = @children[at].node.reach_of(range, edit stats)
+    @children[at].batch.add(message, reach)
+    @tally.reached += reach
+    is_full = @children[at].is_full_of_deletions()
+  } else {
+    @children[at].batch.add(message)
+  }
+
   @waiting += 1
-  @tally.reached += reach
-  is_full = is_deletion and @children[at].is_full_of_deletions()
   if is_full or @children[at].batch.size == limits.full_batch() { @full.push(at) }
 }
 
@@ -340,8 +345,8 @@ fn Child.is_full_of_deletions(self) -> Bool {
   // Often nothing more is written where keys have been deleted, so the batch would never fill up by
   // its size, and the entries would never be freed. The deletions that wait further down count too,
   // or each level could keep nearly half of the entries.
-  tally = @tally()
-  count > 0 and 0 < tally.stored <= 2 * tally.reached
+  below = @node.tally()
+  count > 0 and 0 < below.stored <= 2 * (@batch.reach + below.reached)
 }
 
 // Sends batches down until the buffer isn't full, and joins each child that's too small to a
@@ -370,6 +375,8 @@ fn Branch.send_full_batches(edit self, limits: Limits, edit stats: Stats) {
   claim @rearranges(old self) and @level == old @level
   claim @can_settle(limits) and @full.is_empty()
   claim if (old self).lower_buffers_fit(limits.buffer) { @lower_buffers_fit(limits.buffer) }
+
+  if @full.is_empty() { return }
 
   // A split only moves the children that come after it, so this goes backward.
   @full.sort()
@@ -566,9 +573,10 @@ fn Branch.hand_down(edit self, at: Size, limits: Limits, edit stats: Stats) {
     }
   }
 
-  @tally.subtract(@children[at].tally())
   batch = replace(edit @children[at].batch, Batch.new())
   @waiting -= batch.size
+  @tally.reached -= batch.reach
+  @tally.subtract(@children[at].node.tally())
   match edit @children[at].node {
     :leaf(leaf) => match leaf.receive(batch) {
       some(known) => @tags.learn(at, leaf.size(), batch, known)
@@ -577,7 +585,7 @@ fn Branch.hand_down(edit self, at: Size, limits: Limits, edit stats: Stats) {
     :branch(branch) => branch.receive(batch, limits, edit stats)
   }
 
-  @tally.add(@children[at].tally())
+  @tally.add(@children[at].node.tally())
   prove every key: K {
     identical(@children[at].value(key), (old @children)[at].value(key))
   }
