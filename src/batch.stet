@@ -30,6 +30,7 @@ pub type Batch<K: Ordered + Copy + Owned, U: Update> {
   claim @slots.size == @slot_updates.size
   claim @size == @slots.size + @updates.size + @messages.size
   claim every message in @messages { not message.is_empty() }
+  claim if @messages.is_empty() { @reach == 0 }
 
 pub fn Batch.new() -> Batch<K, U> { Batch {} }
 

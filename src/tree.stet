@@ -53,6 +53,8 @@ pub type Branch<K: Ordered + Copy + Owned, U: Update> {
   last_routed: Size = 0,
 }
   claim @waiting == @children.sum(child => child.batch.size)
+  claim @tally.stored == @children.sum(child => child.node.tally().stored)
+  claim @tally.reached == @children.sum(child => child.node.tally().reached + child.batch.reach)
   claim @children.size == @pivots.size + 1
   claim every child in @children { child.node.level() + 1 == @level }
   claim every at in @full { at < @children.size }

@@ -128,6 +128,7 @@ fn Branch.cut_child(edit self, at: Size, kept: Size) {
   @pivots.insert(at, pivot)
   @tags.replace_children(at, at + 1, 2)
   @children.insert(at + 1, Child { batch: Batch.new(), node })
+  proof child_cut(self, old self, at)  // Without this, the proof needs a long search.
 }
 
 // Moves the entries or children from `at` on to a new node, and returns the pivot before that too.

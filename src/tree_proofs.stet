@@ -131,6 +131,32 @@ proof fn pivot_divides<K: Ordered + Copy + Owned, U: Update>(branch: Branch<K, U
   }
 }
 
+// Cutting a child in two changes no answer.
+proof fn child_cut<K: Ordered + Copy + Owned, U: Update>(
+  after: Branch<K, U>,
+  before: Branch<K, U>,
+  at: Int,
+) {
+  require after.replaces_child_of(before, at) and after.children.size == before.children.size + 1
+  require after.pivots == before.pivots[..at] + [after.pivots[at]] + before.pivots[at..]
+  require before.children[at].batch.size == 0
+  require every key: K {
+    identical(
+      before.children[at].node.value(key),
+      after.children[if key < after.pivots[at] { at } else { at + 1 }].node.value(key),
+    )
+  }
+
+  claim after.reads_like(before)
+
+  prove every key: K { identical(after.value(key), before.value(key)) } by {
+    // The keys from the new pivot on have moved to the next position.
+    was = owner(before.pivots, key)
+    prove owner(after.pivots, key) == if key < after.pivots[at] { was } else { was + 1 }
+    cases was == at
+  }
+}
+
 // Rearranging what's below one child rearranges the whole branch.
 proof fn child_rearranged<K: Ordered + Copy + Owned, U: Update>(
   after: Branch<K, U>,

@@ -37,6 +37,7 @@ spec fn Branch.is_settled(self, limits: Limits) -> Bool {
     and every child in @children {
       child.batch.size < limits.full_batch()
         and child.batch.size <= max_settled_batch
+        and not child.is_full_of_deletions()
         and child.node.is_sound(limits)
     }
 }
@@ -57,9 +58,15 @@ spec fn Branch.has_no_small_child(self, limits: Limits) -> Bool {
   every child in @children { not child.node.is_too_small(limits) }
 }
 
+// Whether each full batch is marked. A small buffer may mark no other.
 spec fn Branch.notes_full_batches(self, limits: Limits) -> Bool {
-  (limits.has_large_buffer() or @full.is_empty())
-    and every at, child in @children { child.batch.size < limits.full_batch() or @full.has(at) }
+  every at, child in @children {
+    if child.is_full_of_deletions() or child.batch.size >= limits.full_batch() {
+      @full.has(at)
+    } else {
+      limits.has_large_buffer() or not @full.has(at)
+    }
+  }
 }
 
 spec fn Branch.notes_small_children(self, limits: Limits) -> Bool {
@@ -96,11 +103,13 @@ spec fn Branch.parks_one_in(self, before: Branch<K, U>, at: Int, full_batch: Int
     and @level == before.level
     and @may_have_small_child == before.may_have_small_child
     and @waiting == before.waiting + 1
-    and (full_batch < Int.max_value() or @full == before.full)
-    and every i, child in @children {
+    and (every i, child in @children {
       child.batch.size == before.children[i].batch.size + Int(i == at)
-        and (@full.has(i)
-          or not (before.full.has(i) or (i == at and child.batch.size == full_batch)))
+    })
+    and every limits: Limits {
+      if limits.full_batch() == full_batch and before.notes_full_batches(limits) {
+        @notes_full_batches(limits)
+      }
     }
 }
 

@@ -338,6 +338,11 @@ fn Node.reach_of(self, range: Range<K>, edit stats: Stats) -> Size {
 
 // Whether the range deletions in a child's batch should go down without waiting for more writes.
 fn Child.is_full_of_deletions(self) -> Bool {
+  // No other kind of write is hurried, and 32 deletions are never left to wait.
+  spec deletions = @batch.messages.count(message => message is :delete(_))
+
+  claim if result { deletions > 0 } else { deletions < 32 }
+
   // A scan starts a new page at each end of a deletion, and each page looks through the batch.
   count = @batch.messages.count(message => message is :delete(_))
   if count >= full_deletions { return true }
@@ -466,8 +471,9 @@ fn Branch.send_batch(edit self, at: Size, limits: Limits, edit stats: Stats) {
   proved require at < @children.size and @children[at].node.is_sound(limits)
   proved require @children[at].batch.size <= max_batch(@level)
 
-  // It's the largest batch, unless it has made a large buffer full by itself.
+  // It's the largest batch, unless it's full of deletions or has made a large buffer full.
   proved require @children[at].batch.size == @largest_batch_size()
+    or @children[at].is_full_of_deletions()
     or (limits.has_large_buffer() and @full.has(at))
 
   claim @rearranges(old self)
@@ -528,6 +534,9 @@ fn Branch.drain(edit self, limits: Limits, edit stats: Stats) {
 
   // The shortcuts have their own copies of keys, which may have been deleted.
   @tags.clear()
+
+  // Without this, the proof needs a long search.
+  prove @is_drained() by { prove @waiting == 0 }
   @settle(limits, edit stats)
 }
 
