@@ -253,8 +253,9 @@ fn Branch.drop_between(edit self, first: Size, last: Size) {
     (old @pivots)[first] <= key < (old @pivots)[last - 1]
       or identical(@value(key), (old self).value(key))
   } by {
-    // A key of a child that's kept still belongs to that child.
     was = owner(old @pivots, key)
+
+    // A key of a child that's kept still belongs to that child.
     prove first < was < last
       or owner(@pivots, key) == if was <= first { was } else { was - (last - first - 1) }
   }
@@ -268,8 +269,8 @@ fn Branch.drop_between(edit self, first: Size, last: Size) {
   @full.retain(at => at <= first or last <= at)
   spec kept = @full
   for done, edit at in @full {
-    invariant @full.size == kept.size
-    invariant every i, noted in kept {
+    // The marks that are done have moved with their children.
+    invariant @full.size == kept.size and every i, noted in kept {
       @full[i] == if i < done and noted >= last { noted - (last - first - 1) } else { noted }
     }
 
