@@ -1,23 +1,7 @@
 # Notes
 
 ## Open questions about the spec
-- **Should a read add to the map's statistics?** It doesn't, because `get` would then need the right
-  to change the map. The statistics count writes and flushes, and a read reports the nodes that it
-  touched along with its answer.
-- **Does a range include its upper end?** It doesn't, so neighboring ranges never share a key.
-- **When is a buffer full?** The spec only says that none is over its limit. A buffer whose limit is
-  over 512, as the default's is, also counts as full once a single batch is large, and sends that.
-- **Should a range deletion hurry down to free memory?** In such a buffer it does, if it reaches all
-  that a child holds, or half of that along with the other deletions that are waiting there. Nothing
-  more is written to expired keys, so their batch would never be the largest. A deletion that's
-  alone and misses even one key waits, so it can keep most of the two children at its ends.
-- **Should a buffer of 512 or less do that too?** It doesn't, as the spec only has a full buffer send
-  its largest batch. So deleting old keys slice by slice may free nothing there until a flush,
-  and a scan has to step over the slices. With `buffer: 256`, a map that kept its last 100,000 keys
-  of four million still stored nearly all of them. Removals pile up in the same way at limits that
-  src/limits.stet advises against.
-- **Should `apply` be able to fail?** It can't. If it panics, that comes from whichever call applies
-  the update, which may be a write to another key, even after the update's own key was removed.
+None.
 
 ## Rules that must always hold
 1. Every read gives what I'd get if each of my updates had been applied at once, in order.
@@ -27,14 +11,29 @@
 4. No buffer is over the limit that I gave `new` when a call returns.
 5. A scan gives each key in its range once, in order, with the value that `get` gives.
 6. The tree stays balanced, so no order of writes and deletions makes a `get` touch many nodes.
-7. With a buffer of over 512, range deletions don't pile up. A scan steps over fewer than 32 of them
-   for each node, and once they've deleted every key, the map stores nothing.
+7. At any limits, range deletions don't pile up. A scan steps over fewer than 32 of them for each
+   node, and once they've deleted every key, the map stores nothing.
+8. Keys that I delete by range give their memory back without a flush, whatever the size of the
+   buffer. A batch goes down once its range deletions reach half of what its child holds, whether
+   that takes one or several.
+9. Sending a deletion down sooner never changes an answer, and never removes what I wrote after it.
 
 ## Other rules that a user would notice
+- A read doesn't add to the map's statistics. It reports the nodes that it touched with its answer.
+- A range leaves out its upper end, so neighboring ranges never share a key.
 - An empty or reversed range has no keys. Deleting one does nothing, and isn't counted as a write.
-- A buffer with more than its limit sends its largest batches until it's within it. src/limits.stet
-  says when one batch is large enough to go sooner, and when a node splits below its limit.
+- A buffer with more than its limit sends its largest batches until it's within it. With a limit of
+  512 or less, that's the only time a batch with no range deletion goes, flushes and joins aside.
+- A buffer of over 512 is also full when one batch is large. src/limits.stet says how large, and
+  when a node splits below its limit.
+- What a child holds, in rule 8, is the entries stored in all the leaves under it, and not the
+  writes that are waiting. The deletions that wait further down count toward the half too, and two
+  that overlap each count in full. Short of that half, and of 32 in its batch, a deletion waits like
+  any other write. So does one in a map that stores nothing.
+- Single removals may pile up until a flush, at limits that src/limits.stet advises against.
 - A range deletion takes one place in a buffer, or two if it reaches more than one child.
 - `apply` may run more than once for an update, since each read applies those that are waiting. It
   may never run, if a range deletion drops the update first.
+- `apply` can't fail. Its panic may come from any later call that applies the update, even a write
+  to another key after its own key was removed.
 - A key can't be a float, since a NaN has no place in an order.

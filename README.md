@@ -31,8 +31,12 @@ fn main() {
 }
 ```
 
-If `apply` returns none, the key is removed. It runs late, so a panic in it, such as an overflow,
-comes from a later write, read or flush. demo/main.stet also keeps logs.
+If `apply` returns none, the key is removed. demo/main.stet also keeps logs.
+
+`apply` can't fail, and it runs late. So a panic in it, such as an overflow, may come from any later
+call that applies the update, even a write to another key after its own key was removed. To avoid
+that, check an update before you make it, or have `apply` record the failure in the value. For
+example, a counter's value could be `count(Int) | overflowed`, set by way of `checked_add`.
 
 | Call | What it does |
 |-|-|
@@ -73,12 +77,13 @@ Whole numbers are much quicker keys than text. Updates to the busiest keys skip 
 way of a hash table, while the tree has two levels, which by default is up to about four million
 keys. `update` is also quicker than `put` and `remove`.
 
-Deleted entries keep their memory while the deletion waits, unless it covers a whole subtree of the
-node that it has reached. With a `buffer` of over 512, as by default, deletions go down once they
-reach half of what's in a child, so deleting keys slice by slice frees them, in any order. To know
-that, each `delete_range` searches the children at its ends, which costs about as much as a `get`.
-With a smaller `buffer`, slices may never be freed, so write `delete_range(none, cutoff)` instead,
-or call `flush()` now and then.
+Range deletions give memory back without a flush, at any limits. A subtree that one covers is
+dropped whole. At its ends, a deletion waits until it and the others there reach half of the entries
+under a child, or until its batch has 32 deletions. So fewer than half of the stored entries are
+ever ones that you've deleted by range. To count what it reaches, each `delete_range` searches down
+to the leaves at its ends, which costs a `get` or a few, and does so again at each level that it's
+sent to. Single removals aren't hurried, and may pile up at limits that src/limits.stet advises
+against.
 
 ## What's proved
 
@@ -101,8 +106,10 @@ These are proved inside the tree:
 - All leaves are at one depth. No node has more entries or children than the size at which
   src/limits.stet splits it. None below the root has less than about a quarter of that, except for a
   tree's only leaf.
-- Apart from `flush` and the joining of two nodes, a buffer only sends its largest batch. One whose
-  limit is over 512 first sends those that it has marked as full.
+- Apart from `flush` and the joining of two nodes, a buffer only sends its largest batch, or one
+  with a range deletion in it. One whose limit is over 512 also sends those that it has marked as
+  full.
+- When a call returns, each batch has fewer than 32 range deletions.
 - A shortcut only ever leads to its own key, and never takes an update past an older write to it.
 - A leaf never runs out of slots. This rests on a tree having at most 64 levels above its leaves,
   which is checked at run time. One more would take 2^65 entries.
@@ -123,8 +130,9 @@ to show that any list of calls matches a map with no buffers, and that a whole s
 ## What's only tested
 
 - That calls return, and that a scan comes to an end.
-- That writes do wait until a buffer is full, which batches are marked as full, and when memory is
-  freed.
+- That writes do wait until a buffer is full, and which batches are marked as full.
+- When memory is freed: that deletions go down once they reach half of a child's entries, that
+  smaller ones wait, and that a map whose keys have all been deleted by range stores nothing.
 - That deleted keys don't pile up in front of a scan. No proof limits the nodes that a scan touches.
 - That busy keys get shortcuts. The proofs would hold if none did.
 - The statistics, apart from the nodes that a `lookup` touches, and `shape`'s height and number of

@@ -35,6 +35,27 @@ test "updates, puts and removals apply in the order they were made" {
   expect logs.get(1) is none
 }
 
+// This is README.md's advice on how to avoid a panic in `apply`.
+type Total = count(Int) | overflowed
+
+data CheckedAdd { amount: Int }
+
+CheckedAdd is Update {
+  Value = Total
+
+  fn apply(self, take total: Total?) -> Total? {
+    :count(count) = (total else Total.count(0)) else return Total.overflowed
+    if count.checked_add(@amount) is some(sum) { Total.count(sum) } else { Total.overflowed }
+  }
+}
+
+test "an update can record its failure in the value" {
+  var totals = DeferredMap<Int, CheckedAdd>.new(Limits { buffer: each(0..5) })
+  for amount in [Int.max_value(), 1, -1] { totals.update(1, CheckedAdd { amount }) }
+  totals.update(2, CheckedAdd { amount: 1 })
+  expect totals.get(1) == Total.overflowed and totals.get(2) == Total.count(1)
+}
+
 test "a range deletion affects only what came before it" {
   var logs = Logs.new(Limits { buffer: each(0..12), fanout: 3, leaf: 1 })
   for key in 0..6 { logs.update(key, :append(1)) }
