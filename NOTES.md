@@ -11,19 +11,22 @@ None.
 4. No buffer is over the limit that I gave `new` when a call returns.
 5. A scan gives each key in its range once, in order, with the value that `get` gives.
 6. The tree stays balanced, so no order of writes and deletions makes a `get` touch many nodes.
-7. At any limits, range deletions don't pile up. A scan steps over fewer than 32 of them for each
-   node, and once they've deleted every key, the map stores nothing.
+7. At any limits, range deletions and range updates don't pile up. Together, a read meets fewer than
+   32 of them for each node. Once range deletions have deleted every key, the map stores nothing.
 8. Keys that I delete by range give their memory back without a flush, whatever the size of the
    buffer. A batch goes down once its range deletions reach half of what its child holds, whether
    that takes one or several.
 9. Sending a deletion down sooner never changes an answer, and never removes what I wrote after it.
+10. A range update changes each key that's in its range at that moment exactly once. It makes no key,
+    and changes nothing that I write later or outside the range.
 
 ## Other rules that a user would notice
 - A read doesn't add to the map's statistics. It reports the nodes that it touched with its answer.
 - A range leaves out its upper end, so neighboring ranges never share a key.
-- An empty or reversed range has no keys. Deleting one does nothing, and isn't counted as a write.
+- An empty or reversed range has no keys. Deleting or updating one does nothing, and isn't counted
+  as a write. Any other range counts as one write, even if it holds no keys.
 - A buffer with more than its limit sends its largest batches until it's within it. With a limit of
-  512 or less, that's the only time a batch with no range deletion goes, flushes and joins aside.
+  512 or less, that's the only time a batch goes, apart from flushes, joins, and rules 7 and 8.
 - A buffer of over 512 is also full when one batch is large. src/limits.stet says how large, and
   when a node splits below its limit.
 - What a child holds, in rule 8, is the entries stored in all the leaves under it, and not the
@@ -32,6 +35,11 @@ None.
   any other write. So does one in a map that stores nothing.
 - Single removals may pile up until a flush, at limits that src/limits.stet advises against.
 - A range deletion takes one place in a buffer, or two if it reaches more than one child.
+- A range update takes one place for each child that it reaches. Unless it fills a buffer or a
+  batch, the call applies it to no entry, and touches only the root.
+- Range updates don't count toward the half in rule 8, and never hold a deletion back. A key that
+  one removes may stay stored until the update reaches its leaf.
+- A range update's `apply` is never given a missing value.
 - `apply` may run more than once for an update, since each read applies those that are waiting. It
   may never run, if a range deletion drops the update first.
 - `apply` can't fail. Its panic may come from any later call that applies the update, even a write
