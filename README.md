@@ -25,7 +25,7 @@ fn main() {
   visits.delete_range("/blog", "/c")
   visits.update("/blog/cats", Add { amount: 2 })
 
-  // This prints "/blog/cats 2", "/home 1" and "4 nodes touched".
+  // This prints "/blog/cats 2", "/home 1" and "5 nodes touched".
   for entry in visits.scan() { Console.print("{entry.key} {entry.value}") }
   Console.print("{visits.stats.nodes_touched} nodes touched")
 }
