@@ -1,6 +1,6 @@
 // The bottom of the tree, where values are stored.
 
-part leaf_writes, leaf_new_keys, leaf_sorting, leaf_proofs
+part leaf_writes, leaf_range_updates, leaf_new_keys, leaf_sorting, leaf_proofs
 
 import ./batch { Batch, KeyedUpdate, Slot, effect_is_bounded, replay_slots, replay_updates }
 import ./bound { Bound }

@@ -53,6 +53,18 @@ test "a deletion leaves just the keys outside its range, however many it removes
   for key in kept { expect leaf.stored(key) == [key] }
 }
 
+test "a range update changes each entry in its range once, however many it removes" {
+  (start, end) = (each(-5, 10), each(11, 41, 42, 43, 200))
+  long_logs = List.filled_by(100, key => key).filter(key => key % 3 < 2)
+  twice = each(List<Int>(), long_logs, List.filled_by(100, key => key))
+  var leaf = leaf_of(List.filled_by(100, i => i * 37 % 100) + twice)
+  leaf.update_range(Range { start, end }, :drop_last)
+
+  sizes = List.filled_by(100, key => 1 + Int(twice.has(key)) - Int(start <= key < end))
+  expect leaf.sorted_keys() == List.filled_by(100, key => key).filter(key => sizes[key] > 0)
+  for key in leaf.sorted_keys() { expect leaf.stored(key) == [key].repeat(sizes[key]) }
+}
+
 test "updates by slot find their entries after one of them has removed its own" {
   var leaf = leaf_of([1, 2, 3]), batch = Batch<Int, LogEdit>.new()
   batch.add_slot_update(0, :drop_last)

@@ -304,17 +304,22 @@ fn Leaf.edit_value(edit self, key: K, apply: fn(take U.Value?) -> U.Value?) {
   proof lists_each_slot(@keys, @order)
   at = @position(key)
   if at < @order.size and @key_at(at) == key {
-    slot = @order[at]
-    last = @values.pop() else panic("an edited slot has a value")
-    match take edit_slot(edit @values, last, slot, apply) {
-      some(value) => @values.push(value)
-      none => remove_key(edit @keys, edit @order, slot)
-    }
+    @edit_entry(at, apply)
   } else if take apply(none) is some(value) {
     @make_room(1)
     @order.insert(at, new_slot(@keys.size))
     @keys.push(key)
     @values.push(value)
+  }
+}
+
+// Edits the value at a position, and removes the entry if that leaves none.
+inline fn Leaf.edit_entry(edit self, at: Size, apply: fn(take U.Value?) -> U.Value?) {
+  slot = @order[at]
+  last = @values.pop() else panic("an edited slot has a value")
+  match take edit_slot(edit @values, last, slot, apply) {
+    some(value) => @values.push(value)
+    none => remove_key(edit @keys, edit @order, slot)
   }
 }
 
