@@ -273,6 +273,7 @@ fn Leaf.apply(edit self, message: Message<K, U>) {
   match message {
     :change(key, change) => @edit_value(key, (take value) => change.apply(value))
     :delete(range) => @delete(range)
+    :update_range(ranged) => @update_range(ranged.range, ranged.update)
   }
 }
 

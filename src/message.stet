@@ -3,8 +3,13 @@
 import ./bound { Bound }
 import ./change { Change, Update }
 import ./range { Range }
+import ./range_update { RangeUpdate }
 
-pub type Message<K: Ordered + Copy + Owned, U: Update> = change(K, Change<U>) | delete(Range<K>)
+// The box keeps every other message as small as it would be without range updates.
+pub type Message<K: Ordered + Copy + Owned, U: Update> =
+  | change(K, Change<U>)
+  | delete(Range<K>)
+  | update_range(Box<RangeUpdate<K, U>>)
 
 // Returns the value that the key has after this message.
 pub fn Message.apply(self, key: K, take value: U.Value?) -> U.Value? {
@@ -13,6 +18,7 @@ pub fn Message.apply(self, key: K, take value: U.Value?) -> U.Value? {
   match self {
     :change(changed, change) => if changed == key { change.apply(value) } else { value }
     :delete(range) => if range.has(key) { none } else { value }
+    :update_range(ranged) => ranged.apply(key, value)
   }
 }
 
@@ -24,6 +30,7 @@ pub spec fn Message.obeys(self, bound: Bound<K>) -> Bool {
   match self {
     :change(key, _) => bound.admits(key)
     :delete(range) => bound.admits_range(range)
+    :update_range(ranged) => bound.admits_range(ranged.range)
   }
 }
 
@@ -41,6 +48,7 @@ pub spec fn Message.effect(self, key: K, value: U.Value?) -> U.Value? {
   match self {
     :change(changed, change) => if changed == key { change.effect(value) } else { value }
     :delete(range) => if range.covers(key) { none } else { value }
+    :update_range(ranged) => ranged.effect(key, value)
   }
 }
 

@@ -51,7 +51,7 @@ pub data Shape {
   stored: Int = 0,
 
   // The writes in all the buffers, and in the fullest one. A range deletion that has been cut in
-  // two counts twice.
+  // two counts twice, and a range update counts once for each child that it waits above.
   waiting: Int = 0,
   fullest_buffer: Int = 0,
 }

@@ -18,6 +18,7 @@ import ./limits { Limits, full_deletions }
 import ./message { Message, deletion_hides, replay }
 import ./page { Page, PageSize }
 import ./range { Range }
+import ./range_update { RangeUpdate }
 import ./search { count_before_each, is_sorted }
 import ./shortcuts { Shortcuts, Target }
 import ./stats { Shape, Stats }

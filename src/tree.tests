@@ -12,6 +12,10 @@ fn write(edit tree: Tree, take message: Message<Int, LogEdit>, limits: Limits) {
   tree.write(message, limits, edit stats)
 }
 
+fn update_range(edit tree: Tree, start: Int?, end: Int?, update: LogEdit, limits: Limits) {
+  write(edit tree, :update_range(Box.of(RangeUpdate.new(Range { start, end }, update))), limits)
+}
+
 fn flush(edit tree: Tree, limits: Limits) {
   var stats = Stats {}
   tree.flush(limits, edit stats)
@@ -62,6 +66,9 @@ fn checked_height(tree: Tree, low: Int, high: Int, limits: Limits) -> Int {
       match message {
         :change(key, _) => expect start <= key < end
         :delete(range) => expect start <= (range.start else low) < (range.end else high) <= end
+        :update_range(ranged) => {
+          expect start <= (ranged.range.start else low) < (ranged.range.end else high) <= end
+        }
       }
     }
 
@@ -143,6 +150,39 @@ test "a deletion waits above the children at its ends, and those between are dro
   expect tree.children.map(child => child.node.size()) == [3, 3]
   kept = List.filled_by(14, key => key).filter(key => get(tree, key) is not none)
   expect kept == [1, 2, 11, 12]
+}
+
+test "a range update waits above each child that it reaches, and makes no key" {
+  limits = Limits { buffer: 11, leaf: 3 }
+  var tree = new_tree()
+  append(edit tree, List.filled_by(12, i => 2 * i), limits)
+  expect tree.pivots == [6, 12, 18]
+
+  update_range(edit tree, 4, 18, :append(-1), limits)
+  expect batch_sizes(tree) == [1, 1, 1, 0]
+  expect get(tree, 4) == [4, -1] and get(tree, 16) == [16, -1] and get(tree, 5) is none
+  expect get(tree, 2) == [2] and get(tree, 18) == [18]
+}
+
+test "the tree keeps its shape when a range update removes most keys at once" (seed: u64) {
+  var tree = new_tree(), rng = random.new(seed)
+  limits = Limits {
+    buffer: any_buffer(edit rng),
+    fanout: 3 + rng.below(10),
+    leaf: 1 + rng.below(6),
+  }
+
+  twice = Set.of(List.filled_by(rng.below(10), _ => rng.below(300))).keys()
+  append(edit tree, List.filled_by(300, i => i) + twice, limits)
+
+  (start, end) = (rng.below(3), 300 - rng.below(3))
+  update_range(edit tree, start, end, :drop_last, limits)
+  _ = checked_height(tree, -1, 300, limits)
+
+  flush(edit tree, limits)
+  _ = checked_height(tree, -1, 300, limits)
+  kept = List.filled_by(300, key => key).filter(key => twice.has(key) or not (start <= key < end))
+  expect stored_keys(:branch(tree)) == kept
 }
 
 fn stored_keys(node: Node<Int, LogEdit>) -> List<Int> {

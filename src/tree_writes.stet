@@ -85,6 +85,7 @@ fn Branch.park(edit self, take message: Message<K, U>, limits: Limits, edit stat
   match message {
     :change(key, _) => @add_to_batch(@route(key), message, limits, edit stats)
     :delete(range) => @park_deletion(range, limits, edit stats)
+    :update_range(ranged) => @park_range_update(ranged, limits, edit stats)
   }
 }
 
@@ -279,6 +280,26 @@ fn Branch.drop_between(edit self, first: Size, last: Size) {
 
   prove every at in 0..@children.size {
     if (old @full).has(if at <= first { at } else { at + last - first - 1 }) { @full.has(at) }
+  }
+}
+
+// Parks a part of a range update above each child that it reaches. As with a deletion, each part
+// has to stop at the pivots, or it would reach a neighbor's keys again once the two were joined.
+fn Branch.park_range_update(
+  edit self,
+  ranged: RangeUpdate<K, U>,
+  limits: Limits,
+  edit stats: Stats,
+) {
+  first = @route_start(ranged.range)
+  last = @route_end(ranged.range)
+  for at in first..last + 1 {
+    part = Range {
+      start: if at == first { ranged.range.start } else { @pivots[at - 1] },
+      end: if at == last { ranged.range.end } else { @pivots[at] },
+    }
+
+    @add_to_batch(at, :update_range(Box.of(ranged.over(part))), limits, edit stats)
   }
 }
 
