@@ -8,6 +8,7 @@ import ./src/change
 import ./src/leaf
 import ./src/limits
 import ./src/range { Range }
+import ./src/range_update { RangeUpdate }
 import ./src/root { Root, is_shallow }
 import ./src/scan
 import ./src/stats
@@ -89,6 +90,30 @@ pub fn DeferredMap.delete_range(edit self, take start: K?, take end: K?) {
 
   range = Range { start, end }
   if not range.is_empty() { @root.write(:delete(range), edit @stats) }
+}
+
+// Applies an update to each key from `start` up to, but not including, `end`, without reading any
+// of them now. A side that's none has no limit. It makes no key, and keys that are written
+// afterward aren't affected.
+pub fn DeferredMap.update_range<K: Key + Ordered + Copy + Owned, U: Update + Copy>(
+  edit self,
+  take start: K?,
+  take end: K?,
+  take update: U,
+) {
+  claim every key: K {
+    before = (old self).value(key)
+    if before is none or not is_between(key, old start, old end) {
+      identical(@value(key), before)
+    } else if (old update).apply(before) returns updated {
+      identical(@value(key), updated)
+    }
+  }
+
+  range = Range { start, end }
+  if not range.is_empty() {
+    @root.write(:update_range(Box.of(RangeUpdate.new(range, update))), edit @stats)
+  }
 }
 
 // Applies all the writes that are waiting, and frees what they delete. It changes no answer, but

@@ -257,6 +257,8 @@ type Step =
   | put(SmallKey)
   | remove(SmallKey)
   | delete(SmallKey?, SmallKey?)
+  | append_to_range(SmallKey?, SmallKey?)
+  | drop_last_in_range(SmallKey?, SmallKey?)
   | flush
 
 // Takes the steps in a map and in the model, and compares all that they hold after each.
@@ -283,6 +285,16 @@ fn check_against_model(limits: Limits, steps: [Step]) {
       :delete(start, end) => {
         logs.delete_range(start, end)
         for key in (start else 0)..(end else key_count) { model[key].clear() }
+      }
+      :append_to_range(start, end) => {
+        logs.update_range(start, end, :append(time))
+        for key in (start else 0)..(end else key_count) {
+          if not model[key].is_empty() { model[key].push(time) }
+        }
+      }
+      :drop_last_in_range(start, end) => {
+        logs.update_range(start, end, :drop_last)
+        for key in (start else 0)..(end else key_count) { model[key].pop() }
       }
       :flush => logs.flush()
     }
@@ -322,7 +334,15 @@ test "it agrees with a map that applies each write at once" (seed: u64, steps: L
 // Generated lists are too short to grow a tall tree.
 test "it agrees over a long run" (seed: u64) {
   var rng = random.new(seed), steps = List<Step>()
+  percent_range_updates = each(0, 20)
   for _ in 0..300 {
+    if rng.below(100) < percent_range_updates {
+      (start, end) = (SmallKey.of(rng.below(key_count) - 8), SmallKey.of(rng.below(key_count) + 16))
+      steps.push(
+        if rng.chance(0.5) { :append_to_range(start, end) } else { :drop_last_in_range(start, end) }
+      )
+    }
+
     key = rng.below(key_count)
     steps.push(match rng.below(100) {
       0..10 => :drop_last(key)

@@ -7,6 +7,7 @@ import ./change { Change, Update, outcome }
 import ./leaf { Entry, Leaf }
 import ./message { Message, replay }
 import ./range { Range }
+import ./range_update { RangeUpdate }
 
 pub type PageSize = Size where 1 <= it
 
@@ -22,11 +23,27 @@ pub type Page<K: Ordered + Copy + Owned, U: Update> {
 
   // These are added oldest first. `sort` then puts the one that applies first at the end.
   writes: List<Write<K, U>> = [],
+
+  // The range updates, oldest first.
+  sweeps: List<Sweep<K, U>> = [],
 }
   claim if @leaf is some(leaf) { @end <= leaf.size() }
 
-type Write<K: Ordered + Copy + Owned, U: Update> { key: read K, action: Action<U> }
+type Write<K: Ordered + Copy + Owned, U: Update> {
+  key: read K,
+  action: Action<U>,
+
+  // How many of the page's range updates came before this.
+  older_sweeps: Size = 0,
+}
+
 type Action<U: Update> = update(read U) | change(read Change<U>)
+
+// A range update that reaches the page. Most cover all of it, and then no key has to be compared.
+type Sweep<K: Ordered + Copy + Owned, U: Update> {
+  ranged: read RangeUpdate<K, U>,
+  covers_page: Bool,
+}
 
 // Returns a page with no stored entries.
 pub fn Page.blank(take range: Range<K>) -> Page<K, U> {
@@ -116,7 +133,11 @@ pub fn Page.add_updates(edit self, updates: [KeyedUpdate<K, U>]) {
 
   for keyed in updates {
     if @range.has(keyed.key) {
-      @writes.push(Write { key: keyed.key, action: :update(keyed.update) })
+      @writes.push(Write {
+        key: keyed.key,
+        action: :update(keyed.update),
+        older_sweeps: @sweeps.size,
+      })
     }
   }
 }
@@ -144,7 +165,9 @@ pub fn Page.add_messages(edit self, messages: [Message<K, U>]) {
     }
 
     if message is :change(key, change) and @range.has(key) {
-      @writes.push(Write { key, action: :change(change) })
+      @writes.push(Write { key, action: :change(change), older_sweeps: @sweeps.size })
+    } else if message is :update_range(ranged) and ranged.range.overlaps(@range) {
+      @sweeps.push(Sweep { ranged, covers_page: ranged.range.has_all_of(@range) })
     }
   }
 }
@@ -185,7 +208,8 @@ internal inline fn Page.next(edit self) -> Entry<K, U.Value>? {
   }
 }
 
-// Takes the writes to the least key that's still to come, and returns the value that they leave.
+// Takes the writes to the least key that's still to come, and returns the value that they and the
+// range updates leave.
 inline fn Page.apply_writes(edit self, key: K, take stored: U.Value?) -> U.Value? {
   proved require @is_sorted() and every write in @writes { key <= write.key }
   claim @is_sorted() and every write in @writes { key < write.key }
@@ -194,13 +218,15 @@ inline fn Page.apply_writes(edit self, key: K, take stored: U.Value?) -> U.Value
     other == key or identical(@value(other), (old self).value(other))
   }
 
-  var value = stored
+  var value = stored, swept = 0
   while @writes.last() is some(write) and write.key == key {
     invariant identical(
       replay_backward(@writes, key, value),
       replay_backward(old @writes, key, old stored),
     )
 
+    value = apply_sweeps(@sweeps, swept, write.older_sweeps, key, value)
+    swept = write.older_sweeps
     value = match write.action {
       :update(update) => update.apply(value)
       :change(change) => change.apply(value)
@@ -209,7 +235,26 @@ inline fn Page.apply_writes(edit self, key: K, take stored: U.Value?) -> U.Value
     @writes.pop()
   }
 
-  value
+  apply_sweeps(@sweeps, swept, @sweeps.size, key, value)
+}
+
+// Returns the value that one of a page's keys has after the range updates from `start` up to `end`.
+inline fn apply_sweeps<K: Ordered + Copy + Owned, U: Update>(
+  sweeps: [Sweep<K, U>],
+  start: Size,
+  end: Size,
+  key: K,
+  take value: U.Value?,
+) -> U.Value? {
+  var updated = value
+  for at in start..end {
+    sweep = sweeps[at]
+    if updated is not none and (sweep.covers_page or sweep.ranged.range.has(key)) {
+      updated = sweep.ranged.update.apply(updated)
+    }
+  }
+
+  updated
 }
 
 // Returns the least key that's still to come, and its stored value.

@@ -26,6 +26,15 @@ pub fn Range.has_start_of(self, other: Range<K>) -> Bool {
   if other.start is some(start) { @has(start) } else { @start is none }
 }
 
+pub fn Range.has_all_of(self, other: Range<K>) -> Bool {
+  @has_start_of(other)
+    and (if @end is some(limit) { other.end is some(end) and end <= limit } else { true })
+}
+
+pub fn Range.overlaps(self, other: Range<K>) -> Bool {
+  @has_start_of(other) or other.has_start_of(self)
+}
+
 // What `has` should return, for claims to use.
 pub spec fn Range.covers(self, key: K) -> Bool {
   (if @start is some(start) { start <= key } else { true })
