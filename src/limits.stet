@@ -13,8 +13,9 @@ pub data Limits {
   // leaf. A buffer of over 512 is also full when one child's batch is a quarter of `leaf`, kept
   // between 32 and 512. So a read never has much to look through, and a small map holds few writes.
   //
-  // In a buffer of any size, a batch also goes once it has 32 range deletions, or once those and
-  // the ones waiting below them reach half of the entries that are stored under its child.
+  // In a buffer of any size, a batch also goes once it has 32 range deletions and range updates in
+  // all, or once its deletions and the ones waiting below them reach half of the entries that are
+  // stored under its child.
   buffer: Size = 1 << 21,
 
   // The most children that a node may have. It takes 3 for a node to split into two that branch.
@@ -42,5 +43,5 @@ internal fn Limits.full_batch(self) -> Int {
   if @has_large_buffer() { (@max_entries() / 4).clamp(32, 512) } else { Int.max_value() }
 }
 
-// The number of range deletions that makes a batch full.
-internal const full_deletions = 32
+// The number of range deletions and range updates, together, that makes a batch full.
+internal const full_ranges = 32

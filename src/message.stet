@@ -25,6 +25,9 @@ pub fn Message.apply(self, key: K, take value: U.Value?) -> U.Value? {
 // Whether this is a deletion whose range has no keys. A scan couldn't get past one.
 pub fn Message.is_empty(self) -> Bool { self is :delete(range) and range.is_empty() }
 
+// Whether this is a range deletion or a range update.
+pub fn Message.has_range(self) -> Bool { self is not :change(_, _) }
+
 // Whether this message is only about keys that the bound admits.
 pub spec fn Message.obeys(self, bound: Bound<K>) -> Bool {
   match self {

@@ -14,7 +14,7 @@ import ./bound { Bound }
 import ./change { Update }
 import ./leaf { Leaf, max_slots, slot_update_applies }
 import ./leaf_tags { LeafTags, Shortcut }
-import ./limits { Limits, full_deletions }
+import ./limits { Limits, full_ranges }
 import ./message { Message, deletion_hides, replay }
 import ./page { Page, PageSize }
 import ./range { Range }

@@ -60,7 +60,7 @@ fn checked_height(tree: Tree, low: Int, high: Int, limits: Limits) -> Int {
   for at, child in tree.children {
     (start, end) = (edges[at], edges[at + 1])
     expect start < end
-    expect child.batch.messages.count(message => message is :delete(_)) < 32
+    expect child.batch.messages.count(message => message is :delete(_) | :update_range(_)) < 32
     for keyed in child.batch.updates { expect start <= keyed.key < end }
     for message in child.batch.messages {
       match message {
@@ -235,6 +235,41 @@ test "the 32nd deletion sends its batch, and a larger batch of updates still wai
 
   write(edit tree, :delete(Range { start: 31, end: 32 }), limits)
   expect batch_sizes(tree) == [0, 50]
+}
+
+test "range updates count with deletions toward the 32 that send a batch" {
+  limits = Limits { buffer: each(100, 512, 513), leaf: 1000 }
+  var tree = new_tree()
+  append(edit tree, List.filled_by(1001, i => i), limits)
+  flush(edit tree, limits)
+
+  append(edit tree, [1000].repeat(50), limits)
+  deleted = each(List<Int>(), [0, 1, 2], [31])
+  for key in 0..32 {
+    expect batch_sizes(tree) == [key, 50]
+    if deleted.has(key) {
+      write(edit tree, :delete(Range { start: key, end: key + 1 }), limits)
+    } else {
+      update_range(edit tree, none, tree.pivots[0], :append(key), limits)
+    }
+  }
+
+  expect batch_sizes(tree) == [0, 50]
+}
+
+test "a range update doesn't change the half at which deletions go" {
+  limits = Limits { buffer: each(100, 513), leaf: 1000 }
+  var tree = new_tree()
+  append(edit tree, List.filled_by(100, i => i), limits)
+  flush(edit tree, limits)
+
+  update_range(edit tree, none, none, :append(1), limits)
+  write(edit tree, :delete(Range { start: 0, end: 49 }), limits)
+  update_range(edit tree, none, none, :drop_last, limits)
+  expect batch_sizes(tree) == [3]
+
+  write(edit tree, :delete(Range { start: 49, end: 50 }), limits)
+  expect batch_sizes(tree) == [0] and tree.tally.stored == 50
 }
 
 // A tree with the table of shortcuts that a map keeps beside it.

@@ -37,7 +37,7 @@ spec fn Branch.is_settled(self, limits: Limits) -> Bool {
     and every child in @children {
       child.batch.size < limits.full_batch()
         and child.batch.size <= max_settled_batch
-        and not child.is_full_of_deletions()
+        and not child.is_full_of_ranges()
         and child.node.is_sound(limits)
     }
 }
@@ -61,7 +61,7 @@ spec fn Branch.has_no_small_child(self, limits: Limits) -> Bool {
 // Whether each full batch is marked. A small buffer may mark no other.
 spec fn Branch.notes_full_batches(self, limits: Limits) -> Bool {
   every at, child in @children {
-    if child.is_full_of_deletions() or child.batch.size >= limits.full_batch() {
+    if child.is_full_of_ranges() or child.batch.size >= limits.full_batch() {
       @full.has(at)
     } else {
       limits.has_large_buffer() or not @full.has(at)

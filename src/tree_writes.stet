@@ -321,17 +321,17 @@ fn Branch.add_to_batch(
     if (old self).obeys(bound) and (old message).obeys(bound) { @obeys(bound) }
   }
 
-  var is_full = false
+  has_range = message.has_range()
   if message is :delete(range) {
     reach = @children[at].node.reach_of(range, edit stats)
     @children[at].batch.add(message, reach)
     @tally.reached += reach
-    is_full = @children[at].is_full_of_deletions()
   } else {
     @children[at].batch.add(message)
   }
 
   @waiting += 1
+  is_full = has_range and @children[at].is_full_of_ranges()
   if is_full or @children[at].batch.size == limits.full_batch() { @full.push(at) }
 }
 
@@ -358,22 +358,27 @@ fn Node.reach_of(self, range: Range<K>, edit stats: Stats) -> Size {
   }
 }
 
-// Whether the range deletions in a child's batch should go down without waiting for more writes.
-fn Child.is_full_of_deletions(self) -> Bool {
-  // No other kind of write is hurried, and 32 deletions are never left to wait.
-  spec deletions = @batch.messages.count(message => message is :delete(_))
+// Whether the range deletions and range updates in a child's batch should go down without waiting
+// for more writes.
+fn Child.is_full_of_ranges(self) -> Bool {
+  // 32 of them are never left to wait, and fewer are only hurried by a deletion.
+  spec ranges = @batch.messages.count(message => message is :delete(_) | :update_range(_))
 
-  claim if result { deletions > 0 } else { deletions < 32 }
+  claim if ranges >= 32 { result }
+  claim if result {
+    ranges >= 32 or @batch.messages.any(message => message is :delete(_))
+  }
 
-  // A scan starts a new page at each end of a deletion, and each page looks through the batch.
-  count = @batch.messages.count(message => message is :delete(_))
-  if count >= full_deletions { return true }
+  // A scan starts a new page at each end of a deletion, and each page looks through the batch. It
+  // also applies each range update to every key that it gives.
+  if @batch.messages.count(message => message.has_range()) >= full_ranges { return true }
 
   // Often nothing more is written where keys have been deleted, so the batch would never fill up by
   // its size, and the entries would never be freed. The deletions that wait further down count too,
   // or each level could keep nearly half of the entries.
   below = @node.tally()
-  count > 0 and 0 < below.stored <= 2 * (@batch.reach + below.reached)
+  0 < below.stored <= 2 * (@batch.reach + below.reached)
+    and @batch.messages.any(message => message is :delete(_))
 }
 
 // Sends batches down until the buffer isn't full, and joins each child that's too small to a
@@ -396,7 +401,7 @@ fn Branch.settle(edit self, limits: Limits, edit stats: Stats) {
   }
 }
 
-// Sends each batch that's full, by its size or by its range deletions.
+// Sends each batch that's full, by its size or by its ranges.
 fn Branch.send_full_batches(edit self, limits: Limits, edit stats: Stats) {
   proved require @can_settle(limits)
   claim @rearranges(old self) and @level == old @level
@@ -495,7 +500,7 @@ fn Branch.send_batch(edit self, at: Size, limits: Limits, edit stats: Stats) {
 
   // It's the largest batch, unless it's full of deletions or has made a large buffer full.
   proved require @children[at].batch.size == @largest_batch_size()
-    or @children[at].is_full_of_deletions()
+    or @children[at].is_full_of_ranges()
     or (limits.has_large_buffer() and @full.has(at))
 
   claim @rearranges(old self)

@@ -99,9 +99,11 @@ test "no mix of updates and range deletions leaves half of the stored entries de
 
   // The ranges may overlap, and reach anything from one key to most of the map.
   (percent_updates, max_width) = (rng.below(50), 16 << rng.below(9))
+  has_range_updates = each(false, true)
   for _ in 0..200 {
     start = rng.below(is_live.size)
     end = min(start + 1 + rng.below(max_width), is_live.size)
+    if has_range_updates { counts.update_range(start - 50, end + 50, Add { amount: 1 }) }
     is_update = rng.below(100) < percent_updates
     if is_update { count_keys(edit counts, start, end) } else { counts.delete_range(start, end) }
     is_live[start..end].fill(is_update)

@@ -6,7 +6,7 @@ import random { Rng }
 import sorted { SortedMap }
 
 // A value mixes in each number in turn, so a lost, repeated or reordered update shows.
-type Edit = mix(Int) | clear
+type Edit = mix(Int) | clear | thin(Int)
 
 Edit is Update {
   Value = Int
@@ -15,6 +15,11 @@ Edit is Update {
     match self {
       :mix(number) => (value else 1) *% 31 +% number
       :clear => none
+      :thin(divisor) => if (try value) % divisor == 0 {
+        none
+      } else {
+        Edit.mix(divisor).apply(value)
+      }
     }
   }
 }
@@ -33,6 +38,14 @@ fn Both.update(edit self, key: K, update: Edit) {
 fn Both.delete_range(edit self, start: K, end: K) {
   @map.delete_range(start, end)
   if start < end { @plain.remove_range(start, end) }
+}
+
+fn Both.update_range(edit self, start: K, end: K?, update: Edit) {
+  @map.update_range(start, end, update)
+  for key in @plain.iter().at_least(start).map((key, _) => key) {
+    if end is some(limit) and limit <= key { break }
+    if update.apply(@plain.remove(key)) is some(value) { _ = @plain.put(key, value) }
+  }
 }
 
 fn Both.compare_reads(self, key: K) {
@@ -110,6 +123,46 @@ test "it agrees with a sorted map on whole numbers" (seed: u64) {
 test "it agrees with a sorted map on text keys" {
   set_time_limit(120s)
   check_load(Limits {}, each(1, 2), each(10, 2000), number => "/site/page/{number}")
+}
+
+fn check_range_updates<K: Key + Ordered + Copy + Owned>(
+  limits: Limits,
+  seed: u64,
+  key_of: fn(Int) -> K,
+) {
+  var both = Both<K>.new(limits), rng = random.new(seed)
+  key_count = 50 << rng.below(8)
+  for _ in 0..40 {
+    // The longer runs give the busy keys shortcuts, which a range update may then have to end.
+    for step in 0..rng.below(8000) >> rng.below(8) {
+      both.update(key_of(popular(edit rng, key_count)), :mix(step))
+    }
+
+    (start, end) = (key_of(rng.below(key_count) >> rng.below(8)), key_of(rng.below(key_count)))
+    match rng.below(10) {
+      0 => both.delete_range(start, end)
+      1..4 => both.update_range(start, end, :thin(1 << rng.below(8)))
+      4..7 => both.update_range(start, end, :mix(rng.below(100)))
+      else => both.update_range(start, none, :mix(rng.below(100)))
+    }
+
+    both.compare_reads(key_of(popular(edit rng, key_count)))
+  }
+
+  both.compare_all()
+  both.map.flush()
+  both.compare_all()
+}
+
+test "it agrees with a sorted map through range updates" (seed: u64) {
+  set_time_limit(120s)
+  var rng = random.new(seed)
+  check_range_updates(some_limits(edit rng), rng.next(), number => number)
+}
+
+test "it agrees with a sorted map through range updates of text keys" {
+  set_time_limit(120s)
+  check_range_updates(Limits {}, each(1, 2, 3), number => "/site/page/{number}")
 }
 
 test "it agrees with a sorted map as old minutes expire" {

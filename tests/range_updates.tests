@@ -1,6 +1,6 @@
 // What a range update does, and what it costs.
 
-import deferred { DeferredMap, Limits, Update }
+import deferred { DeferredMap, Limits, Lookup, Shape, Stats, Update }
 
 type Edit = add(Int) | halve
 
@@ -125,6 +125,43 @@ test "it doesn't affect the keys that are made later" {
   values = counts.scan().map(entry => entry.value)
   expect values.size == 10_000 and values.sum() == 515_000
   expect counts.get(0) == 101 and counts.get(5000) == 51 and counts.get(9999) == 2
+}
+
+fn flushed(limits: Limits, key_count: Int, amount: Int) -> Counts {
+  var counts = Counts.new(limits)
+  for key in 0..key_count { counts.update(key, :add(amount)) }
+  counts.flush()
+  counts
+}
+
+test "halving a million keys waits, and a flush frees those that it removes" {
+  set_time_limit(120s)
+  var counts = flushed(Limits {}, 1_000_000, 10)
+  before = counts.stats
+  counts.update_range(none, none, :halve)
+  expect counts.stats
+    == Stats { ..before, writes: before.writes + 1, nodes_touched: before.nodes_touched + 1 }
+  expect 1 <= counts.shape().waiting < counts.shape().nodes
+  expect counts.lookup(777_777) == Lookup { value: 5, nodes_touched: 2 }
+
+  for _ in 0..3 { counts.update_range(none, none, :halve) }
+  expect entries(counts).is_empty()
+
+  counts.update(5, :add(1))
+  counts.flush()
+  expect entries(counts) == [(5, 1)]
+  expect counts.shape() == Shape { height: 2, nodes: 2, stored: 1 }
+}
+
+test "range updates don't pile up" {
+  set_time_limit(120s)
+  var counts = flushed(each(Limits {}, Limits { buffer: 256 }), 5000, 1)
+  for _ in 0..1000 {
+    counts.update_range(none, none, :add(1))
+    expect counts.shape().waiting < 32 * counts.shape().nodes
+  }
+
+  for key in 0..5000 { expect counts.get(key) == 1001 }
 }
 
 port Tickets {
