@@ -63,6 +63,7 @@ internal fn Batch.add(edit self, take message: Message<K, U>, reach: Size = 0) {
   proved require not message.is_empty()
 
   @messages.push(message)
+  @messages.prefetch(@messages.size + 1)
   @size += 1
   @reach += reach
 }

@@ -73,6 +73,16 @@ fn Leaf.prefetch_for(self, search_count: Size) {
 }
 
 pub fn Leaf.prefetch_entries(self, start: Size, end: Size) {
+  // Neighboring slots come together, so for most of a leaf it's quicker to fetch all of it.
+  if 2 * (end - start) > @keys.size {
+    for slot in 0..@keys.size by 4 {
+      @keys.prefetch(slot)
+      @values.prefetch(slot)
+    }
+
+    return
+  }
+
   for slot in @order[start..end] {
     @keys.prefetch(slot)
     @values.prefetch(slot)

@@ -29,15 +29,17 @@ pub type Page<K: Ordered + Copy + Owned, U: Update> {
 }
   claim if @leaf is some(leaf) { @end <= leaf.size() }
 
-type Write<K: Ordered + Copy + Owned, U: Update> {
-  key: read K,
-  action: Action<U>,
+type Write<K: Ordered + Copy + Owned, U: Update> { key: read K, action: Action<U> }
 
-  // How many of the page's range updates came before this.
-  older_sweeps: Size = 0,
+// The number is how many of the page's range updates came before. It takes no room here, beside the
+// tag, but as a field of `Write` it would slow the sort.
+type Action<U: Update> = update(u32, read U) | change(u32, read Change<U>)
+
+inline fn Write.older_sweeps(self) -> Size {
+  match @action {
+    :update(count, _) | :change(count, _) => count
+  }
 }
-
-type Action<U: Update> = update(read U) | change(read Change<U>)
 
 // A range update that reaches the page. Most cover all of it, and then no key has to be compared.
 type Sweep<K: Ordered + Copy + Owned, U: Update> {
@@ -113,7 +115,7 @@ fn slot_writes<K: Ordered + Copy + Owned, U: Update>(
     }
 
     if is_in_page[slot] {
-      writes.push(Write { key: leaf.key_in(slot), action: :update(batch.slot_updates[i]) })
+      writes.push(Write { key: leaf.key_in(slot), action: :update(0, batch.slot_updates[i]) })
     }
   }
 
@@ -131,13 +133,10 @@ pub fn Page.add_updates(edit self, updates: [KeyedUpdate<K, U>]) {
     )
   }
 
+  older_sweeps = u32(@sweeps.size)
   for keyed in updates {
     if @range.has(keyed.key) {
-      @writes.push(Write {
-        key: keyed.key,
-        action: :update(keyed.update),
-        older_sweeps: @sweeps.size,
-      })
+      @writes.push(Write { key: keyed.key, action: :update(older_sweeps, keyed.update) })
     }
   }
 }
@@ -165,7 +164,7 @@ pub fn Page.add_messages(edit self, messages: [Message<K, U>]) {
     }
 
     if message is :change(key, change) and @range.has(key) {
-      @writes.push(Write { key, action: :change(change), older_sweeps: @sweeps.size })
+      @writes.push(Write { key, action: :change(u32(@sweeps.size), change) })
     } else if message is :update_range(ranged) and ranged.range.overlaps(@range) {
       @sweeps.push(Sweep { ranged, covers_page: ranged.range.has_all_of(@range) })
     }
@@ -200,6 +199,15 @@ internal inline fn Page.next(edit self) -> Entry<K, U.Value>? {
     }
   }
 
+  // Most entries have nothing waiting for them.
+  if @sweeps.is_empty() and @at < @end and @leaf is some(leaf) {
+    at = @at
+    if not (@writes.last() is some(write) and write.key <= leaf.key_at(at)) {
+      @at += 1
+      return Entry { key: leaf.key_at(at), value: leaf.value_at(at) }
+    }
+  }
+
   loop {
     invariant every other: K { identical(@value(other), (old self).value(other)) }
 
@@ -225,11 +233,11 @@ inline fn Page.apply_writes(edit self, key: K, take stored: U.Value?) -> U.Value
       replay_backward(old @writes, key, old stored),
     )
 
-    value = apply_sweeps(@sweeps, swept, write.older_sweeps, key, value)
-    swept = write.older_sweeps
+    value = apply_sweeps(@sweeps, swept, write.older_sweeps(), key, value)
+    swept = write.older_sweeps()
     value = match write.action {
-      :update(update) => update.apply(value)
-      :change(change) => change.apply(value)
+      :update(_, update) => update.apply(value)
+      :change(_, change) => change.apply(value)
     }
 
     @writes.pop()
@@ -246,6 +254,7 @@ inline fn apply_sweeps<K: Ordered + Copy + Owned, U: Update>(
   key: K,
   take value: U.Value?,
 ) -> U.Value? {
+  if sweeps.is_empty() { return value }
   var updated = value
   for at in start..end {
     sweep = sweeps[at]

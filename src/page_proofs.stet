@@ -32,8 +32,8 @@ spec fn has_key_between<K: Ordered + Copy + Owned, U: Update>(
 spec fn Write.effect(self, key: K, value: U.Value?) -> U.Value? {
   if @key != key { return value }
   match @action {
-    :update(update) => outcome(update, value)
-    :change(change) => change.effect(value)
+    :update(_, update) => outcome(update, value)
+    :change(_, change) => change.effect(value)
   }
 }
 

@@ -43,7 +43,8 @@ pub fn start_scan<K: Ordered + Copy + Owned, U: Update>(
 }
 
 pub Scan<K, U> is Iterator {
-  fn next(edit self) -> Entry<K, U.Value>? {
+  // Inline, it needn't copy a key that its caller doesn't use.
+  inline fn next(edit self) -> Entry<K, U.Value>? {
     // It gives the least of the entries that were still to come, and keeps all the others.
     claim if result is some(given) { (old self).will_give(given) }
     claim every entry: Entry<K, U.Value> {
