@@ -43,6 +43,15 @@ fn compare(title: Str, keys: [Int]) {
 
   touched = F64(deferred.stats.nodes_touched) / F64(deferred.stats.writes)
   Console.print("  {touched.to_fixed(2)} nodes for each write, at height {deferred.shape().height}")
+
+  // This is the time for each key, including the flush that applies the update.
+  timed("update_range", plain.size, () => {
+    deferred.update_range(none, none, Add { amount: 1 })
+    deferred.flush()
+  })
+
+  timed("  SortedMap", plain.size, () => plain.update_all((_, edit count) => count += 1))
+  if deferred.scan().map(entry => entry.value) != plain.values() { fail MapsDiffer {} }
 }
 
 fn main() {

@@ -1,4 +1,4 @@
-// Times a busy site's counters and activity logs, in four maps at the default limits. Name one of
+// Times a busy site's counters and activity logs, in five maps at the default limits. Name one of
 // them as an argument to run it alone, which also shows its own peak memory.
 
 import deferred { DeferredMap, Update }
@@ -123,6 +123,18 @@ fn count_metrics() -> Int {
   checksum
 }
 
+fn spend_quotas() -> Int {
+  (user_count, writes_per_hour) = (1_000_000, 1_000_000)
+  var quotas = DeferredMap<Int, Add>.new(), rng = random.new(5), checksum = 0
+  for write in 1..=write_count {
+    quotas.update(popular(edit rng, user_count), Add { amount: -1 })
+    if write % writes_per_hour == 0 { quotas.update_range(none, none, Add { amount: 100 }) }
+    read_after(write, quotas, () => rng.below(user_count), n => n, edit checksum)
+  }
+
+  checksum
+}
+
 fn timed(name: Str, load: fn() -> Int) {
   if Env.args().first() is some(wanted) and wanted != name { return }
   start = Clock.monotonic()
@@ -135,4 +147,5 @@ fn main() {
   timed("ids", count_ids)
   timed("users", log_users)
   timed("metrics", count_metrics)
+  timed("quotas", spend_quotas)
 }

@@ -47,6 +47,10 @@ fn log_activity() {
   days.delete_range(none, "2027")
   days.update("2026-12-31", Append { line: "Cy posted" })
 
+  // One write adds a line to each day that this year has so far.
+  days.update_range("2027", "2028", Append { line: "backed up" })
+  days.update("2027-01-02", Append { line: "Ann posted" })
+
   for day in days.scan() { Console.print("{day.key}: {day.value.join(", ")}") }
 }
 

@@ -1,6 +1,6 @@
 import system { FakeStdout }
 
-test "the demo counts visits, and forgets last year's activity" {
+test "the demo counts visits, forgets last year's activity and marks this year's" {
   var stdout = FakeStdout.new()
   with Console = edit stdout { main() }
   expect stdout.out.utf8_lossy().lines() == [
@@ -8,6 +8,7 @@ test "the demo counts visits, and forgets last year's activity" {
     "1123 are still waiting in buffers",
     "/page/42 had 20 visits, found in 2 nodes",
     "2026-12-31: Cy posted",
-    "2027-01-01: Bob signed up, Bob posted",
+    "2027-01-01: Bob signed up, Bob posted, backed up",
+    "2027-01-02: Ann posted",
   ]
 }
