@@ -8,6 +8,7 @@ pub type Call<K: Owned, U: Update> =
   | put(K, U.Value)
   | remove(K)
   | delete_range(K?, K?)
+  | update_range(K?, K?, U)
   | flush
 
 // After any calls, at any limits, a read gives what applying each write at once would.
@@ -27,6 +28,7 @@ pub fn get_after<K: Key + Ordered + Copy + Owned, U: Update + Copy>(
       :put(replaced, value) => map.put(replaced, value)
       :remove(removed) => map.remove(removed)
       :delete_range(start, end) => map.delete_range(start, end)
+      :update_range(start, end, update) => map.update_range(start, end, update)
       :flush => map.flush()
     }
   }
@@ -43,6 +45,9 @@ spec fn plain_value<K: Ordered + Owned, U: Update>(calls: [Call<K, U>], key: K) 
     :put(replaced, value) => if replaced == key { some(value) } else { before }
     :remove(removed) => if removed == key { none } else { before }
     :delete_range(start, end) => if is_between(key, start, end) { none } else { before }
+    :update_range(start, end, update) => {
+      if before is not none and is_between(key, start, end) { update.apply(before) } else { before }
+    }
     :flush => before
   }
 }

@@ -25,6 +25,7 @@ fn rewrite(key: (Text, u32)) -> (Text?, Int) {
   var notes = DeferredMap<(Text, u32), Note>.new(Limits { buffer: 9 })
   notes.put(key, "old")
   notes.delete_range(key, none)
+  notes.update_range(none, none, Note { line: "makes no key" })
   notes.update(key, Note { line: "new" })
   notes.flush()
   (notes.get(key), notes.shape().waiting)
@@ -37,7 +38,25 @@ fn first_key(notes: DeferredMap<List<u8>, Note>) -> List<u8>? {
   scan.next()?.key
 }
 
+// This can't be copied, so its map has no range updates.
+unique type Ticket { id: Int }
+
+Ticket is Update {
+  Value = Int
+
+  fn apply(self, take _id: Int?) -> Int? { @id }
+}
+
+fn hand_in(id: Int) -> Int? {
+  claim result == id
+
+  var tickets = DeferredMap<Int, Ticket>.new()
+  tickets.update(0, Ticket { id })
+  tickets.get(0)
+}
+
 fn main() {
+  Console.print("{hand_in(1) else 0}")
   var notes = DeferredMap<List<u8>, Note>.new()
   notes.update([1], Note { line: "one" })
   Console.print("{rewrite(("a", 1)).1} {first_key(notes) is none}")

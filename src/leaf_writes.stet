@@ -316,6 +316,16 @@ fn Leaf.edit_value(edit self, key: K, apply: fn(take U.Value?) -> U.Value?) {
 
 // Edits the value at a position, and removes the entry if that leaves none.
 inline fn Leaf.edit_entry(edit self, at: Size, apply: fn(take U.Value?) -> U.Value?) {
+  proved require at < @size()
+  claim identical(@value((old self).key_at(at)), apply((old self).value_at(at)))
+  claim every other: K {
+    other == (old self).key_at(at) or identical(@value(other), (old self).value(other))
+  }
+
+  claim @size() == old @size() - 1 or @keys == old @keys
+  claim every earlier in 0..at { @key_at(earlier) == (old self).key_at(earlier) }
+
+  proof lists_each_slot(@keys, @order)
   slot = @order[at]
   last = @values.pop() else panic("an edited slot has a value")
   match take edit_slot(edit @values, last, slot, apply) {
@@ -347,6 +357,11 @@ fn remove_key<K: Ordered>(edit keys: List<K>, edit order: List<Slot>, slot: Slot
   claim is_ordered(keys, order) and keys.size == old keys.size - 1
   claim every other, key in keys {
     key == (old keys)[if other == slot { keys.size } else { other }]
+  }
+
+  claim every at, other in old order {
+    (old keys)[slot] <= (old keys)[other]
+      or (at < order.size and keys[order[at]] == (old keys)[other])
   }
 
   proof lists_each_slot(keys, order)

@@ -27,7 +27,13 @@ pub type Page<K: Ordered + Copy + Owned, U: Update> {
   // The range updates, oldest first.
   sweeps: List<Sweep<K, U>> = [],
 }
-  claim if @leaf is some(leaf) { @end <= leaf.size() }
+  claim if @leaf is some(leaf) {
+    @end <= leaf.size() and every at in @at..@end { @range.covers(leaf.key_at(at)) }
+  }
+
+  claim every write in @writes {
+    @range.covers(write.key) and write.older_sweeps() <= @sweeps.size
+  }
 
 type Write<K: Ordered + Copy + Owned, U: Update> { key: read K, action: Action<U> }
 
@@ -88,10 +94,16 @@ fn slot_writes<K: Ordered + Copy + Owned, U: Update>(
   end: Size,
 ) -> List<Write<K, U>> {
   proved require end <= leaf.size()
-  claim every write in result { has_key_between(leaf, start, end, write.key) }
+  claim every write in result {
+    has_key_between(leaf, start, end, write.key) and write.older_sweeps() == 0
+  }
+
   claim every at in start..end {
     key = leaf.key_at(at)
-    identical(replay_writes(result, key, leaf.value(key)), leaf.value_under(key, batch))
+    identical(
+      replay_writes(result, [], key, unswept(leaf.value(key))).value,
+      leaf.value_under(key, batch),
+    )
   }
 
   var writes = List<Write<K, U>>()
@@ -109,7 +121,7 @@ fn slot_writes<K: Ordered + Copy + Owned, U: Update>(
     invariant every at in start..end {
       stored = some(leaf.value_at(at))
       identical(
-        replay_writes(writes, leaf.key_at(at), stored),
+        replay_writes(writes, [], leaf.key_at(at), unswept<U.Value>(stored)).value,
         batch.slot_effect(leaf.slot_at(at), i, stored),
       )
     }
@@ -166,9 +178,20 @@ pub fn Page.add_messages(edit self, messages: [Message<K, U>]) {
     if message is :change(key, change) and @range.has(key) {
       @writes.push(Write { key, action: :change(u32(@sweeps.size), change) })
     } else if message is :update_range(ranged) and ranged.range.overlaps(@range) {
-      @sweeps.push(Sweep { ranged, covers_page: ranged.range.has_all_of(@range) })
+      @add_sweep(Sweep { ranged, covers_page: ranged.range.has_all_of(@range) })
     }
   }
+}
+
+fn Page.add_sweep(edit self, take sweep: Sweep<K, U>) {
+  from sweep
+  claim every key: K {
+    identical(@unsorted_value(key), (old sweep).effect(key, (old self).unsorted_value(key)))
+  } by {
+    sweep_comes_last(@writes, old @sweeps, old sweep, key, @stored(key))
+  }
+
+  @sweeps.push(sweep)
 }
 
 // Gets the page ready for `next`, once it has all of its writes.
@@ -180,8 +203,8 @@ pub fn Page.sort(edit self) {
   spec sorted = @writes
   @writes.reverse()
   prove every key: K { identical(@value(key), (old self).unsorted_value(key)) } by {
-    sort_keeps_effect(sorted, old @writes, key, @stored(key))
-    replay_reversed(sorted, sorted.size, key, @stored(key))
+    sort_keeps_effect(sorted, old @writes, @sweeps, key, unswept(@stored(key)))
+    replay_reversed(sorted, sorted.size, @sweeps, key, unswept(@stored(key)))
   }
 }
 
@@ -221,7 +244,10 @@ internal inline fn Page.next(edit self) -> Entry<K, U.Value>? {
 inline fn Page.apply_writes(edit self, key: K, take stored: U.Value?) -> U.Value? {
   proved require @is_sorted() and every write in @writes { key <= write.key }
   claim @is_sorted() and every write in @writes { key < write.key }
-  claim identical(result, replay_backward(old @writes, key, old stored))
+  claim identical(
+    result,
+    finish(@sweeps, key, replay_backward(old @writes, @sweeps, key, unswept(old stored))),
+  )
   claim every other: K {
     other == key or identical(@value(other), (old self).value(other))
   }
@@ -229,8 +255,8 @@ inline fn Page.apply_writes(edit self, key: K, take stored: U.Value?) -> U.Value
   var value = stored, swept = 0
   while @writes.last() is some(write) and write.key == key {
     invariant identical(
-      replay_backward(@writes, key, value),
-      replay_backward(old @writes, key, old stored),
+      replay_backward(@writes, @sweeps, key, Progress { value, swept }),
+      replay_backward(old @writes, @sweeps, key, unswept(old stored)),
     )
 
     value = apply_sweeps(@sweeps, swept, write.older_sweeps(), key, value)
@@ -254,9 +280,14 @@ inline fn apply_sweeps<K: Ordered + Copy + Owned, U: Update>(
   key: K,
   take value: U.Value?,
 ) -> U.Value? {
+  proved require end <= sweeps.size
+  claim identical(result, replay_sweeps(sweeps, start, end, key, old value))
+
   if sweeps.is_empty() { return value }
   var updated = value
   for at in start..end {
+    invariant identical(updated, replay_sweeps(sweeps, start, at, key, old value))
+
     sweep = sweeps[at]
     if updated is not none and (sweep.covers_page or sweep.ranged.range.has(key)) {
       updated = sweep.ranged.update.apply(updated)

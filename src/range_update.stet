@@ -9,25 +9,28 @@ pub type RangeUpdate<K: Ordered + Copy + Owned, U: Update> {
 
   // Each child needs a copy, but the tree also has to take updates that can't be copied, so this
   // brings its own way to make one. A `Frozen` would rule out updates that have a cleanup.
-  copier: fn(RangeUpdate<K, U>) -> U,
+  copier: fn(U) -> U,
 }
+  claim if @copy_update() returns copied { identical(copied, @update) }
 
 pub fn RangeUpdate.new<K: Ordered + Copy + Owned, U: Update + Copy>(
   take range: Range<K>,
   take update: U,
 ) -> RangeUpdate<K, U> {
-  RangeUpdate { range, update, copier: copy_update }
+  claim result.range == old range and identical(result.update, old update)
+
+  RangeUpdate { range, update, copier: copy_of }
 }
 
-fn copy_update<K: Ordered + Copy + Owned, U: Update + Copy>(ranged: RangeUpdate<K, U>) -> U {
-  ranged.update
-}
+fn copy_of<U: Copy + Owned>(update: U) -> U { update }
+
+fn RangeUpdate.copy_update(self) -> U { @copier(@update) }
 
 // Returns the same update over another range.
 pub fn RangeUpdate.over(self, take range: Range<K>) -> RangeUpdate<K, U> {
   claim result.range == old range and identical(result.update, @update)
 
-  RangeUpdate { range, update: @copier(self), copier: @copier }
+  RangeUpdate { range, update: @copy_update(), copier: @copier }
 }
 
 // Returns the value that the key has after this update.

@@ -89,7 +89,6 @@ spec fn Node.can_settle(self, limits: Limits) -> Bool {
 spec fn Branch.keeps_shape_of(self, before: Branch<K, U>, count: Int, limits: Limits) -> Bool {
   @level == before.level
     and @largest_batch_size() <= before.largest_batch_size() + count
-    and @waiting <= before.waiting + 2 * count
     and @may_have_small_child == before.may_have_small_child
     and min(before.children.size, 2) <= @children.size <= before.children.size
     and (not before.has_sound_nodes(limits) or @has_sound_nodes(limits))

@@ -12,6 +12,7 @@ fn Branch.park_by_shortcut<K: Key + Ordered + Copy + Owned, U: Update>(
   proved require @agrees_with(shortcuts)
   claim result.size <= (old updates).size
   claim @keeps_shape_of(old self, (old updates).size - result.size, limits)
+  claim @waiting == old @waiting + (old updates).size - result.size
   claim @agrees_with(shortcuts) and @has_nodes_of(old self)
   claim every keyed in result { not @can_take_shortcut(keyed.key, shortcuts) }
 

@@ -69,6 +69,7 @@ internal fn Branch.flush(edit self, limits: Limits, edit stats: Stats) {
 fn Branch.park(edit self, take message: Message<K, U>, limits: Limits, edit stats: Stats) {
   proved require not message.is_empty()
   claim @keeps_shape_of(old self, 1, limits)
+  claim @waiting <= old @waiting + if old message is :update_range(_) { @children.size } else { 2 }
   claim @keeps_shortcuts_of(old self)
   claim every limit: Size {
     if (old self).lower_buffers_fit(limit) { @lower_buffers_fit(limit) }
@@ -92,6 +93,7 @@ fn Branch.park(edit self, take message: Message<K, U>, limits: Limits, edit stat
 // Like `park`, but for several updates.
 fn Branch.park_updates(edit self, take updates: List<KeyedUpdate<K, U>>, limits: Limits) {
   claim @keeps_shape_of(old self, (old updates).size, limits)
+  claim @waiting == old @waiting + (old updates).size
   claim @has_nodes_of(old self)
   claim every key: K {
     identical(@value(key), replay_updates(old updates, key, (old self).value(key)))
@@ -208,7 +210,7 @@ fn Branch.route_each(edit self, updates: [KeyedUpdate<K, U>]) -> List<Int> {
 // all that they hold is older than the deletion. The range can't be empty.
 fn Branch.park_deletion(edit self, range: Range<K>, limits: Limits, edit stats: Stats) {
   proved require not range.is_empty()
-  claim @keeps_shape_of(old self, 1, limits)
+  claim @keeps_shape_of(old self, 1, limits) and @waiting <= old @waiting + 2
   claim @keeps_shortcuts_of(old self)
   claim every limit: Size {
     if (old self).lower_buffers_fit(limit) { @lower_buffers_fit(limit) }
@@ -247,6 +249,7 @@ fn Branch.park_deletion(edit self, range: Range<K>, limits: Limits, edit stats: 
 fn Branch.drop_between(edit self, first: Size, last: Size) {
   proved require first < last < @children.size
   claim every limits: Limits { @keeps_shape_of(old self, 0, limits) }
+  claim @waiting <= old @waiting
   claim @keeps_shortcuts_of(old self)
   claim @pivots == (old @pivots)[..first + 1] + (old @pivots)[last..]
   claim identical(@children, (old @children)[..first + 1] + (old @children)[last..])
@@ -291,9 +294,42 @@ fn Branch.park_range_update(
   limits: Limits,
   edit stats: Stats,
 ) {
+  // It changes no node, and takes one place for each child that it reaches.
+  claim @has_nodes_of(old self)
+  claim @waiting == old @waiting + max(@route_end(ranged.range) + 1 - @route_start(ranged.range), 0)
+  claim @keeps_shape_of(old self, 1, limits)
+  claim @keeps_shortcuts_of(old self)
+  claim every bound: Bound<K> {
+    if (old self).obeys(bound) and bound.admits_range(ranged.range) { @obeys(bound) }
+  }
+
+  claim every key: K {
+    identical(@value(key), ranged.effect(key, (old self).value(key)))
+  }
+
   first = @route_start(ranged.range)
   last = @route_end(ranged.range)
   for at in first..last + 1 {
+    invariant @has_nodes_of(old self) and @waiting == old @waiting + at - first
+    invariant every i, child in @children {
+      child.batch.size == (old @children)[i].batch.size + Int(first <= i < at)
+    }
+
+    invariant @level == old @level and @may_have_small_child == old @may_have_small_child
+    invariant if (old self).notes_full_batches(limits) { @notes_full_batches(limits) }
+    invariant @keeps_shortcuts_of(old self)
+    invariant every bound: Bound<K> {
+      if (old self).obeys(bound) and bound.admits_range(ranged.range) { @obeys(bound) }
+    }
+
+    invariant every key: K {
+      before = (old self).value(key)
+      identical(
+        @value(key),
+        if owner(@pivots, key) < at { ranged.effect(key, before) } else { before },
+      )
+    }
+
     part = Range {
       start: if at == first { ranged.range.start } else { @pivots[at - 1] },
       end: if at == last { ranged.range.end } else { @pivots[at] },
@@ -634,6 +670,8 @@ fn Branch.hand_down(edit self, at: Size, limits: Limits, edit stats: Stats) {
 // Parks each write of the batch that was above this branch.
 fn Branch.receive(edit self, take batch: Batch<K, U>, limits: Limits, edit stats: Stats) {
   claim @keeps_shape_of(old self, (old batch).size, limits)
+  claim (old batch).messages.any(message => message is :update_range(_))
+    or @waiting <= old @waiting + 2 * (old batch).size
   claim every key: K {
     identical(@value(key), (old batch).effect(key, (old self).value(key)))
   }
@@ -651,6 +689,8 @@ fn Branch.receive(edit self, take batch: Batch<K, U>, limits: Limits, edit stats
   spec updated = self
   for done, message in take messages {
     invariant @keeps_shape_of(old self, (old batch).updates.size + done, limits)
+    invariant (old batch).messages.any(each => each is :update_range(_))
+      or @waiting <= updated.waiting + 2 * done
     invariant every key: K {
       identical(@value(key), replay((old batch).messages[..done], key, updated.value(key)))
     }
