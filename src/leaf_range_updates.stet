@@ -19,7 +19,6 @@ fn Leaf.update_range(edit self, range: Range<K>, update: U) {
   for at in reverse first..after {
     invariant at <= @size() and every i in 0..at { @key_at(i) == (old self).key_at(i) }
     invariant @is_updated(old self, at, after, update)
-    invariant @size() < size or @keys == old @keys
 
     @edit_entry(at, (take value) => update.apply(value))
     if size - @size() == min_rebuilt { return @rebuild_updated(first, at, update) }

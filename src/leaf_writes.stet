@@ -302,7 +302,6 @@ fn Leaf.edit_value(edit self, key: K, apply: fn(take U.Value?) -> U.Value?) {
   claim @size() <= old @size() + 1
   claim @size() < old @size() or @keeps_slots_of(old self)
 
-  proof lists_each_slot(@keys, @order)
   at = @position(key)
   if at < @order.size and @key_at(at) == key {
     @edit_entry(at, apply)
@@ -325,7 +324,6 @@ inline fn Leaf.edit_entry(edit self, at: Size, apply: fn(take U.Value?) -> U.Val
   claim @size() == old @size() - 1 or @keys == old @keys
   claim every earlier in 0..at { @key_at(earlier) == (old self).key_at(earlier) }
 
-  proof lists_each_slot(@keys, @order)
   slot = @order[at]
   last = @values.pop() else panic("an edited slot has a value")
   match take edit_slot(edit @values, last, slot, apply) {

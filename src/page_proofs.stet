@@ -203,7 +203,6 @@ proof fn insertions_keep_effect<K: Ordered + Copy + Owned, U: Update>(
 
   if count == 0 { return }
   insertions_keep_effect(writes, count - 1, sweeps, key, start)
-  unfold sorted_indexes(writes, count)
   earlier = sorted_indexes(writes, count - 1)
   at = earlier.find_where(i => writes[count - 1].key < writes[i].key) else earlier.size
   items = earlier.map(i => writes[i])
@@ -257,27 +256,5 @@ proof fn sweep_comes_last<K: Ordered + Copy + Owned, U: Update>(
 
   if writes.last() is some(write) {
     sweep_comes_last(writes[..writes.size - 1], sweeps, sweep, key, stored)
-    earlier = replay_writes(writes[..writes.size - 1], sweeps, key, unswept(stored))
-    older_sweeps_stay(sweeps, sweep, earlier.swept, write.older_sweeps(), key, earlier.value)
   }
-
-  older_sweeps_stay(sweeps, sweep, before.swept, sweeps.size, key, before.value)
-}
-
-proof fn older_sweeps_stay<K: Ordered + Copy + Owned, U: Update>(
-  sweeps: [Sweep<K, U>],
-  sweep: Sweep<K, U>,
-  start: Int,
-  end: Int,
-  key: K,
-  value: U.Value?,
-) {
-  require end <= sweeps.size
-  decreases end
-  claim identical(
-    replay_sweeps(sweeps + [sweep], start, end, key, value),
-    replay_sweeps(sweeps, start, end, key, value),
-  )
-
-  if end > 0 { older_sweeps_stay(sweeps, sweep, start, end - 1, key, value) }
 }

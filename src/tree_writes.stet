@@ -124,23 +124,6 @@ fn Branch.park_updates(edit self, take updates: List<KeyedUpdate<K, U>>, limits:
       identical(@value(key), replay_updates((old updates)[..i], key, (old self).value(key)))
     }
 
-    invariant every bound: Bound<K> {
-      if (old self).obeys(bound) and (old updates).all(each => bound.admits(each.key)) {
-        @obeys(bound)
-      }
-    }
-
-    invariant identical(@tags, old @tags)
-    invariant every key: K {
-      if (old updates).all(each => each.key != key) or @has_message_beside(key) {
-        @keeps_shortcuts_to(key, old self)
-      }
-    }
-
-    invariant every key: K {
-      @has_message_beside(key) == (old self).has_message_beside(key)
-    }
-
     @park_update(routes[i], keyed, full_batch)
   }
 }
