@@ -1,8 +1,9 @@
 # deferred
 
-An ordered map for heavy writing, such as counters and activity logs. Updates and range deletions
-wait in buffers inside its tree, and a full buffer sends its largest batch down to one child. Reads
-combine the stored value with the writes still waiting above it, so you never see the delay.
+An ordered map for heavy writing, such as counters and activity logs. Updates, range updates and
+range deletions wait in buffers inside its tree, and a full buffer sends its largest batch down to
+one child. Reads combine the stored value with the writes still waiting above it, so you never see
+the delay.
 
 Add it to your project with `stet add PATH/TO/THIS/FOLDER trees/deferred`. Then define an update,
 and say how it applies to a value that may be missing:
@@ -33,6 +34,38 @@ fn main() {
 
 If `apply` returns none, the key is removed. demo/main.stet also keeps logs.
 
+One write can update every key in a range, such as to let old traffic fade:
+
+```stet
+import trees/deferred { DeferredMap, Update }
+
+type Count = add(Int) | halve
+
+Count is Update {
+  Value = Int
+
+  fn apply(self, take count: Int?) -> Int? {
+    updated = match self {
+      :add(amount) => (count else 0) + amount
+      :halve => (count else 0) / 2
+    }
+
+    if updated == 0 { none } else { updated }
+  }
+}
+
+fn main() {
+  var visits = DeferredMap<Text, Count>.new()
+  visits.update("/about", :add(1))
+  visits.update("/home", :add(8))
+  visits.update_range(none, none, :halve)
+  visits.update("/news", :add(6))
+
+  // This prints "/home 4" and "/news 6".
+  for entry in visits.scan() { Console.print("{entry.key} {entry.value}") }
+}
+```
+
 `apply` can't fail, and it runs late. So a panic in it, such as an overflow, may come from any later
 call that applies the update, even a write to another key after its own key was removed. To avoid
 that, check an update before you make it, or have `apply` record the failure in the value. For
@@ -44,6 +77,7 @@ example, a counter's value could be `count(Int) | overflowed`, set by way of `ch
 | `update(key, update)` | Applies an update to the key's value. |
 | `put(key, value)`, `remove(key)` | Sets or removes the key's value. |
 | `delete_range(start, end)` | Removes the keys from `start` up to, but not including, `end`. `none` leaves a side open. |
+| `update_range(start, end, update)` | Applies an update once to each key that such a range has now. It makes no key. This is the only call whose update has to be `Copy`. |
 | `get(key)` | Returns a copy of the value, or none. |
 | `scan(start, end)` | Iterates over copies of the entries in a range, in ascending order. You can leave out either side. |
 | `flush()` | Applies every waiting write. |
@@ -58,20 +92,21 @@ bench/main.stet makes ten million updates to counters, here and in lib's `Sorted
 
 | Keys | `update` | `SortedMap` | `get` | `SortedMap` |
 |-|-:|-:|-:|-:|
-| Random, below 1,000 | 30 | 50 | 110 | 50 |
-| Random, below a million | 55 | 630 | 1,100 | 650 |
-| Random, below a billion | 95 | 1,600 | 1,730 | 960 |
-| Ascending | 75 | 130 | 210 | 80 |
+| Random, below 1,000 | 15 | 30 | 85 | 35 |
+| Random, below a million | 35 | 440 | 740 | 380 |
+| Random, below a billion | 60 | 1,280 | 1,700 | 960 |
+| Ascending | 40 | 70 | 120 | 45 |
 
-bench/site.stet has a busy site's four maps. Each takes ten million writes, with a `get` for every
+bench/site.stet has a busy site's five maps. Each takes ten million writes, with a `get` for every
 hundred, a short scan for every thousand and a full scan at the end. The times include making keys.
 
 | Map | Seconds | Peak memory |
 |-|-:|-:|
-| Counters for a million pages, under text keys | 4.6 | 61 MB |
-| Counters for five million ids | 1.2 | 103 MB |
-| Logs for 200,000 users | 1.6 | 126 MB |
-| Counters by minute and metric, kept for an hour | 1.0 | 17 MB |
+| Counters for a million pages, under text keys | 2.6 | 61 MB |
+| Counters for five million ids | 0.8 | 103 MB |
+| Logs for 200,000 users | 0.9 | 126 MB |
+| Counters by minute and metric, kept for an hour | 0.6 | 17 MB |
+| Quotas for a million users, all topped up ten times | 0.8 | 22 MB |
 
 Whole numbers are much quicker keys than text. Updates to the busiest keys skip the comparisons by
 way of a hash table, while the tree has two levels, which by default is up to about four million
@@ -79,20 +114,53 @@ keys. `update` is also quicker than `put` and `remove`.
 
 Range deletions give memory back without a flush, at any limits. A subtree that one covers is
 dropped whole. At its ends, a deletion waits until it and the others there reach half of the entries
-under a child, or until its batch has 32 deletions. So fewer than half of the stored entries are
-ever ones that you've deleted by range. To count what it reaches, each `delete_range` searches down
-to the leaves at its ends, which costs a `get` or a few, and does so again at each level that it's
-sent to. Single removals aren't hurried, and may pile up at limits that src/limits.stet advises
-against.
+under a child, or until its batch has 32 deletions and range updates in all. So fewer than half of
+the stored entries are ever ones that you've deleted by range. To count what it reaches, each
+`delete_range` searches down to the leaves at its ends, which costs a `get` or a few, and does so
+again at each level that it's sent to. Single removals aren't hurried, and may pile up at limits
+that src/limits.stet advises against.
+
+### Range updates
+
+`update_range` leaves a copy of the update above each of the root's children that it reaches. Each
+copy goes down when its batch does, so on a busy map the work is spread over later writes. A key
+that it removes stays stored until then.
+
+bench/halving.stet times it over a million keys, at the default limits. Here it makes ten million
+counts of 1, and halves every counter after each million. The times are in seconds, and those in
+brackets are for the same job done by a scan and an update for each key.
+
+| The counts go to | Whole numbers | Text keys |
+|-|-:|-:|
+| Random keys | 0.5 (1.2) | 3.4 (7.4) |
+| Mostly a few popular keys | 0.5 (0.7) | 2.0 (3.3) |
+| Each key in turn | 0.4 (1.7) | 1.3 (5.0) |
+
+Here it repeats an update of the whole map, with no other writes:
+
+| | Whole numbers | Text keys |
+|-|-:|-:|
+| A call that only waits | 25 µs | 55 µs |
+| The longest call, if each adds 1 | 55 ms | 65 ms |
+| The longest call, if each halves and removes about 30,000 keys | 130 ms | 370 ms |
+| A `get`, with none waiting and with 31 | 0.2 and 0.6 µs | 1.6 and 2.8 µs |
+| Summing a whole scan, with none waiting and with 31 | 2 and 26 ms | 5 and 30 ms |
+
+The longest call is every 32nd. It fills all of the batches at once, and so applies 32 updates to
+every key. That grows with the map, to about 3 seconds for 50 million whole numbers. If an idle map
+can't pause for that long, `flush` after each range update, which takes about 5 ms to add 1 to a
+million counters.
 
 ## What's proved
 
 These are claims on the public calls, and hold at any limits:
 
-- `get` and `lookup` return what they would if every update, put and removal had been applied at
-  once, in order. None of those writes changes another key.
+- `get` and `lookup` return what they would if every write had been applied at once, in order. No
+  update, put or removal changes another key.
 - A range deletion removes exactly the keys that are in its range at that moment, and later writes
   start from a missing value.
+- A range update applies exactly once to each key that's in its range and has a value at that
+  moment. It makes no key, and changes no other key and no later write.
 - Flushing never changes an answer, whether you ask for it or a buffer fills. After `flush`, no
   write is waiting.
 - A scan gives exactly the entries in its range, once each and in order, with the values that `get`
@@ -106,10 +174,12 @@ These are proved inside the tree:
 - All leaves are at one depth. No node has more entries or children than the size at which
   src/limits.stet splits it. None below the root has less than about a quarter of that, except for a
   tree's only leaf.
-- Apart from `flush` and the joining of two nodes, a buffer only sends its largest batch, or one
-  with a range deletion in it. One whose limit is over 512 also sends those that it has marked as
-  full.
-- When a call returns, each batch has fewer than 32 range deletions.
+- Apart from `flush` and the joining of two nodes, a buffer only sends its largest batch, one with a
+  range deletion in it, or one with at least 32 range updates. One whose limit is over 512 also
+  sends those that it has marked as full.
+- When a call returns, each batch has fewer than 32 range deletions and range updates in all.
+- Adding a range update to a buffer changes no node below it, and takes at most one place in each
+  child's batch.
 - A shortcut only ever leads to its own key, and never takes an update past an older write to it.
 - A leaf never runs out of slots. This rests on a tree having at most 64 levels above its leaves,
   which is checked at run time. One more would take 2^65 entries.
@@ -121,11 +191,13 @@ to show that any list of calls matches a map with no buffers, and that a whole s
 
 - They're about calls that return. They don't show that a call ends, or that it doesn't panic.
   Indexes and counters are checked at run time.
-- An update's claim says nothing about its key if `apply` would panic on that key's value.
+- An update's claim says nothing about a key if `apply` would panic on that key's value. Nor does a
+  range update's.
 - They're for the prover's sample key and update types, and again for the calls that the demo and
   the benchmarks make with their own. A program that relies on a claim proves the tree again for
   its own types, which takes a minute or so and may need `--thorough`. slow/caller.sh tries that
-  with two more kinds of key. A program that relies on none has nothing to prove.
+  with two more kinds of key, and an update that can't be copied. A program that relies on none has
+  nothing to prove.
 
 ## What's only tested
 
@@ -133,10 +205,13 @@ to show that any list of calls matches a map with no buffers, and that a whole s
 - That writes do wait until a buffer is full, and which batches are marked as full.
 - When memory is freed: that deletions go down once they reach half of a child's entries, that
   smaller ones wait, and that a map whose keys have all been deleted by range stores nothing.
+- That a range update's `apply` is never called with a missing value, and that range updates don't
+  change when deletions reach their half.
 - That deleted keys don't pile up in front of a scan. No proof limits the nodes that a scan touches.
 - That busy keys get shortcuts. The proofs would hold if none did.
 - The statistics, apart from the nodes that a `lookup` touches, and `shape`'s height and number of
   stored entries.
 
 The tests also compare the map with plain models that apply each write at once, and test/site.sh
-checks the answers of bench/site.stet. Nothing checks its times.
+checks the answers of bench/site.stet. Nothing checks the times. test/readme.sh runs the examples
+above, and checks what they print.

@@ -2,7 +2,8 @@
 
 part of leaf
 
-// It goes backward, so that a removal doesn't move the entries that are still to be updated.
+// It goes backward, so that a removal doesn't change the positions that are still to be updated.
+// Once it has removed many entries, it's likely to remove more, so it rebuilds the leaf instead.
 fn Leaf.update_range(edit self, range: Range<K>, update: U) {
   claim every key: K {
     before = (old self).value(key)

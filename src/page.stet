@@ -283,6 +283,7 @@ inline fn apply_sweeps<K: Ordered + Copy + Owned, U: Update>(
   proved require end <= sweeps.size
   claim identical(result, replay_sweeps(sweeps, start, end, key, old value))
 
+  // This keeps the loop's setup out of scans that meet no range update.
   if sweeps.is_empty() { return value }
   var updated = value
   for at in start..end {
