@@ -64,3 +64,10 @@ fn main() {
 END
 stet add "$package" trees/deferred
 stet prove --thorough
+
+# A program with no range update leaves the stored function in src/range_update.stet unused, and its
+# proofs have to hold all the same.
+grep -v update_range src/main.stet > without_range_updates
+mv without_range_updates src/main.stet
+rm -rf proofs
+stet prove --thorough
