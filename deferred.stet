@@ -147,6 +147,25 @@ pub fn DeferredMap.lookup(self, key: K) -> Lookup<U.Value> {
   Lookup { value, nodes_touched }
 }
 
+// Returns a copy of the entry with the greatest key from `start` up to, but not including, `end`,
+// or none if that range has no keys. A side that's none has no limit.
+pub fn DeferredMap.last(self, take start: K? = none, take end: K? = none) -> Entry<K, U.Value>? {
+  @lookup_last(start, end).entry
+}
+
+pub data LastLookup<K, V> { entry: Entry<K, V>?, nodes_touched: Int }
+
+// Like `last`, but also says how many nodes the read touched.
+pub fn DeferredMap.lookup_last(
+  self,
+  take start: K? = none,
+  take end: K? = none,
+) -> LastLookup<K, U.Value> {
+  var nodes_touched = 0
+  entry = @root.contents.last(Range { start, end }, edit nodes_touched)
+  LastLookup { entry, nodes_touched }
+}
+
 // Measures the tree, by visiting every node.
 pub fn DeferredMap.shape(self) -> Shape {
   claim result.fullest_buffer <= @limits.buffer

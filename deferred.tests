@@ -306,6 +306,9 @@ fn check_against_model(limits: Limits, steps: [Step]) {
     // These go through many ranges as the run goes on, including empty and reversed ones.
     (start, end) = (time * 7 % key_count, time * 11 % (key_count - 1))
     expect logs.scan(start, end).list() == model_entries(model, start, end)
+    expect logs.last(start, end) == model_entries(model, start, end).last()
+    expect logs.last(none, end) == model_entries(model, 0, end).last()
+    expect logs.last(start) == model_entries(model, start, key_count).last()
   }
 }
 

@@ -132,6 +132,38 @@ pub fn apply_updates<K: Ordered + Copy + Owned, U: Update>(
   updated
 }
 
+// Returns the greatest of `known` and the keys in the range that this batch writes to by key.
+pub fn Batch.last_key(self, range: Range<K>, known: read K?) -> read K? {
+  from self, known
+
+  var last = last_updated(@updates, range, known)
+  for message in @messages {
+    if message is :change(key, _) and is_after(key, last) and range.has(key) { last = key }
+  }
+
+  last
+}
+
+// Returns the greatest of `known` and those of the updates' keys that are in the range.
+pub fn last_updated<K: Ordered + Copy + Owned, U: Update>(
+  updates: [KeyedUpdate<K, U>],
+  range: Range<K>,
+  known: read K?,
+) -> read K? {
+  from updates, known
+
+  var last: read K? = known
+  for keyed in updates {
+    if is_after(keyed.key, last) and range.has(keyed.key) { last = keyed.key }
+  }
+
+  last
+}
+
+inline fn is_after<K: Ordered>(key: K, other: read K?) -> Bool {
+  not (other is some(earlier) and key <= earlier)
+}
+
 // The value that a slot should have after the first `count` updates that took a shortcut.
 pub spec fn Batch.slot_effect(self, slot: Int, count: Int, value: U.Value?) -> U.Value? {
   require 0 <= count <= @slots.size

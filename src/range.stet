@@ -16,6 +16,18 @@ pub fn Range.below(self, limit: K?) -> Range<K> {
   Range { start: @start, end: if is_shorter { limit } else { @end } }
 }
 
+// Returns the part of this range that's at or above the limit.
+pub fn Range.at_least(self, limit: K?) -> Range<K> {
+  is_shorter = limit is some(key) and not (@start is some(start) and key <= start)
+  Range { start: if is_shorter { limit } else { @start }, end: @end }
+}
+
+// Returns what's left of this range before its last part, or none if that was all of it.
+pub fn Range.before(self, last_part: Range<K>) -> Range<K>? {
+  rest = Range { start: @start, end: try last_part.start }
+  if rest.is_empty() { none } else { rest }
+}
+
 // Returns what's left of this range after its first part, or none if that was all of it.
 pub fn Range.after(self, first_part: Range<K>) -> Range<K>? {
   rest = Range { start: try first_part.end, end: @end }

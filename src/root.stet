@@ -1,8 +1,9 @@
 // The top of the tree, where writes come in.
 
+import ./above { Above }
 import ./batch { KeyedUpdate, apply_updates, replay_updates }
 import ./change { Update }
-import ./leaf { Leaf }
+import ./leaf { Entry, Leaf }
 import ./limits { Limits }
 import ./message { Message }
 import ./page { Page, PageSize }
@@ -101,6 +102,11 @@ pub fn Contents.get(self, key: K, edit nodes_touched: Int) -> U.Value? {
   claim identical(result, @value(key))
 
   apply_updates(@inbox, key, @branch.get(key, edit nodes_touched))
+}
+
+pub fn Contents.last(self, take range: Range<K>, edit nodes_touched: Int) -> Entry<K, U.Value>? {
+  if range.is_empty() { return none }
+  @branch.last(range, :inbox(@inbox), edit nodes_touched)
 }
 
 // Returns a sorted page for the first part of a range, which can't be empty.

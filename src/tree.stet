@@ -7,12 +7,13 @@
 // A function with a `proved require` is at most `internal`. If it were `pub`, each program that
 // imports the package would have to prove the whole tree again for its own types.
 
-part tree_writes, tree_shortcuts, tree_balance, tree_proofs, tree_shape
+part tree_writes, tree_shortcuts, tree_balance, tree_last, tree_proofs, tree_shape
 
+import ./above { Above }
 import ./batch { Batch, KeyedUpdate, Slot, replay_updates }
 import ./bound { Bound }
 import ./change { Update }
-import ./leaf { Leaf, max_slots, slot_update_applies }
+import ./leaf { Entry, Leaf, max_slots, slot_update_applies }
 import ./leaf_tags { LeafTags, Shortcut }
 import ./limits { Limits, full_ranges }
 import ./message { Message, deletion_hides, replay }

@@ -54,6 +54,13 @@ fn Both.compare_reads(self, key: K) {
   for _ in 0..40 {
     expect scan.next() == expected.next().map(entry => Entry { key: entry.key, value: entry.value })
   }
+
+  var end = key, earlier = @plain.iter().less_than(key).descending()
+  for _ in 0..5 {
+    found = @map.last(none, end)
+    expect found == earlier.next().map(entry => Entry { key: entry.key, value: entry.value })
+    end = (found else break).key
+  }
 }
 
 // A caller's code may be generic over a scan without asking for `Key`.

@@ -184,6 +184,7 @@ test "a map whose updates can't be copied has all of the other calls" {
   totals.delete_range(2, 3)
   totals.flush()
   expect totals.get(3) == 3 and totals.lookup(4).value == 4
+  expect totals.last()?.key == 4 and totals.lookup_last(end: 4).entry?.value == 3
   expect totals.shape().stored == 2 and Tickets.release.calls.size == 3
 
   var keys = List<Int>()

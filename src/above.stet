@@ -1,0 +1,44 @@
+// The writes that are waiting above one node. A search for the last entry brings them down with it,
+// since they decide which of the node's keys still have values, and may add others.
+
+import ./batch { Batch, KeyedUpdate, apply_updates, last_updated }
+import ./change { Update }
+import ./leaf { Entry, Leaf }
+import ./range { Range }
+
+// It goes up from the node's own batch, whose writes are the oldest, to the root's inbox.
+pub type Above<K: Ordered + Copy + Owned, U: Update> =
+  | batch(read Batch<K, U>, read Above<K, U>)
+  | inbox([KeyedUpdate<K, U>])
+
+// Returns the last entry that a range of the leaf has after these writes. The batch is the leaf's.
+pub fn Above.last_in_leaf(
+  self,
+  leaf: Leaf<K, U>,
+  batch: Batch<K, U>,
+  take range: Range<K>,
+) -> Entry<K, U.Value>? {
+  loop {
+    key = copy try @last_key(range, leaf.last_key(range))
+    if take @apply(key, leaf.get(key, batch)) is some(value) { return Entry { key, value } }
+    range.end = key
+  }
+}
+
+// Returns the greatest of `known` and the keys in the range that have a write of their own.
+fn Above.last_key(self, range: Range<K>, known: read K?) -> read K? {
+  from self, known
+
+  match self {
+    :batch(batch, higher) => higher.last_key(range, batch.last_key(range, known))
+    :inbox(updates) => last_updated(updates, range, known)
+  }
+}
+
+// Returns the value that the key has after these writes.
+fn Above.apply(self, key: K, take value: U.Value?) -> U.Value? {
+  match self {
+    :batch(batch, higher) => higher.apply(key, batch.apply(key, value))
+    :inbox(updates) => apply_updates(updates, key, value)
+  }
+}

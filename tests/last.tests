@@ -1,0 +1,119 @@
+// What the last entry of a range is, and how many nodes it takes to find.
+
+import deferred { DeferredMap, Entry, LastLookup, Limits, Update }
+
+data Add { amount: Int }
+
+// A count that comes to 0 is removed.
+Add is Update {
+  Value = Int
+
+  fn apply(self, take count: Int?) -> Int? {
+    sum = (count else 0) + @amount
+    if sum == 0 { none } else { sum }
+  }
+}
+
+type Counts = DeferredMap<Int, Add>
+
+const sample_limits: List<Limits> = [
+  Limits {},
+  Limits { buffer: 0, fanout: 3, leaf: 2 },
+  Limits { buffer: 1, fanout: 3, leaf: 2 },
+  Limits { buffer: 16, fanout: 3, leaf: 2 },
+]
+
+fn entry(key: Int, value: Int) -> Entry<Int, Int> { Entry { key, value } }
+
+test "its range leaves out the upper end, and may be open, empty or reversed" {
+  var counts = Counts.new(each(sample_limits))
+  expect counts.last() is none
+
+  for key in [1, 3, 5] { counts.put(key, 10 * key) }
+  expect counts.last() == entry(5, 50)
+  expect counts.last(end: 5) == entry(3, 30) and counts.last(3, 4) == entry(3, 30)
+  expect counts.last(end: 1) is none and counts.last(4, 5) is none and counts.last(6) is none
+  expect counts.last(3, 3) is none and counts.last(5, 1) is none
+}
+
+test "it sees waiting updates and range updates" {
+  var counts = Counts.new(each(sample_limits))
+  counts.update(2, Add { amount: 4 })
+  counts.flush()
+  counts.update(2, Add { amount: 3 })
+  expect counts.last() == entry(2, 7)
+
+  counts.update(9, Add { amount: 1 })
+  expect counts.last() == entry(9, 1)
+
+  counts.update_range(none, none, Add { amount: 10 })
+  expect counts.last() == entry(9, 11) and counts.last(end: 9) == entry(2, 17)
+}
+
+test "it passes over deleted and removed keys" {
+  var counts = Counts.new(each(sample_limits))
+  for key in 0..100 { counts.put(key, key) }
+  counts.delete_range(40, 90)
+  counts.remove(99)
+  if each(true, false) { counts.flush() }
+
+  expect counts.last() == entry(98, 98) and counts.last(end: 90) == entry(39, 39)
+  expect counts.last(40, 90) is none and counts.last(40, 91) == entry(90, 90)
+}
+
+test "among a million keys it touches at most four nodes, and stepping back changes nothing" {
+  set_time_limit(120s)
+  var counts = Counts.new()
+  for key in 0..2_000_000 by 2 { counts.update(key, Add { amount: 1 }) }
+  counts.flush()
+  expect counts.lookup_last() == LastLookup { entry: entry(1_999_998, 1), nodes_touched: 2 }
+  for end in 1..=10_000 {
+    found = counts.lookup_last(none, end)
+    expect found.entry == entry((end - 1) / 2 * 2, 1) and found.nodes_touched <= 4
+  }
+
+  counts.update(1_999_996, Add { amount: 5 })
+  (stats, shape) = (copy counts.stats, counts.shape())
+  var end: Int? = none
+  for step in 0..20 {
+    found = counts.last(none, end)
+    expect found == entry(1_999_998 - 2 * step, if step == 1 { 6 } else { 1 })
+    end = found?.key
+  }
+
+  expect counts.stats == stats and counts.shape() == shape
+}
+
+test "it finds a user's last event" {
+  var events = DeferredMap<(Int, Int), Add>.new(each(sample_limits))
+  for i, key in [(7, 100), (7, 250), (8, 0), (10, 5)] { events.put(key, i + 1) }
+  expect events.last((7, 0), (8, 0)) == Entry { key: (7, 250), value: 2 }
+  expect events.last((9, 0), (10, 0)) is none
+}
+
+test "an open range reaches the smallest and largest keys" {
+  var counts = Counts.new(each(sample_limits))
+  for key in [Int.min_value(), Int.max_value()] { counts.put(key, 1) }
+  expect counts.last() == entry(Int.max_value(), 1)
+  expect counts.last(end: Int.max_value()) == entry(Int.min_value(), 1)
+  expect counts.last(end: Int.min_value()) is none
+}
+
+fn flushed(limits: Limits, key_count: Int) -> Counts {
+  var counts = Counts.new(limits)
+  for key in 0..key_count { counts.put(key, 1) }
+  counts.flush()
+  counts
+}
+
+// This is where the limit on nodes has to give way, as NOTES.md says.
+test "if a waiting range update removes all but the first key, it visits each node once" {
+  var counts = flushed(each(Limits {}, Limits { fanout: 4, leaf: 128 }), 10_000)
+  counts.update(0, Add { amount: 5 })
+  counts.update_range(none, none, Add { amount: -1 })
+  expect counts.lookup_last()
+    == LastLookup { entry: entry(0, 5), nodes_touched: counts.shape().nodes }
+
+  counts.flush()
+  expect counts.lookup_last() == LastLookup { entry: entry(0, 5), nodes_touched: 2 }
+}
