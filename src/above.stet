@@ -11,6 +11,14 @@ pub type Above<K: Ordered + Copy + Owned, U: Update> =
   | batch(read Batch<K, U>, read Above<K, U>)
   | inbox([KeyedUpdate<K, U>])
 
+// Shortens a range to a last part that each deletion covers either all of or none of, and returns
+// whether any covers it.
+pub fn Above.keep_last_part(self, edit range: Range<K>) -> Bool {
+  :batch(batch, higher) = self else return false
+  is_deleted = batch.keep_last_part(edit range)
+  higher.keep_last_part(edit range) or is_deleted
+}
+
 // Returns the last entry that a range of the leaf has after these writes. The batch is the leaf's.
 pub fn Above.last_in_leaf(
   self,

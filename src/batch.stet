@@ -95,6 +95,23 @@ pub fn Batch.cut_at_deletions(self, take range: Range<K>) -> (Range<K>, Int?) {
   (part, last_deletion)
 }
 
+// Shortens a range to a last part that each deletion covers either all of or none of, and returns
+// whether any covers it.
+pub fn Batch.keep_last_part(self, edit range: Range<K>) -> Bool {
+  var is_deleted = false
+  for message in @messages {
+    :delete(deleted) = message else continue
+    if deleted.has_end_of(range) {
+      range = range.at_least(deleted.start)
+      is_deleted = true
+    } else if deleted.end is some(end) and range.has(end) {
+      range.start = end
+    }
+  }
+
+  is_deleted
+}
+
 // Returns the value that a slot of the leaf has after the updates that took a shortcut to it.
 pub inline fn Batch.apply_to_slot(self, slot: Slot, take value: U.Value?) -> U.Value? {
   claim identical(result, @slot_effect(slot, @slots.size, old value))

@@ -38,6 +38,11 @@ pub fn Range.has_start_of(self, other: Range<K>) -> Bool {
   if other.start is some(start) { @has(start) } else { @start is none }
 }
 
+pub fn Range.has_end_of(self, other: Range<K>) -> Bool {
+  end = other.end else return @end is none
+  not (@start is some(start) and end <= start) and not (@end is some(limit) and limit < end)
+}
+
 pub fn Range.has_all_of(self, other: Range<K>) -> Bool {
   @has_start_of(other)
     and (if @end is some(limit) { other.end is some(end) and end <= limit } else { true })

@@ -11,17 +11,28 @@ internal fn Branch.last(
   edit nodes_touched: Int,
 ) -> Entry<K, U.Value>? {
   nodes_touched += 1
+  var visited = @children.size
   loop {
     at = @route_end(range)
     child = @children[at]
     above_child = Above.batch(child.batch, above)
-    part = range.at_least(@pivots.get(at - 1))
+    var part = copy range
+    is_deleted = above_child.keep_last_part(edit part)
     found = match child.node {
+      // Nothing that's stored here matters, so this passes any number of children unvisited.
+      _ if is_deleted => above_child.last_in_leaf(Leaf.new(), Batch.new(), part)
       :leaf(leaf) => {
-        nodes_touched += 1
+        // Deletions may cut one visit to a leaf into several parts.
+        if at < visited { nodes_touched += 1 }
+        visited = at
+        part = part.at_least(@pivots.get(at - 1))
         above_child.last_in_leaf(leaf, child.batch, part)
       }
-      :branch(branch) => branch.last(part, above_child, edit nodes_touched)
+      :branch(branch) => {
+        // It gets all of its share of the range, so that it's only visited once.
+        part = range.at_least(@pivots.get(at - 1))
+        branch.last(part, above_child, edit nodes_touched)
+      }
     }
 
     if found is not none { return found }

@@ -106,6 +106,32 @@ fn flushed(limits: Limits, key_count: Int) -> Counts {
   counts
 }
 
+test "it doesn't visit the nodes under a waiting deletion, but finds what's written there later" {
+  var counts = flushed(Limits { buffer: 16, fanout: 4, leaf: 16 }, 5000)
+  (start, end) = each((4800, 5000), (2110, 2300))
+  counts.delete_range(start, start + 100)
+  counts.delete_range(start + 100, end)
+  shape = counts.shape()
+  expect shape.stored == 5000
+
+  found = counts.lookup_last(none, end)
+  expect found.entry == entry(start - 1, 1) and found.nodes_touched <= 2 * shape.height
+
+  counts.update(start + 50, Add { amount: 7 })
+  expect counts.last(none, end) == entry(start + 50, 7)
+}
+
+test "a leaf counts once, however many deletions and removals are waiting above it" {
+  var counts = flushed(Limits {}, 2000)
+  for start in 1800..2000 by 10 {
+    counts.delete_range(start, start + 5)
+    for key in start + 5..start + 10 { counts.remove(key) }
+  }
+
+  expect counts.shape().stored == 2000
+  expect counts.lookup_last() == LastLookup { entry: entry(1799, 1), nodes_touched: 2 }
+}
+
 // This is where the limit on nodes has to give way, as NOTES.md says.
 test "if a waiting range update removes all but the first key, it visits each node once" {
   var counts = flushed(each(Limits {}, Limits { fanout: 4, leaf: 128 }), 10_000)
