@@ -3,8 +3,13 @@
 
 import ./batch { Batch, KeyedUpdate, apply_updates, last_updated }
 import ./change { Update }
-import ./leaf { Entry, Leaf }
+import ./leaf { Entry, Leaf, max_slots }
+import ./page { Page }
 import ./range { Range }
+
+// Trying a key looks through all of the waiting writes. So once this many have turned out to be
+// removed, it's quicker to sort the writes into a page.
+const max_tries = 8
 
 // It goes up from the node's own batch, whose writes are the oldest, to the root's inbox.
 pub type Above<K: Ordered + Copy + Owned, U: Update> =
@@ -20,16 +25,42 @@ pub fn Above.keep_last_part(self, edit range: Range<K>) -> Bool {
 }
 
 // Returns the last entry that a range of the leaf has after these writes. The batch is the leaf's.
+// Each deletion has to cover either all of the range or none of it.
 pub fn Above.last_in_leaf(
   self,
   leaf: Leaf<K, U>,
   batch: Batch<K, U>,
   take range: Range<K>,
 ) -> Entry<K, U.Value>? {
-  loop {
+  for _ in 0..max_tries {
     key = copy try @last_key(range, leaf.last_key(range))
     if take @apply(key, leaf.get(key, batch)) is some(value) { return Entry { key, value } }
     range.end = key
+  }
+
+  if range.is_empty() { return none }
+  var page = Page.of_leaf(leaf, batch, range, max_slots)
+  @add_to(edit page)
+  page.last()
+}
+
+// Adds these writes to a page, which each deletion has to cover either all of or none of.
+fn Above.add_to(self, edit page: Page<K, U>) {
+  from self
+
+  match self {
+    :batch(batch, higher) => {
+      if batch.messages.find_last_where(message => message.deletes_all(page.range)) is some(i) {
+        page = Page.blank(page.range)
+        page.add_messages(batch.messages[i + 1..])
+      } else {
+        page.add_updates(batch.updates)
+        page.add_messages(batch.messages)
+      }
+
+      higher.add_to(edit page)
+    }
+    :inbox(updates) => page.add_updates(updates)
   }
 }
 

@@ -25,6 +25,10 @@ pub fn Message.apply(self, key: K, take value: U.Value?) -> U.Value? {
 // Whether this is a deletion whose range has no keys. A scan couldn't get past one.
 pub fn Message.is_empty(self) -> Bool { self is :delete(range) and range.is_empty() }
 
+pub fn Message.deletes_all(self, part: Range<K>) -> Bool {
+  self is :delete(range) and range.has_all_of(part)
+}
+
 // Whether this is a range deletion or a range update.
 pub fn Message.has_range(self) -> Bool { self is not :change(_, _) }
 

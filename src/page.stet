@@ -1,6 +1,6 @@
 // A scan reads the tree a page at a time.
 
-part page_proofs
+part page_last, page_proofs
 
 import ./batch { Batch, KeyedUpdate, replay_updates }
 import ./change { Change, Update, outcome }
@@ -44,6 +44,13 @@ type Action<U: Update> = update(u32, read U) | change(u32, read Change<U>)
 inline fn Write.older_sweeps(self) -> Size {
   match @action {
     :update(count, _) | :change(count, _) => count
+  }
+}
+
+inline fn Write.apply(self, take value: U.Value?) -> U.Value? {
+  match @action {
+    :update(_, update) => update.apply(value)
+    :change(_, change) => change.apply(value)
   }
 }
 
@@ -261,11 +268,7 @@ inline fn Page.apply_writes(edit self, key: K, take stored: U.Value?) -> U.Value
 
     value = apply_sweeps(@sweeps, swept, write.older_sweeps(), key, value)
     swept = write.older_sweeps()
-    value = match write.action {
-      :update(_, update) => update.apply(value)
-      :change(_, change) => change.apply(value)
-    }
-
+    value = write.apply(value)
     @writes.pop()
   }
 

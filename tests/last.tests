@@ -1,6 +1,7 @@
 // What the last entry of a range is, and how many nodes it takes to find.
 
 import deferred { DeferredMap, Entry, LastLookup, Limits, Update }
+import random
 
 data Add { amount: Int }
 
@@ -142,4 +143,48 @@ test "if a waiting range update removes all but the first key, it visits each no
 
   counts.flush()
   expect counts.lookup_last() == LastLookup { entry: entry(0, 5), nodes_touched: 2 }
+}
+
+// Most counts are 1 or 2, so the range updates leave long runs of removed keys.
+test "stepping back past runs of removed keys gives a scan in reverse" (seed: u64) {
+  set_time_limit(120s)
+  var rng = random.new(seed)
+  limits = Limits { buffer: 4 << rng.below(10), fanout: 3 + rng.below(4), leaf: 4 << rng.below(7) }
+  var counts = flushed(limits, 200)
+  for _ in 0..20 {
+    start = rng.below(200)
+    end = start + rng.below(60)
+    match rng.below(5) {
+      0 => counts.delete_range(start, end)
+      1 => for key in start..end { counts.remove(key) }
+      2 => for _ in start..end { counts.update(start + rng.below(60), Add { amount: 1 }) }
+      else => counts.update_range(start, end, Add { amount: -1 })
+    }
+
+    var before: Int? = none
+    for expected in counts.scan(start / 2).list().reversed() {
+      expect counts.last(start / 2, before) == expected
+      before = expected.key
+    }
+
+    expect counts.last(start / 2, before) is none
+  }
+}
+
+test "past many removed keys, it sees the updates that took a shortcut" {
+  var counts = flushed(Limits {}, 100)
+  for _ in 0..20_000 { counts.update(3, Add { amount: 1 }) }
+  expect counts.last(end: 4) == entry(3, 20_001)
+
+  counts.update_range(none, none, Add { amount: -1 })
+  expect counts.shape().stored == 100 and counts.last() == entry(3, 20_000)
+}
+
+test "past many removed keys, a deletion still hides the writes before it" {
+  var counts = Counts.new()
+  counts.update(50, Add { amount: 1 })
+  counts.delete_range(none, none)
+  for key in [10] + List.filled_by(40, n => 60 + n) { counts.put(key, 1) }
+  for key in 60..100 { counts.remove(key) }
+  expect counts.last() == entry(10, 1) and counts.last(11) is none
 }
