@@ -33,7 +33,8 @@ pub fn Above.last_in_leaf(
   take range: Range<K>,
 ) -> Entry<K, U.Value>? {
   for _ in 0..max_tries {
-    key = copy try @last_key(range, leaf.last_key(range))
+    key = copy try @last_key(range.end, leaf.last_key(range.end))
+    if not range.has(key) { return none }
     if take @apply(key, leaf.get(key, batch)) is some(value) { return Entry { key, value } }
     range.end = key
   }
@@ -64,13 +65,13 @@ fn Above.add_to(self, edit page: Page<K, U>) {
   }
 }
 
-// Returns the greatest of `known` and the keys in the range that have a write of their own.
-fn Above.last_key(self, range: Range<K>, known: read K?) -> read K? {
+// Returns the greatest of `known` and the keys below `end` that have a write of their own.
+fn Above.last_key(self, end: K?, known: read K?) -> read K? {
   from self, known
 
   match self {
-    :batch(batch, higher) => higher.last_key(range, batch.last_key(range, known))
-    :inbox(updates) => last_updated(updates, range, known)
+    :batch(batch, higher) => higher.last_key(end, batch.last_key(end, known))
+    :inbox(updates) => last_updated(updates, end, known)
   }
 }
 

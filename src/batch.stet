@@ -149,36 +149,39 @@ pub fn apply_updates<K: Ordered + Copy + Owned, U: Update>(
   updated
 }
 
-// Returns the greatest of `known` and the keys in the range that this batch writes to by key.
-pub fn Batch.last_key(self, range: Range<K>, known: read K?) -> read K? {
+// Returns the greatest of `known` and the keys below `end` that this batch writes to by key.
+pub fn Batch.last_key(self, end: K?, known: read K?) -> read K? {
   from self, known
 
-  var last = last_updated(@updates, range, known)
+  var last = last_updated(@updates, end, known)
   for message in @messages {
-    if message is :change(key, _) and is_after(key, last) and range.has(key) { last = key }
+    if message is :change(key, _) and is_inside(key, last, end) { last = key }
   }
 
   last
 }
 
-// Returns the greatest of `known` and those of the updates' keys that are in the range.
+// Returns the greatest of `known` and those of the updates' keys that are below `end`.
 pub fn last_updated<K: Ordered + Copy + Owned, U: Update>(
   updates: [KeyedUpdate<K, U>],
-  range: Range<K>,
+  end: K?,
   known: read K?,
 ) -> read K? {
   from updates, known
 
   var last: read K? = known
   for keyed in updates {
-    if is_after(keyed.key, last) and range.has(keyed.key) { last = keyed.key }
+    if is_inside(keyed.key, last, end) { last = keyed.key }
   }
 
   last
 }
 
-inline fn is_after<K: Ordered>(key: K, other: read K?) -> Bool {
-  not (other is some(earlier) and key <= earlier)
+// Both limits are left out. Like `Range.has`, it makes both comparisons.
+inline fn is_inside<K: Ordered>(key: K, low: read K?, high: K?) -> Bool {
+  is_below = low is some(limit) and key <= limit
+  is_above = high is some(limit) and limit <= key
+  not (is_below | is_above)
 }
 
 // The value that a slot should have after the first `count` updates that took a shortcut.

@@ -56,12 +56,12 @@ pub fn Leaf.span(self, range: Range<K>) -> (Size, Size) {
   (first, after)
 }
 
-// Returns the greatest key that's stored in the range.
-pub fn Leaf.last_key(self, range: Range<K>) -> read K? {
+// Returns the greatest key that's stored below `end`.
+pub fn Leaf.last_key(self, end: K?) -> read K? {
   from self
 
-  after = if range.end is some(end) { @position(end) } else { @size() }
-  if after > 0 and range.has(@key_at(after - 1)) { @key_at(after - 1) } else { none }
+  after = if end is some(limit) { @position(limit) } else { @size() }
+  if after > 0 { @key_at(after - 1) } else { none }
 }
 
 // Returns a key's value, after the updates in the leaf's batch that took a shortcut.
