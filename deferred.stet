@@ -150,6 +150,18 @@ pub fn DeferredMap.lookup(self, key: K) -> Lookup<U.Value> {
 // Returns a copy of the entry with the greatest key from `start` up to, but not including, `end`,
 // or none if that range has no keys. A side that's none has no limit.
 pub fn DeferredMap.last(self, take start: K? = none, take end: K? = none) -> Entry<K, U.Value>? {
+  // It's never outside the range, and it has the value that `get` gives.
+  claim if result is some(entry) {
+    is_between(entry.key, old start, old end) and identical(@value(entry.key), some(entry.value))
+  }
+
+  // No key in the range is greater, and it's only none if the range has no keys.
+  claim every key: K {
+    if is_between(key, old start, old end) and @value(key) is not none {
+      result is some(entry) and key <= entry.key
+    }
+  }
+
   @lookup_last(start, end).entry
 }
 
@@ -161,6 +173,16 @@ pub fn DeferredMap.lookup_last(
   take start: K? = none,
   take end: K? = none,
 ) -> LastLookup<K, U.Value> {
+  claim if result.entry is some(entry) {
+    is_between(entry.key, old start, old end) and identical(@value(entry.key), some(entry.value))
+  }
+
+  claim every key: K {
+    if is_between(key, old start, old end) and @value(key) is not none {
+      result.entry is some(entry) and key <= entry.key
+    }
+  }
+
   var nodes_touched = 0
   entry = @root.contents.last(Range { start, end }, edit nodes_touched)
   LastLookup { entry, nodes_touched }

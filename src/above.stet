@@ -1,11 +1,12 @@
 // The writes that are waiting above one node. A search for the last entry brings them down with it,
 // since they decide which of the node's keys still have values, and may add others.
 
-import ./batch { Batch, KeyedUpdate, apply_updates, last_updated }
+import ./batch { Batch, KeyedUpdate, apply_updates, last_updated, replay_updates }
 import ./change { Update }
-import ./leaf { Entry, Leaf, max_slots }
+import ./leaf { Entry, Leaf, is_last, max_slots }
+import ./message { deletion_hides, replay }
 import ./page { Page }
-import ./range { Range }
+import ./range { Range, reaches, stays_below }
 
 // Trying a key looks through all of the waiting writes. So once this many have turned out to be
 // removed, it's quicker to sort the writes into a page.
@@ -18,21 +19,50 @@ pub type Above<K: Ordered + Copy + Owned, U: Update> =
 
 // Shortens a range to a last part that each deletion covers either all of or none of, and returns
 // whether any covers it.
-pub fn Above.keep_last_part(self, edit range: Range<K>) -> Bool {
+internal fn Above.keep_last_part(self, edit range: Range<K>) -> Bool {
+  proved require not range.is_empty()
+  claim range.ends(old range) and @leaves_uncut(range)
+  claim if result {
+    every key: K { not range.covers(key) or @hides(key) }
+  }
+
   :batch(batch, higher) = self else return false
   is_deleted = batch.keep_last_part(edit range)
+  prove every key: K {
+    if is_deleted and range.covers(key) { @hides(key) }
+  } by {
+    if batch.messages.find_where(message => message.deletes_all(range)) is some(i) {
+      prove every value: U.Value? {
+        identical(batch.effect(key, value), replay(batch.messages[i + 1..], key, none))
+      } by {
+        deletion_hides(batch.messages, i, key, replay_updates(batch.updates, key, value))
+      }
+    }
+  }
+
   higher.keep_last_part(edit range) or is_deleted
 }
 
 // Returns the last entry that a range of the leaf has after these writes. The batch is the leaf's.
 // Each deletion has to cover either all of the range or none of it.
-pub fn Above.last_in_leaf(
+internal fn Above.last_in_leaf(
   self,
   leaf: Leaf<K, U>,
   batch: Batch<K, U>,
   take range: Range<K>,
 ) -> Entry<K, U.Value>? {
+  proved require @leaves_uncut(range)
+  claim is_last(result, old range, key => @effect(key, leaf.value_under(key, batch)))
+
   for _ in 0..max_tries {
+    invariant range.start == (old range).start
+    invariant if (old range).end is some(limit) { range.end is some(end) and end <= limit }
+    invariant every passed: K {
+      if (old range).covers(passed) and not range.covers(passed) {
+        @effect(passed, leaf.value_under(passed, batch)) is none
+      }
+    }
+
     key = copy try @last_key(range.end, leaf.last_key(range.end))
     if not range.has(key) { return none }
     if take @apply(key, leaf.get(key, batch)) is some(value) { return Entry { key, value } }
@@ -40,6 +70,7 @@ pub fn Above.last_in_leaf(
   }
 
   if range.is_empty() { return none }
+  proof stays_uncut(self, old range, range)
   var page = Page.of_leaf(leaf, batch, range, max_slots)
   @add_to(edit page)
   page.last()
@@ -48,10 +79,29 @@ pub fn Above.last_in_leaf(
 // Adds these writes to a page, which each deletion has to cover either all of or none of.
 fn Above.add_to(self, edit page: Page<K, U>) {
   from self
+  proved require @leaves_uncut(page.range)
+  claim page.range == old page.range
+  claim every key: K {
+    if page.range.covers(key) {
+      identical(page.unsorted_value(key), @effect(key, (old page).unsorted_value(key)))
+    }
+  }
 
   match self {
     :batch(batch, higher) => {
       if batch.messages.find_last_where(message => message.deletes_all(page.range)) is some(i) {
+        prove every key: K {
+          if page.range.covers(key) {
+            identical(
+              batch.effect(key, page.unsorted_value(key)),
+              replay(batch.messages[i + 1..], key, none),
+            )
+          }
+        } by {
+          below = replay_updates(batch.updates, key, page.unsorted_value(key))
+          deletion_hides(batch.messages, i, key, below)
+        }
+
         page = Page.blank(page.range)
         page.add_messages(batch.messages[i + 1..])
       } else {
@@ -68,6 +118,10 @@ fn Above.add_to(self, edit page: Page<K, U>) {
 // Returns the greatest of `known` and the keys below `end` that have a write of their own.
 fn Above.last_key(self, end: K?, known: read K?) -> read K? {
   from self, known
+  claim if stays_below(known, end) { stays_below(result, end) }
+  claim every key: K {
+    if reaches(known, key, end) or @effect(key, none) is not none { reaches(result, key, end) }
+  }
 
   match self {
     :batch(batch, higher) => higher.last_key(end, batch.last_key(end, known))
@@ -77,8 +131,44 @@ fn Above.last_key(self, end: K?, known: read K?) -> read K? {
 
 // Returns the value that the key has after these writes.
 fn Above.apply(self, key: K, take value: U.Value?) -> U.Value? {
+  claim identical(result, @effect(key, old value))
+
   match self {
     :batch(batch, higher) => higher.apply(key, batch.apply(key, value))
     :inbox(updates) => apply_updates(updates, key, value)
   }
+}
+
+// The rest of this file is for claims and proofs.
+
+// The value that a key should have after these writes.
+pub spec fn Above.effect(self, key: K, value: U.Value?) -> U.Value? {
+  match self {
+    :batch(batch, higher) => higher.effect(key, batch.effect(key, value))
+    :inbox(updates) => replay_updates(updates, key, value)
+  }
+}
+
+// Whether it makes no difference what value a key had before these writes.
+pub spec fn Above.hides(self, key: K) -> Bool {
+  every value: U.Value? { identical(@effect(key, value), @effect(key, none)) }
+}
+
+// Whether each deletion covers either all of a range or none of it.
+pub spec fn Above.leaves_uncut(self, part: Range<K>) -> Bool {
+  :batch(batch, higher) = self else return true
+  batch.messages.all(message => message.leaves_uncut(part)) and higher.leaves_uncut(part)
+}
+
+pub proof fn stays_uncut<K: Ordered + Copy + Owned, U: Update>(
+  above: Above<K, U>,
+  whole: Range<K>,
+  part: Range<K>,
+) {
+  require above.leaves_uncut(whole)
+    and not part.is_empty()
+    and (part.begins(whole) or part.ends(whole))
+  claim above.leaves_uncut(part)
+
+  if above is :batch(_, higher) { stays_uncut(higher, whole, part) }
 }

@@ -3,7 +3,7 @@
 import ./bound { Bound }
 import ./change { Update, outcome }
 import ./message { Message, all_obey, replay, replay_outside }
-import ./range { Range }
+import ./range { Range, reaches, stays_below }
 
 pub data KeyedUpdate<K, U> { key: K, update: U }
 
@@ -97,9 +97,16 @@ pub fn Batch.cut_at_deletions(self, take range: Range<K>) -> (Range<K>, Int?) {
 
 // Shortens a range to a last part that each deletion covers either all of or none of, and returns
 // whether any covers it.
-pub fn Batch.keep_last_part(self, edit range: Range<K>) -> Bool {
+internal fn Batch.keep_last_part(self, edit range: Range<K>) -> Bool {
+  proved require not range.is_empty()
+  claim range.ends(old range) and @messages.all(message => message.leaves_uncut(range))
+  claim if result { @messages.any(message => message.deletes_all(range)) }
+
   var is_deleted = false
-  for message in @messages {
+  for done, message in @messages {
+    invariant range.ends(old range) and @messages[..done].all(each => each.leaves_uncut(range))
+    invariant if is_deleted { @messages.any(each => each.deletes_all(range)) }
+
     :delete(deleted) = message else continue
     if deleted.has_end_of(range) {
       range = range.at_least(deleted.start)
@@ -152,9 +159,20 @@ pub fn apply_updates<K: Ordered + Copy + Owned, U: Update>(
 // Returns the greatest of `known` and the keys below `end` that this batch writes to by key.
 pub fn Batch.last_key(self, end: K?, known: read K?) -> read K? {
   from self, known
+  claim if stays_below(known, end) { stays_below(result, end) }
+  claim every key: K {
+    if reaches(known, key, end) or @effect(key, none) is not none { reaches(result, key, end) }
+  }
 
   var last = last_updated(@updates, end, known)
-  for message in @messages {
+  spec before = last
+  for done, message in @messages {
+    invariant if stays_below(known, end) { stays_below(last, end) }
+    invariant if before is some(key) { reaches(last, key, none) }
+    invariant every each in @messages[..done] {
+      if each is :change(key, _) { reaches(last, key, end) }
+    }
+
     if message is :change(key, _) and is_inside(key, last, end) { last = key }
   }
 
@@ -168,6 +186,9 @@ pub fn last_updated<K: Ordered + Copy + Owned, U: Update>(
   known: read K?,
 ) -> read K? {
   from updates, known
+  claim if stays_below(known, end) { stays_below(result, end) }
+  claim if known is some(key) { reaches(result, key, none) }
+  claim every keyed in updates { reaches(result, keyed.key, end) }
 
   var last: read K? = known
   for keyed in updates {

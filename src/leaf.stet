@@ -6,7 +6,7 @@ import ./batch { Batch, KeyedUpdate, Slot, effect_is_bounded, replay_slots, repl
 import ./bound { Bound }
 import ./change { Update, outcome }
 import ./message { Message, replay }
-import ./range { Range }
+import ./range { Range, reaches, stays_below }
 import ./search { count_before, count_before_each, count_before_uncached }
 
 pub data Entry<K, V> { key: K, value: V }
@@ -59,6 +59,8 @@ pub fn Leaf.span(self, range: Range<K>) -> (Size, Size) {
 // Returns the greatest key that's stored below `end`.
 pub fn Leaf.last_key(self, end: K?) -> read K? {
   from self
+  claim stays_below(result, end)
+  claim every key: K { @value(key) is none or reaches(result, key, end) }
 
   after = if end is some(limit) { @position(limit) } else { @size() }
   if after > 0 { @key_at(after - 1) } else { none }
@@ -236,4 +238,23 @@ spec fn Leaf.value_after(self, key: K, slots: [Slot], updates: [U]) -> U.Value? 
 
   lists_each_slot(@keys, @order)
   replay_slots(slots, updates, try @keys.find(key), @value(key))
+}
+
+// Whether this is the entry with the greatest of the keys in a range that have values, or is none
+// because there's no such key.
+pub spec fn is_last<K: Ordered + Copy + Owned, V>(
+  found: Entry<K, V>?,
+  range: Range<K>,
+  value_of: fn(K) -> V?,
+) -> Bool {
+  (if found is some(entry) {
+    range.covers(entry.key) and identical(value_of(entry.key), some(entry.value))
+  } else {
+    true
+  })
+    and every key: K {
+      if range.covers(key) and value_of(key) is not none {
+        found is some(entry) and key <= entry.key
+      }
+    }
 }

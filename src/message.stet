@@ -43,6 +43,11 @@ pub spec fn Message.obeys(self, bound: Bound<K>) -> Bool {
 
 pub spec fn Message.deletes(self, key: K) -> Bool { self is :delete(range) and range.covers(key) }
 
+// Whether this message deletes either all of a range or none of it.
+pub spec fn Message.leaves_uncut(self, part: Range<K>) -> Bool {
+  @deletes_all(part) or every key: K { not (part.covers(key) and @deletes(key)) }
+}
+
 pub spec fn all_obey<K: Ordered + Copy + Owned, U: Update>(
   batch: [Message<K, U>],
   bound: Bound<K>,
@@ -65,6 +70,11 @@ pub spec fn replay<K: Ordered + Copy + Owned, U: Update>(
   key: K,
   value: U.Value?,
 ) -> U.Value? {
+  // Only a write to the key itself can make it.
+  claim if value is none and result is not none {
+    batch.any(message => message is :change(changed, _) and changed == key)
+  }
+
   if batch.size == 0 { return value }
   batch[batch.size - 1].effect(key, replay(batch[..batch.size - 1], key, value))
 }

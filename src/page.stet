@@ -4,7 +4,7 @@ part page_last, page_proofs
 
 import ./batch { Batch, KeyedUpdate, replay_updates }
 import ./change { Change, Update, outcome }
-import ./leaf { Entry, Leaf }
+import ./leaf { Entry, Leaf, is_last }
 import ./message { Message, replay }
 import ./range { Range }
 import ./range_update { RangeUpdate }
@@ -79,6 +79,7 @@ pub fn Page.of_leaf(
   max_stored: PageSize,
 ) -> Page<K, U> {
   claim (old range).is_empty() or result.begins(old range)
+  claim if leaf.size() <= max_stored { result.range == old range }
   claim every key: K {
     identical(
       result.unsorted_value(key),

@@ -4,8 +4,21 @@ part of page
 
 // Returns the entry with the greatest key, once the page has all of its writes.
 pub fn Page.last(take self) -> Entry<K, U.Value>? {
+  claim is_last(result, old @range, key => (old self).unsorted_value(key))
+
   @writes.sort_with((a, b) => a.key < b.key)
+  prove every key: K {
+    identical(@unsorted_value(key), (old self).unsorted_value(key))
+  } by {
+    sort_keeps_effect(@writes, old @writes, @sweeps, key, unswept(@stored(key)))
+  }
+
   loop {
+    invariant @is_ascending() and @range == old @range
+    invariant every other: K {
+      identical(@unsorted_value(other), (old self).unsorted_value(other))
+    }
+
     (key, stored) = try @last_key()
     if take @apply_last_writes(key, stored) is some(value) { return Entry { key, value } }
   }
@@ -13,6 +26,24 @@ pub fn Page.last(take self) -> Entry<K, U.Value>? {
 
 // Returns the greatest key that's left, and takes its stored value.
 inline fn Page.last_key(edit self) -> (K, U.Value?)? {
+  proved require @is_ascending()
+  claim if result is some((greatest, stored)) {
+    @range.covers(greatest)
+      and identical(stored, (old self).stored(greatest))
+      and every write in @writes { write.key <= greatest }
+  } else {
+    @writes.is_empty()
+  }
+
+  claim every key: K {
+    if result is some((greatest, _)) and key < greatest {
+      identical(@stored(key), (old self).stored(key))
+    } else {
+      @stored(key) is none
+        and ((old self).stored(key) is none or (result is some((greatest, _)) and greatest == key))
+    }
+  }
+
   if @at < @end and @leaf is some(leaf) {
     at = @end - 1
     if not (@writes.last() is some(write) and leaf.key_at(at) < write.key) {
@@ -27,9 +58,26 @@ inline fn Page.last_key(edit self) -> (K, U.Value?)? {
 // Takes the writes to the greatest key that's left, and returns the value that they and the range
 // updates leave.
 inline fn Page.apply_last_writes(edit self, key: K, take stored: U.Value?) -> U.Value? {
+  proved require @is_ascending() and every write in @writes { write.key <= key }
+  claim @is_ascending() and every write in @writes { write.key < key }
+  claim identical(
+    result,
+    finish(@sweeps, key, replay_writes(old @writes, @sweeps, key, unswept(old stored))),
+  )
+  claim every other: K {
+    other == key or identical(@unsorted_value(other), (old self).unsorted_value(other))
+  } by {
+    replay_prefix(old @writes, @writes.size, @sweeps, other, unswept(@stored(other)))
+  }
+
   first = if @writes.find_last_where(write => write.key < key) is some(at) { at + 1 } else { 0 }
   var value = stored, swept = 0
   for at in first..@writes.size {
+    invariant identical(
+      Progress { value, swept },
+      replay_writes(@writes[..at], @sweeps, key, unswept(old stored)),
+    )
+
     write = @writes[at]
     value = write.apply(apply_sweeps(@sweeps, swept, write.older_sweeps(), key, value))
     swept = write.older_sweeps()

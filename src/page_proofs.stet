@@ -7,6 +7,9 @@ pub spec fn Page.begins(self, whole: Range<K>) -> Bool { @range.begins(whole) }
 
 pub spec fn Page.is_sorted(self) -> Bool { @writes.sorted((a, b) => b.key < a.key) }
 
+// Whether the writes are in order for reading the page from its end.
+spec fn Page.is_ascending(self) -> Bool { @writes.sorted((a, b) => a.key < b.key) }
+
 // The value that a sorted page will give for a key, if that's still to come.
 pub spec fn Page.value(self, key: K) -> U.Value? {
   finish(@sweeps, key, replay_backward(@writes, @sweeps, key, unswept(@stored(key))))
@@ -115,6 +118,28 @@ spec fn replay_backward<K: Ordered + Copy + Owned, U: Update>(
     key,
     writes[writes.size - 1].effect(sweeps, key, start),
   )
+}
+
+// The writes after a key's last one do nothing to it.
+proof fn replay_prefix<K: Ordered + Copy + Owned, U: Update>(
+  writes: [Write<K, U>],
+  count: Int,
+  sweeps: [Sweep<K, U>],
+  key: K,
+  start: Progress<U.Value>,
+) {
+  require 0 <= count <= writes.size
+  decreases writes.size
+  claim if every at in count..writes.size { writes[at].key != key } {
+    identical(
+      replay_writes(writes[..count], sweeps, key, start),
+      replay_writes(writes, sweeps, key, start),
+    )
+  }
+
+  if count < writes.size {
+    replay_prefix(writes[..writes.size - 1], count, sweeps, key, start)
+  }
 }
 
 // A reversed list's writes apply in the same order. This is about the first `count` of them.

@@ -64,3 +64,20 @@ pub spec fn Range.begins(self, whole: Range<K>) -> Bool {
     and (whole.is_empty() or not @is_empty())
     and (if whole.end is some(limit) { @end is some(end) and end <= limit } else { true })
 }
+
+// Whether this is the last part of a range.
+pub spec fn Range.ends(self, whole: Range<K>) -> Bool {
+  @end == whole.end
+    and (whole.is_empty() or not @is_empty())
+    and (if whole.start is some(limit) { @start is some(start) and limit <= start } else { true })
+}
+
+// Whether `last` is at least as great as the key, unless the key isn't below `end`.
+pub spec fn reaches<K: Ordered>(last: read K?, key: K, end: K?) -> Bool {
+  (end is some(limit) and limit <= key) or (last is some(greatest) and key <= greatest)
+}
+
+// Whether a key, if there is one, is below `end`.
+pub spec fn stays_below<K: Ordered>(last: read K?, end: K?) -> Bool {
+  not (last is some(key) and end is some(limit) and limit <= key)
+}

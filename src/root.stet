@@ -3,7 +3,7 @@
 import ./above { Above }
 import ./batch { KeyedUpdate, apply_updates, replay_updates }
 import ./change { Update }
-import ./leaf { Entry, Leaf }
+import ./leaf { Entry, Leaf, is_last }
 import ./limits { Limits }
 import ./message { Message }
 import ./page { Page, PageSize }
@@ -105,6 +105,8 @@ pub fn Contents.get(self, key: K, edit nodes_touched: Int) -> U.Value? {
 }
 
 pub fn Contents.last(self, take range: Range<K>, edit nodes_touched: Int) -> Entry<K, U.Value>? {
+  claim is_last(result, old range, key => @value(key))
+
   if range.is_empty() { return none }
   @branch.last(range, :inbox(@inbox), edit nodes_touched)
 }

@@ -9,11 +9,11 @@
 
 part tree_writes, tree_shortcuts, tree_balance, tree_last, tree_proofs, tree_shape
 
-import ./above { Above }
+import ./above { Above, stays_uncut }
 import ./batch { Batch, KeyedUpdate, Slot, replay_updates }
 import ./bound { Bound }
 import ./change { Update }
-import ./leaf { Entry, Leaf, max_slots, slot_update_applies }
+import ./leaf { Entry, Leaf, is_last, max_slots, slot_update_applies }
 import ./leaf_tags { LeafTags, Shortcut }
 import ./limits { Limits, full_ranges }
 import ./message { Message, deletion_hides, replay }
