@@ -183,8 +183,18 @@ pub fn DeferredMap.lookup_last(
     }
   }
 
+  // It only touches more nodes to pass a stored key that a waiting write has removed.
+  claim result.nodes_touched <= 2 * @height() or any key: K {
+    is_between(key, old start, old end)
+      and @stores(key)
+      and @value(key) is none
+      and not (result.entry is some(entry) and key <= entry.key)
+  }
+
+  claim if @is_flushed() { result.nodes_touched <= 2 * @height() }
+
   var nodes_touched = 0
-  entry = @root.contents.last(Range { start, end }, edit nodes_touched)
+  entry = @root.last(Range { start, end }, edit nodes_touched)
   LastLookup { entry, nodes_touched }
 }
 
@@ -219,6 +229,9 @@ pub spec fn DeferredMap.height(self) -> Int { @root.contents.height() }
 
 // The number of entries in the leaves, including any that a waiting write will remove.
 pub spec fn DeferredMap.stored(self) -> Int { @root.contents.stored() }
+
+// Whether a leaf has the key, even if a waiting write will remove it.
+pub spec fn DeferredMap.stores(self, key: K) -> Bool { @root.contents.stores(key) }
 
 // Whether no write is waiting in any buffer.
 pub spec fn DeferredMap.is_flushed(self) -> Bool { @root.contents.buffers_fit(0) }

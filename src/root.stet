@@ -10,7 +10,7 @@ import ./page { Page, PageSize }
 import ./range { Range }
 import ./shortcuts { Shortcuts }
 import ./stats { Shape, Stats }
-import ./tree { Branch, height_is_logarithmic }
+import ./tree { Branch, height_is_logarithmic, leaves_are_filled, stored_is_live }
 
 // Updates are much cheaper to route several at a time, but every read has to look through those
 // that haven't been routed yet.
@@ -77,6 +77,17 @@ pub fn Root.flush(edit self, edit stats: Stats) {
   @contents.branch.report_to(edit @shortcuts)
 }
 
+pub fn Root.last(self, take range: Range<K>, edit nodes_touched: Int) -> Entry<K, U.Value>? {
+  claim is_last(result, old range, key => @value(key))
+  claim nodes_touched - old nodes_touched < 2 * @contents.height()
+      or @contents.branch.passes_stored(old range, result) by {
+    leaves_are_filled(@contents.branch, @limits)
+  }
+
+  if range.is_empty() { return none }
+  @contents.branch.last(range, :inbox(@contents.inbox), edit nodes_touched)
+}
+
 fn Contents.empty_inbox<K: Key + Ordered + Copy + Owned, U: Update>(
   edit self,
   edit shortcuts: Shortcuts<K>,
@@ -102,13 +113,6 @@ pub fn Contents.get(self, key: K, edit nodes_touched: Int) -> U.Value? {
   claim identical(result, @value(key))
 
   apply_updates(@inbox, key, @branch.get(key, edit nodes_touched))
-}
-
-pub fn Contents.last(self, take range: Range<K>, edit nodes_touched: Int) -> Entry<K, U.Value>? {
-  claim is_last(result, old range, key => @value(key))
-
-  if range.is_empty() { return none }
-  @branch.last(range, :inbox(@inbox), edit nodes_touched)
 }
 
 // Returns a sorted page for the first part of a range, which can't be empty.
@@ -160,6 +164,14 @@ pub spec fn Contents.height(self) -> Int { @branch.level + 1 }
 
 // The entries in the leaves, including any that a waiting write will remove.
 pub spec fn Contents.stored(self) -> Int { @branch.stored() }
+
+// Whether a leaf has the key, even if a waiting write will remove it.
+pub spec fn Contents.stores(self, key: K) -> Bool {
+  claim if result and @buffers_fit(0) { @value(key) is not none }
+
+  stored_is_live(@branch, key)
+  @branch.stores(key)
+}
 
 // Only a tree with many entries has more than two levels.
 pub proof fn is_shallow<K: Key + Ordered + Copy + Owned, U: Update>(root: Root<K, U>) {

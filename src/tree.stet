@@ -16,7 +16,7 @@ import ./change { Update }
 import ./leaf { Entry, Leaf, is_last, max_slots, slot_update_applies }
 import ./leaf_tags { LeafTags, Shortcut }
 import ./limits { Limits, full_ranges }
-import ./message { Message, deletion_hides, replay }
+import ./message { Message, deletion_hides, replay, replay_outside }
 import ./page { Page, PageSize }
 import ./range { Range }
 import ./range_update { RangeUpdate }
