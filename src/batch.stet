@@ -267,19 +267,3 @@ pub spec fn Batch.is_last_deletion(self, last: Int?, range: Range<K>, count: Int
 pub spec fn Batch.obeys(self, bound: Bound<K>) -> Bool {
   (every keyed in @updates { bound.admits(keyed.key) }) and all_obey(@messages, bound)
 }
-
-// A batch does nothing to a key that's on the other side of a pivot.
-pub proof fn effect_is_bounded<K: Ordered + Copy + Owned, U: Update>(
-  batch: Batch<K, U>,
-  bound: Bound<K>,
-) {
-  claim if batch.obeys(bound) {
-    every key: K { bound.admits(key) or batch.effect(key, none) is none }
-  }
-
-  prove every key: K {
-    if batch.obeys(bound) and not bound.admits(key) { batch.effect(key, none) is none }
-  } by {
-    replay_outside(batch.messages, bound, key, none)
-  }
-}

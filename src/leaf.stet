@@ -2,7 +2,7 @@
 
 part leaf_writes, leaf_range_updates, leaf_new_keys, leaf_sorting, leaf_proofs
 
-import ./batch { Batch, KeyedUpdate, Slot, effect_is_bounded, replay_slots, replay_updates }
+import ./batch { Batch, KeyedUpdate, Slot, replay_slots, replay_updates }
 import ./bound { Bound }
 import ./change { Update, outcome }
 import ./message { Message, replay }

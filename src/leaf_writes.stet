@@ -22,8 +22,6 @@ internal fn Leaf.receive(edit self, batch: Batch<K, U>) -> List<Known>? {
 
   claim every bound: Bound<K> {
     if (old self).obeys(bound) and batch.obeys(bound) { @obeys(bound) }
-  } by {
-    effect_is_bounded(batch, bound)
   }
 
   claim @size() <= old @size() + batch.size
