@@ -79,3 +79,33 @@ pub fn scan_all<K: Key + Ordered + Copy + Owned, U: Update>(
     entries.push(scan.next() else return entries)
   }
 }
+
+// Stepping back from each key that `last` gives goes through each key of the range once, in
+// descending order, with the value that `get` gives.
+pub fn step_back<K: Key + Ordered + Copy + Owned, U: Update>(
+  map: DeferredMap<K, U>,
+  start: K?,
+  end: K?,
+) -> List<Entry<K, U.Value>> {
+  claim result.strictly_sorted((a, b) => b.key < a.key)
+  claim every entry: Entry<K, U.Value> {
+    result.any(given => identical(given, entry))
+      == (is_between(entry.key, start, end) and identical(map.value(entry.key), some(entry.value)))
+  }
+
+  var before = end, entries = List<Entry<K, U.Value>>()
+  loop {
+    invariant if end is some(limit) { before is some(key) and key <= limit }
+    invariant entries.all(given => before is some(key) and key <= given.key)
+    invariant every entry: Entry<K, U.Value> {
+      entries.any(given => identical(given, entry))
+        == (is_between(entry.key, start, end)
+          and not is_between(entry.key, start, before)
+          and identical(map.value(entry.key), some(entry.value)))
+    }
+
+    last = map.last(start, before) else return entries
+    before = last.key
+    entries.push(last)
+  }
+}
