@@ -38,6 +38,12 @@ fn first_key(notes: DeferredMap<List<u8>, Note>) -> List<u8>? {
   scan.next()?.key
 }
 
+fn key_before(notes: DeferredMap<List<u8>, Note>, end: List<u8>) -> List<u8>? {
+  claim if result is some(key) { key < end and notes.value(key) is not none }
+
+  notes.last(none, end)?.key
+}
+
 // This can't be copied, so its map has no range updates.
 unique type Ticket { id: Int }
 
@@ -55,11 +61,19 @@ fn hand_in(id: Int) -> Int? {
   tickets.get(0)
 }
 
+fn last_handed_in(id: Int) -> Int? {
+  claim result == id
+
+  var tickets = DeferredMap<Int, Ticket>.new()
+  tickets.update(0, Ticket { id })
+  tickets.last()?.value
+}
+
 fn main() {
-  Console.print("{hand_in(1) else 0}")
+  Console.print("{hand_in(1) else 0} {last_handed_in(1) else 0}")
   var notes = DeferredMap<List<u8>, Note>.new()
   notes.update([1], Note { line: "one" })
-  Console.print("{rewrite(("a", 1)).1} {first_key(notes) is none}")
+  Console.print("{rewrite(("a", 1)).1} {first_key(notes) is none} {key_before(notes, [2]) is none}")
 }
 END
 stet add "$package" trees/deferred
