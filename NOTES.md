@@ -21,8 +21,8 @@
    buffer. A batch goes down once its range deletions reach half of what its child holds, whether
    that takes one or several.
 9. Sending a deletion down sooner never changes an answer, and never removes what I wrote after it.
-10. A range update changes each key that's in its range at that moment exactly once. It makes no key,
-    and changes nothing that I write later or outside the range.
+10. A range update changes each key that's in its range at that moment exactly once. It makes no
+    key, and changes nothing that I write later or outside the range.
 11. The last entry of a range is never outside that range.
 12. Asking for the last entry changes nothing: not the entries, the statistics or what's waiting.
 
@@ -33,7 +33,7 @@
   as a write. Any other range counts as one write, even if it holds no keys.
 - `last` gives the entry with the greatest key in its range, or nothing if the range has no keys.
   It touches at most twice as many nodes as the tree has levels, unless waiting writes have removed
-  stored keys that it has to pass. It visits no node twice, and none that waiting deletions cover.
+  stored keys that it has to pass. It visits no node twice, and skips those under a deletion.
 - A buffer with more than its limit sends its largest batches until it's within it. With a limit of
   512 or less, that's the only time a batch goes, apart from flushes, joins, and rules 7 and 8.
 - A buffer of over 512 is also full when one batch is large. src/limits.stet says how large, and

@@ -66,6 +66,34 @@ fn main() {
 }
 ```
 
+`last` reads the end of a range, such as what one user did last:
+
+```stet
+import trees/deferred { DeferredMap, Update }
+
+data Event { action: Text }
+
+Event is Update {
+  Value = Text
+
+  fn apply(self, take _earlier: Text?) -> Text? { @action }
+}
+
+fn main() {
+  var events = DeferredMap<(Int, Int), Event>.new()
+  events.update((7, 100), Event { action: "signed up" })
+  events.update((7, 250), Event { action: "posted" })
+  events.update((8, 0), Event { action: "signed up" })
+
+  // This prints "250 posted" and "100 signed up".
+  var end = (8, 0)
+  while events.last((7, 0), end) is some(event) {
+    Console.print("{event.key.1} {event.value}")
+    end = event.key
+  }
+}
+```
+
 `apply` can't fail, and it runs late. So a panic in it, such as an overflow, may come from any later
 call that applies the update, even a write to another key after its own key was removed. To avoid
 that, check an update before you make it, or have `apply` record the failure in the value. For
@@ -80,9 +108,11 @@ example, a counter's value could be `count(Int) | overflowed`, set by way of `ch
 | `update_range(start, end, update)` | Applies an update once to each key that such a range has now. It makes no key. This is the only call whose update has to be `Copy`. |
 | `get(key)` | Returns a copy of the value, or none. |
 | `scan(start, end)` | Iterates over copies of the entries in a range, in ascending order. You can leave out either side. |
+| `last(start, end)` | Returns a copy of the entry with the greatest key in a range, or none. You can leave out either side. |
 | `flush()` | Applies every waiting write. |
 | `stats` | Counts the nodes that writes and flushes have touched, and the batches, splits and joins. |
 | `lookup(key)` | Returns the value with the number of nodes that the read touched. A scan has `nodes_touched` too. |
+| `lookup_last(start, end)` | Returns what `last` does as `entry`, with `nodes_touched`. |
 | `shape()` | Measures the tree's height and nodes, and what's stored and waiting. |
 
 ## What it costs
@@ -151,6 +181,24 @@ every key. That grows with the map, to about 3 seconds for 50 million whole numb
 can't pause for that long, `flush` after each range update, which takes about 5 ms to add 1 to a
 million counters.
 
+### The last entry of a range
+
+bench/last.stet times `last` in maps of a million keys, at the default limits. The times are in
+microseconds, and those in brackets are for a `get` of the same key.
+
+| | Whole numbers | Pairs of user and time | Text keys |
+|-|-:|-:|-:|
+| The newest key of a log | 0.2 (0.1) | 0.2 (0.1) | 0.5 (0.2) |
+| Below a random key, after a flush | 0.4 (0.3) | 0.6 (0.4) | 1.8 (1.4) |
+| Below a random key, with 180,000 updates waiting | 1.2 (0.6) | 2.1 (1.3) | 7.2 (3.6) |
+| Past 500 waiting removals | 13 | 14 | 40 |
+| Past a million keys that a waiting range update removes | 12,000 | 16,000 | 39,000 |
+
+It touches at most twice as many nodes as the tree has levels, with one exception. If waiting writes
+have removed the stored keys at the end of the range, it has to go back past them, through as many
+leaves as that takes. It skips the nodes that waiting range deletions cover, but it can only tell
+that an update removes a key by applying it. A `flush` brings the cost back down.
+
 ## What's proved
 
 These are claims on the public calls, and hold at any limits:
@@ -165,6 +213,11 @@ These are claims on the public calls, and hold at any limits:
   write is waiting.
 - A scan gives exactly the entries in its range, once each and in order, with the values that `get`
   gives.
+- `last` and `lookup_last` give the greatest key that their range has, with the value that `get`
+  gives. They never give a key outside the range, and give none only if it has no keys. They can't
+  change the map, since they only borrow it to read.
+- `lookup_last` counts at most twice as many nodes as the tree has levels, unless it has to pass a
+  stored key in its range that a waiting write removes. After a `flush`, there's no such key.
 - A map keeps the limits that it was made with, and no buffer is over its limit when a call returns.
 - The tree stays balanced. A `lookup` touches two nodes, or else at most 1 + log2(n), where n counts
   the stored entries, including any that a waiting write will remove.
@@ -185,7 +238,8 @@ These are proved inside the tree:
   which is checked at run time. One more would take 2^65 entries.
 
 Your own proofs can rely on the public claims, which speak of `map.value(key)`. proved.stet does,
-to show that any list of calls matches a map with no buffers, and that a whole scan is complete.
+to show that any list of calls matches a map with no buffers, and that a whole scan is complete, as
+is stepping back with `last`.
 
 ### Where the proofs stop
 
@@ -196,8 +250,8 @@ to show that any list of calls matches a map with no buffers, and that a whole s
 - They're for the prover's sample key and update types, and again for the calls that the demo and
   the benchmarks make with their own. A program that relies on a claim proves the tree again for
   its own types, which takes a minute or so and may need `--thorough`. slow/caller.sh tries that
-  with two more kinds of key, and an update that can't be copied. A program that relies on none has
-  nothing to prove.
+  with two more kinds of key, and an update that can't be copied, in one program that makes a range
+  update and one that makes none. A program that relies on no claim has nothing to prove.
 
 ## What's only tested
 
@@ -208,6 +262,7 @@ to show that any list of calls matches a map with no buffers, and that a whole s
 - That a range update's `apply` is never called with a missing value, and that range updates don't
   change when deletions reach their half.
 - That deleted keys don't pile up in front of a scan. No proof limits the nodes that a scan touches.
+- That `last` skips the nodes under a waiting deletion, and counts each node that it visits once.
 - That busy keys get shortcuts. The proofs would hold if none did.
 - The statistics, apart from the nodes that a `lookup` touches, and `shape`'s height and number of
   stored entries.
