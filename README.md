@@ -201,14 +201,14 @@ that an update removes a key by applying it. A `flush` brings the cost back down
 
 ## What's proved
 
-These are claims on the public calls, and hold at any limits:
+These are claims on the public calls. They hold at any limits, for each call that returns:
 
 - `get` and `lookup` return what they would if every write had been applied at once, in order. No
   update, put or removal changes another key.
 - A range deletion removes exactly the keys that are in its range at that moment, and later writes
   start from a missing value.
-- A range update applies exactly once to each key that's in its range and has a value at that
-  moment. It makes no key, and changes no other key and no later write.
+- A range update changes each key that its range has at that moment, exactly once. It makes no key,
+  and changes no other key and no later write.
 - Flushing never changes an answer, whether you ask for it or a buffer fills. After `flush`, no
   write is waiting.
 - A scan gives exactly the entries in its range, once each and in order, with the values that `get`
@@ -224,18 +224,20 @@ These are claims on the public calls, and hold at any limits:
 
 These are proved inside the tree:
 
-- All leaves are at one depth. No node has more entries or children than the size at which
-  src/limits.stet splits it. None below the root has less than about a quarter of that, except for a
-  tree's only leaf.
+- All leaves are at one depth. No node is left large enough to split. None below the root is left
+  small enough to join to a neighbor, except for a tree's only leaf. What those two sizes are is
+  only tested.
 - Apart from `flush` and the joining of two nodes, a buffer only sends its largest batch, one with a
   range deletion in it, or one with at least 32 range updates. One whose limit is over 512 also
   sends those that it has marked as full.
 - When a call returns, each batch has fewer than 32 range deletions and range updates in all.
 - Adding a range update to a buffer changes no node below it, and takes at most one place in each
-  child's batch.
-- A shortcut only ever leads to its own key, and never takes an update past an older write to it.
-- A leaf never runs out of slots. This rests on a tree having at most 64 levels above its leaves,
-  which is checked at run time. One more would take 2^65 entries.
+  child's batch. If that fills a batch or the buffer, the same call then sends writes down.
+- A busy key's shortcut through the hash table only ever leads to that key, and never takes an
+  update past an older write to it.
+- A leaf never holds more than the 65,535 entries that it can number, even just before a split. This
+  rests on a tree having at most 64 levels above its leaves, which is checked at run time. One more
+  would take 2^65 entries.
 
 Your own proofs can rely on the public claims, which speak of `map.value(key)`. proved.stet does,
 to show that any list of calls matches a map with no buffers, and that a whole scan is complete, as
@@ -245,8 +247,11 @@ is stepping back with `last`.
 
 - They're about calls that return. They don't show that a call ends, or that it doesn't panic.
   Indexes and counters are checked at run time.
-- An update's claim says nothing about a key if `apply` would panic on that key's value. Nor does a
-  range update's.
+- They cover a call's answer, and not the values that it gives `apply` on the way. `last` and
+  `lookup_last` can give it a missing value for a key that had one, if that key was later deleted by
+  range. So they can panic on a valid update, which is a bug that REVIEWS.md describes.
+- If `apply` would panic on a key's value, they say nothing about what that update or range update
+  leaves at the key.
 - They're for the prover's sample key and update types, and again for the calls that the demo and
   the benchmarks make with their own. A program that relies on a claim proves the tree again for
   its own types, which takes a minute or so and may need `--thorough`. slow/caller.sh tries that
@@ -257,15 +262,18 @@ is stepping back with `last`.
 
 - That calls return, and that a scan comes to an end.
 - That writes do wait until a buffer is full, and which batches are marked as full.
+- That nodes split at the sizes in src/limits.stet, and join below about a quarter of those. The
+  proofs take both sizes from the code.
 - When memory is freed: that deletions go down once they reach half of a child's entries, that
   smaller ones wait, and that a map whose keys have all been deleted by range stores nothing.
 - That a range update's `apply` is never called with a missing value, and that range updates don't
   change when deletions reach their half.
 - That deleted keys don't pile up in front of a scan. No proof limits the nodes that a scan touches.
+  Keys that a waiting range update removes do pile up, and slow a scan as they do `last`.
 - That `last` skips the nodes under a waiting deletion, and counts each node that it visits once.
 - That busy keys get shortcuts. The proofs would hold if none did.
-- The statistics, apart from the nodes that a `lookup` touches, and `shape`'s height and number of
-  stored entries.
+- The counts in `stats`, and `shape`'s counts of nodes and waiting writes. Its height and number of
+  stored entries are proved.
 
 The tests also compare the map with plain models that apply each write at once, and test/site.sh
 checks the answers of bench/site.stet. Nothing checks the times. test/readme.sh runs the examples
