@@ -1,11 +1,7 @@
 # Notes
 
 ## Open questions about the spec
-- Is it all right that `last` goes over its limit of twice the tree's levels in nodes, when waiting
-  writes have removed the stored keys at the end of its range? Say that a waiting range update
-  removes all but the first of a million keys. Only applying it in every leaf can find that key, so
-  the limit clashes with rule 1. For now the right answer wins, and `nodes_touched` gives the true
-  count. The limit holds in every other case, and always after a `flush`.
+None.
 
 ## Rules that must always hold
 1. Every read gives what I'd get if each of my updates had been applied at once, in order.
@@ -25,6 +21,8 @@
     key, and changes nothing that I write later or outside the range.
 11. The last entry of a range is never outside that range.
 12. Asking for the last entry changes nothing: not the entries, the statistics or what's waiting.
+13. The right last entry comes first. `last` touches at most twice as many nodes as the tree has
+    levels, and that limit gives way only to pass stored keys that waiting writes have removed.
 
 ## Other rules that a user would notice
 - A read doesn't add to the map's statistics. It reports the nodes that it touched with its answer.
@@ -32,8 +30,7 @@
 - An empty or reversed range has no keys. Deleting or updating one does nothing, and isn't counted
   as a write. Any other range counts as one write, even if it holds no keys.
 - `last` gives the entry with the greatest key in its range, or nothing if the range has no keys.
-  It touches at most twice as many nodes as the tree has levels, unless waiting writes have removed
-  stored keys that it has to pass. It visits no node twice, and skips those under a deletion.
+  It visits no node twice, and skips those under a deletion.
 - A buffer with more than its limit sends its largest batches until it's within it. With a limit of
   512 or less, that's the only time a batch goes, apart from flushes, joins, and rules 7 and 8.
 - A buffer of over 512 is also full when one batch is large. src/limits.stet says how large, and
