@@ -2,6 +2,8 @@
 // at once, in order. Otherwise a valid one could panic.
 
 import deferred { DeferredMap, Entry, Limits, Update }
+import random { Rng }
+import /src/samples { any_buffer }
 
 data Spend { amount: u64 }
 
@@ -47,4 +49,109 @@ test "last passes many deleted keys that updates and a range update spent from" 
   quotas.update_range(9971, none, Spend { amount: 6 })
   quotas.delete_range(9981, none)
   expect quotas.last() == entry(9980, 4)
+}
+
+// A value names its key and the write that left it, so no two are alike.
+data Stamp { key: Int, time: Int }
+
+// An update that knows what it has to be given. One for a range knows every key's value.
+type Checked = one(Stamp?, Stamp?) | many(List<Stamp?>, List<Stamp?>)
+
+Checked is Update {
+  Value = Stamp
+
+  fn apply(self, take given: Stamp?) -> Stamp? {
+    (before, after) = match self {
+      :one(before, after) => (before, after)
+      :many(before, after) => {
+        key = given?.key else panic("a range update was given a missing value")
+        (before[key], after[key])
+      }
+    }
+
+    if given != before {
+      panic("an update was given a value that its key didn't have")
+    }
+
+    after
+  }
+}
+
+const key_count = 100
+
+// A map, and the values that applying each write at once has left.
+type Both { map: DeferredMap<Int, Checked>, plain: List<Stamp?> }
+
+fn Both.stamp(self, key: Int) -> Stamp { Stamp { key, time: @map.stats.writes } }
+
+fn Both.update(edit self, key: Int, removes: Bool) {
+  after = if removes { none } else { some(@stamp(key)) }
+  @map.update(key, :one(@plain[key], after))
+  @plain[key] = after
+}
+
+// Most of these write to a run of keys, so that reads have many removed ones to pass.
+fn Both.write_any(edit self, edit rng: Rng) {
+  start = rng.below(key_count)
+  end = min(start + 1 + rng.below(key_count >> rng.below(6)), key_count)
+  share_removed = F64(rng.below(3)) / 2.0
+  match rng.below(16) {
+    0..5 => for key in start..end { @update(key, rng.chance(share_removed)) }
+    5..8 => for key in start..end {
+      @plain[key] = @stamp(key)
+      @map.put(key, @stamp(key))
+    }
+    8..10 => for key in start..end {
+      @plain[key] = none
+      @map.remove(key)
+    }
+    10..13 => {
+      @plain[start..end].fill(none)
+      @map.delete_range(start, end)
+    }
+    else => {
+      before = copy @plain
+      for key in start..end {
+        is_gone = before[key] is none or rng.chance(share_removed)
+        @plain[key] = if is_gone { none } else { @stamp(key) }
+      }
+
+      @map.update_range(start, end, :many(before, @plain))
+    }
+  }
+}
+
+fn Both.compare_reads(self, start: Int, end: Int) {
+  entries =
+    @plain[start..end].filter_map(stamp => stamp.map(value => Entry { key: value.key, value }))
+  expect @map.last(start, end) == entries.last()
+  expect @map.scan(start, end).list() == entries
+  for key in start..end { expect @map.get(key) == @plain[key] }
+}
+
+test "no call gives an update anything but its key's value at that point" (seed: u64) {
+  set_time_limit(120s)
+  var rng = random.new(seed)
+  limits = Limits {
+    buffer: any_buffer(edit rng),
+    fanout: 3 + rng.below(6),
+    leaf: 1 << rng.below(12),
+  }
+
+  var both = Both { map: DeferredMap.new(limits), plain: List.filled(key_count, none) }
+
+  // This is enough to give a few keys shortcuts.
+  if rng.chance(0.2) {
+    for n in 0..20_000 { both.update(n % 5 * 20, false) }
+  }
+
+  for _ in 0..100 {
+    both.write_any(edit rng)
+    end = rng.below(key_count + 1)
+    both.compare_reads(rng.below(end + 1), end)
+    if rng.below(50) == 0 { both.map.flush() }
+  }
+
+  both.map.flush()
+  both.compare_reads(0, key_count)
 }
