@@ -23,6 +23,8 @@ None.
 12. Asking for the last entry changes nothing: not the entries, the statistics or what's waiting.
 13. The right last entry comes first. `last` touches at most twice as many nodes as the tree has
     levels, and that limit gives way only to pass stored keys that waiting writes have removed.
+14. In every call, an update is only ever given the value that its key would have had if each write
+    had been applied at once, in order.
 
 ## Other rules that a user would notice
 - A read doesn't add to the map's statistics. It reports the nodes that it touched with its answer.

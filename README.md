@@ -247,9 +247,7 @@ is stepping back with `last`.
 
 - They're about calls that return. They don't show that a call ends, or that it doesn't panic.
   Indexes and counters are checked at run time.
-- They cover a call's answer, and not the values that it gives `apply` on the way. `last` and
-  `lookup_last` can give it a missing value for a key that had one, if that key was later deleted by
-  range. So they can panic on a valid update, which is a bug that REVIEWS.md describes.
+- They cover a call's answer, and not the values that it gives `apply` on the way.
 - If `apply` would panic on a key's value, they say nothing about what that update or range update
   leaves at the key.
 - They're for the prover's sample key and update types, and again for the calls that the demo and
@@ -266,6 +264,8 @@ is stepping back with `last`.
   proofs take both sizes from the code.
 - When memory is freed: that deletions go down once they reach half of a child's entries, that
   smaller ones wait, and that a map whose keys have all been deleted by range stores nothing.
+- That `apply` is only ever given the value that its key would have had if each write had been
+  applied at once, in order.
 - That a range update's `apply` is never called with a missing value, and that range updates don't
   change when deletions reach their half.
 - That deleted keys don't pile up in front of a scan. No proof limits the nodes that a scan touches.

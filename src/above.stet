@@ -3,6 +3,7 @@
 
 import ./batch { Batch, KeyedUpdate, apply_updates, last_updated, replay_updates }
 import ./change { Update }
+import ./history { History }
 import ./leaf { Entry, Leaf, is_last, max_slots }
 import ./message { deletion_hides, replay }
 import ./page { Page }
@@ -65,7 +66,7 @@ internal fn Above.last_in_leaf(
 
     key = copy try @last_key(range.end, leaf.last_key(range.end))
     if not range.has(key) { return none }
-    if take @apply(key, leaf.get(key, batch)) is some(value) { return Entry { key, value } }
+    if take @get(key, :stored(leaf, batch)) is some(value) { return Entry { key, value } }
     range.end = key
   }
 
@@ -129,13 +130,13 @@ fn Above.last_key(self, end: K?, known: read K?) -> read K? {
   }
 }
 
-// Returns the value that the key has after these writes.
-fn Above.apply(self, key: K, take value: U.Value?) -> U.Value? {
-  claim identical(result, @effect(key, old value))
+// Returns the value that the key has after these writes, given its history below them.
+pub fn Above.get(self, key: K, below: History<K, U>) -> U.Value? {
+  claim identical(result, @effect(key, below.value(key)))
 
   match self {
-    :batch(batch, higher) => higher.apply(key, batch.apply(key, value))
-    :inbox(updates) => apply_updates(updates, key, value)
+    :batch(batch, higher) => higher.get(key, below.followed_by(batch, key))
+    :inbox(updates) => apply_updates(updates, key, below.get(key))
   }
 }
 

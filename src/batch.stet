@@ -2,7 +2,7 @@
 
 import ./bound { Bound }
 import ./change { Update, outcome }
-import ./message { Message, all_obey, replay, replay_outside }
+import ./message { Message, all_obey, apply_messages, replay, replay_outside }
 import ./range { Range, reaches, stays_below }
 
 pub data KeyedUpdate<K, U> { key: K, update: U }
@@ -26,11 +26,14 @@ pub type Batch<K: Ordered + Copy + Owned, U: Update> {
   // How many of the entries under the child the deletions reach, counted again for each. The child
   // doesn't change while they wait.
   pub readonly reach: Size = 0,
+
+  has_overwrite: Bool = false,
 }
   claim @slots.size == @slot_updates.size
   claim @size == @slots.size + @updates.size + @messages.size
   claim every message in @messages { not message.is_empty() }
   claim if @messages.is_empty() { @reach == 0 }
+  claim @has_overwrite == @messages.any(message => message.is_overwrite())
 
 pub fn Batch.new() -> Batch<K, U> { Batch {} }
 
@@ -62,6 +65,7 @@ pub inline fn Batch.prefetch_slot_end(self) {
 internal fn Batch.add(edit self, take message: Message<K, U>, reach: Size = 0) {
   proved require not message.is_empty()
 
+  @has_overwrite |= message.is_overwrite()
   @messages.push(message)
   @messages.prefetch(@messages.size + 1)
   @size += 1
@@ -135,9 +139,37 @@ pub inline fn Batch.apply_to_slot(self, slot: Slot, take value: U.Value?) -> U.V
 pub fn Batch.apply(self, key: K, take value: U.Value?) -> U.Value? {
   claim identical(result, @effect(key, old value))
 
-  var updated = apply_updates(@updates, key, value)
-  for message in @messages { updated = message.apply(key, updated) }
-  updated
+  apply_messages(@messages, key, apply_updates(@updates, key, value))
+}
+
+// Returns a run of the messages that does the same to the key as all of them do. If any of them
+// overwrites the key, the run starts with the last that does.
+pub fn Batch.messages_for(self, key: K) -> [Message<K, U>] {
+  from self
+  claim every value: U.Value? {
+    identical(replay(result, key, value), replay(@messages, key, value))
+  }
+
+  claim every at in 1..result.size { not (result[at].is_overwrite() and result[at].reaches(key)) }
+
+  // With nothing to leave out, a search would only compare a busy key's messages twice.
+  if not @has_overwrite { return @messages }
+  var start = 0, end = 0
+  for at, message in @messages {
+    invariant 0 <= start <= end <= at
+    invariant every value: U.Value? {
+      done = replay(@messages[..at], key, value)
+      identical(replay(@messages[start..end], key, value), done)
+        and identical(replay(@messages[start..at], key, value), done)
+    }
+
+    if message.reaches(key) {
+      if end == 0 or message.is_overwrite() { start = at }
+      end = at + 1
+    }
+  }
+
+  @messages[start..end]
 }
 
 // Returns the value that the key has after these updates.

@@ -21,6 +21,9 @@ pub fn Change.apply(self, take value: U.Value?) -> U.Value? {
   }
 }
 
+// Whether it makes no difference what value the key had.
+pub fn Change.is_overwrite(self) -> Bool { self is :put(_) | :remove }
+
 // What `apply` should return, for claims to use.
 pub spec fn Change.effect(self, value: U.Value?) -> U.Value? {
   match self {

@@ -22,6 +22,36 @@ pub fn Message.apply(self, key: K, take value: U.Value?) -> U.Value? {
   }
 }
 
+// Returns the value that the key has after these messages.
+pub fn apply_messages<K: Ordered + Copy + Owned, U: Update>(
+  messages: [Message<K, U>],
+  key: K,
+  take value: U.Value?,
+) -> U.Value? {
+  claim identical(result, replay(messages, key, old value))
+
+  var updated = value
+  for message in messages { updated = message.apply(key, updated) }
+  updated
+}
+
+pub inline fn Message.reaches(self, key: K) -> Bool {
+  match self {
+    :change(changed, _) => changed == key
+    :delete(range) => range.has(key)
+    :update_range(ranged) => ranged.range.has(key)
+  }
+}
+
+// Whether this is a put, a removal or a range deletion, which does away with the values it reaches.
+pub inline fn Message.is_overwrite(self) -> Bool {
+  match self {
+    :change(_, change) => change.is_overwrite()
+    :delete(_) => true
+    :update_range(_) => false
+  }
+}
+
 // Whether this is a deletion whose range has no keys. A scan couldn't get past one.
 pub fn Message.is_empty(self) -> Bool { self is :delete(range) and range.is_empty() }
 
@@ -106,4 +136,16 @@ pub proof fn deletion_hides<K: Ordered + Copy + Owned, U: Update>(
   }
 
   if at < batch.size - 1 { deletion_hides(batch[..batch.size - 1], at, key, value) }
+}
+
+// After an overwrite, it doesn't matter what value the key had.
+pub proof fn overwrite_hides<K: Ordered + Copy + Owned, U: Update>(
+  batch: [Message<K, U>],
+  key: K,
+  value: U.Value?,
+) {
+  require batch.size > 0 and batch[0].is_overwrite() and batch[0].reaches(key)
+  claim identical(replay(batch, key, value), replay(batch, key, none))
+
+  if batch.size > 1 { overwrite_hides(batch[..batch.size - 1], key, value) }
 }
