@@ -37,3 +37,26 @@ test "no read copies a log of a million lines once it's gone" {
   expect sim.bytes_allocated(() => { expect logs.last() == expected.last() }) < 100_000
   expect sim.bytes_allocated(() => { expect logs.scan(1).list() == expected }) < 100_000
 }
+
+type TextEdit = append(Text) | clear
+
+TextEdit is Update {
+  Value = Text
+
+  fn apply(self, take text: Text?) -> Text? {
+    if self is :append(more) { (text else "") + more } else { none }
+  }
+}
+
+type Texts = DeferredMap<Int, TextEdit>
+
+test "a read copies only the last of 500 large values that were put at a key" {
+  set_time_limit(120s)
+  var texts = Texts.new(each(Limits {}, Limits { buffer: 256 }))
+  for n in 0..500 { texts.put(1, "{n}".pad_start(1_000_000, '0')) }
+
+  expected = Entry { key: 1, value: "499".pad_start(1_000_000, '0') }
+  expect sim.bytes_allocated(() => { expect texts.get(1) == expected.value }) < 3_000_000
+  expect sim.bytes_allocated(() => { expect texts.last() == expected }) < 3_000_000
+  expect sim.bytes_allocated(() => { expect texts.scan().list() == [expected] }) < 3_000_000
+}
