@@ -2,7 +2,9 @@
 // would pay by copying that value, so these count the bytes that it allocates.
 
 import deferred { DeferredMap, Entry, Limits, Update }
+import random { Rng }
 import sim
+import /src/samples { any_buffer }
 
 data Append { line: Text }
 
@@ -59,4 +61,70 @@ test "a read copies only the last of 500 large values that were put at a key" {
   expect sim.bytes_allocated(() => { expect texts.get(1) == expected.value }) < 3_000_000
   expect sim.bytes_allocated(() => { expect texts.last() == expected }) < 3_000_000
   expect sim.bytes_allocated(() => { expect texts.scan().list() == [expected] }) < 3_000_000
+}
+
+type Kind = append | clear | put | remove | delete_range | append_to_range | flush
+
+// Each step writes to a run of keys, so that reads have many removed ones to pass.
+data Step { kind: Kind, start: Int, end: Int }
+
+const key_count = 40
+
+fn any_step(edit rng: Rng) -> Step {
+  start = rng.below(key_count)
+  end = min(start + 1 + rng.below(key_count >> rng.below(3)), key_count)
+  Step { kind: Kind.all[rng.below(Kind.all.size)], start, end }
+}
+
+fn Step.does_away_with(self, key: Int) -> Bool {
+  @kind is :put | :remove | :delete_range and @start <= key < @end
+}
+
+// Takes the steps, and writes `doomed` in place of each text that a later one does away with.
+fn after_steps(limits: Limits, steps: [Step], doomed: Str) -> Texts {
+  var texts = Texts.new(limits)
+  for at, step in steps {
+    for key in step.start..step.end {
+      text = if steps[at + 1..].any(later => later.does_away_with(key)) { doomed } else { "kept" }
+      match step.kind {
+        :append => texts.update(key, :append(text))
+        :clear => texts.update(key, :clear)
+        :put => texts.put(key, text)
+        :remove => texts.remove(key)
+        else => {}
+      }
+    }
+
+    match step.kind {
+      :delete_range => texts.delete_range(step.start, step.end)
+      :append_to_range => texts.update_range(step.start, step.end, :append("all"))
+      :flush => texts.flush()
+      else => {}
+    }
+  }
+
+  texts
+}
+
+fn read_costs(texts: Texts, key: Int) -> (Int, Int, Int) {
+  (
+    sim.bytes_allocated(() => { _ = texts.get(key) }),
+    sim.bytes_allocated(() => { _ = texts.last(none, key + 1) }),
+    sim.bytes_allocated(() => { _ = texts.scan(key).list() }),
+  )
+}
+
+test "each read costs the same, however large the values that are gone were" (seed: u64) {
+  set_time_limit(120s)
+  var rng = random.new(seed)
+  limits = Limits {
+    buffer: any_buffer(edit rng),
+    fanout: 3 + rng.below(3),
+    leaf: 1 << rng.below(12),
+  }
+
+  steps = List.filled_by(rng.below(40), _ => any_step(edit rng))
+  small = after_steps(limits, steps, "-")
+  large = after_steps(limits, steps, "-".repeat(1000))
+  for key in 0..key_count { expect read_costs(small, key) == read_costs(large, key) }
 }
