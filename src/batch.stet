@@ -135,13 +135,6 @@ pub inline fn Batch.apply_to_slot(self, slot: Slot, take value: U.Value?) -> U.V
   updated
 }
 
-// Returns the value that the key has after the rest of this batch.
-pub fn Batch.apply(self, key: K, take value: U.Value?) -> U.Value? {
-  claim identical(result, @effect(key, old value))
-
-  apply_messages(@messages, key, apply_updates(@updates, key, value))
-}
-
 // Returns a run of the messages that does the same to the key as all of them do. If any of them
 // overwrites the key, the run starts with the last that does.
 pub fn Batch.messages_for(self, key: K) -> [Message<K, U>] {

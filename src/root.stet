@@ -1,7 +1,7 @@
 // The top of the tree, where writes come in.
 
 import ./above { Above }
-import ./batch { KeyedUpdate, apply_updates, replay_updates }
+import ./batch { KeyedUpdate, replay_updates }
 import ./change { Update }
 import ./leaf { Entry, Leaf, is_last }
 import ./limits { Limits }
@@ -112,7 +112,7 @@ pub fn Contents.get(self, key: K, edit nodes_touched: Int) -> U.Value? {
   claim nodes_touched == old nodes_touched + @height()
   claim identical(result, @value(key))
 
-  apply_updates(@inbox, key, @branch.get(key, edit nodes_touched))
+  @branch.get(key, :inbox(@inbox), edit nodes_touched)
 }
 
 // Returns a sorted page for the first part of a range, which can't be empty.

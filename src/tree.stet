@@ -115,21 +115,21 @@ fn Branch.route_end(self, range: Range<K>) -> Size {
   if range.end is some(end) { @pivots.partition_point(pivot => pivot < end) } else { @pivots.size }
 }
 
-pub fn Branch.get(self, key: K, edit nodes_touched: Int) -> U.Value? {
+// Returns the value that a key has after the writes above this branch.
+pub fn Branch.get(self, key: K, above: Above<K, U>, edit nodes_touched: Int) -> U.Value? {
   claim nodes_touched == old nodes_touched + @level + 1
-  claim identical(result, @value(key))
+  claim identical(result, above.effect(key, @value(key)))
 
   nodes_touched += 1
   child = @children[@route(key)]
-  value = match child.node {
+  above_child = Above.batch(child.batch, above)
+  match child.node {
     :leaf(leaf) => {
       nodes_touched += 1
-      leaf.get(key, child.batch)
+      above_child.get(key, :stored(leaf, child.batch))
     }
-    :branch(branch) => branch.get(key, edit nodes_touched)
+    :branch(branch) => branch.get(key, above_child, edit nodes_touched)
   }
-
-  child.batch.apply(key, value)
 }
 
 // Returns a page for the first part of a range, which can't be empty. That part ends where a leaf

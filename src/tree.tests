@@ -23,7 +23,7 @@ fn flush(edit tree: Tree, limits: Limits) {
 
 fn get(tree: Tree, key: Int) -> List<Int>? {
   var nodes_touched = 0
-  tree.get(key, edit nodes_touched)
+  tree.get(key, :inbox([]), edit nodes_touched)
 }
 
 fn append(edit tree: Tree, keys: [Int], limits: Limits) {
