@@ -25,6 +25,8 @@ None.
     levels, and that limit gives way only to pass stored keys that waiting writes have removed.
 14. In every call, an update is only ever given the value that its key would have had if each write
     had been applied at once, in order.
+15. No read's time depends on the size of a value that a put, a removal or a range deletion has done
+    away with.
 
 ## Other rules that a user would notice
 - A read doesn't add to the map's statistics. It reports the nodes that it touched with its answer.
@@ -49,7 +51,7 @@ None.
   one removes may stay stored until the update reaches its leaf.
 - A range update's `apply` is never given a missing value.
 - `apply` may run more than once for an update, since each read applies those that are waiting. It
-  may never run, if a range deletion drops the update first.
+  may never run, if a later put, removal or range deletion does away with its result.
 - `apply` can't fail. Its panic may come from any later call that applies the update, even a write
   to another key after its own key was removed.
 - A key can't be a float, since a NaN has no place in an order.

@@ -150,6 +150,11 @@ the stored entries are ever ones that you've deleted by range. To count what it 
 again at each level that it's sent to. Single removals aren't hurried, and may pile up at limits
 that src/limits.stet advises against.
 
+A read starts from its key's newest put, removal or range deletion, so it takes no longer for the
+size of a value that one of those has done away with. But replaced and removed values may keep their
+memory while the writes wait, since a buffer's limit counts writes and not bytes. 500 puts of 1 MB
+at one key hold 500 MB until their batch goes down. To hold less, `flush` or use a smaller buffer.
+
 ### Range updates
 
 `update_range` leaves a copy of the update above each of the root's children that it reaches. Each
@@ -271,6 +276,7 @@ is stepping back with `last`.
 - That deleted keys don't pile up in front of a scan. No proof limits the nodes that a scan touches.
   Keys that a waiting range update removes do pile up, and slow a scan as they do `last`.
 - That `last` skips the nodes under a waiting deletion, and counts each node that it visits once.
+- That no read copies a value that a put, a removal or a range deletion has done away with.
 - That busy keys get shortcuts. The proofs would hold if none did.
 - The counts in `stats`, and `shape`'s counts of nodes and waiting writes. Its height and number of
   stored entries are proved.

@@ -137,7 +137,7 @@ pub inline fn Batch.apply_to_slot(self, slot: Slot, take value: U.Value?) -> U.V
 
 // Returns a run of the messages that does the same to the key as all of them do. If any of them
 // overwrites the key, the run starts with the last that does.
-pub fn Batch.messages_for(self, key: K) -> [Message<K, U>] {
+pub inline fn Batch.messages_for(self, key: K) -> [Message<K, U>] {
   from self
   claim every value: U.Value? {
     identical(replay(result, key, value), replay(@messages, key, value))

@@ -23,7 +23,7 @@ pub fn Message.apply(self, key: K, take value: U.Value?) -> U.Value? {
 }
 
 // Returns the value that the key has after these messages.
-pub fn apply_messages<K: Ordered + Copy + Owned, U: Update>(
+pub inline fn apply_messages<K: Ordered + Copy + Owned, U: Update>(
   messages: [Message<K, U>],
   key: K,
   take value: U.Value?,

@@ -47,6 +47,10 @@ inline fn Write.older_sweeps(self) -> Size {
   }
 }
 
+inline fn Write.is_overwrite(self) -> Bool {
+  @action is :change(_, change) and change.is_overwrite()
+}
+
 inline fn Write.apply(self, take value: U.Value?) -> U.Value? {
   match @action {
     :update(_, update) => update.apply(value)
@@ -248,25 +252,38 @@ internal inline fn Page.next(edit self) -> Entry<K, U.Value>? {
 }
 
 // Takes the writes to the least key that's still to come, and returns the value that they and the
-// range updates leave.
-inline fn Page.apply_writes(edit self, key: K, take stored: U.Value?) -> U.Value? {
+// range updates leave. It starts from the last put or removal, so it copies no value that's gone.
+inline fn Page.apply_writes(edit self, key: K, stored: read U.Value?) -> U.Value? {
   proved require @is_sorted() and every write in @writes { key <= write.key }
   claim @is_sorted() and every write in @writes { key < write.key }
   claim identical(
     result,
-    finish(@sweeps, key, replay_backward(old @writes, @sweeps, key, unswept(old stored))),
+    finish(@sweeps, key, replay_backward(old @writes, @sweeps, key, unswept<U.Value>(stored))),
   )
   claim every other: K {
     other == key or identical(@value(other), (old self).value(other))
+  } by {
+    replay_backward_prefix(old @writes, @writes.size, @sweeps, other, unswept(@stored(other)))
   }
 
-  var value = stored, swept = 0
-  while @writes.last() is some(write) and write.key == key {
+  first = @start_of_last_writes(key)
+  var value: U.Value? = none, swept = 0
+  if @writes[first..].find_where(write => write.is_overwrite()) is some(at) {
+    @writes.truncate(first + at + 1)
+    proof overwrite_hides_writes(old @writes, first + at, @sweeps, unswept<U.Value>(stored))
+  } else {
+    value = stored
+  }
+
+  while @writes.size > first {
+    invariant first <= @writes.size <= old @writes.size
+    invariant identical(@writes[..], (old @writes)[..@writes.size])
     invariant identical(
       replay_backward(@writes, @sweeps, key, Progress { value, swept }),
-      replay_backward(old @writes, @sweeps, key, unswept(old stored)),
+      replay_backward(old @writes, @sweeps, key, unswept<U.Value>(stored)),
     )
 
+    write = @writes[@writes.size - 1]
     value = apply_sweeps(@sweeps, swept, write.older_sweeps(), key, value)
     swept = write.older_sweeps()
     value = write.apply(value)
@@ -274,6 +291,11 @@ inline fn Page.apply_writes(edit self, key: K, take stored: U.Value?) -> U.Value
   }
 
   apply_sweeps(@sweeps, swept, @sweeps.size, key, value)
+}
+
+// Returns where the run of writes to this key at the end of the list starts.
+inline fn Page.start_of_last_writes(self, key: K) -> Size {
+  if @writes.find_last_where(write => write.key != key) is some(at) { at + 1 } else { 0 }
 }
 
 // Returns the value that one of a page's keys has after the range updates from `start` up to `end`.
@@ -303,7 +325,7 @@ inline fn apply_sweeps<K: Ordered + Copy + Owned, U: Update>(
 }
 
 // Returns the least key that's still to come, and its stored value.
-inline fn Page.next_key(edit self) -> (K, U.Value?)? {
+inline fn Page.next_key(edit self) -> (K, read U.Value?)? {
   proved require @is_sorted()
   claim if result is some((least, stored)) {
     identical(stored, (old self).stored(least)) and every write in @writes { least <= write.key }

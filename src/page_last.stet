@@ -25,7 +25,7 @@ pub fn Page.last(take self) -> Entry<K, U.Value>? {
 }
 
 // Returns the greatest key that's left, and takes its stored value.
-inline fn Page.last_key(edit self) -> (K, U.Value?)? {
+inline fn Page.last_key(edit self) -> (K, read U.Value?)? {
   proved require @is_ascending()
   claim if result is some((greatest, stored)) {
     @range.covers(greatest)
@@ -56,13 +56,13 @@ inline fn Page.last_key(edit self) -> (K, U.Value?)? {
 }
 
 // Takes the writes to the greatest key that's left, and returns the value that they and the range
-// updates leave.
-inline fn Page.apply_last_writes(edit self, key: K, take stored: U.Value?) -> U.Value? {
+// updates leave. Like `apply_writes`, it starts from the last put or removal.
+inline fn Page.apply_last_writes(edit self, key: K, stored: read U.Value?) -> U.Value? {
   proved require @is_ascending() and every write in @writes { write.key <= key }
   claim @is_ascending() and every write in @writes { write.key < key }
   claim identical(
     result,
-    finish(@sweeps, key, replay_writes(old @writes, @sweeps, key, unswept(old stored))),
+    finish(@sweeps, key, replay_writes(old @writes, @sweeps, key, unswept<U.Value>(stored))),
   )
   claim every other: K {
     other == key or identical(@unsorted_value(other), (old self).unsorted_value(other))
@@ -70,13 +70,15 @@ inline fn Page.apply_last_writes(edit self, key: K, take stored: U.Value?) -> U.
     replay_prefix(old @writes, @writes.size, @sweeps, other, unswept(@stored(other)))
   }
 
-  first = if @writes.find_last_where(write => write.key < key) is some(at) { at + 1 } else { 0 }
-  var value = stored, swept = 0
-  for at in first..@writes.size {
-    invariant identical(
-      Progress { value, swept },
-      replay_writes(@writes[..at], @sweeps, key, unswept(old stored)),
-    )
+  first = @start_of_last_writes(key)
+  overwrite = @writes[first..].find_last_where(write => write.is_overwrite())
+  var value: U.Value? = if overwrite is none { stored } else { none }, swept = 0
+  for at in first + (overwrite else 0)..@writes.size {
+    invariant overwrite == at - first
+      or identical(
+        Progress { value, swept },
+        replay_writes(@writes[..at], @sweeps, key, unswept<U.Value>(stored)),
+      )
 
     write = @writes[at]
     value = write.apply(apply_sweeps(@sweeps, swept, write.older_sweeps(), key, value))

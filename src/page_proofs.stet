@@ -142,6 +142,49 @@ proof fn replay_prefix<K: Ordered + Copy + Owned, U: Update>(
   }
 }
 
+// The same, from the last to the first.
+proof fn replay_backward_prefix<K: Ordered + Copy + Owned, U: Update>(
+  writes: [Write<K, U>],
+  count: Int,
+  sweeps: [Sweep<K, U>],
+  key: K,
+  start: Progress<U.Value>,
+) {
+  require 0 <= count <= writes.size
+  decreases writes.size
+  claim if every at in count..writes.size { writes[at].key != key } {
+    identical(
+      replay_backward(writes[..count], sweeps, key, start),
+      replay_backward(writes, sweeps, key, start),
+    )
+  }
+
+  if count < writes.size {
+    replay_backward_prefix(writes[..writes.size - 1], count, sweeps, key, start)
+  }
+}
+
+// After a put or a removal, neither the stored value nor the older writes matter to its key.
+proof fn overwrite_hides_writes<K: Ordered + Copy + Owned, U: Update>(
+  writes: [Write<K, U>],
+  at: Int,
+  sweeps: [Sweep<K, U>],
+  start: Progress<U.Value>,
+) {
+  require 0 <= at < writes.size and writes[at].is_overwrite()
+  decreases writes.size
+  claim identical(
+    replay_backward(writes, sweeps, writes[at].key, start),
+    replay_backward(writes[..at + 1], sweeps, writes[at].key, unswept<U.Value>(none)),
+  )
+
+  last = writes.size - 1
+  if at < last {
+    after = writes[last].effect(sweeps, writes[at].key, start)
+    overwrite_hides_writes(writes[..last], at, sweeps, after)
+  }
+}
+
 // A reversed list's writes apply in the same order. This is about the first `count` of them.
 proof fn replay_reversed<K: Ordered + Copy + Owned, U: Update>(
   writes: [Write<K, U>],
