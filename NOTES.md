@@ -14,8 +14,8 @@ None.
 7. At any limits, range deletions and range updates don't pile up. Together, a read meets fewer than
    32 of them for each node. Once range deletions have deleted every key, the map stores nothing.
 8. Keys that I delete by range give their memory back without a flush, whatever the size of the
-   buffer. A batch goes down once its range deletions reach half of what its child holds, whether
-   that takes one or several.
+   buffer, and however busy they were. A batch goes down once its range deletions reach half of what
+   its child holds, whether that takes one or several.
 9. Sending a deletion down sooner never changes an answer, and never removes what I wrote after it.
 10. A range update changes each key that's in its range at that moment exactly once. It makes no
     key, and changes nothing that I write later or outside the range.

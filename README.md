@@ -150,6 +150,9 @@ the stored entries are ever ones that you've deleted by range. To count what it 
 again at each level that it's sent to. Single removals aren't hurried, and may pile up at limits
 that src/limits.stet advises against.
 
+The hash table's copies of busy keys are freed too. It never keeps more keys that have left the tree
+than keys that are still stored.
+
 A read starts from its key's newest put, removal or range deletion, so it takes no longer for the
 size of a value that one of those has done away with. But replaced and removed values may keep their
 memory while the writes wait, since a buffer's limit counts writes and not bytes. 500 puts of 1 MB
@@ -268,7 +271,8 @@ is stepping back with `last`.
 - That nodes split at the sizes in src/limits.stet, and join below about a quarter of those. The
   proofs take both sizes from the code.
 - When memory is freed: that deletions go down once they reach half of a child's entries, that
-  smaller ones wait, and that a map whose keys have all been deleted by range stores nothing.
+  smaller ones wait, and that a map whose keys have all been deleted by range stores nothing. Also
+  that busy keys are freed, and that a map holds little more than `shape` accounts for.
 - That `apply` is only ever given the value that its key would have had if each write had been
   applied at once, in order.
 - That a range update's `apply` is never called with a missing value, and that range updates don't
@@ -282,5 +286,5 @@ is stepping back with `last`.
   stored entries are proved.
 
 The tests also compare the map with plain models that apply each write at once, and test/site.sh
-checks the answers of bench/site.stet. Nothing checks the times. test/readme.sh runs the examples
-above, and checks what they print.
+checks the answers of bench/site.stet. Nothing checks the times. test/memory.sh checks the peak
+memory of 100 emptied maps. test/readme.sh runs the examples above, and checks what they print.

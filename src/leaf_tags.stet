@@ -24,6 +24,10 @@ pub type LeafTags<K: Ordered + Copy + Owned> {
   // ends all of its shortcuts at once.
   pub readonly children: List<i32> = [],
 
+  // How many shortcuts were made with each tag, and how many of them all haven't ended.
+  shortcut_counts: List<Size> = [],
+  pub readonly live_count: Size = 0,
+
   // The shortcuts that the table hasn't taken yet.
   pub readonly learned: List<(K, Shortcut)> = [],
 
@@ -65,6 +69,8 @@ pub fn LeafTags.learn<K: Ordered + Copy + Owned, U: Update>(
     @busy_updates_seen += busy_updates
     if not busy.is_empty() {
       tag = @tag_of(child)
+      @shortcut_counts[tag] += busy.size
+      @live_count += busy.size
       for found in busy {
         @learned.push((batch.updates[found.index].key, Shortcut { tag, slot: found.slot }))
       }
@@ -87,6 +93,7 @@ fn LeafTags.tag_of(edit self, child: Size) -> u32 {
 
   if @children.find(i32(child)) is some(tag) { return u32(tag) }
   @children.push(i32(child))
+  @shortcut_counts.push(0)
   u32(@children.size - 1)
 }
 
@@ -104,6 +111,10 @@ pub fn LeafTags.replace_children(edit self, start: Size, end: Size, count: Size)
       }
   }
 
+  for tag, child in @children {
+    if start <= child < end { @live_count -= @shortcut_counts[tag] }
+  }
+
   moved_by = i32(count - (end - start))
   for edit child in @children {
     child = if child >= end { child + moved_by } else if child >= start { no_child } else { child }
@@ -111,10 +122,15 @@ pub fn LeafTags.replace_children(edit self, start: Size, end: Size, count: Size)
 }
 
 // Ends all of the shortcuts.
-pub fn LeafTags.clear(edit self) { (@children, @learned, @is_in_use) = ([], [], false) }
+pub fn LeafTags.clear(edit self) {
+  (@children, @shortcut_counts, @live_count, @learned, @is_in_use) = ([], [], 0, [], false)
+}
 
 // Starts again, for a table that's empty.
-pub fn LeafTags.restart(edit self) { (@children, @learned, @is_in_use) = ([], [], true) }
+pub fn LeafTags.restart(edit self) {
+  @clear()
+  @is_in_use = true
+}
 
 pub fn LeafTags.take_learned(edit self) -> List<(K, Shortcut)> { @learned.take() }
 

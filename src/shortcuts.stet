@@ -51,6 +51,13 @@ pub fn Shortcuts.catch_up(edit self, edit tags: LeafTags<K>) {
 
       @by_key.put(key, shortcut)
     }
+
+    // A shortcut that has ended may hold the last copy of a deleted key. Finding those takes a pass
+    // through the table, so they wait until they outnumber the others.
+    if @by_key.size > 2 * tags.live_count {
+      @by_key.retain((_, shortcut) => tags.child(shortcut.tag) is not none)
+      @by_key.shrink_to_fit()
+    }
   }
 }
 

@@ -43,3 +43,18 @@ test "a table that's full of keys or tags forgets its keys before a tag is used 
   expect shortcuts.find(-2, tags) == Target { child: 5, slot: 0 }
   expect shortcuts.find(0, tags) is none
 }
+
+test "the shortcuts that have ended are dropped once they outnumber the others, which stay" {
+  var (shortcuts, tags) = turned_on()
+  for child in 0..4 { learn(edit tags, child, [2 * child, 2 * child + 1]) }
+  shortcuts.catch_up(edit tags)
+
+  tags.replace_children(0, 2, 0)
+  shortcuts.catch_up(edit tags)
+  expect shortcuts.by_key.size == 8 and tags.live_count == 4
+
+  tags.replace_children(1, 2, 1)
+  shortcuts.catch_up(edit tags)
+  expect shortcuts.by_key.keys() == [4, 5] and tags.live_count == 2
+  expect shortcuts.find(5, tags) == Target { child: 0, slot: 1 }
+}
