@@ -164,6 +164,37 @@ test "range updates don't pile up" {
   for key in 0..5000 { expect counts.get(key) == 1001 }
 }
 
+// Counts each minute of 10,000 days, and halves each day's counters once they're ten days old.
+fn faded_days(first_minute: Int) -> Counts {
+  var counts = Counts.new(each(Limits {}, Limits { buffer: 256 }))
+  for day in 0..10_000 {
+    for minute in 0..1440 {
+      counts.update(1440 * day + minute, :add(if minute == 0 { first_minute } else { 1 }))
+    }
+
+    if day >= 10 {
+      counts.update_range(1440 * (day - 10), 1440 * (day - 9), :halve)
+    }
+
+    expect counts.shape().stored < 150_000
+  }
+
+  counts
+}
+
+test "old days are freed when range updates fade them away" {
+  set_time_limit(120s)
+  expect entries(faded_days(1)) == List.filled_by(14_400, n => (14_385_600 + n, 1))
+}
+
+test "old days are freed when range updates leave one minute of each" {
+  set_time_limit(120s)
+  counts = faded_days(8)
+  expect counts.scan().count() == 24_390
+  expect counts.get(0) == 4 and counts.get(14_384_160) == 4
+  expect counts.get(1) is none and counts.get(14_385_600) == 8
+}
+
 port Tickets {
   release(id: Int)
 }
