@@ -1,6 +1,8 @@
 // What a range update does, and what it costs.
 
 import deferred { DeferredMap, Limits, Lookup, Shape, Stats, Update }
+import random
+import /src/samples { any_buffer }
 
 type Edit = add(Int) | halve
 
@@ -193,6 +195,47 @@ test "old days are freed when range updates leave one minute of each" {
   expect counts.scan().count() == 24_390
   expect counts.get(0) == 4 and counts.get(14_384_160) == 4
   expect counts.get(1) is none and counts.get(14_385_600) == 8
+}
+
+// Makes one of the five kinds of write, to just one key.
+fn write_at(edit counts: Counts, kind: Int, key: Int) {
+  match kind {
+    0 => counts.update(key, :add(1))
+    1 => counts.put(key, 1)
+    2 => counts.remove(key)
+    3 => counts.delete_range(key, key + 1)
+    else => counts.update_range(key, key + 1, :add(1))
+  }
+}
+
+test "the keys that a range update removes are freed by later writes, wherever those go" (
+  seed: u64,
+) {
+  set_time_limit(120s)
+  var rng = random.new(seed), live = 1 + rng.below(2000 >> rng.below(6))
+  limits = Limits {
+    buffer: any_buffer(edit rng),
+    fanout: 3 << rng.below(8),
+    leaf: 1 << rng.below(12),
+  }
+
+  var counts = Counts.new(limits), start = 0
+  for key in 0..live { counts.update(key, :add(1)) }
+
+  // The later writes are of one kind or of all, and only ever make this one key.
+  (elsewhere, kind, is_mixed) = (each(-1, live), rng.below(5), rng.chance(0.3))
+  for _ in 0..3 {
+    if rng.chance(0.2) { counts.flush() }
+    (before, removed) = (counts.shape(), rng.below(live + 1))
+    counts.update_range(start, start + removed, :halve)
+    (start, live) = (start + removed, live - removed)
+
+    for _ in 0..=before.stored + before.waiting {
+      write_at(edit counts, if is_mixed { rng.below(5) } else { kind }, elsewhere)
+    }
+
+    expect counts.shape().stored <= live + 1
+  }
 }
 
 port Tickets {
