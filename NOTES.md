@@ -27,6 +27,8 @@ None.
     had been applied at once, in order.
 15. No read's time depends on the size of a value that a put, a removal or a range deletion has done
     away with.
+16. So long as I keep writing, keys that a range update removes don't pile up without limit. It waits
+    through at most as many later writes as the map's size when it was made, wherever those go.
 
 ## Other rules that a user would notice
 - A read doesn't add to the map's statistics. It reports the nodes that it touched with its answer.
@@ -36,7 +38,7 @@ None.
 - `last` gives the entry with the greatest key in its range, or nothing if the range has no keys.
   It visits no node twice, and skips those under a deletion.
 - A buffer with more than its limit sends its largest batches until it's within it. With a limit of
-  512 or less, that's the only time a batch goes, apart from flushes, joins, and rules 7 and 8.
+  512 or less, that's the only time a batch goes, apart from flushes, joins, and rules 7, 8 and 16.
 - A buffer of over 512 is also full when one batch is large. src/limits.stet says how large, and
   when a node splits below its limit.
 - What a child holds, in rule 8, is the entries stored in all the leaves under it, and not the
@@ -46,7 +48,7 @@ None.
 - Single removals may pile up until a flush, at limits that src/limits.stet advises against.
 - A range deletion takes one place in a buffer, or two if it reaches more than one child.
 - A range update takes one place for each child that it reaches. Unless it fills a buffer or a
-  batch, the call applies it to no entry, and touches only the root.
+  batch, the call applies it to no entry, and touches only the root if no earlier one is overdue.
 - Range updates don't count toward the half in rule 8, and never hold a deletion back. A key that
   one removes may stay stored until the update reaches its leaf.
 - A range update's `apply` is never given a missing value.

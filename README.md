@@ -162,7 +162,12 @@ at one key hold 500 MB until their batch goes down. To hold less, `flush` or use
 
 `update_range` leaves a copy of the update above each of the root's children that it reaches. Each
 copy goes down when its batch does, so on a busy map the work is spread over later writes. A key
-that it removes stays stored until then.
+that it removes stays stored until then, but not forever:
+
+**A range update waits through at most as many later writes as the map's size when it was made.**
+That size is the entries that were stored, plus the writes that were waiting at the root. The next
+write, of any kind and to any key, first sends it to its leaves, with any range updates made since.
+Only the batches that have a range update in or below them go.
 
 bench/halving.stet times it over a million keys, at the default limits. Here it makes ten million
 counts of 1, and halves every counter after each million. The times are in seconds, and those in
@@ -237,7 +242,10 @@ These are proved inside the tree:
   only tested.
 - Apart from `flush` and the joining of two nodes, a buffer only sends its largest batch, one with a
   range deletion in it, or one with at least 32 range updates. One whose limit is over 512 also
-  sends those that it has marked as full.
+  sends those that it has marked as full. And when range updates are overdue, a batch goes if one
+  is waiting in or below it.
+- A range update reaches its leaves in time. It starts a countdown from the map's size, unless a
+  shorter one is running. Each write takes one off, and when that ends, no range update is waiting.
 - When a call returns, each batch has fewer than 32 range deletions and range updates in all.
 - Adding a range update to a buffer changes no node below it, and takes at most one place in each
   child's batch. If that fills a batch or the buffer, the same call then sends writes down.
@@ -278,7 +286,8 @@ is stepping back with `last`.
 - That a range update's `apply` is never called with a missing value, and that range updates don't
   change when deletions reach their half.
 - That deleted keys don't pile up in front of a scan. No proof limits the nodes that a scan touches.
-  Keys that a waiting range update removes do pile up, and slow a scan as they do `last`.
+  Keys that a range update removes slow a scan, as they do `last`, for as long as it waits.
+- That a map which fades old keys by range updates stays small.
 - That `last` skips the nodes under a waiting deletion, and counts each node that it visits once.
 - That no read copies a value that a put, a removal or a range deletion has done away with.
 - That busy keys get shortcuts. The proofs would hold if none did.

@@ -288,7 +288,7 @@ pub spec fn Batch.is_last_deletion(self, last: Int?, range: Range<K>, count: Int
   }
 }
 
-// Whether this batch is only about keys that the bound admits.
+// Whether the bound admits each of this batch's writes.
 pub spec fn Batch.obeys(self, bound: Bound<K>) -> Bool {
   (every keyed in @updates { bound.admits(keyed.key) }) and all_obey(@messages, bound)
 }

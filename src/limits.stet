@@ -15,7 +15,8 @@ pub data Limits {
   //
   // In a buffer of any size, a batch also goes once it has 32 range deletions and range updates in
   // all, or once its deletions and the ones waiting below them reach half of the entries that are
-  // stored under its child.
+  // stored under its child. And it goes if a range update in or below it is overdue, which is after
+  // as many later writes as the map held.
   buffer: Size = 1 << 21,
 
   // The most children that a node may have. It takes 3 for a node to split into two that branch.

@@ -62,12 +62,12 @@ pub fn Message.deletes_all(self, part: Range<K>) -> Bool {
 // Whether this is a range deletion or a range update.
 pub fn Message.has_range(self) -> Bool { self is not :change(_, _) }
 
-// Whether this message is only about keys that the bound admits.
+// Whether the bound admits this message, and each key that it's about.
 pub spec fn Message.obeys(self, bound: Bound<K>) -> Bool {
   match self {
     :change(key, _) => bound.admits(key)
     :delete(range) => bound.admits_range(range)
-    :update_range(ranged) => bound.admits_range(ranged.range)
+    :update_range(ranged) => bound.admits_range_update(ranged.range)
   }
 }
 

@@ -21,11 +21,16 @@ pub type Root<K: Key + Ordered + Copy + Owned, U: Update> {
   pub readonly contents: Contents<K, U>,
   shortcuts: Shortcuts<K>,
   pub readonly limits: Limits,
+
+  // The writes left until the range updates are overdue. Often nothing more is written to their
+  // keys, so otherwise their batches might never fill, and what they remove would never be freed.
+  countdown: Size = 0,
 }
   claim @contents.buffers_fit(@limits.buffer)
   claim @contents.inbox.size < inbox_size
   claim @contents.branch.agrees_with(@shortcuts)
   claim @contents.branch.is_balanced(@limits)
+  claim if @countdown == 0 { @contents.branch.has_no_range_update() }
 
 // All that a read needs. A scan borrows this, and so doesn't ask for keys that can be hashed.
 //
@@ -48,7 +53,9 @@ pub inline fn Root.update(edit self, take keyed: KeyedUpdate<K, U>, edit stats: 
     identical(@value(key), (old keyed).effect(key, (old self).value(key)))
   }
 
-  stats.count_write()
+  claim @countdown == max(old @countdown - 1, 0)
+
+  @count_write(edit stats)
   @contents.inbox.push(keyed)
   size = @contents.inbox.size
   if size == inbox_size or size > @limits.buffer - @contents.branch.waiting {
@@ -62,10 +69,56 @@ pub fn Root.write(edit self, take message: Message<K, U>, edit stats: Stats) {
     identical(@value(key), (old message).effect(key, (old self).value(key)))
   }
 
-  stats.count_write()
+  // No write puts off a countdown that's running, and only a range update starts or shortens one.
+  claim if old @countdown > 1 { @countdown < old @countdown }
+  claim old message is :update_range(_) or @countdown == max(old @countdown - 1, 0)
+
+  @count_write(edit stats)
   @contents.empty_inbox(edit @shortcuts, @limits, edit stats)
+  @park(message, edit stats)
+}
+
+// A range update may wait through as many later writes as the map has entries in its leaves and
+// writes at its root. So sending it takes no more than a step or so for each of those later writes.
+inline fn Root.park(edit self, take message: Message<K, U>, edit stats: Stats) {
+  spec allowed = (old @contents).stored() + (old @contents).branch.waiting + 1
+  spec is_sooner = old @countdown == 0 or allowed < old @countdown
+
+  proved require @contents.inbox.is_empty() and not message.is_empty()
+  claim @countdown
+    == if old message is :update_range(_) and is_sooner { allowed } else { old @countdown }
+  claim every key: K {
+    identical(@value(key), (old message).effect(key, (old self).value(key)))
+  }
+
+  if message is :update_range(_) {
+    size = @contents.branch.entry_count() + @contents.branch.waiting
+    if @countdown == 0 or size < @countdown { @countdown = size + 1 }
+  }
+
   @contents.branch.write(message, @limits, edit stats)
   @contents.branch.report_to(edit @shortcuts)
+}
+
+// This comes before the write is parked, so a range update is never overdue in its own call.
+inline fn Root.count_write(edit self, edit stats: Stats) {
+  claim @countdown == max(old @countdown - 1, 0)
+  claim every key: K { identical(@value(key), (old self).value(key)) }
+
+  stats.count_write()
+  if @countdown == 0 { return }
+  if @countdown == 1 { @send_range_updates(edit stats) } else { @countdown -= 1 }
+}
+
+fn Root.send_range_updates(edit self, edit stats: Stats) {
+  proved require @countdown == 1
+  claim @countdown == 0
+  claim every key: K { identical(@value(key), (old self).value(key)) }
+
+  @contents.empty_inbox(edit @shortcuts, @limits, edit stats)
+  @contents.branch.send_range_updates(@limits, edit stats)
+  @contents.branch.report_to(edit @shortcuts)
+  @countdown = 0
 }
 
 pub fn Root.flush(edit self, edit stats: Stats) {
@@ -75,6 +128,7 @@ pub fn Root.flush(edit self, edit stats: Stats) {
   @contents.empty_inbox(edit @shortcuts, @limits, edit stats)
   @contents.branch.flush(@limits, edit stats)
   @contents.branch.report_to(edit @shortcuts)
+  @countdown = 0
 }
 
 pub fn Root.last(self, take range: Range<K>, edit nodes_touched: Int) -> Entry<K, U.Value>? {
@@ -99,6 +153,7 @@ fn Contents.empty_inbox<K: Key + Ordered + Copy + Owned, U: Update>(
   claim @branch.is_balanced(limits)
   claim @branch.agrees_with(shortcuts) and @branch.buffers_fit(limits.buffer)
   claim @inbox.is_empty()
+  claim if (old @branch).has_no_range_update() { @branch.has_no_range_update() }
   claim every key: K { identical(@value(key), (old self).value(key)) }
 
   if @inbox.is_empty() { return }

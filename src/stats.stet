@@ -5,8 +5,8 @@ pub data Stats {
   writes: Int = 0,
 
   // One for each write, which touches the root, and one for each node that's sent a batch,
-  // searched by a range deletion, visited by a flush, made by a split or absorbed by a join. A node
-  // counts again each time.
+  // searched by a range deletion or for overdue range updates, visited by a flush, made by a split
+  // or absorbed by a join. A node counts again each time.
   nodes_touched: Int = 0,
 
   // The batches that went down a level, and the writes that were in them.

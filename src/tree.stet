@@ -7,7 +7,7 @@
 // A function with a `proved require` is at most `internal`. If it were `pub`, each program that
 // imports the package would have to prove the whole tree again for its own types.
 
-part tree_writes, tree_shortcuts, tree_balance, tree_last, tree_proofs, tree_shape
+part tree_writes, tree_overdue, tree_shortcuts, tree_balance, tree_last, tree_proofs, tree_shape
 
 import ./above { Above, stays_uncut }
 import ./batch { Batch, KeyedUpdate, Slot, replay_updates }
@@ -88,6 +88,13 @@ fn Node.tally(self) -> Tally {
     :leaf(leaf) => Tally { stored: leaf.size() }
     :branch(branch) => branch.tally
   }
+}
+
+// Returns the number of entries in the leaves.
+pub fn Branch.entry_count(self) -> Size {
+  claim result == @stored() by { tally_is_exact(self) }
+
+  @tally.stored
 }
 
 fn total_tally<K: Ordered + Copy + Owned, U: Update>(children: [Child<K, U>]) -> Tally {

@@ -272,6 +272,21 @@ test "a range update doesn't change the half at which deletions go" {
   expect batch_sizes(tree) == [0] and tree.tally.stored == 50
 }
 
+test "sending the range updates leaves each batch that has none in or below it" {
+  limits = Limits { buffer: 4, fanout: 3, leaf: 4 }
+  var tree = new_tree(), stats = Stats {}
+  append(edit tree, List.filled_by(16, i => i), Limits { ..limits, buffer: 16 })
+  flush(edit tree, limits)
+  update_range(edit tree, 0, 2, :drop_last, limits)
+  append(edit tree, [4, 4, 4, 8, 5], limits)
+  expect batch_sizes(tree) == [1, 1] and lower_batch_sizes(tree) == [[1, 3], [0, 0]]
+
+  tree.send_range_updates(limits, edit stats)
+  expect batch_sizes(tree) == [0, 1] and lower_batch_sizes(tree) == [[0, 4], [0, 0]]
+  expect tree.tally.stored == 14 and checked_height(tree, -1, 16, limits) == 3
+  expect stats == Stats { nodes_touched: 4, batches_sent: 2, writes_moved: 2 }
+}
+
 // A tree with the table of shortcuts that a map keeps beside it.
 type Busy { tree: Tree, shortcuts: Shortcuts<Int> }
 

@@ -55,6 +55,7 @@ fn Branch.fit_child(edit self, at: Size, limits: Limits, edit stats: Stats) {
   claim @rearranges(old self) and @settles_child_of(old self, at, limits)
   claim @waiting == old @waiting
   claim if (old @children)[at].node.buffers_fit(0) { @drains_child_of(old self, at) }
+  claim if (old @children)[at].obeys(:no_range_update) { @clears_child_of(old self, at) }
   claim if (old self).lower_buffers_fit(limits.buffer) { @lower_buffers_fit(limits.buffer) }
 
   if @children[at].node.is_too_small(limits) { @may_have_small_child = true }
@@ -69,6 +70,7 @@ fn Branch.split_child(edit self, at: Size, limits: Limits, edit stats: Stats) {
   proved require @children[at].node.is_settled(limits)
   claim @rearranges(old self)
   claim if (old @children)[at].node.buffers_fit(0) { @drains_child_of(old self, at) }
+  claim if (old @children)[at].obeys(:no_range_update) { @clears_child_of(old self, at) }
   claim @replaces_child_of(old self, at)
   claim every i in at..at + @children.size - old @children.size + 1 {
     @children[i].node.is_sound(limits)
@@ -118,6 +120,7 @@ fn Branch.cut_child(edit self, at: Size, kept: Size) {
   claim @rearranges(old self)
   claim @replaces_child_of(old self, at) and @children.size == old @children.size + 1
   claim if (old @children)[at].node.buffers_fit(0) { @drains_child_of(old self, at) }
+  claim if (old @children)[at].obeys(:no_range_update) { @clears_child_of(old self, at) }
   claim (old @children)[at].node.is_cut_into(@children[at].node, @children[at + 1].node, kept)
   claim @waiting == old @waiting
   claim every limit: Size {

@@ -195,6 +195,14 @@ spec fn Node.stored(self) -> Int {
   }
 }
 
+proof fn tally_is_exact<K: Ordered + Copy + Owned, U: Update>(branch: Branch<K, U>) {
+  claim branch.tally.stored == branch.stored()
+
+  prove every child in branch.children { child.node.tally().stored == child.node.stored() } by {
+    if child.node is :branch(inner) { tally_is_exact(inner) }
+  }
+}
+
 // A balanced tree is only tall if it has many entries.
 pub proof fn height_is_logarithmic<K: Ordered + Copy + Owned, U: Update>(
   root: Branch<K, U>,

@@ -14,6 +14,7 @@ fn Branch.park_by_shortcut<K: Key + Ordered + Copy + Owned, U: Update>(
   claim @keeps_shape_of(old self, (old updates).size - result.size, limits)
   claim @waiting == old @waiting + (old updates).size - result.size
   claim @agrees_with(shortcuts) and @has_nodes_of(old self)
+  claim if (old self).has_no_range_update() { @has_no_range_update() }
   claim every keyed in result { not @can_take_shortcut(keyed.key, shortcuts) }
 
   // Once the others are applied too, it's as if they had all been applied in order.
@@ -75,6 +76,7 @@ inline fn Branch.park_by_slot(
   proved require @children[target.child].batch.messages.is_empty()
   claim @parks_one_in(old self, target.child, full_batch)
   claim @has_nodes_of(old self) and identical(@tags, old @tags)
+  claim if (old self).has_no_range_update() { @has_no_range_update() }
   claim every key: K {
     identical(@value(key), (old keyed).effect(key, (old self).value(key)))
   }
@@ -105,6 +107,7 @@ internal fn Branch.report_to<K: Key + Ordered + Copy + Owned, U: Update>(
   claim @agrees_with(shortcuts)
   claim identical(self, Branch { ..old self, tags: @tags })
   claim @reads_like(old self)
+  claim if (old self).has_no_range_update() { @has_no_range_update() }
 
   shortcuts.catch_up(edit @tags.value)
 }

@@ -11,6 +11,10 @@ internal fn Branch.write(
 ) {
   proved require @is_balanced(limits) and not message.is_empty()
   claim @is_balanced(limits) and @keeps_shortcuts_of(old self)
+  claim if (old self).has_no_range_update() and old message is not :update_range(_) {
+    @has_no_range_update()
+  }
+
   claim if (old self).buffers_fit(limits.buffer) { @buffers_fit(limits.buffer) }
   claim every key: K {
     identical(@value(key), (old message).effect(key, (old self).value(key)))
@@ -31,6 +35,7 @@ internal fn Branch.write_updates<K: Key + Ordered + Copy + Owned, U: Update>(
   proved require @is_balanced(limits) and @agrees_with(shortcuts)
   proved require updates.size <= max_settled_batch
   claim @is_balanced(limits) and @can_report_to(shortcuts)
+  claim if (old self).has_no_range_update() { @has_no_range_update() }
   claim if (old self).buffers_fit(limits.buffer) { @buffers_fit(limits.buffer) }
   claim every key: K {
     identical(@value(key), replay_updates(old updates, key, (old self).value(key)))
@@ -59,6 +64,7 @@ internal fn Branch.flush(edit self, limits: Limits, edit stats: Stats) {
   proved require @is_balanced(limits)
   claim @rearranges(old self)
   claim @is_drained() and @is_balanced(limits)
+  claim @has_no_range_update() by { drained_has_no_range_update(self) }
   claim if (old self).buffers_fit(limits.buffer) { @buffers_fit(limits.buffer) }
 
   @drain(limits, edit stats)
@@ -283,7 +289,7 @@ fn Branch.park_range_update(
   claim @keeps_shape_of(old self, 1, limits)
   claim @keeps_shortcuts_of(old self)
   claim every bound: Bound<K> {
-    if (old self).obeys(bound) and bound.admits_range(ranged.range) { @obeys(bound) }
+    if (old self).obeys(bound) and bound.admits_range_update(ranged.range) { @obeys(bound) }
   }
 
   claim every key: K {
@@ -302,7 +308,7 @@ fn Branch.park_range_update(
     invariant if (old self).notes_full_batches(limits) { @notes_full_batches(limits) }
     invariant @keeps_shortcuts_of(old self)
     invariant every bound: Bound<K> {
-      if (old self).obeys(bound) and bound.admits_range(ranged.range) { @obeys(bound) }
+      if (old self).obeys(bound) and bound.admits_range_update(ranged.range) { @obeys(bound) }
     }
 
     invariant every key: K {

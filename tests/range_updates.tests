@@ -238,6 +238,29 @@ test "the keys that a range update removes are freed by later writes, wherever t
   }
 }
 
+test "a range update waits through as many writes as the map holds, and a later one goes with it" {
+  var counts = flushed(each(Limits {}, Limits { buffer: 256 }), 10_000, 1)
+  counts.update_range(none, 100, :halve)
+  for _ in 0..9999 { counts.update(9999, :add(1)) }
+  counts.update_range(5000, 5100, :halve)
+  expect counts.shape().stored == 10_000
+
+  // The write that sends them still waits itself.
+  counts.update_range(200, 300, :halve)
+  expect counts.shape().stored == 9800
+}
+
+test "after a flush, a range update gets the whole of its wait" {
+  var counts = flushed(Limits {}, 10_000, 2)
+  for _ in 0..2 {
+    counts.flush()
+    counts.update_range(none, 100, :halve)
+    for _ in 0..10_000 { counts.update(9999, :add(1)) }
+  }
+
+  expect counts.shape().stored == 10_000
+}
+
 port Tickets {
   release(id: Int)
 }
