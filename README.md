@@ -194,6 +194,21 @@ every key. That grows with the map, to about 3 seconds for 50 million whole numb
 can't pause for that long, `flush` after each range update, which takes about 5 ms to add 1 to a
 million counters.
 
+The write that finds range updates overdue pauses to apply them. Here they cover the whole map, and
+the later writes all go to one key:
+
+| The longest write | Whole numbers | Text keys |
+|-|-:|-:|
+| With one overdue, which adds 1 | 3 ms | 4 ms |
+| With one overdue, which removes half of the keys | 13 ms | 26 ms |
+| With 31 overdue, which each remove about 30,000 | 115 ms | 300 ms |
+
+So the longest pause measured for a million keys is 300 ms. It too grows with the map. For 50
+million whole numbers, those three take 0.2, 0.7 and 6 seconds.
+
+The benchmark also counts each minute of 10,000 days, and halves each day once it's ten days old.
+That takes 0.6 seconds by range updates, and 2.0 by a scan and an update for each key.
+
 ### The last entry of a range
 
 bench/last.stet times `last` in maps of a million keys, at the default limits. The times are in

@@ -91,6 +91,44 @@ fn repeat_idle<K: Key + Ordered + Copy + Owned>(update: Edit, key_of: fn(Int) ->
   Console.print("  repeating {update}: median {times[48].micros()} us, longest {times[95].ms()} ms")
 }
 
+// Updates every key, and then writes to just one until those range updates have been overdue.
+fn time_overdue<K: Key + Ordered + Copy + Owned>(update: Edit, count: Int, key_of: fn(Int) -> K) {
+  var counts = Counts<K>.new(), rng = random.new(1), longest = 0s
+  for n in 0..key_count { counts.update(key_of(n), :add(1 << rng.below(count + 1))) }
+  counts.flush()
+  for _ in 0..count { counts.update_range(none, none, update) }
+  for _ in 0..=key_count {
+    longest = max(longest, timed(() => counts.update(key_of(0), :add(1))))
+  }
+
+  Console.print("  {count} of {update} overdue: longest {longest.ms()} ms")
+}
+
+// Counts each minute of 10,000 days, and halves each day's counters once they're ten days old.
+fn count_and_fade(halve: fn(edit Counts<Int>, Int, Int)) -> (Counts<Int>, Duration) {
+  var counts = Counts<Int>.new()
+  time = timed(() => {
+    for day in 0..10_000 {
+      for key in 1440 * day..1440 * (day + 1) { counts.update(key, :add(1)) }
+      if day >= 10 { halve(edit counts, 1440 * (day - 10), 1440 * (day - 9)) }
+    }
+  })
+
+  (counts, time)
+}
+
+fn compare_fading() {
+  (by_range, range_time) =
+    count_and_fade((edit counts, start, end) => { counts.update_range(start, end, :halve) })
+
+  (by_key, key_time) = count_and_fade((edit counts, start, end) => {
+    for key in take counts.scan(start, end).map(entry => entry.key) { counts.update(key, :halve) }
+  })
+
+  if by_range.scan().list() != by_key.scan().list() { fail MapsDiffer {} }
+  Console.print("Fading old days: {range_time.ms()} ms, or {key_time.ms()} by key")
+}
+
 fn time_reads<K: Key + Ordered + Copy + Owned>(waiting: Int, key_of: fn(Int) -> K) {
   var counts = Counts<K>.new(), rng = random.new(1), got = 0, scanned = 0
   for n in 0..key_count { counts.update(key_of(n), :add(1)) }
@@ -112,11 +150,16 @@ fn time_all<K: Key + Ordered + Copy + Owned>(title: Str, key_of: fn(Int) -> K) {
     for amount in [1, 100] { compare_halving(spread, amount, key_of) }
   }
 
-  for update in [Edit.add(1), Edit.halve] { repeat_idle(update, key_of) }
+  for update in [Edit.add(1), Edit.halve] {
+    repeat_idle(update, key_of)
+    for count in [1, 31] { time_overdue(update, count, key_of) }
+  }
+
   for waiting in [0, 1, 31] { time_reads(waiting, key_of) }
 }
 
 fn main() {
   time_all("Whole numbers", n => n)
   time_all("Text", n => "/site/page/{n}")
+  compare_fading()
 }
