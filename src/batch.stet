@@ -2,7 +2,7 @@
 
 import ./bound { Bound }
 import ./change { Update, outcome }
-import ./message { Message, all_obey, apply_messages, replay, replay_outside }
+import ./message { Message, all_obey, apply_messages, overwrite_hides, replay, replay_unreached }
 import ./range { Range, reaches, stays_below }
 
 pub data KeyedUpdate<K, U> { key: K, update: U }
@@ -27,13 +27,16 @@ pub type Batch<K: Ordered + Copy + Owned, U: Update> {
   // doesn't change while they wait.
   pub readonly reach: Size = 0,
 
-  has_overwrite: Bool = false,
+  // No message from here on is a put, a removal or a deletion, so a read needn't look for one
+  // there.
+  overwrites_end: Size = 0,
 }
   claim @slots.size == @slot_updates.size
   claim @size == @slots.size + @updates.size + @messages.size
   claim every message in @messages { not message.is_empty() }
   claim if @messages.is_empty() { @reach == 0 }
-  claim @has_overwrite == @messages.any(message => message.is_overwrite())
+  claim @overwrites_end <= @messages.size
+  claim every at in @overwrites_end..@messages.size { not @messages[at].is_overwrite() }
 
 pub fn Batch.new() -> Batch<K, U> { Batch {} }
 
@@ -65,7 +68,7 @@ pub inline fn Batch.prefetch_slot_end(self) {
 internal fn Batch.add(edit self, take message: Message<K, U>, reach: Size = 0) {
   proved require not message.is_empty()
 
-  @has_overwrite |= message.is_overwrite()
+  if message.is_overwrite() { @overwrites_end = @messages.size + 1 }
   @messages.push(message)
   @messages.prefetch(@messages.size + 1)
   @size += 1
@@ -143,22 +146,20 @@ pub inline fn Batch.messages_for(self, key: K) -> [Message<K, U>] {
     identical(replay(result, key, value), replay(@messages, key, value))
   }
 
-  claim every at in 1..result.size { not (result[at].is_overwrite() and result[at].reaches(key)) }
+  claim every at in 1..result.size { not result[at].overwrites(key) }
 
-  // With nothing to leave out, a search would only compare a busy key's messages twice.
-  if not @has_overwrite { return @messages }
-  var start = 0, end = 0
-  for at, message in @messages {
-    invariant 0 <= start <= end <= at
-    invariant every value: U.Value? {
-      done = replay(@messages[..at], key, value)
-      identical(replay(@messages[start..end], key, value), done)
-        and identical(replay(@messages[start..at], key, value), done)
-    }
-
-    if message.reaches(key) {
-      if end == 0 or message.is_overwrite() { start = at }
-      end = at + 1
+  // It ends at the key's last message, so that few are compared both here and when they're applied.
+  last = @messages.find_last_where(message => message.reaches(key))
+  end = if last is some(at) { at + 1 } else { 0 }
+  may_overwrite = @messages[..min(end, @overwrites_end)]
+  start = may_overwrite.find_last_where(message => message.overwrites(key)) else 0
+  prove every value: U.Value? {
+    identical(replay(@messages[start..end], key, value), replay(@messages, key, value))
+  } by {
+    replay_unreached(@messages, end, key, value)
+    if start > 0 {
+      overwrite_hides(@messages[..end], start, key, value)
+      overwrite_hides(@messages[start..end], 0, key, value)
     }
   }
 

@@ -23,8 +23,8 @@ pub inline fn History.followed_by(self, batch: Batch<K, U>, key: K) -> History<K
   claim identical(result.value(key), batch.effect(key, @value(key)))
 
   messages = batch.messages_for(key)
-  if messages.first() is some(first) and first.is_overwrite() and first.reaches(key) {
-    proof overwrite_hides(messages, key, replay_updates(batch.updates, key, @value(key)))
+  if messages.first() is some(first) and first.overwrites(key) {
+    proof overwrite_hides(messages, 0, key, replay_updates(batch.updates, key, @value(key)))
     return :overwritten(messages)
   }
 

@@ -52,6 +52,8 @@ pub inline fn Message.is_overwrite(self) -> Bool {
   }
 }
 
+pub inline fn Message.overwrites(self, key: K) -> Bool { @is_overwrite() and @reaches(key) }
+
 // Whether this is a deletion whose range has no keys. A scan couldn't get past one.
 pub fn Message.is_empty(self) -> Bool { self is :delete(range) and range.is_empty() }
 
@@ -138,14 +140,28 @@ pub proof fn deletion_hides<K: Ordered + Copy + Owned, U: Update>(
   if at < batch.size - 1 { deletion_hides(batch[..batch.size - 1], at, key, value) }
 }
 
-// After an overwrite, it doesn't matter what value the key had.
+// After an overwrite, it doesn't matter what happened to the key before.
 pub proof fn overwrite_hides<K: Ordered + Copy + Owned, U: Update>(
   batch: [Message<K, U>],
+  at: Int,
   key: K,
   value: U.Value?,
 ) {
-  require batch.size > 0 and batch[0].is_overwrite() and batch[0].reaches(key)
-  claim identical(replay(batch, key, value), replay(batch, key, none))
+  require 0 <= at < batch.size and batch[at].overwrites(key)
+  claim identical(replay(batch, key, value), replay(batch[at..], key, none))
 
-  if batch.size > 1 { overwrite_hides(batch[..batch.size - 1], key, value) }
+  if at < batch.size - 1 { overwrite_hides(batch[..batch.size - 1], at, key, value) }
+}
+
+// The messages after a key's last one do nothing to it.
+pub proof fn replay_unreached<K: Ordered + Copy + Owned, U: Update>(
+  batch: [Message<K, U>],
+  end: Int,
+  key: K,
+  value: U.Value?,
+) {
+  require 0 <= end <= batch.size and every at in end..batch.size { not batch[at].reaches(key) }
+  claim identical(replay(batch, key, value), replay(batch[..end], key, value))
+
+  if end < batch.size { replay_unreached(batch[..batch.size - 1], end, key, value) }
 }
