@@ -67,6 +67,11 @@ pub inline fn Batch.prefetch_slot_end(self) {
 
 internal fn Batch.add(edit self, take message: Message<K, U>, reach: Size = 0) {
   proved require not message.is_empty()
+  claim every key: K {
+    every value: U.Value? {
+      identical(@effect(key, value), (old message).effect(key, (old self).effect(key, value)))
+    }
+  }
 
   if message.is_overwrite() { @overwrites_end = @messages.size + 1 }
   @messages.push(message)
