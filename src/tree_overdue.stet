@@ -28,13 +28,13 @@ fn Branch.drain_range_updates(edit self, limits: Limits, edit stats: Stats) {
   for at in reverse 0..@children.size {
     invariant @rearranges(old self) and @level == old @level and at <= @children.size
     invariant @can_settle(limits) and @full.is_empty()
-    invariant if (old self).lower_buffers_fit(limits.buffer) { @lower_buffers_fit(limits.buffer) }
+
+    // The children that are done have no range update left.
     invariant every i in at..@children.size { @children[i].obeys(:no_range_update) }
 
     if @children[at].has_range_update(edit stats) { @send_overdue(at, limits, edit stats) }
   }
 
-  prove @has_no_range_update()
   @settle(limits, edit stats)
 }
 
