@@ -195,6 +195,10 @@ fn Branch.join_children(edit self, at: Size, edit stats: Stats) {
   @tags.replace_children(at, at + 2, 1)
   @children[at].node.append(pivot, take next.node)
   stats.count_join()
+
+  // Without these, the proof isn't found for some of a caller's types.
+  proof child_cut(old self, self, at)  // A join is a cut in reverse.
+  proof join_keeps_shortcuts(self, old self, at)
 }
 
 // The pivot has to be above all of this node's keys, and not above any of the next one's.

@@ -190,6 +190,22 @@ pub spec fn Branch.keeps_shortcuts_of(self, before: Branch<K, U>) -> Bool {
       })
 }
 
+// A join ends the shortcuts to its two children, and the others move with theirs.
+proof fn join_keeps_shortcuts<K: Ordered + Copy + Owned, U: Update>(
+  after: Branch<K, U>,
+  before: Branch<K, U>,
+  at: Int,
+) {
+  require after.joins_children_of(before, at)
+  require after.tags.children.size == before.tags.children.size
+  require every tag, child in before.tags.children {
+    after.tags.children[tag]
+      == if child > at + 1 { child - 1 } else if child >= at { -1 } else { child }
+  }
+
+  claim every key: K { after.keeps_shortcuts_to(key, before) }
+}
+
 // A shortcut leads to the same child that a search of the pivots would.
 proof fn is_owner<K: Ordered + Copy + Owned, U: Update>(
   branch: Branch<K, U>,

@@ -257,6 +257,12 @@ fn Branch.drop_between(edit self, first: Size, last: Size) {
   @waiting -= @children[first + 1..last].sum(child => child.batch.size)
   @tally.subtract(total_tally(@children[first + 1..last]))
   @children.remove_range(first + 1, last)
+
+  // Without this, the proof isn't found for some of a caller's types.
+  prove @waiting == @children.sum(child => child.batch.size)
+    and @tally.stored == @children.sum(child => child.node.tally().stored)
+    and @tally.reached == @children.sum(child => child.node.tally().reached + child.batch.reach)
+
   @pivots.remove_range(first + 1, last)
   @tags.replace_children(first + 1, last, 0)
   @full.retain(at => at <= first or last <= at)
