@@ -27,8 +27,8 @@ None.
     had been applied at once, in order.
 15. No read's time depends on the size of a value that a put, a removal or a range deletion has done
     away with.
-16. So long as I keep writing, keys that a range update removes don't pile up without limit. It waits
-    through at most as many later writes as the map's size when it was made, wherever those go.
+16. So long as I keep writing, keys that a range update removes don't pile up without limit. It
+    waits through no more later writes than the map's size when it was made, wherever those go.
 
 ## Other rules that a user would notice
 - A read doesn't add to the map's statistics. It reports the nodes that it touched with its answer.
@@ -51,6 +51,8 @@ None.
   batch, the call applies it to no entry, and touches only the root if no earlier one is overdue.
 - Range updates don't count toward the half in rule 8, and never hold a deletion back. A key that
   one removes may stay stored until the update reaches its leaf.
+- Range updates share one countdown for rule 16, so a later one may wait for less than the map's
+  size. Only a flush stops it early, even if the one that started it has gone down with its batches.
 - A range update's `apply` is never given a missing value.
 - `apply` may run more than once for an update, since each read applies those that are waiting. It
   may never run, if a later put, removal or range deletion does away with its result.

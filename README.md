@@ -257,10 +257,11 @@ These are proved inside the tree:
   only tested.
 - Apart from `flush` and the joining of two nodes, a buffer only sends its largest batch, one with a
   range deletion in it, or one with at least 32 range updates. One whose limit is over 512 also
-  sends those that it has marked as full. And when range updates are overdue, a batch goes if one
-  is waiting in or below it.
-- A range update reaches its leaves in time. It starts a countdown from the map's size, unless a
-  shorter one is running. Each write takes one off, and when that ends, no range update is waiting.
+  sends those that it has marked as full. The only other batches to go are those with a range update
+  in or below them, when range updates are overdue.
+- A range update reaches its leaves in time. It starts a countdown from one more than the map's
+  size, unless a shorter one is running. Each later write takes at least one off, and at 0, no range
+  update is waiting.
 - When a call returns, each batch has fewer than 32 range deletions and range updates in all.
 - Adding a range update to a buffer changes no node below it, and takes at most one place in each
   child's batch. If that fills a batch or the buffer, the same call then sends writes down.

@@ -94,7 +94,7 @@ pub fn DeferredMap.delete_range(edit self, take start: K?, take end: K?) {
 
 // Applies an update to each key from `start` up to, but not including, `end`, without reading any
 // of them now. A side that's none has no limit. It makes no key, and keys that are written
-// afterward aren't affected.
+// afterward aren't affected. It waits through no more later writes than the map's size now.
 pub fn DeferredMap.update_range<K: Key + Ordered + Copy + Owned, U: Update + Copy>(
   edit self,
   take start: K?,
