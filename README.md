@@ -199,11 +199,11 @@ the later writes all go to one key:
 
 | The longest write | Whole numbers | Text keys |
 |-|-:|-:|
-| With one overdue, which adds 1 | 3 ms | 4 ms |
-| With one overdue, which removes half of the keys | 13 ms | 26 ms |
-| With 31 overdue, which each remove about 30,000 | 115 ms | 300 ms |
+| With one overdue, which adds 1 | 4 ms | 6 ms |
+| With one overdue, which removes half of the keys | 14 ms | 35 ms |
+| With 31 overdue, which each remove about 30,000 | 120 ms | 380 ms |
 
-So the longest pause measured for a million keys is 300 ms. It too grows with the map. For 50
+So the longest pause measured for a million keys is 380 ms. It too grows with the map. For 50
 million whole numbers, those three take 0.2, 0.7 and 6 seconds.
 
 The benchmark also counts each minute of 10,000 days, and halves each day once it's ten days old.
