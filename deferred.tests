@@ -1,20 +1,13 @@
 import random
-import ./src/samples { LogEdit }
+import ./tests/helpers/counts { Counts, TextCounts, pairs }
+import ./tests/helpers/logs { LogEdit }
 
 type Logs = DeferredMap<Int, LogEdit>
 
-data Add { amount: Int }
-
-Add is Update {
-  Value = Int
-
-  fn apply(self, take value: Int?) -> Int? { (value else 0) + @amount }
-}
-
 test "a counter starts from a missing value" {
-  var visits = DeferredMap<Text, Add>.new()
-  visits.update("/home", Add { amount: 2 })
-  visits.update("/home", Add { amount: 3 })
+  var visits = TextCounts.new()
+  visits.update("/home", :add(2))
+  visits.update("/home", :add(3))
   expect visits.get("/home") == 5 and visits.get("/about") is none
 }
 
@@ -94,13 +87,12 @@ test "a map keeps the limits that it's given, and its buffer fills at that size"
 }
 
 test "a scan merges stored entries with waiting writes, in order of key" {
-  var visits = DeferredMap<Text, Add>.new(Limits { buffer: each(0..8), fanout: 3, leaf: 1 })
-  for page in ["d", "b", "", "c", "b", "e"] { visits.update(page, Add { amount: 1 }) }
+  var visits = TextCounts.new(Limits { buffer: each(0..8), fanout: 3, leaf: 1 })
+  for page in ["d", "b", "", "c", "b", "e"] { visits.update(page, :add(1)) }
   visits.delete_range("c", "e")
-  visits.update("d", Add { amount: 7 })
+  visits.update("d", :add(7))
 
-  counts = visits.scan().map(entry => (entry.key, entry.value))
-  expect counts == [("", 1), ("b", 2), ("d", 7), ("e", 1)]
+  expect pairs(visits) == [("", 1), ("b", 2), ("d", 7), ("e", 1)]
   expect visits.scan("b", "e").map(entry => entry.key) == ["b", "d"]
   expect visits.scan("c").first()?.key == "d"
   expect visits.scan(end: "").count() == 0 and visits.scan("e", "b").count() == 0
@@ -158,7 +150,7 @@ test "a scan doesn't visit the leaves under a waiting deletion" {
 }
 
 test "removed keys don't pile up in front of a scan" {
-  var counts = DeferredMap<Int, Add>.new()
+  var counts = Counts.new()
   for key in 0..100_000 { counts.put(key, 1) }
   for key in 0..99_000 { counts.remove(key) }
 
@@ -170,9 +162,9 @@ test "removed keys don't pile up in front of a scan" {
 test "deleted slices of old keys don't keep their memory" {
   set_time_limit(120s)
   (limits, slice) = (each(Limits {}, Limits { fanout: 8, leaf: 128 }), each(50, 1024, 3000))
-  var counts = DeferredMap<Int, Add>.new(limits)
+  var counts = Counts.new(limits)
   for key in 0..60_000 {
-    counts.update(key, Add { amount: 1 })
+    counts.update(key, :add(1))
     if key % slice == 0 { counts.delete_range(key - 6000 - slice, key - 6000) }
   }
 
@@ -182,8 +174,8 @@ test "deleted slices of old keys don't keep their memory" {
 }
 
 test "a deletion across two leaves waits above each one that it reaches only a little of" {
-  var counts = DeferredMap<Int, Add>.new()
-  for key in 0..5000 { counts.update(key, Add { amount: 1 }) }
+  var counts = Counts.new()
+  for key in 0..5000 { counts.update(key, :add(1)) }
   counts.flush()
 
   // The first leaf has the keys below 1,280. If only ten are left, it's joined to the second.
@@ -193,7 +185,7 @@ test "a deletion across two leaves waits above each one that it reaches only a l
 }
 
 test "a deletion that searches a leaf counts it as touched, even if it then waits" {
-  var counts = DeferredMap<Int, Add>.new()
+  var counts = Counts.new()
   for key in 0..100 { counts.put(key, 1) }
   counts.flush()
 
@@ -203,8 +195,8 @@ test "a deletion that searches a leaf counts it as touched, even if it then wait
 }
 
 // Two such maps look the same from their roots, as each has one leaf of four keys.
-fn with_four_keys(edit rng: random.Rng) -> DeferredMap<Int, Add> {
-  var counts = DeferredMap<Int, Add>.new()
+fn with_four_keys(edit rng: random.Rng) -> Counts {
+  var counts = Counts.new()
   for tens in 0..4 { counts.put(10 * tens + rng.below(10), 1) }
   counts.flush()
   counts
@@ -218,7 +210,7 @@ test "a write that depends on what a leaf holds has touched more than the root" 
     before = twins[0].stats.nodes_touched
     for edit counts in twins {
       match kind {
-        0 => counts.update(key, Add { amount: 1 })
+        0 => counts.update(key, :add(1))
         1 => counts.put(key, 1)
         2 => counts.remove(key)
         3 => counts.delete_range(none, key)
@@ -234,15 +226,15 @@ test "a write that depends on what a leaf holds has touched more than the root" 
 }
 
 test "a small map holds few waiting writes, however large its buffer is" {
-  var counts = DeferredMap<Int, Add>.new()
-  for n in 0..5000 { counts.update(n % 3, Add { amount: 1 }) }
+  var counts = Counts.new()
+  for n in 0..5000 { counts.update(n % 3, :add(1)) }
   expect counts.shape()
     == Shape { height: 2, nodes: 2, stored: 3, waiting: 392, fullest_buffer: 392 }
 }
 
 test "a leaf limit may be larger than a leaf has slots for" {
-  var counts = DeferredMap<Int, Add>.new(Limits { leaf: 1 << 40 })
-  for key in 0..70_000 { counts.update(key, Add { amount: key }) }
+  var counts = Counts.new(Limits { leaf: 1 << 40 })
+  for key in 0..70_000 { counts.update(key, :add(key)) }
   expect counts.scan().count() == 70_000 and counts.get(69_000) == 69_000
 }
 
@@ -364,7 +356,7 @@ test "it agrees over a long run" (seed: u64) {
 test "it agrees at the default limits, and in a tree with buffers on three levels" {
   set_time_limit(120s)
   (limits, height) = each((Limits {}, 2), (Limits { buffer: 512, fanout: 32, leaf: 256 }, 4))
-  var counts = DeferredMap<Int, Add>.new(limits)
+  var counts = Counts.new(limits)
   var model = List.filled(400_000, 0)
   var rng = random.new(1)
   for step in 1..=500_000 {
@@ -374,7 +366,7 @@ test "it agrees at the default limits, and in a tree with buffers on three level
       counts.delete_range(key, end)
       model[key..end].fill(0)
     } else {
-      counts.update(key, Add { amount: step })
+      counts.update(key, :add(step))
       model[key] += step
     }
 

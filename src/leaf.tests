@@ -1,5 +1,5 @@
 import ./change { Change }
-import ./samples { LogEdit }
+import /tests/helpers/logs { LogEdit }
 
 fn leaf_of(keys: [Int]) -> Leaf<Int, LogEdit> {
   var leaf = Leaf<Int, LogEdit>.new()

@@ -1,6 +1,6 @@
 import ./batch { Batch, KeyedUpdate }
 import ./leaf { Known }
-import ./samples { LogEdit }
+import /tests/helpers/logs { LogEdit }
 
 // Has the tags learn that a child's leaf has these busy keys, in its first slots.
 fn learn(edit tags: LeafTags<Int>, child: Size, keys: [Int]) {

@@ -1,6 +1,7 @@
 import random
 import ./change { Update }
-import ./samples { LogEdit, any_buffer }
+import ./samples { any_buffer }
+import /tests/helpers/logs { LogEdit }
 
 type Tree = Branch<Int, LogEdit>
 

@@ -1,28 +1,18 @@
 // Deleted keys and waiting deletions mustn't pile up, since they keep their memory and each scan
 // has to step over them.
 
-import deferred { DeferredMap, Limits, Update }
+import deferred { Limits }
 import random
+import ./helpers/counts { Counts, GroupedCounts, count_keys, flushed, pairs }
 import /src/samples { any_buffer }
 
-data Add { amount: Int }
-
-Add is Update {
-  Value = Int
-
-  fn apply(self, take count: Int?) -> Int? { (count else 0) + @amount }
-}
-
-// A key is a group, such as a minute or a user, and a number within that.
-type Counts = DeferredMap<(Int, Int), Add>
-
-fn add_group(edit counts: Counts, group: Int, size: Int) {
-  for n in 0..size { counts.update((group, n), Add { amount: 1 }) }
+fn add_group(edit counts: GroupedCounts, group: Int, size: Int) {
+  for n in 0..size { counts.update((group, n), :add(1)) }
 }
 
 test "old minutes are freed when each one's range stops short of the next" {
   set_time_limit(120s)
-  var counts = Counts.new()
+  var counts = GroupedCounts.new()
   for minute in 0..1000 {
     add_group(edit counts, minute, 64)
     counts.delete_range((minute - 60, 0), (minute - 60, Int.max_value()))
@@ -34,7 +24,7 @@ test "old minutes are freed when each one's range stops short of the next" {
 
 test "a scan touches few nodes once every user has been deleted, in any order" {
   set_time_limit(120s)
-  var counts = Counts.new(), users = List.filled_by(4000, user => user), rng = random.new(1)
+  var counts = GroupedCounts.new(), users = List.filled_by(4000, user => user), rng = random.new(1)
   for user in users { add_group(edit counts, user, 50) }
   rng.shuffle(edit users)
   for user in users { counts.delete_range((user, 0), (user + 1, 0)) }
@@ -45,10 +35,10 @@ test "a scan touches few nodes once every user has been deleted, in any order" {
 
 // Fills a map with groups, and then deletes all but the first `kept` keys of each. The groups' size
 // and order are drawn, and so is whether one range ends where the next begins.
-fn after_deleting(edit rng: random.Rng, limits: Limits, max_size: Int, kept: Int) -> Counts {
+fn after_deleting(edit rng: random.Rng, limits: Limits, max_size: Int, kept: Int) -> GroupedCounts {
   // Groups whose size is a power of two line up with the leaves.
   size = if rng.chance(0.5) { max_size >> rng.below(4) } else { 2 + rng.below(max_size - 1) }
-  var counts = Counts.new(limits), groups = List.filled_by(20_000 / size, group => group)
+  var counts = GroupedCounts.new(limits), groups = List.filled_by(20_000 / size, group => group)
   for group in groups { add_group(edit counts, group, size) }
   if rng.chance(0.5) { counts.flush() }
 
@@ -103,7 +93,7 @@ test "no mix of updates and range deletions leaves half of the stored entries de
   for _ in 0..200 {
     start = rng.below(is_live.size)
     end = min(start + 1 + rng.below(max_width), is_live.size)
-    if has_range_updates { counts.update_range(start - 50, end + 50, Add { amount: 1 }) }
+    if has_range_updates { counts.update_range(start - 50, end + 50, :add(1)) }
     is_update = rng.below(100) < percent_updates
     if is_update { count_keys(edit counts, start, end) } else { counts.delete_range(start, end) }
     is_live[start..end].fill(is_update)
@@ -118,7 +108,7 @@ test "no mix of updates and range deletions leaves half of the stored entries de
 // A scan starts a new page at each end of a waiting deletion, and each page looks through them all.
 test "trimming each user's log doesn't make a scan go through each leaf hundreds of times" {
   set_time_limit(120s)
-  var counts = Counts.new()
+  var counts = GroupedCounts.new()
   for user in 0..4000 { add_group(edit counts, user, 5) }
   counts.flush()
   for user in 0..4000 { counts.delete_range((user, 0), (user, 1)) }
@@ -132,7 +122,7 @@ test "no mix of writes makes a scan touch each node very often" (seed: u64) {
   set_time_limit(120s)
   var rng = random.new(seed)
   (fanout, leaf) = (3 << rng.below(11), 512 << rng.below(6))
-  var counts = Counts.new(Limits { buffer: any_buffer(edit rng), fanout, leaf })
+  var counts = GroupedCounts.new(Limits { buffer: any_buffer(edit rng), fanout, leaf })
   for user in 0..2000 { add_group(edit counts, user, 5) }
 
   // Some of these deletions overlap, and some find no key.
@@ -158,26 +148,14 @@ test "at the advised limits, most removed keys are freed" (seed: u64) {
   var rng = random.new(seed)
   (fanout, leaf) = (3 << rng.below(11), 1 << rng.below(8))
   buffer = if leaf == 128 { 513 << rng.below(12) } else { min(fanout, 32) * leaf / 16 }
-  var counts = Counts.new(Limits { buffer, fanout, leaf }), keys = List.filled_by(10_000, n => n)
+  var counts = GroupedCounts.new(Limits { buffer, fanout, leaf })
+  var keys = List.filled_by(10_000, n => n)
   add_group(edit counts, 0, keys.size)
   counts.flush()
 
   if rng.chance(0.5) { rng.shuffle(edit keys) }
   for n in keys { counts.remove((0, n)) }
   expect counts.shape().stored < keys.size / 10
-}
-
-type Numbered = DeferredMap<Int, Add>
-
-fn count_keys(edit counts: Numbered, start: Int, end: Int) {
-  for key in start..end { counts.update(key, Add { amount: 1 }) }
-}
-
-fn flushed(limits: Limits, key_count: Int) -> Numbered {
-  var counts = Numbered.new(limits)
-  count_keys(edit counts, 0, key_count)
-  counts.flush()
-  counts
 }
 
 const sample_limits: List<Limits> = [
@@ -190,7 +168,7 @@ const sample_limits: List<Limits> = [
 
 test "old days are freed when one deletion thins each to its first minute" {
   set_time_limit(120s)
-  var counts = Numbered.new(each(sample_limits))
+  var counts = Counts.new(each(sample_limits))
   for day in 0..1000 {
     count_keys(edit counts, 1440 * day, 1440 * (day + 1))
     if day >= 10 { counts.delete_range(1440 * (day - 10) + 1, 1440 * (day - 9)) }
@@ -204,7 +182,7 @@ test "old days are freed when one deletion thins each to its first minute" {
 
 test "keys that expire slice by slice are freed, however small the buffer is" {
   set_time_limit(120s)
-  var counts = Numbered.new(each(sample_limits))
+  var counts = Counts.new(each(sample_limits))
   for counted in 1000..=1_000_000 by 1000 {
     count_keys(edit counts, counted - 1000, counted)
     counts.delete_range(counted - 61_000, counted - 60_000)
@@ -217,7 +195,7 @@ test "keys that expire slice by slice are freed, however small the buffer is" {
 
 test "a small buffer stores nothing once every slice has been deleted, in any order" {
   set_time_limit(120s)
-  var counts = Numbered.new(Limits { buffer: 512 })
+  var counts = Counts.new(Limits { buffer: 512 })
   count_keys(edit counts, 0, 200_000)
 
   var groups = List.filled_by(4000, group => group), rng = random.new(each(1, 2, 3))
@@ -239,8 +217,8 @@ test "a deletion that spares one key goes down at once, and leaves a later write
   counts.delete_range(1, 1000)
   expect counts.shape().stored == 1 and counts.shape().waiting == 0
 
-  counts.update(500, Add { amount: 7 })
-  expect counts.scan().map(entry => (entry.key, entry.value)) == [(0, 1), (500, 7)]
+  counts.update(500, :add(7))
+  expect pairs(counts) == [(0, 1), (500, 7)]
   counts.flush()
-  expect counts.scan().map(entry => (entry.key, entry.value)) == [(0, 1), (500, 7)]
+  expect pairs(counts) == [(0, 1), (500, 7)]
 }

@@ -3,6 +3,7 @@
 
 import deferred { DeferredMap, Entry, Limits, Update }
 import random { Rng }
+import ./helpers/counts { entry }
 import /src/samples { any_buffer }
 
 data Spend { amount: u64 }
@@ -27,8 +28,6 @@ fn quotas_of_ten(last_key: Int) -> DeferredMap<Int, Spend> {
   quotas.flush()
   quotas
 }
-
-fn entry(key: Int, value: u64) -> Entry<Int, u64> { Entry { key, value } }
 
 test "last passes a key that was spent from and then deleted by range" {
   var quotas = quotas_of_ten(3)

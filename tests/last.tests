@@ -1,21 +1,8 @@
 // What the last entry of a range is, and how many nodes it takes to find.
 
-import deferred { DeferredMap, Entry, LastLookup, Limits, Update }
+import deferred { Entry, LastLookup, Limits }
 import random
-
-data Add { amount: Int }
-
-// A count that comes to 0 is removed.
-Add is Update {
-  Value = Int
-
-  fn apply(self, take count: Int?) -> Int? {
-    sum = (count else 0) + @amount
-    if sum == 0 { none } else { sum }
-  }
-}
-
-type Counts = DeferredMap<Int, Add>
+import ./helpers/counts { Counts, GroupedCounts, entry, flushed }
 
 const sample_limits: List<Limits> = [
   Limits {},
@@ -23,8 +10,6 @@ const sample_limits: List<Limits> = [
   Limits { buffer: 1, fanout: 3, leaf: 2 },
   Limits { buffer: 16, fanout: 3, leaf: 2 },
 ]
-
-fn entry(key: Int, value: Int) -> Entry<Int, Int> { Entry { key, value } }
 
 test "its range leaves out the upper end, and may be open, empty or reversed" {
   var counts = Counts.new(each(sample_limits))
@@ -39,15 +24,15 @@ test "its range leaves out the upper end, and may be open, empty or reversed" {
 
 test "it sees waiting updates and range updates" {
   var counts = Counts.new(each(sample_limits))
-  counts.update(2, Add { amount: 4 })
+  counts.update(2, :add(4))
   counts.flush()
-  counts.update(2, Add { amount: 3 })
+  counts.update(2, :add(3))
   expect counts.last() == entry(2, 7)
 
-  counts.update(9, Add { amount: 1 })
+  counts.update(9, :add(1))
   expect counts.last() == entry(9, 1)
 
-  counts.update_range(none, none, Add { amount: 10 })
+  counts.update_range(none, none, :add(10))
   expect counts.last() == entry(9, 11) and counts.last(end: 9) == entry(2, 17)
 }
 
@@ -65,7 +50,7 @@ test "it passes over deleted and removed keys" {
 test "among a million keys it touches at most four nodes, and stepping back changes nothing" {
   set_time_limit(120s)
   var counts = Counts.new()
-  for key in 0..2_000_000 by 2 { counts.update(key, Add { amount: 1 }) }
+  for key in 0..2_000_000 by 2 { counts.update(key, :add(1)) }
   counts.flush()
   expect counts.lookup_last() == LastLookup { entry: entry(1_999_998, 1), nodes_touched: 2 }
   for end in 1..=10_000 {
@@ -73,7 +58,7 @@ test "among a million keys it touches at most four nodes, and stepping back chan
     expect found.entry == entry((end - 1) / 2 * 2, 1) and found.nodes_touched <= 4
   }
 
-  counts.update(1_999_996, Add { amount: 5 })
+  counts.update(1_999_996, :add(5))
   (stats, shape) = (copy counts.stats, counts.shape())
   var end: Int? = none
   for step in 0..20 {
@@ -86,7 +71,7 @@ test "among a million keys it touches at most four nodes, and stepping back chan
 }
 
 test "it finds a user's last event" {
-  var events = DeferredMap<(Int, Int), Add>.new(each(sample_limits))
+  var events = GroupedCounts.new(each(sample_limits))
   for i, key in [(7, 100), (7, 250), (8, 0), (10, 5)] { events.put(key, i + 1) }
   expect events.last((7, 0), (8, 0)) == Entry { key: (7, 250), value: 2 }
   expect events.last((9, 0), (10, 0)) is none
@@ -100,13 +85,6 @@ test "an open range reaches the smallest and largest keys" {
   expect counts.last(end: Int.min_value()) is none
 }
 
-fn flushed(limits: Limits, key_count: Int) -> Counts {
-  var counts = Counts.new(limits)
-  for key in 0..key_count { counts.put(key, 1) }
-  counts.flush()
-  counts
-}
-
 test "it doesn't visit the nodes under a waiting deletion, but finds what's written there later" {
   var counts = flushed(Limits { buffer: 16, fanout: 4, leaf: 16 }, 5000)
   (start, end) = each((4800, 5000), (2110, 2300))
@@ -118,7 +96,7 @@ test "it doesn't visit the nodes under a waiting deletion, but finds what's writ
   found = counts.lookup_last(none, end)
   expect found.entry == entry(start - 1, 1) and found.nodes_touched <= 2 * shape.height
 
-  counts.update(start + 50, Add { amount: 7 })
+  counts.update(start + 50, :add(7))
   expect counts.last(none, end) == entry(start + 50, 7)
 }
 
@@ -136,8 +114,8 @@ test "a leaf counts once, however many deletions and removals are waiting above 
 // This is where the limit on nodes has to give way, as NOTES.md says.
 test "if a waiting range update removes all but the first key, it visits each node once" {
   var counts = flushed(each(Limits {}, Limits { fanout: 4, leaf: 128 }), 10_000)
-  counts.update(0, Add { amount: 5 })
-  counts.update_range(none, none, Add { amount: -1 })
+  counts.update(0, :add(5))
+  counts.update_range(none, none, :decrement)
   expect counts.lookup_last()
     == LastLookup { entry: entry(0, 5), nodes_touched: counts.shape().nodes }
 
@@ -157,8 +135,8 @@ test "stepping back past runs of removed keys gives a scan in reverse" (seed: u6
     match rng.below(5) {
       0 => counts.delete_range(start, end)
       1 => for key in start..end { counts.remove(key) }
-      2 => for _ in start..end { counts.update(start + rng.below(60), Add { amount: 1 }) }
-      else => counts.update_range(start, end, Add { amount: -1 })
+      2 => for _ in start..end { counts.update(start + rng.below(60), :add(1)) }
+      else => counts.update_range(start, end, :decrement)
     }
 
     var before: Int? = none
@@ -173,16 +151,16 @@ test "stepping back past runs of removed keys gives a scan in reverse" (seed: u6
 
 test "past many removed keys, it sees the updates that took a shortcut" {
   var counts = flushed(Limits {}, 100)
-  for _ in 0..20_000 { counts.update(3, Add { amount: 1 }) }
+  for _ in 0..20_000 { counts.update(3, :add(1)) }
   expect counts.last(end: 4) == entry(3, 20_001)
 
-  counts.update_range(none, none, Add { amount: -1 })
+  counts.update_range(none, none, :decrement)
   expect counts.shape().stored == 100 and counts.last() == entry(3, 20_000)
 }
 
 test "past many removed keys, a deletion still hides the writes before it" {
   var counts = Counts.new()
-  counts.update(50, Add { amount: 1 })
+  counts.update(50, :add(1))
   counts.delete_range(none, none)
   for key in [10] + List.filled_by(40, n => 60 + n) { counts.put(key, 1) }
   for key in 60..100 { counts.remove(key) }

@@ -1,20 +1,11 @@
 // Keys that are deleted by range give their memory back, wherever the map kept copies of them.
 // tests/freeing.tests checks what `shape` says is left, and this checks that nothing else is.
 
-import deferred { DeferredMap, Limits, Update }
+import deferred { Limits }
 import random
 import sim
+import ./helpers/counts { TextCounts }
 import /src/samples { any_buffer }
-
-data Add { amount: Int }
-
-Add is Update {
-  Value = Int
-
-  fn apply(self, take count: Int?) -> Int? { (count else 0) + @amount }
-}
-
-type Visits = DeferredMap<Text, Add>
 
 // The keys are long enough to take nearly all of a map's memory.
 const key_size = 2000
@@ -22,8 +13,8 @@ const key_size = 2000
 fn page(number: Int) -> Text { "{number.zero_pad(4)}".pad_end(key_size) }
 
 // A copy of the map has to allocate all that the map holds.
-fn keys_held(visits: Visits) -> Int {
-  var copies = List<Visits>()
+fn keys_held(visits: TextCounts) -> Int {
+  var copies = List<TextCounts>()
   bytes = sim.bytes_allocated(() => copies.push(visits))
   expect copies[0].shape() == visits.shape()
   bytes / key_size
@@ -32,13 +23,11 @@ fn keys_held(visits: Visits) -> Int {
 test "a map's memory shrinks with what it stores, however busy its keys were" (seed: u64) {
   set_time_limit(120s)
   var rng = random.new(seed)
-  var visits = Visits.new(Limits { buffer: any_buffer(edit rng), leaf: 64 << rng.below(6) })
+  var visits = TextCounts.new(Limits { buffer: any_buffer(edit rng), leaf: 64 << rng.below(6) })
   pages = List.filled_by(500 + rng.below(3000), number => page(number))
   (run, busy_count) = (1 + rng.below(8), pages.size >> rng.below(3))
-  for key in pages { visits.update(key, Add { amount: 1 }) }
-  for visit in 0..50_000 {
-    visits.update(pages[visit / run % busy_count], Add { amount: 1 })
-  }
+  for key in pages { visits.update(key, :add(1)) }
+  for visit in 0..50_000 { visits.update(pages[visit / run % busy_count], :add(1)) }
 
   // A few keys may be spared, at the start of the map or of each slice.
   (width, first, spared) = (pages.size >> rng.below(6), rng.below(2) * 10, rng.below(2))

@@ -2,27 +2,15 @@
 
 import deferred { DeferredMap, Limits, Lookup, Shape, Stats, Update }
 import random
+import ./helpers/counts { CountEdit, Counts, flushed, pairs }
 import /src/samples { any_buffer }
 
-type Edit = add(Int) | halve
-
-Edit is Update {
-  Value = Int
-
-  fn apply(self, take value: Int?) -> Int? {
-    match self {
-      :add(amount) => (value else 0) + amount
-      :halve => {
-        half = (value else panic("a range update is never applied to a missing value")) / 2
-        if half == 0 { none } else { half }
-      }
-    }
-  }
-}
-
-type Counts = DeferredMap<Int, Edit>
-
-type Step = put(Int, Int) | add(Int, Int) | remove(Int) | delete(Int, Int) | over(Int?, Int?, Edit)
+type Step =
+  | put(Int, Int)
+  | add(Int, Int)
+  | remove(Int)
+  | delete(Int, Int)
+  | over(Int?, Int?, CountEdit)
 
 const sample_limits: List<Limits> = [
   Limits {},
@@ -50,10 +38,6 @@ fn after_steps(steps: [Step]) -> Counts {
   counts
 }
 
-fn entries(counts: Counts) -> List<(Int, Int)> {
-  counts.scan().map(entry => (entry.key, entry.value))
-}
-
 test "it changes the keys in its range, and an empty range isn't a write" {
   counts = after_steps([
     :put(1, 10),
@@ -64,13 +48,13 @@ test "it changes the keys in its range, and an empty range isn't a write" {
     :over(5, 5, :add(1)),
     :over(5, 3, :add(1)),
   ])
-  expect entries(counts) == [(1, 10), (3, 120), (4, 107), (5, 30)]
+  expect pairs(counts) == [(1, 10), (3, 120), (4, 107), (5, 30)]
   expect counts.get(2) is none and counts.stats.writes == 5
 }
 
 test "a range that holds no keys is one write" {
   counts = after_steps([:over(2, 5, :add(1))])
-  expect entries(counts).is_empty() and counts.stats.writes == 1
+  expect pairs(counts).is_empty() and counts.stats.writes == 1
 }
 
 test "it keeps its place in the order of writes" {
@@ -83,7 +67,7 @@ test "it keeps its place in the order of writes" {
     :over(2, none, :halve),
     :put(3, 9),
   ])
-  expect entries(counts) == [(1, 17), (2, 6), (3, 9)]
+  expect pairs(counts) == [(1, 17), (2, 6), (3, 9)]
 }
 
 test "a key that one range update removes is missing for the next" {
@@ -98,7 +82,7 @@ test "a key that one range update removes is missing for the next" {
 
   counts.update(1, :add(4))
   if each(false, true) { counts.flush() }
-  expect entries(counts) == [(1, 4), (2, 6), (3, 8)]
+  expect pairs(counts) == [(1, 4), (2, 6), (3, 8)]
 }
 
 test "it leaves out the keys that waiting writes have removed" {
@@ -110,7 +94,7 @@ test "it leaves out the keys that waiting writes have removed" {
     :over(2, 9, :add(100)),
   ]
   counts = after_steps(List.filled_by(10, key => Step.put(key, 10)) + later)
-  expect entries(counts) == [(0, 11), (1, 11), (2, 111), (4, 102), (6, 111), (8, 111), (9, 11)]
+  expect pairs(counts) == [(0, 11), (1, 11), (2, 111), (4, 102), (6, 111), (8, 111), (9, 11)]
 }
 
 test "it doesn't affect the keys that are made later" {
@@ -129,16 +113,9 @@ test "it doesn't affect the keys that are made later" {
   expect counts.get(0) == 101 and counts.get(5000) == 51 and counts.get(9999) == 2
 }
 
-fn flushed(limits: Limits, key_count: Int, amount: Int) -> Counts {
-  var counts = Counts.new(limits)
-  for key in 0..key_count { counts.update(key, :add(amount)) }
-  counts.flush()
-  counts
-}
-
 test "halving a million keys waits, and a flush frees those that it removes" {
   set_time_limit(120s)
-  var counts = flushed(Limits {}, 1_000_000, 10)
+  var counts = flushed(Limits {}, 1_000_000, count: 10)
   before = counts.stats
   counts.update_range(none, none, :halve)
   expect counts.stats
@@ -147,17 +124,17 @@ test "halving a million keys waits, and a flush frees those that it removes" {
   expect counts.lookup(777_777) == Lookup { value: 5, nodes_touched: 2 }
 
   for _ in 0..3 { counts.update_range(none, none, :halve) }
-  expect entries(counts).is_empty()
+  expect pairs(counts).is_empty()
 
   counts.update(5, :add(1))
   counts.flush()
-  expect entries(counts) == [(5, 1)]
+  expect pairs(counts) == [(5, 1)]
   expect counts.shape() == Shape { height: 2, nodes: 2, stored: 1 }
 }
 
 test "range updates don't pile up" {
   set_time_limit(120s)
-  var counts = flushed(each(Limits {}, Limits { buffer: 256 }), 5000, 1)
+  var counts = flushed(each(Limits {}, Limits { buffer: 256 }), 5000)
   for _ in 0..1000 {
     counts.update_range(none, none, :add(1))
     expect counts.shape().waiting < 32 * counts.shape().nodes
@@ -186,7 +163,7 @@ fn faded_days(first_minute: Int) -> Counts {
 
 test "old days are freed when range updates fade them away" {
   set_time_limit(120s)
-  expect entries(faded_days(1)) == List.filled_by(14_400, n => (14_385_600 + n, 1))
+  expect pairs(faded_days(1)) == List.filled_by(14_400, n => (14_385_600 + n, 1))
 }
 
 test "old days are freed when range updates leave one minute of each" {
@@ -239,7 +216,7 @@ test "the keys that a range update removes are freed by later writes, wherever t
 }
 
 test "a range update waits through as many writes as the map holds, and a later one goes with it" {
-  var counts = flushed(each(Limits {}, Limits { buffer: 256 }), 10_000, 1)
+  var counts = flushed(each(Limits {}, Limits { buffer: 256 }), 10_000)
   counts.update_range(none, 100, :halve)
   for _ in 0..9999 { counts.update(9999, :add(1)) }
   counts.update_range(5000, 5100, :halve)
@@ -251,7 +228,7 @@ test "a range update waits through as many writes as the map holds, and a later 
 }
 
 test "after a flush, a range update gets the whole of its wait" {
-  var counts = flushed(Limits {}, 10_000, 2)
+  var counts = flushed(Limits {}, 10_000, count: 2)
   for _ in 0..2 {
     counts.flush()
     counts.update_range(none, 100, :halve)
