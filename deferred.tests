@@ -1,5 +1,6 @@
 import random
 import ./tests/helpers/counts { Counts, TextCounts, pairs }
+import ./tests/helpers/limit_choices { tiny_limits }
 import ./tests/helpers/logs { LogEdit }
 
 type Logs = DeferredMap<Int, LogEdit>
@@ -317,13 +318,9 @@ fn model_entries(model: [List<Int>], start: Int, end: Int) -> List<Entry<Int, Li
   entries
 }
 
-fn small_limits(edit rng: random.Rng) -> Limits {
-  Limits { buffer: rng.below(12), fanout: 3 + rng.below(3), leaf: 1 + rng.below(4) }
-}
-
 test "it agrees with a map that applies each write at once" (seed: u64, steps: List<Step>) {
   var rng = random.new(seed)
-  check_against_model(small_limits(edit rng), steps)
+  check_against_model(tiny_limits(edit rng, buffer_below: 12), steps)
 }
 
 // Generated lists are too short to grow a tall tree.
@@ -350,7 +347,7 @@ test "it agrees over a long run" (seed: u64) {
     })
   }
 
-  check_against_model(small_limits(edit rng), steps)
+  check_against_model(tiny_limits(edit rng, buffer_below: 12), steps)
 }
 
 test "it agrees at the default limits, and in a tree with buffers on three levels" {

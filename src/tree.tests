@@ -1,6 +1,8 @@
 import random
 import ./change { Update }
-import ./samples { any_buffer }
+import /tests/helpers/limit_choices {
+  small_node_and_buffer_limits, small_node_limits, tiny_limits, waiting_deletion_limits,
+}
 import /tests/helpers/logs { LogEdit }
 
 type Tree = Branch<Int, LogEdit>
@@ -167,12 +169,7 @@ test "a range update waits above each child that it reaches, and makes no key" {
 
 test "the tree keeps its shape when a range update removes most keys at once" (seed: u64) {
   var tree = new_tree(), rng = random.new(seed)
-  limits = Limits {
-    buffer: any_buffer(edit rng),
-    fanout: 3 + rng.below(10),
-    leaf: 1 + rng.below(6),
-  }
-
+  limits = small_node_limits(edit rng)
   twice = Set.of(List.filled_by(rng.below(10), _ => rng.below(300))).keys()
   append(edit tree, List.filled_by(300, i => i) + twice, limits)
 
@@ -196,12 +193,7 @@ fn stored_keys(node: Node<Int, LogEdit>) -> List<Int> {
 test "deletions wait until they reach half of a child's entries, at any height" (seed: u64) {
   set_time_limit(120s)
   var tree = new_tree(), rng = random.new(seed)
-  limits = Limits {
-    buffer: max(any_buffer(edit rng), 4),  // This has room for all of the deletions.
-    fanout: 3 << rng.below(4),
-    leaf: 4 << rng.below(5),
-  }
-
+  limits = waiting_deletion_limits(edit rng)
   append(edit tree, List.filled_by(500, _ => rng.below(1000)), limits)
   flush(edit tree, limits)
 
@@ -384,7 +376,7 @@ test "a tree that's emptied shrinks back to one leaf" {
 
 test "a flush empties every buffer, and changes no answer" (seed: u64) {
   var tree = new_tree(), rng = random.new(seed)
-  limits = Limits { buffer: rng.below(40), fanout: 3 + rng.below(3), leaf: 1 + rng.below(4) }
+  limits = tiny_limits(edit rng, buffer_below: 40)
   append(edit tree, List.filled_by(200, _ => rng.below(100)), limits)
   write(edit tree, :delete(Range { start: rng.below(50), end: 50 + rng.below(50) }), limits)
   append(edit tree, List.filled_by(rng.below(20), _ => rng.below(100)), limits)
@@ -406,8 +398,7 @@ test "a flush frees all that a deletion covers" {
 
 test "the tree keeps its shape after every write, as it grows and shrinks" (seed: u64) {
   var tree = new_tree(), rng = random.new(seed)
-  buffer = if rng.below(5) == 0 { 1000 } else { rng.below(9) }
-  limits = Limits { buffer, fanout: 3 + rng.below(10), leaf: 1 + rng.below(6) }
+  limits = small_node_and_buffer_limits(edit rng)
   for percent_removals in [10, 95, 50] {
     for _ in 0..200 {
       key = rng.below(100)

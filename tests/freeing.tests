@@ -4,7 +4,10 @@
 import deferred { Limits }
 import random
 import ./helpers/counts { Counts, GroupedCounts, count_keys, flushed, pairs }
-import /src/samples { any_buffer }
+import ./helpers/limit_choices {
+  any_or_default_limits, barely_advised_limits, large_and_small_buffer, large_leaf_limits,
+  large_map_limits, two_level_limits,
+}
 
 fn add_group(edit counts: GroupedCounts, group: Int, size: Int) {
   for n in 0..size { counts.update((group, n), :add(1)) }
@@ -57,20 +60,10 @@ fn after_deleting(edit rng: random.Rng, limits: Limits, max_size: Int, kept: Int
   counts
 }
 
-fn any_limits(edit rng: random.Rng) -> Limits {
-  drawn = Limits {
-    buffer: any_buffer(edit rng),
-    fanout: 3 << rng.below(8),
-    leaf: 1 << rng.below(12),
-  }
-
-  if rng.chance(0.3) { Limits {} } else { drawn }
-}
-
 test "a map whose keys have all been deleted stores none" (seed: u64) {
   set_time_limit(120s)
   var rng = random.new(seed)
-  limits = any_limits(edit rng)
+  limits = any_or_default_limits(edit rng)
   counts = after_deleting(edit rng, limits, 16 << rng.below(9), 0)
   expect counts.shape().stored == 0 and counts.shape().nodes == 2
 }
@@ -78,14 +71,14 @@ test "a map whose keys have all been deleted stores none" (seed: u64) {
 test "with two levels, many small deletions leave fewer dead entries than live ones" (seed: u64) {
   set_time_limit(120s)
   var rng = random.new(seed)
-  counts = after_deleting(edit rng, Limits { leaf: 1024 << rng.below(3) }, 16 << rng.below(4), 1)
+  counts = after_deleting(edit rng, two_level_limits(edit rng), 16 << rng.below(4), 1)
   expect counts.shape().height == 2 and counts.shape().stored < 2 * counts.scan().count()
 }
 
 test "no mix of updates and range deletions leaves half of the stored entries dead" (seed: u64) {
   set_time_limit(120s)
   var rng = random.new(seed), is_live = List.filled(5000, true)
-  var counts = flushed(any_limits(edit rng), is_live.size)
+  var counts = flushed(any_or_default_limits(edit rng), is_live.size)
 
   // The ranges may overlap, and reach anything from one key to most of the map.
   (percent_updates, max_width) = (rng.below(50), 16 << rng.below(9))
@@ -121,8 +114,7 @@ test "trimming each user's log doesn't make a scan go through each leaf hundreds
 test "no mix of writes makes a scan touch each node very often" (seed: u64) {
   set_time_limit(120s)
   var rng = random.new(seed)
-  (fanout, leaf) = (3 << rng.below(11), 512 << rng.below(6))
-  var counts = GroupedCounts.new(Limits { buffer: any_buffer(edit rng), fanout, leaf })
+  var counts = GroupedCounts.new(large_leaf_limits(edit rng))
   for user in 0..2000 { add_group(edit counts, user, 5) }
 
   // Some of these deletions overlap, and some find no key.
@@ -142,13 +134,10 @@ test "no mix of writes makes a scan touch each node very often" (seed: u64) {
   expect scan.nodes_touched < 64 * shape.height * shape.nodes
 }
 
-// These limits are on the edge of what src/limits.stet advises.
 test "at the advised limits, most removed keys are freed" (seed: u64) {
   set_time_limit(120s)
   var rng = random.new(seed)
-  (fanout, leaf) = (3 << rng.below(11), 1 << rng.below(8))
-  buffer = if leaf == 128 { 513 << rng.below(12) } else { min(fanout, 32) * leaf / 16 }
-  var counts = GroupedCounts.new(Limits { buffer, fanout, leaf })
+  var counts = GroupedCounts.new(barely_advised_limits(edit rng))
   var keys = List.filled_by(10_000, n => n)
   add_group(edit counts, 0, keys.size)
   counts.flush()
@@ -158,17 +147,9 @@ test "at the advised limits, most removed keys are freed" (seed: u64) {
   expect counts.shape().stored < keys.size / 10
 }
 
-const sample_limits: List<Limits> = [
-  Limits {},
-  Limits { buffer: 16 },
-  Limits { buffer: 256 },
-  Limits { buffer: 512 },
-  Limits { buffer: 64, fanout: 16, leaf: 64 },
-]
-
 test "old days are freed when one deletion thins each to its first minute" {
   set_time_limit(120s)
-  var counts = Counts.new(each(sample_limits))
+  var counts = Counts.new(each(large_map_limits))
   for day in 0..1000 {
     count_keys(edit counts, 1440 * day, 1440 * (day + 1))
     if day >= 10 { counts.delete_range(1440 * (day - 10) + 1, 1440 * (day - 9)) }
@@ -182,7 +163,7 @@ test "old days are freed when one deletion thins each to its first minute" {
 
 test "keys that expire slice by slice are freed, however small the buffer is" {
   set_time_limit(120s)
-  var counts = Counts.new(each(sample_limits))
+  var counts = Counts.new(each(large_map_limits))
   for counted in 1000..=1_000_000 by 1000 {
     count_keys(edit counts, counted - 1000, counted)
     counts.delete_range(counted - 61_000, counted - 60_000)
@@ -205,7 +186,7 @@ test "a small buffer stores nothing once every slice has been deleted, in any or
 }
 
 test "a deletion that reaches only a little of a leaf waits" {
-  var counts = flushed(each(Limits {}, Limits { buffer: 256 }), 5000)
+  var counts = flushed(each(large_and_small_buffer), 5000)
   counts.delete_range(10, 20)
   expect counts.shape().stored == 5000 and counts.shape().waiting == 1
   expect counts.get(10) is none and counts.get(19) is none
@@ -213,7 +194,7 @@ test "a deletion that reaches only a little of a leaf waits" {
 }
 
 test "a deletion that spares one key goes down at once, and leaves a later write alone" {
-  var counts = flushed(each(Limits {}, Limits { buffer: 256 }), 1000)
+  var counts = flushed(each(large_and_small_buffer), 1000)
   counts.delete_range(1, 1000)
   expect counts.shape().stored == 1 and counts.shape().waiting == 0
 

@@ -1,10 +1,10 @@
 // An update is only ever given the value that its key would have had if each write had been applied
 // at once, in order. Otherwise a valid one could panic.
 
-import deferred { DeferredMap, Entry, Limits, Update }
+import deferred { DeferredMap, Entry, Update }
 import random { Rng }
 import ./helpers/counts { entry }
-import /src/samples { any_buffer }
+import ./helpers/limit_choices { narrow_limits, sample_limits }
 
 data Spend { amount: u64 }
 
@@ -13,14 +13,6 @@ Spend is Update {
 
   fn apply(self, take left: u64?) -> u64? { (left else 0) - @amount }
 }
-
-const sample_limits: List<Limits> = [
-  Limits {},
-  Limits { buffer: 16 },
-  Limits { buffer: 0, fanout: 3, leaf: 2 },
-  Limits { buffer: 1, fanout: 3, leaf: 2 },
-  Limits { buffer: 16, fanout: 3, leaf: 2 },
-]
 
 fn quotas_of_ten(last_key: Int) -> DeferredMap<Int, Spend> {
   var quotas = DeferredMap<Int, Spend>.new(each(sample_limits))
@@ -131,12 +123,7 @@ fn Both.compare_reads(self, start: Int, end: Int) {
 test "no call gives an update anything but its key's value at that point" (seed: u64) {
   set_time_limit(120s)
   var rng = random.new(seed)
-  limits = Limits {
-    buffer: any_buffer(edit rng),
-    fanout: 3 + rng.below(6),
-    leaf: 1 << rng.below(12),
-  }
-
+  limits = narrow_limits(edit rng)
   var both = Both { map: DeferredMap.new(limits), plain: List.filled(key_count, none) }
 
   // This is enough to give a few keys shortcuts.

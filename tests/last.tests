@@ -3,13 +3,7 @@
 import deferred { Entry, LastLookup, Limits }
 import random
 import ./helpers/counts { Counts, GroupedCounts, entry, flushed }
-
-const sample_limits: List<Limits> = [
-  Limits {},
-  Limits { buffer: 0, fanout: 3, leaf: 2 },
-  Limits { buffer: 1, fanout: 3, leaf: 2 },
-  Limits { buffer: 16, fanout: 3, leaf: 2 },
-]
+import ./helpers/limit_choices { sample_limits, waiting_removal_limits }
 
 test "its range leaves out the upper end, and may be open, empty or reversed" {
   var counts = Counts.new(each(sample_limits))
@@ -127,8 +121,7 @@ test "if a waiting range update removes all but the first key, it visits each no
 test "stepping back past runs of removed keys gives a scan in reverse" (seed: u64) {
   set_time_limit(120s)
   var rng = random.new(seed)
-  limits = Limits { buffer: 4 << rng.below(10), fanout: 3 + rng.below(4), leaf: 4 << rng.below(7) }
-  var counts = flushed(limits, 200)
+  var counts = flushed(waiting_removal_limits(edit rng), 200)
   for _ in 0..20 {
     start = rng.below(200)
     end = start + rng.below(60)

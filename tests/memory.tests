@@ -1,11 +1,10 @@
 // Keys that are deleted by range give their memory back, wherever the map kept copies of them.
 // tests/freeing.tests checks what `shape` says is left, and this checks that nothing else is.
 
-import deferred { Limits }
 import random
 import sim
 import ./helpers/counts { TextCounts }
-import /src/samples { any_buffer }
+import ./helpers/limit_choices { shortcut_limits }
 
 // The keys are long enough to take nearly all of a map's memory.
 const key_size = 2000
@@ -23,7 +22,7 @@ fn keys_held(visits: TextCounts) -> Int {
 test "a map's memory shrinks with what it stores, however busy its keys were" (seed: u64) {
   set_time_limit(120s)
   var rng = random.new(seed)
-  var visits = TextCounts.new(Limits { buffer: any_buffer(edit rng), leaf: 64 << rng.below(6) })
+  var visits = TextCounts.new(shortcut_limits(edit rng))
   pages = List.filled_by(500 + rng.below(3000), number => page(number))
   (run, busy_count) = (1 + rng.below(8), pages.size >> rng.below(3))
   for key in pages { visits.update(key, :add(1)) }

@@ -4,7 +4,7 @@
 import deferred { DeferredMap, Entry, Limits, Update }
 import random { Rng }
 import sim
-import /src/samples { any_buffer }
+import ./helpers/limit_choices { large_and_small_buffer, narrow_limits }
 
 data Append { line: Text }
 
@@ -20,7 +20,7 @@ Append is Update {
 
 test "no read copies a log of a million lines once it's gone" {
   set_time_limit(120s)
-  var logs = DeferredMap<Int, Append>.new(each(Limits {}, Limits { buffer: 256 }))
+  var logs = DeferredMap<Int, Append>.new(each(large_and_small_buffer))
   for key in -100..=1 { logs.update(key, Append { line: "one" }) }
   for n in 0..1_000_000 { logs.update(2, Append { line: "line {n}" }) }
   logs.flush()
@@ -54,7 +54,7 @@ type Texts = DeferredMap<Int, TextEdit>
 
 test "a read copies only the last of 500 large values that were put at a key" {
   set_time_limit(120s)
-  var texts = Texts.new(each(Limits {}, Limits { buffer: 256 }))
+  var texts = Texts.new(each(large_and_small_buffer))
   for n in 0..500 { texts.put(1, "{n}".pad_start(1_000_000, '0')) }
 
   expected = Entry { key: 1, value: "499".pad_start(1_000_000, '0') }
@@ -117,12 +117,7 @@ fn read_costs(texts: Texts, key: Int) -> (Int, Int, Int) {
 test "each read costs the same, however large the values that are gone were" (seed: u64) {
   set_time_limit(120s)
   var rng = random.new(seed)
-  limits = Limits {
-    buffer: any_buffer(edit rng),
-    fanout: 3 + rng.below(3),
-    leaf: 1 << rng.below(12),
-  }
-
+  limits = narrow_limits(edit rng)
   steps = List.filled_by(rng.below(40), _ => any_step(edit rng))
   small = after_steps(limits, steps, "-")
   large = after_steps(limits, steps, "-".repeat(1000))

@@ -4,6 +4,7 @@
 import deferred { DeferredMap, Entry, Limits, Scan, Update }
 import random { Rng }
 import sorted { SortedMap }
+import ./helpers/limit_choices { long_load_limits }
 
 // A value mixes in each number in turn, so a lost, repeated or reordered update shows.
 type Edit = mix(Int) | clear | thin(Int)
@@ -116,15 +117,10 @@ fn check_load<K: Key + Ordered + Copy + Owned>(
   both.compare_all()
 }
 
-fn some_limits(edit rng: Rng) -> Limits {
-  if rng.chance(0.4) { return Limits {} }
-  Limits { buffer: 20 << rng.below(12), fanout: 3 << rng.below(8), leaf: 4 << rng.below(10) }
-}
-
 test "it agrees with a sorted map on whole numbers" (seed: u64) {
   set_time_limit(120s)
   var rng = random.new(seed)
-  check_load(some_limits(edit rng), rng.next(), 2 << rng.below(12), number => number)
+  check_load(long_load_limits(edit rng), rng.next(), 2 << rng.below(12), number => number)
 }
 
 test "it agrees with a sorted map on text keys" {
@@ -164,7 +160,7 @@ fn check_range_updates<K: Key + Ordered + Copy + Owned>(
 test "it agrees with a sorted map through range updates" (seed: u64) {
   set_time_limit(120s)
   var rng = random.new(seed)
-  check_range_updates(some_limits(edit rng), rng.next(), number => number)
+  check_range_updates(long_load_limits(edit rng), rng.next(), number => number)
 }
 
 test "it agrees with a sorted map through range updates of text keys" {

@@ -3,7 +3,7 @@
 import deferred { DeferredMap, Limits, Lookup, Shape, Stats, Update }
 import random
 import ./helpers/counts { CountEdit, Counts, flushed, pairs }
-import /src/samples { any_buffer }
+import ./helpers/limit_choices { any_limits, large_and_small_buffer, sample_limits }
 
 type Step =
   | put(Int, Int)
@@ -11,13 +11,6 @@ type Step =
   | remove(Int)
   | delete(Int, Int)
   | over(Int?, Int?, CountEdit)
-
-const sample_limits: List<Limits> = [
-  Limits {},
-  Limits { buffer: 0, fanout: 3, leaf: 2 },
-  Limits { buffer: 1, fanout: 3, leaf: 2 },
-  Limits { buffer: 16, fanout: 3, leaf: 2 },
-]
 
 // Takes the steps at each of the sample limits, with a flush after none of them, any one or all.
 fn after_steps(steps: [Step]) -> Counts {
@@ -134,7 +127,7 @@ test "halving a million keys waits, and a flush frees those that it removes" {
 
 test "range updates don't pile up" {
   set_time_limit(120s)
-  var counts = flushed(each(Limits {}, Limits { buffer: 256 }), 5000)
+  var counts = flushed(each(large_and_small_buffer), 5000)
   for _ in 0..1000 {
     counts.update_range(none, none, :add(1))
     expect counts.shape().waiting < 32 * counts.shape().nodes
@@ -145,7 +138,7 @@ test "range updates don't pile up" {
 
 // Counts each minute of 10,000 days, and halves each day's counters once they're ten days old.
 fn faded_days(first_minute: Int) -> Counts {
-  var counts = Counts.new(each(Limits {}, Limits { buffer: 256 }))
+  var counts = Counts.new(each(large_and_small_buffer))
   for day in 0..10_000 {
     for minute in 0..1440 {
       counts.update(1440 * day + minute, :add(if minute == 0 { first_minute } else { 1 }))
@@ -190,12 +183,7 @@ test "the keys that a range update removes are freed by later writes, wherever t
 ) {
   set_time_limit(120s)
   var rng = random.new(seed), live = 1 + rng.below(2000 >> rng.below(6))
-  limits = Limits {
-    buffer: any_buffer(edit rng),
-    fanout: 3 << rng.below(8),
-    leaf: 1 << rng.below(12),
-  }
-
+  limits = any_limits(edit rng)
   var counts = Counts.new(limits), start = 0
   for key in 0..live { counts.update(key, :add(1)) }
 
@@ -216,7 +204,7 @@ test "the keys that a range update removes are freed by later writes, wherever t
 }
 
 test "a range update waits through as many writes as the map holds, and a later one goes with it" {
-  var counts = flushed(each(Limits {}, Limits { buffer: 256 }), 10_000)
+  var counts = flushed(each(large_and_small_buffer), 10_000)
   counts.update_range(none, 100, :halve)
   for _ in 0..9999 { counts.update(9999, :add(1)) }
   counts.update_range(5000, 5100, :halve)
