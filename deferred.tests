@@ -150,41 +150,6 @@ test "a scan doesn't visit the leaves under a waiting deletion" {
   expect scan.next()?.key == 4000 and scan.nodes_touched <= 2 + logs.shape().height
 }
 
-test "removed keys don't pile up in front of a scan" {
-  var counts = Counts.new()
-  for key in 0..100_000 { counts.put(key, 1) }
-  for key in 0..99_000 { counts.remove(key) }
-
-  var scan = counts.scan()
-  expect scan.next()?.key == 99_000 and scan.nodes_touched < 100
-  expect counts.shape().stored < 5000
-}
-
-test "deleted slices of old keys don't keep their memory" {
-  set_time_limit(120s)
-  (limits, slice) = (each(Limits {}, Limits { fanout: 8, leaf: 128 }), each(50, 1024, 3000))
-  var counts = Counts.new(limits)
-  for key in 0..60_000 {
-    counts.update(key, :add(1))
-    if key % slice == 0 { counts.delete_range(key - 6000 - slice, key - 6000) }
-  }
-
-  live = 60_000 - (59_999 / slice * slice - 6000)
-  expect counts.scan().count() == live
-  expect counts.shape().stored < live + 3000
-}
-
-test "a deletion across two leaves waits above each one that it reaches only a little of" {
-  var counts = Counts.new()
-  for key in 0..5000 { counts.update(key, :add(1)) }
-  counts.flush()
-
-  // The first leaf has the keys below 1,280. If only ten are left, it's joined to the second.
-  (start, stored, waiting) = each((1000, 5000, 2), (600, 5000 - 680, 1), (10, 5000 - 1490, 0))
-  counts.delete_range(start, 1500)
-  expect counts.shape().stored == stored and counts.shape().waiting == waiting
-}
-
 test "a deletion that searches a leaf counts it as touched, even if it then waits" {
   var counts = Counts.new()
   for key in 0..100 { counts.put(key, 1) }

@@ -1,13 +1,16 @@
-// Deleted keys and waiting deletions mustn't pile up, since they keep their memory and each scan
-// has to step over them.
+// Keys that are gone and the ranges that wait to remove them mustn't pile up, since they keep their
+// memory and each scan has to step over them.
 
 import deferred { Limits }
 import random
-import ./helpers/counts { Counts, GroupedCounts, count_keys, flushed, pairs }
+import sim
+import ./helpers/counts { Counts, GroupedCounts, TextCounts, count_keys, flushed, pairs }
 import ./helpers/limit_choices {
-  any_or_default_limits, barely_advised_limits, large_and_small_buffer, large_leaf_limits,
-  large_map_limits, two_level_limits,
+  any_limits, any_or_default_limits, barely_advised_limits, large_and_small_buffer,
+  large_leaf_limits, large_map_limits, shortcut_limits, two_level_limits,
 }
+
+// The first tests are of range deletions, and go by what `shape` says is left.
 
 fn add_group(edit counts: GroupedCounts, group: Int, size: Int) {
   for n in 0..size { counts.update((group, n), :add(1)) }
@@ -134,19 +137,6 @@ test "no mix of writes makes a scan touch each node very often" (seed: u64) {
   expect scan.nodes_touched < 64 * shape.height * shape.nodes
 }
 
-test "at the advised limits, most removed keys are freed" (seed: u64) {
-  set_time_limit(120s)
-  var rng = random.new(seed)
-  var counts = GroupedCounts.new(barely_advised_limits(edit rng))
-  var keys = List.filled_by(10_000, n => n)
-  add_group(edit counts, 0, keys.size)
-  counts.flush()
-
-  if rng.chance(0.5) { rng.shuffle(edit keys) }
-  for n in keys { counts.remove((0, n)) }
-  expect counts.shape().stored < keys.size / 10
-}
-
 test "old days are freed when one deletion thins each to its first minute" {
   set_time_limit(120s)
   var counts = Counts.new(each(large_map_limits))
@@ -202,4 +192,192 @@ test "a deletion that spares one key goes down at once, and leaves a later write
   expect pairs(counts) == [(0, 1), (500, 7)]
   counts.flush()
   expect pairs(counts) == [(0, 1), (500, 7)]
+}
+
+test "deleted slices of old keys don't keep their memory" {
+  set_time_limit(120s)
+  (limits, slice) = (each(Limits {}, Limits { fanout: 8, leaf: 128 }), each(50, 1024, 3000))
+  var counts = Counts.new(limits)
+  for key in 0..60_000 {
+    counts.update(key, :add(1))
+    if key % slice == 0 { counts.delete_range(key - 6000 - slice, key - 6000) }
+  }
+
+  live = 60_000 - (59_999 / slice * slice - 6000)
+  expect counts.scan().count() == live
+  expect counts.shape().stored < live + 3000
+}
+
+test "a deletion across two leaves waits above each one that it reaches only a little of" {
+  var counts = flushed(Limits {}, 5000)
+
+  // The first leaf has the keys below 1,280. If only ten are left, it's joined to the second.
+  (start, stored, waiting) = each((1000, 5000, 2), (600, 5000 - 680, 1), (10, 5000 - 1490, 0))
+  counts.delete_range(start, 1500)
+  expect counts.shape().stored == stored and counts.shape().waiting == waiting
+}
+
+// The next test is that nothing else is left, wherever the map kept copies of the deleted keys.
+
+// The keys are long enough to take nearly all of a map's memory.
+const key_size = 2000
+
+fn page(number: Int) -> Text { "{number.zero_pad(4)}".pad_end(key_size) }
+
+// A copy of the map has to allocate all that the map holds.
+fn keys_held(visits: TextCounts) -> Int {
+  var copies = List<TextCounts>()
+  bytes = sim.bytes_allocated(() => copies.push(visits))
+  expect copies[0].shape() == visits.shape()
+  bytes / key_size
+}
+
+test "a map's memory shrinks with what it stores, however busy its keys were" (seed: u64) {
+  set_time_limit(120s)
+  var rng = random.new(seed)
+  var visits = TextCounts.new(shortcut_limits(edit rng))
+  pages = List.filled_by(500 + rng.below(3000), number => page(number))
+  (run, busy_count) = (1 + rng.below(8), pages.size >> rng.below(3))
+  for key in pages { visits.update(key, :add(1)) }
+  for visit in 0..50_000 { visits.update(pages[visit / run % busy_count], :add(1)) }
+
+  // A few keys may be spared, at the start of the map or of each slice.
+  (width, first, spared) = (pages.size >> rng.below(6), rng.below(2) * 10, rng.below(2))
+  var starts = List.filled_by(pages.size.ceil_div(width), slice => first + slice * width)
+  if rng.chance(0.5) { rng.shuffle(edit starts) }
+  for start in starts {
+    visits.delete_range(page(start + spared), page(start + width))
+
+    // A busy key is held twice, and may keep one that's gone. A deletion has two, and a node one.
+    (shape, held) = (visits.shape(), keys_held(visits))
+    expect shape.stored <= held <= 4 * shape.stored + 3 * shape.waiting + 2 * shape.nodes
+  }
+}
+
+// The next tests are of single removals.
+
+test "removed keys don't pile up in front of a scan" {
+  var counts = Counts.new()
+  for key in 0..100_000 { counts.put(key, 1) }
+  for key in 0..99_000 { counts.remove(key) }
+
+  var scan = counts.scan()
+  expect scan.next()?.key == 99_000 and scan.nodes_touched < 100
+  expect counts.shape().stored < 5000
+}
+
+test "at the advised limits, most removed keys are freed" (seed: u64) {
+  set_time_limit(120s)
+  var rng = random.new(seed)
+  var counts = GroupedCounts.new(barely_advised_limits(edit rng))
+  var keys = List.filled_by(10_000, n => n)
+  add_group(edit counts, 0, keys.size)
+  counts.flush()
+
+  if rng.chance(0.5) { rng.shuffle(edit keys) }
+  for n in keys { counts.remove((0, n)) }
+  expect counts.shape().stored < keys.size / 10
+}
+
+// The rest of this file tests range updates.
+
+test "range updates don't pile up" {
+  set_time_limit(120s)
+  var counts = flushed(each(large_and_small_buffer), 5000)
+  for _ in 0..1000 {
+    counts.update_range(none, none, :add(1))
+    expect counts.shape().waiting < 32 * counts.shape().nodes
+  }
+
+  for key in 0..5000 { expect counts.get(key) == 1001 }
+}
+
+// Counts each minute of 10,000 days, and halves each day's counters once they're ten days old.
+fn faded_days(first_minute: Int) -> Counts {
+  var counts = Counts.new(each(large_and_small_buffer))
+  for day in 0..10_000 {
+    for minute in 0..1440 {
+      counts.update(1440 * day + minute, :add(if minute == 0 { first_minute } else { 1 }))
+    }
+
+    if day >= 10 {
+      counts.update_range(1440 * (day - 10), 1440 * (day - 9), :halve)
+    }
+
+    expect counts.shape().stored < 150_000
+  }
+
+  counts
+}
+
+test "old days are freed when range updates fade them away" {
+  set_time_limit(120s)
+  expect pairs(faded_days(1)) == List.filled_by(14_400, n => (14_385_600 + n, 1))
+}
+
+test "old days are freed when range updates leave one minute of each" {
+  set_time_limit(120s)
+  counts = faded_days(8)
+  expect counts.scan().count() == 24_390
+  expect counts.get(0) == 4 and counts.get(14_384_160) == 4
+  expect counts.get(1) is none and counts.get(14_385_600) == 8
+}
+
+// Makes one of the five kinds of write, to just one key.
+fn write_at(edit counts: Counts, kind: Int, key: Int) {
+  match kind {
+    0 => counts.update(key, :add(1))
+    1 => counts.put(key, 1)
+    2 => counts.remove(key)
+    3 => counts.delete_range(key, key + 1)
+    else => counts.update_range(key, key + 1, :add(1))
+  }
+}
+
+test "the keys that a range update removes are freed by later writes, wherever those go" (
+  seed: u64,
+) {
+  set_time_limit(120s)
+  var rng = random.new(seed), live = 1 + rng.below(2000 >> rng.below(6))
+  limits = any_limits(edit rng)
+  var counts = Counts.new(limits), start = 0
+  for key in 0..live { counts.update(key, :add(1)) }
+
+  // The later writes are of one kind or of all, and only ever make this one key.
+  (elsewhere, kind, is_mixed) = (each(-1, live), rng.below(5), rng.chance(0.3))
+  for _ in 0..3 {
+    if rng.chance(0.2) { counts.flush() }
+    (before, removed) = (counts.shape(), rng.below(live + 1))
+    counts.update_range(start, start + removed, :halve)
+    (start, live) = (start + removed, live - removed)
+
+    for _ in 0..=before.stored + before.waiting {
+      write_at(edit counts, if is_mixed { rng.below(5) } else { kind }, elsewhere)
+    }
+
+    expect counts.shape().stored <= live + 1
+  }
+}
+
+test "a range update waits through as many writes as the map holds, and a later one goes with it" {
+  var counts = flushed(each(large_and_small_buffer), 10_000)
+  counts.update_range(none, 100, :halve)
+  for _ in 0..9999 { counts.update(9999, :add(1)) }
+  counts.update_range(5000, 5100, :halve)
+  expect counts.shape().stored == 10_000
+
+  // The write that sends them still waits itself.
+  counts.update_range(200, 300, :halve)
+  expect counts.shape().stored == 9800
+}
+
+test "after a flush, a range update gets the whole of its wait" {
+  var counts = flushed(Limits {}, 10_000, count: 2)
+  for _ in 0..2 {
+    counts.flush()
+    counts.update_range(none, 100, :halve)
+    for _ in 0..10_000 { counts.update(9999, :add(1)) }
+  }
+
+  expect counts.shape().stored == 10_000
 }

@@ -1,9 +1,8 @@
 // What a range update does, and what it costs.
 
 import deferred { DeferredMap, Limits, Lookup, Shape, Stats, Update }
-import random
 import ./helpers/counts { CountEdit, Counts, flushed, pairs }
-import ./helpers/limit_choices { any_limits, large_and_small_buffer, sample_limits }
+import ./helpers/limit_choices { sample_limits }
 
 type Step =
   | put(Int, Int)
@@ -123,107 +122,6 @@ test "halving a million keys waits, and a flush frees those that it removes" {
   counts.flush()
   expect pairs(counts) == [(5, 1)]
   expect counts.shape() == Shape { height: 2, nodes: 2, stored: 1 }
-}
-
-test "range updates don't pile up" {
-  set_time_limit(120s)
-  var counts = flushed(each(large_and_small_buffer), 5000)
-  for _ in 0..1000 {
-    counts.update_range(none, none, :add(1))
-    expect counts.shape().waiting < 32 * counts.shape().nodes
-  }
-
-  for key in 0..5000 { expect counts.get(key) == 1001 }
-}
-
-// Counts each minute of 10,000 days, and halves each day's counters once they're ten days old.
-fn faded_days(first_minute: Int) -> Counts {
-  var counts = Counts.new(each(large_and_small_buffer))
-  for day in 0..10_000 {
-    for minute in 0..1440 {
-      counts.update(1440 * day + minute, :add(if minute == 0 { first_minute } else { 1 }))
-    }
-
-    if day >= 10 {
-      counts.update_range(1440 * (day - 10), 1440 * (day - 9), :halve)
-    }
-
-    expect counts.shape().stored < 150_000
-  }
-
-  counts
-}
-
-test "old days are freed when range updates fade them away" {
-  set_time_limit(120s)
-  expect pairs(faded_days(1)) == List.filled_by(14_400, n => (14_385_600 + n, 1))
-}
-
-test "old days are freed when range updates leave one minute of each" {
-  set_time_limit(120s)
-  counts = faded_days(8)
-  expect counts.scan().count() == 24_390
-  expect counts.get(0) == 4 and counts.get(14_384_160) == 4
-  expect counts.get(1) is none and counts.get(14_385_600) == 8
-}
-
-// Makes one of the five kinds of write, to just one key.
-fn write_at(edit counts: Counts, kind: Int, key: Int) {
-  match kind {
-    0 => counts.update(key, :add(1))
-    1 => counts.put(key, 1)
-    2 => counts.remove(key)
-    3 => counts.delete_range(key, key + 1)
-    else => counts.update_range(key, key + 1, :add(1))
-  }
-}
-
-test "the keys that a range update removes are freed by later writes, wherever those go" (
-  seed: u64,
-) {
-  set_time_limit(120s)
-  var rng = random.new(seed), live = 1 + rng.below(2000 >> rng.below(6))
-  limits = any_limits(edit rng)
-  var counts = Counts.new(limits), start = 0
-  for key in 0..live { counts.update(key, :add(1)) }
-
-  // The later writes are of one kind or of all, and only ever make this one key.
-  (elsewhere, kind, is_mixed) = (each(-1, live), rng.below(5), rng.chance(0.3))
-  for _ in 0..3 {
-    if rng.chance(0.2) { counts.flush() }
-    (before, removed) = (counts.shape(), rng.below(live + 1))
-    counts.update_range(start, start + removed, :halve)
-    (start, live) = (start + removed, live - removed)
-
-    for _ in 0..=before.stored + before.waiting {
-      write_at(edit counts, if is_mixed { rng.below(5) } else { kind }, elsewhere)
-    }
-
-    expect counts.shape().stored <= live + 1
-  }
-}
-
-test "a range update waits through as many writes as the map holds, and a later one goes with it" {
-  var counts = flushed(each(large_and_small_buffer), 10_000)
-  counts.update_range(none, 100, :halve)
-  for _ in 0..9999 { counts.update(9999, :add(1)) }
-  counts.update_range(5000, 5100, :halve)
-  expect counts.shape().stored == 10_000
-
-  // The write that sends them still waits itself.
-  counts.update_range(200, 300, :halve)
-  expect counts.shape().stored == 9800
-}
-
-test "after a flush, a range update gets the whole of its wait" {
-  var counts = flushed(Limits {}, 10_000, count: 2)
-  for _ in 0..2 {
-    counts.flush()
-    counts.update_range(none, 100, :halve)
-    for _ in 0..10_000 { counts.update(9999, :add(1)) }
-  }
-
-  expect counts.shape().stored == 10_000
 }
 
 port Tickets {
