@@ -1,9 +1,6 @@
 import random
 import ./tests/helpers/counts { Counts, TextCounts, pairs }
-import ./tests/helpers/limit_choices { tiny_limits }
-import ./tests/helpers/logs { LogEdit }
-
-type Logs = DeferredMap<Int, LogEdit>
+import ./tests/helpers/logs { Logs }
 
 test "a counter starts from a missing value" {
   var visits = TextCounts.new()
@@ -202,143 +199,4 @@ test "a leaf limit may be larger than a leaf has slots for" {
   var counts = Counts.new(Limits { leaf: 1 << 40 })
   for key in 0..70_000 { counts.update(key, :add(key)) }
   expect counts.scan().count() == 70_000 and counts.get(69_000) == 69_000
-}
-
-// The model has a slot for each key, and applies each step at once.
-const key_count = 48
-
-type SmallKey = Int where 0 <= it < key_count
-
-type Step =
-  | append(SmallKey)
-  | drop_last(SmallKey)
-  | put(SmallKey)
-  | remove(SmallKey)
-  | delete(SmallKey?, SmallKey?)
-  | append_to_range(SmallKey?, SmallKey?)
-  | drop_last_in_range(SmallKey?, SmallKey?)
-  | flush
-
-// Takes the steps in a map and in the model, and compares all that they hold after each.
-fn check_against_model(limits: Limits, steps: [Step]) {
-  var logs = Logs.new(limits), model = List.filled(key_count, List<Int>())
-  for time, step in steps {
-    match step {
-      :append(key) => {
-        logs.update(key, :append(time))
-        model[key].push(time)
-      }
-      :drop_last(key) => {
-        logs.update(key, :drop_last)
-        model[key].pop()
-      }
-      :put(key) => {
-        logs.put(key, [time])
-        model[key] = [time]
-      }
-      :remove(key) => {
-        logs.remove(key)
-        model[key].clear()
-      }
-      :delete(start, end) => {
-        logs.delete_range(start, end)
-        for key in (start else 0)..(end else key_count) { model[key].clear() }
-      }
-      :append_to_range(start, end) => {
-        logs.update_range(start, end, :append(time))
-        for key in (start else 0)..(end else key_count) {
-          if not model[key].is_empty() { model[key].push(time) }
-        }
-      }
-      :drop_last_in_range(start, end) => {
-        logs.update_range(start, end, :drop_last)
-        for key in (start else 0)..(end else key_count) { model[key].pop() }
-      }
-      :flush => logs.flush()
-    }
-
-    expect logs.shape().fullest_buffer <= limits.buffer
-    for key, log in model { expect logs.get(key) == model_value(log) }
-    expect logs.scan().list() == model_entries(model, 0, key_count)
-
-    // These go through many ranges as the run goes on, including empty and reversed ones.
-    (start, end) = (time * 7 % key_count, time * 11 % (key_count - 1))
-    expect logs.scan(start, end).list() == model_entries(model, start, end)
-    expect logs.last(start, end) == model_entries(model, start, end).last()
-    expect logs.last(none, end) == model_entries(model, 0, end).last()
-    expect logs.last(start) == model_entries(model, start, key_count).last()
-  }
-}
-
-fn model_value(log: [Int]) -> List<Int>? {
-  if log.is_empty() { none } else { log.list() }
-}
-
-fn model_entries(model: [List<Int>], start: Int, end: Int) -> List<Entry<Int, List<Int>>> {
-  var entries = List<Entry<Int, List<Int>>>()
-  for key in start..end {
-    if model_value(model[key]) is some(value) { entries.push(Entry { key, value }) }
-  }
-
-  entries
-}
-
-test "it agrees with a map that applies each write at once" (seed: u64, steps: List<Step>) {
-  var rng = random.new(seed)
-  check_against_model(tiny_limits(edit rng, buffer_below: 12), steps)
-}
-
-// Generated lists are too short to grow a tall tree.
-test "it agrees over a long run" (seed: u64) {
-  var rng = random.new(seed), steps = List<Step>()
-  percent_range_updates = each(0, 20)
-  for _ in 0..300 {
-    if rng.below(100) < percent_range_updates {
-      (start, end) = (SmallKey.of(rng.below(key_count) - 8), SmallKey.of(rng.below(key_count) + 16))
-      steps.push(
-        if rng.chance(0.5) { :append_to_range(start, end) } else { :drop_last_in_range(start, end) }
-      )
-    }
-
-    key = rng.below(key_count)
-    steps.push(match rng.below(100) {
-      0..10 => :drop_last(key)
-      10..20 => :put(key)
-      20..30 => :remove(key)
-      30..35 => :delete(key, SmallKey.of(key + rng.below(5)))
-      35..37 => :delete(SmallKey.of(key - 8), SmallKey.of(key + rng.below(16)))
-      37 => :flush
-      else => :append(key)
-    })
-  }
-
-  check_against_model(tiny_limits(edit rng, buffer_below: 12), steps)
-}
-
-test "it agrees at the default limits, and in a tree with buffers on three levels" {
-  set_time_limit(120s)
-  (limits, height) = each((Limits {}, 2), (Limits { buffer: 512, fanout: 32, leaf: 256 }, 4))
-  var counts = Counts.new(limits)
-  var model = List.filled(400_000, 0)
-  var rng = random.new(1)
-  for step in 1..=500_000 {
-    key = rng.below(model.size)
-    if step % 5000 == 0 {
-      end = min(key + rng.below(5000), model.size)
-      counts.delete_range(key, end)
-      model[key..end].fill(0)
-    } else {
-      counts.update(key, :add(step))
-      model[key] += step
-    }
-
-    if step % 100 == 0 {
-      expect counts.get(key) == if model[key] == 0 { none } else { some(model[key]) }
-    }
-  }
-
-  expect counts.shape().height == height
-  var scanned = List.filled(model.size, 0)
-  for entry in counts.scan() { scanned[entry.key] = entry.value }
-  expect scanned == model
 }

@@ -71,18 +71,18 @@ Checked is Update {
 const key_count = 100
 
 // A map, and the values that applying each write at once has left.
-type Both { map: DeferredMap<Int, Checked>, plain: List<Stamp?> }
+type CheckedPair { map: DeferredMap<Int, Checked>, plain: List<Stamp?> }
 
-fn Both.stamp(self, key: Int) -> Stamp { Stamp { key, time: @map.stats.writes } }
+fn CheckedPair.stamp(self, key: Int) -> Stamp { Stamp { key, time: @map.stats.writes } }
 
-fn Both.update(edit self, key: Int, removes: Bool) {
+fn CheckedPair.update(edit self, key: Int, removes: Bool) {
   after = if removes { none } else { some(@stamp(key)) }
   @map.update(key, :one(@plain[key], after))
   @plain[key] = after
 }
 
 // Most of these write to a run of keys, so that reads have many removed ones to pass.
-fn Both.write_any(edit self, edit rng: Rng) {
+fn CheckedPair.write_any(edit self, edit rng: Rng) {
   start = rng.below(key_count)
   end = min(start + 1 + rng.below(key_count >> rng.below(6)), key_count)
   share_removed = F64(rng.below(3)) / 2.0
@@ -112,7 +112,7 @@ fn Both.write_any(edit self, edit rng: Rng) {
   }
 }
 
-fn Both.compare_reads(self, start: Int, end: Int) {
+fn CheckedPair.compare_reads(self, start: Int, end: Int) {
   entries =
     @plain[start..end].filter_map(stamp => stamp.map(value => Entry { key: value.key, value }))
   expect @map.last(start, end) == entries.last()
@@ -124,20 +124,20 @@ test "no call gives an update anything but its key's value at that point" (seed:
   set_time_limit(120s)
   var rng = random.new(seed)
   limits = narrow_limits(edit rng)
-  var both = Both { map: DeferredMap.new(limits), plain: List.filled(key_count, none) }
+  var pair = CheckedPair { map: DeferredMap.new(limits), plain: List.filled(key_count, none) }
 
   // This is enough to give a few keys shortcuts.
   if rng.chance(0.2) {
-    for n in 0..20_000 { both.update(n % 5 * 20, false) }
+    for n in 0..20_000 { pair.update(n % 5 * 20, false) }
   }
 
   for _ in 0..100 {
-    both.write_any(edit rng)
+    pair.write_any(edit rng)
     end = rng.below(key_count + 1)
-    both.compare_reads(rng.below(end + 1), end)
-    if rng.below(50) == 0 { both.map.flush() }
+    pair.compare_reads(rng.below(end + 1), end)
+    if rng.below(50) == 0 { pair.map.flush() }
   }
 
-  both.map.flush()
-  both.compare_reads(0, key_count)
+  pair.map.flush()
+  pair.compare_reads(0, key_count)
 }

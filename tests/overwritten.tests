@@ -66,22 +66,22 @@ test "a read copies only the last of 500 large values that were put at a key" {
 type Kind = append | clear | put | remove | delete_range | append_to_range | flush
 
 // Each step writes to a run of keys, so that reads have many removed ones to pass.
-data Step { kind: Kind, start: Int, end: Int }
+data TextStep { kind: Kind, start: Int, end: Int }
 
 const key_count = 40
 
-fn any_step(edit rng: Rng) -> Step {
+fn any_step(edit rng: Rng) -> TextStep {
   start = rng.below(key_count)
   end = min(start + 1 + rng.below(key_count >> rng.below(3)), key_count)
-  Step { kind: Kind.all[rng.below(Kind.all.size)], start, end }
+  TextStep { kind: Kind.all[rng.below(Kind.all.size)], start, end }
 }
 
-fn Step.does_away_with(self, key: Int) -> Bool {
+fn TextStep.does_away_with(self, key: Int) -> Bool {
   @kind is :put | :remove | :delete_range and @start <= key < @end
 }
 
 // Takes the steps, and writes `doomed` in place of each text that a later one does away with.
-fn after_steps(limits: Limits, steps: [Step], doomed: Str) -> Texts {
+fn texts_after(limits: Limits, steps: [TextStep], doomed: Str) -> Texts {
   var texts = Texts.new(limits)
   for at, step in steps {
     for key in step.start..step.end {
@@ -119,7 +119,7 @@ test "each read costs the same, however large the values that are gone were" (se
   var rng = random.new(seed)
   limits = narrow_limits(edit rng)
   steps = List.filled_by(rng.below(40), _ => any_step(edit rng))
-  small = after_steps(limits, steps, "-")
-  large = after_steps(limits, steps, "-".repeat(1000))
+  small = texts_after(limits, steps, "-")
+  large = texts_after(limits, steps, "-".repeat(1000))
   for key in 0..key_count { expect read_costs(small, key) == read_costs(large, key) }
 }

@@ -4,7 +4,7 @@ import deferred { DeferredMap, Limits, Lookup, Shape, Stats, Update }
 import ./helpers/counts { CountEdit, Counts, flushed, pairs }
 import ./helpers/limit_choices { sample_limits }
 
-type Step =
+type CountStep =
   | put(Int, Int)
   | add(Int, Int)
   | remove(Int)
@@ -12,7 +12,7 @@ type Step =
   | over(Int?, Int?, CountEdit)
 
 // Takes the steps at each of the sample limits, with a flush after none of them, any one or all.
-fn after_steps(steps: [Step]) -> Counts {
+fn counts_after(steps: [CountStep]) -> Counts {
   var counts = Counts.new(each(sample_limits))
   flush_after = each(-1..=steps.size)
   for at, step in steps {
@@ -31,7 +31,7 @@ fn after_steps(steps: [Step]) -> Counts {
 }
 
 test "it changes the keys in its range, and an empty range isn't a write" {
-  counts = after_steps([
+  counts = counts_after([
     :put(1, 10),
     :put(3, 20),
     :put(5, 30),
@@ -45,12 +45,12 @@ test "it changes the keys in its range, and an empty range isn't a write" {
 }
 
 test "a range that holds no keys is one write" {
-  counts = after_steps([:over(2, 5, :add(1))])
+  counts = counts_after([:over(2, 5, :add(1))])
   expect pairs(counts).is_empty() and counts.stats.writes == 1
 }
 
 test "it keeps its place in the order of writes" {
-  counts = after_steps([
+  counts = counts_after([
     :add(1, 8),
     :over(none, none, :halve),
     :add(1, 3),
@@ -63,7 +63,7 @@ test "it keeps its place in the order of writes" {
 }
 
 test "a key that one range update removes is missing for the next" {
-  var counts = after_steps([
+  var counts = counts_after([
     :put(1, 1),
     :put(2, 2),
     :put(3, 6),
@@ -78,14 +78,14 @@ test "a key that one range update removes is missing for the next" {
 }
 
 test "it leaves out the keys that waiting writes have removed" {
-  later: List<Step> = [
+  later: List<CountStep> = [
     :over(none, none, :add(1)),
     :delete(3, 6),
     :remove(7),
     :add(4, 2),
     :over(2, 9, :add(100)),
   ]
-  counts = after_steps(List.filled_by(10, key => Step.put(key, 10)) + later)
+  counts = counts_after(List.filled_by(10, key => CountStep.put(key, 10)) + later)
   expect pairs(counts) == [(0, 11), (1, 11), (2, 111), (4, 102), (6, 111), (8, 111), (9, 11)]
 }
 

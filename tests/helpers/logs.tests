@@ -1,6 +1,6 @@
-// An update for tests in which the order of writes matters.
+// A map of logs, for tests in which the order of writes matters.
 
-import /src/change { Update }
+import deferred { DeferredMap, Update }
 
 // A value lists what was appended to it, so a lost, repeated or reordered update always shows.
 pub type LogEdit = append(Int) | drop_last
@@ -18,3 +18,5 @@ pub LogEdit is Update {
     if log.is_empty() { none } else { log }
   }
 }
+
+pub type Logs = DeferredMap<Int, LogEdit>
