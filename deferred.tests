@@ -1,5 +1,6 @@
 import random
 import ./tests/helpers/counts { Counts, TextCounts, pairs }
+import ./tests/helpers/limit_choices { sample_limits }
 import ./tests/helpers/logs { Logs }
 
 test "a counter starts from a missing value" {
@@ -96,6 +97,57 @@ test "a scan merges stored entries with waiting writes, in order of key" {
   expect visits.scan(end: "").count() == 0 and visits.scan("e", "b").count() == 0
 }
 
+test "a copy of a map has its own waiting writes and statistics" {
+  var original = Counts.new(each(sample_limits))
+  for key in 1..=3 { original.put(key, 8) }
+  original.flush()
+  original.update(1, :add(2))
+  original.update_range(none, none, :halve)
+
+  var copied = copy original
+  copied.remove(2)
+  copied.update(4, :add(1))
+  original.delete_range(none, 2)
+  original.flush()
+  expect pairs(original) == [(2, 4), (3, 4)] and original.stats.writes == 6
+  expect pairs(copied) == [(1, 5), (3, 4), (4, 1)] and copied.stats.writes == 7
+}
+
+test "a text key may be empty, hold a NUL or not be ASCII" {
+  var counts = TextCounts.new(each(sample_limits))
+  for i, key in ["é", "ab", "a\0", "a", "Z", ""] { counts.put(key, i + 1) }
+  counts.delete_range("a", "a\0")
+  counts.update_range("a", "b", :add(10))
+
+  expect pairs(counts) == [("", 6), ("Z", 5), ("a\0", 13), ("ab", 12), ("é", 1)]
+  expect counts.last(end: "a\0") == Entry<Text, Int> { key: "Z", value: 5 }
+  expect counts.last(end: "Z") == Entry<Text, Int> { key: "", value: 6 }
+  expect counts.last(end: "") is none
+}
+
+// A value may be blank, which isn't the same as its key being missing.
+type Blankable = Int?
+
+// This turns a blank value into 7, and keeps any other.
+data Fill {}
+
+Fill is Update {
+  Value = Blankable
+
+  fn apply(self, take value: Blankable?) -> Blankable? { value.map(number => some(number else 7)) }
+}
+
+test "a key whose value is blank is still there" {
+  var numbers = DeferredMap<Int, Fill>.new(each(sample_limits))
+  numbers.put(1, 5)
+  for key in [2, 3] { numbers.put(key, none) }
+  numbers.remove(3)
+  expect numbers.get(2) is some(none) and numbers.get(3) is none and numbers.last()?.key == 2
+
+  numbers.update_range(none, none, Fill {})
+  expect numbers.scan().list() == [Entry { key: 1, value: 5 }, Entry { key: 2, value: 7 }]
+}
+
 test "the statistics count each node that a write touches" {
   var logs = Logs.new(Limits { buffer: 3, leaf: 2 })
   for key in 0..3 { logs.put(key, [key]) }
@@ -114,6 +166,17 @@ test "the statistics count each node that a write touches" {
   expect logs.stats
     == Stats { writes: 5, nodes_touched: 12, batches_sent: 2, writes_moved: 5, splits: 1, joins: 1 }
   expect logs.shape() == Shape { height: 2, nodes: 2, stored: 2 }
+}
+
+test "a second flush only touches each node below the root" {
+  var counts = Counts.new(each(sample_limits))
+  for key in 0..5000 { counts.put(key, 1) }
+  counts.flush()
+
+  (stats, shape) = (copy counts.stats, counts.shape())
+  counts.flush()
+  expect counts.shape() == shape
+  expect counts.stats == Stats { ..stats, nodes_touched: stats.nodes_touched + shape.nodes - 1 }
 }
 
 fn filled(limits: Limits) -> Logs {

@@ -381,3 +381,39 @@ test "after a flush, a range update gets the whole of its wait" {
 
   expect counts.shape().stored == 10_000
 }
+
+test "reads and empty ranges don't shorten a range update's wait" {
+  var counts = Counts.new(each(large_and_small_buffer))
+  for key in 0..100 { counts.put(key, 1) }
+  counts.flush()
+  counts.update_range(0, 10, :halve)
+  for _ in 0..1000 {
+    counts.delete_range(5, 5)
+    counts.update_range(70, 30, :halve)
+    expect counts.get(0) is none
+  }
+
+  expect counts.stats.writes == 101
+
+  for _ in 0..100 { counts.update(99, :add(1)) }
+  expect counts.shape().stored == 100
+
+  counts.update(99, :add(1))
+  expect counts.shape().stored == 90 and counts.get(99) == 102
+}
+
+test "a range update's wait goes by the map's size now, though an earlier one's was longer" {
+  var counts = Counts.new(each(large_and_small_buffer))
+  for key in 0..1000 { counts.put(key, 1) }
+  counts.flush()
+  counts.update_range(0, 10, :halve)
+  counts.delete_range(100, none)
+  expect counts.shape().stored == 90 and counts.shape().waiting == 0
+
+  counts.update_range(10, 20, :halve)
+  for _ in 0..90 { counts.update(99, :add(1)) }
+  expect counts.shape().stored == 90
+
+  counts.update(99, :add(1))
+  expect counts.shape().stored == 80 and counts.get(99) == 92
+}

@@ -49,6 +49,19 @@ test "a range that holds no keys is one write" {
   expect pairs(counts).is_empty() and counts.stats.writes == 1
 }
 
+test "an open range reaches the smallest and largest keys, and an end leaves either out" {
+  (least, greatest) = (Int.min_value(), Int.max_value())
+  counts = counts_after([
+    :put(least, 10),
+    :put(0, 10),
+    :put(greatest, 10),
+    :over(none, greatest, :add(1)),
+    :over(greatest, none, :add(100)),
+    :over(none, least, :add(1000)),
+  ])
+  expect pairs(counts) == [(least, 11), (0, 11), (greatest, 110)]
+}
+
 test "it keeps its place in the order of writes" {
   counts = counts_after([
     :add(1, 8),
