@@ -10,7 +10,7 @@ fn Branch.adjust_height(edit self, limits: Limits, edit stats: Stats) {
   claim if (old self).buffers_fit(limits.buffer) { @buffers_fit(limits.buffer) }
 
   while @children.size == 1 and @children[0].node is :branch(_) {
-    if @waiting > 0 { @send_batch(0, limits, edit stats) } else { @remove_level() }
+    if @waiting > 0 { @send_batch(0, :settled, limits, edit stats) } else { @remove_level() }
   }
 
   while @children.size > limits.max_children() {

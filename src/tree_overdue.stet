@@ -32,40 +32,13 @@ fn Branch.drain_range_updates(edit self, limits: Limits, edit stats: Stats) {
     // The children that are done have no range update left.
     invariant every i in at..@children.size { @children[i].obeys(:no_range_update) }
 
-    if @children[at].has_range_update(edit stats) { @send_overdue(at, limits, edit stats) }
+    // The batch goes even if they're all further down, since the child may then have to split.
+    if @children[at].has_range_update(edit stats) {
+      @send_batch(at, :no_range_update, limits, edit stats)
+    }
   }
 
   @settle(limits, edit stats)
-}
-
-// Sends a child's range updates to their leaves. Its batch goes even if they're all further down,
-// since the child may then have to split.
-fn Branch.send_overdue(edit self, at: Size, limits: Limits, edit stats: Stats) {
-  proved require at < @children.size and @children[at].node.is_sound(limits)
-  proved require @children[at].batch.size <= max_batch(@level)
-
-  // No batch goes this way unless a range update is waiting in or below it.
-  proved require not @children[at].obeys(:no_range_update)
-
-  claim @rearranges(old self)
-  claim @settles_child_of(old self, at, limits)
-  claim @clears_child_of(old self, at)
-  claim if (old self).lower_buffers_fit(limits.buffer) { @lower_buffers_fit(limits.buffer) }
-
-  stats.count_batch(@children[at].batch.size)
-  @hand_down(at, limits, edit stats)
-  spec handed = self
-
-  if edit @children[at].node is :branch(branch) {
-    @tally.subtract(branch.tally)
-
-    // allow(may-not-terminate): each call is one level lower, and the tree is balanced.
-    branch.drain_range_updates(limits, edit stats)
-    @tally.add(branch.tally)
-  }
-
-  proof child_rearranged(self, handed, at)
-  @fit_child(at, limits, edit stats)
 }
 
 // Whether a range update is waiting in this child's batch, or anywhere below it.

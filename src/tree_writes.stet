@@ -448,7 +448,7 @@ fn Branch.send_full_batches(edit self, limits: Limits, edit stats: Stats) {
     invariant @rearranges(old self) and @can_settle(limits) and @level == old @level
     invariant @full.strictly_sorted((a, b) => a < b)
 
-    @send_batch(at, limits, edit stats)
+    @send_batch(at, :settled, limits, edit stats)
     @full.pop()
   }
 }
@@ -464,7 +464,7 @@ fn Branch.send_largest_batches(edit self, limits: Limits, edit stats: Stats) {
   while @waiting > limits.buffer {
     invariant @can_settle(limits) and @full.is_empty()
 
-    @send_batch(@largest_batch(), limits, edit stats)
+    @send_batch(@largest_batch(), :settled, limits, edit stats)
   }
 }
 
@@ -477,7 +477,7 @@ fn Branch.join_and_settle(edit self, at: Size, limits: Limits, edit stats: Stats
   claim if (old self).lower_buffers_fit(limits.buffer) { @lower_buffers_fit(limits.buffer) }
 
   @send_and_join(at, limits, edit stats)
-  @settle_child(at, limits, edit stats)
+  @settle_child(at, :settled, limits, edit stats)
 }
 
 // Sends two neighbors their batches and joins them, which may leave the new child over its limits.
@@ -524,18 +524,34 @@ fn Branch.largest_batch(self) -> Size {
   @children.find_max_by(child => child.batch.size) else panic("a branch has a child")
 }
 
-// Sends a child its batch, and brings that child back within its limits.
-fn Branch.send_batch(edit self, at: Size, limits: Limits, edit stats: Stats) {
+// What has to be true of a child once it has been sent its batch.
+type Goal =
+  // It's within its limits, so only what's full goes further down.
+  | settled
+  // It's settled, and no range update is waiting below it.
+  | no_range_update
+  // It's settled, and nothing is waiting below it.
+  | drained
+
+// Sends a child its batch, and then sends on what the goal calls for.
+fn Branch.send_batch(edit self, at: Size, goal: Goal, limits: Limits, edit stats: Stats) {
   proved require at < @children.size and @children[at].node.is_sound(limits)
   proved require @children[at].batch.size <= max_batch(@level)
 
-  // It's the largest batch, unless it's full of deletions or has made a large buffer full.
-  proved require @children[at].batch.size == @largest_batch_size()
+  // It's the largest batch, unless it's full by its range deletions and range updates, or has made
+  // a large buffer full.
+  proved require goal is not :settled
+    or @children[at].batch.size == @largest_batch_size()
     or @children[at].is_full_of_ranges()
     or (limits.has_large_buffer() and @full.has(at))
 
+  // No batch goes for overdue range updates unless one is waiting in or below it.
+  proved require goal is not :no_range_update or not @children[at].obeys(:no_range_update)
+
   claim @rearranges(old self)
   claim @settles_child_of(old self, at, limits)
+  claim if goal is :no_range_update { @clears_child_of(old self, at) }
+  claim if goal is :drained { @drains_child_of(old self, at) }
   claim @waiting == old @waiting - (old @children)[at].batch.size
   claim if (old self).lower_buffers_fit_except(at, limits.buffer) {
     @lower_buffers_fit(limits.buffer)
@@ -543,15 +559,17 @@ fn Branch.send_batch(edit self, at: Size, limits: Limits, edit stats: Stats) {
 
   stats.count_batch(@children[at].batch.size)
   @hand_down(at, limits, edit stats)
-  @settle_child(at, limits, edit stats)
+  @settle_child(at, goal, limits, edit stats)
 }
 
-// Brings a child whose batch is empty back within its limits, though it may still be too small.
-fn Branch.settle_child(edit self, at: Size, limits: Limits, edit stats: Stats) {
+// Brings a child whose batch is empty to the goal, though it may still be too small.
+fn Branch.settle_child(edit self, at: Size, goal: Goal, limits: Limits, edit stats: Stats) {
   proved require at < @children.size and @children[at].batch.size == 0
   proved require @children[at].node.can_settle(limits)
   claim @rearranges(old self)
   claim @settles_child_of(old self, at, limits)
+  claim if goal is :no_range_update { @clears_child_of(old self, at) }
+  claim if goal is :drained { @drains_child_of(old self, at) }
   claim @waiting == old @waiting
   claim if (old self).lower_buffers_fit_except(at, limits.buffer) {
     @lower_buffers_fit(limits.buffer)
@@ -561,7 +579,12 @@ fn Branch.settle_child(edit self, at: Size, limits: Limits, edit stats: Stats) {
     @tally.subtract(branch.tally)
 
     // allow(may-not-terminate): each call is one level lower, and the tree is balanced.
-    branch.settle(limits, edit stats)
+    match goal {
+      :settled => branch.settle(limits, edit stats)
+      :no_range_update => branch.drain_range_updates(limits, edit stats)
+      :drained => branch.drain(limits, edit stats)
+    }
+
     @tally.add(branch.tally)
   }
 
@@ -587,7 +610,7 @@ fn Branch.drain(edit self, limits: Limits, edit stats: Stats) {
       @children[i].batch.size == 0 and @children[i].node.buffers_fit(0)
     }
 
-    @drain_child(at, limits, edit stats)
+    @send_batch(at, :drained, limits, edit stats)
   }
 
   // The shortcuts have their own copies of keys, which may have been deleted.
@@ -596,30 +619,6 @@ fn Branch.drain(edit self, limits: Limits, edit stats: Stats) {
   // Without this, the proof needs a long search.
   prove @is_drained() by { prove @waiting == 0 }
   @settle(limits, edit stats)
-}
-
-fn Branch.drain_child(edit self, at: Size, limits: Limits, edit stats: Stats) {
-  proved require at < @children.size and @children[at].node.is_sound(limits)
-  proved require @children[at].batch.size <= max_batch(@level)
-  claim @rearranges(old self)
-  claim @drains_child_of(old self, at)
-  claim @settles_child_of(old self, at, limits)
-  claim if (old self).lower_buffers_fit(limits.buffer) { @lower_buffers_fit(limits.buffer) }
-
-  stats.count_batch(@children[at].batch.size)
-  @hand_down(at, limits, edit stats)
-  spec handed = self
-
-  if edit @children[at].node is :branch(branch) {
-    @tally.subtract(branch.tally)
-
-    // allow(may-not-terminate): each call is one level lower, and the tree is balanced.
-    branch.drain(limits, edit stats)
-    @tally.add(branch.tally)
-  }
-
-  proof child_rearranged(self, handed, at)
-  @fit_child(at, limits, edit stats)
 }
 
 // Moves a child's batch into its node, which may leave that over its limits.
