@@ -7,7 +7,7 @@
 // A function with a `proved require` is at most `internal`. If it were `pub`, each program that
 // imports the package would have to prove the whole tree again for its own types.
 
-part tree_writes, tree_overdue, tree_shortcuts, tree_balance, tree_last, tree_proofs, tree_shape
+part tree_writes, tree_sending, tree_shortcuts, tree_balance, tree_last, tree_proofs, tree_shape
 
 import ./above { Above, stays_uncut }
 import ./batch { Batch, KeyedUpdate, Slot, replay_updates }

@@ -173,6 +173,55 @@ fn Node.split_off(edit self, at: Size) -> (K, Node<K, U>) {
   }
 }
 
+// An only child has no neighbor to join, so it doesn't count.
+fn Branch.find_small_child(edit self, limits: Limits) -> Size? {
+  if @may_have_small_child and @children.size > 1 {
+    if @children.find_where(child => child.node.is_too_small(limits)) is some(at) { return at }
+  }
+
+  @may_have_small_child = false
+  none
+}
+
+// Joins a child to the next one, and splits them again if together they're too large.
+fn Branch.join_and_settle(edit self, at: Size, limits: Limits, edit stats: Stats) {
+  proved require @can_settle(limits) and @full.is_empty() and @may_have_small_child
+  proved require at + 1 < @children.size and @largest_batch_size() <= max_settled_batch
+  claim @rearranges(old self)
+  claim @can_settle(limits) and @full.is_empty() and @level == old @level
+  claim if (old self).lower_buffers_fit(limits.buffer) { @lower_buffers_fit(limits.buffer) }
+
+  @send_and_join(at, limits, edit stats)
+  @settle_child(at, :settled, limits, edit stats)
+}
+
+// Sends two neighbors their batches and joins them, which may leave the new child over its limits.
+fn Branch.send_and_join(edit self, at: Size, limits: Limits, edit stats: Stats) {
+  proved require at + 1 < @children.size and @full.is_empty()
+  proved require every i in at..at + 2 {
+    @children[i].node.is_sound(limits) and @children[i].batch.size <= max_settled_batch
+  }
+
+  claim @rearranges(old self) and @joins_children_of(old self, at)
+  claim @children[at].node.can_settle(limits)
+  claim if (old self).lower_buffers_fit(limits.buffer) {
+    @lower_buffers_fit_except(at, limits.buffer)
+  }
+
+  // The two children's batches count as one, which the joined node gets.
+  stats.count_batch(@children[at].batch.size + @children[at + 1].batch.size)
+  @hand_down(at, limits, edit stats)
+  spec halfway = self
+  @hand_down(at + 1, limits, edit stats)
+  prove identical(@children[at], halfway.children[at])
+  prove if (old self).lower_buffers_fit(limits.buffer) {
+    @children[at].node.lower_buffers_fit(limits.buffer)
+      and @children[at + 1].node.lower_buffers_fit(limits.buffer)
+  }
+
+  @join_children(at, edit stats)
+}
+
 // Joins a child to the next one. Both of their batches have to be empty.
 fn Branch.join_children(edit self, at: Size, edit stats: Stats) {
   proved require at + 1 < @children.size,

@@ -87,6 +87,9 @@ spec fn Node.obeys(self, bound: Bound<K>) -> Bool {
   }
 }
 
+// Whether every range update has reached its leaves.
+pub spec fn Branch.has_no_range_update(self) -> Bool { @obeys(:no_range_update) }
+
 // Whether this branch has the same pivots as the other, and the same nodes below them.
 spec fn Branch.has_nodes_of(self, other: Branch<K, U>) -> Bool {
   @pivots == other.pivots
@@ -98,6 +101,15 @@ spec fn Branch.is_for_child(self, at: Int, message: Message<K, U>) -> Bool {
   0 <= at <= @pivots.size
     and (at == 0 or message.obeys(:at_least(@pivots[at - 1])))
     and (at == @pivots.size or message.obeys(:below(@pivots[at])))
+}
+
+proof fn drained_has_no_range_update<K: Ordered + Copy + Owned, U: Update>(branch: Branch<K, U>) {
+  require branch.is_drained()
+  claim branch.has_no_range_update()
+
+  prove every child in branch.children { child.obeys(:no_range_update) } by {
+    if child.node is :branch(inner) { drained_has_no_range_update(inner) }
+  }
 }
 
 proof fn loosen<K: Ordered + Copy + Owned, U: Update>(

@@ -185,6 +185,13 @@ spec fn Branch.drains_child_of(self, before: Branch<K, U>, at: Int) -> Bool {
   }
 }
 
+// Whether no range update is waiting for the children that have replaced this one.
+spec fn Branch.clears_child_of(self, before: Branch<K, U>, at: Int) -> Bool {
+  every i, child in @children {
+    if at <= i <= at + @children.size - before.children.size { child.obeys(:no_range_update) }
+  }
+}
+
 // The number of entries in the leaves.
 pub spec fn Branch.stored(self) -> Int { @children.sum(child => child.node.stored()) }
 
