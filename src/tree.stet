@@ -7,7 +7,8 @@
 // A function with a `proved require` is at most `internal`. If it were `pub`, each program that
 // imports the package would have to prove the whole tree again for its own types.
 
-part tree_writes, tree_sending, tree_shortcuts, tree_balance, tree_last, tree_proofs, tree_shape
+part tree_writes, tree_routing, tree_parking, tree_shortcuts, tree_tallies, tree_sending
+part tree_balance, tree_last, tree_proofs, tree_shape
 
 import ./above { Above, stays_uncut }
 import ./batch { Batch, KeyedUpdate, Slot, replay_updates }
@@ -81,45 +82,6 @@ pub fn Branch.above(take node: Node<K, U>) -> Branch<K, U> {
 
 fn Node.level(self) -> Int {
   if self is :branch(branch) { branch.level } else { 0 }
-}
-
-fn Node.tally(self) -> Tally {
-  match self {
-    :leaf(leaf) => Tally { stored: leaf.size() }
-    :branch(branch) => branch.tally
-  }
-}
-
-// Returns the number of entries in the leaves.
-pub fn Branch.entry_count(self) -> Size {
-  claim result == @stored() by { tally_is_exact(self) }
-
-  @tally.stored
-}
-
-fn total_tally<K: Ordered + Copy + Owned, U: Update>(children: [Child<K, U>]) -> Tally {
-  Tally {
-    stored: children.sum(child => child.node.tally().stored),
-    reached: children.sum(child => child.node.tally().reached + child.batch.reach),
-  }
-}
-
-// Returns the position of the child that the key belongs to.
-fn Branch.route(self, key: K) -> Size {
-  claim result == owner(@pivots, key)
-  claim every i, pivot in @pivots { (pivot <= key) == (i < result) }
-
-  @pivots.partition_point(pivot => pivot <= key)
-}
-
-// Returns the position of the first child that the range reaches.
-fn Branch.route_start(self, range: Range<K>) -> Size {
-  if range.start is some(start) { @route(start) } else { 0 }
-}
-
-// Returns the position of the last child that the range reaches.
-fn Branch.route_end(self, range: Range<K>) -> Size {
-  if range.end is some(end) { @pivots.partition_point(pivot => pivot < end) } else { @pivots.size }
 }
 
 // Returns the value that a key has after the writes above this branch.
