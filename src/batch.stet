@@ -1,9 +1,9 @@
 // The writes that are waiting to go down to one child.
 
-import ./bound { Bound }
 import ./change { Update, outcome }
 import ./message { Message, all_obey, apply_messages, overwrite_hides, replay, replay_unreached }
 import ./range { Range, reaches, stays_below }
+import ./restriction { Restriction }
 
 pub data KeyedUpdate<K, U> { key: K, update: U }
 
@@ -294,7 +294,8 @@ pub spec fn Batch.is_last_deletion(self, last: Int?, range: Range<K>, count: Int
   }
 }
 
-// Whether the bound admits each of this batch's writes.
-pub spec fn Batch.obeys(self, bound: Bound<K>) -> Bool {
-  (every keyed in @updates { bound.admits(keyed.key) }) and all_obey(@messages, bound)
+// Whether the restriction allows each of this batch's writes.
+pub spec fn Batch.obeys(self, restriction: Restriction<K>) -> Bool {
+  (every keyed in @updates { restriction.allows(:key(keyed.key)) })
+    and all_obey(@messages, restriction)
 }

@@ -3,10 +3,10 @@
 part leaf_writes, leaf_range_updates, leaf_new_keys, leaf_sorting, leaf_proofs
 
 import ./batch { Batch, KeyedUpdate, Slot, replay_slots, replay_updates }
-import ./bound { Bound }
 import ./change { Update, outcome }
 import ./message { Message, replay }
 import ./range { Range, reaches, stays_below }
+import ./restriction { Restriction }
 import ./search { count_before, count_before_each, count_before_uncached }
 
 pub data Entry<K, V> { key: K, value: V }
@@ -201,8 +201,8 @@ fn Leaf.make_room(edit self, more: Size) {
   @order.reserve_exact(room)
 }
 
-pub spec fn Leaf.obeys(self, bound: Bound<K>) -> Bool {
-  every key: K { @value(key) is none or bound.admits(key) }
+pub spec fn Leaf.obeys(self, restriction: Restriction<K>) -> Bool {
+  every key: K { @value(key) is none or restriction.allows(:key(key)) }
 }
 
 // The value that's stored for a key.

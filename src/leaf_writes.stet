@@ -20,8 +20,8 @@ internal fn Leaf.receive(edit self, batch: Batch<K, U>) -> List<Known>? {
     identical(@value(key), batch.effect(key, (old self).value_under(key, batch)))
   }
 
-  claim every bound: Bound<K> {
-    if (old self).obeys(bound) and batch.obeys(bound) { @obeys(bound) }
+  claim every restriction: Restriction<K> {
+    if (old self).obeys(restriction) and batch.obeys(restriction) { @obeys(restriction) }
   }
 
   claim @size() <= old @size() + batch.size
@@ -119,8 +119,10 @@ inline fn edit_by_slot<K: Ordered + Copy + Owned, U: Update>(
 // the new keys in one pass, and then updates the keys that were already there.
 fn Leaf.apply_updates(edit self, updates: [KeyedUpdate<K, U>]) -> List<Known>? {
   proved require @size() + updates.size <= max_slots
-  claim every bound: Bound<K> {
-    if (old self).obeys(bound) and updates.all(keyed => bound.admits(keyed.key)) { @obeys(bound) }
+  claim every restriction: Restriction<K> {
+    if (old self).obeys(restriction) and updates.all(keyed => restriction.allows(:key(keyed.key))) {
+      @obeys(restriction)
+    }
   }
 
   claim every key: K {
@@ -257,8 +259,8 @@ fn Leaf.locate(self, updates: [KeyedUpdate<K, U>]) -> (List<Known>, List<Fresh>)
 
 fn Leaf.apply(edit self, message: Message<K, U>) {
   proved require @size() < max_slots
-  claim every bound: Bound<K> {
-    if (old self).obeys(bound) and message.obeys(bound) { @obeys(bound) }
+  claim every restriction: Restriction<K> {
+    if (old self).obeys(restriction) and message.obeys(restriction) { @obeys(restriction) }
   }
 
   claim every key: K {

@@ -4,6 +4,7 @@ import ./bound { Bound }
 import ./change { Change, Update }
 import ./range { Range }
 import ./range_update { RangeUpdate }
+import ./restriction { Restriction }
 
 // The box keeps every other message as small as it would be without range updates.
 pub type Message<K: Ordered + Copy + Owned, U: Update> =
@@ -64,14 +65,15 @@ pub fn Message.deletes_all(self, part: Range<K>) -> Bool {
 // Whether this is a range deletion or a range update.
 pub fn Message.has_range(self) -> Bool { self is not :change(_, _) }
 
-// Whether the bound admits this message, and each key that it's about.
-pub spec fn Message.obeys(self, bound: Bound<K>) -> Bool {
+pub spec fn Message.obeys(self, restriction: Restriction<K>) -> Bool {
   match self {
-    :change(key, _) => bound.admits(key)
-    :delete(range) => bound.admits_range(range)
-    :update_range(ranged) => bound.admits_range_update(ranged.range)
+    :change(key, _) => restriction.allows(:key(key))
+    :delete(range) => restriction.allows(:deletion(range))
+    :update_range(ranged) => restriction.allows(:range_update(ranged.range))
   }
 }
+
+pub spec fn Message.is_within(self, bound: Bound<K>) -> Bool { @obeys(:within(bound)) }
 
 pub spec fn Message.deletes(self, key: K) -> Bool { self is :delete(range) and range.covers(key) }
 
@@ -82,9 +84,9 @@ pub spec fn Message.leaves_uncut(self, part: Range<K>) -> Bool {
 
 pub spec fn all_obey<K: Ordered + Copy + Owned, U: Update>(
   batch: [Message<K, U>],
-  bound: Bound<K>,
+  restriction: Restriction<K>,
 ) -> Bool {
-  every message in batch { message.obeys(bound) }
+  every message in batch { message.obeys(restriction) }
 }
 
 // The value that a key should have after this message.
@@ -118,7 +120,7 @@ pub proof fn replay_outside<K: Ordered + Copy + Owned, U: Update>(
   key: K,
   value: U.Value?,
 ) {
-  claim if all_obey(batch, bound) and not bound.admits(key) {
+  claim if all_obey(batch, :within(bound)) and not bound.admits(key) {
     identical(replay(batch, key, value), value)
   }
 

@@ -21,6 +21,7 @@ import ./message { Message, deletion_hides, replay, replay_outside }
 import ./page { Page, PageSize }
 import ./range { Range }
 import ./range_update { RangeUpdate }
+import ./restriction { Restriction }
 import ./search { count_before_each, is_sorted }
 import ./shortcuts { Shortcuts, Target }
 import ./stats { Shape, Stats }
@@ -66,7 +67,7 @@ pub type Branch<K: Ordered + Copy + Owned, U: Update> {
   }
 
   claim every i, pivot in @pivots {
-    @children[i].obeys(:below(pivot)) and @children[i + 1].obeys(:at_least(pivot))
+    @children[i].is_within(:below(pivot)) and @children[i + 1].is_within(:at_least(pivot))
   }
 
 // The batch holds the messages that haven't been sent to the node yet.

@@ -55,7 +55,7 @@ fn Branch.fit_child(edit self, at: Size, limits: Limits, edit stats: Stats) {
   claim @rearranges(old self) and @settles_child_of(old self, at, limits)
   claim @waiting == old @waiting
   claim if (old @children)[at].node.buffers_fit(0) { @drains_child_of(old self, at) }
-  claim if (old @children)[at].obeys(:no_range_update) { @clears_child_of(old self, at) }
+  claim if (old @children)[at].has_no_range_update() { @clears_child_of(old self, at) }
   claim if (old self).lower_buffers_fit(limits.buffer) { @lower_buffers_fit(limits.buffer) }
 
   if @children[at].node.is_too_small(limits) { @may_have_small_child = true }
@@ -70,7 +70,7 @@ fn Branch.split_child(edit self, at: Size, limits: Limits, edit stats: Stats) {
   proved require @children[at].node.is_settled(limits)
   claim @rearranges(old self)
   claim if (old @children)[at].node.buffers_fit(0) { @drains_child_of(old self, at) }
-  claim if (old @children)[at].obeys(:no_range_update) { @clears_child_of(old self, at) }
+  claim if (old @children)[at].has_no_range_update() { @clears_child_of(old self, at) }
   claim @replaces_child_of(old self, at)
   claim every i in at..at + @children.size - old @children.size + 1 {
     @children[i].node.is_sound(limits)
@@ -120,7 +120,7 @@ fn Branch.cut_child(edit self, at: Size, kept: Size) {
   claim @rearranges(old self)
   claim @replaces_child_of(old self, at) and @children.size == old @children.size + 1
   claim if (old @children)[at].node.buffers_fit(0) { @drains_child_of(old self, at) }
-  claim if (old @children)[at].obeys(:no_range_update) { @clears_child_of(old self, at) }
+  claim if (old @children)[at].has_no_range_update() { @clears_child_of(old self, at) }
   claim (old @children)[at].node.is_cut_into(@children[at].node, @children[at + 1].node, kept)
   claim @waiting == old @waiting
   claim every limit: Size {
@@ -138,10 +138,10 @@ fn Branch.cut_child(edit self, at: Size, kept: Size) {
 fn Node.split_off(edit self, at: Size) -> (K, Node<K, U>) {
   proved require @has_no_full_batch()
   claim (old self).is_cut_into(self, result.1, at)
-  claim @obeys(:below(result.0)) and result.1.obeys(:at_least(result.0))
-  claim every bound: Bound<K> {
-    if (old self).obeys(bound) {
-      @obeys(bound) and bound.admits_pivot(result.0) and result.1.obeys(bound)
+  claim @is_within(:below(result.0)) and result.1.is_within(:at_least(result.0))
+  claim every restriction: Restriction<K> {
+    if (old self).obeys(restriction) {
+      @obeys(restriction) and restriction.allows(:pivot(result.0)) and result.1.obeys(restriction)
     }
   }
 
@@ -252,13 +252,15 @@ fn Branch.join_children(edit self, at: Size, edit stats: Stats) {
 
 // The pivot has to be above all of this node's keys, and not above any of the next one's.
 fn Node.append(edit self, take pivot: K, take next: Node<K, U>) {
-  proved require @obeys(:below(pivot)) and next.obeys(:at_least(pivot))
+  proved require @is_within(:below(pivot)) and next.is_within(:at_least(pivot))
   proved require @level() == next.level() and @can_join(next)
   claim if (old self).buffers_fit(0) and (old next).buffers_fit(0) { @buffers_fit(0) }
   claim @is_join_of(old self, old next)
-  claim every bound: Bound<K> {
-    if (old self).obeys(bound) and bound.admits_pivot(old pivot) and (old next).obeys(bound) {
-      @obeys(bound)
+  claim every restriction: Restriction<K> {
+    if (old self).obeys(restriction)
+        and restriction.allows(:pivot(old pivot))
+        and (old next).obeys(restriction) {
+      @obeys(restriction)
     }
   }
 
@@ -290,7 +292,7 @@ fn Node.append(edit self, take pivot: K, take next: Node<K, U>) {
 }
 
 fn Branch.append(edit self, take pivot: K, take next: Branch<K, U>) {
-  proved require @obeys(:below(pivot)) and next.obeys(:at_least(pivot))
+  proved require @is_within(:below(pivot)) and next.is_within(:at_least(pivot))
   proved require @level == next.level
   claim @level == old @level and @may_have_small_child
   claim every limits: Limits {

@@ -219,7 +219,7 @@ proof fn stored_is_admitted<K: Ordered + Copy + Owned, U: Update>(
   bound: Bound<K>,
   key: K,
 ) {
-  claim if node.obeys(bound) and node.stores(key) { bound.admits(key) }
+  claim if node.is_within(bound) and node.stores(key) { bound.admits(key) }
 
   if node is :branch(branch) {
     stored_is_admitted(branch.children[owner(branch.pivots, key)].node, bound, key)

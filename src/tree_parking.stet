@@ -17,8 +17,8 @@ fn Branch.park(edit self, take message: Message<K, U>, limits: Limits, edit stat
     identical(@value(key), (old message).effect(key, (old self).value(key)))
   }
 
-  claim every bound: Bound<K> {
-    if (old self).obeys(bound) and (old message).obeys(bound) { @obeys(bound) }
+  claim every restriction: Restriction<K> {
+    if (old self).obeys(restriction) and (old message).obeys(restriction) { @obeys(restriction) }
   }
 
   match message {
@@ -37,9 +37,10 @@ fn Branch.park_updates(edit self, take updates: List<KeyedUpdate<K, U>>, limits:
     identical(@value(key), replay_updates(old updates, key, (old self).value(key)))
   }
 
-  claim every bound: Bound<K> {
-    if (old self).obeys(bound) and (old updates).all(keyed => bound.admits(keyed.key)) {
-      @obeys(bound)
+  claim every restriction: Restriction<K> {
+    if (old self).obeys(restriction)
+        and (old updates).all(keyed => restriction.allows(:key(keyed.key))) {
+      @obeys(restriction)
     }
   }
 
@@ -73,8 +74,10 @@ inline fn Branch.park_update(edit self, at: Size, take keyed: KeyedUpdate<K, U>,
     identical(@value(key), (old keyed).effect(key, (old self).value(key)))
   }
 
-  claim every bound: Bound<K> {
-    if (old self).obeys(bound) and bound.admits((old keyed).key) { @obeys(bound) }
+  claim every restriction: Restriction<K> {
+    if (old self).obeys(restriction) and restriction.allows(:key((old keyed).key)) {
+      @obeys(restriction)
+    }
   }
 
   claim identical(@tags, old @tags)
@@ -102,8 +105,10 @@ fn Branch.park_deletion(edit self, range: Range<K>, limits: Limits, edit stats: 
     if (old self).lower_buffers_fit(limit) { @lower_buffers_fit(limit) }
   }
 
-  claim every bound: Bound<K> {
-    if (old self).obeys(bound) and bound.admits_range(range) { @obeys(bound) }
+  claim every restriction: Restriction<K> {
+    if (old self).obeys(restriction) and restriction.allows(:deletion(range)) {
+      @obeys(restriction)
+    }
   }
 
   claim every key: K {
@@ -191,8 +196,10 @@ fn Branch.park_range_update(
   claim @waiting == old @waiting + max(@route_end(ranged.range) + 1 - @route_start(ranged.range), 0)
   claim @keeps_shape_of(old self, 1, limits)
   claim @keeps_shortcuts_of(old self)
-  claim every bound: Bound<K> {
-    if (old self).obeys(bound) and bound.admits_range_update(ranged.range) { @obeys(bound) }
+  claim every restriction: Restriction<K> {
+    if (old self).obeys(restriction) and restriction.allows(:range_update(ranged.range)) {
+      @obeys(restriction)
+    }
   }
 
   claim every key: K {
@@ -210,8 +217,10 @@ fn Branch.park_range_update(
     invariant @level == old @level and @may_have_small_child == old @may_have_small_child
     invariant if (old self).notes_full_batches(limits) { @notes_full_batches(limits) }
     invariant @keeps_shortcuts_of(old self)
-    invariant every bound: Bound<K> {
-      if (old self).obeys(bound) and bound.admits_range_update(ranged.range) { @obeys(bound) }
+    invariant every restriction: Restriction<K> {
+      if (old self).obeys(restriction) and restriction.allows(:range_update(ranged.range)) {
+        @obeys(restriction)
+      }
     }
 
     invariant every key: K {
@@ -245,8 +254,8 @@ fn Branch.add_to_batch(
     identical(@value(key), (old message).effect(key, (old self).value(key)))
   }
 
-  claim every bound: Bound<K> {
-    if (old self).obeys(bound) and (old message).obeys(bound) { @obeys(bound) }
+  claim every restriction: Restriction<K> {
+    if (old self).obeys(restriction) and (old message).obeys(restriction) { @obeys(restriction) }
   }
 
   has_range = message.has_range()
@@ -272,8 +281,8 @@ fn Branch.receive(edit self, take batch: Batch<K, U>, limits: Limits, edit stats
     identical(@value(key), (old batch).effect(key, (old self).value(key)))
   }
 
-  claim every bound: Bound<K> {
-    if (old self).obeys(bound) and (old batch).obeys(bound) { @obeys(bound) }
+  claim every restriction: Restriction<K> {
+    if (old self).obeys(restriction) and (old batch).obeys(restriction) { @obeys(restriction) }
   }
 
   claim every limit: Size {

@@ -34,11 +34,14 @@ pub spec fn Branch.reads_like(self, other: Branch<K, U>) -> Bool {
 }
 
 // Whether this branch is the other with its writes and nodes moved around. That changes no answer,
-// brings in no key from outside a bound, leaves each shortcut safe, and leaves nothing waiting if
-// nothing was.
+// leaves each shortcut safe, and leaves nothing waiting if nothing was.
+//
+// It also keeps each restriction, so it brings in no key from outside a bound, and leaves no range
+// update waiting if none was. The rule on overdue range updates rests on that, since the tree is
+// settled and balanced again after they've gone.
 pub spec fn Branch.rearranges(self, before: Branch<K, U>) -> Bool {
   @reads_like(before)
-    and (every bound: Bound<K> { not before.obeys(bound) or @obeys(bound) })
+    and (every restriction: Restriction<K> { not before.obeys(restriction) or @obeys(restriction) })
     and @keeps_shortcuts_of(before)
     and (not before.is_drained() or @is_drained())
 }
@@ -72,23 +75,31 @@ spec fn Branch.lower_buffers_fit_except(self, at: Int, limit: Int) -> Bool {
   }
 }
 
-// Whether all the keys, pivots and messages in and below this branch are within the bound.
-spec fn Branch.obeys(self, bound: Bound<K>) -> Bool {
-  (every pivot in @pivots { bound.admits_pivot(pivot) })
-    and every child in @children { child.obeys(bound) }
+// Whether the restriction allows all the keys, pivots and messages in and below this branch.
+spec fn Branch.obeys(self, restriction: Restriction<K>) -> Bool {
+  (every pivot in @pivots { restriction.allows(:pivot(pivot)) })
+    and every child in @children { child.obeys(restriction) }
 }
 
-spec fn Child.obeys(self, bound: Bound<K>) -> Bool { @batch.obeys(bound) and @node.obeys(bound) }
+spec fn Child.obeys(self, restriction: Restriction<K>) -> Bool {
+  @batch.obeys(restriction) and @node.obeys(restriction)
+}
 
-spec fn Node.obeys(self, bound: Bound<K>) -> Bool {
+spec fn Node.obeys(self, restriction: Restriction<K>) -> Bool {
   match self {
-    :leaf(leaf) => leaf.obeys(bound)
-    :branch(branch) => branch.obeys(bound)
+    :leaf(leaf) => leaf.obeys(restriction)
+    :branch(branch) => branch.obeys(restriction)
   }
 }
 
+// Whether all that it holds is on the bound's side of a pivot.
+spec fn Branch.is_within(self, bound: Bound<K>) -> Bool { @obeys(:within(bound)) }
+spec fn Child.is_within(self, bound: Bound<K>) -> Bool { @obeys(:within(bound)) }
+spec fn Node.is_within(self, bound: Bound<K>) -> Bool { @obeys(:within(bound)) }
+
 // Whether every range update has reached its leaves.
 pub spec fn Branch.has_no_range_update(self) -> Bool { @obeys(:no_range_update) }
+spec fn Child.has_no_range_update(self) -> Bool { @obeys(:no_range_update) }
 
 // Whether this branch has the same pivots as the other, and the same nodes below them.
 spec fn Branch.has_nodes_of(self, other: Branch<K, U>) -> Bool {
@@ -99,15 +110,15 @@ spec fn Branch.has_nodes_of(self, other: Branch<K, U>) -> Bool {
 // Whether a message is only about keys that belong to this child.
 spec fn Branch.is_for_child(self, at: Int, message: Message<K, U>) -> Bool {
   0 <= at <= @pivots.size
-    and (at == 0 or message.obeys(:at_least(@pivots[at - 1])))
-    and (at == @pivots.size or message.obeys(:below(@pivots[at])))
+    and (at == 0 or message.is_within(:at_least(@pivots[at - 1])))
+    and (at == @pivots.size or message.is_within(:below(@pivots[at])))
 }
 
 proof fn drained_has_no_range_update<K: Ordered + Copy + Owned, U: Update>(branch: Branch<K, U>) {
   require branch.is_drained()
   claim branch.has_no_range_update()
 
-  prove every child in branch.children { child.obeys(:no_range_update) } by {
+  prove every child in branch.children { child.has_no_range_update() } by {
     if child.node is :branch(inner) { drained_has_no_range_update(inner) }
   }
 }
@@ -117,10 +128,12 @@ proof fn loosen<K: Ordered + Copy + Owned, U: Update>(
   tight: Bound<K>,
   loose: Bound<K>,
 ) {
-  claim if child.obeys(tight) and tight.implies(loose) { child.obeys(loose) }
+  claim if child.is_within(tight) and tight.implies(loose) { child.is_within(loose) }
 
-  if child.node is :branch(branch) and child.obeys(tight) and tight.implies(loose) {
-    prove every inner in branch.children { inner.obeys(loose) } by { loosen(inner, tight, loose) }
+  if child.node is :branch(branch) and child.is_within(tight) and tight.implies(loose) {
+    prove every inner in branch.children { inner.is_within(loose) } by {
+      loosen(inner, tight, loose)
+    }
   }
 }
 
@@ -128,18 +141,20 @@ proof fn loosen<K: Ordered + Copy + Owned, U: Update>(
 proof fn pivot_divides<K: Ordered + Copy + Owned, U: Update>(branch: Branch<K, U>, at: Int) {
   claim if 0 <= at < branch.pivots.size {
     every i, child in branch.children {
-      child.obeys(if i <= at { :below(branch.pivots[at]) } else { :at_least(branch.pivots[at]) })
+      child.is_within(
+        if i <= at { :below(branch.pivots[at]) } else { :at_least(branch.pivots[at]) }
+      )
     }
   }
 
   if 0 <= at < branch.pivots.size {
     pivot = branch.pivots[at]
-    prove every i in 0..=at { branch.children[i].obeys(:below(pivot)) } by {
+    prove every i in 0..=at { branch.children[i].is_within(:below(pivot)) } by {
       loosen(branch.children[i], :below(branch.pivots[i]), :below(pivot))
     }
 
     // The children after the pivot mirror those before it.
-    prove every i in at + 1..branch.children.size { branch.children[i].obeys(:at_least(pivot)) }
+    prove every i in at + 1..branch.children.size { branch.children[i].is_within(:at_least(pivot)) }
   }
 }
 

@@ -145,7 +145,7 @@ fn Branch.drain_range_updates(edit self, limits: Limits, edit stats: Stats) {
     invariant @can_settle(limits) and @full.is_empty()
 
     // The children that are done have no range update left.
-    invariant every i in at..@children.size { @children[i].obeys(:no_range_update) }
+    invariant every i in at..@children.size { @children[i].has_no_range_update() }
 
     // The batch goes even if they're all further down, since the child may then have to split.
     if @children[at].has_range_update(edit stats) {
@@ -158,13 +158,13 @@ fn Branch.drain_range_updates(edit self, limits: Limits, edit stats: Stats) {
 
 // Whether a range update is waiting in this child's batch, or anywhere below it.
 fn Child.has_range_update(self, edit stats: Stats) -> Bool {
-  claim result != @obeys(:no_range_update)
+  claim result != @has_no_range_update()
 
   if @batch.messages.any(message => message is :update_range(_)) { return true }
   :branch(branch) = @node else return false
   stats.count_search()
   for done, child in branch.children {
-    invariant every at in 0..done { branch.children[at].obeys(:no_range_update) }
+    invariant every at in 0..done { branch.children[at].has_no_range_update() }
 
     if child.has_range_update(edit stats) { return true }
   }
@@ -196,7 +196,7 @@ fn Branch.send_batch(edit self, at: Size, goal: Goal, limits: Limits, edit stats
     or (limits.has_large_buffer() and @full.has(at))
 
   // No batch goes for overdue range updates unless one is waiting in or below it.
-  proved require goal is not :no_range_update or not @children[at].obeys(:no_range_update)
+  proved require not (goal is :no_range_update and @children[at].has_no_range_update())
 
   claim @rearranges(old self)
   claim @settles_child_of(old self, at, limits)
@@ -247,8 +247,8 @@ fn Branch.hand_down(edit self, at: Size, limits: Limits, edit stats: Stats) {
     identical(@children[at].value(key), (old @children)[at].value(key))
   }
 
-  prove every bound: Bound<K> {
-    not (old @children)[at].obeys(bound) or @children[at].obeys(bound)
+  prove every restriction: Restriction<K> {
+    not (old @children)[at].obeys(restriction) or @children[at].obeys(restriction)
   }
 }
 

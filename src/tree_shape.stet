@@ -188,7 +188,7 @@ spec fn Branch.drains_child_of(self, before: Branch<K, U>, at: Int) -> Bool {
 // Whether no range update is waiting for the children that have replaced this one.
 spec fn Branch.clears_child_of(self, before: Branch<K, U>, at: Int) -> Bool {
   every i, child in @children {
-    if at <= i <= at + @children.size - before.children.size { child.obeys(:no_range_update) }
+    if at <= i <= at + @children.size - before.children.size { child.has_no_range_update() }
   }
 }
 
