@@ -1,11 +1,12 @@
-// The writes that are waiting above one node. A search for the last entry brings them down with it,
-// since they decide which of the node's keys still have values, and may add others.
+// The writes that are waiting above one node, which `get` and `last` bring down with them. At the
+// leaf, both work out a key's value from them. For `last`, they also decide which of the node's
+// keys still have values, and may add others.
 
 import ./batch { Batch, KeyedUpdate, apply_updates, last_updated, replay_updates }
 import ./change { Update }
 import ./history { History }
 import ./leaf { Entry, Leaf, is_last, max_slots }
-import ./message { deletion_hides, replay }
+import ./message { overwrite_hides, replay }
 import ./page { Page }
 import ./range { Range, reaches, stays_below }
 
@@ -36,7 +37,7 @@ internal fn Above.keep_last_part(self, edit range: Range<K>) -> Bool {
       prove every value: U.Value? {
         identical(batch.effect(key, value), replay(batch.messages[i + 1..], key, none))
       } by {
-        deletion_hides(batch.messages, i, key, replay_updates(batch.updates, key, value))
+        overwrite_hides(batch.messages, i, key, replay_updates(batch.updates, key, value))
       }
     }
   }
@@ -78,6 +79,9 @@ internal fn Above.last_in_leaf(
 }
 
 // Adds these writes to a page, which each deletion has to cover either all of or none of.
+//
+// `Branch.first_page` builds a scan's pages from the same steps. It doesn't use this, because it
+// has already found each batch's last deletion in cutting its range, and this would search again.
 fn Above.add_to(self, edit page: Page<K, U>) {
   from self
   proved require @leaves_uncut(page.range)
@@ -91,20 +95,7 @@ fn Above.add_to(self, edit page: Page<K, U>) {
   match self {
     :batch(batch, higher) => {
       if batch.messages.find_last_where(message => message.deletes_all(page.range)) is some(i) {
-        prove every key: K {
-          if page.range.covers(key) {
-            identical(
-              batch.effect(key, page.unsorted_value(key)),
-              replay(batch.messages[i + 1..], key, none),
-            )
-          }
-        } by {
-          below = replay_updates(batch.updates, key, page.unsorted_value(key))
-          deletion_hides(batch.messages, i, key, below)
-        }
-
-        page = Page.blank(page.range)
-        page.add_messages(batch.messages[i + 1..])
+        page = Page.after_deletion(batch, i, page.range)
       } else {
         page.add_updates(batch.updates)
         page.add_messages(batch.messages)

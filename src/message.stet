@@ -127,21 +127,6 @@ pub proof fn replay_outside<K: Ordered + Copy + Owned, U: Update>(
   if batch.size > 0 { replay_outside(batch[..batch.size - 1], bound, key, value) }
 }
 
-// If a batch deletes a key, it doesn't matter what happened to the key before.
-pub proof fn deletion_hides<K: Ordered + Copy + Owned, U: Update>(
-  batch: [Message<K, U>],
-  at: Int,
-  key: K,
-  value: U.Value?,
-) {
-  require 0 <= at < batch.size
-  claim if batch[at].deletes(key) {
-    identical(replay(batch, key, value), replay(batch[at + 1..], key, none))
-  }
-
-  if at < batch.size - 1 { deletion_hides(batch[..batch.size - 1], at, key, value) }
-}
-
 // After an overwrite, it doesn't matter what happened to the key before.
 pub proof fn overwrite_hides<K: Ordered + Copy + Owned, U: Update>(
   batch: [Message<K, U>],
@@ -150,7 +135,10 @@ pub proof fn overwrite_hides<K: Ordered + Copy + Owned, U: Update>(
   value: U.Value?,
 ) {
   require 0 <= at < batch.size and batch[at].overwrites(key)
-  claim identical(replay(batch, key, value), replay(batch[at..], key, none))
+  claim identical(
+    replay(batch, key, value),
+    replay(batch[at + 1..], key, batch[at].effect(key, none)),
+  )
 
   if at < batch.size - 1 { overwrite_hides(batch[..batch.size - 1], at, key, value) }
 }

@@ -5,7 +5,7 @@ part page_last, page_proofs
 import ./batch { Batch, KeyedUpdate, replay_updates }
 import ./change { Change, Update, outcome }
 import ./leaf { Entry, Leaf, is_last }
-import ./message { Message, replay }
+import ./message { Message, overwrite_hides, replay }
 import ./range { Range }
 import ./range_update { RangeUpdate }
 
@@ -72,6 +72,41 @@ pub fn Page.blank(take range: Range<K>) -> Page<K, U> {
   }
 
   Page { range }
+}
+
+// Returns a page of what a batch writes to a range after its last deletion there, which has to
+// cover all of the range. Nothing older matters, so the page needs no leaf.
+internal inline fn Page.after_deletion(
+  batch: Batch<K, U>,
+  deletion: Int,
+  take range: Range<K>,
+) -> Page<K, U> {
+  from batch
+  proved require batch.is_last_deletion(deletion, range, batch.messages.size)
+  claim result.range == old range
+  claim every key: K {
+    every value: U.Value? {
+      identical(
+        result.unsorted_value(key),
+        if result.range.covers(key) { batch.effect(key, value) } else { none },
+      )
+    }
+  }
+
+  later = batch.messages[deletion + 1..]
+  prove every key: K {
+    every value: U.Value? {
+      if range.covers(key) {
+        identical(batch.effect(key, value), replay(later, key, none))
+      }
+    }
+  } by {
+    overwrite_hides(batch.messages, deletion, key, replay_updates(batch.updates, key, value))
+  }
+
+  var page = Page<K, U>.blank(range)
+  page.add_messages(later)
+  page
 }
 
 // Returns a page for as much of the range as has at most `max_stored` of the leaf's entries, with

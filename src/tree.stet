@@ -17,7 +17,7 @@ import ./change { Update }
 import ./leaf { Entry, Leaf, is_last, max_slots, slot_update_applies }
 import ./leaf_tags { LeafTags, Shortcut }
 import ./limits { Limits, full_ranges }
-import ./message { Message, deletion_hides, replay, replay_outside }
+import ./message { Message, replay, replay_outside }
 import ./page { Page, PageSize }
 import ./range { Range }
 import ./range_update { RangeUpdate }
@@ -124,19 +124,7 @@ internal fn Branch.first_page(
   prove every key: K { not part.covers(key) or owner(@pivots, key) == at }
 
   // The node isn't visited if it's all deleted, so a scan doesn't go through leaves that are dead.
-  if last_deletion is some(i) {
-    var page = Page<K, U>.blank(part)
-    page.add_messages(child.batch.messages[i + 1..])
-    prove every key: K {
-      not page.range.covers(key)
-        or identical(child.value(key), replay(child.batch.messages[i + 1..], key, none))
-    } by {
-      below = replay_updates(child.batch.updates, key, child.node.value_under(key, child.batch))
-      deletion_hides(child.batch.messages, i, key, below)
-    }
-
-    return page
-  }
+  if last_deletion is some(i) { return Page.after_deletion(child.batch, i, part) }
 
   var page = match child.node {
     :leaf(leaf) => {
