@@ -183,8 +183,10 @@ type Goal =
   // It's settled, and nothing is waiting below it.
   | drained
 
-// Sends a child its batch, and then sends on what the goal calls for.
-fn Branch.send_batch(edit self, at: Size, goal: Goal, limits: Limits, edit stats: Stats) {
+// Sends a child its batch, and then sends on what the goal calls for. This and `settle_child` are
+// inline so that each caller gets just its own goal's code, or flushing small nodes would be
+// slower.
+inline fn Branch.send_batch(edit self, at: Size, goal: Goal, limits: Limits, edit stats: Stats) {
   proved require at < @children.size and @children[at].node.is_sound(limits)
   proved require @children[at].batch.size <= max_batch(@level)
 
@@ -253,7 +255,7 @@ fn Branch.hand_down(edit self, at: Size, limits: Limits, edit stats: Stats) {
 }
 
 // Brings a child whose batch is empty to the goal, though it may still be too small.
-fn Branch.settle_child(edit self, at: Size, goal: Goal, limits: Limits, edit stats: Stats) {
+inline fn Branch.settle_child(edit self, at: Size, goal: Goal, limits: Limits, edit stats: Stats) {
   proved require at < @children.size and @children[at].batch.size == 0
   proved require @children[at].node.can_settle(limits)
   claim @rearranges(old self)
