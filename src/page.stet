@@ -21,7 +21,8 @@ pub type Page<K: Ordered + Copy + Owned, U: Update> {
   at: Size = 0,
   end: Size = 0,
 
-  // These are added oldest first. `sort` then puts the one that applies first at the end.
+  // These are added oldest first. They're taken from the end, since keeping a position would slow
+  // every scan. So a scan reverses them once they're sorted, and `last` doesn't.
   writes: List<Write<K, U>> = [],
 
   // The range updates, oldest first.
@@ -251,7 +252,6 @@ pub fn Page.sort(edit self) {
   @writes.reverse()
   prove every key: K { identical(@value(key), (old self).unsorted_value(key)) } by {
     sort_keeps_effect(sorted, old @writes, @sweeps, key, unswept(@stored(key)))
-    replay_reversed(sorted, sorted.size, @sweeps, key, unswept(@stored(key)))
   }
 }
 
@@ -282,55 +282,81 @@ internal inline fn Page.next(edit self) -> Entry<K, U.Value>? {
     invariant every other: K { identical(@value(other), (old self).value(other)) }
 
     (key, stored) = try @next_key()
-    if take @apply_writes(key, stored) is some(value) { return Entry { key, value } }
+    if take @apply_first_writes(key, stored) is some(value) { return Entry { key, value } }
   }
 }
 
-// Takes the writes to the least key that's still to come, and returns the value that they and the
-// range updates leave. It starts from the last put or removal, so it copies no value that's gone.
-inline fn Page.apply_writes(edit self, key: K, stored: read U.Value?) -> U.Value? {
+// Takes the writes to the least key that's still to come, and returns that key's value.
+inline fn Page.apply_first_writes(edit self, key: K, stored: read U.Value?) -> U.Value? {
+  spec in_order = (old @writes).reversed()
+
   proved require @is_sorted() and every write in @writes { key <= write.key }
   claim @is_sorted() and every write in @writes { key < write.key }
   claim identical(
     result,
-    finish(@sweeps, key, replay_backward(old @writes, @sweeps, key, unswept<U.Value>(stored))),
+    finish(@sweeps, key, replay_writes(in_order, @sweeps, key, unswept<U.Value>(stored))),
   )
   claim every other: K {
     other == key or identical(@value(other), (old self).value(other))
   } by {
-    replay_backward_prefix(old @writes, @writes.size, @sweeps, other, unswept(@stored(other)))
+    replay_in_two(in_order, in_order.size - @writes.size, @sweeps, other, unswept(@stored(other)))
   }
 
   first = @start_of_last_writes(key)
-  var value: U.Value? = none, swept = 0
-  if @writes[first..].find_where(write => write.is_overwrite()) is some(at) {
-    @writes.truncate(first + at + 1)
-    proof overwrite_hides_writes(old @writes, first + at, @sweeps, unswept<U.Value>(stored))
-  } else {
-    value = stored
-  }
-
-  while @writes.size > first {
-    invariant first <= @writes.size <= old @writes.size
-    invariant identical(@writes[..], (old @writes)[..@writes.size])
-    invariant identical(
-      replay_backward(@writes, @sweeps, key, Progress { value, swept }),
-      replay_backward(old @writes, @sweeps, key, unswept<U.Value>(stored)),
-    )
-
-    write = @writes[@writes.size - 1]
-    value = apply_sweeps(@sweeps, swept, write.older_sweeps(), key, value)
-    swept = write.older_sweeps()
-    value = write.apply(value)
-    @writes.pop()
-  }
-
-  apply_sweeps(@sweeps, swept, @sweeps.size, key, value)
+  proof replay_in_two(in_order, @writes.size - first, @sweeps, key, unswept<U.Value>(stored))
+  value = apply_writes(@writes[first..], :newest_first, @sweeps, key, stored)
+  @writes.truncate(first)
+  value
 }
 
 // Returns where the run of writes to this key at the end of the list starts.
 inline fn Page.start_of_last_writes(self, key: K) -> Size {
   if @writes.find_last_where(write => write.key != key) is some(at) { at + 1 } else { 0 }
+}
+
+type WriteOrder = oldest_first | newest_first
+
+// Returns the value that a key has after its own writes and the range updates. It starts from the
+// newest put or removal, so it copies no value that's gone.
+//
+// `History` does that job for a single key. It only points into the batches, so that a `get`
+// needn't build or sort a list, which only pays when a page of keys shares it.
+inline fn apply_writes<K: Ordered + Copy + Owned, U: Update>(
+  writes: [Write<K, U>],
+  order: WriteOrder,
+  sweeps: [Sweep<K, U>],
+  key: K,
+  stored: read U.Value?,
+) -> U.Value? {
+  spec in_order = if order is :oldest_first { writes } else { writes.reversed() }
+
+  proved require every write in writes { write.key == key and write.older_sweeps() <= sweeps.size }
+  claim identical(
+    result,
+    finish(sweeps, key, replay_writes(in_order, sweeps, key, unswept<U.Value>(stored))),
+  )
+
+  // `overwrite` and `at` count from the oldest write.
+  last = writes.size - 1
+  overwrite = match order {
+    :oldest_first => writes.find_last_where(write => write.is_overwrite())
+    :newest_first => writes.find_where(write => write.is_overwrite()).map(at => last - at)
+  }
+
+  var value: U.Value? = if overwrite is none { stored } else { none }, swept = 0
+  for at in (overwrite else 0)..writes.size {
+    invariant overwrite == at
+      or identical(
+        Progress { value, swept },
+        replay_writes(in_order[..at], sweeps, key, unswept<U.Value>(stored)),
+      )
+
+    write = writes[if order is :oldest_first { at } else { last - at }]
+    value = write.apply(apply_sweeps(sweeps, swept, write.older_sweeps(), key, value))
+    swept = write.older_sweeps()
+  }
+
+  apply_sweeps(sweeps, swept, sweeps.size, key, value)
 }
 
 // Returns the value that one of a page's keys has after the range updates from `start` up to `end`.

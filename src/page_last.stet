@@ -55,8 +55,7 @@ inline fn Page.last_key(edit self) -> (K, read U.Value?)? {
   ((try @writes.last()).key, none)
 }
 
-// Takes the writes to the greatest key that's left, and returns the value that they and the range
-// updates leave. Like `apply_writes`, it starts from the last put or removal.
+// Takes the writes to the greatest key that's left, and returns that key's value.
 inline fn Page.apply_last_writes(edit self, key: K, stored: read U.Value?) -> U.Value? {
   proved require @is_ascending() and every write in @writes { write.key <= key }
   claim @is_ascending() and every write in @writes { write.key < key }
@@ -67,24 +66,12 @@ inline fn Page.apply_last_writes(edit self, key: K, stored: read U.Value?) -> U.
   claim every other: K {
     other == key or identical(@unsorted_value(other), (old self).unsorted_value(other))
   } by {
-    replay_prefix(old @writes, @writes.size, @sweeps, other, unswept(@stored(other)))
+    replay_in_two(old @writes, @writes.size, @sweeps, other, unswept(@stored(other)))
   }
 
   first = @start_of_last_writes(key)
-  overwrite = @writes[first..].find_last_where(write => write.is_overwrite())
-  var value: U.Value? = if overwrite is none { stored } else { none }, swept = 0
-  for at in first + (overwrite else 0)..@writes.size {
-    invariant overwrite == at - first
-      or identical(
-        Progress { value, swept },
-        replay_writes(@writes[..at], @sweeps, key, unswept<U.Value>(stored)),
-      )
-
-    write = @writes[at]
-    value = write.apply(apply_sweeps(@sweeps, swept, write.older_sweeps(), key, value))
-    swept = write.older_sweeps()
-  }
-
+  proof replay_in_two(@writes, first, @sweeps, key, unswept<U.Value>(stored))
+  value = apply_writes(@writes[first..], :oldest_first, @sweeps, key, stored)
   @writes.truncate(first)
-  apply_sweeps(@sweeps, swept, @sweeps.size, key, value)
+  value
 }

@@ -12,7 +12,7 @@ spec fn Page.is_ascending(self) -> Bool { @writes.sorted((a, b) => a.key < b.key
 
 // The value that a sorted page will give for a key, if that's still to come.
 pub spec fn Page.value(self, key: K) -> U.Value? {
-  finish(@sweeps, key, replay_backward(@writes, @sweeps, key, unswept(@stored(key))))
+  finish(@sweeps, key, replay_writes(@writes.reversed(), @sweeps, key, unswept(@stored(key))))
 }
 
 // The value that a page will give for a key once it has been sorted.
@@ -102,26 +102,8 @@ spec fn replay_writes<K: Ordered + Copy + Owned, U: Update>(
   )
 }
 
-// The same, from the last to the first.
-spec fn replay_backward<K: Ordered + Copy + Owned, U: Update>(
-  writes: [Write<K, U>],
-  sweeps: [Sweep<K, U>],
-  key: K,
-  start: Progress<U.Value>,
-) -> Progress<U.Value> {
-  claim writes.any(write => write.key == key) or identical(result, start)
-
-  if writes.size == 0 { return start }
-  replay_backward(
-    writes[..writes.size - 1],
-    sweeps,
-    key,
-    writes[writes.size - 1].effect(sweeps, key, start),
-  )
-}
-
-// The writes after a key's last one do nothing to it.
-proof fn replay_prefix<K: Ordered + Copy + Owned, U: Update>(
+// A list of writes does what its first part does, and then the rest.
+proof fn replay_in_two<K: Ordered + Copy + Owned, U: Update>(
   writes: [Write<K, U>],
   count: Int,
   sweeps: [Sweep<K, U>],
@@ -129,83 +111,15 @@ proof fn replay_prefix<K: Ordered + Copy + Owned, U: Update>(
   start: Progress<U.Value>,
 ) {
   require 0 <= count <= writes.size
-  decreases writes.size
-  claim if every at in count..writes.size { writes[at].key != key } {
-    identical(
-      replay_writes(writes[..count], sweeps, key, start),
-      replay_writes(writes, sweeps, key, start),
-    )
-  }
-
-  if count < writes.size {
-    replay_prefix(writes[..writes.size - 1], count, sweeps, key, start)
-  }
-}
-
-// The same, from the last to the first.
-proof fn replay_backward_prefix<K: Ordered + Copy + Owned, U: Update>(
-  writes: [Write<K, U>],
-  count: Int,
-  sweeps: [Sweep<K, U>],
-  key: K,
-  start: Progress<U.Value>,
-) {
-  require 0 <= count <= writes.size
-  decreases writes.size
-  claim if every at in count..writes.size { writes[at].key != key } {
-    identical(
-      replay_backward(writes[..count], sweeps, key, start),
-      replay_backward(writes, sweeps, key, start),
-    )
-  }
-
-  if count < writes.size {
-    replay_backward_prefix(writes[..writes.size - 1], count, sweeps, key, start)
-  }
-}
-
-// After a put or a removal, neither the stored value nor the older writes matter to its key.
-proof fn overwrite_hides_writes<K: Ordered + Copy + Owned, U: Update>(
-  writes: [Write<K, U>],
-  at: Int,
-  sweeps: [Sweep<K, U>],
-  start: Progress<U.Value>,
-) {
-  require 0 <= at < writes.size and writes[at].is_overwrite()
   decreases writes.size
   claim identical(
-    replay_backward(writes, sweeps, writes[at].key, start),
-    replay_backward(writes[..at + 1], sweeps, writes[at].key, unswept<U.Value>(none)),
+    replay_writes(writes, sweeps, key, start),
+    replay_writes(writes[count..], sweeps, key, replay_writes(writes[..count], sweeps, key, start)),
   )
 
-  last = writes.size - 1
-  if at < last {
-    after = writes[last].effect(sweeps, writes[at].key, start)
-    overwrite_hides_writes(writes[..last], at, sweeps, after)
+  if count < writes.size {
+    replay_in_two(writes[..writes.size - 1], count, sweeps, key, start)
   }
-}
-
-// A reversed list's writes apply in the same order. This is about the first `count` of them.
-proof fn replay_reversed<K: Ordered + Copy + Owned, U: Update>(
-  writes: [Write<K, U>],
-  count: Int,
-  sweeps: [Sweep<K, U>],
-  key: K,
-  start: Progress<U.Value>,
-) {
-  require 0 <= count <= writes.size
-  decreases count
-  claim identical(
-    replay_backward(writes.reversed(), sweeps, key, start),
-    replay_backward(
-      writes.reversed()[..writes.size - count],
-      sweeps,
-      key,
-      replay_writes(writes[..count], sweeps, key, start),
-    ),
-  )
-
-  if count > 0 { replay_reversed(writes, count - 1, sweeps, key, start) }
 }
 
 // A stable sort by key leaves each key's writes in order. There's only one such sort, so this goes
