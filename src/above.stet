@@ -8,7 +8,7 @@ import ./history { History }
 import ./leaf { Entry, Leaf, is_last, max_slots }
 import ./message { overwrite_hides, replay }
 import ./page { Page }
-import ./range { Range, reaches, stays_below }
+import ./range { Range, accounts_for, stays_below }
 
 // Trying a key looks through all of the waiting writes. So once this many have turned out to be
 // removed, it's quicker to sort the writes into a page.
@@ -112,7 +112,9 @@ fn Above.last_key(self, end: K?, known: read K?) -> read K? {
   from self, known
   claim if stays_below(known, end) { stays_below(result, end) }
   claim every key: K {
-    if reaches(known, key, end) or @effect(key, none) is not none { reaches(result, key, end) }
+    if accounts_for(known, key, end) or @effect(key, none) is not none {
+      accounts_for(result, key, end)
+    }
   }
 
   match self {

@@ -1,8 +1,8 @@
 // The writes that are waiting to go down to one child.
 
 import ./change { Update, outcome }
-import ./message { Message, all_obey, apply_messages, overwrite_hides, replay, replay_unreached }
-import ./range { Range, reaches, stays_below }
+import ./message { Message, all_obey, overwrite_hides, replay, replay_unreached }
+import ./range { Range, accounts_for, stays_below }
 import ./restriction { Restriction }
 
 pub data KeyedUpdate<K, U> { key: K, update: U }
@@ -192,16 +192,18 @@ pub fn Batch.last_key(self, end: K?, known: read K?) -> read K? {
   from self, known
   claim if stays_below(known, end) { stays_below(result, end) }
   claim every key: K {
-    if reaches(known, key, end) or @effect(key, none) is not none { reaches(result, key, end) }
+    if accounts_for(known, key, end) or @effect(key, none) is not none {
+      accounts_for(result, key, end)
+    }
   }
 
   var last = last_updated(@updates, end, known)
   spec before = last
   for done, message in @messages {
     invariant if stays_below(known, end) { stays_below(last, end) }
-    invariant if before is some(key) { reaches(last, key, none) }
+    invariant if before is some(key) { accounts_for(last, key, none) }
     invariant every each in @messages[..done] {
-      if each is :change(key, _) { reaches(last, key, end) }
+      if each is :change(key, _) { accounts_for(last, key, end) }
     }
 
     if message is :change(key, _) and is_inside(key, last, end) { last = key }
@@ -218,8 +220,8 @@ pub fn last_updated<K: Ordered + Copy + Owned, U: Update>(
 ) -> read K? {
   from updates, known
   claim if stays_below(known, end) { stays_below(result, end) }
-  claim if known is some(key) { reaches(result, key, none) }
-  claim every keyed in updates { reaches(result, keyed.key, end) }
+  claim if known is some(key) { accounts_for(result, key, none) }
+  claim every keyed in updates { accounts_for(result, keyed.key, end) }
 
   var last: read K? = known
   for keyed in updates {
@@ -267,7 +269,9 @@ pub spec fn KeyedUpdate.effect<K: Ordered + Copy + Owned, U: Update>(
   if @key == key { outcome(@update, value) } else { value }
 }
 
-// The value that a key should have after the rest of this batch.
+// The value that a key should have after this batch's updates by key, and then its messages. It
+// leaves out the updates by slot, since only the leaf knows their keys. `Leaf.value_under` has
+// those.
 pub spec fn Batch.effect(self, key: K, value: U.Value?) -> U.Value? {
   replay(@messages, key, replay_updates(@updates, key, value))
 }

@@ -5,7 +5,7 @@ part leaf_writes, leaf_range_updates, leaf_new_keys, leaf_sorting, leaf_proofs
 import ./batch { Batch, KeyedUpdate, Slot, replay_slots, replay_updates }
 import ./change { Update, outcome }
 import ./message { Message, replay }
-import ./range { Range, reaches, stays_below }
+import ./range { Range, accounts_for, stays_below }
 import ./restriction { Restriction }
 import ./search { count_before, count_before_each, count_before_uncached }
 
@@ -60,7 +60,7 @@ pub fn Leaf.span(self, range: Range<K>) -> (Size, Size) {
 pub fn Leaf.last_key(self, end: K?) -> read K? {
   from self
   claim stays_below(result, end)
-  claim every key: K { @value(key) is none or reaches(result, key, end) }
+  claim every key: K { @value(key) is none or accounts_for(result, key, end) }
 
   after = if end is some(limit) { @position(limit) } else { @size() }
   if after > 0 { @key_at(after - 1) } else { none }

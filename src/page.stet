@@ -67,7 +67,7 @@ type Sweep<K: Ordered + Copy + Owned, U: Update> {
 
 // Returns a page with no stored entries.
 pub fn Page.blank(take range: Range<K>) -> Page<K, U> {
-  claim result.range == old range and result.is_sorted()
+  claim result.range == old range and result.is_descending()
   claim every key: K {
     result.unsorted_value(key) is none and result.value(key) is none
   }
@@ -244,7 +244,7 @@ fn Page.add_sweep(edit self, take sweep: Sweep<K, U>) {
 
 // Gets the page ready for `next`, once it has all of its writes.
 pub fn Page.sort(edit self) {
-  claim @is_sorted()
+  claim @is_descending()
   claim every key: K { identical(@value(key), (old self).unsorted_value(key)) }
 
   @writes.sort_with((a, b) => a.key < b.key)
@@ -257,8 +257,8 @@ pub fn Page.sort(edit self) {
 
 // Returns the entry with the least key of those still to come.
 internal inline fn Page.next(edit self) -> Entry<K, U.Value>? {
-  proved require @is_sorted()
-  claim @is_sorted()
+  proved require @is_descending()
+  claim @is_descending()
   claim if result is some(given) { identical((old self).value(given.key), some(given.value)) }
   claim every key: K {
     if result is some(given) and given.key < key {
@@ -281,7 +281,7 @@ internal inline fn Page.next(edit self) -> Entry<K, U.Value>? {
   loop {
     invariant every other: K { identical(@value(other), (old self).value(other)) }
 
-    (key, stored) = try @next_key()
+    (key, stored) = try @take_first_key()
     if take @apply_first_writes(key, stored) is some(value) { return Entry { key, value } }
   }
 }
@@ -290,8 +290,8 @@ internal inline fn Page.next(edit self) -> Entry<K, U.Value>? {
 inline fn Page.apply_first_writes(edit self, key: K, stored: read U.Value?) -> U.Value? {
   spec in_order = (old @writes).reversed()
 
-  proved require @is_sorted() and every write in @writes { key <= write.key }
-  claim @is_sorted() and every write in @writes { key < write.key }
+  proved require @is_descending() and every write in @writes { key <= write.key }
+  claim @is_descending() and every write in @writes { key < write.key }
   claim identical(
     result,
     finish(@sweeps, key, replay_writes(in_order, @sweeps, key, unswept<U.Value>(stored))),
@@ -385,9 +385,9 @@ inline fn apply_sweeps<K: Ordered + Copy + Owned, U: Update>(
   updated
 }
 
-// Returns the least key that's still to come, and its stored value.
-inline fn Page.next_key(edit self) -> (K, read U.Value?)? {
-  proved require @is_sorted()
+// Returns the least key that's still to come, and takes its stored value.
+inline fn Page.take_first_key(edit self) -> (K, read U.Value?)? {
+  proved require @is_descending()
   claim if result is some((least, stored)) {
     identical(stored, (old self).stored(least)) and every write in @writes { least <= write.key }
   } else {

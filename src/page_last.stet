@@ -19,13 +19,13 @@ pub fn Page.last(take self) -> Entry<K, U.Value>? {
       identical(@unsorted_value(other), (old self).unsorted_value(other))
     }
 
-    (key, stored) = try @last_key()
+    (key, stored) = try @take_last_key()
     if take @apply_last_writes(key, stored) is some(value) { return Entry { key, value } }
   }
 }
 
 // Returns the greatest key that's left, and takes its stored value.
-inline fn Page.last_key(edit self) -> (K, read U.Value?)? {
+inline fn Page.take_last_key(edit self) -> (K, read U.Value?)? {
   proved require @is_ascending()
   claim if result is some((greatest, stored)) {
     @range.covers(greatest)

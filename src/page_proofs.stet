@@ -5,9 +5,10 @@ part of page
 // Whether this page is the first part of a range.
 pub spec fn Page.begins(self, whole: Range<K>) -> Bool { @range.begins(whole) }
 
-pub spec fn Page.is_sorted(self) -> Bool { @writes.sorted((a, b) => b.key < a.key) }
+// Whether the writes are in order for a scan, which takes the least key from their end.
+pub spec fn Page.is_descending(self) -> Bool { @writes.sorted((a, b) => b.key < a.key) }
 
-// Whether the writes are in order for reading the page from its end.
+// Whether the writes are in order for `last`, which takes the greatest key from their end.
 spec fn Page.is_ascending(self) -> Bool { @writes.sorted((a, b) => a.key < b.key) }
 
 // The value that a sorted page will give for a key, if that's still to come.

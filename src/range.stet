@@ -72,8 +72,9 @@ pub spec fn Range.ends(self, whole: Range<K>) -> Bool {
     and (if whole.start is some(limit) { @start is some(start) and limit <= start } else { true })
 }
 
-// Whether `last` is at least as great as the key, unless the key isn't below `end`.
-pub spec fn reaches<K: Ordered>(last: read K?, key: K, end: K?) -> Bool {
+// Whether a search for the greatest key below `end`, which has found `last`, hasn't missed this
+// key. Either the key isn't below `end`, or `last` is at least as great.
+pub spec fn accounts_for<K: Ordered>(last: read K?, key: K, end: K?) -> Bool {
   (end is some(limit) and limit <= key) or (last is some(greatest) and key <= greatest)
 }
 

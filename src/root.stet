@@ -1,6 +1,5 @@
 // The top of the tree, where writes come in.
 
-import ./above { Above }
 import ./batch { KeyedUpdate, replay_updates }
 import ./change { Update }
 import ./leaf { Entry, Leaf, is_last }
@@ -179,7 +178,7 @@ internal fn Contents.first_page(
 ) -> Page<K, U> {
   from self
   proved require not range.is_empty()
-  claim result.is_sorted() and result.begins(range)
+  claim result.is_descending() and result.begins(range)
   claim every key: K {
     identical(result.value(key), if result.range.covers(key) { @value(key) } else { none })
   }

@@ -19,7 +19,7 @@ pub type Scan<K: Ordered + Copy + Owned, U: Update> {
   next_page_size: PageSize = first_page_size,
   pub readonly nodes_touched: Int = 0,
 }
-  claim @page.is_sorted()
+  claim @page.is_descending()
   claim if @unread is some(range) {
     not range.is_empty() and every key: K {
       @page.value(key) is none or (range.start is some(start) and key < start)

@@ -1,8 +1,9 @@
 // A B-tree whose branches have buffers.
 //
 // Writes only move down, a whole batch at a time, so for any one key, a write is newer than all
-// those below it. That's why they need no timestamps: a read starts with the leaf's value, and
-// applies the batches from the bottom up.
+// those below it. That's why they need no timestamps: a read applies a key's writes from the bottom
+// up. It starts from the newest put, removal or range deletion that's waiting for the key, and only
+// from the leaf's value if there's none.
 //
 // A function with a `proved require` is at most `internal`. If it were `pub`, each program that
 // imports the package would have to prove the whole tree again for its own types.
@@ -29,9 +30,12 @@ import ./tally { Tally }
 
 pub type Node<K: Ordered + Copy + Owned, U: Update> = leaf(Leaf<K, U>) | branch(Branch<K, U>)
 
-// How far a branch is above its leaves. Each level at least doubles the number of leaves, so no
-// memory could hold a tree that's near the limit. `max_batch` relies on there being one.
-pub type Level = u8 where 1 <= it <= 64
+// Each level at least doubles the number of leaves, so no memory could hold a tree that's near this
+// limit. `max_batch` relies on there being one.
+const max_level = 64
+
+// How far a branch is above its leaves.
+pub type Level = u8 where 1 <= it <= max_level
 
 // A branch's buffer is its children's batches. Child i has the keys from pivots[i - 1] up to, but
 // not including, pivots[i].
@@ -139,10 +143,10 @@ internal fn Branch.first_page(
   page
 }
 
-// Adds this branch and all that's below it to a shape. The root is at level 1.
-pub fn Branch.measure(self, level: Int, edit shape: Shape) {
+// Adds this branch and all that's below it to a shape. The root is at depth 1.
+pub fn Branch.measure(self, depth: Int, edit shape: Shape) {
   claim if @is_drained() { shape.waiting == old shape.waiting }
-  claim shape.height == level + @level
+  claim shape.height == depth + @level
   claim shape.stored == old shape.stored + @stored()
   claim every limit: Size {
     if @buffers_fit(limit) and old shape.fullest_buffer <= limit { shape.fullest_buffer <= limit }
@@ -152,16 +156,16 @@ pub fn Branch.measure(self, level: Int, edit shape: Shape) {
   shape.waiting += @waiting
   shape.fullest_buffer = max(shape.fullest_buffer, @waiting)
   for done, child in @children {
-    invariant done == 0 or shape.height == level + @level
+    invariant done == 0 or shape.height == depth + @level
     invariant shape.stored == old shape.stored + @children[..done].sum(each => each.node.stored())
 
     match child.node {
       :leaf(leaf) => {
-        shape.height = level + 1
+        shape.height = depth + 1
         shape.nodes += 1
         shape.stored += leaf.size()
       }
-      :branch(branch) => branch.measure(level + 1, edit shape)
+      :branch(branch) => branch.measure(depth + 1, edit shape)
     }
   }
 }

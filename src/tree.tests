@@ -1,5 +1,4 @@
 import random
-import ./change { Update }
 import /tests/helpers/limit_choices {
   small_node_and_buffer_limits, small_node_limits, tiny_limits, waiting_deletion_limits,
 }

@@ -6,9 +6,11 @@ part of tree
 // would be full.
 const max_settled_batch = 512
 
-// The largest that a batch can get before it's sent. At each level on its way down, it can pick up
-// one that was waiting there. Even at the lowest, it fits in a leaf's slots beside a full leaf.
-spec fn max_batch(level: Int) -> Int { max_settled_batch * (67 - level) }
+// The largest that a batch can get before it's sent, counted in settled batches. At the root it can
+// be two, since one call may add as many updates again, and this allows a third to spare. At each
+// level on its way down, it can pick up one that was waiting there. So at the lowest it has at most
+// 33,792 writes, which fit in a leaf's 65,535 slots beside the 16,384 entries of a full one.
+spec fn max_batch(level: Int) -> Int { max_settled_batch * (3 + max_level - level) }
 
 spec fn Branch.largest_batch_size(self) -> Int {
   opaque
