@@ -33,13 +33,10 @@ None.
 - A read doesn't add to the map's statistics. It reports the nodes that it touched with its answer.
 - An empty or reversed range has no keys. Deleting or updating one does nothing, and isn't counted
   as a write. Any other range counts as one write, even if it holds no keys.
-- A buffer with more than its limit sends its largest batches until it's within it. With a limit of
-  512 or less, that's the only time a batch goes, apart from flushes, joins, and rules 10 to 12.
-- A buffer of over 512 is also full when one batch is large. src/limits.stet says how large, and
-  when a node splits below its limit.
-- In rule 11, the deletions that wait further down count toward the half too, and two that overlap
-  each count in full. Short of that half, and of 32 in its batch, a deletion waits like any other
-  write. So does one in a map that stores nothing.
+- Two deletions that overlap each count in full toward the half in rule 11. In a map that stores
+  nothing, a deletion waits like any other write.
+- The hash table of busy keys never keeps more keys that have left the tree than keys that are still
+  stored.
 - A range deletion takes one place in a buffer, or two if it reaches more than one child.
 - A range update takes one place for each child that it reaches. Unless it fills a buffer or a
   batch, the call applies it to no entry, and touches only the root if no earlier one is overdue.
@@ -47,4 +44,3 @@ None.
   size. Only a flush stops it early, even if the one that started it has gone down with its batches.
 - `apply` may run more than once for an update, since each read applies those that are waiting. It
   may never run, if a later put, removal or range deletion does away with its result.
-- A key can't be a float, since a NaN has no place in an order.

@@ -1,9 +1,14 @@
 # deferred
 
-An ordered map for heavy writing, such as counters and activity logs. Updates, range updates and
-range deletions wait in buffers inside its tree, and a full buffer sends its largest batch down to
-one child. Reads combine the stored value with the writes still waiting above it, so you never see
-the delay.
+This package is an ordered map for data that's written far more often than it's read, such as
+counters and activity logs. A write waits in a buffer inside the map's tree, and later goes down
+toward the leaves in a batch with others. A read combines the stored value with the writes that are
+still waiting, so it gives the same answer as if each had been applied at once.
+
+Over a million random keys, an update is about ten times as quick as in lib's `SortedMap`, and a
+`get` takes about twice as long. [bench/README.md](bench/README.md) has the detailed timings.
+
+## Using it
 
 Add it to your project with `stet add PATH/TO/THIS/FOLDER trees/deferred`. Then define an update,
 and say how it applies to a value that may be missing:
@@ -32,7 +37,25 @@ fn main() {
 }
 ```
 
-If `apply` returns none, the key is removed. demo/main.stet also keeps logs.
+If `apply` returns none, the key is removed. demo/main.stet is a longer example, which also keeps
+logs. A key can be a whole number, text, a tuple or another ordered type, but not a float, since a
+NaN has no place in an order.
+
+| Call | What it does |
+|-|-|
+| `new(limits)` | Makes an empty map. You can leave out the limits. |
+| `update(key, update)` | Applies an update to the key's value. |
+| `put(key, value)`, `remove(key)` | Sets or removes the key's value. |
+| `delete_range(start, end)` | Removes the keys from `start` up to, but not including, `end`. `none` leaves a side open. |
+| `update_range(start, end, update)` | Applies an update once to each key that such a range has now. It makes no key. This is the only call whose update has to be `Copy`. |
+| `get(key)` | Returns a copy of the value, or none. |
+| `scan(start, end)` | Iterates over copies of the entries in a range, in ascending order. You can leave out either side. |
+| `last(start, end)` | Returns a copy of the entry with the greatest key in a range, or none. You can leave out either side. |
+| `flush()` | Applies every waiting write. |
+| `stats` | Counts the nodes that writes and flushes have touched, and the batches, splits and joins. |
+| `lookup(key)` | Returns the value with the number of nodes that the read touched. A scan has `nodes_touched` too. |
+| `lookup_last(start, end)` | Returns what `last` does as `entry`, with `nodes_touched`. |
+| `shape()` | Measures the tree's height and nodes, and what's stored and waiting. |
 
 One write can update every key in a range, such as to let old traffic fade:
 
@@ -94,138 +117,83 @@ fn main() {
 }
 ```
 
-`apply` can't fail, and it runs late. So a panic in it, such as an overflow, may come from any later
-call that applies the update, even a write to another key after its own key was removed. To avoid
-that, check an update before you make it, or have `apply` record the failure in the value. For
+## Choosing limits
+
+Limits change what calls cost, and never the entries that they give. Start with the defaults, which
+make a wide tree with large batches. To change one, import `Limits` and pass it to `new`, as in
+`DeferredMap<Text, Add>.new(Limits { buffer: 256 })`.
+
+| Limit | Default | What it means |
+|-|-:|-|
+| `buffer` | 2,097,152 | This many writes may wait in one node. With 0, each write goes straight to its leaf. |
+| `fanout` | 4,096 | A node may have this many children, and it has to be at least 3. Beyond 32, a node takes no more than one child for each 256 of `buffer`. |
+| `leaf` | 2,048 | A leaf may hold this many entries, and it has to be at least 1. A leaf of over 16,384 is split, even if this is larger. |
+
+A smaller buffer holds less memory in waiting writes, but makes each write touch more nodes.
+
+- If `buffer` is over 512, keep `leaf` at 128 or more.
+- If `buffer` is 512 or less, keep it at most `min(fanout, 32) * leaf / 16`, which is about the
+  fewest entries that a branch below the root can have under it.
+
+Other limits are accepted, but then a buffer can hold a removal for each entry without ever filling.
+The removed keys pile up, and reads have to step over them until the next flush.
+
+**A very wide tree is slow.** With a buffer of a billion, a fanout of a million and a leaf of 128,
+adding ten million random keys takes over five times as long as with only the leaf changed.
+
+## When a waiting write goes down
+
+A node's buffer has one batch for each of its children, and a write only moves with its whole batch.
+If the child is a leaf, it applies the writes. Otherwise they wait in the child's own buffer. A
+batch goes down in these cases:
+
+1. **Its buffer is over the limit.** The largest batches go, until the buffer is within it.
+2. **It's large, and `buffer` is over 512.** It then goes at a quarter of `leaf`, kept between 32
+   and 512 writes.
+3. **It has 32 range deletions and range updates in all.**
+4. **Its range deletions reach half of the entries stored under its child,** together with the
+   deletions that wait further down. Range updates neither count toward that nor hold it back. So
+   fewer than half of the stored entries are ever ones that you've deleted by range, and their
+   memory comes back without a flush. A child between a deletion's two ends is dropped at once.
+5. **A range update in or below it is overdue.** One waits through at most as many later writes as
+   the map's size when it was made. That size is the entries that were stored, plus the writes that
+   were waiting at the root. The next write, of any kind and to any key, first sends it to its
+   leaves, with any range updates made since.
+6. **The tree shrinks.** A batch goes before its child is joined to a neighbor or becomes the root.
+7. **You call `flush`,** which sends every write to its leaf.
+
+A read never sends a batch down.
+
+## What to watch for
+
+**`apply` can't fail, and it runs late.** So a panic in it, such as an overflow, may come from any
+later call that applies the update, even a write to another key after its own key was removed. To
+avoid that, check an update before you make it, or have `apply` record the failure in the value. For
 example, a counter's value could be `count(Int) | overflowed`, set by way of `checked_add`.
 
-| Call | What it does |
-|-|-|
-| `new(limits)` | Makes an empty map. The default is `Limits { buffer: 1 << 21, fanout: 4096, leaf: 2048 }`, which src/limits.stet explains. |
-| `update(key, update)` | Applies an update to the key's value. |
-| `put(key, value)`, `remove(key)` | Sets or removes the key's value. |
-| `delete_range(start, end)` | Removes the keys from `start` up to, but not including, `end`. `none` leaves a side open. |
-| `update_range(start, end, update)` | Applies an update once to each key that such a range has now. It makes no key. This is the only call whose update has to be `Copy`. |
-| `get(key)` | Returns a copy of the value, or none. |
-| `scan(start, end)` | Iterates over copies of the entries in a range, in ascending order. You can leave out either side. |
-| `last(start, end)` | Returns a copy of the entry with the greatest key in a range, or none. You can leave out either side. |
-| `flush()` | Applies every waiting write. |
-| `stats` | Counts the nodes that writes and flushes have touched, and the batches, splits and joins. |
-| `lookup(key)` | Returns the value with the number of nodes that the read touched. A scan has `nodes_touched` too. |
-| `lookup_last(start, end)` | Returns what `last` does as `entry`, with `nodes_touched`. |
-| `shape()` | Measures the tree's height and nodes, and what's stored and waiting. |
+**Waiting writes hold memory.** A buffer's limit counts writes and not bytes, so replaced and
+removed values may keep their memory, though they don't slow a read. 500 puts of 1 MB at one key
+hold 500 MB until their batch goes down. To hold less, `flush` or use a smaller buffer.
 
-## What it costs
+**A large range update is costly,** since each child that it reaches gets a copy. One that holds a
+set of 100,000 numbers takes 2.4 GB over a million keys.
 
-bench/main.stet makes ten million updates to counters, here and in lib's `SortedMap`. Build it with
-`stet build bench/main.stet -o tmp/bench`. These are nanoseconds for each call, on one machine:
+**Range updates can make a later write pause.** The 32nd update of a whole idle map applies them all
+to every key, and so does the write that finds them overdue. The longest pause measured is 380 ms
+for a million keys, and 6 seconds for 50 million. If that's too long, `flush` after each range
+update.
 
-| Keys | `update` | `SortedMap` | `get` | `SortedMap` |
-|-|-:|-:|-:|-:|
-| Random, below 1,000 | 15 | 30 | 85 | 35 |
-| Random, below a million | 35 | 440 | 740 | 380 |
-| Random, below a billion | 60 | 1,280 | 1,700 | 960 |
-| Ascending | 40 | 70 | 120 | 45 |
+**Removed keys slow `last` and scans until the writes go down.** `last` usually touches at most
+twice as many nodes as the tree has levels. But if waiting writes have removed the stored keys at
+the end of its range, it has to go back past them, through as many leaves as that takes. Both kinds
+of read skip the nodes that a waiting range deletion covers, but can only tell that an update
+removes a key by applying it. A `flush` brings the cost back down.
 
-bench/site.stet has a busy site's five maps. Each takes ten million writes, with a `get` for every
-hundred, a short scan for every thousand and a full scan at the end. The times include making keys.
-
-| Map | Seconds | Peak memory |
-|-|-:|-:|
-| Counters for a million pages, under text keys | 2.6 | 61 MB |
-| Counters for five million ids | 0.8 | 103 MB |
-| Logs for 200,000 users | 0.9 | 126 MB |
-| Counters by minute and metric, kept for an hour | 0.6 | 17 MB |
-| Quotas for a million users, all topped up ten times | 0.8 | 22 MB |
-
-Whole numbers are much quicker keys than text. Updates to the busiest keys skip the comparisons by
-way of a hash table, while the tree has two levels, which by default is up to about four million
-keys. `update` is also quicker than `put` and `remove`.
-
-Range deletions give memory back without a flush, at any limits. A subtree that one covers is
-dropped whole. At its ends, a deletion waits until it and the others there reach half of the entries
-under a child, or until its batch has 32 deletions and range updates in all. So fewer than half of
-the stored entries are ever ones that you've deleted by range. To count what it reaches, each
-`delete_range` searches down to the leaves at its ends, which costs a `get` or a few, and does so
-again at each level that it's sent to. Single removals aren't hurried, and may pile up at limits
-that src/limits.stet advises against.
-
-The hash table's copies of busy keys are freed too. It never keeps more keys that have left the tree
-than keys that are still stored.
-
-A read starts from its key's newest put, removal or range deletion, so it takes no longer for the
-size of a value that one of those has done away with. But replaced and removed values may keep their
-memory while the writes wait, since a buffer's limit counts writes and not bytes. 500 puts of 1 MB
-at one key hold 500 MB until their batch goes down. To hold less, `flush` or use a smaller buffer.
-
-### Range updates
-
-`update_range` leaves a copy of the update above each of the root's children that it reaches. Each
-copy goes down when its batch does, so on a busy map the work is spread over later writes. A key
-that it removes stays stored until then, but not forever:
-
-**A range update waits through at most as many later writes as the map's size when it was made.**
-That size is the entries that were stored, plus the writes that were waiting at the root. The next
-write, of any kind and to any key, first sends it to its leaves, with any range updates made since.
-Only the batches that have a range update in or below them go.
-
-bench/halving.stet times it over a million keys, at the default limits. Here it makes ten million
-counts of 1, and halves every counter after each million. The times are in seconds, and those in
-brackets are for the same job done by a scan and an update for each key.
-
-| The counts go to | Whole numbers | Text keys |
-|-|-:|-:|
-| Random keys | 0.5 (1.2) | 3.4 (7.4) |
-| Mostly a few popular keys | 0.5 (0.7) | 2.0 (3.3) |
-| Each key in turn | 0.4 (1.7) | 1.3 (5.0) |
-
-Here it repeats an update of the whole map, with no other writes:
-
-| | Whole numbers | Text keys |
-|-|-:|-:|
-| A call that only waits | 25 µs | 55 µs |
-| The longest call, if each adds 1 | 55 ms | 65 ms |
-| The longest call, if each halves and removes about 30,000 keys | 130 ms | 370 ms |
-| A `get`, with none waiting and with 31 | 0.2 and 0.6 µs | 1.6 and 2.8 µs |
-| Summing a whole scan, with none waiting and with 31 | 2 and 26 ms | 5 and 30 ms |
-
-The longest call is every 32nd. It fills all of the batches at once, and so applies 32 updates to
-every key. That grows with the map, to about 3 seconds for 50 million whole numbers. If an idle map
-can't pause for that long, `flush` after each range update, which takes about 5 ms to add 1 to a
-million counters.
-
-The write that finds range updates overdue pauses to apply them. Here they cover the whole map, and
-the later writes all go to one key:
-
-| The longest write | Whole numbers | Text keys |
-|-|-:|-:|
-| With one overdue, which adds 1 | 4 ms | 6 ms |
-| With one overdue, which removes half of the keys | 14 ms | 35 ms |
-| With 31 overdue, which each remove about 30,000 | 120 ms | 380 ms |
-
-So the longest pause measured for a million keys is 380 ms. It too grows with the map. For 50
-million whole numbers, those three take 0.2, 0.7 and 6 seconds.
-
-The benchmark also counts each minute of 10,000 days, and halves each day once it's ten days old.
-That takes 0.6 seconds by range updates, and 2.0 by a scan and an update for each key.
-
-### The last entry of a range
-
-bench/last.stet times `last` in maps of a million keys, at the default limits. The times are in
-microseconds, and those in brackets are for a `get` of the same key.
-
-| | Whole numbers | Pairs of user and time | Text keys |
-|-|-:|-:|-:|
-| The newest key of a log | 0.2 (0.1) | 0.2 (0.1) | 0.5 (0.2) |
-| Below a random key, after a flush | 0.4 (0.3) | 0.6 (0.4) | 1.8 (1.4) |
-| Below a random key, with 180,000 updates waiting | 1.2 (0.6) | 2.1 (1.3) | 7.2 (3.6) |
-| Past 500 waiting removals | 13 | 14 | 40 |
-| Past a million keys that a waiting range update removes | 12,000 | 16,000 | 39,000 |
-
-It touches at most twice as many nodes as the tree has levels, with one exception. If waiting writes
-have removed the stored keys at the end of the range, it has to go back past them, through as many
-leaves as that takes. It skips the nodes that waiting range deletions cover, but it can only tell
-that an update removes a key by applying it. A `flush` brings the cost back down.
+**Some keys and calls are quicker than others.** Whole numbers are much quicker keys than text, and
+`update` is quicker than `put` and `remove`. Updates to the busiest keys skip the comparisons by way
+of a hash table, while the tree has two levels, which by default is up to about four million keys.
+A `delete_range` costs a `get` or a few, to count what it reaches, and as much again at each level
+that it's sent to.
 
 ## What's proved
 
@@ -290,25 +258,24 @@ is stepping back with `last`.
 
 ## What's only tested
 
-- That calls return, and that a scan comes to an end.
-- That writes do wait until a buffer is full, and which batches are marked as full.
-- That nodes split at the sizes in src/limits.stet, and join below about a quarter of those. The
+Tests check these, and no proof does:
+
+- Calls return, and a scan comes to an end.
+- Writes do wait until there's a reason to send them, and the right batches are marked as full.
+- Nodes split at the sizes under "Choosing limits", and join below about a quarter of those. The
   proofs take both sizes from the code.
-- When memory is freed: that deletions go down once they reach half of a child's entries, that
-  smaller ones wait, and that a map whose keys have all been deleted by range stores nothing. Also
-  that busy keys are freed, and that a map holds little more than `shape` accounts for.
-- That `apply` is only ever given the value that its key would have had if each write had been
-  applied at once, in order.
-- That a range update's `apply` is never called with a missing value, and that range updates don't
-  change when deletions reach their half.
-- That deleted keys don't pile up in front of a scan. No proof limits the nodes that a scan touches.
-  Keys that a range update removes slow a scan, as they do `last`, for as long as it waits.
-- That a map which fades old keys by range updates stays small.
-- That `last` skips the nodes under a waiting deletion, and counts each node that it visits once.
-- That no read copies a value that a put, a removal or a range deletion has done away with.
-- That busy keys get shortcuts. The proofs would hold if none did.
-- The counts in `stats`, and `shape`'s counts of nodes and waiting writes. Its height and number of
-  stored entries are proved.
+- Deletions go down once they reach half of a child's entries, and smaller ones wait. Range updates
+  don't change when that is. A map whose keys have all been deleted by range stores nothing.
+- Busy keys are freed too, and a map holds little more memory than `shape` accounts for.
+- A map that fades old keys by range updates stays small.
+- Deleted keys don't pile up in front of a scan. No proof limits the nodes that a scan touches.
+- `apply` is only ever given the value that its key would have had if each write had been applied at
+  once, in order. A range update's `apply` is never given a missing value.
+- `last` skips the nodes under a waiting deletion, and counts each node that it visits once.
+- No read copies a value that a put, a removal or a range deletion has done away with.
+- Busy keys get shortcuts. The proofs would hold if none did.
+- The counts in `stats` are right, and so are `shape`'s counts of nodes and waiting writes. Its
+  height and number of stored entries are proved.
 
 The tests also compare the map with plain models that apply each write at once, and test/site.sh
 checks the answers of bench/site.stet. Nothing checks the times. test/memory.sh checks the peak

@@ -99,7 +99,7 @@ pub fn waiting_deletion_limits(edit rng: Rng) -> Limits {
   }
 }
 
-// These are on the edge of what src/limits.stet advises.
+// These are on the edge of what README.md advises.
 pub fn barely_advised_limits(edit rng: Rng) -> Limits {
   (fanout, leaf) = (3 << rng.below(11), 1 << rng.below(8))
   buffer = if leaf == 128 { 513 << rng.below(12) } else { min(fanout, 32) * leaf / 16 }
