@@ -159,18 +159,32 @@ fn Node.split_off(edit self, at: Size) -> (K, Node<K, U>) {
       (pivot, :leaf(next))
     }
     :branch(branch) => {
-      proof pivot_divides(branch, at - 1)
-      children = branch.children.split_off(at)
-      pivots = branch.pivots.split_off(at)
-      waiting = children.sum(child => child.batch.size)
-      branch.waiting -= waiting
-      tally = total_tally(children)
-      branch.tally.subtract(tally)
-      branch.tags.clear()
-      next = Branch { pivots, children, waiting, level: branch.level, tally }
-      (branch.pivots.remove(at - 1), :branch(next))
+      spec whole = branch
+      (pivot, next) = branch.split_off(at)
+
+      // Without this, the proof isn't found for some types of key.
+      proof branch_divided(whole, branch, pivot, next, at)
+      (pivot, :branch(next))
     }
   }
+}
+
+fn Branch.split_off(edit self, at: Size) -> (K, Branch<K, U>) {
+  proved require @full.is_empty()
+  claim @level == old @level and result.1.level == @level
+  claim @full.is_empty() and result.1.full.is_empty()
+  claim @waiting + result.1.waiting == old @waiting
+  claim (old self).divides_into(self, result.0, result.1, at)
+
+  children = @children.split_off(at)
+  pivots = @pivots.split_off(at)
+  waiting = children.sum(child => child.batch.size)
+  @waiting -= waiting
+  tally = total_tally(children)
+  @tally.subtract(tally)
+  @tags.clear()
+  next = Branch { pivots, children, waiting, level: @level, tally }
+  (@pivots.remove(at - 1), next)
 }
 
 // An only child has no neighbor to join, so it doesn't count.

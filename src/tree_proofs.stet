@@ -158,6 +158,39 @@ proof fn pivot_divides<K: Ordered + Copy + Owned, U: Update>(branch: Branch<K, U
   }
 }
 
+// Each part of a divided branch has just the keys on its side of the pivot, with the same values.
+proof fn branch_divided<K: Ordered + Copy + Owned, U: Update>(
+  whole: Branch<K, U>,
+  first: Branch<K, U>,
+  pivot: K,
+  second: Branch<K, U>,
+  kept: Int,
+) {
+  require whole.divides_into(first, pivot, second, kept)
+  claim first.is_within(:below(pivot)) and second.is_within(:at_least(pivot)) by {
+    // Without these, the proof isn't found for keys that are tuples.
+    pivot_divides(whole, kept - 1)
+    prove every at, child in first.children {
+      identical(child, whole.children[at]) and child.is_within(:below(pivot))
+    }
+
+    prove every at, child in second.children {
+      identical(child, whole.children[kept + at]) and child.is_within(:at_least(pivot))
+    }
+
+    prove every lower in first.pivots { lower <= pivot }
+    prove every higher in second.pivots { pivot <= higher }
+  }
+
+  claim every key: K {
+    identical(whole.value(key), if key < pivot { first.value(key) } else { second.value(key) })
+  } by {
+    // Each key still belongs to the same child.
+    prove owner(whole.pivots, key)
+      == if key < pivot { owner(first.pivots, key) } else { kept + owner(second.pivots, key) }
+  }
+}
+
 // Cutting a child in two changes no answer.
 proof fn child_cut<K: Ordered + Copy + Owned, U: Update>(
   after: Branch<K, U>,

@@ -170,6 +170,22 @@ spec fn Node.is_cut_into(self, first: Node<K, U>, second: Node<K, U>, kept: Int)
     }
 }
 
+// Whether the first has this branch's first `kept` children, and the second has the rest.
+spec fn Branch.divides_into(
+  self,
+  first: Branch<K, U>,
+  pivot: K,
+  second: Branch<K, U>,
+  kept: Int,
+) -> Bool {
+  0 < kept < @children.size
+    and pivot == @pivots[kept - 1]
+    and first.pivots == @pivots[..kept - 1]
+    and second.pivots == @pivots[kept..]
+    and identical(first.children[..], @children[..kept])
+    and identical(second.children[..], @children[kept..])
+}
+
 spec fn Node.can_join(self, next: Node<K, U>) -> Bool {
   self is :branch(_) or @size() + next.size() <= max_slots
 }
