@@ -96,6 +96,8 @@ pub fn step_back<K: Key + Ordered + Copy + Owned, U: Update>(
   var before = end, entries = List<Entry<K, U.Value>>()
   loop {
     invariant if end is some(limit) { before is some(key) and key <= limit }
+
+    // Each step looks below all of the keys so far, which is why they descend.
     invariant entries.all(given => before is some(key) and key <= given.key)
     invariant every entry: Entry<K, U.Value> {
       entries.any(given => identical(given, entry))

@@ -25,7 +25,6 @@ pub inline fn History.followed_by(self, batch: Batch<K, U>, key: K) -> History<K
   messages = batch.messages_for(key)
   if messages.first() is some(first) and first.overwrites(key) {
     proof overwrite_hides(messages, 0, key, replay_updates(batch.updates, key, @value(key)))
-    proof overwrite_hides(messages, 0, key, none)
     return :overwritten(messages)
   }
 
