@@ -255,6 +255,8 @@ is stepping back with `last`.
   its own types, which takes a minute or so and may need `--thorough`. slow/caller.sh tries that
   with two more kinds of key, and an update that can't be copied, in one program that makes a range
   update and one that makes none. A program that relies on no claim has nothing to prove.
+- For some keys, such as `u8`, `List<Int>` and `List<Text>`, the prover doesn't find all of those
+  proofs. You can use such keys, but your own claims then can't rely on the map's.
 
 ## What's only tested
 
